@@ -1,0 +1,53 @@
+# Notes
+
+## Open questions
+1. **What if the buyer backs out after the owners have voted to sell?** The brief says that only a
+   full buyout stops a sale, so an offer is binding once voting has ended, and the director can
+   withdraw it only until then. A sale that falls through later has no outcome of its own.
+2. **Is an owner who doesn't vote a keeper?** Here they are. Their shares don't count toward a sale,
+   and they may pledge, so that missing the vote doesn't also cost them the chance of a buyout.
+3. **Who gets the shares when the keepers want more than there are?** Whoever pledges first. The
+   page suggests a part in proportion to each keeper's holding, and doesn't enforce it.
+
+## Rules that must always hold
+Shares
+- The total number of shares in an artwork never changes.
+- Shares move only by a buyout, or by a transfer that the director records while no offer is open.
+
+Offers
+- A sale needs more than half of all the shares. Exactly half isn't enough.
+- Once the owners have voted to sell, the sale is stopped only if the keepers cover every share
+  that's being sold. If they do, it is stopped.
+- Nothing is sold while a keeper still has time to pledge, unless every keeper has passed.
+- The keepers never pledge for more shares than are being sold, even if they pledge at once.
+- Only an owner casts their vote, and only while voting is open. Only a keeper makes their pledge,
+  and only during the buyout. The director can do neither for them.
+- The terms of an offer don't change once it's been entered.
+- An outcome that's been recorded is never changed, and a sold artwork gets no more offers.
+
+Money
+- The owners' proceeds from a sale add up to the price, to the cent.
+- A seller gets the same from a buyout as from the sale, and the keepers pay just what the sellers
+  get. A keeper who pledged nothing pays nothing.
+
+Who may see and do what
+- **The director** sees every artwork. Only a director adds or edits one, records a transfer, enters
+  or withdraws an offer, records its outcome, or sees people's email addresses.
+- **An owner** sees the artworks that they have shares in, with their owners, votes, pledges and
+  history.
+- **A former owner** sees only the statements of the closed offers that they took part in.
+- **Anyone else** can't tell that an artwork exists.
+
+## Other rules
+- Voting ends at its deadline, or as soon as everyone has voted. Until then a vote can be changed.
+- An offer allows at least a day for voting and another for pledging, and ends within a year.
+- A pledge can be changed or taken back until the last share is covered. Then all pledges are final.
+- A keeper may pass, which says that they'll pledge no more, and may undo that while the buyout lasts.
+- If the buyout falls short, the pledges lapse, and everyone's shares are sold.
+- The director doesn't choose an outcome. They record the one that the votes and pledges decided.
+- A director may own shares, and then votes like any other owner.
+- Cents that don't divide evenly go to those who lost most by rounding. So a keeper's cost can move
+  by a few cents while others are still pledging.
+- An artwork has 2 to 50 owners when it's added, and up to 1,000,000 shares. Once one person owns
+  it all, they can still be sent an offer.
+- An artwork that was added by mistake can be removed, until it has had an offer.
