@@ -2,3 +2,7 @@
 
 pub const max_shares = 1_000_000
 pub const max_owners = 50
+
+// The least time that an offer allows for voting, and again for pledging.
+pub const shortest_stage = 24h
+pub const longest_offer = 24h * 366

@@ -1,0 +1,110 @@
+// An offer, and the owners' answers to it. They vote, and if most shares are for selling, the
+// keepers may pledge to take over the sellers' shares.
+import calls
+import ../../share/limits { max_owners }
+import ./shares { Holdings, Pledge, Shares }
+import ./terms { Terms }
+
+pub type Vote = sell | keep
+pub type Outcome = sold | bought_out | declined | withdrawn
+
+// An offer that's decided waits for the director to record its outcome.
+pub type Stage = voting | buyout | decided(Outcome)
+
+// One owner's part in an offer. Whoever hasn't voted to sell is a keeper.
+pub data Stake { shares: Shares, vote: Vote? = none, pledged: Pledge = 0, has_passed: Bool = false }
+  where vote != :sell or pledged == 0
+
+pub fn Stake.is_seller(self) -> Bool { @vote == :sell }
+
+pub fn shares_offered(stake: Stake) -> Int {
+  if stake.vote == :sell { stake.shares } else { 0 }
+}
+
+// `stakes` has every owner, by their account's id.
+pub data Offer { terms: Terms, entered_at: Moment, stakes: Map<Text, Stake> }
+  where stakes.size <= max_owners
+    and stakes.values().sum(it => it.pledged) <= stakes.values().sum(shares_offered)
+
+pub fn Offer.new(terms: Terms, holdings: Holdings, now: Moment) -> Offer {
+  require holdings.size <= max_owners
+
+  var stakes = Map<Text, Stake>()
+  for id, count in holdings { stakes[id] = Stake { shares: count } }
+  Offer { terms, entered_at: now, stakes }
+}
+
+// ## Where it stands
+
+pub fn Offer.total(self) -> Int { @stakes.values().sum(it => it.shares) }
+pub fn Offer.selling(self) -> Int { @stakes.values().sum(shares_offered) }
+pub fn Offer.covered(self) -> Int { @stakes.values().sum(it => it.pledged) }
+pub fn Offer.uncovered(self) -> Int { @selling() - @covered() }
+
+// The fewest shares that are more than half.
+pub fn Offer.majority(self) -> Int { @total() / 2 + 1 }
+
+pub fn Offer.stage(self, now: Moment) -> Stage {
+  if @is_voting(now) { return :voting }
+  if @selling() < @majority() { return :decided(:declined) }
+  if @uncovered() == 0 { return :decided(:bought_out) }
+
+  has_every_keeper_passed = @stakes.all((_, stake) => stake.is_seller() or stake.has_passed)
+  if now >= @terms.pledging_ends or has_every_keeper_passed { :decided(:sold) } else { :buyout }
+}
+
+// Once a keeper has answered, voting is over even if the server's clock is put back.
+fn Offer.is_voting(self, now: Moment) -> Bool {
+  now < @terms.voting_ends
+    and @stakes.any((_, stake) => stake.vote is none)
+    and @covered() == 0
+    and not @stakes.any((_, stake) => stake.has_passed)
+}
+
+// ## What an owner may do
+
+pub fn Offer.cast_vote(edit self, owner_id: Str, vote: Vote, now: Moment) {
+  stake = @stake_of(owner_id)
+  if @stage(now) != :voting { fail calls.invalid("Voting on this offer has ended.") }
+  @stakes[owner_id] = Stake { shares: stake.shares, vote }
+}
+
+// Replaces the keeper's pledge, so 0 takes it back.
+pub fn Offer.pledge(edit self, owner_id: Str, count: Pledge, now: Moment) {
+  stake = @keeper_in_buyout(owner_id, now)
+  available = @uncovered() + stake.pledged
+  if count > available {
+    most = available.with_noun("share", "shares")
+    fail calls.invalid("Only {most} can still be yours. Pledge that many or fewer.", field: "count")
+  }
+
+  @stakes[owner_id] = Stake { ..stake, pledged: count, has_passed: false }
+}
+
+// A keeper who passes will pledge no more, but what they've pledged stands.
+pub fn Offer.set_passed(edit self, owner_id: Str, has_passed: Bool, now: Moment) {
+  stake = @keeper_in_buyout(owner_id, now)
+  @stakes[owner_id] = Stake { ..stake, has_passed }
+}
+
+pub fn Offer.stake_of(self, owner_id: Str) -> Stake {
+  @stakes.get(owner_id) else fail calls.forbidden("Only an owner of this artwork can do that.")
+}
+
+fn Offer.keeper_in_buyout(self, owner_id: Str, now: Moment) -> Stake {
+  stake = @stake_of(owner_id)
+  if why_no_pledges(@stage(now)) is some(reason) { fail calls.invalid(reason) }
+  if stake.is_seller() {
+    fail calls.forbidden("You voted to sell, so you can't join the buyout.")
+  }
+
+  stake
+}
+
+table why_no_pledges(stage: Stage) -> Str? {
+  :buyout               => none
+  :voting               => "Pledging begins when voting has ended."
+  :decided(:bought_out) => "Every share has now been covered, so the pledges are final."
+  :decided(:sold)       => "The time for pledging is over."
+  :decided(_)           => "There's no sale to stop, so there's nothing to pledge for."
+}

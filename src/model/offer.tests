@@ -1,0 +1,106 @@
+import ./terms { Price }
+
+pub const opening = Moment.epoch()
+pub const week = 24h * 7
+
+pub fn terms_at(price: Price) -> Terms {
+  Terms {
+    buyer: "The Marlow Trust",
+    price,
+    currency: :usd,
+    voting_ends: opening + week,
+    pledging_ends: opening + week * 2,
+  }
+}
+
+// The owners are "a", "b" and so on.
+pub fn holdings_of(counts: [Shares]) -> Holdings {
+  var holdings = Map<Text, Shares>()
+  for i, count in counts { holdings["abcdefgh"[i..i + 1]] = count }
+  holdings
+}
+
+// Each letter of `votes` is an owner's: "s" to sell, "k" to keep, or "-" for no vote.
+pub fn voted(counts: [Shares], votes: Str, price: Price = 1_000) -> Offer {
+  var offer = Offer(terms_at(price), holdings_of(counts), opening)
+  for i, id in offer.stakes.keys() {
+    if votes[i] == '-' { continue }
+    offer.cast_vote(id, if votes[i] == 's' { :sell } else { :keep }, opening)
+  }
+
+  offer
+}
+
+test "a sale needs more than half the shares, however many owners hold them" {
+  expect voted([50, 50], "sk").stage(opening) == :decided(:declined)
+  expect voted([51, 50], "sk").stage(opening) == :buyout
+  expect voted([50, 51], "sk").stage(opening) == :decided(:declined)
+  expect voted([10, 10, 10, 31], "sssk").stage(opening) == :decided(:declined)
+  expect voted([1, 1], "ss").stage(opening) == :decided(:sold)
+}
+
+test "voting lasts until its deadline, and shares that haven't voted count against a sale" {
+  deadline = opening + week
+  expect voted([60, 40], "s-").stage(deadline - 1ms) == :voting
+  expect voted([60, 40], "s-").stage(deadline) == :buyout
+  expect voted([40, 10, 50], "sk-").stage(deadline) == :decided(:declined)
+  expect voted([40, 60], "--").stage(deadline) == :decided(:declined)
+}
+
+test "a vote can be changed until everyone has voted" {
+  var offer = voted([60, 20, 20], "sk-")
+  offer.cast_vote("a", :keep, opening)
+  expect offer.selling() == 0
+  expect offer.cast_vote("z", :sell, opening) fails e and e.kind is :forbidden
+  expect offer.cast_vote("c", :sell, opening + week) fails _
+  offer.cast_vote("c", :sell, opening)
+  expect offer.cast_vote("a", :sell, opening) fails e
+    and e.message == "Voting on this offer has ended."
+}
+
+test "one uncovered share lets the sale through, and covering it stops the sale" {
+  var offer = voted([60, 25, 15], "skk")
+  offer.pledge("b", 40, opening)
+  offer.pledge("c", 19, opening)
+  expect offer.stage(opening + week * 2 - 1ms) == :buyout
+  expect offer.stage(opening + week * 2) == :decided(:sold)
+  expect offer.pledge("c", 20, opening + week * 2) fails _
+  expect offer.pledge("c", 21, opening) fails e and e.message.starts_with("Only 20 shares can")
+  offer.pledge("c", 20, opening)
+  expect offer.stage(each(opening, opening + week * 500)) == :decided(:bought_out)
+  expect offer.pledge("b", 0, opening) fails e and e.message.contains("the pledges are final")
+}
+
+test "only a keeper pledges, and only once the owners have voted to sell" {
+  var offer = voted([60, 25, 15], "sk-")
+  expect offer.pledge("b", 1, opening) fails e and e.message.contains("when voting has ended")
+  expect offer.pledge("a", 1, opening + week) fails e and e.kind is :forbidden
+  offer.pledge("c", 5, opening + week)
+  offer.pledge("c", 2, opening + week)
+  expect offer.uncovered() == 58
+
+  var declined = voted([40, 60], "sk")
+  expect declined.pledge("b", 1, opening) fails e and e.message.contains("no sale to stop")
+}
+
+test "the sale goes ahead early only when every keeper has passed" {
+  var offer = voted([60, 25, 15], "skk")
+  offer.set_passed("b", true, opening)
+  offer.pledge("b", 10, opening)
+  offer.set_passed("c", true, opening)
+  expect offer.stage(opening) == :buyout
+  offer.set_passed("b", true, opening)
+  expect offer.stage(opening) == :decided(:sold)
+  expect offer.set_passed("b", false, opening) fails _
+}
+
+test "putting the clock back doesn't reopen voting under a keeper's answer" {
+  var offer = voted([60, 25, 15], "sk-")
+  if each(true, false) {
+    offer.pledge("b", 10, opening + week)
+  } else {
+    offer.set_passed("b", true, opening + week)
+  }
+
+  expect offer.cast_vote("a", :keep, opening) fails _
+}
