@@ -1,5 +1,9 @@
-// An artwork, and who owns it.
-import ./shares { Holdings }
+// An artwork, who owns it, and how offers change that.
+import calls
+import ../../share/limits { max_owners, max_shares }
+import ./offer { Offer, Outcome }
+import ./shares { Holdings, Shares }
+import ./terms { Terms }
 
 // A form shows the message that follows each `where`.
 pub type Title = Text
@@ -13,6 +17,70 @@ pub type Caption = Text where it.char_count() <= 120, "Keep this to 120 characte
 // What a museum would print beside the work. The year is text, since it may be "c. 1910".
 pub data Label { title: Title, artist: Artist, year: Caption = "", medium: Caption = "" }
 
-pub data Artwork { label: Label, added_at: Moment, holdings: Holdings }
+pub data ClosedOffer { offer: Offer, outcome: Outcome, closed_at: Moment }
+
+// A sold artwork keeps the holdings that it had at the sale.
+pub data Artwork {
+  label: Label,
+  added_at: Moment,
+  holdings: Holdings,
+  offer: Offer? = none,
+  closed_offers: List<ClosedOffer> = [],
+}
+  where holdings.size <= max_owners
+    and holdings.values().sum() <= max_shares
+    and (offer is not some(open) or open.total() == holdings.values().sum())
 
 pub fn Artwork.total_shares(self) -> Int { @holdings.values().sum() }
+
+pub fn Artwork.is_sold(self) -> Bool { @closed_offers.last()?.outcome == :sold }
+
+// An artwork's offers are numbered from 1, so this is the open one's number, or the next one's.
+pub fn Artwork.offer_number(self) -> Int { @closed_offers.size + 1 }
+
+pub fn Artwork.enter_offer(edit self, terms: Terms, now: Moment) {
+  if @is_sold() { fail calls.invalid("This artwork has been sold.") }
+  if @offer is not none {
+    fail calls.invalid("Another offer on this artwork is still open.")
+  }
+
+  terms.check_deadlines(now)
+  @offer = Offer(terms, @holdings, now)
+}
+
+// Fails unless that's the offer that is open, since a screen may still show an earlier one.
+pub fn Artwork.open_offer(self, number: Int) -> Offer {
+  if @offer is some(open) and number == @offer_number() { return open }
+  fail calls.invalid("That offer has been closed.")
+}
+
+// Records the outcome that the owners decided, or withdraws an offer that they're still voting on.
+pub fn Artwork.close_offer(edit self, number: Int, outcome: Outcome, now: Moment) {
+  offer = @open_offer(number)
+  check_outcome(offer, outcome, now)
+  @offer = none
+  if outcome == :bought_out { @holdings = holdings_after_buyout(offer) }
+  @closed_offers.push(ClosedOffer { offer, outcome, closed_at: now })
+}
+
+fn check_outcome(offer: Offer, outcome: Outcome, now: Moment) {
+  reason = match (offer.stage(now), outcome) {
+    (:voting, :withdrawn) => return
+    (_, :withdrawn) => "Voting has ended, so the offer can't be withdrawn."
+    (:voting, _) => "The owners are still voting."
+    (:buyout, _) => "The keepers still have time to pledge."
+    (:decided(decided), _) if decided == outcome => return
+    (:decided(_), _) => "That isn't what the owners decided."
+  }
+
+  fail calls.invalid(reason)
+}
+
+fn holdings_after_buyout(offer: Offer) -> Holdings {
+  var holdings = Map<Text, Shares>()
+  for id, stake in offer.stakes {
+    if not stake.is_seller() { holdings[id] = stake.shares + stake.pledged }
+  }
+
+  holdings
+}

@@ -1,0 +1,57 @@
+import ./offer { holdings_of, opening, terms_at, voted, week }
+
+pub fn owned(counts: [Shares]) -> Artwork {
+  label = Label { title: "Blue Harbor", artist: "Ines Varga" }
+  Artwork { label, added_at: opening, holdings: holdings_of(counts) }
+}
+
+pub fn under_offer(offer: Offer) -> Artwork {
+  Artwork { ..owned(offer.stakes.values().map(it => it.shares)), offer }
+}
+
+test "a buyout moves the sellers' shares to those who pledged" {
+  var offer = voted([40, 25, 20, 10, 5], "sksk-")
+  offer.pledge("b", 45, opening + week)
+  offer.pledge("e", 15, opening + week)
+  var artwork = under_offer(offer)
+  artwork.close_offer(1, :bought_out, opening + week)
+  expect artwork.holdings.map((id, count) => "{id} {count}") == ["b 70", "d 10", "e 20"]
+  expect artwork.offer is none and not artwork.is_sold()
+
+  artwork.enter_offer(terms_at(2_000), opening)
+  expect artwork.open_offer(2).stakes.keys() == ["b", "d", "e"]
+  expect artwork.open_offer(1) fails e and e.message == "That offer has been closed."
+}
+
+test "pledges that fall short lapse, and a sold artwork gets no more offers" {
+  var offer = voted([60, 40], "sk")
+  offer.pledge("b", 59, opening)
+  var artwork = under_offer(offer)
+  artwork.close_offer(1, :sold, opening + week * 2)
+  expect artwork.is_sold() and artwork.holdings == holdings_of([60, 40])
+  expect artwork.enter_offer(terms_at(2_000), opening) fails e
+    and e.message == "This artwork has been sold."
+}
+
+test "an artwork has one offer at a time" {
+  var artwork = under_offer(voted([60, 40], "--"))
+  expect artwork.enter_offer(terms_at(2_000), opening) fails e and e.message.contains("still open")
+}
+
+fn possible_outcomes(offer: Offer, now: Moment) -> List<Outcome> {
+  Outcome.all.filter(outcome => {
+    var artwork = under_offer(offer)
+    not (artwork.close_offer(1, outcome, now) fails _)
+  })
+}
+
+test "the director never has a choice of outcomes" {
+  expect possible_outcomes(voted([60, 40], "s-"), opening) == [:withdrawn]
+  expect possible_outcomes(voted([60, 40], "sk"), opening) == []
+  expect possible_outcomes(voted([60, 40], "sk"), opening + week * 2) == [:sold]
+  expect possible_outcomes(voted([60, 40], "ks"), opening) == [:declined]
+
+  var covered = voted([60, 40], "sk")
+  covered.pledge("b", 60, opening)
+  expect possible_outcomes(covered, each(opening, opening + week * 2)) == [:bought_out]
+}
