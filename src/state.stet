@@ -7,6 +7,7 @@ import server/saved_state
 import server/store
 import ./model/artwork { Artwork }
 import ./roles { Role }
+import ./rules
 
 // A form shows the message that follows each `where`.
 pub type UserName = Text
@@ -59,16 +60,51 @@ pub State is saved_state.Stored {
     only_own_name = names.all_changes(before.names, (member_id, _, _) => member_id == tx.user_id)
     tx.guard_rule("only a director can set someone else's name", only_own_name or is_director)
 
-    only_director = artworks.all_changes(before.artworks, (_, _, _) => is_director)
-    tx.guard_rule("only a director keeps the register", only_director)
-
-    same_total = artworks.all_changes(before.artworks, (_, old_row, new_row) => {
-      (some(was), some(now)) = (old_row, new_row) else return true
-      opened(was).total_shares() == opened(now).total_shares()
+    only_director = is_director or artworks.all_changes(before.artworks, (_, old_row, new_row) => {
+      old_row is some(was)
+        and new_row is some(now)
+        and rules.changes_only_stakes(opened(was), opened(now))
     })
 
+    tx.guard_rule("only a director keeps the register and records offers", only_director)
+
+    same_total = all_edits(before, after, (was, now) => rules.keeps_total(was, now))
     tx.guard_rule("the total number of shares never changes", same_total)
+
+    fair_start = all_edits(before, after, (was, now) => rules.opens_fairly(was, now))
+    tx.guard_rule("an offer is put to all the owners of an unsold artwork", fair_start)
+
+    own_answers = all_edits(before, after, (was, now) => {
+      rules.changes_own_answer(was, now, tx.user_id, tx.now)
+    })
+
+    tx.guard_rule("an open offer changes only by an owner's own answer, given in time", own_answers)
+
+    right_outcome = all_edits(before, after, (was, now) => {
+      closed = rules.just_closed(was, now) else return true
+      rules.has_right_outcome(closed, tx.now) and rules.moves_right_shares(was, now, closed)
+    })
+
+    tx.guard_rule("an outcome follows from the votes and pledges", right_outcome)
+
+    same_history = artworks.all_changes(before.artworks, (_, old_row, new_row) => {
+      match (old_row, new_row) {
+        (some(was), some(now)) => rules.keeps_history(opened(was), opened(now))
+        (some(row), none) | (none, some(row)) => not opened(row).has_had_offer()
+        (none, none) => true
+      }
+    })
+
+    tx.guard_rule("the history of offers is never rewritten", same_history)
   }
+}
+
+// Tests each artwork that's in both States, and has changed.
+fn all_edits(before: State, after: State, rule: fn(Artwork, Artwork) -> Bool) -> Bool {
+  after.artworks.all_changes(before.artworks, (_, old_row, new_row) => {
+    (some(was), some(now)) = (old_row, new_row) else return true
+    rule(opened(was), opened(now))
+  })
 }
 
 // The rules judge every group's rows. The claim in main.stet keeps anything else from calling this.

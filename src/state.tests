@@ -1,45 +1,132 @@
 // These tests break each rule in `State.rules` on purpose. The mutations never do, so nothing else
-// would notice if a rule were weakened or removed.
-import ./gallery { blue_harbor }
-import ./model/shares { Shares }
-
-fn owned(ann: Shares, bo: Shares) -> Artwork {
-  holdings = Map.of([("ann", ann), ("bo", bo)], ((id, count)) => (Text(id), count))
-  Artwork { label: blue_harbor, added_at: Moment.epoch(), holdings }
-}
+// would notice if a rule were weakened or removed. The owners are "a", "b" and so on.
+import ./model/artwork { ClosedOffer, owned, under_offer }
+import ./model/offer { Offer, Outcome, Stake, holdings_of, opening, terms_at, voted, week }
 
 // Returns the name of the rule that stops `user_id` from changing an artwork in this way, if any.
-fn broken_rule(user_id: Str, was: Artwork?, now: Artwork?) -> Text? {
+fn broken_rule(user_id: Str, was: Artwork?, now: Artwork?, at: Moment = opening) -> Text? {
   var before = State {}, after = State {}
   if was is some(artwork) { before.save_artwork("1", artwork) }
   if now is some(artwork) { after.save_artwork("1", artwork) }
-  judge(user_id, before, after)
+  judge(user_id, before, after, at)
 }
 
-fn judge(user_id: Str, before: State, after: State) -> Text? {
+fn judge(user_id: Str, before: State, after: State, at: Moment) -> Text? {
   role = if user_id == "director" { Role.director } else { Role.collector }
-  var tx = saved_state.fake_tx(user_id, Moment.epoch(), role.rank())
+  var tx = saved_state.fake_tx(user_id, at, role.rank())
   saved_state.run_rules(before, after, edit tx)
   tx.broken_rule.map(error => "{error.text()}")
 }
 
-test "only a director can set someone else's name" {
-  var named = State {}
-  named.names.put("ann", "Ann")
-  expect judge(each("ann", "director"), State {}, named) is none
-  expect judge("bo", State {}, named) == "only a director can set someone else's name"
+// The artwork once that outcome has been forced on it, with no checks.
+fn closed_as(offer: Offer, outcome: Outcome) -> Artwork {
+  closed = ClosedOffer { offer, outcome, closed_at: opening }
+  Artwork { ..under_offer(offer), offer: none, closed_offers: [closed] }
 }
 
-test "only a director keeps the register" {
-  rule = "only a director keeps the register"
-  expect broken_rule("director", none, owned(6, 4)) is none
-  expect broken_rule("ann", none, owned(6, 4)) == rule
-  expect broken_rule("ann", owned(6, 4), owned(7, 3)) == rule
-  expect broken_rule("ann", owned(6, 4), none) == rule
+fn with_stake(take offer: Offer, id: Str, stake: Stake) -> Offer {
+  offer.stakes[id] = stake
+  offer
+}
+
+test "only a director can set someone else's name" {
+  var named = State {}
+  named.names.put("a", "Ann")
+  expect judge(each("a", "director"), State {}, named, opening) is none
+  expect judge("b", State {}, named, opening) == "only a director can set someone else's name"
+}
+
+test "only a director keeps the register and records offers" {
+  rule = "only a director keeps the register and records offers"
+  (held, declined) = (owned([6, 4]), voted([6, 4], "kk"))
+  expect broken_rule("director", none, held) is none
+  expect broken_rule("a", none, held) == rule
+  expect broken_rule("a", held, none) == rule
+  expect broken_rule("a", held, owned([7, 3])) == rule
+  expect broken_rule("a", held, under_offer(voted([6, 4], "--"))) == rule
+  expect broken_rule("a", under_offer(declined), closed_as(declined, :declined)) == rule
 }
 
 test "the total number of shares never changes" {
-  expect broken_rule("director", owned(6, 4), owned(7, 3)) is none
-  expect broken_rule("director", owned(6, 4), owned(6, each(3, 5)))
+  expect broken_rule("director", owned([6, 4]), owned([6, each(3, 5)]))
     == "the total number of shares never changes"
+}
+
+test "an offer is put to all the owners of an unsold artwork" {
+  rule = "an offer is put to all the owners of an unsold artwork"
+  (held, fresh) = (owned([6, 4]), voted([6, 4], "--"))
+  expect broken_rule("director", held, under_offer(fresh)) is none
+  for offer in [voted([6, 4], "s-"), voted([10], "-"), voted([5, 5], "--")] {
+    expect broken_rule("director", held, Artwork { ..held, offer }) == rule
+  }
+
+  sold = closed_as(voted([6, 4], "ss"), :sold)
+  expect broken_rule("director", sold, Artwork { ..sold, offer: fresh }) == rule
+}
+
+const own_answer = "an open offer changes only by an owner's own answer, given in time"
+
+test "only an owner casts their vote, and only while voting is open" {
+  (was, now) = (under_offer(voted([6, 4], "--")), under_offer(voted([6, 4], "s-")))
+  expect broken_rule("a", was, now) is none
+  expect broken_rule(each("b", "director"), was, now) == own_answer
+  expect broken_rule("a", was, now, at: opening + week) == own_answer
+  expect broken_rule("a", under_offer(voted([6, 4], "sk")), under_offer(voted([6, 4], "kk")))
+    == own_answer
+}
+
+test "only a keeper makes their pledge, and only during the buyout" {
+  offer = voted([6, 2, 2], "s--")
+  pledged = under_offer(with_stake(offer, "b", Stake { shares: 2, pledged: 3 }))
+  expect broken_rule("b", under_offer(offer), pledged, at: opening + week) is none
+  expect broken_rule("c", under_offer(offer), pledged, at: opening + week) == own_answer
+  expect broken_rule("b", under_offer(offer), pledged, at: each(opening, opening + week * 2))
+    == own_answer
+}
+
+test "an open offer's terms and shares are fixed" {
+  was = under_offer(voted([6, 4], "--"))
+  expect broken_rule("director", was, under_offer(voted([6, 4], "--", price: 5))) == own_answer
+  expect broken_rule("director", was, Artwork { ..was, holdings: holdings_of([5, 5]) })
+    == own_answer
+}
+
+const right_outcome = "an outcome follows from the votes and pledges"
+
+fn allowed_outcomes(offer: Offer, at: Moment) -> List<Outcome> {
+  Outcome.all.filter(outcome => {
+    var closed = closed_as(offer, outcome)
+    if outcome == :bought_out and offer.uncovered() == 0 {
+      closed.holdings.clear()
+      closed.holdings["b"] = offer.total()
+    }
+
+    broken_rule("director", under_offer(offer), closed, at: at) != right_outcome
+  })
+}
+
+test "a sale needs more than half the shares, and is stopped only if all are covered" {
+  late = opening + week * 2
+  expect allowed_outcomes(voted([5, 5], "sk"), late) == [:declined]
+  expect allowed_outcomes(voted([6, 5], "s-"), opening) == [:withdrawn]
+
+  var offer = voted([6, 5], "sk")
+  offer.pledge("b", 5, opening)
+  expect allowed_outcomes(offer, late - 1ms) == []
+  expect allowed_outcomes(offer, late) == [:sold]
+  offer.pledge("b", 6, opening)
+  expect allowed_outcomes(offer, late) == [:bought_out]
+  expect broken_rule("director", under_offer(offer), closed_as(offer, :bought_out)) == right_outcome
+}
+
+test "the history of offers is never rewritten" {
+  rule = "the history of offers is never rewritten"
+  offer = voted([6, 4], "kk")
+  (open, closed) = (under_offer(offer), closed_as(offer, :declined))
+  expect broken_rule("director", open, closed) is none
+  expect broken_rule("director", open, closed_as(voted([6, 4], "ks"), :declined)) == rule
+  expect broken_rule("director", each(open, closed), owned([6, 4])) == rule
+  expect broken_rule("director", each(open, closed), none) == rule
+  expect broken_rule("director", none, each(open, closed)) == rule
+  expect broken_rule("director", closed, closed_as(offer, :sold)) == rule
 }
