@@ -1,5 +1,6 @@
 // Who may see and do what. Queries and mutations get their rows from these functions, and don't
 // test the user themselves. What only a director may do is in exports that take `Staff`.
+import calls
 import server/backend { User }
 import server/private_rows
 import server/private_rows { Private }
@@ -17,6 +18,15 @@ pub fn open_artwork(user: User, stored: Private<Artwork>) -> Artwork? {
 
   saved = try stored.read(private_rows.read_as(stored.owner))
   if is_director(user) or saved.holdings.has(user.id) { saved } else { none }
+}
+
+// A stranger gets the same answer as for an artwork that doesn't exist.
+pub fn artwork(db: State, user: User, id: Str) -> Artwork {
+  if db.artworks.get(id) is some(stored) and open_artwork(user, stored) is some(seen) {
+    return seen
+  }
+
+  fail calls.not_found("That artwork isn't in your collection.")
 }
 
 // Every artwork that the user may see, by id, oldest first.

@@ -1,10 +1,18 @@
 // The people and the artwork that most scenes start from.
-import server/scenarios { TestClient }
+import calls { Seen }
+import time
+import server/scenarios { TestClient, day }
 import ./account { signed_in }
 import ./model/artwork { Label }
-import ./model/shares { Shares }
+import ./answers { Answer }
+import ./model/offer { Outcome, Vote }
+import ./model/terms { Price, Terms }
+import ./reports { Report }
+import ./model/shares { Pledge, Shares }
 import ./people { invited }
 import ./register { Allotment }
+import ./offers
+import ./artworks
 
 pub data Collector { client: TestClient, id: Text }
 
@@ -37,4 +45,70 @@ pub fn new_gallery() -> Gallery {
   ]
   artwork_id = director.send(Server.register.add(blue_harbor, owners))
   Gallery { director, ann, bo, cy, di, artwork_id }
+}
+
+// Scenes start on March 1 at 09:00. Voting ends at noon on March 8, and pledging a week later.
+pub fn terms_for(price: Price) -> Terms {
+  voting_ends = time.parse("2027-03-08T12:00:00Z") else panic("that's a time")
+  Terms {
+    buyer: "The Marlow Trust",
+    price,
+    currency: :usd,
+    voting_ends,
+    pledging_ends: voting_ends + day * 7,
+  }
+}
+
+// The offer is for $250,000, which is $2,500 a share.
+pub fn gallery_with_offer() -> Gallery {
+  gallery = new_gallery()
+  gallery.director.send(Server.offers.enter(gallery.artwork_id, terms_for(250_000)))
+  gallery
+}
+
+// Ann and Cy are selling their 60 shares, and Bo and Di would keep theirs.
+pub fn gallery_in_buyout() -> Gallery {
+  gallery = gallery_with_offer()
+  gallery.vote(gallery.ann, :sell)
+  gallery.vote(gallery.bo, :keep)
+  gallery.vote(gallery.cy, :sell)
+  gallery.vote(gallery.di, :keep)
+  gallery
+}
+
+pub fn Gallery.offer(self) -> Report {
+  @director.send(Server.artworks.one(@artwork_id)).offer else panic("no offer is open")
+}
+
+// What an owner's screen would pass back if it were up to date.
+pub fn Gallery.seen_by(self, owner: Collector) -> Seen<Answer> {
+  report = @offer()
+  line = report.lines.first_where(it => it.id == owner.id) else panic("they aren't an owner")
+  Seen.of(Answer {
+    artwork_id: @artwork_id,
+    offer_number: report.number,
+    vote: line.vote,
+    pledged: line.pledged,
+    has_passed: line.has_passed,
+  })
+}
+
+pub fn Gallery.vote(self, owner: Collector, vote: Vote) {
+  owner.client.send(Server.answers.vote(@seen_by(owner), vote))
+}
+
+pub fn Gallery.pledge(self, owner: Collector, count: Pledge) {
+  owner.client.send(Server.answers.pledge(@seen_by(owner), count))
+}
+
+pub fn Gallery.pass(self, owner: Collector) {
+  owner.client.send(Server.answers.set_passed(@seen_by(owner), true))
+}
+
+pub fn Gallery.close(self, outcome: Outcome) {
+  @director.send(Server.offers.close(@artwork_id, @offer().number, outcome))
+}
+
+pub fn Gallery.holdings(self) -> List<Text> {
+  @director.send(Server.artworks.one(@artwork_id)).owners.map(it => "{it.name} {it.shares}")
 }

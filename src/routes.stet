@@ -3,7 +3,10 @@ import server/backend
 import server/http
 import ./account
 import ./account_mail
+import ./answers
+import ./artworks
 import ./collection
+import ./offers
 import ./people
 import ./register
 import ./reset
@@ -18,7 +21,10 @@ pub fn config() -> http.Config {
 // A file's add_routes serves its queries and mutations.
 pub fn add(edit router: backend.Router) {
   account.add_routes(edit router)
+  answers.add_routes(edit router)
+  artworks.add_routes(edit router)
   collection.add_routes(edit router)
+  offers.add_routes(edit router)
   people.add_routes(edit router)
   register.add_routes(edit router)
   reset.add_routes(edit router)

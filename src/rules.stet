@@ -9,13 +9,13 @@ pub fn keeps_total(was: Artwork, now: Artwork) -> Bool {
 
 // All that an owner can change is in the stakes of the open offer.
 pub fn changes_only_stakes(was: Artwork, now: Artwork) -> Bool {
-  was.offer is some(_) and now.offer is some(_) and now == Artwork { ..was, offer: now.offer }
+  was.offer is not none and now.offer is not none and now == Artwork { ..was, offer: now.offer }
 }
 
 // A new offer starts with no answers, and is put to every owner for the shares that they hold.
 pub fn opens_fairly(was: Artwork, now: Artwork) -> Bool {
   offer = now.offer else return true
-  if was.offer is some(_) { return true }
+  if was.offer is not none { return true }
 
   not now.is_sold()
     and offer.stakes.size == now.holdings.size
@@ -46,7 +46,7 @@ fn is_answer(was: Stake, now: Stake, stage: Stage) -> Bool {
 
 // An offer ends only by being added to the history as it stood, and nothing else changes that.
 pub fn keeps_history(was: Artwork, now: Artwork) -> Bool {
-  if was.offer is none or now.offer is some(_) { return now.closed_offers == was.closed_offers }
+  if was.offer is none or now.offer is not none { return now.closed_offers == was.closed_offers }
 
   now.closed_offers.last() is some(closed)
     and was.offer == closed.offer
@@ -55,7 +55,7 @@ pub fn keeps_history(was: Artwork, now: Artwork) -> Bool {
 
 // Returns the offer that this change closes, if it closes one.
 pub fn just_closed(was: Artwork, now: Artwork) -> ClosedOffer? {
-  if was.offer is some(_) and now.offer is none { now.closed_offers.last() } else { none }
+  if was.offer is not none and now.offer is none { now.closed_offers.last() } else { none }
 }
 
 pub fn has_right_outcome(closed: ClosedOffer, at: Moment) -> Bool {

@@ -35,7 +35,7 @@ pub fn Artwork.total_shares(self) -> Int { @holdings.values().sum() }
 
 pub fn Artwork.is_sold(self) -> Bool { @closed_offers.last()?.outcome == :sold }
 
-pub fn Artwork.has_had_offer(self) -> Bool { @offer is some(_) or not @closed_offers.is_empty() }
+pub fn Artwork.has_had_offer(self) -> Bool { @offer is not none or not @closed_offers.is_empty() }
 
 // An artwork's offers are numbered from 1, so this is the open one's number, or the next one's.
 pub fn Artwork.offer_number(self) -> Int { @closed_offers.size + 1 }

@@ -1,5 +1,4 @@
 import ./offer { opening, voted }
-import ./shares { Pledge, Shares }
 import ./terms { Price }
 
 test "the odd cents of a price go to those who lost most by rounding" {

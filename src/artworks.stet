@@ -1,0 +1,40 @@
+// One artwork's screen.
+import server/backend { Now, User }
+import ./access
+import ./account
+import ./model/artwork { Artwork, Label }
+import ./reports
+import ./reports { Report }
+import ./state { State }
+
+pub data Owner { key id: Text, name: Text, is_me: Bool, shares: Int }
+
+pub data ArtworkPage {
+  id: Text,
+  label: Label,
+  total_shares: Int,
+  owners: List<Owner>,
+  offer: Report?,
+  is_sold: Bool,
+}
+
+export query one(user: User, db: State, now: Now, id: Text) -> ArtworkPage {
+  artwork = access.artwork(db, user, id)
+  ArtworkPage {
+    id,
+    label: artwork.label,
+    total_shares: artwork.total_shares(),
+    owners: owners(db, user, artwork),
+    offer: artwork.offer.map(open => {
+      reports.report(db, user.id, id, artwork.offer_number(), open, open.stage(now))
+    }),
+    is_sold: artwork.is_sold(),
+  }
+}
+
+// The largest holding comes first.
+fn owners(db: State, user: User, artwork: Artwork) -> List<Owner> {
+  artwork.holdings
+    .map((id, shares) => Owner { id, name: account.name_of(db, id), is_me: id == user.id, shares })
+    .sorted_by(owner => -owner.shares)
+}
