@@ -1,8 +1,9 @@
 // An owner's answer to an offer: their vote, and then a keeper's pledge.
-import calls { CallError, Seen }
+import calls { Seen }
 import server/backend { Tx, User }
 import ./access
-import ./model/offer { Offer, Vote }
+import ./model/artwork { Artwork }
+import ./model/offer { Move, Stake, Vote }
 import ./model/shares { Pledge }
 import ./state { State }
 
@@ -11,11 +12,11 @@ import ./state { State }
 pub data Answer { artwork_id: Text, offer_number: Int, vote: Vote?, pledged: Int, has_passed: Bool }
 
 export mutation vote(user: User, edit db: State, edit tx: Tx, seen: Seen<Answer>, vote: Vote) {
-  answer(user, edit db, tx, seen, (edit offer) => offer.cast_vote(tx.user_id, vote, tx.now))
+  make_move(user, edit db, tx, seen, :vote(vote))
 }
 
 export mutation pledge(user: User, edit db: State, edit tx: Tx, seen: Seen<Answer>, count: Pledge) {
-  answer(user, edit db, tx, seen, (edit offer) => offer.pledge(tx.user_id, count, tx.now))
+  make_move(user, edit db, tx, seen, :pledge(count))
 }
 
 export mutation set_passed(
@@ -25,26 +26,22 @@ export mutation set_passed(
   seen: Seen<Answer>,
   has_passed: Bool,
 ) {
-  answer(user, edit db, tx, seen, (edit offer) => offer.set_passed(tx.user_id, has_passed, tx.now))
+  make_move(user, edit db, tx, seen, :set_passed(has_passed))
 }
 
-fn answer(
-  user: User,
-  edit db: State,
-  tx: Tx,
-  seen: Seen<Answer>,
-  change: fn(edit Offer) fails CallError,
-) {
+fn make_move(user: User, edit db: State, tx: Tx, seen: Seen<Answer>, move: Move) {
   id = seen.value.artwork_id
   var artwork = access.artwork(db, user, id)
-  var offer = artwork.open_offer(seen.value.offer_number)
-  stake = offer.stake_of(tx.user_id)
+  check_up_to_date(seen, artwork, user.id)
+  artwork.answer(seen.value.offer_number, tx.user_id, move, tx.now)
+  db.save_artwork(id, artwork)
+}
+
+fn check_up_to_date(seen: Seen<Answer>, artwork: Artwork, owner_id: Str) {
+  offer = artwork.open_offer(seen.value.offer_number)
+  Stake { vote, pledged, has_passed, .. } = offer.stake_of(owner_id)
   seen.check_unchanged(
-    Answer { ..seen.value, vote: stake.vote, pledged: stake.pledged, has_passed: stake.has_passed },
+    Answer { ..seen.value, vote, pledged, has_passed },
     message: "You've changed your answer on another screen. Check it, and try again.",
   )
-
-  change(edit offer)
-  artwork.offer = offer
-  db.save_artwork(id, artwork)
 }

@@ -1,6 +1,7 @@
 // The director's register of artworks and their owners.
 import calls
 import server/backend { Staff, Tx }
+import server/private_rows { Private }
 import ../share/limits { max_owners, max_shares }
 import ./model/artwork { Artwork, Label }
 import ./model/shares { Holdings, Shares }
@@ -18,7 +19,7 @@ export mutation add(
 ) -> Text {
   holdings = holdings_from(tx, owners)
   id = tx.new_id()
-  db.save_artwork(id, Artwork { label, added_at: tx.now, holdings })
+  db.artworks.insert(id, Private(id, Artwork { label, added_at: tx.now, holdings }))
   id
 }
 

@@ -7,7 +7,7 @@ import server/saved_state
 import server/store
 import ./model/artwork { Artwork }
 import ./roles { Role }
-import ./rules
+import ./model/rules
 
 // A form shows the message that follows each `where`.
 pub type UserName = Text
@@ -58,7 +58,9 @@ pub State is saved_state.Stored {
     is_director = tx.role >= Role.director.rank()
 
     only_own_name = names.all_changes(before.names, (member_id, _, _) => member_id == tx.user_id)
-    tx.guard_rule("only a director can set someone else's name", only_own_name or is_director)
+    kept_own_name =
+      tx.keeps_rule("only a director can set someone else's name", only_own_name or is_director)
+    proved require kept_own_name
 
     only_director = is_director or artworks.all_changes(before.artworks, (_, old_row, new_row) => {
       old_row is some(was)
@@ -66,37 +68,56 @@ pub State is saved_state.Stored {
         and rules.changes_only_stakes(opened(was), opened(now))
     })
 
-    tx.guard_rule("only a director keeps the register and records offers", only_director)
+    kept_only_director =
+      tx.keeps_rule("only a director keeps the register and records offers", only_director)
+    proved require kept_only_director
 
-    same_total = all_edits(before, after, (was, now) => rules.keeps_total(was, now))
-    tx.guard_rule("the total number of shares never changes", same_total)
-
-    fair_start = all_edits(before, after, (was, now) => rules.opens_fairly(was, now))
-    tx.guard_rule("an offer is put to all the owners of an unsold artwork", fair_start)
-
-    own_answers = all_edits(before, after, (was, now) => {
-      rules.changes_own_answer(was, now, tx.user_id, tx.now)
-    })
-
-    tx.guard_rule("an open offer changes only by an owner's own answer, given in time", own_answers)
-
-    right_outcome = all_edits(before, after, (was, now) => {
-      closed = rules.just_closed(was, now) else return true
-      rules.has_right_outcome(closed, tx.now) and rules.moves_right_shares(was, now, closed)
-    })
-
-    tx.guard_rule("an outcome follows from the votes and pledges", right_outcome)
-
-    same_history = artworks.all_changes(before.artworks, (_, old_row, new_row) => {
+    is_new_or_unused = artworks.all_changes(before.artworks, (_, old_row, new_row) => {
       match (old_row, new_row) {
-        (some(was), some(now)) => rules.keeps_history(opened(was), opened(now))
         (some(row), none) | (none, some(row)) => not opened(row).has_had_offer()
-        (none, none) => true
+        else => true
       }
     })
 
-    tx.guard_rule("the history of offers is never rewritten", same_history)
+    kept_offers =
+      tx.keeps_rule("an artwork is added or removed only with no offers", is_new_or_unused)
+    proved require kept_offers
+
+    guard_edits(before, after, edit tx)
+
+    // No mutation breaks any of those. The `if` leaves out the tests that do so on purpose.
+    if not tx.skips_proof {
+      proved require every id: Text {
+        if before.artworks.row(id) is some(was) and artworks.row(id) is some(now) {
+          identical(was, now) or rules.all_hold(opened(was), opened(now), tx.user_id, tx.now)
+        }
+      }
+    }
   }
+}
+
+fn guard_edits(before: State, after: State, edit tx: saved_state.Tx) {
+  (user_id, at) = (copy tx.user_id, tx.now)
+  tx.guard_rule(
+    "the total number of shares never changes",
+    all_edits(before, after, rules.keeps_total),
+  )
+  tx.guard_rule(
+    "an offer is put to all the owners of an unsold artwork",
+    all_edits(before, after, rules.opens_fairly),
+  )
+  tx.guard_rule(
+    "an open offer changes only by an owner's own answer, given in time",
+    all_edits(before, after, (was, now) => rules.changes_own_answer(was, now, user_id, at)),
+  )
+  tx.guard_rule(
+    "the history of offers is never rewritten",
+    all_edits(before, after, rules.keeps_history),
+  )
+  tx.guard_rule(
+    "an outcome follows from the votes and pledges",
+    all_edits(before, after, (was, now) => rules.closes_rightly(was, now, at)),
+  )
 }
 
 // Tests each artwork that's in both States, and has changed.

@@ -126,7 +126,10 @@ test "the history of offers is never rewritten" {
   expect broken_rule("director", open, closed) is none
   expect broken_rule("director", open, closed_as(voted([6, 4], "ks"), :declined)) == rule
   expect broken_rule("director", each(open, closed), owned([6, 4])) == rule
-  expect broken_rule("director", each(open, closed), none) == rule
-  expect broken_rule("director", none, each(open, closed)) == rule
   expect broken_rule("director", closed, closed_as(offer, :sold)) == rule
+
+  only_unused = "an artwork is added or removed only with no offers"
+  expect broken_rule("director", owned([6, 4]), none) is none
+  expect broken_rule("director", each(open, closed), none) == only_unused
+  expect broken_rule("director", none, each(open, closed)) == only_unused
 }

@@ -1,7 +1,8 @@
 // An artwork, who owns it, and how offers change that.
 import calls
 import ../../share/limits { max_owners, max_shares }
-import ./offer { Offer, Outcome }
+import ./offer { Move, Offer, Outcome, Stake, shares_offered }
+import ./rules
 import ./shares { Holdings, Shares }
 import ./terms { Terms }
 
@@ -41,6 +42,10 @@ pub fn Artwork.has_had_offer(self) -> Bool { @offer is not none or not @closed_o
 pub fn Artwork.offer_number(self) -> Int { @closed_offers.size + 1 }
 
 pub fn Artwork.enter_offer(edit self, terms: Terms, now: Moment) {
+  claim if succeeds {
+    every user_id: Text { rules.all_hold(old self, self, user_id, now) }
+  }
+
   if @is_sold() { fail calls.invalid("This artwork has been sold.") }
   if @offer is not none {
     fail calls.invalid("Another offer on this artwork is still open.")
@@ -56,8 +61,26 @@ pub fn Artwork.open_offer(self, number: Int) -> Offer {
   fail calls.invalid("That offer has been closed.")
 }
 
+pub fn Artwork.answer(edit self, number: Int, owner_id: Str, move: Move, now: Moment) {
+  claim if succeeds { rules.all_hold(old self, self, owner_id, now) }
+  claim if succeeds { rules.changes_only_stakes(old self, self) }
+
+  var offer = @open_offer(number)
+  match move {
+    :vote(vote) => offer.cast_vote(owner_id, vote, now)
+    :pledge(count) => offer.pledge(owner_id, count, now)
+    :set_passed(has_passed) => offer.set_passed(owner_id, has_passed, now)
+  }
+
+  @offer = offer
+}
+
 // Records the outcome that the owners decided, or withdraws an offer that they're still voting on.
 pub fn Artwork.close_offer(edit self, number: Int, outcome: Outcome, now: Moment) {
+  claim if succeeds {
+    every user_id: Text { rules.all_hold(old self, self, user_id, now) }
+  }
+
   offer = @open_offer(number)
   check_outcome(offer, outcome, now)
   @offer = none
@@ -78,9 +101,23 @@ fn check_outcome(offer: Offer, outcome: Outcome, now: Moment) {
   fail calls.invalid(reason)
 }
 
+spec fn shares_after_buyout(stake: Stake) -> Int {
+  stake.shares + stake.pledged - shares_offered(stake)
+}
+
 fn holdings_after_buyout(offer: Offer) -> Holdings {
+  claim result.values().sum() == offer.total() - offer.uncovered()
+  claim every id, stake in offer.stakes {
+    result.get(id) == if stake.is_seller() { none } else { some(stake.shares + stake.pledged) }
+  }
+
   var holdings = Map<Text, Shares>()
   for id, stake in offer.stakes {
+    invariant holdings.values().sum()
+        + _rest.entry_list().sum((MapEntry { key: _, value: left }) => shares_after_buyout(left))
+      == offer.stakes.values().sum(shares_after_buyout)
+    invariant every done, _ in holdings { not _rest.has(done) }
+
     if not stake.is_seller() { holdings[id] = stake.shares + stake.pledged }
   }
 

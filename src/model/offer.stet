@@ -28,6 +28,8 @@ pub data Offer { terms: Terms, entered_at: Moment, stakes: Map<Text, Stake> }
 
 pub fn Offer.new(terms: Terms, holdings: Holdings, now: Moment) -> Offer {
   require holdings.size <= max_owners
+  claim result.terms == terms and result.stakes.size == holdings.size
+  claim every id, shares in holdings { result.stakes.get(id) == Stake { shares } }
 
   var stakes = Map<Text, Stake>()
   for id, count in holdings { stakes[id] = Stake { shares: count } }
@@ -63,7 +65,11 @@ fn Offer.is_voting(self, now: Moment) -> Bool {
 
 // ## What an owner may do
 
+pub type Move = vote(Vote) | pledge(Pledge) | set_passed(Bool)
+
 pub fn Offer.cast_vote(edit self, owner_id: Str, vote: Vote, now: Moment) {
+  claim succeeds == ((old @stakes).has(owner_id) and (old self).stage(now) == :voting)
+
   stake = @stake_of(owner_id)
   if @stage(now) != :voting { fail calls.invalid("Voting on this offer has ended.") }
   @stakes[owner_id] = Stake { shares: stake.shares, vote }

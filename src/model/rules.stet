@@ -1,7 +1,19 @@
 // How a saved artwork may change, from what it `was` to what it is `now`. `State.rules` asks these
-// of every change. They're written apart from the code in model/, so that they can catch its slips.
-import ./model/artwork { Artwork, ClosedOffer }
-import ./model/offer { Offer, Stage, Stake }
+// of every change. They're written apart from the code that makes the changes, so that they can
+// catch its slips.
+import ./artwork { Artwork, ClosedOffer }
+import ./offer { Offer, Stage, Stake }
+
+// What each method that changes an artwork claims, so that a mutation's proof can rest on it.
+pub spec fn all_hold(was: Artwork, now: Artwork, user_id: Str, at: Moment) -> Bool {
+  opaque
+
+  keeps_total(was, now)
+    and opens_fairly(was, now)
+    and changes_own_answer(was, now, user_id, at)
+    and keeps_history(was, now)
+    and closes_rightly(was, now, at)
+}
 
 pub fn keeps_total(was: Artwork, now: Artwork) -> Bool {
   now.holdings.values().sum() == was.holdings.values().sum()
@@ -53,12 +65,15 @@ pub fn keeps_history(was: Artwork, now: Artwork) -> Bool {
     and now.closed_offers[..now.closed_offers.size - 1] == was.closed_offers
 }
 
-// Returns the offer that this change closes, if it closes one.
-pub fn just_closed(was: Artwork, now: Artwork) -> ClosedOffer? {
-  if was.offer is not none and now.offer is none { now.closed_offers.last() } else { none }
+pub fn closes_rightly(was: Artwork, now: Artwork, at: Moment) -> Bool {
+  if was.offer is none or now.offer is not none { return true }
+
+  now.closed_offers.last() is some(closed)
+    and has_right_outcome(closed, at)
+    and moves_right_shares(was, now, closed)
 }
 
-pub fn has_right_outcome(closed: ClosedOffer, at: Moment) -> Bool {
+fn has_right_outcome(closed: ClosedOffer, at: Moment) -> Bool {
   offer = closed.offer
   is_voting = offer.stage(at) == :voting
   has_majority = offer.selling() > offer.total() - offer.selling()
@@ -78,7 +93,7 @@ fn have_had_chance(offer: Offer, at: Moment) -> Bool {
 }
 
 // A buyout gives each keeper what they pledged for. Any other outcome moves nothing.
-pub fn moves_right_shares(was: Artwork, now: Artwork, closed: ClosedOffer) -> Bool {
+fn moves_right_shares(was: Artwork, now: Artwork, closed: ClosedOffer) -> Bool {
   if closed.outcome != :bought_out { return now.holdings == was.holdings }
 
   closed.offer.stakes.all((id, stake) => {
