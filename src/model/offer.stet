@@ -47,12 +47,39 @@ pub fn Offer.uncovered(self) -> Int { @selling() - @covered() }
 pub fn Offer.majority(self) -> Int { @total() / 2 + 1 }
 
 pub fn Offer.stage(self, now: Moment) -> Stage {
+  spec sellers = @stakes.values().sum(it => if it.vote == :sell { it.shares } else { 0 })
+  spec others = @stakes.values().sum(it => it.shares) - sellers
+  spec pledges = @stakes.values().sum(it => it.pledged)
+
+  // Nobody loses an artwork to half the shares or fewer, or after covering every seller.
+  claim if result == :decided(:sold) { sellers > others and pledges < sellers }
+
+  // Once the vote is over, nothing but a full buyout takes a sale from the majority.
+  claim if sellers > others and pledges < sellers {
+    result == :voting or result == :buyout or result == :decided(:sold)
+  }
+
+  // Nobody's vote is cut short, and no offer drags on past its deadlines.
+  claim if now < @terms.voting_ends
+      and every _, it in @stakes { it.pledged == 0 and not it.has_passed } {
+    (result == :voting) == any _, it in @stakes { it.vote is none }
+  }
+
+  claim if now >= @terms.voting_ends and now >= @terms.pledging_ends { result is :decided(_) }
+
   if @is_voting(now) { return :voting }
   if @selling() < @majority() { return :decided(:declined) }
   if @uncovered() == 0 { return :decided(:bought_out) }
 
   has_every_keeper_passed = @stakes.all((_, stake) => stake.is_seller() or stake.has_passed)
   if now >= @terms.pledging_ends or has_every_keeper_passed { :decided(:sold) } else { :buyout }
+}
+
+// Time can't undo a decision, and no owner may move once there is one.
+pub proof fn decision_is_final(offer: Offer, now: Moment, later: Moment) {
+  claim if offer.stage(now) is :decided(_) and later >= now {
+    offer.stage(later) == offer.stage(now)
+  }
 }
 
 // Once a keeper has answered, voting is over even if the server's clock is put back.
@@ -69,6 +96,7 @@ pub type Move = vote(Vote) | pledge(Pledge) | set_passed(Bool)
 
 pub fn Offer.cast_vote(edit self, owner_id: Str, vote: Vote, now: Moment) {
   claim succeeds == ((old @stakes).has(owner_id) and (old self).stage(now) == :voting)
+  claim if succeeds { @stakes.get(owner_id)?.vote == vote }
 
   stake = @stake_of(owner_id)
   if @stage(now) != :voting { fail calls.invalid("Voting on this offer has ended.") }
@@ -77,6 +105,17 @@ pub fn Offer.cast_vote(edit self, owner_id: Str, vote: Vote, now: Moment) {
 
 // Replaces the keeper's pledge, so 0 takes it back.
 pub fn Offer.pledge(edit self, owner_id: Str, count: Pledge, now: Moment) {
+  // The rules would all hold if every pledge were refused, so this says just when one is accepted.
+  claim succeeds
+    == ((old @stakes).get(owner_id) is some(own)
+      and own.vote != :sell
+      and (old self).stage(now) == :buyout
+      and (old self).covered() - own.pledged + count <= (old self).selling())
+  claim if succeeds { @stakes.get(owner_id)?.pledged == count }
+
+  // So it's this function that refuses too large a pledge, and not the guard on Offer's `where`.
+  claim never panics
+
   stake = @keeper_in_buyout(owner_id, now)
   available = @uncovered() + stake.pledged
   if count > available {

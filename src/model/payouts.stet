@@ -4,6 +4,16 @@ import ./terms { Money }
 
 // Each owner's part of the price. A seller gets this whether the buyer or the keepers pay it.
 pub fn proceeds(offer: Offer) -> List<Money> {
+  claim result.size == offer.stakes.size
+  claim result.sum(part => part.units) == offer.terms.price.units
+
+  // Each is less than a cent from the exact figure.
+  claim every i, stake in offer.stakes.values() {
+    -offer.total()
+      < result[i].units * offer.total() - offer.terms.price.units * stake.shares
+      < offer.total()
+  }
+
   split(offer.terms.price, offer.stakes.values().map(stake => Int(stake.shares)))
 }
 
@@ -23,6 +33,14 @@ pub data Costs { by_owner: List<Money>, uncovered: Money }
 // What each keeper pays for their pledge, and what's still to be raised. This divides the sellers'
 // rounded proceeds, and not the price, so that the two sides agree to the cent.
 pub fn costs(offer: Offer) -> Costs {
+  claim result.by_owner.size == offer.stakes.size
+  claim if offer.selling() > 0 {
+    result.by_owner.sum(cost => cost.units) + result.uncovered.units == owed_to_sellers(offer).units
+  }
+
+  claim if offer.uncovered() == 0 { result.uncovered == 0 }
+  claim every i, stake in offer.stakes.values() { stake.pledged > 0 or result.by_owner[i] == 0 }
+
   if offer.selling() == 0 {
     return Costs { by_owner: List.filled(offer.stakes.size, Money(0)), uncovered: 0 }
   }
