@@ -29,3 +29,32 @@ h3 { font-size: 1.25rem }
 .sign-in-again > .row { order: -1 }
 .sign-in-again::backdrop { background: var(--background) }
 fieldset[name=code] { display: contents }
+
+/* Forms */
+.long-form { max-width: 44rem }
+.long-form h2 { margin-top: 1rem }
+.pair { display: grid; grid-template-columns: repeat(auto-fit, minmax(min(14rem, 100%), 1fr)); gap: 1rem }
+.owner-row { display: grid; grid-template-columns: 1fr 7rem 4rem auto; gap: .5rem; align-items: baseline }
+.owner-row input, .person-picker input { width: 100% }
+.owner-row > .number { text-align: end }
+.owner-row > button { align-self: start }
+
+/* An artwork */
+.artwork { display: grid; grid-template-columns: 19rem minmax(0, 1fr); gap: 3rem; align-items: start }
+.sections { display: grid; grid-template-columns: minmax(0, 1fr); gap: 2.5rem }
+.wall-label h1 { font-style: italic; font-size: 2rem }
+.wall-label .byline { font-size: 1.1rem; color: var(--foreground) }
+.owner-name { display: inline-flex; align-items: center; gap: .5rem }
+.owner-name small { color: var(--muted-foreground) }
+.part { display: grid; grid-template-columns: minmax(2rem, 1fr) 3.5rem; gap: .5rem; align-items: center; text-align: end }
+.track { height: .5rem; background: var(--secondary) }
+.track > span { display: block; height: 100%; background: var(--primary-text) }
+
+@media (max-width: 60rem) {
+  .artwork { grid-template-columns: minmax(0, 1fr); gap: 1.5rem }
+}
+
+@media (max-width: 40rem) {
+  .owner-row { grid-template-columns: 1fr 5rem auto }
+  .owner-row > .number { display: none }
+}

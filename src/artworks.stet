@@ -1,4 +1,5 @@
 // One artwork's screen.
+import fields
 import server/backend { Now, User }
 import ./access
 import ./account
@@ -8,6 +9,8 @@ import ./reports { Report }
 import ./state { State }
 
 pub data Owner { key id: Text, name: Text, is_me: Bool, shares: Int }
+
+pub Owner is fields.Fields
 
 pub data ArtworkPage {
   id: Text,

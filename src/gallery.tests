@@ -1,5 +1,6 @@
 // The people and the artwork that most scenes start from.
 import calls { Seen }
+import test_tabs { BrowserTab, css }
 import time
 import server/scenarios { TestClient, day }
 import ./account { signed_in }
@@ -111,4 +112,17 @@ pub fn Gallery.close(self, outcome: Outcome) {
 
 pub fn Gallery.holdings(self) -> List<Text> {
   @director.send(Server.artworks.one(@artwork_id)).owners.map(it => "{it.name} {it.shares}")
+}
+
+// ## Reading a screen
+
+// Each row of a table, with a bar between its cells, and without its avatar's initials.
+pub fn rows(tab: BrowserTab, table: Str) -> List<Text> {
+  width = tab.count(css("{table} thead th"))
+  names = tab.texts(css("{table} .owner-name > span:last-child"))
+  cells = tab.texts(css("{table} tbody :is(td, th)")).filter(it => not it.is_empty())
+  List.filled_by(
+    names.size,
+    i => "{names[i]} | {cells[i * width + 1..(i + 1) * width].join(" | ")}",
+  )
 }

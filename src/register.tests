@@ -1,5 +1,6 @@
+import test_tabs { css }
 import server/scenarios { kill, start }
-import ./gallery { blue_harbor, collector, new_gallery }
+import ./gallery { blue_harbor, collector, new_gallery, rows }
 import ./main { play }
 import ./collection
 
@@ -42,5 +43,37 @@ test "a collector can't add an artwork" with scenarios {
     (ann, bo) = (collector("Ann"), collector("Bo"))
     adding = Server.register.add(blue_harbor, [ann.with_shares(9), bo.with_shares(1)])
     expect ann.client.send(adding) fails e and e.kind is :forbidden
+  })
+}
+
+// ## Through the page
+
+test "the director adds an artwork, and is told of an owner who's listed twice"
+    with scenarios, test_tabs {
+  play(() => {
+    tab = new_gallery().director.open_tab("/")
+    tab.click("Add an artwork")
+    tab.type("Title", "Two Pears")
+    tab.type("Artist", "Tomas Reyl")
+    tab.type("Year", "c. 1910")
+    tab.click("Add an owner")
+    tab.click("Add an owner")
+    for i, (name, shares) in [("Bo", "500"), ("Cy", "7"), ("Ann", "1,500"), ("Bo", "400")] {
+      tab.type("Owner {i + 1}", name)
+      tab.press("enter")
+      tab.type("Shares of owner {i + 1}", shares)
+    }
+
+    tab.click("Remove owner 2")
+    expect tab.texts(css("output")) == ["2,400 shares in all"]
+    expect tab.texts(css(".owner-row .number")) == ["20.83%", "62.5%", "16.67%"]
+    tab.click("Add artwork")
+    expect tab.is_visible("They're already listed.")
+
+    tab.type("Owner 3", "di@")
+    tab.press("enter")
+    tab.click("Add artwork")
+    expect tab.texts(css(".wall-label p")) == ["Tomas Reyl, c. 1910", "2,400 shares, 3 owners"]
+    expect rows(tab, ".owners") == ["Ann | 62.5% | 1,500", "Bo | 20.83% | 500", "Di | 16.67% | 400"]
   })
 }

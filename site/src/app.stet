@@ -4,7 +4,9 @@ import calls { CallError }
 import site
 import ./layout { Entrance }
 import ./account_screen
+import ./artwork_screen
 import ./collection_screen
+import ./new_artwork_screen
 import ./people_screen
 import ./reset_screens
 import ./sign_in { SignInForm }

@@ -1,7 +1,10 @@
 // The first screen: the artworks that someone has shares in, or for a director, all of them.
+import icons
+import icons { Icon }
 import ../../src/account
 import ../../src/collection { Card }
 import ./layout { Shell }
+import ./words
 
 view CollectionScreen() at "/" in Shell {
   live cards = await Server.collection.cards()
@@ -11,6 +14,9 @@ view CollectionScreen() at "/" in Shell {
     <h1>
       if @is_director { "The collection" } else { "Your collection" }
     </h1>
+    if @is_director {
+      <a class="button primary" href="/new-artwork"><Icon name={icons.plus}/>"Add an artwork"</a>
+    }
   </header>
   if @cards.is_empty() {
     <p class="empty">
@@ -30,8 +36,8 @@ view ArtworkCard(card: Card) {
   total = card.total_shares.with_commas()
 
   <li>
-    <h3>{card.label.title}</h3>
-    <p>{card.label.artist}</p>
+    <h3><a href="/artworks/{card.id}">{card.label.title}</a></h3>
+    <p>{words.byline(card.label)}</p>
     <p class="muted holding">
       if card.my_shares > 0 {
         "You own {card.my_shares.with_commas()} of {total} shares"
