@@ -32,6 +32,7 @@ fieldset[name=code] { display: contents }
 
 /* Forms */
 .long-form { max-width: 44rem }
+.form-dialog { width: 36rem }
 .long-form h2 { margin-top: 1rem }
 .pair { display: grid; grid-template-columns: repeat(auto-fit, minmax(min(14rem, 100%), 1fr)); gap: 1rem }
 .owner-row { display: grid; grid-template-columns: 1fr 7rem 4rem auto; gap: .5rem; align-items: baseline }
@@ -58,3 +59,52 @@ fieldset[name=code] { display: contents }
   .owner-row { grid-template-columns: 1fr 5rem auto }
   .owner-row > .number { display: none }
 }
+
+/* An offer. Selling is ochre and keeping is teal, wherever they appear. */
+.sell { --tone: light-dark(#a4560f, #e3a055); --tone-soft: light-dark(#fbeedd, #3a2a16) }
+.keep { --tone: light-dark(#1f5f6b, #74bcc8); --tone-soft: light-dark(#e0f0f2, #17343a) }
+.badge:is(.sell, .keep) { background: var(--tone-soft); color: var(--tone) }
+
+.offer { display: grid; grid-template-columns: minmax(0, 1fr); gap: 1.5rem }
+.offer-heading { display: flex; flex-wrap: wrap; justify-content: space-between; gap: .5rem 2rem; align-items: start }
+.offer-heading > hgroup { flex: 1 1 16rem; overflow-wrap: anywhere }
+.price { display: grid }
+.price strong { font: 500 2.25rem/1.1 var(--font-heading); font-variant-numeric: lining-nums }
+.price span { color: var(--muted-foreground) }
+.remarks { border-inline-start: 2px solid var(--border); padding-inline-start: 1rem; white-space: pre-line; overflow-wrap: anywhere }
+
+.steps { display: grid; grid-template-columns: repeat(3, 1fr); gap: .5rem; margin: 0; padding: 0; list-style: none }
+.steps li { display: grid; align-content: start; margin: 0; padding-top: .5rem; border-top: 3px solid var(--border); color: var(--muted-foreground) }
+.steps li:has(~ [aria-current]) { border-color: var(--input) }
+.steps li[aria-current] { border-color: var(--foreground); color: var(--foreground) }
+.steps span { font-size: .875rem }
+
+.count, .count figure { display: grid; grid-template-columns: minmax(0, 1fr); gap: .6rem; margin: 0 }
+.headline { font-weight: 500 }
+.bar { position: relative; display: flex; height: 2.5rem }
+.segment {
+  display: flex; flex-basis: 0; align-items: center; justify-content: center; min-width: 0;
+  container-type: inline-size; transition: flex-grow .3s;
+  background: var(--tone); color: var(--background); box-shadow: inset -1px 0 var(--background);
+  font-size: .8125rem;
+}
+.segment span { overflow: hidden; padding-inline: .4rem; text-overflow: ellipsis; white-space: nowrap }
+@container (max-width: 3.5rem) { .segment span { display: none } }
+:is(.segment, .swatch).open {
+  background: repeating-linear-gradient(135deg, var(--secondary) 0 5px, var(--accent) 5px 10px);
+  color: var(--foreground);
+}
+.halved { margin-top: 1rem }
+.halved::before, .halved::after { position: absolute; left: 50%; translate: -50%; z-index: 1 }
+.halved::before { content: "half"; top: -1.4rem; font-size: .75rem; color: var(--muted-foreground) }
+.halved::after { content: ""; inset-block: -.3rem; width: 2px; background: linear-gradient(var(--foreground) 30%, transparent 0 70%, var(--foreground) 0) }
+.key { display: flex; flex-wrap: wrap; justify-content: space-between; gap: .25rem 1rem; font-size: .875rem; color: var(--foreground) }
+.swatch { display: inline-block; width: .7rem; height: .7rem; margin-inline-end: .4rem; background: var(--tone) }
+.swatch.open { outline: 1px solid var(--input); outline-offset: -1px }
+
+.move { background: var(--muted) }
+.choice { display: grid; align-content: start; justify-content: stretch; gap: .25rem; padding: 1rem; border: 1px solid var(--input); background: var(--card); text-align: start; white-space: normal }
+.choice strong { font: 500 1.35rem var(--font-heading); color: var(--tone) }
+.choice:hover { border-color: var(--tone) }
+.choice[aria-pressed=true] { border-color: var(--tone); background: var(--tone-soft); box-shadow: inset 0 0 0 1px var(--tone) }
+.choice[aria-pressed=true] strong::after { content: " ✓" }

@@ -126,3 +126,17 @@ pub fn rows(tab: BrowserTab, table: Str) -> List<Text> {
     i => "{names[i]} | {cells[i * width + 1..(i + 1) * width].join(" | ")}",
   )
 }
+
+pub fn Gallery.screen_of(self, client: TestClient) -> BrowserTab {
+  client.open_tab("/artworks/{@artwork_id}")
+}
+
+// Each part of a bar, as its kind, its size and its name.
+pub fn segments(tab: BrowserTab, bar: Str) -> List<Text> {
+  List.filled_by(tab.count(css("{bar} .segment")), i => {
+    segment = css("{bar} .segment:nth-child({i + 1})")
+    kind = (tab.attribute(segment, "class") else "").replace("segment ", "")
+    size = (tab.attribute(segment, "style") else "").replace("flex-grow: ", "").replace(";", "")
+    "{kind} {size} {(tab.attribute(segment, "title") else "").cut(':').0}"
+  })
+}

@@ -1,4 +1,5 @@
 // An offer as the page shows it, with everyone's name and every figure worked out.
+import fields
 import ./account
 import ./model/offer { Offer, Stage, Stake, Vote }
 import ./model/payouts
@@ -17,6 +18,8 @@ pub data Line {
   proceeds: Money,
   cost: Money,
 }
+
+pub Line is fields.Fields
 
 // These count shares. `majority` is the fewest that can sell the artwork.
 pub data Tally { total: Int, majority: Int, selling: Int, keeping: Int, unvoted: Int }

@@ -1,20 +1,25 @@
 // One artwork: what it is, who owns it, and any offer that's open.
+import ../../src/account
 import ../../src/artworks { ArtworkPage }
 import ./layout { Shell }
+import ./offer_dialog { OfferDialog }
+import ./open_offer { OpenOffer }
 import ./owners { OwnersTable }
 import ./words
 
 view ArtworkScreen(id: Text) at "/artworks/{id}" in Shell {
   live artwork = await Server.artworks.one(id)
+  live is_director = await Server.account.is_director()
 
   <title>{@artwork.label.title}</title>
   <div class="artwork">
     <aside class="stack"><WallLabel artwork={@artwork}/></aside>
     <div class="sections">
-      <section class="stack">
-        <h2>"Owners"</h2>
-        <OwnersTable owners={@artwork.owners}/>
-      </section>
+      if @artwork.offer is some(offer) {
+        <OpenOffer offer={offer}/>
+      } else {
+        <Ownership artwork={@artwork} may_change={@is_director and not @artwork.is_sold}/>
+      }
     </div>
   </div>
 }
@@ -28,4 +33,27 @@ view WallLabel(artwork: ArtworkPage) {
     if not artwork.label.medium.is_blank() { <p>{artwork.label.medium}</p> }
     <p>"{words.shares(artwork.total_shares)}, {owners}"</p>
   </hgroup>
+}
+
+view Ownership(artwork: ArtworkPage, may_change: Bool) {
+  var is_entering_offer = false
+
+  <section class="stack">
+    <header class="row">
+      <h2>
+        if artwork.is_sold { "Owners at the sale" } else { "Owners" }
+      </h2>
+      if may_change {
+        <button class="primary end" on.click={@is_entering_offer = true}>"Enter an offer"</button>
+      }
+    </header>
+    <OwnersTable owners={artwork.owners}/>
+    if @is_entering_offer {
+      <OfferDialog
+        artwork_id={artwork.id}
+        title={artwork.label.title}
+        on.close={@is_entering_offer = false}
+      />
+    }
+  </section>
 }

@@ -2,6 +2,8 @@
 import locale
 import ../../share/limits { max_shares }
 import ../../src/model/artwork { Label }
+import ../../src/model/offer { Outcome }
+import ../../src/model/terms { Currency, Money, Terms }
 
 pub fn shares(count: Int) -> Text {
   "{count.with_commas()} {if count == 1 { "share" } else { "shares" }}"
@@ -20,4 +22,28 @@ pub fn byline(label: Label) -> Text {
 pub fn read_count(typed: Str) -> Int? {
   count = try typed.trim().replace(",", "").to_int()
   if 0 <= count <= max_shares { count } else { none }
+}
+
+// Whole amounts have no cents.
+pub fn money(amount: Money, currency: Currency) -> Text {
+  locale.money(amount, currency.code, decimals: if amount.units % 100 == 0 { 0 } else { 2 })
+}
+
+// What some of the shares come to at the offered price, which may not be a whole number of cents.
+pub fn value_of(count: Int, total: Int, terms: Terms) -> Text {
+  price = Money(terms.price)
+  value = price.mul_div(count, total, :half_up) else panic("it's no more than the price")
+  is_exact = price.units % total * count % total == 0
+  "{if is_exact { "" } else { "about " }}{money(value, terms.currency)}"
+}
+
+pub fn deadline(at: Moment) -> Text {
+  "{locale.moment_date(at, :month_and_day)}, {locale.moment_time(at)}"
+}
+
+pub table outcome(result: Outcome) -> Str {
+  :sold       => "Sold"
+  :bought_out => "Bought out"
+  :declined   => "Declined"
+  :withdrawn  => "Withdrawn"
 }

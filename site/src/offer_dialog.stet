@@ -1,0 +1,60 @@
+// Where a director enters an outside offer.
+import locale
+import time
+import widgets/dialog
+import widgets/toasts
+import ../../src/model/terms { Currency }
+import ../../src/offers
+import ./layout { Field }
+
+pub view OfferDialog(artwork_id: Text, title: Str, on.close) {
+  var today = locale.local_date(Clock.now()) else time.date(Clock.now())
+
+  <dialog.AlertDialog aria-label="Enter an offer" class="form-dialog" on.close={on.close()}>
+    <h2>"Enter an offer for " <i>{title}</i></h2>
+    <form
+      on.submit={
+        // allow(unchecked-edit): The deadlines are only suggestions, and replace nothing.
+        await Server.offers.enter(artwork_id, form)
+        toasts.show("The offer is open for voting.", kind: :success)
+        await on.close()
+      }
+    >
+      <Field label="Buyer" name="buyer" required autocomplete="off" autofocus/>
+      <div class="pair">
+        <Field label="Price for the whole work" name="price" inputmode="decimal" required/>
+        <div>
+          <label>
+            "Currency"
+            <select name="currency" value="usd">
+              for currency in Currency.all {
+                <option value={currency.name}>{currency.code}</option>
+              }
+            </select>
+          </label>
+        </div>
+        <Deadline label="Voting ends" name="voting_ends" day={@today.plus_days(7)}/>
+        <Deadline label="Pledging ends" name="pledging_ends" day={@today.plus_days(14)}/>
+      </div>
+      <label>"Remarks for the owners" <textarea name="remarks" rows="2"></textarea></label>
+      <p class="muted">
+        "The terms can't be edited. You can withdraw the offer until voting ends."
+      </p>
+      <footer>
+        <button class="primary">"Put it to the owners"</button>
+        <button type="button" on.click={on.close()}>"Cancel"</button>
+      </footer>
+    </form>
+  </dialog.AlertDialog>
+}
+
+// It suggests the end of that working day.
+view Deadline(label: Str, name: HtmlName, day: time.Date?) {
+  <Field
+    label={label}
+    name={name}
+    type="datetime-local"
+    value={if day is some(date) { "{date}T18:00" } else { "" }}
+    required
+  />
+}

@@ -1,0 +1,64 @@
+// An offer: its terms, how far it has got, and where every owner stands.
+import locale
+import ../../src/reports { Report, Tally }
+import ./bars { VoteBar }
+import ./words
+
+pub view OfferHeading(offer: Report) {
+  live terms = offer.terms
+
+  <header class="offer-heading">
+    <hgroup>
+      <h2>"Offer from {@terms.buyer}"</h2>
+      <p>"Entered on {locale.moment_date(offer.entered_at)}"</p>
+    </hgroup>
+    <p class="price">
+      <strong>{words.money(@terms.price, @terms.currency)}</strong>
+      <span>"{words.value_of(1, offer.tally.total, @terms)} a share"</span>
+    </p>
+  </header>
+  if not @terms.remarks.is_blank() { <p class="remarks">{@terms.remarks}</p> }
+}
+
+pub view Steps(offer: Report) {
+  live stage = offer.stage
+
+  <ol class="steps">
+    <Step name="Vote" is_current={@stage == :voting}>
+      if @stage == :voting { "Until {words.deadline(offer.terms.voting_ends)}" } else { "Ended" }
+    </Step>
+    <Step name="Buyout" is_current={@stage == :buyout}>
+      match @stage {
+        :voting | :buyout => "Until {words.deadline(offer.terms.pledging_ends)}"
+        :decided(:sold | :bought_out) => "Ended"
+        :decided(_) => "Not needed"
+      }
+    </Step>
+    <Step name="Outcome" is_current={@stage is :decided(_)}>
+      if @stage is :decided(_) { "To be recorded" } else { "Recorded by the director" }
+    </Step>
+  </ol>
+}
+
+view Step(name: Str, is_current: Bool, children: view()) {
+  <li aria-current={if is_current { "step" }}>
+    <b>{name}</b><span>children()</span>
+  </li>
+}
+
+pub view VoteCount(offer: Report) {
+  <div class="count">
+    <p class="headline">{vote_headline(offer.tally, is_voting: offer.stage == :voting)}</p>
+    <VoteBar offer={offer}/>
+  </div>
+}
+
+fn vote_headline(tally: Tally, is_voting: Bool) -> Text {
+  counted: Text = "{tally.selling.with_commas()} of {words.shares(tally.total)}"
+  needed = tally.majority.with_commas()
+  if is_voting {
+    "{counted} for selling so far. A sale needs {needed}."
+  } else {
+    "{counted} voted to sell. A sale needed {needed}."
+  }
+}
