@@ -5,6 +5,7 @@
 
 :root {
   --radius: 4px;
+  --font-size: 15px;
   --font-heading: "Iowan Old Style", "Palatino Linotype", Palatino, Georgia, "Liberation Serif", serif;
 }
 
@@ -41,12 +42,12 @@ fieldset[name=code] { display: contents }
 .owner-row > button { align-self: start }
 
 /* An artwork */
-.artwork { display: grid; grid-template-columns: 19rem minmax(0, 1fr); gap: 3rem; align-items: start }
+.artwork { display: grid; grid-template-columns: 18rem minmax(0, 1fr); gap: 3rem; align-items: start }
 .sections { display: grid; grid-template-columns: minmax(0, 1fr); gap: 2.5rem }
 .wall-label h1 { font-style: italic; font-size: 2rem }
 .wall-label .byline { font-size: 1.1rem; color: var(--foreground) }
 .owner-name { display: inline-flex; align-items: center; gap: .5rem }
-.owner-name small { color: var(--muted-foreground) }
+.owner-name small { display: inline; color: var(--muted-foreground) }
 .part { display: grid; grid-template-columns: minmax(2rem, 1fr) 3.5rem; gap: .5rem; align-items: center; text-align: end }
 .track { height: .5rem; background: var(--secondary) }
 .track > span { display: block; height: 100%; background: var(--primary-text) }
@@ -80,7 +81,7 @@ fieldset[name=code] { display: contents }
 .steps span { font-size: .875rem }
 
 .count, .count figure { display: grid; grid-template-columns: minmax(0, 1fr); gap: .6rem; margin: 0 }
-.headline { font-weight: 500 }
+.headline { font-size: 1.1rem; max-width: none }
 .bar { position: relative; display: flex; height: 2.5rem }
 .segment {
   display: flex; flex-basis: 0; align-items: center; justify-content: center; min-width: 0;
@@ -102,9 +103,16 @@ fieldset[name=code] { display: contents }
 .swatch { display: inline-block; width: .7rem; height: .7rem; margin-inline-end: .4rem; background: var(--tone) }
 .swatch.open { outline: 1px solid var(--input); outline-offset: -1px }
 
-.move { background: var(--muted) }
+.move { background: var(--card); box-shadow: 0 2px 12px rgb(0 0 0 / .06) }
 .choice { display: grid; align-content: start; justify-content: stretch; gap: .25rem; padding: 1rem; border: 1px solid var(--input); background: var(--card); text-align: start; white-space: normal }
 .choice strong { font: 500 1.35rem var(--font-heading); color: var(--tone) }
 .choice:hover { border-color: var(--tone) }
 .choice[aria-pressed=true] { border-color: var(--tone); background: var(--tone-soft); box-shadow: inset 0 0 0 1px var(--tone) }
 .choice[aria-pressed=true] strong::after { content: " ✓" }
+.pledge-row { align-items: start }
+.pledge-row > div { flex: 1 1 11rem }
+.pledge-row > button { margin-top: 1.65rem }
+.move output { font-weight: 500 }
+.move output:empty { display: none }
+.move > footer { padding-top: .75rem; border-top: 1px solid var(--border) }
+.move > footer > p { flex: 1 1 16rem; max-width: none }

@@ -21,6 +21,26 @@ pub view VoteBar(offer: Report) {
   </figure>
 }
 
+// The whole bar is the shares that are being sold.
+pub view CoverBar(offer: Report) {
+  live buyout = offer.buyout
+
+  <figure class="cover-bar">
+    <div class="bar" aria-hidden="true">
+      for line in offer.lines if line.pledged > 0 {
+        <Segment kind="keep" name={line.name} count={line.pledged}/>
+      }
+      if @buyout.uncovered > 0 {
+        <Segment kind="open" name="Uncovered" count={@buyout.uncovered}/>
+      }
+    </div>
+    <figcaption class="key">
+      <Key kind="keep" label="Pledged" count={@buyout.covered}/>
+      <Key kind="open" label="Uncovered" count={@buyout.uncovered}/>
+    </figcaption>
+  </figure>
+}
+
 table place(vote: Vote?) -> Int {
   some(:sell) => 0
   none        => 1

@@ -28,7 +28,7 @@ view Layout(children: view()) {
 pub view Entrance(children: view()) in Layout {
   <main class="flow narrow entrance">
     <hgroup>
-      <Icon name={icons.frame}/>
+      <Icon name={icons.scale}/>
       <p class="wordmark">{app_name}</p>
       <p>"Co-owners vote on an offer, and those who would keep the work may buy out the rest."</p>
     </hgroup>
@@ -47,7 +47,7 @@ pub view Shell(children: view()) in Layout {
 
   <div class="shell">
     <header>
-      <a class="brand" href="/"><Icon name={icons.frame}/>{app_name}</a>
+      <a class="brand" href="/"><Icon name={icons.scale}/>{app_name}</a>
       <nav>
         <a href="/" aria-current={if @section == "artworks" { "page" }}>
           <Icon name={icons.images}/>"Collection"

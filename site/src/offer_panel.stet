@@ -1,7 +1,7 @@
 // An offer: its terms, how far it has got, and where every owner stands.
 import locale
 import ../../src/reports { Report, Tally }
-import ./bars { VoteBar }
+import ./bars { CoverBar, VoteBar }
 import ./words
 
 pub view OfferHeading(offer: Report) {
@@ -30,7 +30,7 @@ pub view Steps(offer: Report) {
     <Step name="Buyout" is_current={@stage == :buyout}>
       match @stage {
         :voting | :buyout => "Until {words.deadline(offer.terms.pledging_ends)}"
-        :decided(:sold | :bought_out) => "Ended"
+        :decided(_) if has_buyout(offer) => "Ended"
         :decided(_) => "Not needed"
       }
     </Step>
@@ -61,4 +61,28 @@ fn vote_headline(tally: Tally, is_voting: Bool) -> Text {
   } else {
     "{counted} voted to sell. A sale needed {needed}."
   }
+}
+
+pub view CoverCount(offer: Report) {
+  <div class="count">
+    <p class="headline">{cover_headline(offer)}</p>
+    <CoverBar offer={offer}/>
+  </div>
+}
+
+fn cover_headline(offer: Report) -> Text {
+  (buyout, selling) = (offer.buyout, words.shares(offer.tally.selling))
+  if buyout.uncovered == 0 {
+    return "The keepers covered {selling}, for {words.money(buyout.owed, offer.terms.currency)}."
+  }
+
+  counted: Text = "{buyout.uncovered.with_commas()} of {selling} on sale"
+  if offer.stage != :buyout { return "{counted} went uncovered." }
+  cost = words.money(buyout.still_to_raise, offer.terms.currency)
+  "{counted} still uncovered. Stopping the sale takes {cost} more."
+}
+
+// Whether the keepers have, or had, a sale to stop.
+pub fn has_buyout(offer: Report) -> Bool {
+  offer.stage is :buyout | :decided(:sold | :bought_out) and offer.tally.selling < offer.tally.total
 }

@@ -1,8 +1,10 @@
 // An offer that's still open, with whatever this person can do about it.
-import ../../src/reports { Report }
+import ../../src/reports { Line, Report }
 import ./ballot { Ballot }
-import ./offer_panel { OfferHeading, Steps, VoteCount }
+import ./offer_panel { CoverCount, OfferHeading, Steps, VoteCount, has_buyout }
+import ./pledge_form { PledgeCard }
 import ./stakes_table { StakesTable }
+import ./words
 
 pub view OpenOffer(offer: Report) {
   live me = offer.lines.first_where(line => line.is_me)
@@ -10,8 +12,25 @@ pub view OpenOffer(offer: Report) {
   <section class="offer">
     <OfferHeading offer={offer}/>
     <Steps offer={offer}/>
-    <VoteCount offer={offer}/>
-    if @me is some(me) and offer.stage == :voting { <Ballot offer={offer} me={me}/> }
+    if has_buyout(offer) { <CoverCount offer={offer}/> } else { <VoteCount offer={offer}/> }
+    if @me is some(me) { <YourMove offer={offer} me={me}/> }
+    if has_buyout(offer) { <VoteCount offer={offer}/> }
     <StakesTable offer={offer}/>
   </section>
+}
+
+view YourMove(offer: Report, me: Line) {
+  match offer.stage {
+    :voting => <Ballot offer={offer} me={me}/>
+    :buyout if me.vote != :sell => <PledgeCard offer={offer} me={me}/>
+    :buyout => <div class="card stack move">
+      <h3>
+        "You'll get {words.money(me.proceeds, offer.terms.currency)} for your {words.shares(me.shares)}"
+      </h3>
+      <p>
+        "That's the same whether the buyer pays it or the keepers do. There's nothing more to do."
+      </p>
+    </div>
+    :decided(_) => {}
+  }
 }

@@ -1,17 +1,15 @@
-// Every owner's vote, and what each way of ending the offer would mean for them.
+// Every owner's vote and pledge, and what each way of ending the offer would mean for them.
 import extra/data_table
+import extra/data_table { Column }
+import ../../src/model/offer { Stage }
+import ../../src/model/terms { Currency }
 import ../../src/reports { Line, Report }
 import ./owners { OwnerName }
 import ./words
 
 pub view StakesTable(offer: Report) {
   live currency = offer.terms.currency
-  live columns = [
-    data_table.column("name", "Owner"),
-    data_table.column("vote", "Vote"),
-    data_table.column("shares", "Shares", numeric: true),
-    data_table.column("proceeds", "If it's sold", numeric: true),
-  ]
+  live columns = columns_for(offer.stage)
   live table = data_table.table(offer.lines, line => line.id, @columns, is_paged: false)
 
   <data_table.Table table={@table} label="Owners" class="stakes">
@@ -20,10 +18,60 @@ pub view StakesTable(offer: Report) {
         "name" => <OwnerName name={line.name} is_me={line.is_me}/>
         "vote" => <VoteBadge line={line}/>
         "shares" => "{line.shares.with_commas()}"
-        else => "{words.money(line.proceeds, @currency)}"
+        "pledged" => "{pledge_of(line)}"
+        "proceeds" => "Gets {words.money(line.proceeds, @currency)}"
+        "buyout" => "{in_buyout(line, @currency)}"
+        else => "{shares_after_buyout(line).with_commas()}"
       }
     }
   </data_table.Table>
+}
+
+fn columns_for(stage: Stage) -> List<Column> {
+  basics: List<Column> = [
+    data_table.column("name", "Owner", width: 200),
+    data_table.column("vote", "Vote", width: 96),
+    figure("shares", "Shares"),
+  ]
+
+  basics + match stage {
+    :voting => [figure("proceeds", "If it's sold")]
+    :buyout => [
+      figure("pledged", "Pledged"),
+      figure("proceeds", "If it's sold"),
+      worked_out("buyout", "If bought out"),
+    ]
+    :decided(:sold) => [figure("proceeds", "Payment")]
+    :decided(:bought_out) => [
+      figure("pledged", "Pledged"),
+      worked_out("after", "Shares after"),
+      worked_out("buyout", "Payment"),
+    ]
+    :decided(_) => []
+  }
+}
+
+fn figure(field: Str, label: Str) -> Column { data_table.column(field, label, numeric: true) }
+
+fn worked_out(field: Str, label: Str) -> Column {
+  data_table.column(field, label, sortable: false, numeric: true, has_data: false)
+}
+
+fn pledge_of(line: Line) -> Text {
+  if line.pledged == 0 {
+    return if line.has_passed { "Passed" } else { "–" }
+  }
+
+  "{line.pledged.with_commas()}{if line.has_passed { ", passed" } else { "" }}"
+}
+
+fn in_buyout(line: Line, currency: Currency) -> Text {
+  if line.vote == :sell { return "Gets {words.money(line.proceeds, currency)}" }
+  if line.pledged == 0 { "–" } else { "Pays {words.money(line.cost, currency)}" }
+}
+
+fn shares_after_buyout(line: Line) -> Int {
+  if line.vote == :sell { 0 } else { line.shares + line.pledged }
 }
 
 view VoteBadge(line: Line) {

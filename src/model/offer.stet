@@ -120,7 +120,7 @@ pub fn Offer.pledge(edit self, owner_id: Str, count: Pledge, now: Moment) {
   available = @uncovered() + stake.pledged
   if count > available {
     most = available.with_noun("share", "shares")
-    fail calls.invalid("Only {most} can still be yours. Pledge that many or fewer.", field: "count")
+    fail calls.invalid("Only {most} can still be yours. Pledge that many or fewer.")
   }
 
   @stakes[owner_id] = Stake { ..stake, pledged: count, has_passed: false }
