@@ -62,9 +62,9 @@ fieldset[name=code] { display: contents }
 }
 
 /* An offer. Selling is ochre and keeping is teal, wherever they appear. */
-.sell { --tone: light-dark(#a4560f, #e3a055); --tone-soft: light-dark(#fbeedd, #3a2a16) }
-.keep { --tone: light-dark(#1f5f6b, #74bcc8); --tone-soft: light-dark(#e0f0f2, #17343a) }
-.badge:is(.sell, .keep) { background: var(--tone-soft); color: var(--tone) }
+.sell, .sold { --tone: light-dark(#a4560f, #e3a055); --tone-soft: light-dark(#fbeedd, #3a2a16) }
+.keep, .bought_out { --tone: light-dark(#1f5f6b, #74bcc8); --tone-soft: light-dark(#e0f0f2, #17343a) }
+.badge:is(.sell, .sold, .keep, .bought_out) { background: var(--tone-soft); color: var(--tone) }
 
 .offer { display: grid; grid-template-columns: minmax(0, 1fr); gap: 1.5rem }
 .offer-heading { display: flex; flex-wrap: wrap; justify-content: space-between; gap: .5rem 2rem; align-items: start }
@@ -116,3 +116,15 @@ fieldset[name=code] { display: contents }
 .move output:empty { display: none }
 .move > footer { padding-top: .75rem; border-top: 1px solid var(--border) }
 .move > footer > p { flex: 1 1 16rem; max-width: none }
+
+/* Outcomes and history */
+.verdict { border-inline-start: 4px solid var(--tone, var(--input)) }
+.effect { font-size: 1.1rem }
+.statement { width: 100%; max-width: 52rem; margin-inline: auto }
+.timeline time { flex: 0 0 7rem }
+.timeline li > div { overflow-wrap: anywhere }
+
+@media print {
+  .screen-only { display: none }
+  .bar, .swatch { print-color-adjust: exact }
+}

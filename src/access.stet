@@ -4,7 +4,7 @@ import calls
 import server/backend { User }
 import server/private_rows
 import server/private_rows { Private }
-import ./model/artwork { Artwork }
+import ./model/artwork { Artwork, ClosedOffer, Label }
 import ./roles { Role }
 import ./state { State }
 
@@ -29,6 +29,10 @@ pub fn artwork(db: State, user: User, id: Str) -> Artwork {
   fail calls.not_found("That artwork isn't in your collection.")
 }
 
+pub fn may_see_artwork(db: State, user: User, id: Str) -> Bool {
+  db.artworks.get(id) is some(stored) and open_artwork(user, stored) is not none
+}
+
 // Every artwork that the user may see, by id, oldest first.
 pub fn artworks(db: State, user: User) -> Map<Text, Artwork> {
   ids = if is_director(user) {
@@ -43,4 +47,35 @@ pub fn artworks(db: State, user: User) -> Map<Text, Artwork> {
   }
 
   found
+}
+
+// ## Closed offers
+
+// This is all that a former owner may see of an artwork.
+pub data PastOffer { artwork_id: Text, number: Int, label: Label, closed: ClosedOffer }
+
+// The artwork's closed offers that the user took part in.
+pub fn open_past_offers(user: User, stored: Private<Artwork>) -> List<PastOffer> {
+  claim every past in result { past.closed.offer.stakes.has(user.id) }
+
+  saved = stored.read(private_rows.read_as(stored.owner)) else return []
+  past_offers_of(stored.owner, saved).filter(past => past.closed.offer.stakes.has(user.id))
+}
+
+// Whoever may see an artwork may see all of its history.
+pub fn past_offer(db: State, user: User, artwork_id: Str, number: Int) -> PastOffer {
+  missing = calls.not_found("There's no such statement in your collection.")
+  stored = db.artworks.get(artwork_id) else fail missing
+  visible = match open_artwork(user, stored) {
+    some(seen) => past_offers_of(artwork_id, seen)
+    none => open_past_offers(user, stored)
+  }
+
+  visible.first_where(past => past.number == number) else fail missing
+}
+
+fn past_offers_of(artwork_id: Str, saved: Artwork) -> List<PastOffer> {
+  List.filled_by(saved.closed_offers.size, i => {
+    PastOffer { artwork_id, number: i + 1, label: saved.label, closed: saved.closed_offers[i] }
+  })
 }

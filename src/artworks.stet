@@ -3,6 +3,8 @@ import fields
 import server/backend { Now, User }
 import ./access
 import ./account
+import ./history
+import ./history { Event }
 import ./model/artwork { Artwork, Label }
 import ./reports
 import ./reports { Report }
@@ -19,6 +21,7 @@ pub data ArtworkPage {
   owners: List<Owner>,
   offer: Report?,
   is_sold: Bool,
+  history: List<Event>,
 }
 
 export query one(user: User, db: State, now: Now, id: Text) -> ArtworkPage {
@@ -32,6 +35,7 @@ export query one(user: User, db: State, now: Now, id: Text) -> ArtworkPage {
       reports.report(db, user.id, id, artwork.offer_number(), open, open.stage(now))
     }),
     is_sold: artwork.is_sold(),
+    history: history.events(artwork),
   }
 }
 

@@ -18,7 +18,11 @@ import ./routes
 import ./state { database }
 
 // Only these can look inside a saved artwork. Each in access.stet has a claim about whom it's for.
-claim never uses private_rows.read_as except [access.open_artwork, state.State.rules]
+claim never uses private_rows.read_as except [
+  access.open_artwork,
+  access.open_past_offers,
+  state.State.rules,
+]
 
 fn main() {
   system.private_file_modes()  // so that this machine's other users can't read what it saves

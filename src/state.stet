@@ -27,7 +27,7 @@ pub data ArtworkIndexes { people: store.Index<Text> }
 
 pub ArtworkIndexes is store.Indexes<Text, Private<Artwork>> {
   fn add_keys(edit self, _id: Text, stored: Private<Artwork>) {
-    for id in stored.read_for_index(@people).holdings.keys() { @people.add(id) }
+    for id in stored.read_for_index(@people).people() { @people.add(id) }
   }
 }
 

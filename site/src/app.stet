@@ -9,6 +9,7 @@ import ./collection_screen
 import ./new_artwork_screen
 import ./people_screen
 import ./reset_screens
+import ./statement_screen
 import ./sign_in { SignInForm }
 
 // The page's settings, which an ordinary app leaves as they are.

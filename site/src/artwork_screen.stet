@@ -5,6 +5,7 @@ import ./layout { Shell }
 import ./offer_dialog { OfferDialog }
 import ./open_offer { OpenOffer }
 import ./owners { OwnersTable }
+import ./timeline { Timeline }
 import ./words
 
 view ArtworkScreen(id: Text) at "/artworks/{id}" in Shell {
@@ -16,10 +17,11 @@ view ArtworkScreen(id: Text) at "/artworks/{id}" in Shell {
     <aside class="stack"><WallLabel artwork={@artwork}/></aside>
     <div class="sections">
       if @artwork.offer is some(offer) {
-        <OpenOffer offer={offer}/>
+        <OpenOffer offer={offer} is_director={@is_director}/>
       } else {
         <Ownership artwork={@artwork} may_change={@is_director and not @artwork.is_sold}/>
       }
+      <Timeline artwork_id={id} events={@artwork.history}/>
     </div>
   </div>
 }

@@ -1,21 +1,38 @@
 // An offer that's still open, with whatever this person can do about it.
 import ../../src/reports { Line, Report }
 import ./ballot { Ballot }
+import ./closing { CloseButton }
 import ./offer_panel { CoverCount, OfferHeading, Steps, VoteCount, has_buyout }
 import ./pledge_form { PledgeCard }
 import ./stakes_table { StakesTable }
+import ./verdict { Verdict }
 import ./words
 
-pub view OpenOffer(offer: Report) {
+pub view OpenOffer(offer: Report, is_director: Bool) {
   live me = offer.lines.first_where(line => line.is_me)
 
   <section class="offer">
     <OfferHeading offer={offer}/>
     <Steps offer={offer}/>
+    if offer.stage is :decided(outcome) {
+      <Verdict offer={offer} outcome={outcome}>
+        if is_director {
+          <CloseButton offer={offer} outcome={outcome}/>
+        } else {
+          <p class="muted">"The director will now record this."</p>
+        }
+      </Verdict>
+    }
     if has_buyout(offer) { <CoverCount offer={offer}/> } else { <VoteCount offer={offer}/> }
     if @me is some(me) { <YourMove offer={offer} me={me}/> }
     if has_buyout(offer) { <VoteCount offer={offer}/> }
     <StakesTable offer={offer}/>
+    if is_director and offer.stage == :voting { <CloseButton offer={offer} outcome={:withdrawn}/> }
+    if is_director and offer.stage == :buyout {
+      <p class="muted">
+        "You can record the outcome once every share is covered, every keeper has passed, or the time is up."
+      </p>
+    }
   </section>
 }
 

@@ -38,6 +38,11 @@ pub fn Artwork.is_sold(self) -> Bool { @closed_offers.last()?.outcome == :sold }
 
 pub fn Artwork.has_had_offer(self) -> Bool { @offer is not none or not @closed_offers.is_empty() }
 
+// Everyone who has shares, or had them when an offer was made.
+pub fn Artwork.people(self) -> Set<Text> {
+  Set.of(@holdings.keys() + @closed_offers.flat_map(closed => closed.offer.stakes.keys()))
+}
+
 // An artwork's offers are numbered from 1, so this is the open one's number, or the next one's.
 pub fn Artwork.offer_number(self) -> Int { @closed_offers.size + 1 }
 

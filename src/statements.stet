@@ -1,0 +1,20 @@
+// The record of a closed offer. Its owners can still read it after they've been bought out.
+import server/backend { User }
+import ./access
+import ./model/artwork { Label }
+import ./reports
+import ./reports { Report }
+import ./state { State }
+
+pub data Statement { label: Label, offer: Report, closed_at: Moment, may_see_artwork: Bool }
+
+export query one(user: User, db: State, artwork_id: Text, number: Int) -> Statement {
+  past = access.past_offer(db, user, artwork_id, number)
+  closed = past.closed
+  Statement {
+    label: past.label,
+    offer: reports.report(db, user.id, artwork_id, number, closed.offer, :decided(closed.outcome)),
+    closed_at: closed.closed_at,
+    may_see_artwork: access.may_see_artwork(db, user, artwork_id),
+  }
+}

@@ -1,0 +1,97 @@
+// Recording an outcome, and the statement that it leaves.
+import test_tabs { BrowserTab, css }
+import server/scenarios
+import server/scenarios { day, move_clock }
+import ./gallery { Collector, Gallery, gallery_in_buyout, gallery_with_offer, rows, terms_for }
+import ./main { play }
+import ./offers
+
+fn record(gallery: Gallery, command: Str) -> BrowserTab {
+  tab = gallery.screen_of(gallery.director)
+  tab.click(command)
+  tab.click("Confirm")
+  tab
+}
+
+fn effect_on(gallery: Gallery, owner: Collector) -> List<Text> {
+  owner.client.open_tab("/artworks/{gallery.artwork_id}/offers/1").texts(css(".effect"))
+}
+
+test "recording a buyout moves the shares, and tells each owner their part"
+    with scenarios, test_tabs {
+  play(() => {
+    gallery = gallery_in_buyout()
+    expect gallery.screen_of(gallery.director).count(css(".offer button:not(th *)")) == 0
+    gallery.pledge(gallery.bo, 48)
+    gallery.pledge(gallery.di, 12)
+    expect not gallery.screen_of(gallery.bo.client).is_visible("Record the buyout")
+
+    tab = record(gallery, "Record the buyout")
+    expect tab.is_visible("The keepers have stopped the sale")
+    expect rows(tab, ".stakes") == [
+      "Ann | Sell | 40 | – | 0 | Gets $100,000",
+      "Bo | Keep | 25 | 48 | 73 | Pays $120,000",
+      "Cy | Sell | 20 | – | 0 | Gets $50,000",
+      "Di | Keep | 15 | 12 | 27 | Pays $30,000",
+    ]
+    expect effect_on(gallery, gallery.ann) == ["You get $100,000 for your 40 shares."]
+    expect effect_on(gallery, gallery.di)
+      == ["You pay $30,000 for 12 shares, which brings you to 27."]
+
+    tab.click("See the artwork")
+    expect rows(tab, ".owners") == ["Bo | 73% | 73", "Di | 27% | 27"]
+    expect tab.texts(css(".timeline li > :not(time)"))
+      == ["$250,000 from The Marlow Trust", "Bought out", "Added to the collection"]
+  })
+}
+
+test "a buyout that falls short ends in a sale of everyone's shares" with scenarios, test_tabs {
+  play(() => {
+    gallery = gallery_in_buyout()
+    gallery.pledge(gallery.bo, 59)
+    move_clock(day * 15)
+    tab = record(gallery, "Record the sale")
+    expect tab.is_visible("Statement of offer 1, closed on Mar 16, 2027")
+    expect tab.is_visible("The artwork goes to The Marlow Trust")
+    expect rows(tab, ".stakes")[1] == "Bo | Keep | 25 | Gets $62,500"
+    expect effect_on(gallery, gallery.bo)
+      == ["You get $62,500 for your 25 shares. Your pledge lapses, and you pay nothing."]
+    tab.click("See the artwork")
+    expect tab.is_visible("Owners at the sale") and not tab.is_visible("Enter an offer")
+  })
+}
+
+test "an offer that's declined or withdrawn leaves the way open for another"
+    with scenarios, test_tabs {
+  play(() => {
+    gallery = gallery_with_offer()
+    gallery.vote(gallery.ann, :sell)
+    is_late = each(true, false)
+    if is_late { move_clock(day * 8) }
+    tab = record(
+      gallery,
+      if is_late { "Record the offer as declined" } else { "Withdraw the offer" },
+    )
+    expect effect_on(gallery, gallery.ann) == ["You keep your 40 shares, and pay nothing."]
+    tab.click("See the artwork")
+    expect tab.is_visible(if is_late { "Declined" } else { "Withdrawn" })
+    expect tab.is_visible("Enter an offer")
+  })
+}
+
+test "a seller keeps their statement, and doesn't get later ones" with scenarios {
+  play(() => {
+    gallery = gallery_in_buyout()
+    (id, ann) = (gallery.artwork_id, gallery.ann.client)
+    gallery.pledge(gallery.bo, 60)
+    gallery.close(:bought_out)
+    gallery.director.send(Server.offers.enter(id, terms_for(900_000)))
+    gallery.close(:withdrawn)
+
+    expect not ann.send(Server.statements.one(id, 1)).may_see_artwork
+    expect gallery.di.client.send(Server.statements.one(id, 2)).offer.terms.price == 900_000
+    for number in [0, 2, 3] {
+      expect ann.send(Server.statements.one(id, number)) fails e and e.kind is :not_found
+    }
+  })
+}
