@@ -41,6 +41,15 @@ fieldset[name=code] { display: contents }
 .owner-row > .number { text-align: end }
 .owner-row > button { align-self: start }
 
+/* The collection. A title's link covers its whole card. */
+.tasks i, .exits i { font: italic 1.15rem var(--font-heading) }
+.wall { display: grid; grid-template-columns: repeat(auto-fill, minmax(min(16rem, 100%), 1fr)); gap: 2.5rem 2rem; padding: 0; list-style: none }
+.wall li { position: relative; display: grid; grid-template-columns: minmax(0, 1fr); align-content: start; gap: .2rem; margin: 0; overflow-wrap: anywhere }
+.wall h3 a { color: inherit; font-style: italic; text-decoration: none }
+.wall h3 a::after { content: ""; position: absolute; inset: 0 }
+.wall li:hover h3 a { text-decoration: underline }
+.wall .badge { justify-self: start; margin-top: .3rem }
+
 /* An artwork */
 .artwork { display: grid; grid-template-columns: 18rem minmax(0, 1fr); gap: 3rem; align-items: start }
 .sections { display: grid; grid-template-columns: minmax(0, 1fr); gap: 2.5rem }

@@ -62,6 +62,11 @@ pub fn open_past_offers(user: User, stored: Private<Artwork>) -> List<PastOffer>
   past_offers_of(stored.owner, saved).filter(past => past.closed.offer.stakes.has(user.id))
 }
 
+pub fn own_past_offers(db: State, user: User) -> List<PastOffer> {
+  rows = db.artworks.all_with_key(it => it.people, user.id).values()
+  rows.flat_map(stored => open_past_offers(user, stored))
+}
+
 // Whoever may see an artwork may see all of its history.
 pub fn past_offer(db: State, user: User, artwork_id: Str, number: Int) -> PastOffer {
   missing = calls.not_found("There's no such statement in your collection.")

@@ -1,20 +1,93 @@
-// What the first screen shows: every artwork that someone may see.
-import server/backend { User }
+// What the first screen shows: every artwork that someone may see, and what's waiting for them.
+import server/backend { Now, User }
 import ./access
 import ./model/artwork { Label }
+import ./model/offer { Offer, Stage }
+import ./model/terms { Currency, Money, Terms }
+import ./reports
 import ./state { State }
 
-pub data Card { key id: Text, label: Label, owner_count: Int, total_shares: Int, my_shares: Int }
+pub type Task = vote | pledge | record
+
+// `task` is what the offer needs from this user, if anything.
+pub data OfferSummary { terms: Terms, stage: Stage, uncovered: Int, task: Task? }
+
+pub data Card {
+  key id: Text,
+  label: Label,
+  owner_count: Int,
+  total_shares: Int,
+  my_shares: Int,
+  offer: OfferSummary?,
+  is_sold: Bool,
+}
+
+// Those with an open offer come first, and sold ones last. Otherwise the newest come first.
+export query cards(user: User, db: State, now: Now) -> List<Card> {
+  oldest_first = access.artworks(db, user).map((id, artwork) => Card {
+    id,
+    label: artwork.label,
+    owner_count: artwork.holdings.size,
+    total_shares: artwork.total_shares(),
+    my_shares: artwork.holdings.get(user.id) else 0,
+    offer: artwork.offer.map(open => summary(open, user, now)),
+    is_sold: artwork.is_sold(),
+  })
+
+  oldest_first.reversed().sorted_by(card => (card.is_sold, card.offer is none))
+}
+
+fn summary(offer: Offer, user: User, now: Moment) -> OfferSummary {
+  stage = offer.stage(now)
+  OfferSummary {
+    terms: offer.terms,
+    stage,
+    uncovered: offer.uncovered(),
+    task: task(offer, stage, user),
+  }
+}
+
+fn task(offer: Offer, stage: Stage, user: User) -> Task? {
+  if stage is :decided(_) {
+    return if access.is_director(user) { :record } else { none }
+  }
+
+  stake = try offer.stakes.get(user.id)
+  if stage == :voting {
+    return if stake.vote is none { :vote } else { none }
+  }
+
+  if stake.is_seller() or stake.has_passed { none } else { :pledge }
+}
+
+// A time when the keepers took over this user's shares.
+pub data Exit {
+  artwork_id: Text,
+  number: Int,
+  label: Label,
+  closed_at: Moment,
+  shares: Int,
+  proceeds: Money,
+  currency: Currency,
+}
 
 // The newest come first.
-export query cards(user: User, db: State) -> List<Card> {
-  access.artworks(db, user)
-    .map((id, artwork) => Card {
-      id,
-      label: artwork.label,
-      owner_count: artwork.holdings.size,
-      total_shares: artwork.total_shares(),
-      my_shares: artwork.holdings.get(user.id) else 0,
+export query exits(user: User, db: State) -> List<Exit> {
+  var found = List<Exit>()
+  for past in access.own_past_offers(db, user) {
+    if past.closed.outcome != :bought_out { continue }
+    lines = reports.lines(db, user.id, past.closed.offer)
+    me = lines.first_where(line => line.is_me and line.vote == :sell) else continue
+    found.push(Exit {
+      artwork_id: past.artwork_id,
+      number: past.number,
+      label: past.label,
+      closed_at: past.closed.closed_at,
+      shares: me.shares,
+      proceeds: me.proceeds,
+      currency: past.closed.offer.terms.currency,
     })
-    .reversed()
+  }
+
+  found.sorted_by(exit => exit.closed_at).reversed()
 }
