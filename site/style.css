@@ -35,6 +35,7 @@ fieldset[name=code] { display: contents }
 .long-form { max-width: 44rem }
 .form-dialog { width: 36rem }
 .long-form h2 { margin-top: 1rem }
+.captioned { display: grid; gap: .375rem; font-weight: 500 }
 .pair { display: grid; grid-template-columns: repeat(auto-fit, minmax(min(14rem, 100%), 1fr)); gap: 1rem }
 .owner-row { display: grid; grid-template-columns: 1fr 7rem 4rem auto; gap: .5rem; align-items: baseline }
 .owner-row input, .person-picker input { width: 100% }

@@ -51,6 +51,8 @@ fn set_up_group(name: Str) -> Customer {
   label = Label { title, artist: "Ines Varga" }
   artwork_id = director.send(Server.register.add(label, [ann.with_shares(4), bo.with_shares(6)]))
   gallery = Gallery { director, ann, bo, cy, di, artwork_id }
+  gallery.transfer(bo.id, cy.id, 1)
+  gallery.transfer(cy.id, bo.id, 1)
   director.send(Server.offers.enter(artwork_id, terms_for(500)))
   gallery.close(:withdrawn)
   director.send(Server.offers.enter(artwork_id, terms_for(1_000)))

@@ -35,12 +35,12 @@ export query one(user: User, db: State, now: Now, id: Text) -> ArtworkPage {
       reports.report(db, user.id, id, artwork.offer_number(), open, open.stage(now))
     }),
     is_sold: artwork.is_sold(),
-    history: history.events(artwork),
+    history: history.events(db, artwork),
   }
 }
 
 // The largest holding comes first.
-fn owners(db: State, user: User, artwork: Artwork) -> List<Owner> {
+pub fn owners(db: State, user: User, artwork: Artwork) -> List<Owner> {
   artwork.holdings
     .map((id, shares) => Owner { id, name: account.name_of(db, id), is_me: id == user.id, shares })
     .sorted_by(owner => -owner.shares)

@@ -14,6 +14,7 @@ import ./people { invited }
 import ./register { Allotment }
 import ./offers
 import ./artworks
+import ./artworks { Owner }
 
 pub data Collector { client: TestClient, id: Text }
 
@@ -108,6 +109,14 @@ pub fn Gallery.pass(self, owner: Collector) {
 
 pub fn Gallery.close(self, outcome: Outcome) {
   @director.send(Server.offers.close(@artwork_id, @offer().number, outcome))
+}
+
+pub fn Gallery.seen_owners(self) -> Seen<List<Owner>> {
+  Seen.of(@director.send(Server.artworks.one(@artwork_id)).owners)
+}
+
+pub fn Gallery.transfer(self, from_id: Str, to_id: Str, count: Shares) {
+  @director.send(Server.register.transfer(@artwork_id, @seen_owners(), from_id, to_id, count))
 }
 
 pub fn Gallery.holdings(self) -> List<Text> {

@@ -1,9 +1,13 @@
 // The director's register of artworks and their owners.
 import calls
-import server/backend { Staff, Tx }
+import calls { Seen }
+import server/backend { Staff, Tx, User }
 import server/private_rows { Private }
 import ../share/limits { max_owners, max_shares }
-import ./model/artwork { Artwork, Label }
+import ./access
+import ./artworks
+import ./artworks { Owner }
+import ./model/artwork { Artwork, Label, Transfer }
 import ./model/shares { Holdings, Shares }
 import ./state { State }
 
@@ -31,10 +35,7 @@ fn holdings_from(tx: Tx, owners: [Allotment]) -> Holdings {
   var holdings = Map<Text, Shares>()
   for i, owner in owners {
     field: Text = "owners[{i}].owner_id"
-    if tx.members.get(owner.owner_id) is none {
-      fail calls.invalid("Choose someone who has an account.", field: field)
-    }
-
+    check_has_account(tx, owner.owner_id, field)
     if holdings.has(owner.owner_id) { fail calls.invalid("They're already listed.", field: field) }
     holdings[owner.owner_id] = owner.shares
   }
@@ -44,4 +45,33 @@ fn holdings_from(tx: Tx, owners: [Allotment]) -> Holdings {
   }
 
   holdings
+}
+
+fn check_has_account(tx: Tx, id: Str, field: Str) {
+  if tx.members.get(id) is none {
+    fail calls.invalid("Choose someone who has an account.", field: field)
+  }
+}
+
+// `seen` keeps two directors from both recording the same transfer.
+export mutation transfer(
+  staff: Staff,
+  edit db: State,
+  edit tx: Tx,
+  id: Text,
+  seen: Seen<List<Owner>>,
+  from_id: Text,
+  to_id: Text,
+  count: Shares,
+) {
+  user = User.of_staff(staff)
+  var artwork = access.artwork(db, user, id)
+  seen.check_unchanged(
+    artworks.owners(db, user, artwork),
+    message: "The shares have changed since you saw them. Check them, and try again.",
+  )
+
+  check_has_account(tx, to_id, "to_id")
+  artwork.transfer(Transfer { from_id, to_id, shares: count, at: tx.now })
+  db.save_artwork(id, artwork)
 }

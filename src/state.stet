@@ -118,6 +118,10 @@ fn guard_edits(before: State, after: State, edit tx: saved_state.Tx) {
     "an outcome follows from the votes and pledges",
     all_edits(before, after, (was, now) => rules.closes_rightly(was, now, at)),
   )
+  tx.guard_rule(
+    "between offers, shares move only by a recorded transfer",
+    all_edits(before, after, rules.records_transfer),
+  )
 }
 
 // Tests each artwork that's in both States, and has changed.

@@ -1,6 +1,6 @@
 // These tests break each rule in `State.rules` on purpose. The mutations never do, so nothing else
 // would notice if a rule were weakened or removed. The owners are "a", "b" and so on.
-import ./model/artwork { ClosedOffer, owned, under_offer }
+import ./model/artwork { ClosedOffer, Transfer, owned, under_offer }
 import ./model/offer { Offer, Outcome, Stake, holdings_of, opening, terms_at, voted, week }
 
 // Returns the name of the rule that stops `user_id` from changing an artwork in this way, if any.
@@ -132,4 +132,17 @@ test "the history of offers is never rewritten" {
   expect broken_rule("director", owned([6, 4]), none) is none
   expect broken_rule("director", each(open, closed), none) == only_unused
   expect broken_rule("director", none, each(open, closed)) == only_unused
+}
+
+test "between offers, shares move only by a recorded transfer" {
+  rule = "between offers, shares move only by a recorded transfer"
+  transfers: List<Transfer> = [Transfer { from_id: "b", to_id: "a", shares: 1, at: opening }]
+  (was, now) = (owned([6, 4]), Artwork { ..owned([7, 3]), transfers })
+  expect broken_rule("director", was, now) is none
+  expect broken_rule("director", was, owned([7, 3])) == rule
+  expect broken_rule("director", was, Artwork { ..owned([8, 2]), transfers }) == rule
+  expect broken_rule("director", now, owned([7, 3])) == rule
+
+  sold = closed_as(voted([6, 4], "ss"), :sold)
+  expect broken_rule("director", sold, Artwork { ..now, closed_offers: sold.closed_offers }) == rule
 }

@@ -6,6 +6,7 @@ import ./offer_dialog { OfferDialog }
 import ./open_offer { OpenOffer }
 import ./owners { OwnersTable }
 import ./timeline { Timeline }
+import ./transfer_dialog { TransferDialog }
 import ./words
 
 view ArtworkScreen(id: Text) at "/artworks/{id}" in Shell {
@@ -39,6 +40,7 @@ view WallLabel(artwork: ArtworkPage) {
 
 view Ownership(artwork: ArtworkPage, may_change: Bool) {
   var is_entering_offer = false
+  var is_transferring = false
 
   <section class="stack">
     <header class="row">
@@ -46,10 +48,18 @@ view Ownership(artwork: ArtworkPage, may_change: Bool) {
         if artwork.is_sold { "Owners at the sale" } else { "Owners" }
       </h2>
       if may_change {
-        <button class="primary end" on.click={@is_entering_offer = true}>"Enter an offer"</button>
+        <button class="end" on.click={@is_transferring = true}>"Transfer shares"</button>
+        <button class="primary" on.click={@is_entering_offer = true}>"Enter an offer"</button>
       }
     </header>
     <OwnersTable owners={artwork.owners}/>
+    if @is_transferring {
+      <TransferDialog
+        artwork_id={artwork.id}
+        owners={artwork.owners}
+        on.close={@is_transferring = false}
+      />
+    }
     if @is_entering_offer {
       <OfferDialog
         artwork_id={artwork.id}

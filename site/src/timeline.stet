@@ -12,6 +12,9 @@ pub view Timeline(artwork_id: Str, events: [Event]) {
           <time class="muted">{locale.moment_date(event.at)}</time>
           match event.what {
             :added => <div>"Added to the collection"</div>
+            :transferred(giver, receiver, count) => <div>
+              "{words.shares(count)} passed from {giver} to {receiver}"
+            </div>
             :offer_closed(number, terms, outcome) => {
               <div>
                 <a href="/artworks/{artwork_id}/offers/{number}">

@@ -20,6 +20,8 @@ pub data Label { title: Title, artist: Artist, year: Caption = "", medium: Capti
 
 pub data ClosedOffer { offer: Offer, outcome: Outcome, closed_at: Moment }
 
+pub data Transfer { from_id: Text, to_id: Text, shares: Shares, at: Moment }
+
 // A sold artwork keeps the holdings that it had at the sale.
 pub data Artwork {
   label: Label,
@@ -27,6 +29,7 @@ pub data Artwork {
   holdings: Holdings,
   offer: Offer? = none,
   closed_offers: List<ClosedOffer> = [],
+  transfers: List<Transfer> = [],
 }
   where holdings.size <= max_owners
     and holdings.values().sum() <= max_shares
@@ -45,6 +48,42 @@ pub fn Artwork.people(self) -> Set<Text> {
 
 // An artwork's offers are numbered from 1, so this is the open one's number, or the next one's.
 pub fn Artwork.offer_number(self) -> Int { @closed_offers.size + 1 }
+
+pub fn Artwork.held_by(self, owner_id: Str) -> Int { @holdings.get(owner_id) else 0 }
+
+pub fn Artwork.transfer(edit self, transfer: Transfer) {
+  claim if succeeds {
+    every user_id: Text { rules.all_hold(old self, self, user_id, transfer.at) }
+  }
+
+  if @is_sold() { fail calls.invalid("This artwork has been sold.") }
+  if @offer is not none {
+    fail calls.invalid("Shares can't change hands while an offer is open.")
+  }
+
+  @holdings = holdings_after_transfer(copy @holdings, transfer)
+  @transfers.push(transfer)
+}
+
+fn holdings_after_transfer(take holdings: Holdings, transfer: Transfer) -> Holdings {
+  Transfer { from_id, to_id, shares, .. } = transfer
+  if from_id == to_id {
+    fail calls.invalid("Choose two different people.", field: "to_id")
+  }
+
+  held = holdings.get(from_id) else 0
+  if shares > held {
+    fail calls.invalid("They have only {held.with_noun("share", "shares")}.", field: "count")
+  }
+
+  if shares == held { _ = holdings.swap_remove(from_id) } else { holdings[from_id] = held - shares }
+  holdings[to_id] = (holdings.get(to_id) else 0) + shares
+  if holdings.size > max_owners {
+    fail calls.invalid("An artwork can have up to {max_owners} owners.")
+  }
+
+  holdings
+}
 
 pub fn Artwork.enter_offer(edit self, terms: Terms, now: Moment) {
   claim if succeeds {

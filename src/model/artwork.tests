@@ -55,3 +55,12 @@ test "the director never has a choice of outcomes" {
   covered.pledge("b", 60, opening)
   expect possible_outcomes(covered, each(opening, opening + week * 2)) == [:bought_out]
 }
+
+test "a transfer can't make a 51st owner, but can replace one of 50" {
+  holdings = Map.of(List.filled_by(50, i => i), i => ("{i}", Shares(2)))
+  var artwork = Artwork { ..owned([]), holdings }
+  expect artwork.transfer(Transfer { from_id: "0", to_id: "new", shares: 1, at: opening }) fails e
+    and e.message == "An artwork can have up to 50 owners."
+  artwork.transfer(Transfer { from_id: "0", to_id: "new", shares: 2, at: opening })
+  expect artwork.holdings.size == 50 and artwork.held_by("new") == 2
+}

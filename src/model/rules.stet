@@ -1,7 +1,7 @@
 // How a saved artwork may change, from what it `was` to what it is `now`. `State.rules` asks these
 // of every change. They're written apart from the code that makes the changes, so that they can
 // catch its slips.
-import ./artwork { Artwork, ClosedOffer }
+import ./artwork { Artwork, ClosedOffer, Transfer }
 import ./offer { Offer, Stage, Stake }
 
 // What each method that changes an artwork claims, so that a mutation's proof can rest on it.
@@ -13,6 +13,7 @@ pub spec fn all_hold(was: Artwork, now: Artwork, user_id: Str, at: Moment) -> Bo
     and changes_own_answer(was, now, user_id, at)
     and keeps_history(was, now)
     and closes_rightly(was, now, at)
+    and records_transfer(was, now)
 }
 
 pub fn keeps_total(was: Artwork, now: Artwork) -> Bool {
@@ -100,4 +101,22 @@ fn moves_right_shares(was: Artwork, now: Artwork, closed: ClosedOffer) -> Bool {
     held = now.holdings.get(id) else 0
     held == if stake.vote == :sell { 0 } else { stake.shares + stake.pledged }
   })
+}
+
+// Between offers, shares move only as a transfer that's added to the history says.
+pub fn records_transfer(was: Artwork, now: Artwork) -> Bool {
+  if now.transfers == was.transfers { return was.offer is not none or now.holdings == was.holdings }
+
+  was.offer is none
+    and not was.is_sold()
+    and now.transfers.last() is some(transfer)
+    and now.transfers[..now.transfers.size - 1] == was.transfers
+    and moves_as_recorded(was, now, transfer)
+}
+
+fn moves_as_recorded(was: Artwork, now: Artwork, transfer: Transfer) -> Bool {
+  Transfer { from_id, to_id, shares, .. } = transfer
+  now.held_by(from_id) == was.held_by(from_id) - shares
+    and now.held_by(to_id) == was.held_by(to_id) + shares
+    and was.holdings.all((id, held) => id == from_id or id == to_id or now.held_by(id) == held)
 }
