@@ -21,6 +21,7 @@ pub data ArtworkPage {
   owners: List<Owner>,
   offer: Report?,
   is_sold: Bool,
+  has_had_offer: Bool,
   history: List<Event>,
 }
 
@@ -35,6 +36,7 @@ export query one(user: User, db: State, now: Now, id: Text) -> ArtworkPage {
       reports.report(db, user.id, id, artwork.offer_number(), open, open.stage(now))
     }),
     is_sold: artwork.is_sold(),
+    has_had_offer: artwork.has_had_offer(),
     history: history.events(db, artwork),
   }
 }

@@ -1,6 +1,6 @@
 // The director's register of artworks and their owners.
 import calls
-import calls { Seen }
+import calls { Edit, Seen }
 import server/backend { Staff, Tx, User }
 import server/private_rows { Private }
 import ../share/limits { max_owners, max_shares }
@@ -64,14 +64,34 @@ export mutation transfer(
   to_id: Text,
   count: Shares,
 ) {
-  user = User.of_staff(staff)
-  var artwork = access.artwork(db, user, id)
-  seen.check_unchanged(
-    artworks.owners(db, user, artwork),
-    message: "The shares have changed since you saw them. Check them, and try again.",
-  )
-
+  var artwork = access.artwork(db, User.of_staff(staff), id)
+  check_same_owners(db, staff, artwork, seen)
   check_has_account(tx, to_id, "to_id")
   artwork.transfer(Transfer { from_id, to_id, shares: count, at: tx.now })
   db.save_artwork(id, artwork)
+}
+
+export mutation relabel(staff: Staff, edit db: State, id: Text, change: Edit<Label>) -> Label {
+  artwork = access.artwork(db, User.of_staff(staff), id)
+  label = change.over(artwork.label)
+  db.save_artwork(id, Artwork { ..artwork, label })
+  label
+}
+
+// This is for an artwork that was added by mistake, such as with the wrong total.
+export mutation remove(staff: Staff, edit db: State, id: Text, seen: Seen<List<Owner>>) {
+  artwork = access.artwork(db, User.of_staff(staff), id)
+  check_same_owners(db, staff, artwork, seen)
+  if artwork.has_had_offer() {
+    fail calls.invalid("This artwork has had an offer, so its record has to stay.")
+  }
+
+  db.artworks.remove(id)
+}
+
+fn check_same_owners(db: State, staff: Staff, artwork: Artwork, seen: Seen<List<Owner>>) {
+  seen.check_unchanged(
+    artworks.owners(db, User.of_staff(staff), artwork),
+    message: "The shares have changed since you saw them. Check them, and try again.",
+  )
 }

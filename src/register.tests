@@ -1,6 +1,6 @@
 import test_tabs { css }
 import server/scenarios { kill, start }
-import ./gallery { blue_harbor, collector, new_gallery, rows }
+import ./gallery { blue_harbor, collector, gallery_with_offer, new_gallery, rows }
 import ./main { play }
 import ./collection
 
@@ -46,6 +46,25 @@ test "a collector can't add an artwork" with scenarios {
   })
 }
 
+test "only a director edits or removes an artwork, and not one that has had an offer"
+    with scenarios {
+  play(() => {
+    gallery = gallery_with_offer()
+    relabeling = Server.register.relabel(gallery.artwork_id, Edit.of(blue_harbor, Label {
+      ..blue_harbor,
+      year: "1963",
+    }))
+
+    expect gallery.ann.client.send(relabeling) fails e and e.kind is :forbidden
+    expect gallery.director.send(relabeling).year == "1963"
+
+    removing = Server.register.remove(gallery.artwork_id, gallery.seen_owners())
+    if each(true, false) { gallery.close(:withdrawn) }
+    expect gallery.ann.client.send(removing) fails e and e.kind is :forbidden
+    expect gallery.director.send(removing) fails e and e.message.contains("has had an offer")
+  })
+}
+
 // ## Through the page
 
 test "the director adds an artwork, and is told of an owner who's listed twice"
@@ -75,5 +94,22 @@ test "the director adds an artwork, and is told of an owner who's listed twice"
     tab.click("Add artwork")
     expect tab.texts(css(".wall-label p")) == ["Tomas Reyl, c. 1910", "2,400 shares, 3 owners"]
     expect rows(tab, ".owners") == ["Ann | 62.5% | 1,500", "Bo | 20.83% | 500", "Di | 16.67% | 400"]
+  })
+}
+
+test "the director corrects a label, and then removes the artwork" with scenarios, test_tabs {
+  play(() => {
+    gallery = new_gallery()
+    expect not gallery.screen_of(gallery.ann.client).is_visible("Edit label")
+    tab = gallery.screen_of(gallery.director)
+    tab.click("Edit label")
+    tab.type("Title", "Gray Harbor")
+    tab.click("Save")
+    expect tab.texts(css("h1")) == ["Gray Harbor"]
+
+    tab.click("Edit label")
+    tab.click("Remove this artwork")
+    tab.click("Remove")
+    expect tab.has_text(css(".empty"), "There are no artworks yet.")
   })
 }

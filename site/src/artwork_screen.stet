@@ -1,6 +1,7 @@
 // One artwork: what it is, who owns it, and any offer that's open.
 import ../../src/account
 import ../../src/artworks { ArtworkPage }
+import ./label_dialog { LabelDialog }
 import ./layout { Shell }
 import ./offer_dialog { OfferDialog }
 import ./open_offer { OpenOffer }
@@ -15,7 +16,10 @@ view ArtworkScreen(id: Text) at "/artworks/{id}" in Shell {
 
   <title>{@artwork.label.title}</title>
   <div class="artwork">
-    <aside class="stack"><WallLabel artwork={@artwork}/></aside>
+    <aside class="stack">
+      <WallLabel artwork={@artwork}/>
+      if @is_director { <LabelTools artwork={@artwork}/> }
+    </aside>
     <div class="sections">
       if @artwork.offer is some(offer) {
         <OpenOffer offer={offer} is_director={@is_director}/>
@@ -36,6 +40,17 @@ view WallLabel(artwork: ArtworkPage) {
     if not artwork.label.medium.is_blank() { <p>{artwork.label.medium}</p> }
     <p>"{words.shares(artwork.total_shares)}, {owners}"</p>
   </hgroup>
+}
+
+view LabelTools(artwork: ArtworkPage) {
+  var is_editing = false
+
+  <div class="row">
+    <button class="small" on.click={@is_editing = true}>"Edit label"</button>
+  </div>
+  if @is_editing {
+    <LabelDialog artwork={artwork} on.close={@is_editing = false}/>
+  }
 }
 
 view Ownership(artwork: ArtworkPage, may_change: Bool) {
