@@ -51,6 +51,17 @@ fieldset[name=code] { display: contents }
 .wall li:hover h3 a { text-decoration: underline }
 .wall .badge { justify-self: start; margin-top: .3rem }
 
+/* Pictures */
+.hung { position: relative; width: 100%; aspect-ratio: 5 / 4; background: var(--secondary) }
+.hung > * { position: absolute; inset: 0; margin: auto }
+.hung > img { max-width: 80%; max-height: 78%; box-shadow: 0 1px 2px rgb(0 0 0 / .35), 0 8px 18px rgb(0 0 0 / .2) }
+.bare-frame { display: grid; place-content: center; justify-items: center; gap: .25rem; width: 60%; height: 60%; border: 1px dashed var(--input); color: var(--muted-foreground) }
+.wall .hung { margin-bottom: .6rem }
+.enlarge { display: block; width: 100%; padding: 0; cursor: zoom-in }
+.close-up { width: 92vw; max-width: 70rem; height: 90dvh }
+.close-up[open] { display: grid; grid-template-rows: auto minmax(0, 1fr); gap: 1rem }
+.close-up > div { position: relative }
+
 /* An artwork */
 .artwork { display: grid; grid-template-columns: 18rem minmax(0, 1fr); gap: 3rem; align-items: start }
 .sections { display: grid; grid-template-columns: minmax(0, 1fr); gap: 2.5rem }

@@ -6,7 +6,7 @@ import server/private_rows
 import server/private_rows { Private }
 import ./model/artwork { Artwork, ClosedOffer, Label }
 import ./roles { Role }
-import ./state { State }
+import ./state { Picture, State }
 
 pub fn is_director(user: User) -> Bool { user.role >= Role.director.rank() }
 
@@ -31,6 +31,10 @@ pub fn artwork(db: State, user: User, id: Str) -> Artwork {
 
 pub fn may_see_artwork(db: State, user: User, id: Str) -> Bool {
   db.artworks.get(id) is some(stored) and open_artwork(user, stored) is not none
+}
+
+pub fn picture(db: State, user: User, artwork_id: Str) -> Picture? {
+  if may_see_artwork(db, user, artwork_id) { db.pictures.get(artwork_id) } else { none }
 }
 
 // Every artwork that the user may see, by id, oldest first.

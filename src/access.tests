@@ -6,6 +6,7 @@ import ./gallery { Gallery, collector, terms_for }
 import ./main { play }
 import ./model/artwork { Label, Title }
 import ./people { invited }
+import ./pictures { dot, upload_of }
 import ./register
 import ./offers
 import ./answers
@@ -51,6 +52,7 @@ fn set_up_group(name: Str) -> Customer {
   label = Label { title, artist: "Ines Varga" }
   artwork_id = director.send(Server.register.add(label, [ann.with_shares(4), bo.with_shares(6)]))
   gallery = Gallery { director, ann, bo, cy, di, artwork_id }
+  director.send(Server.pictures.set(artwork_id, upload_of(dot)))
   gallery.transfer(bo.id, cy.id, 1)
   gallery.transfer(cy.id, bo.id, 1)
   director.send(Server.offers.enter(artwork_id, terms_for(500)))
@@ -64,7 +66,9 @@ fn set_up_group(name: Str) -> Customer {
   Customer {
     people: [ann.client, bo.client],
     staff: [copy director],
-    staff_only: ["/_calls/people/*", "/_calls/register/*", "/_calls/offers/*"],
+    staff_only: [
+      "/_calls/people/*", "/_calls/register/*", "/_calls/offers/*", "/_calls/pictures/*",
+    ],
     refused: [(signed_out, "/_calls/account/my_name")],
     leavers: [(leaver, director.new_call(Server.people.set_disabled(leaver_id, true)))],
   }

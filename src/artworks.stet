@@ -17,6 +17,7 @@ pub Owner is fields.Fields
 pub data ArtworkPage {
   id: Text,
   label: Label,
+  picture_version: Text?,
   total_shares: Int,
   owners: List<Owner>,
   offer: Report?,
@@ -30,6 +31,7 @@ export query one(user: User, db: State, now: Now, id: Text) -> ArtworkPage {
   ArtworkPage {
     id,
     label: artwork.label,
+    picture_version: access.picture(db, user, id)?.version,
     total_shares: artwork.total_shares(),
     owners: owners(db, user, artwork),
     offer: artwork.offer.map(open => {

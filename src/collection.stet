@@ -15,6 +15,7 @@ pub data OfferSummary { terms: Terms, stage: Stage, uncovered: Int, task: Task? 
 pub data Card {
   key id: Text,
   label: Label,
+  picture_version: Text?,
   owner_count: Int,
   total_shares: Int,
   my_shares: Int,
@@ -27,6 +28,7 @@ export query cards(user: User, db: State, now: Now) -> List<Card> {
   oldest_first = access.artworks(db, user).map((id, artwork) => Card {
     id,
     label: artwork.label,
+    picture_version: access.picture(db, user, id)?.version,
     owner_count: artwork.holdings.size,
     total_shares: artwork.total_shares(),
     my_shares: artwork.holdings.get(user.id) else 0,

@@ -87,6 +87,7 @@ export mutation remove(staff: Staff, edit db: State, id: Text, seen: Seen<List<O
   }
 
   db.artworks.remove(id)
+  db.pictures.remove(id)
 }
 
 fn check_same_owners(db: State, staff: Staff, artwork: Artwork, seen: Seen<List<Owner>>) {

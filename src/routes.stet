@@ -1,6 +1,7 @@
 // The server's routes.
 import server/backend
 import server/http
+import server/verbs { Verbs }
 import ./account
 import ./account_mail
 import ./answers
@@ -8,6 +9,7 @@ import ./artworks
 import ./collection
 import ./offers
 import ./people
+import ./pictures
 import ./register
 import ./reset
 import ./statements
@@ -27,9 +29,11 @@ pub fn add(edit router: backend.Router) {
   collection.add_routes(edit router)
   offers.add_routes(edit router)
   people.add_routes(edit router)
+  pictures.add_routes(edit router)
   register.add_routes(edit router)
   reset.add_routes(edit router)
   statements.add_routes(edit router)
+  router.stream("GET /pictures/:id", pictures.send)
   backend.add_sign_out(edit router, database)
   router.background(() => account_mail.send_codes(database))
   router.background(() => account_mail.send_links(database))

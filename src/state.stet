@@ -1,5 +1,6 @@
 // What the server saves, and the rules that it follows. Rows are held in memory, and each change is
 // synced to a log on disk before the reply is sent.
+import server/backend_uploads { SavedFile }
 import server/members
 import server/private_rows
 import server/private_rows { Private }
@@ -13,12 +14,16 @@ import ./model/rules
 pub type UserName = Text
   where not it.is_blank() and it.char_count() <= 100, "Enter a name of up to 100 characters."
 
+// `version` goes in the picture's address, so that a browser notices a new one.
+pub data Picture { file: SavedFile, version: Text }
+
 pub type State {
   // By user id. Show these to others, and not email addresses.
   pub names: store.Table<Text, UserName> = store.Table(),
 
   // By id. A group shares each row, so its `owner` is that id too, and access.stet opens it.
   pub artworks: store.Table<Text, Private<Artwork>, store.InMemory, ArtworkIndexes> = store.Table(),
+  pub pictures: store.Table<Text, Picture> = store.Table(),  // by artwork
 }
 
 pub State is store.Tables
@@ -49,18 +54,23 @@ pub const store_options: saved_state.Options = saved_state.Options {
 pub State is saved_state.Stored {
   keeps_members = true
   keeps_jobs = true
+  keeps_files = true
   staff_role = Role.director.rank()
 
   // This runs after every change, whichever mutation, job or sign-up made it. If a rule is broken,
   // nothing is saved.
   fn rules(before: State, after: State, edit tx: saved_state.Tx) {
-    State { names, artworks } = after
+    State { names, artworks, pictures } = after
     is_director = tx.role >= Role.director.rank()
 
     only_own_name = names.all_changes(before.names, (member_id, _, _) => member_id == tx.user_id)
     kept_own_name =
       tx.keeps_rule("only a director can set someone else's name", only_own_name or is_director)
     proved require kept_own_name
+
+    same_pictures = pictures.all_changes(before.pictures, (_, _, _) => false)
+    kept_pictures = tx.keeps_rule("only a director changes a picture", same_pictures or is_director)
+    proved require kept_pictures
 
     only_director = is_director or artworks.all_changes(before.artworks, (_, old_row, new_row) => {
       old_row is some(was)

@@ -1,4 +1,5 @@
 // One artwork: what it is, who owns it, and any offer that's open.
+import uploads
 import ../../src/account
 import ../../src/artworks { ArtworkPage }
 import ./label_dialog { LabelDialog }
@@ -6,6 +7,7 @@ import ./layout { Shell }
 import ./offer_dialog { OfferDialog }
 import ./open_offer { OpenOffer }
 import ./owners { OwnersTable }
+import ./picture { Enlargeable, PictureButton }
 import ./timeline { Timeline }
 import ./transfer_dialog { TransferDialog }
 import ./words
@@ -17,6 +19,7 @@ view ArtworkScreen(id: Text) at "/artworks/{id}" in Shell {
   <title>{@artwork.label.title}</title>
   <div class="artwork">
     <aside class="stack">
+      <Enlargeable artwork_id={id} version={@artwork.picture_version} title={@artwork.label.title}/>
       <WallLabel artwork={@artwork}/>
       if @is_director { <LabelTools artwork={@artwork}/> }
     </aside>
@@ -47,7 +50,9 @@ view LabelTools(artwork: ArtworkPage) {
 
   <div class="row">
     <button class="small" on.click={@is_editing = true}>"Edit label"</button>
+    <PictureButton artwork_id={artwork.id} has_picture={artwork.picture_version is not none}/>
   </div>
+  <uploads.UploadList group={artwork.id}/>
   if @is_editing {
     <LabelDialog artwork={artwork} on.close={@is_editing = false}/>
   }

@@ -5,6 +5,7 @@ import locale
 import ../../src/account
 import ../../src/collection { Card, Exit, OfferSummary, Task }
 import ./layout { Shell }
+import ./picture { Hung }
 import ./words
 
 view CollectionScreen() at "/" in Shell {
@@ -76,6 +77,7 @@ view ArtworkCard(card: Card) {
   total = card.total_shares.with_commas()
 
   <li>
+    <Hung artwork_id={card.id} version={card.picture_version} title=""/>
     <h3><a href="/artworks/{card.id}">{card.label.title}</a></h3>
     <p>{words.byline(card.label)}</p>
     <p class="muted holding">
