@@ -50,4 +50,7 @@ Who may see and do what
   by a few cents while others are still pledging.
 - An artwork has 2 to 50 owners when it's added, and up to 1,000,000 shares. Once one person owns
   it all, they can still be sent an offer.
+- Owners are mailed when an offer is entered and when it's closed, and keepers when a buyout begins.
+- Anyone may create an account, and sees nothing until a director gives them shares. An invitation
+  can't be withdrawn from someone who has shares, or who took part in an offer.
 - An artwork that was added by mistake can be removed, until it has had an offer.

@@ -5,6 +5,7 @@ import ./access
 import ./model/artwork { Artwork }
 import ./model/offer { Move, Stake, Vote }
 import ./model/shares { Pledge }
+import ./notices
 import ./state { State }
 
 // The offer that an owner is looking at, and what they had answered so far. Passing this back keeps
@@ -34,6 +35,7 @@ fn make_move(user: User, edit db: State, tx: Tx, seen: Seen<Answer>, move: Move)
   var artwork = access.artwork(db, user, id)
   check_up_to_date(seen, artwork, user.id)
   artwork.answer(seen.value.offer_number, tx.user_id, move, tx.now)
+  if move is :vote(_) { notices.plan_buyout_call(edit db, id, artwork, tx.now) }
   db.save_artwork(id, artwork)
 }
 

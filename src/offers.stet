@@ -3,11 +3,13 @@ import server/backend { Staff, Tx, User }
 import ./access
 import ./model/offer { Outcome }
 import ./model/terms { Terms }
+import ./notices
 import ./state { State }
 
 export mutation enter(staff: Staff, edit db: State, edit tx: Tx, artwork_id: Text, terms: Terms) {
   var artwork = access.artwork(db, User.of_staff(staff), artwork_id)
   artwork.enter_offer(terms, tx.now)
+  notices.offer_entered(edit tx, artwork_id, artwork)
   db.save_artwork(artwork_id, artwork)
 }
 
@@ -23,5 +25,6 @@ export mutation close(
 ) {
   var artwork = access.artwork(db, User.of_staff(staff), artwork_id)
   artwork.close_offer(number, outcome, tx.now)
+  notices.offer_closed(edit db, edit tx, artwork_id, artwork)
   db.save_artwork(artwork_id, artwork)
 }

@@ -1,12 +1,15 @@
 // The server's routes.
 import server/backend
 import server/http
+import server/jobs
 import server/verbs { Verbs }
 import ./account
 import ./account_mail
 import ./answers
 import ./artworks
 import ./collection
+import ./notice_mail
+import ./notices
 import ./offers
 import ./people
 import ./pictures
@@ -37,6 +40,10 @@ pub fn add(edit router: backend.Router) {
   backend.add_sign_out(edit router, database)
   router.background(() => account_mail.send_codes(database))
   router.background(() => account_mail.send_links(database))
+  router.background(() => notice_mail.send_notices())
+  router.background(() => {
+    jobs.when_due(database, db => db.buyout_calls.times(it => it.due), notices.call_keepers)
+  })
 }
 
 // Says who sent each request.

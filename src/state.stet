@@ -17,6 +17,9 @@ pub type UserName = Text
 // `version` goes in the picture's address, so that a browser notices a new one.
 pub data Picture { file: SavedFile, version: Text }
 
+// Whom to mail when an offer's voting ends.
+pub data BuyoutCall { at: Moment, title: Text, pledging_ends: Moment, keeper_ids: List<Text> }
+
 pub type State {
   // By user id. Show these to others, and not email addresses.
   pub names: store.Table<Text, UserName> = store.Table(),
@@ -24,6 +27,10 @@ pub type State {
   // By id. A group shares each row, so its `owner` is that id too, and access.stet opens it.
   pub artworks: store.Table<Text, Private<Artwork>, store.InMemory, ArtworkIndexes> = store.Table(),
   pub pictures: store.Table<Text, Picture> = store.Table(),  // by artwork
+
+  // By artwork. Only notices.stet reads these.
+  pub buyout_calls: store.Table<Text, BuyoutCall, store.InMemory, BuyoutCallIndexes> =
+    store.Table(),
 }
 
 pub State is store.Tables
@@ -34,6 +41,12 @@ pub ArtworkIndexes is store.Indexes<Text, Private<Artwork>> {
   fn add_keys(edit self, _id: Text, stored: Private<Artwork>) {
     for id in stored.read_for_index(@people).people() { @people.add(id) }
   }
+}
+
+pub data BuyoutCallIndexes { due: store.Due }
+
+pub BuyoutCallIndexes is store.Indexes<Text, BuyoutCall> {
+  fn add_keys(edit self, _id: Text, call: BuyoutCall) { @due.add(call.at) }
 }
 
 pub fn State.save_artwork(edit self, id: Str, take artwork: Artwork) {
@@ -60,7 +73,7 @@ pub State is saved_state.Stored {
   // This runs after every change, whichever mutation, job or sign-up made it. If a rule is broken,
   // nothing is saved.
   fn rules(before: State, after: State, edit tx: saved_state.Tx) {
-    State { names, artworks, pictures } = after
+    State { names, artworks, pictures, buyout_calls: _ } = after
     is_director = tx.role >= Role.director.rank()
 
     only_own_name = names.all_changes(before.names, (member_id, _, _) => member_id == tx.user_id)

@@ -1,0 +1,85 @@
+// The mail that tells owners about an offer, since they have deadlines to meet. It leaves out the
+// price and the votes, which are only shown to someone who has signed in.
+import json { Json }
+import time
+import server/jobs
+import server/saved_state { Tx }
+import ./model/artwork { Artwork }
+import ./state { BuyoutCall, State }
+
+// With `statement`, the mail links to that closed offer, and not to the artwork.
+pub data Notice {
+  recipient_id: Text,
+  artwork_id: Text,
+  subject: Text,
+  text: Text,
+  statement: Int? = none,
+}
+
+pub Notice is Json { is_saved = true }
+
+pub data Notices {}
+
+pub Notices is jobs.Queue {
+  name = "notices"
+  Value = Notice
+}
+
+pub fn offer_entered(edit tx: Tx, artwork_id: Str, artwork: Artwork) {
+  offer = artwork.offer else return
+  subject: Text = "There's an offer for {artwork.label.title}"
+  text: Text = "Please vote to sell or keep by {in_utc(offer.terms.voting_ends)}."
+  for recipient_id in offer.stakes.keys() {
+    Notices {}.add(edit tx, artwork_id, Notice { recipient_id, artwork_id, subject, text })
+  }
+}
+
+// Call this after each vote. If the votes stay as they are and start a buyout, the keepers are told
+// when voting ends, even if it's the deadline that ends it and nobody is there.
+pub fn plan_buyout_call(edit db: State, artwork_id: Str, artwork: Artwork, now: Moment) {
+  db.buyout_calls.remove(artwork_id)
+  offer = artwork.offer else return
+  at = if offer.stage(now) == :voting { offer.terms.voting_ends } else { now }
+  if offer.stage(at) != :buyout { return }
+
+  db.buyout_calls.put(artwork_id, BuyoutCall {
+    at,
+    title: artwork.label.title,
+    pledging_ends: offer.terms.pledging_ends,
+    keeper_ids: offer.stakes.keys().filter(id => offer.stakes.get(id)?.vote != :sell),
+  })
+}
+
+pub fn call_keepers(edit db: State, edit tx: Tx, artwork_id: Str) {
+  call = db.buyout_calls.get(artwork_id) else panic("a row that's due is there")
+  db.buyout_calls.remove(artwork_id)
+  subject: Text = "Your chance to keep {call.title}"
+  text: Text = "Most of the shares voted to sell. The sale is stopped only if the keepers pledge for all of those by {in_utc(call.pledging_ends)}."
+  for recipient_id in call.keeper_ids {
+    Notices {}.add(edit tx, artwork_id, Notice { recipient_id, artwork_id, subject, text })
+  }
+}
+
+pub fn offer_closed(edit db: State, edit tx: Tx, artwork_id: Str, artwork: Artwork) {
+  db.buyout_calls.remove(artwork_id)
+  closed = artwork.closed_offers.last() else return
+  title = artwork.label.title
+  subject: Text = match closed.outcome {
+    :sold => "{title} has been sold"
+    :bought_out => "The keepers of {title} have bought out the sellers"
+    :declined => "The offer for {title} has been declined"
+    :withdrawn => "The offer for {title} has been withdrawn"
+  }
+
+  (text, statement) = ("Your statement says what that means for you.", artwork.closed_offers.size)
+  for recipient_id in closed.offer.stakes.keys() {
+    notice = Notice { recipient_id, artwork_id, subject, text, statement }
+    Notices {}.add(edit tx, artwork_id, notice)
+  }
+}
+
+// The server doesn't know the reader's time zone.
+fn in_utc(at: Moment) -> Text {
+  clock = time.time_of_day(at)
+  "{time.date(at)} at {clock.hour.zero_pad(2)}:{clock.minute.zero_pad(2)} UTC"
+}

@@ -1,0 +1,86 @@
+import server/scenarios
+import server/scenarios { Checkpoint, checkpoint, day, kill, move_clock, start, wait }
+import ./gallery { gallery_with_offer, new_gallery, terms_for }
+import ./main { play }
+import ./offers
+import ./people
+import ./register
+
+// Waits for the mail to go, and returns each one's recipient and subject.
+fn mailed(since: Checkpoint) -> List<Text> {
+  wait(10s)
+  ["ann", "bo", "cy", "di", "director"].flat_map(name => {
+    since.outgoing_calls("MAIL {name}@").map(it => "{name}: {it.header("subject")}")
+  })
+}
+
+test "the owners are mailed an offer's deadline and its outcome" with scenarios {
+  play(() => {
+    gallery = new_gallery()
+    (id, since) = (gallery.artwork_id, checkpoint())
+    gallery.director.send(Server.offers.enter(id, terms_for(250_000)))
+    expect mailed(since)
+      == ["ann", "bo", "cy", "di"].map(it => "{it}: There's an offer for Blue Harbor")
+    expect since.outgoing_calls("MAIL ann@")[0].body.lines()[..3] == [
+      "Please vote to sell or keep by 2027-03-08 at 12:00 UTC.",
+      "",
+      "https://app.example/artworks/{id}",
+    ]
+
+    gallery.director.send(Server.people.set_disabled(gallery.di.id, true))
+    closing = checkpoint()
+    gallery.close(:withdrawn)
+    expect mailed(closing)
+      == ["ann", "bo", "cy"].map(it => "{it}: The offer for Blue Harbor has been withdrawn")
+    expect closing.outgoing_calls("MAIL bo@")[0].body.contains("/artworks/{id}/offers/1")
+  })
+}
+
+test "the keepers are called when the last vote or the deadline starts a buyout" with scenarios {
+  play(() => {
+    gallery = gallery_with_offer()
+    wait(10s)
+    since = checkpoint()
+    gallery.vote(gallery.ann, :sell)
+    gallery.vote(gallery.cy, :sell)
+    gallery.vote(gallery.bo, :keep)
+    expect mailed(since) == []
+
+    if each(true, false) {
+      gallery.vote(gallery.di, :keep)
+    } else {
+      kill()
+      move_clock(day * 8)
+      start([])
+    }
+
+    expect mailed(since)
+      == ["bo: Your chance to keep Blue Harbor", "di: Your chance to keep Blue Harbor"]
+  })
+}
+
+test "nobody is called to a buyout that a changed vote or a withdrawal has averted" with scenarios {
+  play(() => {
+    gallery = gallery_with_offer()
+    gallery.vote(gallery.ann, :sell)
+    gallery.vote(gallery.cy, :sell)
+    if each(true, false) { gallery.vote(gallery.cy, :keep) } else { gallery.close(:withdrawn) }
+    wait(10s)
+    since = checkpoint()
+    move_clock(day * 8)
+    expect mailed(since) == []
+  })
+}
+
+test "a title with a line break in it doesn't stop the mail" with scenarios {
+  play(() => {
+    gallery = new_gallery()
+    owners = [gallery.ann.with_shares(1), gallery.bo.with_shares(1)]
+    id = gallery.director.send(
+      Server.register.add(artwork.Label { title: "Été\r\nBcc: x", artist: "A" }, owners)
+    )
+    since = checkpoint()
+    gallery.director.send(Server.offers.enter(id, terms_for(5)))
+    expect mailed(since)[0] == "ann: There's an offer for Été  Bcc: x"
+  })
+}
