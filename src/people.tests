@@ -1,4 +1,4 @@
-import test_tabs { open_tab }
+import test_tabs { css, open_tab }
 import server/scenarios { TestClient, anonymous, checkpoint }
 import ./account { mailed_code, signed_in }
 import ./main { play }
@@ -24,17 +24,22 @@ test "a director invites another, demotes them, and disables them" with scenario
   play(() => {
     (office, since) = (signed_in("director").open_tab("/account"), checkpoint())
     office.click("People")
+    office.click("Invite someone")
     office.type("Their name", "ann")
     office.type("Their email", "ann@example.com")
-    office.type("Their role", "director")
+    office.type("Their role", "Director")
     office.click("Invite")
     anonymous().send(Server.reset.set_password(mailed_code("ann", since), "a-password"))
 
     ann = signed_in("ann")
     expect ann.send(Server.people.list()).size == 2
-    office.click("Make ann@example.com collector")
+    office.click("Change ann@example.com")
+    office.click("Make them a collector")
     expect ann.send(Server.people.list()) fails e and e.kind is :forbidden
-    office.click("Disable ann@example.com")
+    office.click("Change ann@example.com")
+    office.click("Disable their account")
+    expect office.texts(css(".people tbody .row")).map(it => it.replace(" ", ""))
+      == ["CollectorDisabled", "Director"]
     expect ann.send(Server.people.list()) fails e and e.kind is :signed_out
   })
 }
