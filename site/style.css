@@ -14,6 +14,7 @@ h1 { font-size: 2.25rem; line-height: 1.15; overflow-wrap: anywhere }
 h2 { font-size: 1.5rem }
 h3 { font-size: 1.25rem }
 .brand { font-size: 1.2rem }
+.dead-end { display: grid; justify-items: center; gap: 1rem; padding: 15vh 1rem; text-align: center }
 .form-card { max-width: 28rem }
 
 /* Signing in */
@@ -22,7 +23,7 @@ h3 { font-size: 1.25rem }
 .entrance > hgroup svg { width: 2.5rem; height: 2.5rem; color: var(--primary-text) }
 .entrance .wordmark { font-size: 2.25rem; line-height: 1.1; color: var(--foreground) }
 .entrance h1 { font-size: 1.5rem }
-.entrance .card { text-align: start }
+.entrance .card { width: 100%; max-width: 24rem; margin-inline: auto; text-align: start }
 .sign-in { width: 100%; max-width: 24rem; margin-inline: auto }
 .signed-out { visibility: hidden }
 .sign-in-again { width: 26rem; border: 0; background: none; box-shadow: none }
@@ -36,7 +37,7 @@ fieldset[name=code] { display: contents }
 .form-dialog { width: 36rem }
 .long-form h2 { margin-top: 1rem }
 .captioned { display: grid; gap: .375rem; font-weight: 500 }
-.pair { display: grid; grid-template-columns: repeat(auto-fit, minmax(min(14rem, 100%), 1fr)); gap: 1rem }
+.pair { display: grid; grid-template-columns: repeat(auto-fit, minmax(min(15rem, 100%), 1fr)); gap: 1rem }
 .owner-row { display: grid; grid-template-columns: 1fr 7rem 4rem auto; gap: .5rem; align-items: baseline }
 .owner-row input, .person-picker input { width: 100% }
 .owner-row > .number { text-align: end }
@@ -44,19 +45,20 @@ fieldset[name=code] { display: contents }
 
 /* The collection. A title's link covers its whole card. */
 .tasks i, .exits i { font: italic 1.15rem var(--font-heading) }
-.wall { display: grid; grid-template-columns: repeat(auto-fill, minmax(min(16rem, 100%), 1fr)); gap: 2.5rem 2rem; padding: 0; list-style: none }
+.wall { display: grid; grid-template-columns: repeat(auto-fill, minmax(min(16rem, 100%), 1fr)); gap: 2.5rem 2rem; margin-top: 2rem; padding: 0; list-style: none }
 .wall li { position: relative; display: grid; grid-template-columns: minmax(0, 1fr); align-content: start; gap: .2rem; margin: 0; overflow-wrap: anywhere }
+.wall li > * { margin: 0 }
 .wall h3 a { color: inherit; font-style: italic; text-decoration: none }
 .wall h3 a::after { content: ""; position: absolute; inset: 0 }
 .wall li:hover h3 a { text-decoration: underline }
-.wall .badge { justify-self: start; margin-top: .3rem }
+.wall li > .badge { justify-self: start; margin-top: .3rem }
 
 /* Pictures */
 .hung { position: relative; width: 100%; aspect-ratio: 5 / 4; background: var(--secondary) }
 .hung > * { position: absolute; inset: 0; margin: auto }
 .hung > img { max-width: 80%; max-height: 78%; box-shadow: 0 1px 2px rgb(0 0 0 / .35), 0 8px 18px rgb(0 0 0 / .2) }
 .bare-frame { display: grid; place-content: center; justify-items: center; gap: .25rem; width: 60%; height: 60%; border: 1px dashed var(--input); color: var(--muted-foreground) }
-.wall .hung { margin-bottom: .6rem }
+.wall li > .hung { margin-bottom: .6rem }
 .enlarge { display: block; width: 100%; padding: 0; cursor: zoom-in }
 .close-up { width: 92vw; max-width: 70rem; height: 90dvh }
 .close-up[open] { display: grid; grid-template-rows: auto minmax(0, 1fr); gap: 1rem }
@@ -68,19 +70,19 @@ fieldset[name=code] { display: contents }
 .wall-label h1 { font-style: italic; font-size: 2rem }
 .wall-label .byline { font-size: 1.1rem; color: var(--foreground) }
 .owner-name { display: inline-flex; align-items: center; gap: .5rem }
-.owner-name small { display: inline; color: var(--muted-foreground) }
+.owner-name > :first-child { flex: none }
+
+/* No name or amount is ever cut short. */
+:is(.owners, .stakes) table { table-layout: auto }
+:is(.owners, .stakes) tbody :is(td, th) { max-width: none; overflow: visible; white-space: normal }
+.owners .part { min-width: min(14rem, 30vw) }
+
+@media (min-width: 48rem) {
+  :is(.owners, .stakes, .people) tbody :is(td, th) { padding-block: .5rem }
+}
 .part { display: grid; grid-template-columns: minmax(2rem, 1fr) 3.5rem; gap: .5rem; align-items: center; text-align: end }
 .track { height: .5rem; background: var(--secondary) }
 .track > span { display: block; height: 100%; background: var(--primary-text) }
-
-@media (max-width: 60rem) {
-  .artwork { grid-template-columns: minmax(0, 1fr); gap: 1.5rem }
-}
-
-@media (max-width: 40rem) {
-  .owner-row { grid-template-columns: 1fr 5rem auto }
-  .owner-row > .number { display: none }
-}
 
 /* An offer. Selling is ochre and keeping is teal, wherever they appear. */
 .sell, .sold { --tone: light-dark(#a4560f, #e3a055); --tone-soft: light-dark(#fbeedd, #3a2a16) }
@@ -90,7 +92,7 @@ fieldset[name=code] { display: contents }
 .offer { display: grid; grid-template-columns: minmax(0, 1fr); gap: 1.5rem }
 .offer-heading { display: flex; flex-wrap: wrap; justify-content: space-between; gap: .5rem 2rem; align-items: start }
 .offer-heading > hgroup { flex: 1 1 16rem; overflow-wrap: anywhere }
-.price { display: grid }
+.price { display: grid; justify-items: end }
 .price strong { font: 500 2.25rem/1.1 var(--font-heading); font-variant-numeric: lining-nums }
 .price span { color: var(--muted-foreground) }
 .remarks { border-inline-start: 2px solid var(--border); padding-inline-start: 1rem; white-space: pre-line; overflow-wrap: anywhere }
@@ -131,7 +133,7 @@ fieldset[name=code] { display: contents }
 .choice[aria-pressed=true] { border-color: var(--tone); background: var(--tone-soft); box-shadow: inset 0 0 0 1px var(--tone) }
 .choice[aria-pressed=true] strong::after { content: " ✓" }
 .pledge-row { align-items: start }
-.pledge-row > div { flex: 1 1 11rem }
+.pledge-row > div:first-child { flex: 1 1 11rem }
 .pledge-row > button { margin-top: 1.65rem }
 .move output { font-weight: 500 }
 .move output:empty { display: none }
@@ -144,6 +146,22 @@ fieldset[name=code] { display: contents }
 .statement { width: 100%; max-width: 52rem; margin-inline: auto }
 .timeline time { flex: 0 0 7rem }
 .timeline li > div { overflow-wrap: anywhere }
+
+/* On a narrow screen the picture sits beside its label, so that the offer stays in view. */
+@media (max-width: 68rem) {
+  .artwork { grid-template-columns: minmax(0, 1fr); gap: 2rem }
+  .artwork > aside { display: grid; grid-template-columns: min(32%, 14rem) minmax(0, 1fr); gap: 1rem; align-items: center }
+  .artwork > aside > :nth-child(n + 3) { grid-column: 1 / -1 }
+}
+
+@media (max-width: 40rem) {
+  .wall-label h1 { font-size: 1.5rem }
+  .artwork .bare-frame small, .owner-row > .number { display: none }
+  .owner-row { grid-template-columns: 1fr 5rem auto }
+  .price { justify-items: start }
+  .pledge-row > div:first-child { flex-basis: 100% }
+  .pledge-row > button { flex-grow: 1; margin-top: 0 }
+}
 
 @media print {
   .screen-only { display: none }

@@ -37,10 +37,10 @@ test "a keeper pledges, and everyone sees the cost and what's still uncovered"
     expect seller.texts(css(".cover-bar .key > span")) == ["Pledged 48", "Uncovered 12"]
     expect segments(seller, ".cover-bar") == ["keep 38 Bo", "keep 10 Di", "open 12 Uncovered"]
     expect rows(seller, ".stakes") == [
-      "Ann | Sell | 40 | – | Gets $100,000 | Gets $100,000",
-      "Bo | Keep | 25 | 38 | Gets $62,500 | Pays $95,000",
-      "Cy (you) | Sell | 20 | – | Gets $50,000 | Gets $50,000",
-      "Di | Keep | 15 | 10 | Gets $37,500 | Pays $25,000",
+      "Ann | Sell | 40 | – | $100,000.00 | Gets $100,000.00",
+      "Bo | Keep | 25 | 38 | $62,500.00 | Pays $95,000.00",
+      "Cy (you) | Sell | 20 | – | $50,000.00 | Gets $50,000.00",
+      "Di | Keep | 15 | 10 | $37,500.00 | Pays $25,000.00",
     ]
 
     tab.click("Take back my pledge")

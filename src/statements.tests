@@ -29,10 +29,10 @@ test "recording a buyout moves the shares, and tells each owner their part"
     tab = record(gallery, "Record the buyout")
     expect tab.is_visible("The keepers have stopped the sale")
     expect rows(tab, ".stakes") == [
-      "Ann | Sell | 40 | – | 0 | Gets $100,000",
-      "Bo | Keep | 25 | 48 | 73 | Pays $120,000",
-      "Cy | Sell | 20 | – | 0 | Gets $50,000",
-      "Di | Keep | 15 | 12 | 27 | Pays $30,000",
+      "Ann | Sell | 40 | – | 0 | Gets $100,000.00",
+      "Bo | Keep | 25 | 48 | 73 | Pays $120,000.00",
+      "Cy | Sell | 20 | – | 0 | Gets $50,000.00",
+      "Di | Keep | 15 | 12 | 27 | Pays $30,000.00",
     ]
     expect effect_on(gallery, gallery.ann) == ["You get $100,000 for your 40 shares."]
     expect effect_on(gallery, gallery.di)
@@ -53,7 +53,7 @@ test "a buyout that falls short ends in a sale of everyone's shares" with scenar
     tab = record(gallery, "Record the sale")
     expect tab.is_visible("Statement of offer 1, closed on Mar 16, 2027")
     expect tab.is_visible("The artwork goes to The Marlow Trust")
-    expect rows(tab, ".stakes")[1] == "Bo | Keep | 25 | Gets $62,500"
+    expect rows(tab, ".stakes")[1] == "Bo | Keep | 25 | $62,500.00"
     expect effect_on(gallery, gallery.bo)
       == ["You get $62,500 for your 25 shares. Your pledge lapses, and you pay nothing."]
     tab.click("See the artwork")

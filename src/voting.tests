@@ -24,10 +24,10 @@ test "the director enters an offer, after a deadline that has passed is refused"
     expect tab.texts(css(".price > *")) == ["€100,000.10", "about €1,000 a share"]
     expect tab.texts(css(".steps span"))[..2] == ["Until Mar 5, 12:00 PM", "Until Mar 15, 6:00 PM"]
     expect rows(tab, ".stakes") == [
-      "Ann | Not voted | 40 | Gets €40,000.04",
-      "Bo | Not voted | 25 | Gets €25,000.03",
-      "Cy | Not voted | 20 | Gets €20,000.02",
-      "Di | Not voted | 15 | Gets €15,000.01",
+      "Ann | Not voted | 40 | €40,000.04",
+      "Bo | Not voted | 25 | €25,000.03",
+      "Cy | Not voted | 20 | €20,000.02",
+      "Di | Not voted | 15 | €15,000.01",
     ]
     expect tab.count(css(".choice")) == 0
   })

@@ -11,7 +11,7 @@ import ./sign_in { SignInAgain }
 const app_name = "Sell or Buy Us Out"
 
 // Goes around every screen.
-view Layout(children: view()) {
+pub view Layout(children: view()) {
   <title>{app_name}</title>
   if Server.session_ended { <SignInAgain/> }
 
@@ -25,7 +25,9 @@ view Layout(children: view()) {
 }
 
 // Goes around the screens that a visitor may see.
-pub view Entrance(children: view()) in Layout {
+pub view Entrance(children: view()) in Layout { <Welcome>children()</Welcome> }
+
+pub view Welcome(children: view()) {
   <main class="flow narrow entrance">
     <hgroup>
       <Icon name={icons.scale}/>

@@ -35,7 +35,7 @@ pub view OwnerName(name: Str, is_me: Bool) {
   <span class="owner-name">
     <Avatar name={name} aria-hidden="true"/>
     <span>
-      {name} if is_me { <small>" (you)"</small> }
+      {name} if is_me { <span class="muted">" (you)"</span> }
     </span>
   </span>
 }

@@ -19,7 +19,7 @@ pub view StakesTable(offer: Report) {
         "vote" => <VoteBadge line={line}/>
         "shares" => "{line.shares.with_commas()}"
         "pledged" => "{pledge_of(line)}"
-        "proceeds" => "Gets {words.money(line.proceeds, @currency)}"
+        "proceeds" => "{words.exact_money(line.proceeds, @currency)}"
         "buyout" => "{in_buyout(line, @currency)}"
         else => "{shares_after_buyout(line).with_commas()}"
       }
@@ -29,19 +29,19 @@ pub view StakesTable(offer: Report) {
 
 fn columns_for(stage: Stage) -> List<Column> {
   basics: List<Column> = [
-    data_table.column("name", "Owner", width: 200),
-    data_table.column("vote", "Vote", width: 96),
+    data_table.column("name", "Owner"),
+    data_table.column("vote", "Vote"),
     figure("shares", "Shares"),
   ]
 
   basics + match stage {
-    :voting => [figure("proceeds", "If it's sold")]
+    :voting => [figure("proceeds", "Proceeds if sold")]
     :buyout => [
       figure("pledged", "Pledged"),
-      figure("proceeds", "If it's sold"),
+      figure("proceeds", "Proceeds if sold"),
       worked_out("buyout", "If bought out"),
     ]
-    :decided(:sold) => [figure("proceeds", "Payment")]
+    :decided(:sold) => [figure("proceeds", "Proceeds")]
     :decided(:bought_out) => [
       figure("pledged", "Pledged"),
       worked_out("after", "Shares after"),
@@ -66,8 +66,8 @@ fn pledge_of(line: Line) -> Text {
 }
 
 fn in_buyout(line: Line, currency: Currency) -> Text {
-  if line.vote == :sell { return "Gets {words.money(line.proceeds, currency)}" }
-  if line.pledged == 0 { "–" } else { "Pays {words.money(line.cost, currency)}" }
+  if line.vote == :sell { return "Gets {words.exact_money(line.proceeds, currency)}" }
+  if line.pledged == 0 { "–" } else { "Pays {words.exact_money(line.cost, currency)}" }
 }
 
 fn shares_after_buyout(line: Line) -> Int {

@@ -29,6 +29,11 @@ pub fn money(amount: Money, currency: Currency) -> Text {
   locale.money(amount, currency.code, decimals: if amount.units % 100 == 0 { 0 } else { 2 })
 }
 
+// In a column, every amount has its cents, so that the digits line up.
+pub fn exact_money(amount: Money, currency: Currency) -> Text {
+  locale.money(amount, currency.code)
+}
+
 // What some of the shares come to at the offered price, which may not be a whole number of cents.
 pub fn value_of(count: Int, total: Int, terms: Terms) -> Text {
   price = Money(terms.price)
