@@ -22,11 +22,11 @@ pub fn open_artwork(user: User, stored: Private<Artwork>) -> Artwork? {
 
 // A stranger gets the same answer as for an artwork that doesn't exist.
 pub fn artwork(db: State, user: User, id: Str) -> Artwork {
-  if db.artworks.get(id) is some(stored) and open_artwork(user, stored) is some(seen) {
-    return seen
-  }
-
-  fail calls.not_found("That artwork isn't in your collection.")
+  missing = calls.not_found("That artwork isn't in your collection.")
+  stored = db.artworks.get(id) else fail missing
+  if open_artwork(user, stored) is some(seen) { return seen }
+  if open_past_offers(user, stored).is_empty() { fail missing }
+  fail calls.not_found("You no longer have shares in that artwork.")
 }
 
 pub fn may_see_artwork(db: State, user: User, id: Str) -> Bool {

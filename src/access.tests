@@ -1,15 +1,19 @@
+import calls { Edit }
 import server/access_test { Customer }
-import server/scenarios { anonymous }
+import server/request_search
+import server/scenarios { TestClient, anonymous }
 import server/two_worlds
 import ./account { joined, signed_in }
-import ./gallery { Gallery, collector, terms_for }
+import ./gallery { Collector, Gallery, blue_harbor, collector, gallery_in_buyout, terms_for }
 import ./main { play }
 import ./model/artwork { Label, Title }
 import ./people { invited }
 import ./pictures { dot, upload_of }
 import ./register
+import ./model/offer { Vote }
 import ./offers
 import ./answers
+import ./artworks
 
 // This fails if a collector can see or change what's another group's, or use what's only for a
 // director. It finds each export by itself.
@@ -26,42 +30,99 @@ test "each route keeps groups of owners apart" with scenarios {
 test "only a director can tell what a collector's email address is" with scenarios {
   set_time_limit(5m)
   two_worlds.run(play, worlds => {
-    (director, (bo, _)) = (signed_in("director"), invited("bo"))
+    (director, bo) = (signed_in("director"), collector("bo"))
     _ = worlds.secretly_either(
       owner: director,
-      outsiders: [bo, anonymous()],
+      outsiders: [bo.client, anonymous()],
       () => director.post_call(Server.people.invite("Ann", "ann@example.com", :collector)),
       () => director.post_call(Server.people.invite("Ann", "amy@example.com", :collector)),
     )
+    try_directing(bo)
   })
 }
 
-// This is called for each of two groups, on one server.
+test "a stranger can't tell that an artwork exists" with scenarios {
+  set_time_limit(5m)
+  two_worlds.run(play, worlds => {
+    (director, ann, bo, eve) =
+      (signed_in("director"), collector("Ann"), collector("Bo"), collector("Eve"))
+    owners = [ann.with_shares(6), bo.with_shares(4)]
+    _ = worlds.secretly(
+      owner: director,
+      outsiders: [eve.client, anonymous()],
+      () => director.post_call(Server.register.add(blue_harbor, owners)),
+    )
+    try_directing(eve)
+  })
+}
+
+test "someone who has been bought out can't tell that there's a new offer" with scenarios {
+  set_time_limit(5m)
+  two_worlds.run(play, worlds => {
+    gallery = gallery_in_buyout()
+    gallery.pledge(gallery.bo, 60)
+    gallery.close(:bought_out)
+    _ = worlds.secretly(
+      owner: gallery.director,
+      outsiders: [gallery.ann.client, anonymous()],
+      () => gallery.director.post_call(Server.offers.enter(gallery.artwork_id, terms_for(900_000))),
+    )
+    try_directing(gallery.ann)
+  })
+}
+
+// two_worlds can't make up these calls by itself.
+fn try_directing(outsider: Collector) {
+  _ = outsider.client.post_call(Server.register.add(blue_harbor, [outsider.with_shares(1)]))
+  _ = outsider.client.post_call(Server.offers.close("", 1, :withdrawn))
+  _ = outsider.client.post_call(Server.pictures.set("", upload_of(dot)))
+}
+
+// This sends generated calls, moves the clock and restarts the server.
+test "no call breaks a rule or panics" (seed: request_search.Seed) with scenarios {
+  set_time_limit(5m)
+  about_accounts: [Str] = [
+    "POST /_calls/people/set_role",
+    "POST /_calls/people/withdraw",
+    "POST /_calls/reset/set_password",
+  ]
+  request_search.run(play, seed, set_up_group, except: about_accounts, requests: 400)
+}
+
+// This is called for each of two groups, on one server. It passes through every stage of an offer,
+// so that each export has a call that works.
 fn set_up_group(name: Str) -> Customer {
   (director, signed_out) = (signed_in("director"), joined("old-{name}"))
   expect signed_out.post("/_calls/sign_out", "").status() == 204
-  (ann, bo, cy, di) = (
-    collector("ann-{name}"),
-    collector("bo-{name}"),
-    collector("cy-{name}"),
-    collector("di-{name}"),
-  )
   (leaver, leaver_id) = invited("left-{name}", :director)
+  (ann, bo) = (collector("ann-{name}"), collector("bo-{name}"))
 
-  title = Title.of("Portrait of {name}") else panic("that's short enough")
-  label = Label { title, artist: "Ines Varga" }
-  artwork_id = director.send(Server.register.add(label, [ann.with_shares(4), bo.with_shares(6)]))
-  gallery = Gallery { director, ann, bo, cy, di, artwork_id }
-  director.send(Server.pictures.set(artwork_id, upload_of(dot)))
-  gallery.transfer(bo.id, cy.id, 1)
-  gallery.transfer(cy.id, bo.id, 1)
-  director.send(Server.offers.enter(artwork_id, terms_for(500)))
-  gallery.close(:withdrawn)
-  director.send(Server.offers.enter(artwork_id, terms_for(1_000)))
-  gallery.vote(bo, :sell)
-  gallery.vote(ann, :keep)
-  gallery.pledge(ann, 2)
-  ann.client.send(Server.answers.set_passed(gallery.seen_by(ann), false))
+  portrait = add_artwork(director, "Portrait of {name}", ann, bo)
+  director.send(Server.pictures.set(portrait.artwork_id, upload_of(dot)))
+  put_to_vote(portrait, bo_votes: :keep)
+  portrait.close(:declined)
+  put_to_vote(portrait, bo_votes: :sell)
+  portrait.pledge(ann, 3)
+  portrait.close(:bought_out)
+
+  study = add_artwork(director, "Study of {name}", ann, bo)
+  put_to_vote(study, bo_votes: :sell)
+  study.pledge(ann, 2)
+  ann.client.send(Server.answers.set_passed(study.seen_by(ann), false))
+
+  // Here the roles are swapped, so that each of them has been bought out of something.
+  bust = add_artwork(director, "Bust of {name}", bo, ann)
+  put_to_vote(bust, bo_votes: :sell)
+  bust.pledge(bo, 3)
+  bust.close(:bought_out)
+
+  mistake = add_artwork(director, "Copy of {name}", ann, bo)
+  director.send(Server.register.remove(mistake.artwork_id, mistake.seen_owners()))
+  sketch = add_artwork(director, "Sketch of {name}", ann, bo)
+  label = director.send(Server.artworks.one(sketch.artwork_id)).label
+  change = Edit.of(label, Label { ..label, year: "1962" })
+  _ = director.send(Server.register.relabel(sketch.artwork_id, change))
+  sketch.transfer(bo.id, ann.id, 1)
 
   Customer {
     people: [ann.client, bo.client],
@@ -72,4 +133,17 @@ fn set_up_group(name: Str) -> Customer {
     refused: [(signed_out, "/_calls/account/my_name")],
     leavers: [(leaver, director.new_call(Server.people.set_disabled(leaver_id, true)))],
   }
+}
+
+// Ann has 2 shares and Bo has 3. They stand in for the gallery's other two owners as well.
+fn add_artwork(director: TestClient, title: Str, ann: Collector, bo: Collector) -> Gallery {
+  label = Label { title: Title.of(title) else panic("that's short enough"), artist: "Ines Varga" }
+  artwork_id = director.send(Server.register.add(label, [ann.with_shares(2), bo.with_shares(3)]))
+  Gallery { director, ann, bo, cy: ann, di: bo, artwork_id }
+}
+
+fn put_to_vote(gallery: Gallery, bo_votes: Vote) {
+  gallery.director.send(Server.offers.enter(gallery.artwork_id, terms_for(1_000)))
+  gallery.vote(gallery.bo, bo_votes)
+  gallery.vote(gallery.ann, :keep)
 }

@@ -5,6 +5,7 @@ import server/scenarios { day, move_clock }
 import ./gallery { Collector, Gallery, gallery_in_buyout, gallery_with_offer, rows, terms_for }
 import ./main { play }
 import ./offers
+import ./artworks
 
 fn record(gallery: Gallery, command: Str) -> BrowserTab {
   tab = gallery.screen_of(gallery.director)
@@ -88,6 +89,7 @@ test "a seller keeps their statement, and doesn't get later ones" with scenarios
     gallery.director.send(Server.offers.enter(id, terms_for(900_000)))
     gallery.close(:withdrawn)
 
+    expect ann.send(Server.artworks.one(id)) fails e and e.message.starts_with("You no longer have")
     expect not ann.send(Server.statements.one(id, 1)).may_see_artwork
     expect gallery.di.client.send(Server.statements.one(id, 2)).offer.terms.price == 900_000
     for number in [0, 2, 3] {
