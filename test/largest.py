@@ -1,0 +1,146 @@
+#!/usr/bin/env python3
+"""Takes the largest artwork that's allowed through a buyout, on the built server.
+
+It has 50 owners, a million shares, the highest price and an 8 MB picture. 24 keepers pledge at the
+same moment, for more shares than there are.
+"""
+import json
+import os
+import re
+import subprocess
+import tempfile
+import time
+import urllib.error
+import urllib.request
+import uuid
+from concurrent.futures import ThreadPoolExecutor
+from datetime import datetime, timedelta, timezone
+from decimal import Decimal
+
+URL = os.environ["URL"]
+PASSWORD = "a-password"
+PRICE = "9999999999.99"
+
+
+class Client:
+    def __init__(self):
+        self.opener = urllib.request.build_opener(
+            urllib.request.ProxyHandler({}), urllib.request.HTTPCookieProcessor()
+        )
+
+    def post(self, export, body, content_type):
+        headers = {"content-type": content_type, "origin": URL, "idempotency-key": str(uuid.uuid4())}
+        request = urllib.request.Request(f"{URL}/_calls/{export}", body, headers)
+        with self.opener.open(request, timeout=30) as reply:
+            return json.loads(reply.read() or "null", parse_float=Decimal)
+
+    def call(self, export, **arguments):
+        return self.post(export, json.dumps(arguments).encode(), "application/json")
+
+
+def signed_in(email):
+    client = Client()
+    client.call("account/sign_in", email=email, password=PASSWORD)
+    return client
+
+
+def wait_for(find):
+    for _ in range(600):
+        if found := find():
+            return found
+        time.sleep(0.05)
+    raise TimeoutError("the server's log never had what was expected")
+
+
+def invite(director, log, number):
+    """Returns the new collector, who has followed the link that the server logged."""
+    email = f"owner{number}@example.com"
+    director.call("people/invite", name=f"Owner {number}", email=email, role="collector")
+    code = wait_for(lambda: re.findall(r"/reset#([\w-]+)", open(log).read())[number:])[0]
+    Client().call("reset/set_password", code=code, password=PASSWORD)
+    return signed_in(email)
+
+
+def add_artwork(director):
+    people = [it for it in director.call("people/list") if it["role"] == "collector"]
+    owners = [{"owner_id": person["id"], "shares": 20_000} for person in people]
+    return director.call("register/add", label={"title": "Large", "artist": "Many"}, owners=owners)
+
+
+def upload(director, artwork_id, picture):
+    arguments = json.dumps({"artwork_id": artwork_id, "upload": 1}).encode()
+    body = (
+        b'--edge\r\ncontent-disposition: form-data; name="arguments"\r\n\r\n' + arguments
+        + b'\r\n--edge\r\ncontent-disposition: form-data; name="upload"; filename="a.png"\r\n'
+        + b"content-type: image/png\r\n\r\n" + picture + b"\r\n--edge--\r\n"
+    )
+    director.post("pictures/set", body, "multipart/form-data; boundary=edge")
+
+
+def enter_offer(director, artwork_id):
+    now = datetime.now(timezone.utc)
+    ends = [f"{now + timedelta(days=days):%Y-%m-%dT%H:%M:%SZ}" for days in (7, 14)]
+    terms = dict(buyer="A museum", price=PRICE, currency="usd", voting_ends=ends[0], pledging_ends=ends[1])
+    director.call("offers/enter", artwork_id=artwork_id, terms=terms)
+
+
+def try_pledge(keeper, seen, count):
+    try:
+        keeper.call("answers/pledge", seen=seen, count=count)
+        return True
+    except urllib.error.HTTPError as refusal:
+        assert "the pledges are final" in refusal.read().decode()
+        return False
+
+
+def play(log):
+    director = signed_in("director@example.com")
+    owners = [invite(director, log, number) for number in range(50)]
+    artwork_id = add_artwork(director)
+
+    picture = b"\x89PNG\r\n\x1a\n".ljust(8_000_000, b"\0")
+    upload(director, artwork_id, picture)
+    assert owners[0].opener.open(f"{URL}/pictures/{artwork_id}?version=1").read() == picture
+
+    enter_offer(director, artwork_id)
+    seen = dict(artwork_id=artwork_id, offer_number=1, pledged=0, has_passed=False)
+    for number, owner in enumerate(owners):
+        owner.call("answers/vote", seen=seen, vote="sell" if number < 26 else "keep")
+
+    # 520,000 shares are on sale, so just 13 of these pledges fit.
+    with ThreadPoolExecutor(24) as pool:
+        taken = pool.map(lambda it: try_pledge(it, {**seen, "vote": "keep"}, 40_000), owners[26:])
+    assert sum(taken) == 13
+
+    director.call("offers/close", artwork_id=artwork_id, number=1, outcome="bought_out")
+    held = [owner["shares"] for owner in director.call("artworks/one", id=artwork_id)["owners"]]
+    assert held == [60_000] * 13 + [20_000] * 11
+
+    lines = owners[0].call("statements/one", artwork_id=artwork_id, number=1)["offer"]["lines"]
+    assert sum(Decimal(line["proceeds"]) for line in lines) == Decimal(PRICE)
+    owed = sum(Decimal(line["proceeds"]) for line in lines if line["vote"] == "sell")
+    assert sum(Decimal(line["cost"]) for line in lines) == owed
+
+
+def main():
+    with tempfile.TemporaryDirectory() as folder:
+        log = f"{folder}/log"
+        settings = dict(
+            os.environ,
+            DATA=f"{folder}/data",
+            SMTP="log",
+            ADMIN_EMAIL="director@example.com",
+            ADMIN_PASSWORD=PASSWORD,
+        )
+        with open(log, "w") as output:
+            server = subprocess.Popen([os.environ["PROGRAM"]], env=settings, stdout=output, stderr=output)
+        try:
+            wait_for(lambda: "listening on" in open(log).read())
+            play(log)
+        finally:
+            server.terminate()
+            server.wait()
+
+
+if __name__ == "__main__":
+    main()
