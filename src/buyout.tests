@@ -73,6 +73,10 @@ test "a keeper passes and rejoins, and the sale goes ahead once both have passed
     tab = gallery.screen_of(gallery.di.client)
     tab.click("Pledge")
     expect tab.is_visible("Enter a whole number of shares.")
+    tab.type("Shares to take over, in all", "61")
+    tab.click("Pledge")
+    expect tab.is_visible("That's more than are left.")
+    expect tab.texts(css("output")) == ["You can pledge for up to 60 shares."]
     pledge_by_form(tab, "5")
     tab.click("Pass")
     tab.click("Yes, pass")

@@ -41,6 +41,8 @@ test "recording a buyout moves the shares, and tells each owner their part"
 
     tab.click("See the artwork")
     expect rows(tab, ".owners") == ["Bo | 73% | 73", "Di | 27% | 27"]
+    expect (tab.attribute(css(".owners tr:has(+ tr .track) .track span"), "style")
+      else "").contains("width: 73%")
     expect tab.texts(css(".timeline li > :not(time)"))
       == ["$250,000 from The Marlow Trust", "Bought out", "Added to the collection"]
   })

@@ -2,8 +2,10 @@
 import test_tabs { css }
 import server/scenarios
 import server/scenarios { day, move_clock, wait }
-import ./gallery { gallery_with_offer, new_gallery, rows, segments }
+import ./gallery { gallery_with_offer, new_gallery, rows, segments, terms_for }
 import ./main { play }
+import ./people { id_of }
+import ./offers
 
 test "the director enters an offer, after a deadline that has passed is refused"
     with scenarios, test_tabs {
@@ -75,5 +77,17 @@ test "the ballot goes from an open screen when the time is up" with scenarios, t
     wait(5s)
     expect tab.texts(css(".steps span")) == ["Ended", "Not needed", "To be recorded"]
     expect tab.count(css(".choice")) == 0
+  })
+}
+
+test "a director who owns shares votes just those" with scenarios, test_tabs {
+  play(() => {
+    gallery = new_gallery()
+    gallery.transfer(gallery.ann.id, id_of(gallery.director, "director"), 8)
+    gallery.director.send(Server.offers.enter(gallery.artwork_id, terms_for(250_000)))
+    tab = gallery.screen_of(gallery.director)
+    tab.click(css(".choice.sell"))
+    expect tab.is_visible("8 of 100 shares for selling so far. A sale needs 51.")
+    expect tab.is_visible("Withdraw the offer")
   })
 }

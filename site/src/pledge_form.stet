@@ -11,7 +11,7 @@ pub view PledgeCard(offer: Report, me: Line) {
   live decision = calls.deciding_on(answer_in(offer, me))
 
   fn pledge(count: Pledge) {
-    if count > 0 and not await confirm_pledge(offer, me, count) { return }
+    if count > 0 and not await confirm_pledge(offer, count) { return }
     await Server.answers.pledge(@decision.seen, count)
   }
 
@@ -54,6 +54,9 @@ view PledgeForm(offer: Report, me: Line, on.pledge: Pledge) {
   <form
     on.submit={
       wanted = @count else fail calls.invalid("Enter a whole number of shares.", field: "count")
+      if wanted > @available {
+        fail calls.invalid("That's more than are left.", field: "count")
+      }
       await on.pledge(wanted)
     }
   >
@@ -99,9 +102,7 @@ fn preview(offer: Report, me: Line, count: Int) -> Text {
   "That costs {cost}, and you'd own {owned}. {effect}"
 }
 
-// The server refuses a pledge that's too large, and says how many are left.
-fn confirm_pledge(offer: Report, me: Line, count: Int) -> Bool {
-  if count > offer.buyout.uncovered + me.pledged { return true }
+fn confirm_pledge(offer: Report, count: Int) -> Bool {
   cost = words.value_of(count, offer.tally.total, offer.terms)
   await dialog.confirm(
     "Pledge {cost} for {words.shares(count)}?",
