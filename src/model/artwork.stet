@@ -125,6 +125,13 @@ pub fn Artwork.close_offer(edit self, number: Int, outcome: Outcome, now: Moment
     every user_id: Text { rules.all_hold(old self, self, user_id, now) }
   }
 
+  // The director can always record what the owners decided.
+  claim if old @offer is some(open)
+      and open.stage(now) == :decided(outcome)
+      and number == (old self).offer_number() {
+    succeeds
+  }
+
   offer = @open_offer(number)
   check_outcome(offer, outcome, now)
   @offer = none

@@ -59,12 +59,16 @@ pub fn Offer.stage(self, now: Moment) -> Stage {
     result == :voting or result == :buyout or result == :decided(:sold)
   }
 
+  // A full buyout always stops the sale, and nobody's shares are taken over by anything less.
+  claim (result == :decided(:bought_out)) == (sellers > others and pledges == sellers)
+
   // Nobody's vote is cut short, and no offer drags on past its deadlines.
   claim if now < @terms.voting_ends
       and every _, it in @stakes { it.pledged == 0 and not it.has_passed } {
     (result == :voting) == any _, it in @stakes { it.vote is none }
   }
 
+  claim if now >= @terms.voting_ends { result != :voting }
   claim if now >= @terms.voting_ends and now >= @terms.pledging_ends { result is :decided(_) }
 
   if @is_voting(now) { return :voting }
@@ -112,6 +116,10 @@ pub fn Offer.pledge(edit self, owner_id: Str, count: Pledge, now: Moment) {
       and (old self).stage(now) == :buyout
       and (old self).covered() - own.pledged + count <= (old self).selling())
   claim if succeeds { @stakes.get(owner_id)?.pledged == count }
+
+  // The keepers never take more shares than the sellers have.
+  claim @stakes.values().sum(it => it.pledged)
+    <= @stakes.values().sum(it => if it.vote == :sell { it.shares } else { 0 })
 
   // So it's this function that refuses too large a pledge, and not the guard on Offer's `where`.
   claim never panics

@@ -19,6 +19,10 @@ pub fn proceeds(offer: Offer) -> List<Money> {
 
 // What a buyout has to raise.
 pub fn owed_to_sellers(offer: Offer) -> Money {
+  claim result.units == range_list(0, offer.stakes.size).sum(i => {
+    if offer.stakes.values()[i].vote == :sell { proceeds(offer)[i].units } else { 0 }
+  })
+
   (stakes, parts) = (offer.stakes.values(), proceeds(offer))
   var owed: Money = 0
   for i, stake in stakes {
