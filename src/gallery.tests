@@ -146,6 +146,6 @@ pub fn segments(tab: BrowserTab, bar: Str) -> List<Text> {
     segment = css("{bar} .segment:nth-child({i + 1})")
     kind = (tab.attribute(segment, "class") else "").replace("segment ", "")
     size = (tab.attribute(segment, "style") else "").replace("flex-grow: ", "").replace(";", "")
-    "{kind} {size} {(tab.attribute(segment, "title") else "").cut(':').0}"
+    "{kind} {size} {(tab.attribute(segment, "data-tip") else "").cut(':').0}"
   })
 }

@@ -40,6 +40,7 @@ test "an owner votes, changes their mind, and sees the others' votes arrive"
   play(() => {
     gallery = gallery_with_offer()
     tab = gallery.screen_of(gallery.bo.client)
+    expect tab.texts(css(".steps [aria-current] > div")) == ["Vote ends in 1 week"]
     expect tab.texts(css(".choice b")) == ["$62,500", "$2,500"]
     tab.click(css(".choice.sell"))
     expect tab.is_visible("You've voted to sell your 25 shares")

@@ -54,7 +54,7 @@ table kind_of(vote: Vote?) -> HtmlName {
 }
 
 view Segment(kind: HtmlName, name: Str, count: Int) {
-  <div class="segment {kind}" style.flex-grow={count} title="{name}: {words.shares(count)}">
+  <div class="segment {kind}" style.flex-grow={count} data-tip="{name}: {words.shares(count)}">
     <span>{name}</span>
   </div>
 }

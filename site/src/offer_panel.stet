@@ -1,5 +1,6 @@
 // An offer: its terms, how far it has got, and where every owner stands.
 import locale
+import widgets/relative_time { RelativeTime }
 import ../../src/reports { Report, Tally }
 import ./bars { CoverBar, VoteBar }
 import ./words
@@ -24,10 +25,10 @@ pub view Steps(offer: Report) {
   live stage = offer.stage
 
   <ol class="steps">
-    <Step name="Vote" is_current={@stage == :voting}>
+    <Step name="Vote" is_current={@stage == :voting} ends={offer.terms.voting_ends}>
       if @stage == :voting { "Until {words.deadline(offer.terms.voting_ends)}" } else { "Ended" }
     </Step>
-    <Step name="Buyout" is_current={@stage == :buyout}>
+    <Step name="Buyout" is_current={@stage == :buyout} ends={offer.terms.pledging_ends}>
       match @stage {
         :voting | :buyout => "Until {words.deadline(offer.terms.pledging_ends)}"
         :decided(_) if has_buyout(offer) => "Ended"
@@ -40,9 +41,13 @@ pub view Steps(offer: Report) {
   </ol>
 }
 
-view Step(name: Str, is_current: Bool, children: view()) {
+view Step(name: Str, is_current: Bool, ends: Moment? = none, children: view()) {
   <li aria-current={if is_current { "step" }}>
-    <b>{name}</b><span>children()</span>
+    <div>
+      <b>{name}</b>
+      if is_current and ends is some(deadline) { " ends " <RelativeTime at={deadline}/> }
+    </div>
+    <span>children()</span>
   </li>
 }
 
