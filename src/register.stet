@@ -72,9 +72,10 @@ export mutation transfer(
 }
 
 export mutation relabel(staff: Staff, edit db: State, id: Text, change: Edit<Label>) -> Label {
-  artwork = access.artwork(db, User.of_staff(staff), id)
+  var artwork = access.artwork(db, User.of_staff(staff), id)
   label = change.over(artwork.label)
-  db.save_artwork(id, Artwork { ..artwork, label })
+  artwork.relabel(label)
+  db.save_artwork(id, artwork)
   label
 }
 

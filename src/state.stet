@@ -85,16 +85,6 @@ pub State is saved_state.Stored {
     kept_pictures = tx.keeps_rule("only a director changes a picture", same_pictures or is_director)
     proved require kept_pictures
 
-    only_director = is_director or artworks.all_changes(before.artworks, (_, old_row, new_row) => {
-      old_row is some(was)
-        and new_row is some(now)
-        and rules.changes_only_stakes(opened(was), opened(now))
-    })
-
-    kept_only_director =
-      tx.keeps_rule("only a director keeps the register and records offers", only_director)
-    proved require kept_only_director
-
     is_new_or_unused = artworks.all_changes(before.artworks, (_, old_row, new_row) => {
       match (old_row, new_row) {
         (some(row), none) | (none, some(row)) => not opened(row).has_had_offer()
@@ -106,16 +96,29 @@ pub State is saved_state.Stored {
       tx.keeps_rule("an artwork is added or removed only with no offers", is_new_or_unused)
     proved require kept_offers
 
-    guard_edits(before, after, edit tx)
-
-    // No mutation breaks any of those. The `if` leaves out the tests that do so on purpose.
+    // No mutation breaks the rest either. The `if` leaves out the tests that do so on purpose.
     if not tx.skips_proof {
       proved require every id: Text {
-        if before.artworks.row(id) is some(was) and artworks.row(id) is some(now) {
-          identical(was, now) or rules.all_hold(opened(was), opened(now), tx.user_id, tx.now)
+        match (before.artworks.row(id), artworks.row(id)) {
+          (some(was), some(now)) => identical(was, now)
+            or (rules.all_hold(opened(was), opened(now), tx.user_id, tx.now)
+              and (is_director or rules.is_open_to_owners(opened(was), opened(now))))
+          (none, none) => true
+          else => is_director
         }
       }
     }
+
+    only_stakes = artworks.all_changes(before.artworks, (_, old_row, new_row) => {
+      (some(was), some(now)) = (old_row, new_row) else return false
+      rules.changes_only_stakes(opened(was), opened(now))
+    })
+
+    tx.guard_rule(
+      "only a director keeps the register and records offers",
+      is_director or only_stakes,
+    )
+    guard_edits(before, after, edit tx)
   }
 }
 

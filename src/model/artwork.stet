@@ -51,6 +51,14 @@ pub fn Artwork.offer_number(self) -> Int { @closed_offers.size + 1 }
 
 pub fn Artwork.held_by(self, owner_id: Str) -> Int { @holdings.get(owner_id) else 0 }
 
+pub fn Artwork.relabel(edit self, take label: Label) {
+  claim every user_id: Text {
+    every now: Moment { rules.all_hold(old self, self, user_id, now) }
+  }
+
+  @label = label
+}
+
 pub fn Artwork.transfer(edit self, transfer: Transfer) {
   claim if succeeds {
     every user_id: Text { rules.all_hold(old self, self, user_id, transfer.at) }
@@ -107,7 +115,7 @@ pub fn Artwork.open_offer(self, number: Int) -> Offer {
 
 pub fn Artwork.answer(edit self, number: Int, owner_id: Str, move: Move, now: Moment) {
   claim if succeeds { rules.all_hold(old self, self, owner_id, now) }
-  claim if succeeds { rules.changes_only_stakes(old self, self) }
+  claim if succeeds { rules.is_open_to_owners(old self, self) }
 
   var offer = @open_offer(number)
   match move {

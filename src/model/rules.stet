@@ -16,6 +16,13 @@ pub spec fn all_hold(was: Artwork, now: Artwork, user_id: Str, at: Moment) -> Bo
     and records_transfer(was, now)
 }
 
+// What a method claims as well, if someone other than a director may call it.
+pub spec fn is_open_to_owners(was: Artwork, now: Artwork) -> Bool {
+  opaque
+
+  changes_only_stakes(was, now)
+}
+
 pub fn keeps_total(was: Artwork, now: Artwork) -> Bool {
   now.holdings.values().sum() == was.holdings.values().sum()
 }
