@@ -86,7 +86,7 @@ test "no call breaks a rule or panics" (seed: request_search.Seed) with scenario
     "POST /_calls/people/withdraw",
     "POST /_calls/reset/set_password",
   ]
-  request_search.run(play, seed, set_up_group, except: about_accounts, requests: 400)
+  request_search.run(play, seed, set_up_small_group, except: about_accounts, requests: 400)
 }
 
 // This is called for each of two groups, on one server. It passes through every stage of an offer,
@@ -133,6 +133,23 @@ fn set_up_group(name: Str) -> Customer {
     refused: [(signed_out, "/_calls/account/my_name")],
     leavers: [(leaver, director.new_call(Server.people.set_disabled(leaver_id, true)))],
   }
+}
+
+// The search makes a new server for each of its runs, so it gets a shorter set-up. This still
+// passes through each kind of change.
+fn set_up_small_group(name: Str) -> Customer {
+  (director, ann, bo) = (signed_in("director"), collector("ann-{name}"), collector("bo-{name}"))
+  study = add_artwork(director, "Study of {name}", ann, bo)
+  director.send(Server.pictures.set(study.artwork_id, upload_of(dot)))
+  put_to_vote(study, bo_votes: :sell)
+  ann.client.send(Server.answers.set_passed(study.seen_by(ann), false))
+  study.pledge(ann, 3)
+  study.close(:bought_out)
+  study.transfer(ann.id, bo.id, 3)
+
+  mistake = add_artwork(director, "Copy of {name}", ann, bo)
+  director.send(Server.register.remove(mistake.artwork_id, mistake.seen_owners()))
+  Customer { people: [ann.client, bo.client], staff: [copy director] }
 }
 
 // Ann has 2 shares and Bo has 3. They stand in for the gallery's other two owners as well.
