@@ -13,10 +13,12 @@ pub fn terms_at(price: Price) -> Terms {
   }
 }
 
-// The owners are "a", "b" and so on.
+const letters = "abcdefghijklmnopqrstuvwxyzABCDEFGHIJKLMNOPQRSTUVWX"
+
+// The owners are "a", "b" and so on, for up to 50.
 pub fn holdings_of(counts: [Shares]) -> Holdings {
   var holdings = Map<Text, Shares>()
-  for i, count in counts { holdings["abcdefgh"[i..i + 1]] = count }
+  for i, count in counts { holdings[letters[i..i + 1]] = count }
   holdings
 }
 

@@ -1,6 +1,11 @@
 // What each owner gets or pays. These lists are in the order of the offer's stakes.
-import ./offer { Offer }
+import ./offer { Offer, shares_offered }
 import ./terms { Money }
+
+// How many cents `amount` is from `part / whole` of `total`, times `whole` to keep it exact.
+pub spec fn rounding(amount: Money, total: Money, part: Int, whole: Int) -> Int {
+  (amount.units * whole - total.units * part).abs()
+}
 
 // Each owner's part of the price. A seller gets this whether the buyer or the keepers pay it.
 pub fn proceeds(offer: Offer) -> List<Money> {
@@ -23,9 +28,22 @@ pub fn owed_to_sellers(offer: Offer) -> Money {
     if offer.stakes.values()[i].vote == :sell { proceeds(offer)[i].units } else { 0 }
   })
 
+  // The sellers' odd cents add up, to at most half a cent for each owner.
+  claim 2 * rounding(result, offer.terms.price, offer.selling(), offer.total())
+    <= offer.stakes.size * offer.total()
+
   (stakes, parts) = (offer.stakes.values(), proceeds(offer))
+  spec (price, total) = (offer.terms.price.units, offer.total())
   var owed: Money = 0
   for i, stake in stakes {
+    // The sellers' rounding and the keepers' come to a cent an owner at most. In the end they
+    // cancel out, so each is half of that.
+    invariant {
+      sellers = owed.units * total - price * stakes[..i].sum(shares_offered)
+      all = parts[..i].sum(it => it.units) * total - price * stakes[..i].sum(it => it.shares)
+      sellers.abs() + (all - sellers).abs() <= i * total
+    }
+
     if stake.is_seller() { owed += parts[i] }
   }
 
@@ -45,15 +63,76 @@ pub fn costs(offer: Offer) -> Costs {
   claim if offer.uncovered() == 0 { result.uncovered == 0 }
   claim every i, stake in offer.stakes.values() { stake.pledged > 0 or result.by_owner[i] == 0 }
 
+  // Each pays less than a cent from their pledge's part of what the sellers are owed.
+  claim every i, stake in offer.stakes.values() {
+    stake.pledged == 0
+      or rounding(result.by_owner[i], owed_to_sellers(offer), stake.pledged, offer.selling())
+        < offer.selling()
+  }
+
+  // So they're less than a cent from the offered price, plus half a cent for each owner.
+  claim every i, stake in offer.stakes.values() {
+    2 * rounding(result.by_owner[i], offer.terms.price, stake.pledged, offer.total())
+      < (2 + offer.stakes.size) * offer.total()
+  }
+
+  // The true bound is a quarter of a cent for each owner. That depends on who gets the odd cents,
+  // which `split_by_weights` describes but doesn't claim.
+  tested claim every i, stake in offer.stakes.values() {
+    4 * rounding(result.by_owner[i], offer.terms.price, stake.pledged, offer.total())
+      < (4 + offer.stakes.size) * offer.total()
+  }
+
   if offer.selling() == 0 {
     return Costs { by_owner: List.filled(offer.stakes.size, Money(0)), uncovered: 0 }
   }
 
   var weights = offer.stakes.values().map(stake => Int(stake.pledged))
   weights.push(offer.uncovered())
-  var by_owner = split(owed_to_sellers(offer), weights)
+  owed = owed_to_sellers(offer)
+  var by_owner = split(owed, weights)
   uncovered = by_owner.pop() else panic("there's a part for each weight")
+  prove every i, stake in offer.stakes.values() {
+    2 * rounding(by_owner[i], offer.terms.price, stake.pledged, offer.total())
+      < (2 + offer.stakes.size) * offer.total()
+  } by {
+    roundings_add_up(
+      by_owner[i],
+      owed,
+      offer.terms.price,
+      stake.pledged,
+      offer.selling(),
+      offer.total(),
+      offer.stakes.size,
+    )
+  }
+
   Costs { by_owner, uncovered }
+}
+
+// A keeper bears their own rounding, and at most all of the sellers'.
+proof fn roundings_add_up(
+  cost: Money,
+  owed: Money,
+  price: Money,
+  pledged: Int,
+  selling: Int,
+  total: Int,
+  owners: Int,
+) {
+  require 0 <= pledged <= selling and total > 0
+  require rounding(cost, owed, pledged, selling) < selling
+  require 2 * rounding(owed, price, selling, total) <= owners * total
+  claim 2 * rounding(cost, price, pledged, total) < (2 + owners) * total
+
+  own = cost.units * selling - owed.units * pledged
+  sellers = owed.units * total - price.units * selling
+  in_all = cost.units * total - price.units * pledged
+  prove in_all * selling == own * total + sellers * pledged
+  prove -selling * total < own * total < selling * total
+  prove -owners * total * pledged <= 2 * sellers * pledged <= owners * total * pledged
+  prove owners * total * pledged <= owners * total * selling
+  prove -(2 + owners) * total * selling < 2 * in_all * selling < (2 + owners) * total * selling
 }
 
 fn split(amount: Money, weights: [Int]) -> List<Money> {
