@@ -1,9 +1,12 @@
 // The buyout, through the page. Ann and Cy are selling 60 shares at $2,500 each.
 import test_tabs { BrowserTab, css }
 import server/scenarios
-import server/scenarios { wait }
-import ./gallery { gallery_in_buyout, rows, segments }
+import server/scenarios { kill, start, wait }
+import ./account { signed_in }
+import ./gallery { Gallery, blue_harbor, collector, gallery_in_buyout, rows, segments, terms_for }
 import ./main { play }
+import ./offers
+import ./register
 
 fn pledge_by_form(tab: BrowserTab, count: Str) {
   tab.type("Shares to take over, in all", count)
@@ -109,5 +112,70 @@ test "a keeper is told if the last share went while they were confirming"
     }
 
     expect tab.is_visible("The keepers covered 60 shares, for $150,000.")
+  })
+}
+
+// Six owners have a share each, and the first four are selling. Those get $16,666.67 each, which is
+// rounded up. Bo and Di are the keepers.
+fn uneven_buyout() -> Gallery {
+  director = signed_in("director")
+  owners = ["Ann", "Cy", "Eve", "Flo", "Bo", "Di"].map(name => collector(name))
+  artwork_id = director.send(Server.register.add(blue_harbor, owners.map(it => it.with_shares(1))))
+  director.send(Server.offers.enter(artwork_id, terms_for(100_000)))
+  gallery = Gallery {
+    director,
+    ann: owners[0],
+    cy: owners[1],
+    bo: owners[4],
+    di: owners[5],
+    artwork_id,
+  }
+
+  for i, owner in owners {
+    gallery.vote(owner, if i < 4 { :sell } else { :keep })
+  }
+
+  gallery
+}
+
+test "a keeper is charged what they confirmed, when the price doesn't divide evenly"
+    with scenarios, test_tabs {
+  play(() => {
+    gallery = uneven_buyout()
+    tab = gallery.screen_of(gallery.bo.client)
+    tab.type("Shares to take over, in all", "3")
+    expect tab.texts(css("output"))
+      == ["That costs $50,000.01, and you'd own 4 shares. It leaves 1 uncovered."]
+    tab.click("Pledge")
+    expect tab.is_visible("Pledge $50,000.01 for 3 shares?")
+    tab.click("Confirm pledge")
+    expect tab.is_visible("You've pledged $50,000.01 for 3 shares")
+
+    gallery.pledge(gallery.di, 1)
+    gallery.close(:bought_out)
+    kill()  // The odd cents go by the order of the owners, which has to outlast a restart.
+    start([])
+    tab.visit("/artworks/{gallery.artwork_id}/offers/1")
+    expect tab.texts(css(".effect")) == ["You pay $50,000.01 for 3 shares, which brings you to 4."]
+  })
+}
+
+test "a cost that the other pledges can move by a cent is confirmed at its highest"
+    with scenarios, test_tabs {
+  play(() => {
+    // The sellers are owed $60.01 for 60 shares, so one cent goes to the largest part of those.
+    gallery = gallery_in_buyout(price: 100.01)
+    tab = gallery.screen_of(gallery.bo.client)
+    tab.type("Shares to take over, in all", "25")
+    expect tab.texts(css("output"))
+      == ["That costs up to $25.01, and you'd own 50 shares. It leaves 35 uncovered."]
+    tab.click("Pledge")
+    expect tab.is_visible("Pledge up to $25.01 for 25 shares?")
+    tab.click("Confirm pledge")
+    expect tab.is_visible("You've pledged $25 for 25 shares")
+
+    gallery.pledge(gallery.di, 20)
+    wait(5s)
+    expect tab.is_visible("You've pledged $25.01 for 25 shares")
   })
 }

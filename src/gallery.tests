@@ -61,16 +61,16 @@ pub fn terms_for(price: Price) -> Terms {
   }
 }
 
-// The offer is for $250,000, which is $2,500 a share.
-pub fn gallery_with_offer() -> Gallery {
+// The usual price is $2,500 a share.
+pub fn gallery_with_offer(price: Price = 250_000) -> Gallery {
   gallery = new_gallery()
-  gallery.director.send(Server.offers.enter(gallery.artwork_id, terms_for(250_000)))
+  gallery.director.send(Server.offers.enter(gallery.artwork_id, terms_for(price)))
   gallery
 }
 
 // Ann and Cy are selling their 60 shares, and Bo and Di would keep theirs.
-pub fn gallery_in_buyout() -> Gallery {
-  gallery = gallery_with_offer()
+pub fn gallery_in_buyout(price: Price = 250_000) -> Gallery {
+  gallery = gallery_with_offer(price: price)
   gallery.vote(gallery.ann, :sell)
   gallery.vote(gallery.bo, :keep)
   gallery.vote(gallery.cy, :sell)

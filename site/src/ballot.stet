@@ -48,7 +48,7 @@ pub view Ballot(offer: Report, me: Line) {
       </Choice>
       <Choice kind="keep" label="Keep" is_chosen={me.vote == :keep} on.choose={cast(:keep)}>
         "If you're outvoted, you may pledge for the sellers' shares, at "
-        <b>{words.value_of(1, offer.tally.total, offer.terms)}</b>
+        <b>{words.share_price(offer.tally.total, offer.terms)}</b>
         " each."
       </Choice>
     </div>

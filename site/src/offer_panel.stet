@@ -15,7 +15,7 @@ pub view OfferHeading(offer: Report) {
     </hgroup>
     <p class="price">
       <strong>{words.money(@terms.price, @terms.currency)}</strong>
-      <span>"{words.value_of(1, offer.tally.total, @terms)} a share"</span>
+      <span>"{words.share_price(offer.tally.total, @terms)} a share"</span>
     </p>
   </header>
   if not @terms.remarks.is_blank() { <p class="remarks">{@terms.remarks}</p> }

@@ -1,8 +1,10 @@
 // Where a keeper pledges for the sellers' shares, or passes.
 import calls
 import widgets/dialog
+import ../../share/quote { quote }
 import ../../src/answers
 import ../../src/model/shares { Pledge }
+import ../../src/model/terms { Money }
 import ../../src/reports { Line, Report }
 import ./ballot { answer_in }
 import ./words
@@ -90,7 +92,7 @@ fn preview(offer: Report, me: Line, count: Int) -> Text {
   available = offer.buyout.uncovered + me.pledged
   if count > available { return "You can pledge for up to {words.shares(available)}." }
 
-  cost = words.value_of(count, offer.tally.total, offer.terms)
+  cost = cost_of(offer, count)
   owned = words.shares(me.shares + count)
   left = available - count
   effect = if left == 0 {
@@ -102,8 +104,15 @@ fn preview(offer: Report, me: Line, count: Int) -> Text {
   "That costs {cost}, and you'd own {owned}. {effect}"
 }
 
+// This is a part of what the sellers are owed, as the charge is, and not a part of the price.
+fn cost_of(offer: Report, count: Int) -> Text {
+  quoted = quote(offer.buyout.owed.units, offer.tally.selling, count)
+  most = words.money(Money.units(quoted.most_cents), offer.terms.currency)
+  if quoted.is_exact { most } else { "up to {most}" }
+}
+
 fn confirm_pledge(offer: Report, count: Int) -> Bool {
-  cost = words.value_of(count, offer.tally.total, offer.terms)
+  cost = cost_of(offer, count)
   await dialog.confirm(
     "Pledge {cost} for {words.shares(count)}?",
     detail: "Once every share is covered, your pledge is final. If the buyout falls short, you pay nothing.",

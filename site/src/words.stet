@@ -34,11 +34,11 @@ pub fn exact_money(amount: Money, currency: Currency) -> Text {
   locale.money(amount, currency.code)
 }
 
-// What some of the shares come to at the offered price, which may not be a whole number of cents.
-pub fn value_of(count: Int, total: Int, terms: Terms) -> Text {
+// What one share comes to at the offered price, which may not be a whole number of cents.
+pub fn share_price(total: Int, terms: Terms) -> Text {
   price = Money(terms.price)
-  value = price.mul_div(count, total, :half_up) else panic("it's no more than the price")
-  is_exact = price.units % total * count % total == 0
+  value = price.mul_div(1, total, :half_up) else panic("it's no more than the price")
+  is_exact = price.units % total == 0
   "{if is_exact { "" } else { "about " }}{money(value, terms.currency)}"
 }
 

@@ -1,4 +1,5 @@
 // What each owner gets or pays. These lists are in the order of the offer's stakes.
+import ../../share/quote { quote }
 import ./offer { Offer, shares_offered }
 import ./terms { Money }
 
@@ -70,7 +71,16 @@ pub fn costs(offer: Offer) -> Costs {
         < offer.selling()
   }
 
-  // So they're less than a cent from the offered price, plus half a cent for each owner.
+  // That's what the page quoted for it, or a cent less if it said "up to".
+  claim every i, stake in offer.stakes.values() {
+    if stake.pledged > 0 {
+      quoted = quote(owed_to_sellers(offer).units, offer.selling(), stake.pledged)
+      saving = quoted.most_cents - result.by_owner[i].units
+      saving == 0 or (saving == 1 and not quoted.is_exact)
+    }
+  }
+
+  // And it's less than a cent from the offered price, plus half a cent for each owner.
   claim every i, stake in offer.stakes.values() {
     2 * rounding(result.by_owner[i], offer.terms.price, stake.pledged, offer.total())
       < (2 + offer.stakes.size) * offer.total()
@@ -108,6 +118,21 @@ pub fn costs(offer: Offer) -> Costs {
   }
 
   Costs { by_owner, uncovered }
+}
+
+// Pledges don't change what a quote is made from, and nothing else may change during a buyout. So
+// a quote still holds when the buyout ends, however old the screen that showed it.
+pub proof fn quote_lasts(seen: Offer, later: Offer) {
+  require later.terms == seen.terms and later.stakes.size == seen.stakes.size
+  require every i, was in seen.stakes.values() {
+    later.stakes.values()[i].shares == was.shares and later.stakes.values()[i].vote == was.vote
+  }
+
+  claim later.selling() == seen.selling()
+  claim if owed_to_sellers(seen) returns then and owed_to_sellers(later) returns now { now == then }
+
+  prove later.stakes.values().map(it => Int(it.shares))
+    == seen.stakes.values().map(it => Int(it.shares))
 }
 
 // A keeper bears their own rounding, and at most all of the sellers'.
