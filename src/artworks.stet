@@ -8,6 +8,7 @@ import ./history { Event }
 import ./model/artwork { Artwork, Label }
 import ./reports
 import ./reports { Report }
+import ./roles { Role }
 import ./state { State }
 
 pub data Owner { key id: Text, name: Text, is_me: Bool, shares: Int }
@@ -27,6 +28,18 @@ pub data ArtworkPage {
 }
 
 export query one(user: User, db: State, now: Now, id: Text) -> ArtworkPage {
+  claim if succeeds {
+    db.saved_artwork(id) is some(saved)
+      and (user.role >= Role.director.rank() or saved.holdings.has(user.id))
+      and match (saved.offer, result.offer) {
+        (some(open), some(shown)) => shown.shows(db, user.id, open)
+          and shown.stage == open.stage(now)
+          and (shown.artwork_id, shown.number) == (id, saved.closed_offers.size + 1)
+        (none, none) => true
+        else => false
+      }
+  }
+
   artwork = access.artwork(db, user, id)
   ArtworkPage {
     id,
@@ -45,6 +58,13 @@ export query one(user: User, db: State, now: Now, id: Text) -> ArtworkPage {
 
 // The largest holding comes first.
 pub fn owners(db: State, user: User, artwork: Artwork) -> List<Owner> {
+  claim is_permutation(result.map(owner => owner.id), artwork.holdings.keys())
+  claim every owner in result {
+    artwork.holdings.get(owner.id) == owner.shares
+      and owner.name == (db.names.row(owner.id) else "")
+      and owner.is_me == (owner.id == user.id)
+  }
+
   artwork.holdings
     .map((id, shares) => Owner { id, name: account.name_of(db, id), is_me: id == user.id, shares })
     .sorted_by(owner => -owner.shares)

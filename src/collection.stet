@@ -1,8 +1,10 @@
 // What the first screen shows: every artwork that someone may see, and what's waiting for them.
 import server/backend { Now, User }
 import ./access
+import ./access { PastOffer }
 import ./model/artwork { Label }
 import ./model/offer { Offer, Stage }
+import ./model/payouts
 import ./model/terms { Currency, Money, Terms }
 import ./reports
 import ./state { State }
@@ -75,21 +77,30 @@ pub data Exit {
 
 // The newest come first.
 export query exits(user: User, db: State) -> List<Exit> {
-  var found = List<Exit>()
-  for past in access.own_past_offers(db, user) {
-    if past.closed.outcome != :bought_out { continue }
-    lines = reports.lines(db, user.id, past.closed.offer)
-    me = lines.first_where(line => line.is_me and line.vote == :sell) else continue
-    found.push(Exit {
-      artwork_id: past.artwork_id,
-      number: past.number,
-      label: past.label,
-      closed_at: past.closed.closed_at,
-      shares: me.shares,
-      proceeds: me.proceeds,
-      currency: past.closed.offer.terms.currency,
-    })
+  found = access.own_past_offers(db, user).filter_map(past => exit_in(db, user.id, past))
+  found.sorted_by(exit => exit.closed_at).reversed()
+}
+
+fn exit_in(db: State, user_id: Str, past: PastOffer) -> Exit? {
+  spec offer = past.closed.offer
+  claim (result is not none)
+    == (past.closed.outcome == :bought_out and offer.stakes.get(user_id)?.vote == :sell)
+  claim if result is some(exit) {
+    offer.stakes.get(user_id)?.shares == exit.shares
+      and payouts.rounding(exit.proceeds, offer.terms.price, exit.shares, offer.total())
+        < offer.total()
   }
 
-  found.sorted_by(exit => exit.closed_at).reversed()
+  if past.closed.outcome != :bought_out { return none }
+  lines = reports.lines(db, user_id, past.closed.offer)
+  me = try lines.first_where(line => line.is_me and line.vote == :sell)
+  Exit {
+    artwork_id: past.artwork_id,
+    number: past.number,
+    label: past.label,
+    closed_at: past.closed.closed_at,
+    shares: me.shares,
+    proceeds: me.proceeds,
+    currency: past.closed.offer.terms.currency,
+  }
 }

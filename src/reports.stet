@@ -3,6 +3,7 @@ import fields
 import ./account
 import ./model/offer { Offer, Stage, Stake, Vote }
 import ./model/payouts
+import ./model/payouts { rounding }
 import ./model/terms { Money, Terms }
 import ./state { State }
 
@@ -37,6 +38,65 @@ pub data Report {
   lines: List<Line>,
 }
 
+// ## What a report has to say
+
+// Whether a report is of this offer, with each figure beside its own owner's name. This goes by
+// what a reader can see, and not by the order of any list.
+pub spec fn Report.shows(self, db: State, reader_id: Str, offer: Offer) -> Bool {
+  opaque
+
+  @terms == offer.terms
+    and @entered_at == offer.entered_at
+    and counts_votes(@tally, offer)
+    and lists_owners(@lines, db, reader_id, offer)
+    and @buyout.covered == offer.stakes.values().sum(it => it.pledged)
+    and @buyout.uncovered == @tally.selling - @buyout.covered
+    and @buyout.owed.units == @lines.sum(owed_for)
+    and (@tally.selling == 0
+      or @lines.sum(line => line.cost.units) + @buyout.still_to_raise.units == @buyout.owed.units)
+    and (@buyout.uncovered > 0 or @buyout.still_to_raise == 0)
+    and every line in @lines { pays_own_part(line, @buyout.owed, offer) }
+}
+
+spec fn counts_votes(tally: Tally, offer: Offer) -> Bool {
+  stakes = offer.stakes.values()
+  tally.total == stakes.sum(it => it.shares)
+    and tally.selling == stakes.sum(it => if it.vote == :sell { it.shares } else { 0 })
+    and tally.keeping == stakes.sum(it => if it.vote == :keep { it.shares } else { 0 })
+    and tally.unvoted == stakes.sum(it => if it.vote is none { it.shares } else { 0 })
+    and 2 * (tally.majority - 1) <= tally.total < 2 * tally.majority
+}
+
+// Each owner has one line, and nobody else has any.
+pub spec fn lists_owners(lines: [Line], db: State, reader_id: Str, offer: Offer) -> Bool {
+  is_permutation(lines.map(line => line.id), offer.stakes.keys())
+    and lines.sum(line => line.proceeds.units) == offer.terms.price.units
+    and every line in lines { is_own_line(line, db, reader_id, offer) }
+}
+
+spec fn is_own_line(line: Line, db: State, reader_id: Str, offer: Offer) -> Bool {
+  line.name == (db.names.row(line.id) else "")
+    and line.is_me == (line.id == reader_id)
+    and offer.stakes.get(line.id) is some(own)
+    and (line.shares, line.vote) == (own.shares, own.vote)
+    and (line.pledged, line.has_passed) == (own.pledged, own.has_passed)
+    and rounding(line.proceeds, offer.terms.price, own.shares, offer.total()) < offer.total()
+}
+
+spec fn pays_own_part(line: Line, owed: Money, offer: Offer) -> Bool {
+  if line.pledged == 0 { return line.cost == 0 }
+
+  rounding(line.cost, owed, line.pledged, offer.selling()) < offer.selling()
+    and 2 * rounding(line.cost, offer.terms.price, line.pledged, offer.total())
+      < (2 + offer.stakes.size) * offer.total()
+}
+
+spec fn owed_for(line: Line) -> Int {
+  if line.vote == :sell { line.proceeds.units } else { 0 }
+}
+
+// ## Making one
+
 pub fn report(
   db: State,
   reader_id: Str,
@@ -45,6 +105,9 @@ pub fn report(
   offer: Offer,
   stage: Stage,
 ) -> Report {
+  claim result.shows(db, reader_id, offer)
+  claim result.artwork_id == artwork_id and result.number == number and result.stage == stage
+
   Report {
     artwork_id,
     number,
@@ -63,6 +126,8 @@ pub fn report(
 }
 
 pub fn tally(offer: Offer) -> Tally {
+  claim counts_votes(result, offer)
+
   unvoted = offer.stakes.values().filter(it => it.vote is none).sum(it => it.shares)
   Tally {
     total: offer.total(),
@@ -75,22 +140,46 @@ pub fn tally(offer: Offer) -> Tally {
 
 // The largest holding comes first.
 pub fn lines(db: State, reader_id: Str, offer: Offer) -> List<Line> {
+  claim lists_owners(result, db, reader_id, offer)
+  claim if payouts.owed_to_sellers(offer) returns owed { result.sum(owed_for) == owed.units }
+  claim result.sum(line => line.cost.units) == payouts.costs(offer).by_owner.sum(it => it.units)
+  claim every line in result { pays_own_part(line, payouts.owed_to_sellers(offer), offer) }
+
+  lines_in_order(db, reader_id, offer).sorted_by(line => -line.shares)
+}
+
+fn lines_in_order(db: State, reader_id: Str, offer: Offer) -> List<Line> {
+  claim result.map(line => line.id) == offer.stakes.keys()
+  claim result.sum(line => line.proceeds.units) == offer.terms.price.units
+  claim if payouts.owed_to_sellers(offer) returns owed { result.sum(owed_for) == owed.units }
+  claim result.sum(line => line.cost.units) == payouts.costs(offer).by_owner.sum(it => it.units)
+  claim every line in result { is_own_line(line, db, reader_id, offer) }
+  claim every line in result { pays_own_part(line, payouts.owed_to_sellers(offer), offer) }
+
   (proceeds, costs) = (payouts.proceeds(offer), payouts.costs(offer).by_owner)
-  var found = List<Line>()
-  for i, id in offer.stakes.keys() {
-    Stake { shares, vote, pledged, has_passed } = offer.stake_of(id)
-    found.push(Line {
-      id,
-      name: account.name_of(db, id),
-      is_me: id == reader_id,
+  (ids, stakes) = (offer.stakes.keys(), offer.stakes.values())
+  found = List.filled_by(ids.size, i => {
+    Stake { shares, vote, pledged, has_passed } = stakes[i]
+    Line {
+      id: ids[i],
+      name: account.name_of(db, ids[i]),
+      is_me: ids[i] == reader_id,
       shares,
       vote,
       pledged,
       has_passed,
       proceeds: proceeds[i],
       cost: costs[i],
-    })
-  }
+    }
+  })
 
-  found.sorted_by(line => -line.shares)
+  prove found.map(line => line.proceeds) == proceeds
+  prove found.map(line => line.cost) == costs
+  prove found.sum(owed_for) == range_list(0, ids.size).sum(i => owed_for(found[i]))
+  proof sum_same(
+    range_list(0, offer.stakes.size),
+    i => owed_for(found[i]),
+    i => if offer.stakes.values()[i].vote == :sell { payouts.proceeds(offer)[i].units } else { 0 },
+  )
+  found
 }

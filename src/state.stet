@@ -49,6 +49,11 @@ pub BuyoutCallIndexes is store.Indexes<Text, BuyoutCall> {
   fn add_keys(edit self, _id: Text, call: BuyoutCall) { @due.add(call.at) }
 }
 
+// What's saved under that id, whoever may see it. Only a claim can ask this.
+pub spec fn State.saved_artwork(self, id: Str) -> Artwork? {
+  @artworks.row(id).map(stored => opened(stored))
+}
+
 pub fn State.save_artwork(edit self, id: Str, take artwork: Artwork) {
   @artworks.put(id, Private(id, artwork))
 }

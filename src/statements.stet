@@ -4,11 +4,23 @@ import ./access
 import ./model/artwork { Label }
 import ./reports
 import ./reports { Report }
+import ./roles { Role }
 import ./state { State }
 
 pub data Statement { label: Label, offer: Report, closed_at: Moment, may_see_artwork: Bool }
 
 export query one(user: User, db: State, artwork_id: Text, number: Int) -> Statement {
+  claim if succeeds {
+    db.saved_artwork(artwork_id) is some(saved)
+      and saved.closed_offers.get(number - 1) is some(recorded)
+      and (user.role >= Role.director.rank()
+        or saved.holdings.has(user.id)
+        or recorded.offer.stakes.has(user.id))
+      and result.offer.shows(db, user.id, recorded.offer)
+      and result.offer.stage == :decided(recorded.outcome)
+      and result.closed_at == recorded.closed_at
+  }
+
   past = access.past_offer(db, user, artwork_id, number)
   closed = past.closed
   Statement {

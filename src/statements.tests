@@ -2,7 +2,9 @@
 import test_tabs { BrowserTab, css }
 import server/scenarios
 import server/scenarios { day, move_clock }
-import ./gallery { Collector, Gallery, gallery_in_buyout, gallery_with_offer, rows, terms_for }
+import ./gallery {
+  Collector, Gallery, gallery_in_buyout, gallery_with_offer, new_gallery, rows, terms_for,
+}
 import ./main { play }
 import ./offers
 import ./artworks
@@ -45,6 +47,30 @@ test "recording a buyout moves the shares, and tells each owner their part"
       else "").contains("width: 73%")
     expect tab.texts(css(".timeline li > :not(time)"))
       == ["$250,000 from The Marlow Trust", "Bought out", "Added to the collection"]
+  })
+}
+
+test "each owner is shown their own figures, when the table isn't in the order of the register"
+    with scenarios, test_tabs {
+  play(() => {
+    gallery = new_gallery()
+    gallery.transfer(gallery.ann.id, gallery.di.id, 33)
+    gallery.director.send(Server.offers.enter(gallery.artwork_id, terms_for(1_000.37)))
+    for owner in [gallery.cy, gallery.di] { gallery.vote(owner, :sell) }
+    for owner in [gallery.ann, gallery.bo] { gallery.vote(owner, :keep) }
+    gallery.pledge(gallery.ann, 57)
+    gallery.pledge(gallery.bo, 11)
+
+    expect rows(record(gallery, "Record the buyout"), ".stakes") == [
+      "Di | Sell | 48 | – | 0 | Gets $480.18",
+      "Bo | Keep | 25 | 11 | 36 | Pays $110.04",
+      "Cy | Sell | 20 | – | 0 | Gets $200.07",
+      "Ann | Keep | 7 | 57 | 64 | Pays $570.21",
+    ]
+    expect effect_on(gallery, gallery.ann)
+      == ["You pay $570.21 for 57 shares, which brings you to 64."]
+    expect effect_on(gallery, gallery.cy) == ["You get $200.07 for your 20 shares."]
+    expect gallery.cy.client.open_tab("/").texts(css(".exits b")) == ["$200.07"]
   })
 }
 
