@@ -84,6 +84,36 @@ test "only a keeper makes their pledge, and only during the buyout" {
     == own_answer
 }
 
+// Whether the rules let an owner pass, which is the least answer that a buyout allows.
+fn may_pass(id: Str, offer: Offer, at: Moment) -> Bool {
+  passed = with_stake(offer, id, Stake { ..offer.stake_of(id), has_passed: true })
+  broken_rule(id, under_offer(offer), under_offer(passed), at: at) != own_answer
+}
+
+test "there's a buyout only while more than half the shares are on sale, and some are uncovered" {
+  expect may_pass("b", voted([6, 5], "sk"), each(opening, opening + week * 2 - 1ms))
+  expect not may_pass("a", voted([6, 5], "sk"), opening)
+  expect not may_pass("b", voted([each(4, 5), 5], "sk"), opening)
+  expect not may_pass("b", voted([5, 5], "s-"), opening + week)
+
+  offer = voted([6, 5], "sk")
+  covered = with_stake(offer, "b", Stake { shares: 5, vote: :keep, pledged: 6 })
+  expect not may_pass("b", covered, opening)
+  given_up = with_stake(offer, "b", Stake { shares: 5, vote: :keep, has_passed: true })
+  expect broken_rule("b", under_offer(given_up), under_offer(offer)) == own_answer
+}
+
+test "an answer changes nothing else about its owner's stake" {
+  (voting, buyout) = (voted([6, 2, 2], "s--"), voted([6, 2, 2], "skk"))
+  for (offer, stake) in [
+    (voting, Stake { shares: 2, has_passed: true }),
+    (buyout, Stake { shares: 2, vote: :sell }),
+  ] {
+    expect broken_rule("b", under_offer(offer), under_offer(with_stake(offer, "b", stake)))
+      == own_answer
+  }
+}
+
 test "an open offer's terms and shares are fixed" {
   was = under_offer(voted([6, 4], "--"))
   expect broken_rule("director", was, under_offer(voted([6, 4], "--", price: 5))) == own_answer

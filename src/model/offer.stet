@@ -62,6 +62,23 @@ pub fn Offer.stage(self, now: Moment) -> Stage {
   // A full buyout always stops the sale, and nobody's shares are taken over by anything less.
   claim (result == :decided(:bought_out)) == (sellers > others and pledges == sellers)
 
+  // The keepers are asked to pledge only if most shares are for selling, and there's still time.
+  claim if result == :buyout { sellers > others and pledges < sellers and now < @terms.pledging_ends }
+
+  // And they get all of that time, unless they've all passed.
+  claim if result == :decided(:sold) and now < @terms.pledging_ends {
+    every _, it in @stakes { it.vote == :sell or it.has_passed }
+  }
+
+  claim if result == :buyout { any _, it in @stakes { it.vote != :sell and not it.has_passed } }
+
+  // Half the shares or fewer end the offer with the vote.
+  claim if result != :voting { (result == :decided(:declined)) == (sellers <= others) }
+  claim result != :decided(:withdrawn)
+
+  // Nobody can change their vote under a keeper who has answered.
+  claim if result == :voting { every _, it in @stakes { it.pledged == 0 and not it.has_passed } }
+
   // Nobody's vote is cut short, and no offer drags on past its deadlines.
   claim if now < @terms.voting_ends
       and every _, it in @stakes { it.pledged == 0 and not it.has_passed } {

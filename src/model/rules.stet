@@ -2,7 +2,7 @@
 // of every change. They're written apart from the code that makes the changes, so that they can
 // catch its slips.
 import ./artwork { Artwork, ClosedOffer, Transfer }
-import ./offer { Offer, Stage, Stake }
+import ./offer { Offer, Stake }
 
 // What each method that changes an artwork claims, so that a mutation's proof can rest on it.
 pub spec fn all_hold(was: Artwork, now: Artwork, user_id: Str, at: Moment) -> Bool {
@@ -45,23 +45,24 @@ pub fn opens_fairly(was: Artwork, now: Artwork) -> Bool {
 // While an offer stays open, the only change is to the caller's own answer.
 pub fn changes_own_answer(was: Artwork, now: Artwork, user_id: Str, at: Moment) -> Bool {
   (some(before), some(after)) = (was.offer, now.offer) else return true
-  stage = before.stage(at)
-
   now.holdings == was.holdings
     and after.terms == before.terms
     and after.stakes.size == before.stakes.size
     and before.stakes.all((id, old_stake) => {
       after.stakes.get(id) is some(stake)
-        and (stake == old_stake or (id == user_id and is_answer(old_stake, stake, stage)))
+        and (stake == old_stake or (id == user_id and is_answer(old_stake, stake, before, at)))
     })
 }
 
-fn is_answer(was: Stake, now: Stake, stage: Stage) -> Bool {
-  match stage {
-    :voting => now.shares == was.shares and now.pledged == 0 and not now.has_passed
-    :buyout => now.shares == was.shares and now.vote == was.vote and was.vote != :sell
-    :decided(_) => false
-  }
+fn is_answer(was: Stake, now: Stake, offer: Offer, at: Moment) -> Bool {
+  if now.shares != was.shares { return false }
+  if is_voting(offer, at) { return now.pledged == 0 and not now.has_passed }
+
+  now.vote == was.vote
+    and was.vote != :sell
+    and has_majority(offer)
+    and not is_covered(offer)
+    and not have_had_chance(offer, at)
 }
 
 // An offer ends only by being added to the history as it stood, and nothing else changes that.
@@ -83,21 +84,14 @@ pub fn closes_rightly(was: Artwork, now: Artwork, at: Moment) -> Bool {
 
 fn has_right_outcome(closed: ClosedOffer, at: Moment) -> Bool {
   offer = closed.offer
-  is_voting = offer.stage(at) == :voting
-  has_majority = offer.selling() > offer.total() - offer.selling()
-  is_covered = offer.covered() == offer.selling()
+  if is_voting(offer, at) { return closed.outcome == :withdrawn }
 
   match closed.outcome {
-    :withdrawn => is_voting
-    :declined => not is_voting and not has_majority
-    :bought_out => not is_voting and has_majority and is_covered
-    :sold => not is_voting and has_majority and not is_covered and have_had_chance(offer, at)
+    :withdrawn => false
+    :declined => not has_majority(offer)
+    :bought_out => has_majority(offer) and is_covered(offer)
+    :sold => has_majority(offer) and not is_covered(offer) and have_had_chance(offer, at)
   }
-}
-
-fn have_had_chance(offer: Offer, at: Moment) -> Bool {
-  at >= offer.terms.pledging_ends
-    or offer.stakes.all((_, stake) => stake.vote == :sell or stake.has_passed)
 }
 
 // A buyout gives each keeper what they pledged for. Any other outcome moves nothing.
@@ -127,3 +121,29 @@ fn moves_as_recorded(was: Artwork, now: Artwork, transfer: Transfer) -> Bool {
     and now.held_by(to_id) == was.held_by(to_id) + shares
     and was.holdings.all((id, held) => id == from_id or id == to_id or now.held_by(id) == held)
 }
+
+// ## Where an offer stands
+// These don't ask `Offer.stage` or its helpers, since a slip in those would then be in the rules too.
+
+fn is_voting(offer: Offer, at: Moment) -> Bool {
+  at < offer.terms.voting_ends
+    and offer.stakes.any((_, stake) => stake.vote is none)
+    and offer.stakes.all((_, stake) => stake.pledged == 0 and not stake.has_passed)
+}
+
+fn has_majority(offer: Offer) -> Bool {
+  2 * on_sale(offer) > offer.stakes.values().sum(stake => stake.shares)
+}
+
+fn is_covered(offer: Offer) -> Bool { pledged_for(offer) == on_sale(offer) }
+
+fn have_had_chance(offer: Offer, at: Moment) -> Bool {
+  at >= offer.terms.pledging_ends
+    or offer.stakes.all((_, stake) => stake.vote == :sell or stake.has_passed)
+}
+
+fn on_sale(offer: Offer) -> Int {
+  offer.stakes.values().sum(stake => if stake.vote == :sell { stake.shares } else { 0 })
+}
+
+fn pledged_for(offer: Offer) -> Int { offer.stakes.values().sum(stake => stake.pledged) }
