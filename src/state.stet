@@ -134,6 +134,10 @@ fn guard_edits(before: State, after: State, edit tx: saved_state.Tx) {
     all_edits(before, after, rules.keeps_total),
   )
   tx.guard_rule(
+    "the keepers never pledge for more shares than are on sale",
+    all_edits(before, after, (_, now) => rules.pledges_fit(now)),
+  )
+  tx.guard_rule(
     "an offer is put to all the owners of an unsold artwork",
     all_edits(before, after, rules.opens_fairly),
   )

@@ -1,7 +1,9 @@
 // These tests break each rule in `State.rules` on purpose. The mutations never do, so nothing else
 // would notice if a rule were weakened or removed. The owners are "a", "b" and so on.
 import ./model/artwork { ClosedOffer, Transfer, owned, under_offer }
-import ./model/offer { Offer, Outcome, Stake, holdings_of, opening, terms_at, voted, week }
+import ./model/offer {
+  Offer, Outcome, Stake, holdings_of, opening, terms_at, voted, week, with_stake,
+}
 
 // Returns the name of the rule that stops `user_id` from changing an artwork in this way, if any.
 fn broken_rule(user_id: Str, was: Artwork?, now: Artwork?, at: Moment = opening) -> Text? {
@@ -22,11 +24,6 @@ fn judge(user_id: Str, before: State, after: State, at: Moment) -> Text? {
 fn closed_as(offer: Offer, outcome: Outcome) -> Artwork {
   closed = ClosedOffer { offer, outcome, closed_at: opening }
   Artwork { ..under_offer(offer), offer: none, closed_offers: [closed] }
-}
-
-fn with_stake(take offer: Offer, id: Str, stake: Stake) -> Offer {
-  offer.stakes[id] = stake
-  offer
 }
 
 test "only a director can set someone else's name" {
@@ -50,6 +47,15 @@ test "only a director keeps the register and records offers" {
 test "the total number of shares never changes" {
   expect broken_rule("director", owned([6, 4]), owned([6, each(3, 5)]))
     == "the total number of shares never changes"
+}
+
+test "the keepers never pledge for more shares than are on sale" {
+  offer = with_stake(voted([6, 2, 2], "skk"), "b", Stake { shares: 2, vote: :keep, pledged: 4 })
+  filled = with_stake(offer, "c", Stake { shares: 2, vote: :keep, pledged: 2 })
+  expect broken_rule("c", under_offer(offer), under_offer(filled)) is none
+  overfilled = with_stake(offer, "c", Stake { shares: 2, vote: :keep, pledged: 3 })
+  expect broken_rule("c", under_offer(offer), under_offer(overfilled))
+    == "the keepers never pledge for more shares than are on sale"
 }
 
 test "an offer is put to all the owners of an unsold artwork" {

@@ -1,6 +1,7 @@
 // An offer, and the owners' answers to it. They vote, and if most shares are for selling, the
 // keepers may pledge to take over the sellers' shares.
 import calls
+import server/store
 import ../../share/limits { max_owners }
 import ./shares { Holdings, Pledge, Shares }
 import ./terms { Terms }
@@ -22,9 +23,18 @@ pub fn shares_offered(stake: Stake) -> Int {
 }
 
 // `stakes` has every owner, by their account's id.
-pub data Offer { terms: Terms, entered_at: Moment, stakes: Map<Text, Stake> }
+pub type Offer {
+  pub readonly terms: Terms,
+  pub readonly entered_at: Moment,
+  pub readonly stakes: Map<Text, Stake>,
+}
   where stakes.size <= max_owners
-    and stakes.values().sum(it => it.pledged) <= stakes.values().sum(shares_offered)
+  // The keepers never take more shares than the sellers have. All code that makes or changes an
+  // offer has to prove this, and it's tested as one is read from the disk.
+  claim @stakes.values().sum(it => it.pledged)
+    <= @stakes.values().sum(it => if it.vote == :sell { it.shares } else { 0 })
+
+pub Offer is store.Row
 
 pub fn Offer.new(terms: Terms, holdings: Holdings, now: Moment) -> Offer {
   require holdings.size <= max_owners
@@ -138,7 +148,7 @@ pub fn Offer.pledge(edit self, owner_id: Str, count: Pledge, now: Moment) {
   claim @stakes.values().sum(it => it.pledged)
     <= @stakes.values().sum(it => if it.vote == :sell { it.shares } else { 0 })
 
-  // So it's this function that refuses too large a pledge, and not the guard on Offer's `where`.
+  // So too large a pledge is refused with a reason.
   claim never panics
 
   stake = @keeper_in_buyout(owner_id, now)

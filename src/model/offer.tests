@@ -33,6 +33,12 @@ pub fn voted(counts: [Shares], votes: Str, price: Price = 1_000) -> Offer {
   offer
 }
 
+// This skips every check, for the tests that break a rule on purpose.
+pub fn with_stake(take offer: Offer, id: Str, stake: Stake) -> Offer {
+  offer.stakes[id] = stake
+  offer
+}
+
 test "a sale needs more than half the shares, however many owners hold them" {
   expect voted([50, 50], "sk").stage(opening) == :decided(:declined)
   expect voted([51, 50], "sk").stage(opening) == :buyout

@@ -9,6 +9,7 @@ pub spec fn all_hold(was: Artwork, now: Artwork, user_id: Str, at: Moment) -> Bo
   opaque
 
   keeps_total(was, now)
+    and pledges_fit(now)
     and opens_fairly(was, now)
     and changes_own_answer(was, now, user_id, at)
     and keeps_history(was, now)
@@ -25,6 +26,10 @@ pub spec fn is_open_to_owners(was: Artwork, now: Artwork) -> Bool {
 
 pub fn keeps_total(was: Artwork, now: Artwork) -> Bool {
   now.holdings.values().sum() == was.holdings.values().sum()
+}
+
+pub fn pledges_fit(now: Artwork) -> Bool {
+  now.offer is not some(offer) or pledged_for(offer) <= on_sale(offer)
 }
 
 // All that an owner can change is in the stakes of the open offer.
