@@ -28,6 +28,13 @@ export mutation add(
 }
 
 fn holdings_from(tx: Tx, owners: [Allotment]) -> Holdings {
+  claim if succeeds {
+    result.size == owners.size
+      and every owner in owners { result.get(owner.owner_id) == owner.shares }
+  }
+
+  claim fails or result.size >= 2
+
   if owners.size < 2 or owners.size > max_owners {
     fail calls.invalid("List from 2 to {max_owners} owners.")
   }

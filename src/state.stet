@@ -108,8 +108,9 @@ pub State is saved_state.Stored {
           (some(was), some(now)) => identical(was, now)
             or (rules.all_hold(opened(was), opened(now), tx.user_id, tx.now)
               and (is_director or rules.is_open_to_owners(opened(was), opened(now))))
+          (none, some(new)) => is_director and rules.starts_afresh(opened(new), tx.now)
+          (some(_), none) => is_director
           (none, none) => true
-          else => is_director
         }
       }
     }
@@ -123,6 +124,13 @@ pub State is saved_state.Stored {
       "only a director keeps the register and records offers",
       is_director or only_stakes,
     )
+
+    is_fresh = artworks.all_changes(before.artworks, (_, old_row, new_row) => {
+      (none, some(new)) = (old_row, new_row) else return true
+      rules.starts_afresh(opened(new), tx.now)
+    })
+
+    tx.guard_rule("a new artwork has joint owners, and no past", is_fresh)
     guard_edits(before, after, edit tx)
   }
 }
@@ -142,6 +150,10 @@ fn guard_edits(before: State, after: State, edit tx: saved_state.Tx) {
     all_edits(before, after, rules.opens_fairly),
   )
   tx.guard_rule(
+    "an offer allows a day to vote and another to pledge, and ends within a year",
+    all_edits(before, after, (was, now) => rules.allows_time(was, now, at)),
+  )
+  tx.guard_rule(
     "an open offer changes only by an owner's own answer, given in time",
     all_edits(before, after, (was, now) => rules.changes_own_answer(was, now, user_id, at)),
   )
@@ -156,6 +168,10 @@ fn guard_edits(before: State, after: State, edit tx: saved_state.Tx) {
   tx.guard_rule(
     "between offers, shares move only by a recorded transfer",
     all_edits(before, after, rules.records_transfer),
+  )
+  tx.guard_rule(
+    "an artwork's history has the true times",
+    all_edits(before, after, (was, now) => rules.has_true_times(was, now, at)),
   )
 }
 

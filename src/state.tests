@@ -1,9 +1,11 @@
 // These tests break each rule in `State.rules` on purpose. The mutations never do, so nothing else
 // would notice if a rule were weakened or removed. The owners are "a", "b" and so on.
+import server/attachments
 import ./model/artwork { ClosedOffer, Transfer, owned, under_offer }
 import ./model/offer {
   Offer, Outcome, Stake, holdings_of, opening, terms_at, voted, week, with_stake,
 }
+import ./model/terms { Terms }
 
 // Returns the name of the rule that stops `user_id` from changing an artwork in this way, if any.
 fn broken_rule(user_id: Str, was: Artwork?, now: Artwork?, at: Moment = opening) -> Text? {
@@ -21,8 +23,8 @@ fn judge(user_id: Str, before: State, after: State, at: Moment) -> Text? {
 }
 
 // The artwork once that outcome has been forced on it, with no checks.
-fn closed_as(offer: Offer, outcome: Outcome) -> Artwork {
-  closed = ClosedOffer { offer, outcome, closed_at: opening }
+fn closed_as(offer: Offer, outcome: Outcome, at: Moment = opening) -> Artwork {
+  closed = ClosedOffer { offer, outcome, closed_at: at }
   Artwork { ..under_offer(offer), offer: none, closed_offers: [closed] }
 }
 
@@ -31,6 +33,29 @@ test "only a director can set someone else's name" {
   named.names.put("a", "Ann")
   expect judge(each("a", "director"), State {}, named, opening) is none
   expect judge("b", State {}, named, opening) == "only a director can set someone else's name"
+}
+
+test "only a director changes a picture" {
+  rule = "only a director changes a picture"
+  (was, now) = each(("", "1"), ("1", "2"), ("1", ""))
+  expect judge("director", with_picture(was), with_picture(now), opening) is none
+  expect judge(each("a", ""), with_picture(was), with_picture(now), opening) == rule
+}
+
+// There's no picture if the version is "".
+fn with_picture(version: Str) -> State {
+  var state = State {}
+  file = SavedFile { file: attachments.fake_file(), name: "a.gif", media_type: "image/gif" }
+  if version != "" { state.pictures.put("1", Picture { file, version }) }
+  state
+}
+
+test "a new artwork has joint owners, and no past" {
+  rule = "a new artwork has joint owners, and no past"
+  transfers: List<Transfer> = [Transfer { from_id: "b", to_id: "a", shares: 1, at: opening }]
+  expect broken_rule("director", none, owned([10])) == rule
+  expect broken_rule("director", none, Artwork { ..owned([6, 4]), transfers }) == rule
+  expect broken_rule("director", none, owned([6, 4]), at: opening + 1ms) == rule
 }
 
 test "only a director keeps the register and records offers" {
@@ -68,6 +93,20 @@ test "an offer is put to all the owners of an unsold artwork" {
 
   sold = closed_as(voted([6, 4], "ss"), :sold)
   expect broken_rule("director", sold, Artwork { ..sold, offer: fresh }) == rule
+}
+
+// The rule that an offer breaks if it's entered at `opening`, with its stages this long.
+fn entering(voting: Duration, pledging: Duration) -> Text? {
+  voting_ends = opening + voting
+  terms = Terms { ..terms_at(1_000), voting_ends, pledging_ends: voting_ends + pledging }
+  broken_rule("director", owned([6, 4]), under_offer(Offer(terms, holdings_of([6, 4]), opening)))
+}
+
+test "an offer allows a day to vote and another to pledge, and ends within a year" {
+  rule = "an offer allows a day to vote and another to pledge, and ends within a year"
+  expect entering(24h, each(24h, 24h * 365)) is none
+  expect entering(24h - 1ms, 48h) == rule
+  expect entering(24h, each(24h - 1ms, 24h * 365 + 1ms)) == rule
 }
 
 const own_answer = "an open offer changes only by an owner's own answer, given in time"
@@ -131,13 +170,15 @@ const right_outcome = "an outcome follows from the votes and pledges"
 
 fn allowed_outcomes(offer: Offer, at: Moment) -> List<Outcome> {
   Outcome.all.filter(outcome => {
-    var closed = closed_as(offer, outcome)
+    var closed = closed_as(offer, outcome, at: at)
     if outcome == :bought_out and offer.uncovered() == 0 {
       closed.holdings.clear()
       closed.holdings["b"] = offer.total()
     }
 
-    broken_rule("director", under_offer(offer), closed, at: at) != right_outcome
+    broken = broken_rule("director", under_offer(offer), closed, at: at)
+    expect broken is none or broken == right_outcome
+    broken is none
   })
 }
 
@@ -181,4 +222,24 @@ test "between offers, shares move only by a recorded transfer" {
 
   sold = closed_as(voted([6, 4], "ss"), :sold)
   expect broken_rule("director", sold, Artwork { ..now, closed_offers: sold.closed_offers }) == rule
+}
+
+test "an artwork's history has the true times" {
+  rule = "an artwork's history has the true times"
+  (held, fresh, declined) = (owned([6, 4]), voted([6, 4], "--"), voted([6, 4], "kk"))
+  wrong = opening + each(-1ms, 1ms)
+  expect broken_rule("director", held, Artwork { ..held, added_at: wrong }) == rule
+
+  misdated = under_offer(Offer(fresh.terms, held.holdings, wrong))
+  expect broken_rule("director", held, misdated) == rule
+  expect broken_rule(each("a", "director"), under_offer(fresh), misdated) == rule
+  expect broken_rule("director", under_offer(declined), closed_as(declined, :declined, at: wrong))
+    == rule
+
+  transfers: List<Transfer> = [Transfer { from_id: "b", to_id: "a", shares: 1, at: wrong }]
+  expect broken_rule("director", held, Artwork { ..owned([7, 3]), transfers }) == rule
+
+  closed = closed_as(declined, :declined)
+  expect broken_rule("director", closed, closed_as(declined, :declined, at: wrong))
+    == "the history of offers is never rewritten"
 }

@@ -3,6 +3,7 @@
 // catch its slips.
 import ./artwork { Artwork, ClosedOffer, Transfer }
 import ./offer { Offer, Stake }
+import ./terms { Terms }
 
 // What each method that changes an artwork claims, so that a mutation's proof can rest on it.
 pub spec fn all_hold(was: Artwork, now: Artwork, user_id: Str, at: Moment) -> Bool {
@@ -11,10 +12,12 @@ pub spec fn all_hold(was: Artwork, now: Artwork, user_id: Str, at: Moment) -> Bo
   keeps_total(was, now)
     and pledges_fit(now)
     and opens_fairly(was, now)
+    and allows_time(was, now, at)
     and changes_own_answer(was, now, user_id, at)
     and keeps_history(was, now)
     and closes_rightly(was, now, at)
     and records_transfer(was, now)
+    and has_true_times(was, now, at)
 }
 
 // What a method claims as well, if someone other than a director may call it.
@@ -22,6 +25,11 @@ pub spec fn is_open_to_owners(was: Artwork, now: Artwork) -> Bool {
   opaque
 
   changes_only_stakes(was, now)
+}
+
+// A new artwork has joint owners, and no past.
+pub fn starts_afresh(new: Artwork, at: Moment) -> Bool {
+  new.holdings.size >= 2 and new.added_at == at and new.transfers.is_empty()
 }
 
 pub fn keeps_total(was: Artwork, now: Artwork) -> Bool {
@@ -45,6 +53,13 @@ pub fn opens_fairly(was: Artwork, now: Artwork) -> Bool {
   not now.is_sold()
     and offer.stakes.size == now.holdings.size
     and now.holdings.all((id, shares) => offer.stakes.get(id) == Stake { shares })
+}
+
+// Otherwise an offer could be decided before its owners had heard of it.
+pub fn allows_time(was: Artwork, now: Artwork, at: Moment) -> Bool {
+  (none, some(offer)) = (was.offer, now.offer) else return true
+  Terms { voting_ends, pledging_ends, .. } = offer.terms
+  at + 24h <= voting_ends and voting_ends + 24h <= pledging_ends and pledging_ends <= at + 24h * 366
 }
 
 // While an offer stays open, the only change is to the caller's own answer.
@@ -125,6 +140,18 @@ fn moves_as_recorded(was: Artwork, now: Artwork, transfer: Transfer) -> Bool {
   now.held_by(from_id) == was.held_by(from_id) - shares
     and now.held_by(to_id) == was.held_by(to_id) + shares
     and was.holdings.all((id, held) => id == from_id or id == to_id or now.held_by(id) == held)
+}
+
+// Each event is dated when it's saved. `keeps_history` and `records_transfer` hold the older ones.
+pub fn has_true_times(was: Artwork, now: Artwork, at: Moment) -> Bool {
+  now.added_at == was.added_at
+    and (now.transfers.size == was.transfers.size or now.transfers.last()?.at == at)
+    and match (was.offer, now.offer) {
+      (none, none) => true
+      (none, some(entered)) => entered.entered_at == at
+      (some(before), some(after)) => after.entered_at == before.entered_at
+      (some(_), none) => now.closed_offers.last()?.closed_at == at
+    }
 }
 
 // ## Where an offer stands
