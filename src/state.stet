@@ -173,6 +173,10 @@ fn guard_edits(before: State, after: State, edit tx: saved_state.Tx) {
     "an artwork's history has the true times",
     all_edits(before, after, (was, now) => rules.has_true_times(was, now, at)),
   )
+  tx.guard_rule(
+    "an offer's owners stay in their order",
+    all_edits(before, after, rules.keeps_order),
+  )
 }
 
 // Tests each artwork that's in both States, and has changed.

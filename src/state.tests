@@ -3,7 +3,7 @@
 import server/attachments
 import ./model/artwork { ClosedOffer, Transfer, owned, under_offer }
 import ./model/offer {
-  Offer, Outcome, Stake, holdings_of, opening, terms_at, voted, week, with_stake,
+  Offer, Outcome, Stake, holdings_of, in_reverse, opening, terms_at, voted, week, with_stake,
 }
 import ./model/terms { Terms }
 
@@ -242,4 +242,19 @@ test "an artwork's history has the true times" {
   closed = closed_as(declined, :declined)
   expect broken_rule("director", closed, closed_as(declined, :declined, at: wrong))
     == "the history of offers is never rewritten"
+}
+
+test "an offer's owners stay in their order" {
+  rule = "an offer's owners stay in their order"
+  (fresh, declined) = (voted([6, 4], "--"), voted([6, 4], "kk"))
+  reordered = Artwork { ..owned([6, 4]), offer: in_reverse(voted([6, 4], each("--", "s-"))) }
+  expect broken_rule("a", under_offer(fresh), reordered) == rule
+
+  closed = closed_as(declined, :declined)
+  shuffled = Artwork {
+    ..closed,
+    closed_offers: closed_as(in_reverse(declined), :declined).closed_offers,
+  }
+
+  expect broken_rule("director", each(under_offer(declined), closed), shuffled) == rule
 }

@@ -39,6 +39,10 @@ pub fn with_stake(take offer: Offer, id: Str, stake: Stake) -> Offer {
   offer
 }
 
+pub fn in_reverse(offer: Offer) -> Offer {
+  Offer { ..offer, stakes: Map.of(offer.stakes.keys().reversed(), id => (id, offer.stake_of(id))) }
+}
+
 test "a sale needs more than half the shares, however many owners hold them" {
   expect voted([50, 50], "sk").stage(opening) == :decided(:declined)
   expect voted([51, 50], "sk").stage(opening) == :buyout

@@ -18,6 +18,7 @@ pub spec fn all_hold(was: Artwork, now: Artwork, user_id: Str, at: Moment) -> Bo
     and closes_rightly(was, now, at)
     and records_transfer(was, now)
     and has_true_times(was, now, at)
+    and keeps_order(was, now)
 }
 
 // What a method claims as well, if someone other than a director may call it.
@@ -153,6 +154,24 @@ pub fn has_true_times(was: Artwork, now: Artwork, at: Moment) -> Bool {
       (some(_), none) => now.closed_offers.last()?.closed_at == at
     }
 }
+
+// The order of the stakes decides who gets an odd cent, and the other rules' `==` ignores it.
+pub fn keeps_order(was: Artwork, now: Artwork) -> Bool {
+  if was.offer is some(before) {
+    is_same = match now.offer {
+      some(after) => has_same_order(before, after)
+      none => now.closed_offers.last() is some(closed) and has_same_order(before, closed.offer)
+    }
+
+    if not is_same { return false }
+  }
+
+  every i, old_closed in was.closed_offers {
+    now.closed_offers.get(i) is some(closed) and has_same_order(old_closed.offer, closed.offer)
+  }
+}
+
+fn has_same_order(was: Offer, now: Offer) -> Bool { now.stakes.keys() == was.stakes.keys() }
 
 // ## Where an offer stands
 // These don't ask `Offer.stage` or its helpers, since a slip in those would then be in the rules too.
