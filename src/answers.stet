@@ -3,7 +3,7 @@ import calls { Seen }
 import server/backend { Tx, User }
 import ./access
 import ./model/artwork { Artwork }
-import ./model/offer { Move, Stake, Vote }
+import ./model/offer { Move, Offer, Stake, Vote }
 import ./model/shares { Pledge }
 import ./notices
 import ./state { State }
@@ -13,10 +13,25 @@ import ./state { State }
 pub data Answer { artwork_id: Text, offer_number: Int, vote: Vote?, pledged: Int, has_passed: Bool }
 
 export mutation vote(user: User, edit db: State, edit tx: Tx, seen: Seen<Answer>, vote: Vote) {
+  claim if succeeds { saved_stake(db, seen.value, tx.user_id)?.vote == vote }
+
+  // An owner's vote is never turned away while voting is open.
+  claim if offer_as_seen(old db, user, tx, seen.value)?.stage(tx.now) == :voting { succeeds }
+
   make_move(user, edit db, tx, seen, :vote(vote))
 }
 
 export mutation pledge(user: User, edit db: State, edit tx: Tx, seen: Seen<Answer>, count: Pledge) {
+  claim if succeeds { saved_stake(db, seen.value, tx.user_id)?.pledged == count }
+
+  // A keeper's pledge that fits is never turned away.
+  claim if offer_as_seen(old db, user, tx, seen.value) is some(open)
+      and open.stage(tx.now) == :buyout
+      and seen.value.vote != :sell
+      and count <= open.uncovered() + seen.value.pledged {
+    succeeds
+  }
+
   make_move(user, edit db, tx, seen, :pledge(count))
 }
 
@@ -27,7 +42,32 @@ export mutation set_passed(
   seen: Seen<Answer>,
   has_passed: Bool,
 ) {
+  claim if succeeds {
+    saved_stake(db, seen.value, tx.user_id)?.has_passed == has_passed
+  }
+
   make_move(user, edit db, tx, seen, :set_passed(has_passed))
+}
+
+// An owner's stake in the offer that they were looking at, if that's the one that is open.
+spec fn saved_stake(db: State, answer: Answer, owner_id: Str) -> Stake? {
+  saved = try db.saved_artwork(answer.artwork_id)
+  if answer.offer_number != saved.closed_offers.size + 1 { return none }
+  (try saved.offer).stakes.get(owner_id)
+}
+
+// The open offer, if the caller is an owner whose screen is up to date. The server gives `user` and
+// `tx` the same id, but a proof doesn't know that.
+spec fn offer_as_seen(db: State, user: User, tx: Tx, answer: Answer) -> Offer? {
+  saved = try db.saved_artwork(answer.artwork_id)
+  own = try saved_stake(db, answer, user.id)
+  is_current =
+    (own.vote, own.pledged, own.has_passed) == (answer.vote, answer.pledged, answer.has_passed)
+  if is_current and saved.holdings.has(user.id) and user.id == tx.user_id {
+    saved.offer
+  } else {
+    none
+  }
 }
 
 fn make_move(user: User, edit db: State, tx: Tx, seen: Seen<Answer>, move: Move) {

@@ -4,9 +4,12 @@ import ./access
 import ./model/offer { Outcome }
 import ./model/terms { Terms }
 import ./notices
+import ./roles { Role }
 import ./state { State }
 
 export mutation enter(staff: Staff, edit db: State, edit tx: Tx, artwork_id: Text, terms: Terms) {
+  claim if succeeds { db.saved_artwork(artwork_id)?.offer?.terms == terms }
+
   var artwork = access.artwork(db, User.of_staff(staff), artwork_id)
   artwork.enter_offer(terms, tx.now)
   notices.offer_entered(edit tx, artwork_id, artwork)
@@ -23,6 +26,22 @@ export mutation close(
   number: Int,
   outcome: Outcome,
 ) {
+  claim if succeeds {
+    db.saved_artwork(artwork_id) is some(saved)
+      and saved.offer is none
+      and saved.closed_offers.size == number
+      and saved.closed_offers.last()?.outcome == outcome
+  }
+
+  // The director can always record what the owners decided.
+  claim if staff.role >= Role.director.rank()
+      and (old db).saved_artwork(artwork_id) is some(saved)
+      and saved.offer is some(open)
+      and open.stage(tx.now) == :decided(outcome)
+      and number == saved.closed_offers.size + 1 {
+    succeeds
+  }
+
   var artwork = access.artwork(db, User.of_staff(staff), artwork_id)
   artwork.close_offer(number, outcome, tx.now)
   notices.offer_closed(edit db, edit tx, artwork_id, artwork)

@@ -21,6 +21,12 @@ export mutation add(
   label: Label,
   owners: List<Allotment>,
 ) -> Text {
+  claim if succeeds {
+    db.saved_artwork(result) is some(saved)
+      and saved.holdings.size == owners.size
+      and every owner in owners { saved.holdings.get(owner.owner_id) == owner.shares }
+  }
+
   holdings = holdings_from(tx, owners)
   id = tx.new_id()
   db.artworks.insert(id, Private(id, Artwork { label, added_at: tx.now, holdings }))
@@ -71,6 +77,10 @@ export mutation transfer(
   to_id: Text,
   count: Shares,
 ) {
+  claim if succeeds {
+    db.saved_artwork(id)?.transfers.last() == Transfer { from_id, to_id, shares: count, at: tx.now }
+  }
+
   var artwork = access.artwork(db, User.of_staff(staff), id)
   check_same_owners(db, staff, artwork, seen)
   check_has_account(tx, to_id, "to_id")

@@ -64,6 +64,8 @@ pub fn Artwork.transfer(edit self, transfer: Transfer) {
     every user_id: Text { rules.all_hold(old self, self, user_id, transfer.at) }
   }
 
+  claim if succeeds { @transfers == old @transfers + [transfer] }
+
   if @is_sold() { fail calls.invalid("This artwork has been sold.") }
   if @offer is not none {
     fail calls.invalid("Shares can't change hands while an offer is open.")

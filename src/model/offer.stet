@@ -27,8 +27,7 @@ pub type Offer {
   pub readonly terms: Terms,
   pub readonly entered_at: Moment,
   pub readonly stakes: Map<Text, Stake>,
-}
-  where stakes.size <= max_owners
+} where stakes.size <= max_owners
   // The keepers never take more shares than the sellers have. All code that makes or changes an
   // offer has to prove this, and it's tested as one is read from the disk.
   claim @stakes.values().sum(it => it.pledged)
@@ -73,21 +72,27 @@ pub fn Offer.stage(self, now: Moment) -> Stage {
   claim (result == :decided(:bought_out)) == (sellers > others and pledges == sellers)
 
   // The keepers are asked to pledge only if most shares are for selling, and there's still time.
-  claim if result == :buyout { sellers > others and pledges < sellers and now < @terms.pledging_ends }
+  claim if result == :buyout {
+    sellers > others and pledges < sellers and now < @terms.pledging_ends
+  }
 
   // And they get all of that time, unless they've all passed.
   claim if result == :decided(:sold) and now < @terms.pledging_ends {
     every _, it in @stakes { it.vote == :sell or it.has_passed }
   }
 
-  claim if result == :buyout { any _, it in @stakes { it.vote != :sell and not it.has_passed } }
+  claim if result == :buyout {
+    any _, it in @stakes { it.vote != :sell and not it.has_passed }
+  }
 
   // Half the shares or fewer end the offer with the vote.
   claim if result != :voting { (result == :decided(:declined)) == (sellers <= others) }
   claim result != :decided(:withdrawn)
 
   // Nobody can change their vote under a keeper who has answered.
-  claim if result == :voting { every _, it in @stakes { it.pledged == 0 and not it.has_passed } }
+  claim if result == :voting {
+    every _, it in @stakes { it.pledged == 0 and not it.has_passed }
+  }
 
   // Nobody's vote is cut short, and no offer drags on past its deadlines.
   claim if now < @terms.voting_ends
@@ -163,6 +168,15 @@ pub fn Offer.pledge(edit self, owner_id: Str, count: Pledge, now: Moment) {
 
 // A keeper who passes will pledge no more, but what they've pledged stands.
 pub fn Offer.set_passed(edit self, owner_id: Str, has_passed: Bool, now: Moment) {
+  claim succeeds
+    == ((old @stakes).get(owner_id) is some(own)
+      and own.vote != :sell
+      and (old self).stage(now) == :buyout)
+  claim if succeeds {
+    @stakes.get(owner_id)?.has_passed == has_passed
+      and @stakes.get(owner_id)?.pledged == (old @stakes).get(owner_id)?.pledged
+  }
+
   stake = @keeper_in_buyout(owner_id, now)
   @stakes[owner_id] = Stake { ..stake, has_passed }
 }

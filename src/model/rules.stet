@@ -174,7 +174,8 @@ pub fn keeps_order(was: Artwork, now: Artwork) -> Bool {
 fn has_same_order(was: Offer, now: Offer) -> Bool { now.stakes.keys() == was.stakes.keys() }
 
 // ## Where an offer stands
-// These don't ask `Offer.stage` or its helpers, since a slip in those would then be in the rules too.
+// These don't ask `Offer.stage` or its helpers, since a slip in those would then be in the rules
+// too.
 
 fn is_voting(offer: Offer, at: Moment) -> Bool {
   at < offer.terms.voting_ends
