@@ -99,11 +99,8 @@ fn set_up_group(name: Str) -> Customer {
 
   portrait = add_artwork(director, "Portrait of {name}", ann, bo)
   director.send(Server.pictures.set(portrait.artwork_id, upload_of(dot)))
-  put_to_vote(portrait, bo_votes: :keep)
-  portrait.close(:declined)
   put_to_vote(portrait, bo_votes: :sell)
   portrait.pledge(ann, 3)
-  portrait.close(:bought_out)
 
   study = add_artwork(director, "Study of {name}", ann, bo)
   put_to_vote(study, bo_votes: :sell)
@@ -114,7 +111,6 @@ fn set_up_group(name: Str) -> Customer {
   bust = add_artwork(director, "Bust of {name}", bo, ann)
   put_to_vote(bust, bo_votes: :sell)
   bust.pledge(bo, 3)
-  bust.close(:bought_out)
 
   mistake = add_artwork(director, "Copy of {name}", ann, bo)
   director.send(Server.register.remove(mistake.artwork_id, mistake.seen_owners()))
@@ -122,7 +118,20 @@ fn set_up_group(name: Str) -> Customer {
   label = director.send(Server.artworks.one(sketch.artwork_id)).label
   change = Edit.of(label, Label { ..label, year: "1962" })
   _ = director.send(Server.register.relabel(sketch.artwork_id, change))
+
+  mural = add_artwork(director, "Mural of {name}", ann, bo)
+  put_to_vote(mural, bo_votes: :keep)
+  print = add_artwork(director, "Print of {name}", ann, bo)
+  director.send(Server.offers.enter(print.artwork_id, terms_for(1_000)))
+
+  // A call that only works once is tried by everyone only if it comes this late. The second
+  // transfer puts the shares back, so that the first can be sent again.
+  portrait.close(:bought_out)
+  bust.close(:bought_out)
+  print.close(:withdrawn)
   sketch.transfer(bo.id, ann.id, 1)
+  sketch.transfer(ann.id, bo.id, 1)
+  mural.close(:declined)
 
   Customer {
     people: [ann.client, bo.client],
