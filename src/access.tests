@@ -71,6 +71,23 @@ test "someone who has been bought out can't tell that there's a new offer" with 
   })
 }
 
+test "someone who has been bought out can't tell how a later offer ended" with scenarios {
+  set_time_limit(5m)
+  two_worlds.run(play, worlds => {
+    gallery = gallery_in_buyout()
+    gallery.pledge(gallery.bo, 60)
+    gallery.close(:bought_out)
+    gallery.director.send(Server.offers.enter(gallery.artwork_id, terms_for(900_000)))
+    for owner in [gallery.bo, gallery.di] { gallery.vote(owner, :sell) }
+    _ = worlds.secretly(
+      owner: gallery.director,
+      outsiders: [gallery.ann.client, anonymous()],
+      () => gallery.director.post_call(Server.offers.close(gallery.artwork_id, 2, :sold)),
+    )
+    try_directing(gallery.ann)
+  })
+}
+
 // two_worlds can't make up these calls by itself.
 fn try_directing(outsider: Collector) {
   _ = outsider.client.post_call(Server.register.add(blue_harbor, [outsider.with_shares(1)]))

@@ -32,7 +32,7 @@ export query one(user: User, db: State, now: Now, id: Text) -> ArtworkPage {
     db.saved_artwork(id) is some(saved)
       and (user.role >= Role.director.rank() or saved.holdings.has(user.id))
       and match (saved.offer, result.offer) {
-        (some(open), some(shown)) => shown.shows(db, user.id, open)
+        (some(open), some(shown)) => shown.shows(db.names, user.id, open)
           and shown.stage == open.stage(now)
           and (shown.artwork_id, shown.number) == (id, saved.closed_offers.size + 1)
         (none, none) => true
@@ -48,7 +48,7 @@ export query one(user: User, db: State, now: Now, id: Text) -> ArtworkPage {
     total_shares: artwork.total_shares(),
     owners: owners(db, user, artwork),
     offer: artwork.offer.map(open => {
-      reports.report(db, user.id, id, artwork.offer_number(), open, open.stage(now))
+      reports.report(db.names, user.id, id, artwork.offer_number(), open, open.stage(now))
     }),
     is_sold: artwork.is_sold(),
     has_had_offer: artwork.has_had_offer(),

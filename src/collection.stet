@@ -92,7 +92,7 @@ fn exit_in(db: State, user_id: Str, past: PastOffer) -> Exit? {
   }
 
   if past.closed.outcome != :bought_out { return none }
-  lines = reports.lines(db, user_id, past.closed.offer)
+  lines = reports.lines(db.names, user_id, past.closed.offer)
   me = try lines.first_where(line => line.is_me and line.vote == :sell)
   Exit {
     artwork_id: past.artwork_id,

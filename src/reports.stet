@@ -1,11 +1,14 @@
-// An offer as the page shows it, with everyone's name and every figure worked out.
+// An offer as the page shows it, with everyone's name and every figure worked out. This is given
+// the names, and not the whole State, so a report can't show anything else that's saved.
 import fields
-import ./account
+import server/store
 import ./model/offer { Offer, Stage, Stake, Vote }
 import ./model/payouts
 import ./model/payouts { rounding }
 import ./model/terms { Money, Terms }
-import ./state { State }
+import ./state { UserName }
+
+pub type Names = store.Table<Text, UserName>
 
 // `proceeds` is the owner's part of the price, and `cost` is what their pledge comes to.
 pub data Line {
@@ -42,13 +45,13 @@ pub data Report {
 
 // Whether a report is of this offer, with each figure beside its own owner's name. This goes by
 // what a reader can see, and not by the order of any list.
-pub spec fn Report.shows(self, db: State, reader_id: Str, offer: Offer) -> Bool {
+pub spec fn Report.shows(self, names: Names, reader_id: Str, offer: Offer) -> Bool {
   opaque
 
   @terms == offer.terms
     and @entered_at == offer.entered_at
     and counts_votes(@tally, offer)
-    and lists_owners(@lines, db, reader_id, offer)
+    and lists_owners(@lines, names, reader_id, offer)
     and @buyout.covered == offer.stakes.values().sum(it => it.pledged)
     and @buyout.uncovered == @tally.selling - @buyout.covered
     and @buyout.owed.units == @lines.sum(owed_for)
@@ -68,14 +71,14 @@ spec fn counts_votes(tally: Tally, offer: Offer) -> Bool {
 }
 
 // Each owner has one line, and nobody else has any.
-pub spec fn lists_owners(lines: [Line], db: State, reader_id: Str, offer: Offer) -> Bool {
+pub spec fn lists_owners(lines: [Line], names: Names, reader_id: Str, offer: Offer) -> Bool {
   is_permutation(lines.map(line => line.id), offer.stakes.keys())
     and lines.sum(line => line.proceeds.units) == offer.terms.price.units
-    and every line in lines { is_own_line(line, db, reader_id, offer) }
+    and every line in lines { is_own_line(line, names, reader_id, offer) }
 }
 
-spec fn is_own_line(line: Line, db: State, reader_id: Str, offer: Offer) -> Bool {
-  line.name == (db.names.row(line.id) else "")
+spec fn is_own_line(line: Line, names: Names, reader_id: Str, offer: Offer) -> Bool {
+  line.name == (names.row(line.id) else "")
     and line.is_me == (line.id == reader_id)
     and offer.stakes.get(line.id) is some(own)
     and (line.shares, line.vote) == (own.shares, own.vote)
@@ -98,14 +101,14 @@ spec fn owed_for(line: Line) -> Int {
 // ## Making one
 
 pub fn report(
-  db: State,
+  names: Names,
   reader_id: Str,
   artwork_id: Str,
   number: Int,
   offer: Offer,
   stage: Stage,
 ) -> Report {
-  claim result.shows(db, reader_id, offer)
+  claim result.shows(names, reader_id, offer)
   claim result.artwork_id == artwork_id and result.number == number and result.stage == stage
 
   Report {
@@ -121,7 +124,7 @@ pub fn report(
       owed: payouts.owed_to_sellers(offer),
       still_to_raise: payouts.costs(offer).uncovered,
     },
-    lines: lines(db, reader_id, offer),
+    lines: lines(names, reader_id, offer),
   }
 }
 
@@ -139,21 +142,21 @@ pub fn tally(offer: Offer) -> Tally {
 }
 
 // The largest holding comes first.
-pub fn lines(db: State, reader_id: Str, offer: Offer) -> List<Line> {
-  claim lists_owners(result, db, reader_id, offer)
+pub fn lines(names: Names, reader_id: Str, offer: Offer) -> List<Line> {
+  claim lists_owners(result, names, reader_id, offer)
   claim if payouts.owed_to_sellers(offer) returns owed { result.sum(owed_for) == owed.units }
   claim result.sum(line => line.cost.units) == payouts.costs(offer).by_owner.sum(it => it.units)
   claim every line in result { pays_own_part(line, payouts.owed_to_sellers(offer), offer) }
 
-  lines_in_order(db, reader_id, offer).sorted_by(line => -line.shares)
+  lines_in_order(names, reader_id, offer).sorted_by(line => -line.shares)
 }
 
-fn lines_in_order(db: State, reader_id: Str, offer: Offer) -> List<Line> {
+fn lines_in_order(names: Names, reader_id: Str, offer: Offer) -> List<Line> {
   claim result.map(line => line.id) == offer.stakes.keys()
   claim result.sum(line => line.proceeds.units) == offer.terms.price.units
   claim if payouts.owed_to_sellers(offer) returns owed { result.sum(owed_for) == owed.units }
   claim result.sum(line => line.cost.units) == payouts.costs(offer).by_owner.sum(it => it.units)
-  claim every line in result { is_own_line(line, db, reader_id, offer) }
+  claim every line in result { is_own_line(line, names, reader_id, offer) }
   claim every line in result { pays_own_part(line, payouts.owed_to_sellers(offer), offer) }
 
   (proceeds, costs) = (payouts.proceeds(offer), payouts.costs(offer).by_owner)
@@ -162,7 +165,7 @@ fn lines_in_order(db: State, reader_id: Str, offer: Offer) -> List<Line> {
     Stake { shares, vote, pledged, has_passed } = stakes[i]
     Line {
       id: ids[i],
-      name: account.name_of(db, ids[i]),
+      name: names.get(ids[i]) else "",
       is_me: ids[i] == reader_id,
       shares,
       vote,

@@ -16,7 +16,7 @@ export query one(user: User, db: State, artwork_id: Text, number: Int) -> Statem
       and (user.role >= Role.director.rank()
         or saved.holdings.has(user.id)
         or recorded.offer.stakes.has(user.id))
-      and result.offer.shows(db, user.id, recorded.offer)
+      and result.offer.shows(db.names, user.id, recorded.offer)
       and result.offer.stage == :decided(recorded.outcome)
       and result.closed_at == recorded.closed_at
   }
@@ -25,7 +25,14 @@ export query one(user: User, db: State, artwork_id: Text, number: Int) -> Statem
   closed = past.closed
   Statement {
     label: past.label,
-    offer: reports.report(db, user.id, artwork_id, number, closed.offer, :decided(closed.outcome)),
+    offer: reports.report(
+      db.names,
+      user.id,
+      artwork_id,
+      number,
+      closed.offer,
+      :decided(closed.outcome),
+    ),
     closed_at: closed.closed_at,
     may_see_artwork: access.may_see_artwork(db, user, artwork_id),
   }
