@@ -2,15 +2,31 @@
 // import that file here.
 import calls { CallError }
 import site
+import widgets/dialog
+import ../../src/answers
+import ../../src/offers
 import ./layout { Layout, Welcome }
 import ./account_screen
 import ./artwork_screen
 import ./collection_screen
 import ./new_artwork_screen
 import ./people_screen
+import ./pledge_form
 import ./reset_screens
 import ./statement_screen
 import ./sign_in { SignInForm }
+
+// These may not be undone, so no handler sends one until it's been confirmed.
+claim before Server.answers.pledge(_, count) {
+  count == 0
+    or (pledge_form.confirm_pledge(_, count) returned true and dialog.confirm returned true)
+}
+
+claim before Server.answers.set_passed(_, has_passed) {
+  not has_passed or dialog.confirm returned true
+}
+
+claim before Server.offers.close { dialog.confirm returned true }
 
 // The page's settings, which an ordinary app leaves as they are.
 const config = site.Config {}

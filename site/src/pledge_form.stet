@@ -111,7 +111,7 @@ fn cost_of(offer: Report, count: Int) -> Text {
   if quoted.is_exact { most } else { "up to {most}" }
 }
 
-fn confirm_pledge(offer: Report, count: Int) -> Bool {
+pub fn confirm_pledge(offer: Report, count: Int) -> Bool {
   cost = cost_of(offer, count)
   await dialog.confirm(
     "Pledge {cost} for {words.shares(count)}?",
