@@ -1,0 +1,189 @@
+// The server against a plain ledger, which is written from SPEC.md and NOTES.md and shares no code
+// with it. Four people and the director make moves at random, many of which have to be refused.
+import calls { Seen }
+import random
+import server/scenarios
+import server/scenarios { kill, move_clock, start }
+import ./account { signed_in }
+import ./answers { Answer }
+import ./artworks
+import ./gallery { Collector, Gallery, blue_harbor, collector, terms_for }
+import ./main { play }
+import ./model/offer { Outcome, Stage, Vote }
+import ./model/shares { Pledge, Shares }
+import ./model/terms { Terms }
+import ./offers
+import ./register
+
+// People are numbered. Voting lasts for two nights, and pledging for two more.
+type Step =
+  | enter
+  | vote(who: Int, vote: Vote)
+  | pledge(who: Int, count: Int)
+  | pass(who: Int, has_passed: Bool)
+  | close(Outcome)
+  | transfer(giver: Int, receiver: Int, count: Int)
+  | night
+  | restart
+
+data Entry { shares: Int, vote: Vote? = none, pledged: Int = 0, has_passed: Bool = false }
+
+// `nights` counts from when the open offer was entered, and is none between offers.
+data Ledger { entries: List<Entry>, nights: Int? = none, offers: Int = 0, is_sold: Bool = false }
+
+fn Ledger.uncovered(self) -> Int {
+  @entries.sum(it => if it.vote == :sell { it.shares } else { -it.pledged })
+}
+
+fn Ledger.stage(self) -> Stage? {
+  nights = try @nights
+  owners = @entries.filter(it => it.shares > 0)
+  if nights < 2 and owners.any(it => it.vote is none) { return :voting }
+
+  (sellers, keepers) =
+    (owners.filter(it => it.vote == :sell), owners.filter(it => it.vote != :sell))
+  if sellers.sum(it => it.shares) <= keepers.sum(it => it.shares) { return :decided(:declined) }
+  if @uncovered() == 0 { return :decided(:bought_out) }
+  if nights >= 4 or keepers.all(it => it.has_passed) { :decided(:sold) } else { :buyout }
+}
+
+fn Ledger.allows(self, step: Step) -> Bool {
+  is_at_rest = @nights is none and not @is_sold
+  match step {
+    :enter => is_at_rest
+    :vote(who, _) => @stage() == :voting and @entries[who].shares > 0
+    :pledge(who, count) => @may_pledge(who) and count <= @uncovered() + @entries[who].pledged
+    :pass(who, _) => @may_pledge(who)
+    :close(:withdrawn) => @stage() == :voting
+    :close(outcome) => @stage() == :decided(outcome)
+    :transfer(giver, receiver, count) =>
+      is_at_rest and giver != receiver and count <= @entries[giver].shares
+    :night | :restart => true
+  }
+}
+
+fn Ledger.may_pledge(self, who: Int) -> Bool {
+  @stage() == :buyout and @entries[who].shares > 0 and @entries[who].vote != :sell
+}
+
+fn Ledger.apply(edit self, step: Step) {
+  match step {
+    :enter => (@nights, @offers) = (0, @offers + 1)
+    :vote(who, vote) => @entries[who].vote = vote
+    :pledge(who, count) => (@entries[who].pledged, @entries[who].has_passed) = (count, false)
+    :pass(who, has_passed) => @entries[who].has_passed = has_passed
+    :close(outcome) => {
+      for edit entry in @entries {
+        bought = if entry.vote == :sell { -entry.shares } else { entry.pledged }
+        entry = Entry { shares: entry.shares + if outcome == :bought_out { bought } else { 0 } }
+      }
+
+      (@nights, @is_sold) = (none, outcome == :sold)
+    }
+    :transfer(giver, receiver, count) => {
+      @entries[giver].shares -= count
+      @entries[receiver].shares += count
+    }
+    :night => @nights = @nights.map(it => it + 1)
+    :restart => {}
+  }
+}
+
+// Most steps drawn blindly would be refused, and the offer would never get anywhere. So this
+// usually draws again, and it's slow to sell the artwork, after which nothing can happen.
+fn next_step(edit rng: random.Rng, ledger: Ledger) -> Step {
+  loop {
+    who = rng.below(4)
+    step: Step = match rng.below(20) {
+      0 => :enter
+      1..=6 => :vote(who, if rng.below(3) == 0 { :keep } else { :sell })
+      7..=12 => :pledge(who, rng.below(ledger.uncovered() + 3))
+      13 | 14 => :pass(who, rng.below(3) > 0)
+      15 | 16 => :close(Outcome.all[rng.below(4)])
+      17 => :transfer(who, rng.below(4), 1 + rng.below(3))
+      else => if rng.below(4) == 0 { :restart } else { :night }
+    }
+
+    if ledger.allows(step) or rng.below(8) == 0 { return step }
+  }
+}
+
+// Returns whether the server accepted the step. `ledger` is as it was before.
+fn try_step(gallery: Gallery, people: [Collector], ledger: Ledger, step: Step) -> Bool {
+  (director, id) = (gallery.director, gallery.artwork_id)
+  {
+    match step {
+      :enter => {
+        now = Clock.now()
+        terms = Terms { ..terms_for(100), voting_ends: now + 36h, pledging_ends: now + 84h }
+        director.send(Server.offers.enter(id, terms))
+      }
+      :vote(who, vote) => people[who].client.send(Server.answers.vote(seen(id, ledger, who), vote))
+      :pledge(who, count) =>
+        people[who].client.send(Server.answers.pledge(seen(id, ledger, who), Pledge(count)))
+      :pass(who, has_passed) =>
+        people[who].client.send(Server.answers.set_passed(seen(id, ledger, who), has_passed))
+      :close(outcome) => director.send(Server.offers.close(id, ledger.offers, outcome))
+      :transfer(giver, receiver, count) =>
+        gallery.transfer(people[giver].id, people[receiver].id, Shares(count))
+      :night => move_clock(24h)
+      :restart => {
+        kill()
+        start([])
+      }
+    }
+  } catch refusal {
+    expect refusal.kind is :invalid | :forbidden | :not_found
+    return false
+  }
+
+  true
+}
+
+fn seen(artwork_id: Str, ledger: Ledger, who: Int) -> Seen<Answer> {
+  Entry { vote, pledged, has_passed, .. } = ledger.entries[who]
+  Seen.of(Answer { artwork_id, offer_number: ledger.offers, vote, pledged, has_passed })
+}
+
+fn expect_same(gallery: Gallery, people: [Collector], ledger: Ledger) {
+  page = gallery.director.send(Server.artworks.one(gallery.artwork_id))
+  expect (page.offer?.stage, page.is_sold) == (ledger.stage(), ledger.is_sold)
+  expect page.total_shares == 8 and (page.offer?.buyout.uncovered else 0) == ledger.uncovered()
+  for who, person in people {
+    shares = page.owners.first_where(it => it.id == person.id)?.shares else 0
+    shown = match page.offer?.lines.first_where(it => it.id == person.id) {
+      some(it) => Entry { shares, vote: it.vote, pledged: it.pledged, has_passed: it.has_passed }
+      none => Entry { shares }
+    }
+
+    expect shown == ledger.entries[who]
+  }
+}
+
+test "the server agrees with a plain ledger, and refuses just what that does" (seed: u32)
+    with scenarios {
+  set_time_limit(5m)
+  play(() => {
+    // With 3, 1 and 4 shares, exactly half is a likely vote. Di starts with none.
+    (director, people) = (signed_in("director"), ["Ann", "Bo", "Cy", "Di"].map(it => collector(it)))
+    owners = [people[0].with_shares(3), people[1].with_shares(1), people[2].with_shares(4)]
+    artwork_id = director.send(Server.register.add(blue_harbor, owners))
+    gallery = Gallery {
+      director,
+      ann: people[0],
+      bo: people[1],
+      cy: people[2],
+      di: people[3],
+      artwork_id,
+    }
+
+    var rng = random.new(seed)
+    var ledger = Ledger { entries: [3, 1, 4, 0].map(shares => Entry { shares }) }
+    for _ in 0..60 {
+      step = next_step(edit rng, ledger)
+      expect (step, try_step(gallery, people, ledger, step)) == (step, ledger.allows(step))
+      if ledger.allows(step) { ledger.apply(step) }
+      expect_same(gallery, people, ledger)
+    }
+  })
+}
