@@ -3,29 +3,64 @@ import tasks
 import server/scenarios { anonymous, day, kill, move_clock, power_loss, start }
 import ./gallery { collector, gallery_in_buyout, gallery_with_offer, terms_for }
 import ./main { play }
+import ./model/offer { Stage }
 import ./offers
 import ./artworks
 
 test "two keepers who pledge at once never take more shares than there are" with scenarios {
-  simulate(only: [], () => play(() => {
+  play(() => {
     gallery = gallery_in_buyout()
     keepers = [gallery.bo, gallery.di].map(it => (it.client, gallery.seen_by(it)))
-    replies =
+    replies = simulate(only: [], () => {
       tasks.map_index(2, i => keepers[i].0.post_call(Server.answers.pledge(keepers[i].1, 40)))
+    })
+
     expect replies.count(it => it.contains("Only 20 shares can still be yours.")) == 1
     expect gallery.offer().lines.map(it => it.pledged).sorted() == [0, 0, 0, 40]
-  }))
+  })
 }
 
 test "the last share is either covered or given up, when two keepers race" with scenarios {
-  simulate(only: [], () => play(() => {
+  play(() => {
     gallery = gallery_in_buyout()
     gallery.pledge(gallery.bo, 59)
     taking_back = gallery.bo.client.new_call(Server.answers.pledge(gallery.seen_by(gallery.bo), 0))
     covering = gallery.di.client.new_call(Server.answers.pledge(gallery.seen_by(gallery.di), 1))
-    (taken_back, _) = tasks.all(() => taking_back.send(), () => covering.send())
+    (taken_back, _) =
+      simulate(only: [], () => tasks.all(() => taking_back.send(), () => covering.send()))
     expect gallery.offer().buyout.uncovered == if taken_back.contains("are final") { 0 } else { 59 }
-  }))
+  })
+}
+
+test "a keeper who pledges as the last one passes is either in time or refused" with scenarios {
+  play(() => {
+    gallery = gallery_in_buyout()
+    gallery.pass(gallery.bo)
+    covering = gallery.bo.client.new_call(Server.answers.pledge(gallery.seen_by(gallery.bo), 60))
+    passing =
+      gallery.di.client.new_call(Server.answers.set_passed(gallery.seen_by(gallery.di), true))
+    (covered, passed) =
+      simulate(only: [], () => tasks.all(() => covering.send(), () => passing.send()))
+    is_late = covered.contains("The time for pledging is over.")
+    expect passed.contains("the pledges are final") == not is_late
+    expect gallery.offer().stage == :decided(if is_late { :sold } else { :bought_out })
+  })
+}
+
+test "an offer that's withdrawn as the last vote comes is either withdrawn or binding"
+    with scenarios {
+  play(() => {
+    gallery = gallery_with_offer()
+    for owner in [gallery.ann, gallery.bo, gallery.cy] { gallery.vote(owner, :sell) }
+    voting = gallery.di.client.new_call(Server.answers.vote(gallery.seen_by(gallery.di), :keep))
+    withdrawing = gallery.director.new_call(Server.offers.close(gallery.artwork_id, 1, :withdrawn))
+    (voted, withdrawn) =
+      simulate(only: [], () => tasks.all(() => voting.send(), () => withdrawing.send()))
+    is_binding = withdrawn.contains("can't be withdrawn")
+    expect voted.contains("That offer has been closed.") == not is_binding
+    stage = gallery.director.send(Server.artworks.one(gallery.artwork_id)).offer?.stage
+    expect stage == if is_binding { some(Stage.buyout) } else { none }
+  })
 }
 
 test "a pledge outlasts a power cut, and a late copy doesn't undo a newer one" with scenarios {
