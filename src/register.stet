@@ -89,6 +89,8 @@ export mutation transfer(
 }
 
 export mutation relabel(staff: Staff, edit db: State, id: Text, change: Edit<Label>) -> Label {
+  claim if succeeds { db.saved_artwork(id)?.label == result }
+
   var artwork = access.artwork(db, User.of_staff(staff), id)
   label = change.over(artwork.label)
   artwork.relabel(label)

@@ -21,6 +21,12 @@ export query one(user: User, db: State, artwork_id: Text, number: Int) -> Statem
       and result.closed_at == recorded.closed_at
   }
 
+  // Whoever took part in an offer can always read its statement.
+  claim if db.saved_artwork(artwork_id)?.closed_offers.get(number - 1) is some(recorded)
+      and recorded.offer.stakes.has(user.id) {
+    succeeds
+  }
+
   past = access.past_offer(db, user, artwork_id, number)
   closed = past.closed
   Statement {

@@ -120,6 +120,8 @@ def play(log):
     assert sum(Decimal(line["proceeds"]) for line in lines) == Decimal(PRICE)
     owed = sum(Decimal(line["proceeds"]) for line in lines if line["vote"] == "sell")
     assert sum(Decimal(line["cost"]) for line in lines) == owed
+    for line in lines:
+        assert abs(Decimal(line["cost"]) - Decimal(PRICE) * line["pledged"] / 1_000_000) < Decimal("0.135")
 
 
 def main():
