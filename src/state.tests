@@ -1,7 +1,7 @@
 // These tests break each rule in `State.rules` on purpose. The mutations never do, so nothing else
 // would notice if a rule were weakened or removed. The owners are "a", "b" and so on.
 import server/attachments
-import ./model/artwork { ClosedOffer, Transfer, owned, under_offer }
+import ./model/artwork { ClosedOffer, Label, Transfer, owned, under_offer }
 import ./model/offer {
   Offer, Outcome, Stake, holdings_of, in_reverse, opening, terms_at, voted, week, with_stake,
 }
@@ -67,6 +67,10 @@ test "only a director keeps the register and records offers" {
   expect broken_rule("a", held, owned([7, 3])) == rule
   expect broken_rule("a", held, under_offer(voted([6, 4], "--"))) == rule
   expect broken_rule("a", under_offer(declined), closed_as(declined, :declined)) == rule
+
+  answered = under_offer(voted([6, 4], "s-"))
+  relabeled = Artwork { ..answered, label: Label { ..answered.label, year: "1962" } }
+  expect broken_rule("a", under_offer(voted([6, 4], "--")), relabeled) == rule
 }
 
 test "the total number of shares never changes" {
@@ -118,6 +122,11 @@ test "only an owner casts their vote, and only while voting is open" {
   expect broken_rule("a", was, now, at: opening + week) == own_answer
   expect broken_rule("a", under_offer(voted([6, 4], "sk")), under_offer(voted([6, 4], "kk")))
     == own_answer
+
+  // Here the clock has been put back, after a keeper pledged.
+  pledged = with_stake(voted([6, 4], "s-"), "b", Stake { shares: 4, pledged: 1 })
+  revoted = with_stake(pledged, "b", Stake { shares: 4, vote: :sell })
+  expect broken_rule("b", under_offer(pledged), under_offer(revoted)) == own_answer
 }
 
 test "only a keeper makes their pledge, and only during the buyout" {
@@ -196,6 +205,21 @@ test "a sale needs more than half the shares, and is stopped only if all are cov
   expect broken_rule("director", under_offer(offer), closed_as(offer, :bought_out)) == right_outcome
 }
 
+test "a sale comes early only if every keeper has passed" {
+  var offer = voted([6, 3, 2], "skk")
+  offer.set_passed("b", true, opening)
+  expect allowed_outcomes(offer, opening) == []
+  offer.set_passed("c", true, opening)
+  expect allowed_outcomes(offer, opening) == [:sold]
+}
+
+test "no outcome but a buyout moves any shares" {
+  (votes, outcome) = each(("ss", Outcome.sold), ("kk", Outcome.declined), ("--", Outcome.withdrawn))
+  offer = voted([6, 4], votes)
+  moved = Artwork { ..closed_as(offer, outcome), holdings: holdings_of([7, 3]) }
+  expect broken_rule("director", under_offer(offer), moved) == right_outcome
+}
+
 test "the history of offers is never rewritten" {
   rule = "the history of offers is never rewritten"
   offer = voted([6, 4], "kk")
@@ -204,6 +228,13 @@ test "the history of offers is never rewritten" {
   expect broken_rule("director", open, closed_as(voted([6, 4], "ks"), :declined)) == rule
   expect broken_rule("director", each(open, closed), owned([6, 4])) == rule
   expect broken_rule("director", closed, closed_as(offer, :sold)) == rule
+
+  rewritten = closed_as(offer, :withdrawn).closed_offers + closed.closed_offers
+  expect broken_rule(
+    "director",
+    Artwork { ..closed, offer },
+    Artwork { ..closed, closed_offers: rewritten },
+  ) == rule
 
   only_unused = "an artwork is added or removed only with no offers"
   expect broken_rule("director", owned([6, 4]), none) is none
@@ -222,6 +253,23 @@ test "between offers, shares move only by a recorded transfer" {
 
   sold = closed_as(voted([6, 4], "ss"), :sold)
   expect broken_rule("director", sold, Artwork { ..now, closed_offers: sold.closed_offers }) == rule
+
+  // A transfer doesn't excuse a change to an earlier one, or to anyone else's shares.
+  rewritten = [Transfer { ..transfers[0], shares: 2 }] + transfers
+  expect broken_rule("director", now, Artwork { ..owned([8, 2]), transfers: rewritten }) == rule
+  expect broken_rule("director", owned([6, 4, 2, 2]), Artwork { ..owned([7, 3, 1, 3]), transfers })
+    == rule
+}
+
+test "a buyout isn't recorded as a transfer too" {
+  var offer = voted([6, 4], "sk")
+  offer.pledge("b", 6, opening)
+  var closed = under_offer(offer)
+  closed.close_offer(1, :bought_out, opening)
+  expect broken_rule("director", under_offer(offer), closed) is none
+  closed.transfers.push(Transfer { from_id: "a", to_id: "b", shares: 6, at: opening })
+  expect broken_rule("director", under_offer(offer), closed)
+    == "between offers, shares move only by a recorded transfer"
 }
 
 test "an artwork's history has the true times" {
