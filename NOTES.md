@@ -8,6 +8,10 @@
    and they may pledge, so that missing the vote doesn't also cost them the chance of a buyout.
 3. **Who gets the shares when the keepers want more than there are?** Whoever pledges first. The
    page suggests a part in proportion to each keeper's holding, and doesn't enforce it.
+4. **How close to "the offered price" must a keeper's cost be?** Each seller's proceeds are rounded
+   to a cent, and the keepers pay just what the sellers get. With 50 owners, that can put a keeper
+   about 13 cents over or under. Rounding the sellers as a group would bring it within two cents,
+   but an owner's proceeds would then depend on the votes, and closed statements could change.
 
 ## Rules that must always hold
 Shares
@@ -23,12 +27,18 @@ Offers
 - Only an owner casts their vote, and only while voting is open. Only a keeper makes their pledge,
   and only during the buyout. The director can do neither for them.
 - The terms of an offer don't change once it's been entered.
+- An offer allows at least a day for voting and another for pledging, and ends within a year.
 - An outcome that's been recorded is never changed, and a sold artwork gets no more offers.
+- An artwork, a transfer, and an offer's entry and outcome are dated when they're saved, for good.
 
 Money
 - The owners' proceeds from a sale add up to the price, to the cent.
 - A seller gets the same from a buyout as from the sale, and the keepers pay just what the sellers
   get. A keeper who pledged nothing pays nothing.
+- A keeper's cost differs from their shares' value at the offered price by less than a cent, plus a
+  quarter of a cent for each owner of the artwork.
+- A keeper is never charged more than they confirmed.
+- The figures beside an owner's name are that owner's.
 
 Who may see and do what
 - **The director** sees every artwork. Only a director adds or edits one, records a transfer, enters
@@ -40,14 +50,15 @@ Who may see and do what
 
 ## Other rules
 - Voting ends at its deadline, or as soon as everyone has voted. Until then a vote can be changed.
-- An offer allows at least a day for voting and another for pledging, and ends within a year.
 - A pledge can be changed or taken back until the last share is covered. Then all pledges are final.
 - A keeper may pass, which says that they'll pledge no more, and may undo that while the buyout lasts.
 - If the buyout falls short, the pledges lapse, and everyone's shares are sold.
 - The director doesn't choose an outcome. They record the one that the votes and pledges decided.
 - A director may own shares, and then votes like any other owner.
-- Cents that don't divide evenly go to those who lost most by rounding. So a keeper's cost can move
-  by a few cents while others are still pledging.
+- Cents that don't divide evenly go to those who lost most by rounding, and in a tie to whoever
+  is earlier in the register. So a keeper's cost can move by a cent while others are still pledging,
+  and they're then asked to confirm "up to" the higher figure.
+- A statement shows the artwork's label as it is now, so a former owner sees a later correction.
 - An artwork has 2 to 50 owners when it's added, and up to 1,000,000 shares. Once one person owns
   it all, they can still be sent an offer.
 - Owners are mailed when an offer is entered and when it's closed, and keepers when a buyout begins.

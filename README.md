@@ -16,20 +16,40 @@ Open http://127.0.0.1:8081 and sign in with those, as the director. Invite some 
 ## What's proved
 For every mutation, including any that's added later. These are also checked each time that a change is saved:
 - An artwork's total number of shares never changes. Shares move only by a buyout or a recorded transfer.
+- The keepers' pledges never add up to more than the shares on sale.
 - A sale is recorded only if more than half the shares voted for it, the keepers didn't cover them all, and their time is up or they've all passed.
 - Once voting has ended with more than half for selling, the only other outcome is a buyout that covers every share being sold. That gives each keeper just what they pledged for.
-- Only an owner changes their vote or pledge, and only during its stage. Only a director changes anything else about an artwork.
-- An offer's terms don't change, and a closed offer is never edited or removed.
+- Only an owner changes their vote, and only while voting is open. Only a keeper pledges or passes, and only while more than half the shares are on sale, some are uncovered and there's still time. Only a director changes anything else about an artwork, or its picture.
+- An offer allows a day to vote and another to pledge, and ends within a year. Its terms and the order of its owners don't change, and a closed offer is never edited or removed.
+- An artwork, a transfer, and an offer's entry and outcome are each dated by the server's clock as they're saved, and those dates never change.
 
-For the functions that decide:
-- Pledges never add up to more than the shares on sale. A keeper's pledge is accepted whenever it fits, and a decided outcome is accepted for recording. That the mutations then save those is only tested.
-- The owners' proceeds add up to the price, and each is less than a cent from exact. In a full buyout, the keepers' costs add up to the sellers' proceeds, and a keeper with no pledge pays nothing. That each keeper's cost is in proportion to their pledge is only tested.
+For today's mutations:
+- A vote, a pledge, a pass, a new artwork's owners, a transfer, an offer's terms and an outcome are saved as they were sent.
+- From a screen that's up to date, an owner's vote is accepted while voting is open, a keeper's pledge whenever it fits, and a decided outcome for recording. That the other valid calls are accepted is only tested.
+
+For the money:
+- The owners' proceeds add up to the price, and each is less than a cent from exact. In a full buyout, the keepers' costs add up to the sellers' proceeds, and a keeper with no pledge pays nothing.
+- A keeper's cost is less than a cent from their pledge's part of the sellers' proceeds. Those are rounded too, so it's less than a cent plus half a cent for each owner from the offered price. The true bound is a cent plus a *quarter* of a cent for each owner, or 13.5 cents with 50, and that's only tested.
+- A keeper is charged what they were quoted, or a cent less if the quote said "up to", whatever the others pledge meanwhile. That the page gives the quote its figures and prints it rightly is only tested.
+
+For what the server sends:
+- An open offer and a statement list each of the offer's owners once. The shares, vote, pledge, proceeds and cost beside a name are that owner's, within the bounds above, and the totals agree with them. Which owner gets an odd cent is only tested.
+- An artwork's screen goes only to a director or a current owner. A statement goes only to those, and to whoever took part in that offer, who can always read it.
+- A stranger who asks for an artwork's screen or statements gets the same reply as if it didn't exist. What a former owner gets from those doesn't depend on who owns it now, its transfers or its open offer. This says nothing of timing, or of any other route.
 - Apart from the rules and the index of owners, only two functions can look inside a saved artwork. One opens it for a director or a current owner, and the other gives someone the closed offers that they took part in.
 
-The proofs trust Stet's store, and that changes are saved one at a time.
+For the page:
+- No handler sends a pledge, a pass or an outcome until a dialog has been confirmed. What the dialog says is only tested.
+
+The proofs trust Stet's store and libraries, that sign-in finds the right person, and that changes are saved one at a time. They're about calls that return, and one that panics saves nothing. The rules judge each change, and not the rows that an earlier release saved. The limits on a type, such as 50 owners, or that an open offer has as many shares as its artwork, are checked at run time wherever they aren't proved.
 
 ## What's only tested
-Keepers who pledge at the same moment, stale screens, lost replies, restarts and the limits on deadlines. That strangers and former owners learn nothing from any route, and who may see a picture. The mail, the accounts, and every figure on the screens, since nothing about the page is proved. test/largest.py takes 50 owners and a million shares through a buyout on the built server.
+- Keepers who pledge at the same moment, and a pledge or a withdrawal that races the end of its stage. The gate tries about eight orders of each, and `stet test --for 1m src/answers.tests` tries many more.
+- Stale screens, lost replies and restarts. src/ledger.tests makes random moves on the server, and compares each with a plain ledger.
+- That strangers and former owners learn nothing from the other routes, and who may see a picture.
+- The mail, the accounts, the first screen's lists, an artwork's history, and how the page draws any figure.
+
+test/largest.py takes 50 owners and a million shares through a buyout on the built server.
 
 ## Worth knowing
 - Directors are trusted with the register. One can transfer anyone's shares between offers, which shows in the artwork's history, and can disable any account or demote another director.
