@@ -22,6 +22,10 @@ pub fn open_artwork(user: User, stored: Private<Artwork>) -> Artwork? {
 
 // A stranger gets the same answer as for an artwork that doesn't exist.
 pub fn artwork(db: State, user: User, id: Str) -> Artwork {
+  claim if succeeds {
+    db.saved_artwork(id) is some(saved) and identical(saved, result)
+  }
+
   missing = calls.not_found("That artwork isn't in your collection.")
   stored = db.artworks.get(id) else fail missing
   if open_artwork(user, stored) is some(seen) { return seen }

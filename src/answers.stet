@@ -4,6 +4,7 @@ import server/backend { Tx, User }
 import ./access
 import ./model/artwork { Artwork }
 import ./model/offer { Move, Offer, Stake, Vote }
+import ./model/rules
 import ./model/shares { Pledge }
 import ./notices
 import ./state { State }
@@ -71,6 +72,15 @@ spec fn offer_as_seen(db: State, user: User, tx: Tx, answer: Answer) -> Offer? {
 }
 
 fn make_move(user: User, edit db: State, tx: Tx, seen: Seen<Answer>, move: Move) {
+  // This is all that the proof of `State.rules` needs of the three mutations, which keeps it short.
+  claim if succeeds {
+    db.artworks.differs_only_at((old db).artworks, seen.value.artwork_id)
+      and (old db).saved_artwork(seen.value.artwork_id) is some(was)
+      and db.saved_artwork(seen.value.artwork_id) is some(now)
+      and rules.all_hold(was, now, tx.user_id, tx.now)
+      and rules.is_open_to_owners(was, now)
+  }
+
   id = seen.value.artwork_id
   var artwork = access.artwork(db, user, id)
   check_up_to_date(seen, artwork, user.id)

@@ -55,6 +55,9 @@ pub spec fn State.saved_artwork(self, id: Str) -> Artwork? {
 }
 
 pub fn State.save_artwork(edit self, id: Str, take artwork: Artwork) {
+  claim @saved_artwork(id) is some(saved) and identical(saved, old artwork)
+  claim @artworks.differs_only_at(old @artworks, id)
+
   @artworks.put(id, Private(id, artwork))
 }
 
