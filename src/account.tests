@@ -19,6 +19,13 @@ fn post_join(name: Str, code: Text?) -> Reply {
   anonymous().post_call(Server.account.join(name, "{name}@example.com", "a-password", code))
 }
 
+// Anyone can join under any name, but only with an address that's theirs.
+pub fn join_as(name: UserName, mailbox: Str) {
+  (email, since) = (Text("{mailbox}@example.com"), checkpoint())
+  anonymous().send(Server.account.join(name, email, "a-password", none))
+  anonymous().send(Server.account.join(name, email, "a-password", mailed_code(mailbox, since)))
+}
+
 // Returns the code in the newest mail to them, which starts with that or with a link that ends in
 // it.
 pub fn mailed_code(name: Str, since: Checkpoint) -> Text {
