@@ -64,4 +64,6 @@ Who may see and do what
 - Owners are mailed when an offer is entered and when it's closed, and keepers when a buyout begins.
 - Anyone may create an account, and sees nothing until a director gives them shares. An invitation
   can't be withdrawn from someone who has shares, or who took part in an offer.
+- The director chooses people by their email addresses, since anyone can take any name. Enter picks
+  someone unasked only if their whole address was typed.
 - An artwork that was added by mistake can be removed, until it has had an offer.

@@ -21,7 +21,7 @@ test "shares go to the address that was typed, and not to a stranger who resembl
     _ = collector("Eve")
     tab = gallery.screen_of(gallery.director)
     tab.click("Transfer shares")
-    tab.type("From", tab.texts(css("select[name=from_id] option"))[4])
+    tab.type("From", "di@example.com (Di), with 15 shares")
     tab.type(css(".person-picker input"), "eve@example.com")
     tab.press("enter")
     tab.type("Number of shares", "15")

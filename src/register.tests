@@ -79,6 +79,7 @@ test "the director adds an artwork, and is told of an owner who's listed twice"
     tab.click("Add an owner")
     for i, (name, shares) in [("Bo", "500"), ("Cy", "7"), ("Ann", "1,500"), ("Bo", "400")] {
       tab.type("Owner {i + 1}", name)
+      tab.press("down")
       tab.press("enter")
       tab.type("Shares of owner {i + 1}", shares)
     }
@@ -89,7 +90,7 @@ test "the director adds an artwork, and is told of an owner who's listed twice"
     tab.click("Add artwork")
     expect tab.is_visible("They're already listed.")
 
-    tab.type("Owner 3", "di@")
+    tab.type("Owner 3", "di@example.com")
     tab.press("enter")
     tab.click("Add artwork")
     expect tab.texts(css(".wall-label p")) == ["Tomas Reyl, c. 1910", "2,400 shares, 3 owners"]

@@ -24,10 +24,18 @@ pub view PersonPicker(label: Str, name: HtmlName, people: [Person]) {
 // With `:auto_highlight`, Enter picks the first option.
 data Found { options: List<combobox.Option>, mode: combobox.Mode }
 
+// Anyone may join, under any name, so only a whole address is sure to be the person who was meant.
 fn find_people(people: [Person], search: Str) -> Found {
-  options = people
-    .filter(person => not person.is_disabled)
-    .map(person => combobox.Option { value: person.id, label: "{person.name} ({person.email})" })
-    .filter(option => text_search.contains(option.label, search))
-  Found { options, mode: :auto_highlight }
+  enabled = people.filter(person => not person.is_disabled)
+  if enabled.first_where(it => it.email.equals_no_case_ascii(search.trim())) is some(meant) {
+    return Found { options: [option_for(meant)], mode: :auto_highlight }
+  }
+
+  options = enabled.map(option_for).filter(option => text_search.contains(option.label, search))
+  Found { options, mode: :suggest }
+}
+
+// The address comes first, so that no name can imitate it or push it out of sight.
+pub fn option_for(person: Person) -> combobox.Option {
+  combobox.Option { value: person.id, label: "{person.email} ({person.name})" }
 }

@@ -6,7 +6,7 @@ import ../../src/artworks { Owner }
 import ../../src/people
 import ../../src/register
 import ./layout { Field }
-import ./person_picker { PersonPicker }
+import ./person_picker { PersonPicker, option_for }
 import ./words
 
 pub view TransferDialog(artwork_id: Text, owners: List<Owner>, on.close) {
@@ -29,7 +29,8 @@ pub view TransferDialog(artwork_id: Text, owners: List<Owner>, on.close) {
           <select name="from_id" required autofocus>
             <option value="">"Choose an owner"</option>
             for owner in owners {
-              <option value={owner.id}>"{owner.name}, with {words.shares(owner.shares)}"</option>
+              person = (@people else []).first_where(it => it.id == owner.id) else continue
+              <option value={owner.id}>"{option_for(person).label}, with {words.shares(owner.shares)}"</option>
             }
           </select>
         </label>
