@@ -1,4 +1,4 @@
-import test_tabs { css }
+import test_tabs { BrowserTab, css }
 import server/scenarios { kill, start }
 import ./gallery { blue_harbor, collector, gallery_with_offer, new_gallery, rows }
 import ./main { play }
@@ -95,6 +95,50 @@ test "the director adds an artwork, and is told of an owner who's listed twice"
     tab.click("Add artwork")
     expect tab.texts(css(".wall-label p")) == ["Tomas Reyl, c. 1910", "2,400 shares, 3 owners"]
     expect rows(tab, ".owners") == ["Ann | 62.5% | 1,500", "Bo | 20.83% | 500", "Di | 16.67% | 400"]
+  })
+}
+
+fn fill_in_two_pears(tab: BrowserTab) {
+  tab.type("Title", "Two Pears")
+  tab.type("Artist", "Tomas Reyl")
+  tab.click("Add an owner")
+  for i, (name, shares) in [("bo", "500"), ("cy", "7"), ("ann", "1,493")] {
+    tab.type("Owner {i + 1}", "{name}@example.com")
+    tab.press("enter")
+    tab.type("Shares of owner {i + 1}", shares)
+  }
+}
+
+test "a new artwork's owners are still there after the director has left to invite another"
+    with scenarios, test_tabs {
+  play(() => {
+    tab = new_gallery().director.open_tab("/new-artwork")
+    fill_in_two_pears(tab)
+    match each("back", "link", "reload") {
+      "back" => {
+        tab.click("People")
+        tab.back()
+      }
+      "link" => for link in ["People", "Collection", "Add an artwork"] { tab.click(link) }
+      else => tab.reload()
+    }
+
+    expect tab.texts(css("output")) == ["2,000 shares in all"]
+    expect tab.value("Owner 3") == "ann@example.com (Ann)"
+    tab.click("Add artwork")
+    expect tab.texts(css("h1")) == ["Two Pears"]
+    expect rows(tab, ".owners") == ["Ann | 74.65% | 1,493", "Bo | 25% | 500", "Cy | 0.35% | 7"]
+  })
+}
+
+test "a new artwork's form starts empty after it's been added or canceled"
+    with scenarios, test_tabs {
+  play(() => {
+    tab = new_gallery().director.open_tab("/new-artwork")
+    fill_in_two_pears(tab)
+    tab.click(each("Add artwork", "Cancel"))
+    tab.visit("/new-artwork")
+    expect tab.value("Title") == "" and tab.count(css(".owner-row")) == 2
   })
 }
 
