@@ -66,4 +66,5 @@ Who may see and do what
   can't be withdrawn from someone who has shares, or who took part in an offer.
 - The director chooses people by their email addresses, since anyone can take any name. Enter picks
   someone unasked only if their whole address was typed.
+- A half-entered artwork stays on the director's device until it's added, canceled or discarded.
 - An artwork that was added by mistake can be removed, until it has had an offer.

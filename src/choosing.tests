@@ -3,7 +3,6 @@
 import test_tabs { css }
 import server/scenarios
 import ./account { join_as }
-import ./artworks
 import ./gallery { collector, new_gallery }
 import ./main { play }
 import ./people { id_of }

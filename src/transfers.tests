@@ -14,7 +14,7 @@ test "the director records a transfer, and who may see the artwork follows it"
     tab = gallery.screen_of(gallery.director)
     tab.click("Transfer shares")
     tab.type("From", "di@example.com (Di), with 15 shares")
-    tab.type(css("input[name=to_id]"), "eve@example.com")
+    tab.type(css(".person-picker input"), "eve@example.com")
     tab.press("enter")
     tab.type("Number of shares", "16")
     tab.click("Record the transfer")

@@ -1,15 +1,16 @@
 // A field for choosing someone who has an account. Their address tells namesakes apart.
+import editing { Draft }
 import text_search
 import widgets/combobox
 import ../../src/people { Person }
 
-pub view PersonPicker(label: Str, name: HtmlName, people: [Person]) {
+pub view PersonPicker(label: Str, edit chosen: Draft<Text>, people: [Person]) {
   var search = ""
   live found = find_people(people, @search)
 
   <div class="person-picker">
-    <combobox.SearchableSelect
-      name={name}
+    <combobox.SelectField
+      value={edit @chosen}
       aria-label={label}
       placeholder="Search by name or email"
       options={@found.options}

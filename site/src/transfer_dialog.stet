@@ -1,5 +1,6 @@
 // Where a director records that shares have changed hands outside an offer.
 import calls
+import editing { Draft }
 import widgets/dialog
 import widgets/toasts
 import ../../src/artworks { Owner }
@@ -10,6 +11,7 @@ import ./person_picker { PersonPicker, option_for }
 import ./words
 
 pub view TransferDialog(artwork_id: Text, owners: List<Owner>, on.close) {
+  var receiver = Draft<Text>.blank()
   live people = Server.people.list()
   live decision = calls.deciding_on(owners)
 
@@ -17,6 +19,8 @@ pub view TransferDialog(artwork_id: Text, owners: List<Owner>, on.close) {
     <h2>"Transfer shares"</h2>
     <p class="muted">"For a gift, an inheritance, a private sale or a correction."</p>
     <form
+      edits={edit @receiver}
+      key={artwork_id}
       on.submit={
         await Server.register.transfer(artwork_id, @decision.seen, form)
         toasts.show("The transfer has been recorded.", kind: :success)
@@ -30,14 +34,16 @@ pub view TransferDialog(artwork_id: Text, owners: List<Owner>, on.close) {
             <option value="">"Choose an owner"</option>
             for owner in owners {
               person = (@people else []).first_where(it => it.id == owner.id) else continue
-              <option value={owner.id}>"{option_for(person).label}, with {words.shares(owner.shares)}"</option>
+              <option value={owner.id}>
+                "{option_for(person).label}, with {words.shares(owner.shares)}"
+              </option>
             }
           </select>
         </label>
       </div>
       <div class="captioned">
         <span aria-hidden="true">"To"</span>
-        <PersonPicker label="To" name="to_id" people={@people else []}/>
+        <PersonPicker label="To" chosen={edit @receiver} people={@people else []}/>
       </div>
       <Field label="Number of shares" name="count" inputmode="numeric" required autocomplete="off"/>
       <footer>
