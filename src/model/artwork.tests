@@ -1,4 +1,5 @@
 import ./offer { holdings_of, opening, terms_at, voted, week }
+import ./payouts
 
 pub fn owned(counts: [Shares]) -> Artwork {
   label = Label { title: "Blue Harbor", artist: "Ines Varga" }
@@ -63,4 +64,13 @@ test "a transfer can't make a 51st owner, but can replace one of 50" {
     and e.message == "An artwork can have up to 50 owners."
   artwork.transfer(Transfer { from_id: "0", to_id: "new", shares: 2, at: opening })
   expect artwork.holdings.size == 50 and artwork.held_by("new") == 2
+}
+
+test "an odd cent goes to the earlier owner, after someone has left by a transfer" {
+  var artwork = owned([1, 1, 1, 1])
+  artwork.transfer(Transfer { from_id: "a", to_id: "c", shares: 1, at: opening })
+  artwork.enter_offer(terms_at(100.02), opening)
+  offer = artwork.open_offer(1)
+  (ids, parts) = (offer.stakes.keys(), payouts.proceeds(offer))
+  expect List.filled_by(3, i => "{ids[i]} {parts[i]}").sorted() == ["b 25.01", "c 50.01", "d 25.00"]
 }
