@@ -74,3 +74,46 @@ test "an odd cent goes to the earlier owner, after someone has left by a transfe
   (ids, parts) = (offer.stakes.keys(), payouts.proceeds(offer))
   expect List.filled_by(3, i => "{ids[i]} {parts[i]}").sorted() == ["b 25.01", "c 50.01", "d 25.00"]
 }
+
+type Person = a | b | c | d | e | f
+
+type Dealing = transfer(giver: Person, receiver: Person, is_all: Bool) | offer(keepers: [Person; 3])
+
+fn give(edit artwork: Artwork, from_id: Str, to_id: Str, is_all: Bool) {
+  held = artwork.holdings.get(from_id) else return
+  if from_id == to_id { return }
+  artwork.transfer(Transfer { from_id, to_id, shares: if is_all { held } else { 1 }, at: opening })
+}
+
+// Everyone else votes to sell. If that's a majority, one of the keepers buys them out.
+fn keep_from_sale(edit artwork: Artwork, keeper_ids: [Text]) {
+  buyer_id = keeper_ids.first_where(id => artwork.holdings.has(id)) else return
+  (number, ids) = (artwork.offer_number(), artwork.holdings.keys())
+  artwork.enter_offer(terms_at(1_000), opening)
+  for id in ids {
+    artwork.answer(number, id, :vote(if keeper_ids.has(id) { :keep } else { :sell }), opening)
+  }
+
+  offer = artwork.open_offer(number)
+  expect offer.stakes.keys() == ids
+  if offer.stage(opening) != :buyout { return artwork.close_offer(number, :declined, opening) }
+  artwork.answer(number, buyer_id, :pledge(offer.uncovered()), opening)
+  artwork.close_offer(number, :bought_out, opening)
+}
+
+test "the register, and each offer, has the owners in the order that they came" (
+  dealings: List<Dealing>,
+) {
+  var artwork = owned([2, 2, 2, 9, 2])
+  var by_arrival = artwork.holdings.keys()
+  for dealing in dealings {
+    match dealing {
+      :transfer(giver, receiver, is_all) => give(edit artwork, giver.name, receiver.name, is_all)
+      :offer(keepers) => keep_from_sale(edit artwork, keepers.map(it => Text(it.name)))
+    }
+
+    ids = artwork.holdings.keys()
+    by_arrival = by_arrival.filter(id => ids.has(id)) + ids.filter(id => not by_arrival.has(id))
+    expect ids == by_arrival
+  }
+}
