@@ -56,8 +56,8 @@ Who may see and do what
 - The director doesn't choose an outcome. They record the one that the votes and pledges decided.
 - A director may own shares, and then votes like any other owner.
 - Cents that don't divide evenly go to those who lost most by rounding, and in a tie to whoever
-  is earlier in the register. So a keeper's cost can move by a cent while others are still pledging,
-  and they're then asked to confirm "up to" the higher figure.
+  is earlier in the register, where a new owner goes last. So a keeper's cost can move by a cent
+  while others are still pledging, and they're then asked to confirm "up to" the higher figure.
 - A statement shows the artwork's label as it is now, so a former owner sees a later correction.
 - An artwork has 2 to 50 owners when it's added, and up to 1,000,000 shares. Once one person owns
   it all, they can still be sent an offer.

@@ -86,7 +86,13 @@ fn holdings_after_transfer(take holdings: Holdings, transfer: Transfer) -> Holdi
     fail calls.invalid("They have only {held.with_noun("share", "shares")}.", field: "count")
   }
 
-  if shares == held { _ = holdings.swap_remove(from_id) } else { holdings[from_id] = held - shares }
+  // The others stay in their order, which decides who gets an odd cent.
+  if shares == held {
+    holdings.retain((id, _) => id != from_id)
+  } else {
+    holdings[from_id] = held - shares
+  }
+
   holdings[to_id] = (holdings.get(to_id) else 0) + shares
   if holdings.size > max_owners {
     fail calls.invalid("An artwork can have up to {max_owners} owners.")
