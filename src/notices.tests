@@ -1,7 +1,8 @@
 import server/scenarios
-import server/scenarios { Checkpoint, checkpoint, day, kill, move_clock, start, wait }
+import server/scenarios { Checkpoint, checkpoint, day, kill, move_clock, set_peer, start, wait }
 import ./gallery { gallery_with_offer, new_gallery, terms_for }
 import ./main { play }
+import ./model/terms { Terms }
 import ./offers
 import ./people
 import ./register
@@ -82,5 +83,38 @@ test "a title with a line break in it doesn't stop the mail" with scenarios {
     since = checkpoint()
     gallery.director.send(Server.offers.enter(id, terms_for(5)))
     expect mailed(since)[0] == "ann: There's an offer for Été  Bcc: x"
+  })
+}
+
+test "mail that was held up doesn't give the deadline of an offer that's been withdrawn"
+    with scenarios {
+  play(() => {
+    gallery = new_gallery()
+    set_peer("smtp", :down)
+    gallery.director.send(Server.offers.enter(gallery.artwork_id, terms_for(250_000)))
+    gallery.close(:withdrawn)
+    sooner = Terms { ..terms_for(250_000), voting_ends: terms_for(1).voting_ends - day * 5 }
+    gallery.director.send(Server.offers.enter(gallery.artwork_id, sooner))
+
+    since = checkpoint()
+    set_peer("smtp", :ok)
+    wait(20m)
+    expect since.outgoing_calls("MAIL di@").map(it => Text(it.body.lines()[0])).sorted() == [
+      "Please vote to sell or keep by 2027-03-03 at 12:00 UTC.",
+      "Your statement says what that means for you.",
+    ]
+  })
+}
+
+test "a server that was down for the whole buyout doesn't call the keepers to it" with scenarios {
+  play(() => {
+    gallery = gallery_with_offer()
+    for seller in [gallery.ann, gallery.cy] { gallery.vote(seller, :sell) }
+    wait(10s)
+    since = checkpoint()
+    kill()
+    move_clock(day * 15)
+    start([])
+    expect mailed(since) == []
   })
 }
