@@ -1,11 +1,12 @@
 import server/scenarios
 import server/scenarios { Checkpoint, checkpoint, day, kill, move_clock, set_peer, start, wait }
-import ./gallery { gallery_with_offer, new_gallery, terms_for }
+import ./gallery { Gallery, gallery_with_offer, new_gallery, terms_for }
 import ./main { play }
 import ./model/terms { Terms }
 import ./offers
 import ./people
 import ./register
+import ./artworks
 
 // Waits for the mail to go, and returns each one's recipient and subject.
 fn mailed(since: Checkpoint) -> List<Text> {
@@ -116,5 +117,39 @@ test "a server that was down for the whole buyout doesn't call the keepers to it
     move_clock(day * 15)
     start([])
     expect mailed(since) == []
+  })
+}
+
+fn close_somehow(gallery: Gallery) {
+  if gallery.offer().stage == :buyout { gallery.pledge(gallery.cy, gallery.offer().tally.selling) }
+  gallery.close(if gallery.offer().stage is :decided(outcome) { outcome } else { :withdrawn })
+}
+
+test "after an outage, an owner is mailed about just the stage that the offer has reached"
+    with scenarios {
+  set_time_limit(2m)
+  play(() => {
+    (gallery, now) = (new_gallery(), Clock.now())
+    set_peer("smtp", :down)
+    terms = Terms { ..terms_for(100), voting_ends: now + 25h, pledging_ends: now + 50h }
+    gallery.director.send(Server.offers.enter(gallery.artwork_id, terms))
+    gallery.vote(gallery.ann, :sell)
+    gallery.vote(gallery.bo, each(:sell, :keep))
+    for _ in 0..each(0, 1, 2) {
+      move_clock(26h)  // This passes one deadline.
+      wait(10s)
+    }
+
+    if each(false, true) { close_somehow(gallery) }
+    since = checkpoint()
+    set_peer("smtp", :ok)
+    wait(20m)
+    sent = since.outgoing_calls("MAIL di@").map(it => it.body)
+    match gallery.director.send(Server.artworks.one(gallery.artwork_id)).offer?.stage {
+      some(:voting) => expect sent is [only] and only.starts_with("Please vote")
+      some(:buyout) => expect sent is [only] and only.starts_with("Most of the shares voted")
+      some(:decided(_)) => expect sent == []
+      none => expect sent is [only] and only.starts_with("Your statement")
+    }
   })
 }
