@@ -62,6 +62,7 @@ Who may see and do what
 - An artwork has 2 to 50 owners when it's added, and up to 1,000,000 shares. Once one person owns
   it all, they can still be sent an offer.
 - Owners are mailed when an offer is entered and when it's closed, and keepers when a buyout begins.
+  A request to vote or pledge that's been held up is dropped at its deadline, or if the offer closes.
 - Anyone may create an account, and sees nothing until a director gives them shares. An invitation
   can't be withdrawn from someone who has shares, or who took part in an offer.
 - The director chooses people by their email addresses, since anyone can take any name. Enter picks

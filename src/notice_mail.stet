@@ -18,6 +18,7 @@ pub fn send_notices() {
 // If this fails, it's called again later.
 fn send(mailer: Mailer, site_url: Href, job: jobs.Job<Notice>) {
   notice = job.value
+  if notice.deadline is some(deadline) and Clock.now() >= deadline { return }
   recipient = database.members().get(notice.recipient_id) else return
   if recipient.disabled { return }
   address = smtp.Address.parse_international(recipient.name)

@@ -7,13 +7,15 @@ import server/saved_state { Tx }
 import ./model/artwork { Artwork }
 import ./state { BuyoutCall, State }
 
-// With `statement`, the mail links to that closed offer, and not to the artwork.
+// With `statement`, the mail links to that closed offer, and not to the artwork. One that asks for
+// an answer has a `deadline`, and isn't sent after that.
 pub data Notice {
   recipient_id: Text,
   artwork_id: Text,
   subject: Text,
   text: Text,
   statement: Int? = none,
+  deadline: Moment? = none,
 }
 
 pub Notice is Json { is_saved = true }
@@ -25,13 +27,29 @@ pub Notices is jobs.Queue {
   Value = Notice
 }
 
+// The mail that asks for answers waits under this name, so that closing the offer can cancel it.
+fn requests_about(artwork_id: Str) -> Text { "{artwork_id} requests" }
+
+fn ask(
+  edit tx: Tx,
+  recipient_ids: [Text],
+  artwork_id: Str,
+  subject: Str,
+  request: Str,
+  deadline: Moment,
+) {
+  text: Text = "{request} by {in_utc(deadline)}."
+  for recipient_id in recipient_ids {
+    notice = Notice { recipient_id, artwork_id, subject, text, deadline }
+    Notices {}.add(edit tx, requests_about(artwork_id), notice)
+  }
+}
+
 pub fn offer_entered(edit tx: Tx, artwork_id: Str, artwork: Artwork) {
   offer = artwork.offer else return
   subject: Text = "There's an offer for {artwork.label.title}"
-  text: Text = "Please vote to sell or keep by {in_utc(offer.terms.voting_ends)}."
-  for recipient_id in offer.stakes.keys() {
-    Notices {}.add(edit tx, artwork_id, Notice { recipient_id, artwork_id, subject, text })
-  }
+  request = "Please vote to sell or keep"
+  ask(edit tx, offer.stakes.keys(), artwork_id, subject, request, offer.terms.voting_ends)
 }
 
 // Call this after each vote. If the votes stay as they are and start a buyout, the keepers are told
@@ -54,14 +72,13 @@ pub fn call_keepers(edit db: State, edit tx: Tx, artwork_id: Str) {
   call = db.buyout_calls.get(artwork_id) else panic("a row that's due is there")
   db.buyout_calls.remove(artwork_id)
   subject: Text = "Your chance to keep {call.title}"
-  text: Text = "Most of the shares voted to sell. The sale is stopped only if the keepers pledge for all of those by {in_utc(call.pledging_ends)}."
-  for recipient_id in call.keeper_ids {
-    Notices {}.add(edit tx, artwork_id, Notice { recipient_id, artwork_id, subject, text })
-  }
+  request = "Most of the shares voted to sell. The sale is stopped only if the keepers pledge for all of those"
+  ask(edit tx, call.keeper_ids, artwork_id, subject, request, call.pledging_ends)
 }
 
 pub fn offer_closed(edit db: State, edit tx: Tx, artwork_id: Str, artwork: Artwork) {
   db.buyout_calls.remove(artwork_id)
+  Notices {}.remove_for(edit tx, requests_about(artwork_id))
   closed = artwork.closed_offers.last() else return
   title = artwork.label.title
   subject: Text = match closed.outcome {
