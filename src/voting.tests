@@ -2,10 +2,11 @@
 import test_tabs { css }
 import server/scenarios
 import server/scenarios { day, move_clock, wait }
-import ./gallery { gallery_with_offer, new_gallery, rows, segments, terms_for }
+import ./gallery { blue_harbor, gallery_with_offer, new_gallery, rows, segments, terms_for }
 import ./main { play }
 import ./people { id_of }
 import ./offers
+import ./register
 
 test "the director enters an offer, after a deadline that has passed is refused"
     with scenarios, test_tabs {
@@ -90,5 +91,16 @@ test "a director who owns shares votes just those" with scenarios, test_tabs {
     tab.click(css(".choice.sell"))
     expect tab.is_visible("8 of 100 shares for selling so far. A sale needs 51.")
     expect tab.is_visible("Withdraw the offer")
+  })
+}
+
+test "the ballot gives the price of a share that's worth about a cent" with scenarios, test_tabs {
+  play(() => {
+    gallery = new_gallery()
+    owners = [gallery.ann.with_shares(600_000), gallery.bo.with_shares(400_000)]
+    id = gallery.director.send(Server.register.add(blue_harbor, owners))
+    gallery.director.send(Server.offers.enter(id, terms_for(14_900)))
+    tab = gallery.bo.client.open_tab("/artworks/{id}")
+    expect tab.texts(css(".choice b")) == ["$5,960", "$0.0149"]
   })
 }
