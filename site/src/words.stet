@@ -27,12 +27,23 @@ pub fn exact_money(amount: Money, currency: Currency) -> Text {
   locale.money(amount, currency.code)
 }
 
-// What one share comes to at the offered price, which may not be a whole number of cents.
+// What one share comes to at the offered price. A cheap one gets more decimals than cents have,
+// until it's exact or has three digits.
 pub fn share_price(total: Int, terms: Terms) -> Text {
-  price = Money(terms.price)
-  value = price.mul_div(1, total, :half_up) else panic("it's no more than the price")
-  is_exact = price.units % total == 0
-  "{if is_exact { "" } else { "about " }}{money(value, terms.currency)}"
+  var units = terms.price.units, decimals = 2
+  while units % total != 0 and units / total < 100 {
+    units *= 10
+    decimals += 1
+  }
+
+  rounded = (units + total / 2) / total
+  amount = if decimals == 2 {
+    money(Money.units(rounded), terms.currency)
+  } else {
+    locale.money(F64(rounded) / F64(10.pow(decimals)), terms.currency.code, decimals: decimals)
+  }
+
+  if units % total == 0 { amount } else { "about {amount}" }
 }
 
 pub fn deadline(at: Moment) -> Text {

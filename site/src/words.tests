@@ -23,3 +23,8 @@ test "a share's price is exact, or says about and is within half a percent" (
   expect error * 200 <= whole
   expect shown.starts_with("about ") == (error > 0)
 }
+
+test "a cheap share gets just the decimals that it needs" {
+  expect [1, 2, 3, 1_000_000].map(total => share_price(total, priced(1)))
+    == ["$1", "$0.50", "about $0.333", "$0.000001"]
+}
