@@ -95,7 +95,7 @@ pub State is saved_state.Stored {
 
     is_new_or_unused = artworks.all_changes(before.artworks, (_, old_row, new_row) => {
       match (old_row, new_row) {
-        (some(row), none) | (none, some(row)) => not opened(row).has_had_offer()
+        (some(row), none) | (none, some(row)) => rules.has_no_offers(opened(row))
         else => true
       }
     })

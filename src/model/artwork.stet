@@ -49,8 +49,6 @@ pub fn Artwork.people(self) -> Set<Text> {
 // An artwork's offers are numbered from 1, so this is the open one's number, or the next one's.
 pub fn Artwork.offer_number(self) -> Int { @closed_offers.size + 1 }
 
-pub fn Artwork.held_by(self, owner_id: Str) -> Int { @holdings.get(owner_id) else 0 }
-
 pub fn Artwork.relabel(edit self, take label: Label) {
   claim every user_id: Text {
     every now: Moment { rules.all_hold(old self, self, user_id, now) }

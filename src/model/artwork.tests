@@ -63,7 +63,7 @@ test "a transfer can't make a 51st owner, but can replace one of 50" {
   expect artwork.transfer(Transfer { from_id: "0", to_id: "new", shares: 1, at: opening }) fails e
     and e.message == "An artwork can have up to 50 owners."
   artwork.transfer(Transfer { from_id: "0", to_id: "new", shares: 2, at: opening })
-  expect artwork.holdings.size == 50 and artwork.held_by("new") == 2
+  expect artwork.holdings.size == 50 and artwork.holdings.get("new") == 2
 }
 
 test "an odd cent goes to the earlier owner, after someone has left by a transfer" {

@@ -51,7 +51,7 @@ pub fn opens_fairly(was: Artwork, now: Artwork) -> Bool {
   offer = now.offer else return true
   if was.offer is not none { return true }
 
-  not now.is_sold()
+  not is_sold(now)
     and offer.stakes.size == now.holdings.size
     and now.holdings.all((id, shares) => offer.stakes.get(id) == Stake { shares })
 }
@@ -130,7 +130,7 @@ pub fn records_transfer(was: Artwork, now: Artwork) -> Bool {
   if now.transfers == was.transfers { return was.offer is not none or now.holdings == was.holdings }
 
   was.offer is none
-    and not was.is_sold()
+    and not is_sold(was)
     and now.transfers.last() is some(transfer)
     and now.transfers[..now.transfers.size - 1] == was.transfers
     and moves_as_recorded(was, now, transfer)
@@ -138,9 +138,9 @@ pub fn records_transfer(was: Artwork, now: Artwork) -> Bool {
 
 fn moves_as_recorded(was: Artwork, now: Artwork, transfer: Transfer) -> Bool {
   Transfer { from_id, to_id, shares, .. } = transfer
-  now.held_by(from_id) == was.held_by(from_id) - shares
-    and now.held_by(to_id) == was.held_by(to_id) + shares
-    and was.holdings.all((id, held) => id == from_id or id == to_id or now.held_by(id) == held)
+  held_by(now, from_id) == held_by(was, from_id) - shares
+    and held_by(now, to_id) == held_by(was, to_id) + shares
+    and was.holdings.all((id, held) => id == from_id or id == to_id or held_by(now, id) == held)
 }
 
 // Each event is dated when it's saved. `keeps_history` and `records_transfer` hold the older ones.
@@ -173,9 +173,17 @@ pub fn keeps_order(was: Artwork, now: Artwork) -> Bool {
 
 fn has_same_order(was: Offer, now: Offer) -> Bool { now.stakes.keys() == was.stakes.keys() }
 
-// ## Where an offer stands
-// These don't ask `Offer.stage` or its helpers, since a slip in those would then be in the rules
+// ## Where an artwork and its offer stand
+// These don't ask the methods of Artwork or Offer, since a slip in those would then be in the rules
 // too.
+
+pub fn has_no_offers(artwork: Artwork) -> Bool {
+  artwork.offer is none and artwork.closed_offers.is_empty()
+}
+
+fn is_sold(artwork: Artwork) -> Bool { artwork.closed_offers.last()?.outcome == :sold }
+
+fn held_by(artwork: Artwork, owner_id: Str) -> Int { artwork.holdings.get(owner_id) else 0 }
 
 fn is_voting(offer: Offer, at: Moment) -> Bool {
   at < offer.terms.voting_ends
