@@ -12,6 +12,22 @@
    to a cent, and the keepers pay just what the sellers get. With 50 owners, that can put a keeper
    about 13 cents over or under. Rounding the sellers as a group would bring it within two cents,
    but an owner's proceeds would then depend on the votes, and closed statements could change.
+5. **May the director withdraw an offer that most shares have voted to accept?** They can until
+   voting ends, even with 85% for selling, though the brief says that only a buyout stops a sale. One
+   who owns a share can keep voting open by not voting. Refusing it once more than half are for
+   selling would end that veto, but would bind a buyer sooner, and keep a mistyped price.
+6. **May the director disable an owner's account during an offer?** They can. That owner then gets no
+   mail and can't vote or pledge, the others aren't told, and the sale goes through at the deadline.
+   Refusing it would leave a stolen account free to pledge, so the deadlines might have to wait
+   instead. They don't wait for an unaccepted invitation or an outage of the server either.
+7. **Should a transfer need its giver's consent, or at least be mailed to them?** A director can move
+   everyone's shares to themselves, enter an offer, vote and record the sale, all within a minute. The
+   former owners get no mail, and can no longer see the artwork or the history that records it.
+8. **Should an offer fix the artwork's label?** The director can change the title and the artist
+   during a vote or after a sale, and every statement then names the new ones, with no record of the
+   change. Saving the label with the offer would stop that, but would keep a typo in its statements.
+9. **Should a photo's location be removed?** Each owner gets the file as it was uploaded, which may
+   say where the work hangs. Stet's extra/exif removes that, but isn't in this copy of the toolchain.
 
 ## Rules that must always hold
 Shares

@@ -41,23 +41,24 @@ For what the server sends:
 For the page:
 - No handler sends a pledge, a pass or an outcome until a dialog has been confirmed. What the dialog says is only tested.
 
-The proofs trust Stet's store and libraries, that sign-in finds the right person, and that changes are saved one at a time. They're about calls that return, and one that panics saves nothing. The rules judge each change, and not the rows that an earlier release saved. The limits on a type, such as 50 owners, or that an open offer has as many shares as its artwork, are checked at run time wherever they aren't proved.
+The proofs trust Stet's store and libraries, that sign-in finds the right person, and that changes are saved one at a time. They don't say that an owner can sign in, or has heard of an offer, before its deadlines. They're about calls that return, and one that panics saves nothing. The rules judge each change, and not the rows that an earlier release saved. The limits on a type, such as 50 owners, or that an open offer has as many shares as its artwork, are checked at run time wherever they aren't proved.
 
 ## What's only tested
 - Keepers who pledge at the same moment, and a pledge or a withdrawal that races the end of its stage. The gate tries about eight orders of each, and `stet test --for 1m src/answers.tests` tries many more.
 - Stale screens, lost replies and restarts. src/ledger.tests makes random moves on the server, and compares each with a plain ledger.
 - That strangers and former owners learn nothing from the other routes, and who may see a picture.
+- The order of the register, which a new offer copies, and that the page sends the person whom the director chose.
 - The mail, the accounts, the first screen's lists, an artwork's history, and how the page draws any figure.
 
 test/largest.py takes 50 owners and a million shares through a buyout on the built server.
 
 ## Worth knowing
-- Directors are trusted with the register. One can transfer anyone's shares between offers, which shows in the artwork's history, and can disable any account or demote another director.
+- Directors are trusted with the register. One can transfer anyone's shares between offers, which shows in the artwork's history, though not to someone who is left with none. One can also withdraw an offer until voting ends, disable any account, even a keeper's during a buyout, or demote another director. See questions 5 to 8 in NOTES.md before you put it online.
 - A picture is kept as it was uploaded, so remove any location from a photo first.
 
 ## Reading the code
 - src/model/ has the rules of an offer, as plain functions. Start with offer.stet. src/state.stet has what's saved, and src/access.stet says who may see it. The other files in src/ export what the page calls.
-- site/src/ is the page, which starts in app.stet. It uses Stet's look, data_table, zoomable, uploads, dialog, combobox, menus, toasts, tooltips and relative_time. It leaves out tabs, since an offer reads best as one page, and shortcuts, since no task here is repeated often.
+- site/src/ is the page, which starts in app.stet. It uses Stet's look, data_table, zoomable, uploads, dialog, drafts, combobox, menus, toasts, tooltips and relative_time. It leaves out tabs, since an offer reads best as one page, and shortcuts, since no task here is repeated often.
 
 ## Putting it online
 Stet's pages are experimental.
