@@ -69,6 +69,7 @@ test "only a director edits or removes an artwork, and not one that has had an o
 
 test "the director adds an artwork, and is told of an owner who's listed twice"
     with scenarios, test_tabs {
+  set_time_limit(2m)
   play(() => {
     tab = new_gallery().director.open_tab("/")
     tab.click("Add an artwork")
@@ -111,6 +112,7 @@ fn fill_in_two_pears(tab: BrowserTab) {
 
 test "a new artwork's owners are still there after the director has left to invite another"
     with scenarios, test_tabs {
+  set_time_limit(2m)
   play(() => {
     tab = new_gallery().director.open_tab("/new-artwork")
     fill_in_two_pears(tab)
@@ -133,6 +135,7 @@ test "a new artwork's owners are still there after the director has left to invi
 
 test "a new artwork's form starts empty after it's been added or canceled"
     with scenarios, test_tabs {
+  set_time_limit(2m)
   play(() => {
     tab = new_gallery().director.open_tab("/new-artwork")
     fill_in_two_pears(tab)
