@@ -1,17 +1,6 @@
 # Notes
 
 ## Open questions
-1. **What if the buyer backs out after the owners have voted to sell?** The brief says that only a
-   full buyout stops a sale, so an offer is binding once voting has ended, and the director can
-   withdraw it only until then. A sale that falls through later has no outcome of its own.
-2. **Is an owner who doesn't vote a keeper?** Here they are. Their shares don't count toward a sale,
-   and they may pledge, so that missing the vote doesn't also cost them the chance of a buyout.
-3. **Who gets the shares when the keepers want more than there are?** Whoever pledges first. The
-   page suggests a part in proportion to each keeper's holding, and doesn't enforce it.
-4. **How close to "the offered price" must a keeper's cost be?** Each seller's proceeds are rounded
-   to a cent, and the keepers pay just what the sellers get. With 50 owners, that can put a keeper
-   about 13 cents over or under. Rounding the sellers as a group would bring it within two cents,
-   but an owner's proceeds would then depend on the votes, and closed statements could change.
 5. **May the director withdraw an offer that most shares have voted to accept?** They can until
    voting ends, even with 85% for selling, though the brief says that only a buyout stops a sale. One
    who owns a share can keep voting open by not voting. Refusing it once more than half are for
@@ -26,8 +15,6 @@
 8. **Should an offer fix the artwork's label?** The director can change the title and the artist
    during a vote or after a sale, and every statement then names the new ones, with no record of the
    change. Saving the label with the offer would stop that, but would keep a typo in its statements.
-9. **Should a photo's location be removed?** Each owner gets the file as it was uploaded, which may
-   say where the work hangs. Stet's extra/exif removes that, but isn't in this copy of the toolchain.
 
 ## Rules that must always hold
 Shares
@@ -66,11 +53,18 @@ Who may see and do what
 
 ## Other rules
 - Voting ends at its deadline, or as soon as everyone has voted. Until then a vote can be changed.
+- An offer is binding once voting has ended. A sale that falls through later has no outcome of its own.
+- An owner who doesn't vote is a keeper. Their shares don't count toward a sale, and they may pledge.
+- Deadlines don't wait for an invitation that hasn't been accepted, or for an outage.
+- Pledges are first come, first served. The page suggests a part in proportion to each keeper's
+  holding, and doesn't enforce it.
 - A pledge can be changed or taken back until the last share is covered. Then all pledges are final.
 - A keeper may pass, which says that they'll pledge no more, and may undo that while the buyout lasts.
 - If the buyout falls short, the pledges lapse, and everyone's shares are sold.
 - The director doesn't choose an outcome. They record the one that the votes and pledges decided.
 - A director may own shares, and then votes like any other owner.
+- Each owner's proceeds are rounded to a cent, whatever the votes. With 50 owners, that can put a
+  keeper's cost about 13 cents over or under the offered price.
 - Cents that don't divide evenly go to those who lost most by rounding, and in a tie to whoever
   is earlier in the register, where a new owner goes last. So a keeper's cost can move by a cent
   while others are still pledging, and they're then asked to confirm "up to" the higher figure.
@@ -84,4 +78,5 @@ Who may see and do what
 - The director chooses people by their email addresses, since anyone can take any name. Enter picks
   someone unasked only if their whole address was typed.
 - A half-entered artwork stays on the director's device until it's added, canceled or discarded.
+- A picture is kept as it was uploaded, so its owners get any location that's in it.
 - An artwork that was added by mistake can be removed, until it has had an offer.
