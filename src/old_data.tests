@@ -1,0 +1,90 @@
+// The server on the data in test/old_data/. The release of saved/0003 wrote that in a scene, and
+// this one couldn't, so don't make it again. Each artwork began with the usual four owners.
+// - "Blue Harbor" has been sold.
+// - "Two Pears" had an offer withdrawn with 85 shares for selling, and Bo then gave Cy 5 shares. In
+//   its second offer, Ann and Cy are selling 65 and Bo has pledged for 10. Its title was "Two
+//   Paers" until that buyout had begun.
+// - "Red Barn" is in its vote, where only Ann has voted, to sell. That offer's mail hasn't gone.
+// - Di was then disabled.
+import server/scenarios { Checkpoint, TestClient }
+import server/scenarios { checkpoint, day, move_clock, wait }
+import ./account { signed_in }
+import ./collection
+import ./gallery { Collector, Gallery }
+import ./main { play_on }
+import ./people { id_of }
+import ./statements { Statement }
+
+const snapshot: [u8] = embed "../test/old_data/state.0"
+const journal: [u8] = embed "../test/old_data/state.1"
+const journal_end: [u8] = embed "../test/old_data/state.end"
+const repeats: [u8] = embed "../test/old_data/state.repeats"
+
+fn play_on_old_data(scene: fn()) {
+  files: [(Str, [u8])] = [
+    ("data/state.0", snapshot),
+    ("data/state.1", journal),
+    ("data/state.end", journal_end),
+    ("data/state.repeats", repeats),
+  ]
+
+  play_on(files, () => {
+    // Every scene uses the same idempotency keys, so the saved ones have to expire.
+    move_clock(day * 2)
+    wait(20m)
+    scene()
+  })
+}
+
+fn returning(director: TestClient, name: Str) -> Collector {
+  Collector { client: signed_in(name), id: id_of(director, name) }
+}
+
+fn gallery_of(title: Str) -> Gallery {
+  director = signed_in("director")
+  (ann, bo, cy) = (returning(director, "ann"), returning(director, "bo"), returning(director, "cy"))
+  di = Collector { client: scenarios.anonymous(), id: id_of(director, "di") }
+  cards = director.send(Server.collection.cards())
+  card = cards.first_where(it => it.label.title == title) else panic("it isn't there")
+  Gallery { director, ann, bo, cy, di, artwork_id: card.id }
+}
+
+fn statement_for_ann(gallery: Gallery, number: Int) -> Statement {
+  gallery.ann.client.send(Server.statements.one(gallery.artwork_id, number))
+}
+
+test "an offer that was withdrawn against a majority stands, and the next can be finished"
+    with scenarios {
+  play_on_old_data(() => {
+    gallery = gallery_of("Two Pears")
+    withdrawn = statement_for_ann(gallery, 1)
+    expect (withdrawn.offer.stage, withdrawn.offer.tally.selling) == (:decided(:withdrawn), 85)
+
+    gallery.pledge(gallery.bo, 65)
+    gallery.close(:bought_out)
+    expect gallery.holdings() == ["Bo 85", "Di 15"]
+    expect statement_for_ann(gallery, 1).offer == withdrawn.offer
+    expect statement_for_ann(gallery, 2).offer.lines.map(it => "{it.name} {it.proceeds} {it.cost}")
+      == ["Ann 120000.00 0.00", "Cy 75000.00 0.00", "Bo 60000.00 195000.00", "Di 45000.00 0.00"]
+  })
+}
+
+test "a vote that has a disabled owner is mailed, and can be finished with or without them"
+    with scenarios {
+  play_on_old_data(() => {
+    expect Checkpoint {}.outgoing_calls("MAIL bo@").map(it => it.header("subject"))
+      == ["There's an offer for Red Barn"]
+
+    gallery = gallery_of("Red Barn")
+    for owner in [gallery.bo, gallery.cy] { gallery.vote(owner, :sell) }
+    if each(true, false) {
+      gallery.director.send(Server.people.set_disabled(gallery.di.id, false))
+      gallery.vote(returning(gallery.director, "di"), :sell)
+    } else {
+      move_clock(day * 15)
+    }
+
+    gallery.close(:sold)
+    expect statement_for_ann(gallery, 1).offer.lines[0].proceeds == 100_000
+  })
+}

@@ -1,0 +1,2 @@
+
+616336029 66238 87 2 5288
