@@ -54,7 +54,8 @@ fn Ledger.allows(self, step: Step) -> Bool {
     :vote(who, _) => @stage() == :voting and @entries[who].shares > 0
     :pledge(who, count) => @may_pledge(who) and count <= @uncovered() + @entries[who].pledged
     :pass(who, _) => @may_pledge(who)
-    :close(:withdrawn) => @stage() == :voting
+    :close(:withdrawn) =>
+      @stage() == :voting and @entries.sum(it => if it.vote == :sell { it.shares } else { 0 }) <= 4
     :close(outcome) => @stage() == :decided(outcome)
     :transfer(giver, receiver, count) =>
       is_at_rest and giver != receiver and count <= @entries[giver].shares

@@ -194,7 +194,6 @@ fn allowed_outcomes(offer: Offer, at: Moment) -> List<Outcome> {
 test "a sale needs more than half the shares, and is stopped only if all are covered" {
   late = opening + week * 2
   expect allowed_outcomes(voted([5, 5], "sk"), late) == [:declined]
-  expect allowed_outcomes(voted([6, 5], "s-"), opening) == [:withdrawn]
 
   var offer = voted([6, 5], "sk")
   offer.pledge("b", 5, opening)
@@ -203,6 +202,11 @@ test "a sale needs more than half the shares, and is stopped only if all are cov
   offer.pledge("b", 6, opening)
   expect allowed_outcomes(offer, late) == [:bought_out]
   expect broken_rule("director", under_offer(offer), closed_as(offer, :bought_out)) == right_outcome
+}
+
+test "an offer is withdrawn only while half the shares or fewer stand voted to sell" {
+  expect allowed_outcomes(voted([5, 5], each("--", "s-", "k-")), opening) == [:withdrawn]
+  expect allowed_outcomes(voted([6, 5], "s-"), opening) == []
 }
 
 test "a sale comes early only if every keeper has passed" {

@@ -146,6 +146,19 @@ pub fn Artwork.close_offer(edit self, number: Int, outcome: Outcome, now: Moment
     succeeds
   }
 
+  // Owners who have more than half the shares, and stand voted to sell, always get their price.
+  claim if succeeds and old @offer is some(open) and 2 * open.selling() > open.total() {
+    outcome == :sold or outcome == :bought_out
+  }
+
+  // Until they do, a mistake can be undone.
+  claim if old @offer is some(open)
+      and open.stage(now) == :voting
+      and 2 * open.selling() <= open.total()
+      and number == (old self).offer_number() {
+    succeeds == (outcome == :withdrawn)
+  }
+
   offer = @open_offer(number)
   check_outcome(offer, outcome, now)
   @offer = none

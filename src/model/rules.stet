@@ -105,7 +105,9 @@ pub fn closes_rightly(was: Artwork, now: Artwork, at: Moment) -> Bool {
 
 fn has_right_outcome(closed: ClosedOffer, at: Moment) -> Bool {
   offer = closed.offer
-  if is_voting(offer, at) { return closed.outcome == :withdrawn }
+  if is_voting(offer, at) {
+    return closed.outcome == :withdrawn and not has_majority(offer)
+  }
 
   match closed.outcome {
     :withdrawn => false
