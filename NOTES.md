@@ -1,10 +1,6 @@
 # Notes
 
 ## Open questions
-5. **May the director withdraw an offer that most shares have voted to accept?** They can until
-   voting ends, even with 85% for selling, though the brief says that only a buyout stops a sale. One
-   who owns a share can keep voting open by not voting. Refusing it once more than half are for
-   selling would end that veto, but would bind a buyer sooner, and keep a mistyped price.
 6. **May the director disable an owner's account during an offer?** They can. That owner then gets no
    mail and can't vote or pledge, the others aren't told, and the sale goes through at the deadline.
    Refusing it would leave a stolen account free to pledge, so the deadlines might have to wait
@@ -23,6 +19,7 @@ Shares
 
 Offers
 - A sale needs more than half of all the shares. Exactly half isn't enough.
+- No offer is withdrawn while more than half the shares stand voted to sell.
 - Once the owners have voted to sell, the sale is stopped only if the keepers cover every share
   that's being sold. If they do, it is stopped.
 - Nothing is sold while a keeper still has time to pledge, unless every keeper has passed.
@@ -53,6 +50,8 @@ Who may see and do what
 
 ## Other rules
 - Voting ends at its deadline, or as soon as everyone has voted. Until then a vote can be changed.
+- The director may withdraw an offer while voting is open and half the shares or fewer stand voted to
+  sell. So a mistyped price that has won a majority is undone by owners changing their votes.
 - An offer is binding once voting has ended. A sale that falls through later has no outcome of its own.
 - An owner who doesn't vote is a keeper. Their shares don't count toward a sale, and they may pledge.
 - Deadlines don't wait for an invitation that hasn't been accepted, or for an outage.

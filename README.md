@@ -18,6 +18,7 @@ For every mutation, including any that's added later. These are also checked eac
 - An artwork's total number of shares never changes. Shares move only by a buyout or a recorded transfer.
 - The keepers' pledges never add up to more than the shares on sale.
 - A sale is recorded only if more than half the shares voted for it, the keepers didn't cover them all, and their time is up or they've all passed.
+- An offer is withdrawn only while voting is open, and half the shares or fewer stand voted to sell.
 - Once voting has ended with more than half for selling, the only other outcome is a buyout that covers every share being sold. That gives each keeper just what they pledged for.
 - Only an owner changes their vote, and only while voting is open. Only a keeper pledges or passes, and only while more than half the shares are on sale, some are uncovered and there's still time. Only a director changes anything else about an artwork, or its picture.
 - An offer allows a day to vote and another to pledge, and ends within a year. Its terms and the order of its owners don't change, and a closed offer is never edited or removed.
@@ -44,7 +45,7 @@ For the page:
 The proofs trust Stet's store and libraries, that sign-in finds the right person, and that changes are saved one at a time. They don't say that an owner can sign in, or has heard of an offer, before its deadlines. They're about calls that return, and one that panics saves nothing. The rules judge each change, and not the rows that an earlier release saved. The limits on a type, such as 50 owners, or that an open offer has as many shares as its artwork, are checked at run time wherever they aren't proved.
 
 ## What's only tested
-- Keepers who pledge at the same moment, and a pledge or a withdrawal that races the end of its stage. The gate tries about eight orders of each, and `stet test --for 1m src/answers.tests` tries many more.
+- Keepers who pledge at the same moment, a pledge that races the end of its stage, and a withdrawal that races the deciding vote. The gate tries about eight orders of each, and `stet test --for 1m src/answers.tests` tries many more.
 - Stale screens, lost replies and restarts. src/ledger.tests makes random moves on the server, and compares each with a plain ledger.
 - That strangers and former owners learn nothing from the other routes, and who may see a picture.
 - The order of the register, which a new offer copies, and that the page sends the person whom the director chose.
@@ -53,7 +54,7 @@ The proofs trust Stet's store and libraries, that sign-in finds the right person
 test/largest.py takes 50 owners and a million shares through a buyout on the built server.
 
 ## Worth knowing
-- Directors are trusted with the register. One can transfer anyone's shares between offers, which shows in the artwork's history, though not to someone who is left with none. One can also withdraw an offer until voting ends, disable any account, even a keeper's during a buyout, or demote another director. See questions 5 to 8 in NOTES.md before you put it online.
+- Directors are trusted with the register. One can transfer anyone's shares between offers, which shows in the artwork's history, though not to someone who is left with none. One can also disable any account, even a keeper's during a buyout, or demote another director. See questions 6 to 8 in NOTES.md before you put it online.
 - A picture is kept as it was uploaded, so remove any location from a photo first.
 
 ## Reading the code

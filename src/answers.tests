@@ -47,19 +47,29 @@ test "a keeper who pledges as the last one passes is either in time or refused" 
   })
 }
 
-test "an offer that's withdrawn as the last vote comes is either withdrawn or binding"
+test "an offer that's withdrawn as the deciding vote comes is either withdrawn or binding"
     with scenarios {
   play(() => {
     gallery = gallery_with_offer()
-    for owner in [gallery.ann, gallery.bo, gallery.cy] { gallery.vote(owner, :sell) }
-    voting = gallery.di.client.new_call(Server.answers.vote(gallery.seen_by(gallery.di), :keep))
+    gallery.vote(gallery.ann, :sell)
+    is_last = each(true, false)
+    if is_last {
+      for keeper in [gallery.bo, gallery.cy] { gallery.vote(keeper, :keep) }
+    }
+
+    voting = gallery.di.client.new_call(Server.answers.vote(gallery.seen_by(gallery.di), :sell))
     withdrawing = gallery.director.new_call(Server.offers.close(gallery.artwork_id, 1, :withdrawn))
     (voted, withdrawn) =
       simulate(only: [], () => tasks.all(() => voting.send(), () => withdrawing.send()))
     is_binding = withdrawn.contains("can't be withdrawn")
     expect voted.contains("That offer has been closed.") == not is_binding
     stage = gallery.director.send(Server.artworks.one(gallery.artwork_id)).offer?.stage
-    expect stage == if is_binding { some(Stage.buyout) } else { none }
+    expect stage
+      == if is_binding {
+        some(if is_last { Stage.buyout } else { Stage.voting })
+      } else {
+        none
+      }
   })
 }
 

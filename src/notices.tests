@@ -66,7 +66,8 @@ test "nobody is called to a buyout that a changed vote or a withdrawal has avert
     gallery = gallery_with_offer()
     gallery.vote(gallery.ann, :sell)
     gallery.vote(gallery.cy, :sell)
-    if each(true, false) { gallery.vote(gallery.cy, :keep) } else { gallery.close(:withdrawn) }
+    gallery.vote(gallery.cy, :keep)
+    if each(true, false) { gallery.close(:withdrawn) }
     wait(10s)
     since = checkpoint()
     move_clock(day * 8)
@@ -121,6 +122,7 @@ test "a server that was down for the whole buyout doesn't call the keepers to it
 }
 
 fn close_somehow(gallery: Gallery) {
+  if gallery.offer().stage == :voting { gallery.vote(gallery.bo, :keep) }
   if gallery.offer().stage == :buyout { gallery.pledge(gallery.cy, gallery.offer().tally.selling) }
   gallery.close(if gallery.offer().stage is :decided(outcome) { outcome } else { :withdrawn })
 }

@@ -38,7 +38,7 @@ pub view OfferDialog(artwork_id: Text, title: Str, on.close) {
       </div>
       <label>"Remarks for the owners" <textarea name="remarks" rows="2"></textarea></label>
       <p class="muted">
-        "The terms can't be edited. You can withdraw the offer until voting ends."
+        "The terms can't be edited. You can withdraw the offer until voting ends, but not while more than half the shares stand voted to sell."
       </p>
       <footer>
         <button class="primary">"Put it to the owners"</button>

@@ -27,7 +27,15 @@ pub view OpenOffer(offer: Report, is_director: Bool) {
     if @me is some(me) { <YourMove offer={offer} me={me}/> }
     if has_buyout(offer) { <VoteCount offer={offer}/> }
     <StakesTable offer={offer}/>
-    if is_director and offer.stage == :voting { <CloseButton offer={offer} outcome={:withdrawn}/> }
+    if is_director and offer.stage == :voting {
+      if offer.tally.selling < offer.tally.majority {
+        <CloseButton offer={offer} outcome={:withdrawn}/>
+      } else {
+        <p class="muted">
+          "You can't withdraw the offer while more than half the shares stand voted to sell."
+        </p>
+      }
+    }
     if is_director and offer.stage == :buyout {
       <p class="muted">
         "You can record the outcome once every share is covered, every keeper has passed, or the time is up."

@@ -168,7 +168,9 @@ pub fn Artwork.close_offer(edit self, number: Int, outcome: Outcome, now: Moment
 
 fn check_outcome(offer: Offer, outcome: Outcome, now: Moment) {
   reason = match (offer.stage(now), outcome) {
-    (:voting, :withdrawn) => return
+    (:voting, :withdrawn) if offer.selling() < offer.majority() => return
+    (:voting, :withdrawn) =>
+      "More than half the shares stand voted to sell, so the offer can't be withdrawn."
     (_, :withdrawn) => "Voting has ended, so the offer can't be withdrawn."
     (:voting, _) => "The owners are still voting."
     (:buyout, _) => "The keepers still have time to pledge."

@@ -47,7 +47,8 @@ fn possible_outcomes(offer: Offer, now: Moment) -> List<Outcome> {
 }
 
 test "the director never has a choice of outcomes" {
-  expect possible_outcomes(voted([60, 40], "s-"), opening) == [:withdrawn]
+  expect possible_outcomes(voted([60, 40], "-s"), opening) == [:withdrawn]
+  expect possible_outcomes(voted([60, 40], "s-"), opening) == []
   expect possible_outcomes(voted([60, 40], "sk"), opening) == []
   expect possible_outcomes(voted([60, 40], "sk"), opening + week * 2) == [:sold]
   expect possible_outcomes(voted([60, 40], "ks"), opening) == [:declined]
