@@ -119,6 +119,10 @@ pub fn Gallery.transfer(self, from_id: Str, to_id: Str, count: Shares) {
   @director.send(Server.register.transfer(@artwork_id, @seen_owners(), from_id, to_id, count))
 }
 
+pub fn Gallery.set_disabled(self, person: Collector, is_disabled: Bool) {
+  @director.send(Server.people.set_disabled(person.id, is_disabled))
+}
+
 pub fn Gallery.holdings(self) -> List<Text> {
   @director.send(Server.artworks.one(@artwork_id)).owners.map(it => "{it.name} {it.shares}")
 }
