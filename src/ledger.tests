@@ -23,13 +23,20 @@ type Step =
   | pass(who: Int, has_passed: Bool)
   | close(Outcome)
   | transfer(giver: Int, receiver: Int, count: Int)
+  | set_disabled(who: Int, is_disabled: Bool)
   | night
   | restart
 
 data Entry { shares: Int, vote: Vote? = none, pledged: Int = 0, has_passed: Bool = false }
 
 // `nights` counts from when the open offer was entered, and is none between offers.
-data Ledger { entries: List<Entry>, nights: Int? = none, offers: Int = 0, is_sold: Bool = false }
+data Ledger {
+  entries: List<Entry>,
+  nights: Int? = none,
+  offers: Int = 0,
+  is_sold: Bool = false,
+  disabled: Set<Int> = Set(),
+}
 
 fn Ledger.uncovered(self) -> Int {
   @entries.sum(it => if it.vote == :sell { it.shares } else { -it.pledged })
@@ -50,7 +57,7 @@ fn Ledger.stage(self) -> Stage? {
 fn Ledger.allows(self, step: Step) -> Bool {
   is_at_rest = @nights is none and not @is_sold
   match step {
-    :enter => is_at_rest
+    :enter => is_at_rest and @disabled.all(who => @entries[who].shares == 0)
     :vote(who, _) => @stage() == :voting and @entries[who].shares > 0
     :pledge(who, count) => @may_pledge(who) and count <= @uncovered() + @entries[who].pledged
     :pass(who, _) => @may_pledge(who)
@@ -59,7 +66,8 @@ fn Ledger.allows(self, step: Step) -> Bool {
     :close(outcome) => @stage() == :decided(outcome)
     :transfer(giver, receiver, count) =>
       is_at_rest and giver != receiver and count <= @entries[giver].shares
-    :night | :restart => true
+    :set_disabled(who, true) => @entries[who].shares == 0 or @stage() is none | some(:decided(_))
+    :set_disabled(_, false) | :night | :restart => true
   }
 }
 
@@ -85,6 +93,8 @@ fn Ledger.apply(edit self, step: Step) {
       @entries[giver].shares -= count
       @entries[receiver].shares += count
     }
+    :set_disabled(who, true) => @disabled.add(who)
+    :set_disabled(who, false) => @disabled.swap_remove(who)
     :night => @nights = @nights.map(it => it + 1)
     :restart => {}
   }
@@ -95,13 +105,18 @@ fn Ledger.apply(edit self, step: Step) {
 fn next_step(edit rng: random.Rng, ledger: Ledger) -> Step {
   loop {
     who = rng.below(4)
-    step: Step = match rng.below(20) {
+    step: Step = match rng.below(21) {
       0 => :enter
       1..=6 => :vote(who, if rng.below(3) == 0 { :keep } else { :sell })
       7..=12 => :pledge(who, rng.below(ledger.uncovered() + 3))
       13 | 14 => :pass(who, rng.below(3) > 0)
       15 | 16 => :close(Outcome.all[rng.below(4)])
       17 => :transfer(who, rng.below(4), 1 + rng.below(3))
+      18 => if ledger.disabled.keys() is [first, ..] {
+        :set_disabled(first, false)
+      } else {
+        :set_disabled(who, true)
+      }
       else => if rng.below(4) == 0 { :restart } else { :night }
     }
 
@@ -127,6 +142,7 @@ fn try_step(gallery: Gallery, people: [Collector], ledger: Ledger, step: Step) -
       :close(outcome) => director.send(Server.offers.close(id, ledger.offers, outcome))
       :transfer(giver, receiver, count) =>
         gallery.transfer(people[giver].id, people[receiver].id, Shares(count))
+      :set_disabled(who, is_disabled) => gallery.set_disabled(people[who], is_disabled)
       :night => move_clock(24h)
       :restart => {
         kill()
@@ -134,7 +150,14 @@ fn try_step(gallery: Gallery, people: [Collector], ledger: Ledger, step: Step) -
       }
     }
   } catch refusal {
-    expect refusal.kind is :invalid | :forbidden | :not_found
+    is_locked_out =
+      step is :vote(who, _) | :pledge(who, _) | :pass(who, _) and ledger.disabled.has(who)
+    expect if is_locked_out {
+      refusal.kind is :signed_out
+    } else {
+      refusal.kind is :invalid | :forbidden | :not_found
+    }
+
     return false
   }
 
@@ -166,7 +189,8 @@ test "the server agrees with a plain ledger, and refuses just what that does" (s
   set_time_limit(5m)
   play(() => {
     // With 3, 1 and 4 shares, exactly half is a likely vote. Di starts with none.
-    (director, people) = (signed_in("director"), ["Ann", "Bo", "Cy", "Di"].map(it => collector(it)))
+    (director, names) = (signed_in("director"), ["Ann", "Bo", "Cy", "Di"])
+    var people = names.map(it => collector(it))
     owners = [people[0].with_shares(3), people[1].with_shares(1), people[2].with_shares(4)]
     artwork_id = director.send(Server.register.add(blue_harbor, owners))
     gallery = Gallery {
@@ -180,10 +204,11 @@ test "the server agrees with a plain ledger, and refuses just what that does" (s
 
     var rng = random.new(seed)
     var ledger = Ledger { entries: [3, 1, 4, 0].map(shares => Entry { shares }) }
-    for _ in 0..60 {
+    for _ in 0..80 {
       step = next_step(edit rng, ledger)
       expect (step, try_step(gallery, people, ledger, step)) == (step, ledger.allows(step))
       if ledger.allows(step) { ledger.apply(step) }
+      if step is :set_disabled(who, false) { people[who].client = signed_in(names[who]) }
       expect_same(gallery, people, ledger)
     }
   })

@@ -10,6 +10,11 @@ import ./state { State }
 export mutation enter(staff: Staff, edit db: State, edit tx: Tx, artwork_id: Text, terms: Terms) {
   claim if succeeds { db.saved_artwork(artwork_id)?.offer?.terms == terms }
 
+  // No offer begins with an owner locked out.
+  claim if succeeds and db.saved_artwork(artwork_id) is some(saved) {
+    every id, _ in saved.holdings { (old tx).members.get(id)?.disabled != true }
+  }
+
   var artwork = access.artwork(db, User.of_staff(staff), artwork_id)
   artwork.enter_offer(terms, tx.now)
   notices.offer_entered(edit tx, artwork_id, artwork)

@@ -11,6 +11,7 @@ import server/password_reset
 import ./account
 import ./account { UserName }
 import ./account_mail
+import ./model/rules
 import ./roles
 import ./roles { Role }
 import ./state { database, State }
@@ -83,17 +84,28 @@ export mutation set_role(staff: Staff, edit _db: State, edit tx: Tx, id: Text, r
   members.set_role(edit tx, id, role.rank(), members.as_staff(staff), database)
 }
 
-// For someone who has left. They're signed out and can't sign in, and their rows stay.
 export mutation set_disabled(
   staff: Staff,
-  edit _db: State,
+  edit db: State,
   edit tx: Tx,
   id: Text,
   is_disabled: Bool,
 ) {
   if is_disabled {
-    members.disable(edit tx, id, members.as_staff(staff), database)
+    disable(staff, db, edit tx, id)
   } else {
     members.enable(edit tx, id, members.as_staff(staff), database)
   }
+}
+
+// For someone who has left. They're signed out and can't sign in, and their rows stay.
+pub fn disable(staff: Staff, db: State, edit tx: Tx, id: Str) {
+  // No owner is locked out of a vote or a buyout.
+  claim if succeeds and staff.role >= Role.director.rank() {
+    every artwork_id: Text {
+      db.saved_artwork(artwork_id) is not some(saved) or not rules.has_say(saved, id, (old tx).now)
+    }
+  }
+
+  members.disable(edit tx, id, members.as_staff(staff), database)
 }

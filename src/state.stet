@@ -153,6 +153,12 @@ fn guard_edits(before: State, after: State, edit tx: saved_state.Tx) {
     all_edits(before, after, rules.opens_fairly),
   )
   tx.guard_rule(
+    "no offer is entered while an owner is disabled",
+    all_edits(before, after, (was, now) => {
+      rules.newly_asked(was, now).all(id => tx.members.get(id)?.disabled != true)
+    }),
+  )
+  tx.guard_rule(
     "an offer allows a day to vote and another to pledge, and ends within a year",
     all_edits(before, after, (was, now) => rules.allows_time(was, now, at)),
   )

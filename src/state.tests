@@ -99,6 +99,23 @@ test "an offer is put to all the owners of an unsold artwork" {
   expect broken_rule("director", sold, Artwork { ..sold, offer: fresh }) == rule
 }
 
+test "no offer is entered while an owner is disabled" {
+  var tx = saved_state.fake_tx("director", opening, Role.director.rank())
+  id = members.add_account(edit tx, "ann", members.no_password(), database).id
+  is_disabled = each(true, false)
+  if is_disabled {
+    members.disable(edit tx, id, members.allowed_by_app(), database)
+  }
+
+  var held = owned([6]), before = State {}, after = State {}
+  held.holdings[id] = 4
+  before.save_artwork("1", held)
+  after.save_artwork("1", Artwork { ..held, offer: Offer(terms_at(1_000), held.holdings, opening) })
+  saved_state.run_rules(before, after, edit tx)
+  expect tx.broken_rule.map(error => "{error.text()}")
+    == if is_disabled { some("no offer is entered while an owner is disabled") } else { none }
+}
+
 // The rule that an offer breaks if it's entered at `opening`, with its stages this long.
 fn entering(voting: Duration, pledging: Duration) -> Text? {
   voting_ends = opening + voting

@@ -63,6 +63,11 @@ pub fn allows_time(was: Artwork, now: Artwork, at: Moment) -> Bool {
   at + 24h <= voting_ends and voting_ends + 24h <= pledging_ends and pledging_ends <= at + 24h * 366
 }
 
+// The owners whom this change puts a new offer to.
+pub fn newly_asked(was: Artwork, now: Artwork) -> List<Text> {
+  if (was.offer, now.offer) is (none, some(_)) { now.holdings.keys() } else { [] }
+}
+
 // While an offer stays open, the only change is to the caller's own answer.
 pub fn changes_own_answer(was: Artwork, now: Artwork, user_id: Str, at: Moment) -> Bool {
   (some(before), some(after)) = (was.offer, now.offer) else return true
@@ -181,6 +186,14 @@ fn has_same_order(was: Offer, now: Offer) -> Bool { now.stakes.keys() == was.sta
 
 pub fn has_no_offers(artwork: Artwork) -> Bool {
   artwork.offer is none and artwork.closed_offers.is_empty()
+}
+
+// Whether this person has shares in the artwork, and its offer is in its vote or its buyout.
+pub spec fn has_say(artwork: Artwork, user_id: Str, at: Moment) -> Bool {
+  artwork.holdings.has(user_id)
+    and artwork.offer is some(offer)
+    and (is_voting(offer, at)
+      or (has_majority(offer) and not is_covered(offer) and not have_had_chance(offer, at)))
 }
 
 fn is_sold(artwork: Artwork) -> Bool { artwork.closed_offers.last()?.outcome == :sold }
