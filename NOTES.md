@@ -1,10 +1,6 @@
 # Notes
 
 ## Open questions
-6. **May the director disable an owner's account during an offer?** They can. That owner then gets no
-   mail and can't vote or pledge, the others aren't told, and the sale goes through at the deadline.
-   Refusing it would leave a stolen account free to pledge, so the deadlines might have to wait
-   instead. They don't wait for an unaccepted invitation or an outage of the server either.
 7. **Should a transfer need its giver's consent, or at least be mailed to them?** A director can move
    everyone's shares to themselves, enter an offer, vote and record the sale, all within a minute. The
    former owners get no mail, and can no longer see the artwork or the history that records it.
@@ -26,6 +22,8 @@ Offers
 - The keepers never pledge for more shares than are being sold, even if they pledge at once.
 - Only an owner casts their vote, and only while voting is open. Only a keeper makes their pledge,
   and only during the buyout. The director can do neither for them.
+- No director can lock an owner out of a vote or a buyout. Nobody is disabled while they have shares
+  in an artwork whose offer is in either, and no offer is entered while an owner is disabled.
 - The terms of an offer don't change once it's been entered.
 - An offer allows at least a day for voting and another for pledging, and ends within a year.
 - An outcome that's been recorded is never changed, and a sold artwork gets no more offers.
@@ -74,6 +72,8 @@ Who may see and do what
   A request to vote or pledge that's been held up is dropped at its deadline, or if the offer closes.
 - Anyone may create an account, and sees nothing until a director gives them shares. An invitation
   can't be withdrawn from someone who has shares, or who took part in an offer.
+- A refusal to disable someone names each artwork that's in the way, and a refusal to enter an offer
+  names each disabled owner. An offer that's decided is no longer in the way, even if it isn't recorded.
 - The director chooses people by their email addresses, since anyone can take any name. Enter picks
   someone unasked only if their whole address was typed.
 - A half-entered artwork stays on the director's device until it's added, canceled or discarded.

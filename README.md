@@ -26,6 +26,7 @@ For every mutation, including any that's added later. These are also checked eac
 
 For today's mutations:
 - A vote, a pledge, a pass, a new artwork's owners, a transfer, an offer's terms and an outcome are saved as they were sent.
+- Nobody is disabled while they have shares in an artwork whose offer is in its vote or its buyout, and only one function can disable an account. No offer is entered while an owner is disabled, which is also checked each time that a change is saved.
 - From a screen that's up to date, an owner's vote is accepted while voting is open, a keeper's pledge whenever it fits, and a decided outcome for recording. That the other valid calls are accepted is only tested.
 
 For the money:
@@ -45,7 +46,7 @@ For the page:
 The proofs trust Stet's store and libraries, that sign-in finds the right person, and that changes are saved one at a time. They don't say that an owner can sign in, or has heard of an offer, before its deadlines. They're about calls that return, and one that panics saves nothing. The rules judge each change, and not the rows that an earlier release saved. The limits on a type, such as 50 owners, or that an open offer has as many shares as its artwork, are checked at run time wherever they aren't proved.
 
 ## What's only tested
-- Keepers who pledge at the same moment, a pledge that races the end of its stage, and a withdrawal that races the deciding vote. The gate tries about eight orders of each, and `stet test --for 1m src/answers.tests` tries many more.
+- Keepers who pledge at the same moment, a pledge that races the end of its stage, a withdrawal that races the deciding vote, and an offer that's entered as an owner is disabled. The gate tries about eight orders of each, and `stet test --for 1m src/answers.tests` tries many more.
 - Stale screens, lost replies and restarts. src/ledger.tests makes random moves on the server, and compares each with a plain ledger.
 - That strangers and former owners learn nothing from the other routes, and who may see a picture.
 - The order of the register, which a new offer copies, and that the page sends the person whom the director chose.
@@ -54,7 +55,8 @@ The proofs trust Stet's store and libraries, that sign-in finds the right person
 test/largest.py takes 50 owners and a million shares through a buyout on the built server.
 
 ## Worth knowing
-- Directors are trusted with the register. One can transfer anyone's shares between offers, which shows in the artwork's history, though not to someone who is left with none. One can also disable any account, even a keeper's during a buyout, or demote another director. See questions 6 to 8 in NOTES.md before you put it online.
+- Directors are trusted with the register. One can transfer anyone's shares between offers, which shows in the artwork's history, though not to someone who is left with none. One can also disable or demote another director.
+- An owner's account can't be disabled during a vote or a buyout. If it's stolen meanwhile, the remedy is a password reset: its owner chooses "Forgot your password?", and the new password signs everyone else out.
 - A picture is kept as it was uploaded, so remove any location from a photo first.
 
 ## Reading the code

@@ -57,6 +57,20 @@ pub fn artworks(db: State, user: User) -> Map<Text, Artwork> {
   found
 }
 
+// The artworks that someone has shares in, of those that the user may see.
+pub fn artworks_held_by(db: State, user: User, owner_id: Str) -> List<Artwork> {
+  claim if user.role >= Role.director.rank() {
+    every id: Text {
+      if db.saved_artwork(id) is some(saved) and saved.holdings.has(owner_id) {
+        any found in result { identical(found, saved) }
+      }
+    }
+  }
+
+  rows = db.artworks.all_with_key(it => it.people, owner_id).values()
+  rows.filter_map(stored => open_artwork(user, stored)).filter(seen => seen.holdings.has(owner_id))
+}
+
 // ## Closed offers
 
 // This is all that a former owner may see of an artwork.

@@ -4,7 +4,6 @@ import ./gallery { Gallery, gallery_with_offer, new_gallery, terms_for }
 import ./main { play }
 import ./model/terms { Terms }
 import ./offers
-import ./people
 import ./register
 import ./artworks
 
@@ -29,9 +28,11 @@ test "the owners are mailed an offer's deadline and its outcome" with scenarios 
       "https://app.example/artworks/{id}",
     ]
 
-    gallery.director.send(Server.people.set_disabled(gallery.di.id, true))
     closing = checkpoint()
+    set_peer("smtp", :down)
     gallery.close(:withdrawn)
+    gallery.set_disabled(gallery.di, true)
+    set_peer("smtp", :ok)
     expect mailed(closing)
       == ["ann", "bo", "cy"].map(it => "{it}: The offer for Blue Harbor has been withdrawn")
     expect closing.outgoing_calls("MAIL bo@")[0].body.contains("/artworks/{id}/offers/1")

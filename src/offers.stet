@@ -1,6 +1,8 @@
 // The director enters an offer, and closes it.
+import calls
 import server/backend { Staff, Tx, User }
 import ./access
+import ./account
 import ./model/offer { Outcome }
 import ./model/terms { Terms }
 import ./notices
@@ -17,8 +19,22 @@ export mutation enter(staff: Staff, edit db: State, edit tx: Tx, artwork_id: Tex
 
   var artwork = access.artwork(db, User.of_staff(staff), artwork_id)
   artwork.enter_offer(terms, tx.now)
+  check_owners_enabled(db, tx, artwork.holdings.keys())
   notices.offer_entered(edit tx, artwork_id, artwork)
   db.save_artwork(artwork_id, artwork)
+}
+
+fn check_owners_enabled(db: State, tx: Tx, owner_ids: [Text]) {
+  var disabled = List<Text>()
+  for id in owner_ids {
+    if tx.members.get(id) is some(owner) and owner.disabled {
+      disabled.push("{owner.name} ({account.name_of(db, id)})")
+    }
+  }
+
+  if not disabled.is_empty() {
+    fail calls.invalid("Every owner has to be able to vote. First enable {disabled.join(" and ")}.")
+  }
 }
 
 // `outcome` is the one that the director was shown. Nothing can change an offer once it's decided,

@@ -5,9 +5,10 @@
 // read what's private to them. People choose their own passwords, by a link that's mailed to them.
 import calls
 import fields
-import server/backend { After, Staff, Tx }
+import server/backend { After, Staff, Tx, User }
 import server/members
 import server/password_reset
+import ./access
 import ./account
 import ./account { UserName }
 import ./account_mail
@@ -105,6 +106,16 @@ pub fn disable(staff: Staff, db: State, edit tx: Tx, id: Str) {
     every artwork_id: Text {
       db.saved_artwork(artwork_id) is not some(saved) or not rules.has_say(saved, id, (old tx).now)
     }
+  }
+
+  titles = access.artworks_held_by(db, User.of_staff(staff), id)
+    .filter(artwork => artwork.offer?.stage(tx.now) is some(:voting | :buyout))
+    .map(artwork => Text(artwork.label.title))
+  if not titles.is_empty() {
+    offers = titles.join(" and the offer for ")
+    fail calls.invalid(
+      "They can't be disabled until the owners have decided on the offer for {offers}."
+    )
   }
 
   members.disable(edit tx, id, members.as_staff(staff), database)

@@ -39,7 +39,14 @@ pub data ArtworkIndexes { people: store.Index<Text> }
 
 pub ArtworkIndexes is store.Indexes<Text, Private<Artwork>> {
   fn add_keys(edit self, _id: Text, stored: Private<Artwork>) {
-    for id in stored.read_for_index(@people).people() { @people.add(id) }
+    claim every id, _ in opened(stored).holdings { @people.has(id) }
+
+    ids = stored.read_for_index(@people).people().keys()
+    for i, id in ids {
+      invariant every added in ids[..i] { @people.has(added) }
+
+      @people.add(id)
+    }
   }
 }
 
