@@ -1,0 +1,84 @@
+// The mail that tells a transfer's giver and receiver of it.
+import server/scenarios
+import server/scenarios { Checkpoint, checkpoint, day, set_peer, wait }
+import ./gallery { new_gallery, terms_for }
+import ./main { play }
+import ./offers
+import ./people { id_of }
+import ./register
+
+// The lines of each mail that they've been sent, with the subject first.
+fn mail_to(name: Str, since: Checkpoint) -> List<List<Text>> {
+  since.outgoing_calls("MAIL {name}@").map(it => {
+    [it.header("subject")] + it.body.trim().lines().map(line => Text(line))
+  })
+}
+
+test "a transfer is mailed to its giver and its receiver, even if they're disabled" with scenarios {
+  play(() => {
+    gallery = new_gallery()
+    gallery.set_disabled(gallery.ann, true)
+    gallery.set_disabled(gallery.di, each(false, true))
+    since = checkpoint()
+    gallery.transfer(gallery.ann.id, gallery.di.id, 40)
+    expect gallery.transfer(gallery.bo.id, gallery.di.id, 26) fails _
+    wait(10s)
+
+    subject = "Shares in Blue Harbor have been transferred"
+    moved = "40 shares in Blue Harbor went from Ann to Di on 2027-03-01 at 09:00 UTC."
+    link: Text = "https://app.example/artworks/{gallery.artwork_id}"
+    expect mail_to("ann", since) == [[subject, moved, "After that transfer, you hold none."]]
+    expect mail_to("di", since)
+      == [[subject, moved, "After that transfer, you hold 55 shares.", "", link]]
+    expect since.outgoing_calls("MAIL").size == 2
+    expect since.places_reached("ann@example.com") == [:mail("ann@example.com")]
+    expect since.places_reached("di@example.com") == [:mail("di@example.com")]
+  })
+}
+
+test "a transfer's mail that was held up still goes, after an offer has come and gone"
+    with scenarios {
+  play(() => {
+    gallery = new_gallery()
+    set_peer("smtp", :down)
+    gallery.transfer(gallery.bo.id, gallery.cy.id, 5)
+    gallery.director.send(Server.offers.enter(gallery.artwork_id, terms_for(250_000)))
+    gallery.close(:withdrawn)
+    since = checkpoint()
+    set_peer("smtp", :ok)
+    wait(20m)
+
+    for (name, held) in [("bo", 20), ("cy", 25)] {
+      [told, closing] = mail_to(name, since).sorted() else panic("they get two mails")
+      expect told[1].starts_with("5 shares in Blue Harbor went from Bo to Cy")
+      expect told[2] == "After that transfer, you hold {held} shares."
+      expect closing[0] == "The offer for Blue Harbor has been withdrawn"
+    }
+
+    expect since.outgoing_calls("MAIL").all(it => not it.contains("Please vote"))
+  })
+}
+
+test "a transfer's mail outlasts a week's outage, the artwork and a withdrawn invitation"
+    with scenarios {
+  set_time_limit(2m)
+  play(() => {
+    gallery = new_gallery()
+    gallery.director.send(Server.people.invite("Eve", "eve@example.com", :collector))
+    eve_id = id_of(gallery.director, "eve")
+    wait(10s)
+    set_peer("smtp", :down)
+    gallery.transfer(gallery.ann.id, eve_id, 1)
+    gallery.transfer(eve_id, gallery.bo.id, 1)
+    gallery.director.send(Server.people.withdraw(eve_id))
+    gallery.director.send(Server.register.remove(gallery.artwork_id, gallery.seen_owners()))
+    wait(day * 7)
+
+    since = checkpoint()
+    set_peer("smtp", :ok)
+    wait(20m)
+    expect mail_to("eve", since).map(it => it[2]).sorted()
+      == ["After that transfer, you hold 1 share.", "After that transfer, you hold none."]
+    expect since.outgoing_calls("MAIL").size == 4
+  })
+}
