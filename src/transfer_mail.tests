@@ -1,8 +1,13 @@
 // The mail that tells a transfer's giver and receiver of it.
+import calls { Edit }
+import random
 import server/scenarios
-import server/scenarios { Checkpoint, checkpoint, day, set_peer, wait }
-import ./gallery { new_gallery, terms_for }
+import server/scenarios { Checkpoint, checkpoint, day, set_peer, start, wait }
+import ./gallery { Collector, Gallery, collector, new_gallery, terms_for }
 import ./main { play }
+import ./artworks
+import ./model/artwork { Label, Title }
+import ./model/shares { Shares }
 import ./offers
 import ./people { id_of }
 import ./register
@@ -80,5 +85,63 @@ test "a transfer's mail outlasts a week's outage, the artwork and a withdrawn in
     expect mail_to("eve", since).map(it => it[2]).sorted()
       == ["After that transfer, you hold 1 share.", "After that transfer, you hold none."]
     expect since.outgoing_calls("MAIL").size == 4
+  })
+}
+
+// Something that could keep a mail from going, or change what it says.
+fn interfere(edit rng: random.Rng, gallery: Gallery, people: [Collector]) {
+  (director, id) = (gallery.director, gallery.artwork_id)
+  match rng.below(5) {
+    0 => set_peer("smtp", if rng.below(3) == 0 { :ok } else { :down }, optional: true)
+    1 => gallery.set_disabled(people[rng.below(people.size)], true)
+    2 => start([])
+    3 => {
+      label = director.send(Server.artworks.one(id)).label
+      title = Title.of("Harbor {rng.below(100)}") else panic("that's short enough")
+      _ = director.send(Server.register.relabel(id, Edit.of(label, Label { ..label, title })))
+    }
+    else => {
+      for person in people { gallery.set_disabled(person, false) }
+      director.send(Server.offers.enter(id, terms_for(100)))
+      gallery.close(:withdrawn)
+    }
+  }
+}
+
+test "everyone is told of just the transfers that changed their shares, as things stood then" (
+  seed: u32,
+) with scenarios {
+  set_time_limit(5m)
+  play(() => {
+    (gallery, names) = (new_gallery(), ["Ann", "Bo", "Cy", "Di", "Eve"])
+    people = [gallery.ann, gallery.bo, gallery.cy, gallery.di, collector("Eve")]
+    var rng = random.new(seed), held = [40, 25, 20, 15, 0]
+    var expected = List.filled(5, List<(Text, Text, Bool)>())
+    since = checkpoint()
+    for _ in 0..12 {
+      interfere(edit rng, gallery, people)
+      (giver, receiver) = (rng.below(5), rng.below(5))
+      count = if rng.below(3) == 0 { max(held[giver], 1) } else { 1 + rng.below(20) }
+      is_refused = gallery.transfer(people[giver].id, people[receiver].id, Shares(count)) fails _
+      expect is_refused == (giver == receiver or count > held[giver])
+      if is_refused { continue }
+
+      held[giver] -= count
+      held[receiver] += count
+      title = gallery.director.send(Server.artworks.one(gallery.artwork_id)).label.title
+      moved: Text = "{count.with_noun("share", "shares")} in {title} went from {names[giver]} to {names[receiver]}"
+      for who in [giver, receiver] {
+        left = if held[who] == 0 { "none" } else { held[who].with_noun("share", "shares") }
+        expected[who].push((moved, "After that transfer, you hold {left}.", held[who] > 0))
+      }
+    }
+
+    set_peer("smtp", :ok, optional: true)
+    wait(20m)
+    for who, name in names {
+      told = mail_to(name.lower_ascii(), since).filter(it => it[0].ends_with("transferred"))
+      expect told.map(it => (Text(it[1].cut_text(" on 2027").0), it[2], it.size > 3)).sorted()
+        == expected[who].sorted()
+    }
   })
 }
