@@ -1,9 +1,6 @@
 # Notes
 
 ## Open questions
-7. **Should a transfer need its giver's consent, or at least be mailed to them?** A director can move
-   everyone's shares to themselves, enter an offer, vote and record the sale, all within a minute. The
-   former owners get no mail, and can no longer see the artwork or the history that records it.
 8. **Should an offer fix the artwork's label?** The director can change the title and the artist
    during a vote or after a sale, and every statement then names the new ones, with no record of the
    change. Saving the label with the offer would stop that, but would keep a typo in its statements.
@@ -70,6 +67,11 @@ Who may see and do what
   it all, they can still be sent an offer.
 - Owners are mailed when an offer is entered and when it's closed, and keepers when a buyout begins.
   A request to vote or pledge that's been held up is dropped at its deadline, or if the offer closes.
+- A transfer needs no consent. It's mailed to its giver and its receiver, even if they're disabled,
+  with the title, both names, the shares moved, the time, and how many the reader held just afterward.
+  The mail shows nobody else's address, and links to the artwork only for someone left with shares.
+- A transfer's mail that's been held up still goes, however late, and as it was written at the time.
+  That's so even if the artwork has been removed, or its reader's invitation withdrawn.
 - Anyone may create an account, and sees nothing until a director gives them shares. An invitation
   can't be withdrawn from someone who has shares, or who took part in an offer.
 - A refusal to disable someone names each artwork that's in the way, and a refusal to enter an offer

@@ -50,12 +50,13 @@ The proofs trust Stet's store and libraries, that sign-in finds the right person
 - Stale screens, lost replies and restarts. src/ledger.tests makes random moves on the server, and compares each with a plain ledger.
 - That strangers and former owners learn nothing from the other routes, and who may see a picture.
 - The order of the register, which a new offer copies, and that the page sends the person whom the director chose.
-- The mail, the accounts, the first screen's lists, an artwork's history, and how the page draws any figure.
+- That every transfer is mailed, and what the mail says. src/transfer_mail.tests draws transfers among outages, restarts and offers.
+- The other mail, the rest of the accounts, the first screen's lists, an artwork's history, and how the page draws any figure.
 
 test/largest.py takes 50 owners and a million shares through a buyout on the built server.
 
 ## Worth knowing
-- Directors are trusted with the register. One can transfer anyone's shares between offers, which shows in the artwork's history, though not to someone who is left with none. One can also disable or demote another director.
+- Directors are trusted with the register. One can transfer anyone's shares between offers, without their consent. That's mailed to both people, and shows in the artwork's history. One can also disable or demote another director.
 - An owner's account can't be disabled during a vote or a buyout. If it's stolen meanwhile, the remedy is a password reset: its owner chooses "Forgot your password?", and the new password signs everyone else out.
 - A picture is kept as it was uploaded, so remove any location from a photo first.
 

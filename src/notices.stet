@@ -1,10 +1,11 @@
-// The mail that tells owners about an offer, since they have deadlines to meet. It leaves out the
-// price and the votes, which are only shown to someone who has signed in.
+// The mail that tells owners about an offer or a transfer. It leaves out an offer's price and its
+// votes, which are only shown to someone who has signed in.
 import json { Json }
 import time
 import server/jobs
 import server/saved_state { Tx }
-import ./model/artwork { Artwork }
+import ./account
+import ./model/artwork { Artwork, Transfer }
 import ./state { BuyoutCall, State }
 
 // With `statement`, the mail links to that closed offer, and not to the artwork. One that asks for
@@ -93,6 +94,53 @@ pub fn offer_closed(edit db: State, edit tx: Tx, artwork_id: Str, artwork: Artwo
     notice = Notice { recipient_id, artwork_id, subject, text, statement }
     Notices {}.add(edit tx, artwork_id, notice)
   }
+}
+
+// ## Transfers
+
+// This goes whatever then happens to the artwork or the account, so it holds all that's sent, and
+// has a queue of its own. With `artwork_id`, the mail links to that artwork.
+pub data TransferNotice { email: Text, subject: Text, text: Text, artwork_id: Text? }
+
+pub TransferNotice is Json { is_saved = true }
+
+pub data TransferNotices {}
+
+pub TransferNotices is jobs.Queue {
+  name = "transfer_notices"
+  Value = TransferNotice
+}
+
+// `artwork` is as the transfer left it.
+pub fn transfer_recorded(
+  db: State,
+  edit tx: Tx,
+  artwork_id: Str,
+  artwork: Artwork,
+  transfer: Transfer,
+) {
+  Transfer { from_id, to_id, shares, at } = transfer
+  (giver, receiver) = (account.name_of(db, from_id), account.name_of(db, to_id))
+  title = artwork.label.title
+  moved: Text = "{in_words(shares)} in {title} went from {giver} to {receiver} on {in_utc(at)}."
+  for id in [from_id, to_id] {
+    reader = tx.members.get(id) else panic("whoever has shares has an account")
+    held = artwork.holdings.get(id) else 0
+    TransferNotices {}.add(edit tx, id, TransferNotice {
+      email: reader.name,
+      subject: "Shares in {title} have been transferred",
+      text: "{moved}\nAfter that transfer, you hold {in_words(held)}.",
+      artwork_id: if held > 0 { Text(artwork_id) } else { none },
+    })
+  }
+}
+
+// ## Wording
+
+table in_words(shares: Int) -> Text {
+  0    => "none"
+  1    => "1 share"
+  else => "{shares.with_commas()} shares"
 }
 
 // The server doesn't know the reader's time zone.

@@ -9,6 +9,7 @@ import ./artworks
 import ./artworks { Owner }
 import ./model/artwork { Artwork, Label, Transfer }
 import ./model/shares { Holdings, Shares }
+import ./notices
 import ./state { State }
 
 pub data Allotment { owner_id: Text, shares: Shares }
@@ -84,7 +85,9 @@ export mutation transfer(
   var artwork = access.artwork(db, User.of_staff(staff), id)
   check_same_owners(db, staff, artwork, seen)
   check_has_account(tx, to_id, "to_id")
-  artwork.transfer(Transfer { from_id, to_id, shares: count, at: tx.now })
+  recorded = Transfer { from_id, to_id, shares: count, at: tx.now }
+  artwork.transfer(recorded)
+  notices.transfer_recorded(db, edit tx, id, artwork, recorded)
   db.save_artwork(id, artwork)
 }
 

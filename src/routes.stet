@@ -41,6 +41,7 @@ pub fn add(edit router: backend.Router) {
   router.background(() => account_mail.send_codes(database))
   router.background(() => account_mail.send_links(database))
   router.background(() => notice_mail.send_notices())
+  router.background(() => notice_mail.send_transfer_notices())
   router.background(() => {
     jobs.when_due(database, db => db.buyout_calls.times(it => it.due), notices.call_keepers)
   })
