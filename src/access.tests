@@ -172,6 +172,7 @@ fn set_up_small_group(name: Str) -> Customer {
   study.pledge(ann, 3)
   study.close(:bought_out)
   study.transfer(ann.id, bo.id, 3)
+  study.set_disabled(collector("left-{name}"), true)
 
   mistake = add_artwork(director, "Copy of {name}", ann, bo)
   director.send(Server.register.remove(mistake.artwork_id, mistake.seen_owners()))
