@@ -1,5 +1,5 @@
 // The people and the artwork that most scenes start from.
-import calls { Seen }
+import calls { Edit, Seen }
 import test_tabs { BrowserTab, css }
 import time
 import server/scenarios { TestClient, day }
@@ -117,6 +117,12 @@ pub fn Gallery.seen_owners(self) -> Seen<List<Owner>> {
 
 pub fn Gallery.transfer(self, from_id: Str, to_id: Str, count: Shares) {
   @director.send(Server.register.transfer(@artwork_id, @seen_owners(), from_id, to_id, count))
+}
+
+pub fn Gallery.label(self) -> Label { @director.send(Server.artworks.one(@artwork_id)).label }
+
+pub fn Gallery.relabel(self, label: Label) {
+  _ = @director.send(Server.register.relabel(@artwork_id, Edit.of(@label(), label)))
 }
 
 pub fn Gallery.set_disabled(self, person: Collector, is_disabled: Bool) {

@@ -7,11 +7,12 @@
 // - "Red Barn" is in its vote, where only Ann has voted, to sell. That offer's mail hasn't gone.
 // - Di was then disabled.
 import server/scenarios { Checkpoint, TestClient }
-import server/scenarios { checkpoint, day, move_clock, wait }
+import server/scenarios { checkpoint, day, kill, move_clock, start, wait }
 import ./account { signed_in }
 import ./collection
-import ./gallery { Collector, Gallery }
+import ./gallery { Collector, Gallery, blue_harbor }
 import ./main { play_on }
+import ./model/artwork { Label }
 import ./people { id_of }
 import ./statements { Statement }
 
@@ -86,5 +87,39 @@ test "a vote that has a disabled owner is mailed, and can be finished with or wi
 
     gallery.close(:sold)
     expect statement_for_ann(gallery, 1).offer.lines[0].proceeds == 100_000
+  })
+}
+
+test "a sale's statement keeps its artist after a correction, and after a restart" with scenarios {
+  play_on_old_data(() => {
+    gallery = gallery_of("Blue Harbor")
+    sale = statement_for_ann(gallery, 1)
+    expect sale.label == blue_harbor
+    expect sale.offer.lines[0].is_me and sale.offer.lines[0].proceeds == 100_000
+
+    gallery.relabel(Label { ..blue_harbor, artist: "Circle of Ines Varga" })
+    expect statement_for_ann(gallery, 1) == sale
+    kill()
+    start([])
+    expect statement_for_ann(gallery, 1) == sale
+    expect gallery.label().artist == "Circle of Ines Varga"
+  })
+}
+
+test "each saved offer, open or closed, keeps the whole label that it last showed" with scenarios {
+  play_on_old_data(() => {
+    gallery = gallery_of("Two Pears")
+    shown = Label {
+      title: "Two Pears",
+      artist: "Tomas Reyl",
+      year: "c. 1910",
+      medium: "Oil on board",
+    }
+
+    expect gallery.relabel(blue_harbor) fails e and e.kind is :invalid
+    gallery.pledge(gallery.bo, 65)
+    gallery.close(:bought_out)
+    gallery.relabel(blue_harbor)
+    for number in [1, 2] { expect statement_for_ann(gallery, number).label == shown }
   })
 }

@@ -90,19 +90,17 @@ test "a transfer's mail outlasts a week's outage, the artwork and a withdrawn in
 
 // Something that could keep a mail from going, or change what it says.
 fn interfere(edit rng: random.Rng, gallery: Gallery, people: [Collector]) {
-  (director, id) = (gallery.director, gallery.artwork_id)
   match rng.below(5) {
     0 => set_peer("smtp", if rng.below(3) == 0 { :ok } else { :down }, optional: true)
     1 => gallery.set_disabled(people[rng.below(people.size)], true)
     2 => start([])
     3 => {
-      label = director.send(Server.artworks.one(id)).label
       title = Title.of("Harbor {rng.below(100)}") else panic("that's short enough")
-      _ = director.send(Server.register.relabel(id, Edit.of(label, Label { ..label, title })))
+      gallery.relabel(Label { ..gallery.label(), title })
     }
     else => {
       for person in people { gallery.set_disabled(person, false) }
-      director.send(Server.offers.enter(id, terms_for(100)))
+      gallery.director.send(Server.offers.enter(gallery.artwork_id, terms_for(100)))
       gallery.close(:withdrawn)
     }
   }
@@ -128,7 +126,7 @@ test "everyone is told of just the transfers that changed their shares, as thing
 
       held[giver] -= count
       held[receiver] += count
-      title = gallery.director.send(Server.artworks.one(gallery.artwork_id)).label.title
+      title = gallery.label().title
       moved: Text = "{count.with_noun("share", "shares")} in {title} went from {names[giver]} to {names[receiver]}"
       for who in [giver, receiver] {
         left = if held[who] == 0 { "none" } else { held[who].with_noun("share", "shares") }
