@@ -9,11 +9,13 @@ import ./answers { Answer }
 import ./artworks
 import ./gallery { Collector, Gallery, blue_harbor, collector, terms_for }
 import ./main { play }
+import ./model/artwork { Caption, Label }
 import ./model/offer { Outcome, Stage, Vote }
 import ./model/shares { Pledge, Shares }
 import ./model/terms { Terms }
 import ./offers
 import ./register
+import ./statements
 
 // People are numbered. Voting lasts for two nights, and pledging for two more.
 type Step =
@@ -24,18 +26,21 @@ type Step =
   | close(Outcome)
   | transfer(giver: Int, receiver: Int, count: Int)
   | set_disabled(who: Int, is_disabled: Bool)
+  | relabel(year: Int)
   | night
   | restart
 
 data Entry { shares: Int, vote: Vote? = none, pledged: Int = 0, has_passed: Bool = false }
 
-// `nights` counts from when the open offer was entered, and is none between offers.
+// `nights` counts from when the open offer was entered, and is none between offers. `year` stands
+// for the label, and `offer_years` has what it was as each offer was entered.
 data Ledger {
   entries: List<Entry>,
   nights: Int? = none,
-  offers: Int = 0,
   is_sold: Bool = false,
   disabled: Set<Int> = Set(),
+  year: Int = 1962,
+  offer_years: List<Int> = [],
 }
 
 fn Ledger.uncovered(self) -> Int {
@@ -67,6 +72,7 @@ fn Ledger.allows(self, step: Step) -> Bool {
     :transfer(giver, receiver, count) =>
       is_at_rest and giver != receiver and count <= @entries[giver].shares
     :set_disabled(who, true) => @entries[who].shares == 0 or @stage() is none | some(:decided(_))
+    :relabel(_) => @nights is none
     :set_disabled(_, false) | :night | :restart => true
   }
 }
@@ -77,7 +83,10 @@ fn Ledger.may_pledge(self, who: Int) -> Bool {
 
 fn Ledger.apply(edit self, step: Step) {
   match step {
-    :enter => (@nights, @offers) = (0, @offers + 1)
+    :enter => {
+      @nights = 0
+      @offer_years.push(@year)
+    }
     :vote(who, vote) => @entries[who].vote = vote
     :pledge(who, count) => (@entries[who].pledged, @entries[who].has_passed) = (count, false)
     :pass(who, has_passed) => @entries[who].has_passed = has_passed
@@ -95,6 +104,7 @@ fn Ledger.apply(edit self, step: Step) {
     }
     :set_disabled(who, true) => @disabled.add(who)
     :set_disabled(who, false) => @disabled.swap_remove(who)
+    :relabel(year) => @year = year
     :night => @nights = @nights.map(it => it + 1)
     :restart => {}
   }
@@ -105,7 +115,7 @@ fn Ledger.apply(edit self, step: Step) {
 fn next_step(edit rng: random.Rng, ledger: Ledger) -> Step {
   loop {
     who = rng.below(4)
-    step: Step = match rng.below(21) {
+    step: Step = match rng.below(22) {
       0 => :enter
       1..=6 => :vote(who, if rng.below(3) == 0 { :keep } else { :sell })
       7..=12 => :pledge(who, rng.below(ledger.uncovered() + 3))
@@ -117,6 +127,7 @@ fn next_step(edit rng: random.Rng, ledger: Ledger) -> Step {
       } else {
         :set_disabled(who, true)
       }
+      19 => :relabel(1900 + rng.below(100))
       else => if rng.below(4) == 0 { :restart } else { :night }
     }
 
@@ -139,10 +150,11 @@ fn try_step(gallery: Gallery, people: [Collector], ledger: Ledger, step: Step) -
         people[who].client.send(Server.answers.pledge(seen(id, ledger, who), Pledge(count)))
       :pass(who, has_passed) =>
         people[who].client.send(Server.answers.set_passed(seen(id, ledger, who), has_passed))
-      :close(outcome) => director.send(Server.offers.close(id, ledger.offers, outcome))
+      :close(outcome) => director.send(Server.offers.close(id, ledger.offer_years.size, outcome))
       :transfer(giver, receiver, count) =>
         gallery.transfer(people[giver].id, people[receiver].id, Shares(count))
       :set_disabled(who, is_disabled) => gallery.set_disabled(people[who], is_disabled)
+      :relabel(year) => gallery.relabel(Label { ..blue_harbor, year: Caption("{year}") })
       :night => move_clock(24h)
       :restart => {
         kill()
@@ -166,13 +178,19 @@ fn try_step(gallery: Gallery, people: [Collector], ledger: Ledger, step: Step) -
 
 fn seen(artwork_id: Str, ledger: Ledger, who: Int) -> Seen<Answer> {
   Entry { vote, pledged, has_passed, .. } = ledger.entries[who]
-  Seen.of(Answer { artwork_id, offer_number: ledger.offers, vote, pledged, has_passed })
+  Seen.of(Answer { artwork_id, offer_number: ledger.offer_years.size, vote, pledged, has_passed })
 }
 
 fn expect_same(gallery: Gallery, people: [Collector], ledger: Ledger) {
   page = gallery.director.send(Server.artworks.one(gallery.artwork_id))
   expect (page.offer?.stage, page.is_sold) == (ledger.stage(), ledger.is_sold)
   expect page.total_shares == 8 and (page.offer?.buyout.uncovered else 0) == ledger.uncovered()
+  expect page.label.year == "{ledger.year}"
+  for i in 0..ledger.offer_years.size - (if ledger.nights is none { 0 } else { 1 }) {
+    statement = gallery.director.send(Server.statements.one(gallery.artwork_id, i + 1))
+    expect statement.label.year == "{ledger.offer_years[i]}"
+  }
+
   for who, person in people {
     shares = page.owners.first_where(it => it.id == person.id)?.shares else 0
     shown = match page.offer?.lines.first_where(it => it.id == person.id) {

@@ -59,7 +59,7 @@ pub fn hides_artwork(
   proof_only(identical(with_it, without))
 }
 
-// Someone who has left learns nothing of who owns the artwork now, or of an offer that's open.
+// Someone who has left learns nothing of the artwork's label or owners now, or of an open offer.
 pub fn hides_present(
   edit db: State,
   user: User,
@@ -79,7 +79,7 @@ pub fn hides_present(
   spec was = db.artworks.row(id) else never
   prove access.open_artwork(user, was) is none
   first = ask(db, user, now, id, question)
-  db.save_artwork(id, Artwork { ..other, label: one.label, closed_offers: one.closed_offers })
+  db.save_artwork(id, Artwork { ..other, closed_offers: one.closed_offers })
   spec is_now = db.artworks.row(id) else never
   prove access.open_artwork(user, is_now) is none
   prove identical(access.open_past_offers(user, is_now), access.open_past_offers(user, was))

@@ -193,6 +193,10 @@ fn guard_edits(before: State, after: State, edit tx: saved_state.Tx) {
     "an offer's owners stay in their order",
     all_edits(before, after, rules.keeps_order),
   )
+  tx.guard_rule(
+    "an offer keeps the label that it was entered with",
+    all_edits(before, after, rules.keeps_label),
+  )
 }
 
 // Tests each artwork that's in both States, and has changed.

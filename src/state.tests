@@ -327,3 +327,12 @@ test "an offer's owners stay in their order" {
 
   expect broken_rule("director", each(under_offer(declined), closed), shuffled) == rule
 }
+
+test "an offer keeps the label that it was entered with" {
+  rule = "an offer keeps the label that it was entered with"
+  offer = voted([6, 4], "kk")
+  (open, closed) = (under_offer(offer), closed_as(offer, :declined))
+  label = Label { ..open.label, medium: "Print" }
+  expect broken_rule("director", closed, Artwork { ..closed, label }) is none
+  expect broken_rule("director", open, Artwork { ..each(open, closed), label }) == rule
+}

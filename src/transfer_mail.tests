@@ -5,7 +5,6 @@ import server/scenarios
 import server/scenarios { Checkpoint, checkpoint, day, set_peer, start, wait }
 import ./gallery { Collector, Gallery, collector, new_gallery, terms_for }
 import ./main { play }
-import ./artworks
 import ./model/artwork { Label, Title }
 import ./model/shares { Shares }
 import ./offers

@@ -19,6 +19,7 @@ pub spec fn all_hold(was: Artwork, now: Artwork, user_id: Str, at: Moment) -> Bo
     and records_transfer(was, now)
     and has_true_times(was, now, at)
     and keeps_order(was, now)
+    and keeps_label(was, now)
 }
 
 // What a method claims as well, if someone other than a director may call it.
@@ -160,6 +161,11 @@ pub fn has_true_times(was: Artwork, now: Artwork, at: Moment) -> Bool {
       (some(before), some(after)) => after.entered_at == before.entered_at
       (some(_), none) => now.closed_offers.last()?.closed_at == at
     }
+}
+
+// The owners decide on the work as it was labeled when the offer was entered.
+pub fn keeps_label(was: Artwork, now: Artwork) -> Bool {
+  was.offer is none or now.label == was.label
 }
 
 // The order of the stakes decides who gets an odd cent, and the other rules' `==` ignores it.
