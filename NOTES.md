@@ -1,9 +1,7 @@
 # Notes
 
 ## Open questions
-8. **Should an offer fix the artwork's label?** The director can change the title and the artist
-   during a vote or after a sale, and every statement then names the new ones, with no record of the
-   change. Saving the label with the offer would stop that, but would keep a typo in its statements.
+None.
 
 ## Rules that must always hold
 Shares
@@ -22,6 +20,8 @@ Offers
 - No director can lock an owner out of a vote or a buyout. Nobody is disabled while they have shares
   in an artwork whose offer is in either, and no offer is entered while an owner is disabled.
 - The terms of an offer don't change once it's been entered.
+- A statement always names the work as it was when the offer was entered. An offer that was saved
+  before offers kept their labels has the one that it showed then, for good.
 - An offer allows at least a day for voting and another for pledging, and ends within a year.
 - An outcome that's been recorded is never changed, and a sold artwork gets no more offers.
 - An artwork, a transfer, and an offer's entry and outcome are dated when they're saved, for good.
@@ -62,7 +62,9 @@ Who may see and do what
 - Cents that don't divide evenly go to those who lost most by rounding, and in a tie to whoever
   is earlier in the register, where a new owner goes last. So a keeper's cost can move by a cent
   while others are still pledging, and they're then asked to confirm "up to" the higher figure.
-- A statement shows the artwork's label as it is now, so a former owner sees a later correction.
+- A label can't be edited from an offer's entry until its outcome is recorded. Afterward, even once the
+  work is sold, a correction shows on the artwork and in later offers only. So someone who was bought
+  out never sees it, and the owners at a sale see it on the artwork and its card, and not in a statement.
 - An artwork has 2 to 50 owners when it's added, and up to 1,000,000 shares. Once one person owns
   it all, they can still be sent an offer.
 - Owners are mailed when an offer is entered and when it's closed, and keepers when a buyout begins.

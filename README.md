@@ -2,7 +2,7 @@
 
 A web app for a gallery that looks after jointly owned artworks. The director records each work's owners and enters any outside offer. The owners vote by their shares, and if more than half are for selling, the keepers may pledge to take over the sellers' shares at the offered price. Everyone sees what they'd get or pay, and how many shares are still uncovered. The director records the outcome, and each owner gets a statement. The app moves no money.
 
-NOTES.md has the rules, and the questions that the brief left open.
+NOTES.md has the rules.
 
 ## Starting it
 
@@ -22,6 +22,7 @@ For every mutation, including any that's added later. These are also checked eac
 - Once voting has ended with more than half for selling, the only other outcome is a buyout that covers every share being sold. That gives each keeper just what they pledged for.
 - Only an owner changes their vote, and only while voting is open. Only a keeper pledges or passes, and only while more than half the shares are on sale, some are uncovered and there's still time. Only a director changes anything else about an artwork, or its picture.
 - An offer allows a day to vote and another to pledge, and ends within a year. Its terms and the order of its owners don't change, and a closed offer is never edited or removed.
+- An artwork's label doesn't change while it has an open offer, and the offer keeps that label for good once it's closed.
 - An artwork, a transfer, and an offer's entry and outcome are each dated by the server's clock as they're saved, and those dates never change.
 
 For today's mutations:
@@ -36,8 +37,9 @@ For the money:
 
 For what the server sends:
 - An open offer and a statement list each of the offer's owners once. The shares, vote, pledge, proceeds and cost beside a name are that owner's, within the bounds above, and the totals agree with them. Which owner gets an odd cent is only tested.
+- A statement has the label that its offer kept.
 - An artwork's screen goes only to a director or a current owner. A statement goes only to those, and to whoever took part in that offer, who can always read it.
-- A stranger who asks for an artwork's screen or statements gets the same reply as if it didn't exist. What a former owner gets from those doesn't depend on who owns it now, its transfers or its open offer. This says nothing of timing, or of any other route.
+- A stranger who asks for an artwork's screen or statements gets the same reply as if it didn't exist. What a former owner gets from those doesn't depend on its label now, who owns it, its transfers or its open offer. This says nothing of timing, or of any other route.
 - Apart from the rules and the index of owners, only two functions can look inside a saved artwork. One opens it for a director or a current owner, and the other gives someone the closed offers that they took part in.
 
 For the page:
@@ -48,6 +50,7 @@ The proofs trust Stet's store and libraries, that sign-in finds the right person
 ## What's only tested
 - Keepers who pledge at the same moment, a pledge that races the end of its stage, a withdrawal that races the deciding vote, and an offer that's entered as an owner is disabled. The gate tries about eight orders of each, and `stet test --for 1m src/answers.tests` tries many more.
 - Stale screens, lost replies and restarts. src/ledger.tests makes random moves on the server, and compares each with a plain ledger.
+- That an earlier release's data opens, that its offers can be finished, and that they keep the labels that they showed. src/old_data.tests runs the server on files that one wrote.
 - That strangers and former owners learn nothing from the other routes, and who may see a picture.
 - The order of the register, which a new offer copies, and that the page sends the person whom the director chose.
 - That every transfer is mailed, and what the mail says. src/transfer_mail.tests draws transfers among outages, restarts and offers.
@@ -70,6 +73,6 @@ Stet's pages are experimental.
 For a hosting service, run `stet release --verify --target x86_64-linux-gnu` and then `stet deploy docker`, which adds a Dockerfile and out/backup. Ship everything in out/, and give it these settings. `stet doc DEPLOY BACKUPS` has the rest.
 - HOST=0.0.0.0 serves other machines, and PORT is 8080 by default. HOSTS lists the names that people call it by, separated by commas, such as notes.example.com or a router's nas.lan or nas.fritz.box. The server refuses any other, apart from an address or a local name such as localhost.
 - STET_BEHIND_PROXY=https says that a proxy in front of it handles TLS. With no proxy, as on a local network, set it to `none`. Passwords and cookies then travel unencrypted.
-- DATA is the folder that it saves in, which has to be on a disk that lasts. After the first start, set DATA_THERE=1, so that it won't start empty if that disk is missing. Back it up with `out/backup --from FOLDER --to NEW_FOLDER`, and never with cp.
+- DATA is the folder that it saves in, which has to be on a disk that lasts. After the first start, set DATA_THERE=1, so that it won't start empty if that disk is missing. Back it up with `out/backup --from FOLDER --to NEW_FOLDER`, and never with cp. Do that before you deploy over a release whose saved/ ends at 0003 or earlier, since that one can't read what this one saves.
 - ADMIN_EMAIL and ADMIN_PASSWORD add a director. Use an address that's yours, since its mail can reset the password. If no director can sign in, a new address adds another.
 - SMTP is the mail relay's HOST:PORT, and SMTP_LOGIN is user:password@HOST if it needs a login. MAIL_FROM is the sender's address, and SITE_URL is where a mail's links lead.

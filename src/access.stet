@@ -4,7 +4,7 @@ import calls
 import server/backend { User }
 import server/private_rows
 import server/private_rows { Private }
-import ./model/artwork { Artwork, ClosedOffer, Label }
+import ./model/artwork { Artwork, ClosedOffer }
 import ./roles { Role }
 import ./state { Picture, State }
 
@@ -74,7 +74,7 @@ pub fn artworks_held_by(db: State, user: User, owner_id: Str) -> List<Artwork> {
 // ## Closed offers
 
 // This is all that a former owner may see of an artwork.
-pub data PastOffer { artwork_id: Text, number: Int, label: Label, closed: ClosedOffer }
+pub data PastOffer { artwork_id: Text, number: Int, closed: ClosedOffer }
 
 // The artwork's closed offers that the user took part in.
 pub fn open_past_offers(user: User, stored: Private<Artwork>) -> List<PastOffer> {
@@ -103,6 +103,6 @@ pub fn past_offer(db: State, user: User, artwork_id: Str, number: Int) -> PastOf
 
 fn past_offers_of(artwork_id: Str, saved: Artwork) -> List<PastOffer> {
   List.filled_by(saved.closed_offers.size, i => {
-    PastOffer { artwork_id, number: i + 1, label: saved.label, closed: saved.closed_offers[i] }
+    PastOffer { artwork_id, number: i + 1, closed: saved.closed_offers[i] }
   })
 }

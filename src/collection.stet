@@ -86,7 +86,8 @@ fn exit_in(db: State, user_id: Str, past: PastOffer) -> Exit? {
   claim (result is not none)
     == (past.closed.outcome == :bought_out and offer.stakes.get(user_id)?.vote == :sell)
   claim if result is some(exit) {
-    offer.stakes.get(user_id)?.shares == exit.shares
+    exit.label == past.closed.label
+      and offer.stakes.get(user_id)?.shares == exit.shares
       and payouts.rounding(exit.proceeds, offer.terms.price, exit.shares, offer.total())
         < offer.total()
   }
@@ -97,7 +98,7 @@ fn exit_in(db: State, user_id: Str, past: PastOffer) -> Exit? {
   Exit {
     artwork_id: past.artwork_id,
     number: past.number,
-    label: past.label,
+    label: past.closed.label,
     closed_at: past.closed.closed_at,
     shares: me.shares,
     proceeds: me.proceeds,

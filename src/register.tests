@@ -55,11 +55,12 @@ test "only a director edits or removes an artwork, and not one that has had an o
       year: "1963",
     }))
 
-    expect gallery.ann.client.send(relabeling) fails e and e.kind is :forbidden
-    expect gallery.director.send(relabeling).year == "1963"
-
     removing = Server.register.remove(gallery.artwork_id, gallery.seen_owners())
-    if each(true, false) { gallery.close(:withdrawn) }
+    is_closed = each(true, false)
+    if is_closed { gallery.close(:withdrawn) }
+    expect gallery.ann.client.send(relabeling) fails e and e.kind is :forbidden
+    if is_closed { expect gallery.director.send(relabeling).year == "1963" }
+
     expect gallery.ann.client.send(removing) fails e and e.kind is :forbidden
     expect gallery.director.send(removing) fails e and e.message.contains("has had an offer")
   })

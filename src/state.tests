@@ -24,7 +24,7 @@ fn judge(user_id: Str, before: State, after: State, at: Moment) -> Text? {
 
 // The artwork once that outcome has been forced on it, with no checks.
 fn closed_as(offer: Offer, outcome: Outcome, at: Moment = opening) -> Artwork {
-  closed = ClosedOffer { offer, outcome, closed_at: at }
+  closed = ClosedOffer { offer, label: under_offer(offer).label, outcome, closed_at: at }
   Artwork { ..under_offer(offer), offer: none, closed_offers: [closed] }
 }
 
@@ -335,4 +335,9 @@ test "an offer keeps the label that it was entered with" {
   label = Label { ..open.label, medium: "Print" }
   expect broken_rule("director", closed, Artwork { ..closed, label }) is none
   expect broken_rule("director", open, Artwork { ..each(open, closed), label }) == rule
+
+  var mislabeled = copy closed
+  mislabeled.closed_offers[0].label = label
+  expect broken_rule("director", open, mislabeled) == rule
+  expect broken_rule("director", closed, mislabeled) == "the history of offers is never rewritten"
 }

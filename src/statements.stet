@@ -18,6 +18,7 @@ export query one(user: User, db: State, artwork_id: Text, number: Int) -> Statem
         or recorded.offer.stakes.has(user.id))
       and result.offer.shows(db.names, user.id, recorded.offer)
       and result.offer.stage == :decided(recorded.outcome)
+      and result.label == recorded.label
       and result.closed_at == recorded.closed_at
   }
 
@@ -30,7 +31,7 @@ export query one(user: User, db: State, artwork_id: Text, number: Int) -> Statem
   past = access.past_offer(db, user, artwork_id, number)
   closed = past.closed
   Statement {
-    label: past.label,
+    label: closed.label,
     offer: reports.report(
       db.names,
       user.id,

@@ -49,9 +49,14 @@ view LabelTools(artwork: ArtworkPage) {
   var is_editing = false
 
   <div class="row">
-    <button class="small" on.click={@is_editing = true}>"Edit label"</button>
+    if artwork.offer is none {
+      <button class="small" on.click={@is_editing = true}>"Edit label"</button>
+    }
     <PictureButton artwork_id={artwork.id} has_picture={artwork.picture_version is not none}/>
   </div>
+  if artwork.offer is not none {
+    <p class="muted">"The label can't be edited until the offer's outcome has been recorded."</p>
+  }
   <uploads.UploadList group={artwork.id}/>
   if @is_editing {
     <LabelDialog artwork={artwork} on.close={@is_editing = false}/>

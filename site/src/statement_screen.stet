@@ -18,6 +18,7 @@ view StatementScreen(id: Text, number: Int) at "/artworks/{id}/offers/{number}" 
         <p>"Statement of offer {number}, closed on {locale.moment_date(@statement.closed_at)}"</p>
         <h1>{@statement.label.title}</h1>
         <p class="byline">{words.byline(@statement.label)}</p>
+        if not @statement.label.medium.is_blank() { <p>{@statement.label.medium}</p> }
       </hgroup>
       <div class="row end screen-only">
         if @statement.may_see_artwork {

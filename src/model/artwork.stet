@@ -1,6 +1,8 @@
 // An artwork, who owns it, and how offers change that.
 import calls
+import server/store
 import ../../share/limits { max_owners, max_shares }
+import ./artwork_v1 { ArtworkV1 }
 import ./offer { Move, Offer, Outcome, Stake, shares_offered }
 import ./rules
 import ./shares { Holdings, Shares }
@@ -18,7 +20,9 @@ pub type Caption = Text where it.char_count() <= 120, "Keep this to 120 characte
 // What a museum would print beside the work. The year is text, since it may be "c. 1910".
 pub data Label { title: Title, artist: Artist, year: Caption = "", medium: Caption = "" }
 
-pub data ClosedOffer { offer: Offer, outcome: Outcome, closed_at: Moment }
+// `label` is the artwork's when the offer was entered, since it can't be edited until that's
+// closed.
+pub data ClosedOffer { offer: Offer, label: Label, outcome: Outcome, closed_at: Moment }
 
 pub data Transfer { from_id: Text, to_id: Text, shares: Shares, at: Moment }
 
@@ -35,6 +39,29 @@ pub data Artwork {
     and holdings.values().sum() <= max_shares
     and (offer is not some(open) or open.total() == holdings.values().sum())
 
+pub Artwork is store.Row {
+  version = 2
+
+  // Its closed offers keep the label that they were last shown with.
+  fn upgrade(take was: ArtworkV1) -> Artwork {
+    Artwork {
+      label: was.label,
+      added_at: was.added_at,
+      holdings: was.holdings,
+      offer: was.offer,
+      closed_offers: was.closed_offers.map(it => {
+        ClosedOffer {
+          offer: it.offer,
+          label: was.label,
+          outcome: it.outcome,
+          closed_at: it.closed_at,
+        }
+      }),
+      transfers: was.transfers,
+    }
+  }
+}
+
 pub fn Artwork.total_shares(self) -> Int { @holdings.values().sum() }
 
 pub fn Artwork.is_sold(self) -> Bool { @closed_offers.last()?.outcome == :sold }
@@ -50,8 +77,14 @@ pub fn Artwork.people(self) -> Set<Text> {
 pub fn Artwork.offer_number(self) -> Int { @closed_offers.size + 1 }
 
 pub fn Artwork.relabel(edit self, take label: Label) {
-  claim every user_id: Text {
-    every now: Moment { rules.all_hold(old self, self, user_id, now) }
+  claim if succeeds {
+    every user_id: Text {
+      every now: Moment { rules.all_hold(old self, self, user_id, now) }
+    }
+  }
+
+  if @offer is not none {
+    fail calls.invalid("The label can't be edited until the offer's outcome has been recorded.")
   }
 
   @label = label
@@ -163,7 +196,7 @@ pub fn Artwork.close_offer(edit self, number: Int, outcome: Outcome, now: Moment
   check_outcome(offer, outcome, now)
   @offer = none
   if outcome == :bought_out { @holdings = holdings_after_buyout(offer) }
-  @closed_offers.push(ClosedOffer { offer, outcome, closed_at: now })
+  @closed_offers.push(ClosedOffer { offer, label: @label, outcome, closed_at: now })
 }
 
 fn check_outcome(offer: Offer, outcome: Outcome, now: Moment) {

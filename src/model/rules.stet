@@ -163,9 +163,12 @@ pub fn has_true_times(was: Artwork, now: Artwork, at: Moment) -> Bool {
     }
 }
 
-// The owners decide on the work as it was labeled when the offer was entered.
+// The owners decide on the work as it was labeled when the offer was entered, and the offer takes
+// that label into the history, where `keeps_history` holds it.
 pub fn keeps_label(was: Artwork, now: Artwork) -> Bool {
-  was.offer is none or now.label == was.label
+  if was.offer is none { return true }
+
+  now.label == was.label and (now.offer is not none or now.closed_offers.last()?.label == was.label)
 }
 
 // The order of the stakes decides who gets an odd cent, and the other rules' `==` ignores it.
