@@ -2,7 +2,7 @@
 """Takes the largest artwork that's allowed through a buyout, on the built server.
 
 It has 50 owners, a million shares, the highest price and an 8 MB picture. 24 keepers pledge at the
-same moment, for more shares than there are.
+same moment, for more shares than there are. On the way, the director tries to override the owners.
 """
 import json
 import os
@@ -20,6 +20,7 @@ from decimal import Decimal
 URL = os.environ["URL"]
 PASSWORD = "a-password"
 PRICE = "9999999999.99"
+LABEL = dict(title="𝐿" * 120, artist="𝐴" * 120, year="𝑌" * 120, medium="𝑀" * 120)
 
 
 class Client:
@@ -53,18 +54,25 @@ def wait_for(find):
 
 
 def invite(director, log, number):
-    """Returns the new collector, who has followed the link that the server logged."""
+    """Adds a collector, who follows the link that the server logged."""
     email = f"owner{number}@example.com"
     director.call("people/invite", name=f"Owner {number}", email=email, role="collector")
     code = wait_for(lambda: re.findall(r"/reset#([\w-]+)", open(log).read())[number:])[0]
     Client().call("reset/set_password", code=code, password=PASSWORD)
-    return signed_in(email)
 
 
-def add_artwork(director):
-    people = [it for it in director.call("people/list") if it["role"] == "collector"]
+def refusal_of(attempt):
+    try:
+        attempt()
+    except urllib.error.HTTPError as refusal:
+        assert refusal.code < 500
+        return json.loads(refusal.read())["message"]
+    raise AssertionError("it was accepted")
+
+
+def add_artwork(director, people):
     owners = [{"owner_id": person["id"], "shares": 20_000} for person in people]
-    return director.call("register/add", label={"title": "Large", "artist": "Many"}, owners=owners)
+    return director.call("register/add", label=LABEL, owners=owners)
 
 
 def upload(director, artwork_id, picture):
@@ -93,10 +101,42 @@ def try_pledge(keeper, seen, count):
         return False
 
 
+def enter_with_everyone_disabled(director, artwork_id, people):
+    for person in people:
+        director.call("people/set_disabled", id=person["id"], is_disabled=True)
+    reason = refusal_of(lambda: enter_offer(director, artwork_id))
+    for person in people:
+        assert f"{person['email']} ({person['name']})" in reason
+        director.call("people/set_disabled", id=person["id"], is_disabled=False)
+
+
+def relabel(director, artwork_id):
+    director.call("register/relabel", id=artwork_id, change=dict(was=LABEL, now={**LABEL, "title": "New"}))
+
+
+def try_overriding(director, artwork_id, keeper):
+    withdrawal = dict(artwork_id=artwork_id, number=1, outcome="withdrawn")
+    assert "More than half" in refusal_of(lambda: director.call("offers/close", **withdrawal))
+    disabling = dict(id=keeper["id"], is_disabled=True)
+    assert LABEL["title"] in refusal_of(lambda: director.call("people/set_disabled", **disabling))
+    assert "can't be edited" in refusal_of(lambda: relabel(director, artwork_id))
+
+
+def transfer_largest_holding(director, artwork_id, log):
+    seen = director.call("artworks/one", id=artwork_id)["owners"]
+    giver, receiver = seen[0]["id"], seen[1]["id"]
+    director.call("register/transfer", id=artwork_id, seen=seen, from_id=giver, to_id=receiver, count=60_000)
+    wait_for(lambda: all(f"you hold {it}." in open(log).read() for it in ("none", "120,000 shares")))
+
+
 def play(log):
     director = signed_in("director@example.com")
-    owners = [invite(director, log, number) for number in range(50)]
-    artwork_id = add_artwork(director)
+    for number in range(50):
+        invite(director, log, number)
+    people = [it for it in director.call("people/list") if it["role"] == "collector"]
+    artwork_id = add_artwork(director, people)
+    enter_with_everyone_disabled(director, artwork_id, people)
+    owners = [signed_in(person["email"]) for person in people]
 
     picture = b"\x89PNG\r\n\x1a\n".ljust(8_000_000, b"\0")
     upload(director, artwork_id, picture)
@@ -106,6 +146,8 @@ def play(log):
     seen = dict(artwork_id=artwork_id, offer_number=1, pledged=0, has_passed=False)
     for number, owner in enumerate(owners):
         owner.call("answers/vote", seen=seen, vote="sell" if number < 26 else "keep")
+        if number == 25:
+            try_overriding(director, artwork_id, people[49])
 
     # 520,000 shares are on sale, so just 13 of these pledges fit.
     with ThreadPoolExecutor(24) as pool:
@@ -116,7 +158,12 @@ def play(log):
     held = [owner["shares"] for owner in director.call("artworks/one", id=artwork_id)["owners"]]
     assert held == [60_000] * 13 + [20_000] * 11
 
-    lines = owners[0].call("statements/one", artwork_id=artwork_id, number=1)["offer"]["lines"]
+    transfer_largest_holding(director, artwork_id, log)
+    relabel(director, artwork_id)
+
+    statement = owners[0].call("statements/one", artwork_id=artwork_id, number=1)
+    assert statement["label"] == LABEL
+    lines = statement["offer"]["lines"]
     assert sum(Decimal(line["proceeds"]) for line in lines) == Decimal(PRICE)
     owed = sum(Decimal(line["proceeds"]) for line in lines if line["vote"] == "sell")
     assert sum(Decimal(line["cost"]) for line in lines) == owed

@@ -77,10 +77,9 @@ pub fn Artwork.people(self) -> Set<Text> {
 pub fn Artwork.offer_number(self) -> Int { @closed_offers.size + 1 }
 
 pub fn Artwork.relabel(edit self, take label: Label) {
-  claim if succeeds {
-    every user_id: Text {
-      every now: Moment { rules.all_hold(old self, self, user_id, now) }
-    }
+  claim succeeds == (old @offer is none)
+  claim every user_id: Text {
+    every now: Moment { rules.all_hold(old self, self, user_id, now) }
   }
 
   if @offer is not none {
