@@ -73,11 +73,14 @@ Who may see and do what
   with the title, both names, the shares moved, the time, and how many the reader held just afterward.
   The mail shows nobody else's address, and links to the artwork only for someone left with shares.
 - A transfer's mail that's been held up still goes, however late, and as it was written at the time.
-  That's so even if the artwork has been removed, or its reader's invitation withdrawn.
+  That's so even if the artwork has been removed, or its reader's invitation withdrawn. One that the
+  relay refuses is tried again until it goes.
 - Anyone may create an account, and sees nothing until a director gives them shares. An invitation
   can't be withdrawn from someone who has shares, or who took part in an offer.
 - A refusal to disable someone names each artwork that's in the way, and a refusal to enter an offer
   names each disabled owner. An offer that's decided is no longer in the way, even if it isn't recorded.
+- An owner whom an earlier release let be disabled during an offer stays so until a director enables
+  them, and that offer goes on meanwhile.
 - The director chooses people by their email addresses, since anyone can take any name. Enter picks
   someone unasked only if their whole address was typed.
 - A half-entered artwork stays on the director's device until it's added, canceled or discarded.

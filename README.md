@@ -27,7 +27,7 @@ For every mutation, including any that's added later. These are also checked eac
 
 For today's mutations:
 - A vote, a pledge, a pass, a new artwork's owners, a transfer, an offer's terms and an outcome are saved as they were sent.
-- Nobody is disabled while they have shares in an artwork whose offer is in its vote or its buyout, and only one function can disable an account. No offer is entered while an owner is disabled, which is also checked each time that a change is saved.
+- A director can't disable anyone who has shares in an artwork whose offer is in its vote or its buyout, and only one function can disable an account. No offer is entered while an owner is disabled, which is also checked each time that a change is saved.
 - From a screen that's up to date, an owner's vote is accepted while voting is open, a keeper's pledge whenever it fits, and a decided outcome for recording. That the other valid calls are accepted is only tested.
 
 For the money:
@@ -48,19 +48,19 @@ For the page:
 The proofs trust Stet's store and libraries, that sign-in finds the right person, and that changes are saved one at a time. They don't say that an owner can sign in, or has heard of an offer, before its deadlines. They're about calls that return, and one that panics saves nothing. The rules judge each change, and not the rows that an earlier release saved. The limits on a type, such as 50 owners, or that an open offer has as many shares as its artwork, are checked at run time wherever they aren't proved.
 
 ## What's only tested
-- Keepers who pledge at the same moment, a pledge that races the end of its stage, a withdrawal that races the deciding vote, and an offer that's entered as an owner is disabled. The gate tries about eight orders of each, and `stet test --for 1m src/answers.tests` tries many more.
+- Keepers who pledge at the same moment, a pledge that races the end of its stage, a withdrawal that races the deciding vote, and an offer that's entered as an owner is disabled. The gate tries about eight orders of each, and `stet test --for 1m src/answers.tests src/disabling.tests` tries many more.
 - Stale screens, lost replies and restarts. src/ledger.tests makes random moves on the server, and compares each with a plain ledger.
 - That an earlier release's data opens, that its offers can be finished, and that they keep the labels that they showed. src/old_data.tests runs the server on files that one wrote.
 - That strangers and former owners learn nothing from the other routes, and who may see a picture.
 - The order of the register, which a new offer copies, and that the page sends the person whom the director chose.
 - That every transfer is mailed, and what the mail says. src/transfer_mail.tests draws transfers among outages, restarts and offers.
-- The other mail, the rest of the accounts, the first screen's lists, an artwork's history, and how the page draws any figure.
+- The other mail, signing in, invitations and roles, the first screen's lists, an artwork's history, and how the page draws any figure.
 
 test/largest.py takes 50 owners and a million shares through a buyout on the built server.
 
 ## Worth knowing
 - Directors are trusted with the register. One can transfer anyone's shares between offers, without their consent. That's mailed to both people, and shows in the artwork's history. One can also disable or demote another director.
-- An owner's account can't be disabled during a vote or a buyout. If it's stolen meanwhile, the remedy is a password reset: its owner chooses "Forgot your password?", and the new password signs everyone else out.
+- An owner's account can't be disabled during a vote or a buyout. If it's stolen meanwhile, the remedy is a password reset: its owner chooses "Forgot your password?", and setting the new one signs the account out everywhere.
 - A picture is kept as it was uploaded, so remove any location from a photo first.
 
 ## Reading the code

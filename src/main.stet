@@ -26,7 +26,8 @@ claim never uses private_rows.read_as except [
   state.State.rules,
 ]
 
-// The store's rules can't see what an account was before a change, so this function has that claim.
+// That function claims that it locks no owner out of an offer. `State.rules` can't, since it
+// doesn't see what an account was before a change.
 claim never uses members.disable except [people.disable]
 
 fn main() {
