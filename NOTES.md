@@ -1,7 +1,11 @@
 # Notes
 
 ## Open questions
-None.
+- Should money that arrives when its payer owes nothing on a call be tracked? The ticket refuses that
+  receipt, so a defaulter's late payment has to be returned outside the app. For the same reason, a
+  defaulter's receipt that's voided by mistake can't be entered again, and their refund is lost with it.
+- Should a keeper lose their whole pledge over one cent? Costs that are worked out afresh can ask that
+  of someone who had paid in full. They're mailed the new call, and default like anyone else.
 
 ## Rules that must always hold
 Shares
@@ -12,19 +16,24 @@ Offers
 - A sale needs more than half of all the shares. Exactly half isn't enough.
 - No offer is withdrawn while more than half the shares stand voted to sell.
 - Once the owners have voted to sell, the sale is stopped only if the keepers cover every share
-  that's being sold. If they do, it is stopped.
-- Nothing is sold while a keeper still has time to pledge, unless every keeper has passed.
+  that's being sold, or the buyer defaults. Only a default undoes a decision.
+- Nothing is sold while a keeper still has time to pledge, unless every keeper has passed or defaulted.
 - The keepers never pledge for more shares than are being sold, even if they pledge at once.
 - Only an owner casts their vote, and only while voting is open. Only a keeper makes their pledge,
   and only during the buyout. The director can do neither for them.
+- A keeper who defaults loses their whole pledge, keeps their own shares, and never pledges again in
+  that offer. The other keepers never pledge less than they had at that default.
 - No director can lock an owner out of a vote or a buyout. Nobody is disabled while they have shares
-  in an artwork whose offer is in either, and no offer is entered while an owner is disabled.
+  in an artwork whose offer is in either, and no offer is entered, nor a buyout reopened, while an
+  owner is disabled.
 - The terms of an offer don't change once it's been entered.
 - A statement always names the work as it was when the offer was entered. An offer that was saved
   before offers kept their labels has the one that it showed then, for good.
-- An offer allows at least a day for voting and another for pledging, and ends within a year.
+- An offer allows at least a day for voting and another for pledging, and the deadlines that are
+  entered with it are within a year. A call or a reopened buyout may run past that.
 - An outcome that's been recorded is never changed, and a sold artwork gets no more offers.
-- An artwork, a transfer, and an offer's entry and outcome are dated when they're saved, for good.
+- An artwork, a transfer, an offer's entry and outcome, and every call, receipt, void, default and
+  payout are dated when they're saved, for good.
 
 Money
 - The owners' proceeds from a sale add up to the price, to the cent.
@@ -35,27 +44,52 @@ Money
 - A keeper is never charged more than they confirmed.
 - The figures beside an owner's name are that owner's.
 
+Payments
+- No buyout moves shares, and nothing is recorded as sold, until it's been called for and paid in full.
+- A call allows 7 to 90 days, and its deadline never changes.
+- A receipt is recorded only while a call stands, and for no more than its payer still owes. It's
+  never edited or removed, and can be voided only until the offer closes.
+- Nobody is put in default before their deadline, or when paid up.
+- For every closed offer, the receipts that aren't void equal what's been paid out plus what the
+  gallery still owes, to the cent. One that was closed before payments were tracked has none of these.
+- What the gallery owes is fixed when the offer closes. Each amount is paid out whole, once and for good.
+
 Who may see and do what
 - **The director** sees every artwork. Only a director adds or edits one, records a transfer, enters
-  or withdraws an offer, records its outcome, or sees people's email addresses.
-- **An owner** sees the artworks that they have shares in, with their owners, votes, pledges and
-  history.
-- **A former owner** sees only the statements of the closed offers that they took part in.
+  or withdraws an offer, records its outcome or a step of its payment, or sees people's email addresses.
+- **An owner** sees the artworks that they have shares in, with their owners, votes, pledges,
+  payments and history.
+- **A former owner** sees only the statements of the closed offers that they took part in, with their
+  payments.
 - **Anyone else** can't tell that an artwork exists.
 
 ## Other rules
 - Voting ends at its deadline, or as soon as everyone has voted. Until then a vote can be changed.
 - The director may withdraw an offer while voting is open and half the shares or fewer stand voted to
   sell. So a mistyped price that has won a majority is undone by owners changing their votes.
-- An offer is binding once voting has ended. A sale that falls through later has no outcome of its own.
+- An offer is binding once voting has ended. If its buyer defaults, it closes as "fell through".
 - An owner who doesn't vote is a keeper. Their shares don't count toward a sale, and they may pledge.
 - Deadlines don't wait for an invitation that hasn't been accepted, or for an outage.
 - Pledges are first come, first served. The page suggests a part in proportion to each keeper's
   holding, and doesn't enforce it.
-- A pledge can be changed or taken back until the last share is covered. Then all pledges are final.
+- A pledge can be changed or taken back until the last share is covered. Then all pledges are final,
+  unless a default reopens the buyout.
 - A keeper may pass, which says that they'll pledge no more, and may undo that while the buyout lasts.
 - If the buyout falls short, the pledges lapse, and everyone's shares are sold.
 - The director doesn't choose an outcome. They record the one that the votes and pledges decided.
+- Nothing makes a director call for payment or declare a default. Until they do, the offer stays open,
+  and a late payment can still be recorded.
+- A default in a buyout takes in every keeper who owes anything. One who pledged nothing owes nothing.
+- A buyout reopens for seven days or until its original deadline, whichever is later, and does so at
+  each default. A keeper who raises their pledge may lower it again, down to what it was at the default.
+- A keeper's receipts count toward every later call on them, but never toward the buyer's price.
+- A receipt from an earlier call can be voided too. Its payer then owes that much more on any call that
+  stands, by the same deadline. Voiding needs confirming.
+- A call that's sent from a screen that doesn't show the latest payments is refused, like a receipt.
+- A refund isn't owed until the offer closes, even to a keeper who has defaulted. It's never set against
+  anything that they owe elsewhere.
+- The first screen shows a keeper what's left to pay only once it's been called for.
+- A deadline is shown in the reader's time zone on a screen, and in UTC in mail.
 - A director may own shares, and then votes like any other owner.
 - Each owner's proceeds are rounded to a cent, whatever the votes. With 50 owners, that can put a
   keeper's cost about 13 cents over or under the offered price.
@@ -68,7 +102,11 @@ Who may see and do what
 - An artwork has 2 to 50 owners when it's added, and up to 1,000,000 shares. Once one person owns
   it all, they can still be sent an offer.
 - Owners are mailed when an offer is entered and when it's closed, and keepers when a buyout begins.
-  A request to vote or pledge that's been held up is dropped at its deadline, or if the offer closes.
+  A request to vote, pledge or pay that's been held up is dropped at its deadline, or once there's
+  been a later call or default, or the offer has closed.
+- Mail about payments has no amounts, and goes even to someone who is disabled, since they can still be
+  put in default. It goes to keepers who owe on a call, to a keeper whose receipt is recorded or voided,
+  to all owners at a default, and to an owner who's paid out. The buyer is never mailed.
 - A transfer needs no consent. It's mailed to its giver and its receiver, even if they're disabled,
   with the title, both names, the shares moved, the time, and how many the reader held just afterward.
   The mail shows nobody else's address, and links to the artwork only for someone left with shares.
@@ -78,7 +116,8 @@ Who may see and do what
 - Anyone may create an account, and sees nothing until a director gives them shares. An invitation
   can't be withdrawn from someone who has shares, or who took part in an offer.
 - A refusal to disable someone names each artwork that's in the way, and a refusal to enter an offer
-  names each disabled owner. An offer that's decided is no longer in the way, even if it isn't recorded.
+  or reopen a buyout names each disabled owner. An offer that's decided is no longer in the way, even if
+  it isn't paid for.
 - An owner whom an earlier release let be disabled during an offer stays so until a director enables
   them, and that offer goes on meanwhile.
 - The director chooses people by their email addresses, since anyone can take any name. Enter picks
