@@ -41,7 +41,7 @@ fn returning(director: TestClient, name: Str) -> Collector {
   Collector { client: signed_in(name), id: id_of(director, name) }
 }
 
-fn gallery_of(title: Str) -> Gallery {
+pub fn gallery_of(title: Str) -> Gallery {
   director = signed_in("director")
   (ann, bo, cy) = (returning(director, "ann"), returning(director, "bo"), returning(director, "cy"))
   di = Collector { client: scenarios.anonymous(), id: id_of(director, "di") }
@@ -50,7 +50,7 @@ fn gallery_of(title: Str) -> Gallery {
   Gallery { director, ann, bo, cy, di, artwork_id: card.id }
 }
 
-fn statement_for_ann(gallery: Gallery, number: Int) -> Statement {
+pub fn statement_for_ann(gallery: Gallery, number: Int) -> Statement {
   gallery.ann.client.send(Server.statements.one(gallery.artwork_id, number))
 }
 

@@ -1,0 +1,43 @@
+// The server on the data in test/old_data/0004/. The release of saved/0004, which tracked no
+// payments, wrote that in a scene, so don't make it again. Eve is a second director. Each artwork
+// had the usual owners, offer and votes.
+// - "Blue Harbor" has been sold.
+// - In "Two Pears", Bo has pledged for 40 and Di for 20, and the buyout hasn't been recorded.
+// - "Red Barn" had the same pledges, and its buyout has been recorded.
+import server/scenarios
+import server/scenarios { day, move_clock, wait }
+import ./gallery { Gallery }
+import ./main { play_on }
+import ./old_data { gallery_of, statement_for_ann }
+
+const snapshot: [u8] = embed "../test/old_data/0004/state.0"
+const journal: [u8] = embed "../test/old_data/0004/state.1"
+const repeats: [u8] = embed "../test/old_data/0004/state.repeats"
+
+fn play_on_untracked(scene: fn()) {
+  files: [(Str, [u8])] = [
+    ("data/state.0", snapshot),
+    ("data/state.1", journal),
+    ("data/state.repeats", repeats),
+  ]
+  play_on(files, () => {
+    // Every scene uses the same idempotency keys, so the saved ones have to expire.
+    move_clock(day * 2)
+    wait(20m)
+    scene()
+  })
+}
+
+fn figures(title: Str) -> List<Text> {
+  statement_for_ann(gallery_of(title), 1).offer.lines.map(it => "{it.name} {it.proceeds} {it.cost}")
+}
+
+test "the offers that were closed before payments were tracked keep their amounts" with scenarios {
+  play_on_untracked(() => {
+    expect figures("Blue Harbor")
+      == ["Ann 100000.00 0.00", "Bo 62500.00 0.00", "Cy 50000.00 0.00", "Di 37500.00 0.00"]
+    expect figures("Red Barn")
+      == ["Ann 100000.00 0.00", "Bo 62500.00 100000.00", "Cy 50000.00 0.00", "Di 37500.00 50000.00"]
+    expect gallery_of("Two Pears").offer().stage == :decided(:bought_out)
+  })
+}
