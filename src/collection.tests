@@ -29,7 +29,7 @@ test "a vote waits for just those who haven't cast theirs" with scenarios, test_
     gallery = gallery_with_offer()
     gallery.vote(gallery.ann, :sell)
     expect tasks_of(gallery.bo.client)
-      == ["The Marlow Trust offers $250,000. Vote by Mar 8, 12:00 PM."]
+      == ["The Marlow Trust offers $250,000. Vote by Mar 8, 2027, 12:00:00 PM UTC."]
     expect tasks_of(gallery.ann.client) == [] and tasks_of(gallery.director) == []
     expect gallery.director.open_tab("/").texts(css(".wall .badge")) == ["Voting on $250,000"]
   })
@@ -41,7 +41,8 @@ test "a buyout waits for the keepers and then the director, and a seller keeps a
     gallery = gallery_in_buyout()
     gallery.pledge(gallery.di, 7)
     gallery.pass(gallery.di)
-    expect tasks_of(gallery.bo.client) == ["53 shares still uncovered. Pledge by Mar 15, 12:00 PM."]
+    expect tasks_of(gallery.bo.client)
+      == ["53 shares still uncovered. Pledge by Mar 15, 2027, 12:00:00 PM UTC."]
     expect tasks_of(gallery.di.client) == [] and tasks_of(gallery.cy.client) == []
     expect gallery.director.open_tab("/").texts(css(".wall .badge")) == ["Buyout: 53 uncovered"]
 

@@ -15,6 +15,7 @@ test "the director enters an offer, after a deadline that has passed is refused"
     expect not gallery.screen_of(gallery.ann.client).is_visible("Enter an offer")
     tab = gallery.screen_of(gallery.director)
     tab.click("Enter an offer")
+    expect tab.texts(css("form small")) == ["Time zone: UTC", "Time zone: UTC"]
     tab.type("Buyer", "The Marlow Trust")
     tab.type("Price for the whole work", "100,000.10")
     tab.type("Currency", "EUR")
@@ -25,7 +26,8 @@ test "the director enters an offer, after a deadline that has passed is refused"
     tab.type("Voting ends", "2027-03-05T12:00")
     tab.click("Put it to the owners")
     expect tab.texts(css(".price > *")) == ["€100,000.10", "about €1,000 a share"]
-    expect tab.texts(css(".steps span"))[..2] == ["Until Mar 5, 12:00 PM", "Until Mar 15, 6:00 PM"]
+    expect tab.texts(css(".steps span"))[..2]
+      == ["Until Mar 5, 2027, 12:00:00 PM UTC", "Until Mar 15, 2027, 6:00:00 PM UTC"]
     expect rows(tab, ".stakes") == [
       "Ann | Not voted | 40 | €40,000.04",
       "Bo | Not voted | 25 | €25,000.03",

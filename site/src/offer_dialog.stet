@@ -8,8 +8,6 @@ import ../../src/offers
 import ./layout { Field }
 
 pub view OfferDialog(artwork_id: Text, title: Str, on.close) {
-  var today = locale.local_date(Clock.now()) else time.date(Clock.now())
-
   <dialog.AlertDialog aria-label="Enter an offer" class="form-dialog" on.close={on.close()}>
     <h2>"Enter an offer for " <i>{title}</i></h2>
     <form
@@ -33,8 +31,8 @@ pub view OfferDialog(artwork_id: Text, title: Str, on.close) {
             </select>
           </label>
         </div>
-        <Deadline label="Voting ends" name="voting_ends" day={@today.plus_days(7)}/>
-        <Deadline label="Pledging ends" name="pledging_ends" day={@today.plus_days(14)}/>
+        <Deadline label="Voting ends" name="voting_ends" days_away={7}/>
+        <Deadline label="Pledging ends" name="pledging_ends" days_away={14}/>
       </div>
       <label>"Remarks for the owners" <textarea name="remarks" rows="2"></textarea></label>
       <p class="muted">
@@ -49,12 +47,19 @@ pub view OfferDialog(artwork_id: Text, title: Str, on.close) {
 }
 
 // It suggests the end of that working day.
-view Deadline(label: Str, name: HtmlName, day: time.Date?) {
-  <Field
-    label={label}
-    name={name}
-    type="datetime-local"
-    value={if day is some(date) { "{date}T18:00" } else { "" }}
-    required
-  />
+pub view Deadline(label: Str, name: HtmlName, days_away: Int) {
+  var today = locale.local_date(Clock.now()) else time.date(Clock.now())
+
+  <div>
+    <label>
+      {label}
+      <input
+        name={name}
+        type="datetime-local"
+        value={if @today.plus_days(days_away) is some(date) { "{date}T18:00" } else { "" }}
+        required
+      />
+    </label>
+    <small class="muted">"Time zone: {locale.zone_name() else "this device's"}"</small>
+  </div>
 }

@@ -46,9 +46,8 @@ pub fn share_price(total: Int, terms: Terms) -> Text {
   if units % total == 0 { amount } else { "about {amount}" }
 }
 
-pub fn deadline(at: Moment) -> Text {
-  "{locale.moment_date(at, :month_and_day)}, {locale.moment_time(at)}"
-}
+// The long style is the one that names the reader's time zone.
+pub fn deadline(at: Moment) -> Text { locale.date_time(at, time_style: :long) }
 
 pub table outcome(result: Outcome) -> Str {
   :sold       => "Sold"
