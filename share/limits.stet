@@ -6,3 +6,7 @@ pub const max_owners = 50
 // The least time that an offer allows for voting, and again for pledging.
 pub const shortest_stage = 24h
 pub const longest_offer = 24h * 366
+
+// How long a call for payment may allow.
+pub const shortest_call = 24h * 7
+pub const longest_call = 24h * 90

@@ -1,4 +1,4 @@
-import calls { Edit }
+import calls { Edit, Seen }
 import server/access_test { Customer }
 import server/request_search
 import server/scenarios { TestClient, anonymous }
@@ -7,6 +7,8 @@ import ./account { joined, signed_in }
 import ./gallery { Collector, Gallery, blue_harbor, collector, gallery_in_buyout, terms_for }
 import ./main { play }
 import ./model/artwork { Label, Title }
+import ./payment_reports { Revision }
+import ./payments
 import ./people { invited }
 import ./pictures { dot, upload_of }
 import ./register
@@ -92,6 +94,15 @@ test "someone who has been bought out can't tell how a later offer ended" with s
 fn try_directing(outsider: Collector) {
   _ = outsider.client.post_call(Server.register.add(blue_harbor, [outsider.with_shares(1)]))
   _ = outsider.client.post_call(Server.offers.close("", 1, :withdrawn))
+  seen = Seen.of(Revision { artwork_id: "", offer_number: 1, steps: 0 })
+  for call in [
+    Server.payments.call(seen, Clock.now()),
+    Server.payments.receive(seen, :buyer, 1),
+    Server.payments.void(seen, 0),
+  ] {
+    _ = outsider.client.post_call(call)
+  }
+
   _ = outsider.client.post_call(Server.pictures.set("", upload_of(dot)))
 }
 
@@ -154,7 +165,8 @@ fn set_up_group(name: Str) -> Customer {
     people: [ann.client, bo.client],
     staff: [copy director],
     staff_only: [
-      "/_calls/people/*", "/_calls/register/*", "/_calls/offers/*", "/_calls/pictures/*",
+      "/_calls/people/*", "/_calls/register/*", "/_calls/offers/*", "/_calls/payments/*",
+      "/_calls/pictures/*",
     ],
     refused: [(signed_out, "/_calls/account/my_name")],
     leavers: [(leaver, director.new_call(Server.people.set_disabled(leaver_id, true)))],
@@ -170,6 +182,9 @@ fn set_up_small_group(name: Str) -> Customer {
   put_to_vote(study, bo_votes: :sell)
   ann.client.send(Server.answers.set_passed(study.seen_by(ann), false))
   study.pledge(ann, 3)
+  study.call()
+  study.receive(ann.party(), 1)
+  study.void(0)
   study.close(:bought_out)
   study.transfer(ann.id, bo.id, 3)
   study.set_disabled(collector("left-{name}"), true)

@@ -48,7 +48,7 @@ export query one(user: User, db: State, now: Now, id: Text) -> ArtworkPage {
     total_shares: artwork.total_shares(),
     owners: owners(db, user, artwork),
     offer: artwork.offer.map(open => {
-      reports.report(db.names, user.id, id, artwork.offer_number(), open, open.stage(now))
+      reports.report(db.names, user.id, id, artwork.offer_number(), open, open.stage(now), now)
     }),
     is_sold: artwork.is_sold(),
     has_had_offer: artwork.has_had_offer(),

@@ -13,6 +13,9 @@ import ./model/shares { Pledge, Shares }
 import ./people { invited }
 import ./register { Allotment }
 import ./offers
+import ./model/payment { Amount, Party }
+import ./payment_reports { Revision }
+import ./payments
 import ./artworks
 import ./artworks { Owner }
 
@@ -26,6 +29,8 @@ pub fn collector(name: Str) -> Collector {
 pub fn Collector.with_shares(self, shares: Shares) -> Allotment {
   Allotment { owner_id: @id, shares }
 }
+
+pub fn Collector.party(self) -> Party { :owner(@id) }
 
 // Of the 100 shares in "Blue Harbor", Ann has 40, Bo 25, Cy 20 and Di 15.
 pub data Gallery {
@@ -75,6 +80,21 @@ pub fn gallery_in_buyout(price: Price = 250_000) -> Gallery {
   gallery.vote(gallery.bo, :keep)
   gallery.vote(gallery.cy, :sell)
   gallery.vote(gallery.di, :keep)
+  gallery
+}
+
+// Bo and Di have passed, so the buyer has to pay.
+pub fn gallery_in_sale() -> Gallery {
+  gallery = gallery_in_buyout()
+  for keeper in [gallery.bo, gallery.di] { gallery.pass(keeper) }
+  gallery
+}
+
+// Bo has pledged $100,000 for 40 shares, and Di $50,000 for the other 20.
+pub fn covered_gallery() -> Gallery {
+  gallery = gallery_in_buyout()
+  gallery.pledge(gallery.bo, 40)
+  gallery.pledge(gallery.di, 20)
   gallery
 }
 
@@ -132,6 +152,26 @@ pub fn Gallery.set_disabled(self, person: Collector, is_disabled: Bool) {
 pub fn Gallery.holdings(self) -> List<Text> {
   @director.send(Server.artworks.one(@artwork_id)).owners.map(it => "{it.name} {it.shares}")
 }
+
+// ## Payments
+
+pub fn Gallery.seen_payments(self) -> Seen<Revision> { Seen.of(@offer().payments.revision) }
+
+// From a scene's start, the usual call ends just after the buyout's deadline of noon on March 15.
+pub fn Gallery.call(self, allowing: Duration = day * 14 + 4h) {
+  @director.send(Server.payments.call(@seen_payments(), Clock.now() + allowing))
+}
+
+pub fn Gallery.receive(self, payer: Party, amount: Amount) {
+  @director.send(Server.payments.receive(@seen_payments(), payer, amount))
+}
+
+pub fn Gallery.void(self, index: Int) {
+  @director.send(Server.payments.void(@seen_payments(), index))
+}
+
+// What each payer still owes on the call.
+pub fn Gallery.dues(self) -> List<Text> { @offer().payments.dues.map(it => "{it.name} {it.left}") }
 
 // ## Reading a screen
 

@@ -6,7 +6,6 @@
 // - "Red Barn" had the same pledges, and its buyout has been recorded.
 import server/scenarios
 import server/scenarios { day, move_clock, wait }
-import ./gallery { Gallery }
 import ./main { play_on }
 import ./old_data { gallery_of, statement_for_ann }
 

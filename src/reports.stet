@@ -6,6 +6,8 @@ import ./model/offer { Offer, Stage, Stake, Vote }
 import ./model/payouts
 import ./model/payouts { rounding }
 import ./model/terms { Money, Terms }
+import ./payment_reports
+import ./payment_reports { PaymentReport }
 import ./state { UserName }
 
 pub type Names = store.Table<Text, UserName>
@@ -39,6 +41,7 @@ pub data Report {
   tally: Tally,
   buyout: Buyout,
   lines: List<Line>,
+  payments: PaymentReport,
 }
 
 // ## What a report has to say
@@ -100,6 +103,7 @@ spec fn owed_for(line: Line) -> Int {
 
 // ## Making one
 
+// For a closed offer, `now` is when it closed.
 pub fn report(
   names: Names,
   reader_id: Str,
@@ -107,6 +111,7 @@ pub fn report(
   number: Int,
   offer: Offer,
   stage: Stage,
+  now: Moment,
 ) -> Report {
   claim result.shows(names, reader_id, offer)
   claim result.artwork_id == artwork_id and result.number == number and result.stage == stage
@@ -125,6 +130,7 @@ pub fn report(
       still_to_raise: payouts.costs(offer).uncovered,
     },
     lines: lines(names, reader_id, offer),
+    payments: payment_reports.report(names, reader_id, artwork_id, number, offer, now),
   }
 }
 

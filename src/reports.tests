@@ -9,7 +9,7 @@ test "each odd cent stays with the owner that it was given to" (
 ) {
   offer = drawn_buyout(price, owners, seed)
   (proceeds, costs) = (payouts.proceeds(offer), payouts.costs(offer).by_owner)
-  shown = report(Names(), "a", "1", 1, offer, :buyout).lines
+  shown = report(Names(), "a", "1", 1, offer, :buyout, offer.entered_at).lines
   for i, id in offer.stakes.keys() {
     line = shown.first_where(it => it.id == id) else panic("every owner has a line")
     expect (line.proceeds, line.cost) == (proceeds[i], costs[i])

@@ -11,6 +11,7 @@ import ./collection
 import ./notice_mail
 import ./notices
 import ./offers
+import ./payments
 import ./people
 import ./pictures
 import ./register
@@ -31,6 +32,7 @@ pub fn add(edit router: backend.Router) {
   artworks.add_routes(edit router)
   collection.add_routes(edit router)
   offers.add_routes(edit router)
+  payments.add_routes(edit router)
   people.add_routes(edit router)
   pictures.add_routes(edit router)
   register.add_routes(edit router)

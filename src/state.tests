@@ -3,8 +3,10 @@
 import server/attachments
 import ./model/artwork { ClosedOffer, Label, Transfer, owned, under_offer }
 import ./model/offer {
-  Offer, Outcome, Stake, holdings_of, in_reverse, opening, terms_at, voted, week, with_stake,
+  Offer, Outcome, Stake, holdings_of, in_reverse, opening, terms_at, voted, week, with_payments,
+  with_stake,
 }
+import ./model/payment { Call, Party, Payments, Receipt }
 import ./model/terms { Terms }
 
 // Returns the name of the rule that stops `user_id` from changing an artwork in this way, if any.
@@ -340,4 +342,82 @@ test "an offer keeps the label that it was entered with" {
   mislabeled.closed_offers[0].label = label
   expect broken_rule("director", open, mislabeled) == rule
   expect broken_rule("director", closed, mislabeled) == "the history of offers is never rewritten"
+}
+
+// ## Payments
+
+const in_order = "payments change only by a call, a receipt or a void that's in order"
+const call = Call { at: opening, deadline: opening + week }
+
+// The price is 1,000. "b" owes 400 of that, and "c" 200.
+fn covered() -> Offer {
+  var offer = voted([6, 2, 2], "skk")
+  offer.pledge("b", 4, opening)
+  offer.pledge("c", 2, opening)
+  offer
+}
+
+fn paying(was: Offer, now: Payments, at: Moment = opening) -> Text? {
+  broken_rule("director", under_offer(was), under_offer(with_payments(was, now)), at: at)
+}
+
+test "only a director records a payment, and a new offer has none" {
+  called = under_offer(with_payments(covered(), Payments { call }))
+  expect broken_rule("b", under_offer(covered()), called)
+    == "only a director keeps the register and records offers"
+  born_called = under_offer(with_payments(voted([6, 4], "--"), Payments { call }))
+  expect broken_rule("director", owned([6, 4]), born_called)
+    == "an offer is put to all the owners of an unsold artwork"
+}
+
+test "a call is for a sale or a buyout that's decided, allows 7 to 90 days, and is fixed" {
+  for offer in [covered(), voted([6, 4], "ss")] { expect paying(offer, Payments { call }) is none }
+  for votes in ["s-", "sk", "ks"] {
+    expect paying(voted([6, 4], votes), Payments { call }) == in_order
+  }
+
+  longest = Call { ..call, deadline: opening + 24h * 90 }
+  expect paying(covered(), Payments { call: longest }) is none
+  for wrong in [
+    Call { ..call, deadline: call.deadline - 1ms },
+    Call { ..call, deadline: longest.deadline + 1ms },
+    Call { ..call, at: opening - 1ms },
+  ] {
+    expect paying(covered(), Payments { call: wrong }) == in_order
+  }
+
+  called = with_payments(covered(), Payments { call })
+  expect paying(called, each(Payments {}, Payments { call: longest })) == in_order
+}
+
+test "a receipt is dated, comes on a call, and is for no more than its payer still owes" {
+  first = Receipt { payer: :owner("c"), amount: 150, at: opening }
+  was = with_payments(covered(), Payments { call, receipts: [first] })
+  rest = Receipt { ..first, amount: 50 }
+  expect paying(was, Payments { call, receipts: [first, rest] }) is none
+  expect paying(was, Payments { call, receipts: [rest, rest] }) == in_order
+  expect paying(covered(), Payments { receipts: [first] }) == in_order
+  for wrong in [
+    Receipt { ..rest, amount: 50.01 },
+    Receipt { ..rest, at: opening - 1ms },
+    Receipt { ..rest, voided_at: opening },
+    Receipt { ..rest, payer: :buyer },
+    Receipt { ..rest, payer: :owner("a") },
+  ] {
+    expect paying(was, Payments { call, receipts: [first, wrong] }) == in_order
+  }
+}
+
+test "a receipt is voided once, at the true time, and is never edited or removed" {
+  receipt = Receipt { payer: :owner("c"), amount: 150, at: opening }
+  (kept, voided) = (
+    Payments { call, receipts: [receipt] },
+    Payments { call, receipts: [Receipt { ..receipt, voided_at: opening }] },
+  )
+  expect paying(with_payments(covered(), kept), voided) is none
+  expect paying(with_payments(covered(), kept), voided, at: opening + 1ms) == in_order
+  expect paying(with_payments(covered(), voided), kept) == in_order
+  for receipts in [List<Receipt>(), [Receipt { ..receipt, amount: 1 }]] {
+    expect paying(with_payments(covered(), kept), Payments { call, receipts }) == in_order
+  }
 }

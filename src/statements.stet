@@ -39,6 +39,7 @@ export query one(user: User, db: State, artwork_id: Text, number: Int) -> Statem
       number,
       closed.offer,
       :decided(closed.outcome),
+      closed.closed_at,
     ),
     closed_at: closed.closed_at,
     may_see_artwork: access.may_see_artwork(db, user, artwork_id),

@@ -3,7 +3,7 @@ import calls
 import server/store
 import ../../share/limits { max_owners, max_shares }
 import ./artwork_v1 { ArtworkV1 }
-import ./offer { Move, Offer, Outcome, Stake, shares_offered }
+import ./offer { Move, Offer, Outcome, PaymentStep, Stake, shares_offered }
 import ./rules
 import ./shares { Holdings, Shares }
 import ./terms { Terms }
@@ -160,6 +160,21 @@ pub fn Artwork.answer(edit self, number: Int, owner_id: Str, move: Move, now: Mo
     :vote(vote) => offer.cast_vote(owner_id, vote, now)
     :pledge(count) => offer.pledge(owner_id, count, now)
     :set_passed(has_passed) => offer.set_passed(owner_id, has_passed, now)
+  }
+
+  @offer = offer
+}
+
+pub fn Artwork.record_payment(edit self, number: Int, step: PaymentStep, now: Moment) {
+  claim if succeeds {
+    every user_id: Text { rules.all_hold(old self, self, user_id, now) }
+  }
+
+  var offer = @open_offer(number)
+  match step {
+    :call(deadline) => offer.call_for_payment(deadline, now)
+    :receive(payer, amount) => offer.receive(payer, amount, now)
+    :void(index) => offer.void_receipt(index, now)
   }
 
   @offer = offer

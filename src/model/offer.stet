@@ -2,7 +2,9 @@
 // keepers may pledge to take over the sellers' shares.
 import calls
 import server/store
-import ../../share/limits { max_owners }
+import ../../share/limits { longest_call, max_owners, shortest_call }
+import ./dues
+import ./payment { Amount, Call, Party, Payments, Receipt }
 import ./shares { Holdings, Pledge, Shares }
 import ./terms { Terms }
 
@@ -27,6 +29,7 @@ pub type Offer {
   pub readonly terms: Terms,
   pub readonly entered_at: Moment,
   pub readonly stakes: Map<Text, Stake>,
+  pub readonly payments: Payments = Payments {},
 } where stakes.size <= max_owners
   // The keepers never take more shares than the sellers have. All code that makes or changes an
   // offer has to prove this, and it's tested as one is read from the disk.
@@ -76,8 +79,8 @@ pub fn Offer.stage(self, now: Moment) -> Stage {
     sellers > others and pledges < sellers and now < @terms.pledging_ends
   }
 
-  // And they get all of that time, unless they've all passed.
-  claim if result == :decided(:sold) and now < @terms.pledging_ends {
+  // And they get all of that time, unless they've all passed. A sale is only called for after that.
+  claim if result == :decided(:sold) and now < @terms.pledging_ends and @payments.call is none {
     every _, it in @stakes { it.vote == :sell or it.has_passed }
   }
 
@@ -96,6 +99,7 @@ pub fn Offer.stage(self, now: Moment) -> Stage {
 
   // Nobody's vote is cut short, and no offer drags on past its deadlines.
   claim if now < @terms.voting_ends
+      and @payments.call is none
       and every _, it in @stakes { it.pledged == 0 and not it.has_passed } {
     (result == :voting) == any _, it in @stakes { it.vote is none }
   }
@@ -103,9 +107,13 @@ pub fn Offer.stage(self, now: Moment) -> Stage {
   claim if now >= @terms.voting_ends { result != :voting }
   claim if now >= @terms.voting_ends and now >= @terms.pledging_ends { result is :decided(_) }
 
+  // A call holds the decision that it was made for, even if the server's clock is put back.
+  claim if @payments.call is not none { result is :decided(_) }
+
   if @is_voting(now) { return :voting }
   if @selling() < @majority() { return :decided(:declined) }
   if @uncovered() == 0 { return :decided(:bought_out) }
+  if @payments.call is not none { return :decided(:sold) }
 
   has_every_keeper_passed = @stakes.all((_, stake) => stake.is_seller() or stake.has_passed)
   if now >= @terms.pledging_ends or has_every_keeper_passed { :decided(:sold) } else { :buyout }
@@ -121,6 +129,7 @@ pub proof fn decision_is_final(offer: Offer, now: Moment, later: Moment) {
 // Once a keeper has answered, voting is over even if the server's clock is put back.
 fn Offer.is_voting(self, now: Moment) -> Bool {
   now < @terms.voting_ends
+    and @payments.call is none
     and @stakes.any((_, stake) => stake.vote is none)
     and @covered() == 0
     and not @stakes.any((_, stake) => stake.has_passed)
@@ -201,4 +210,42 @@ table why_no_pledges(stage: Stage) -> Str? {
   :decided(:bought_out) => "Every share has now been covered, so the pledges are final."
   :decided(:sold)       => "The time for pledging is over."
   :decided(_)           => "There's no sale to stop, so there's nothing to pledge for."
+}
+
+// ## What the director records
+
+// A receipt is voided by its place in the offer's list.
+pub type PaymentStep = call(deadline: Moment) | receive(Party, Amount) | void(index: Int)
+
+pub fn Offer.call_for_payment(edit self, deadline: Moment, now: Moment) {
+  if @payments.call is not none { fail calls.invalid("Payment has already been called for.") }
+  if @stage(now) is not :decided(:sold | :bought_out) {
+    fail calls.invalid("Payment can be called for only once a sale or a buyout has been decided.")
+  }
+
+  if deadline < now + shortest_call or deadline > now + longest_call {
+    fail calls.invalid("Choose a deadline from 7 to 90 days away.", field: "deadline")
+  }
+
+  @payments.call = Call { at: now, deadline }
+}
+
+pub fn Offer.receive(edit self, payer: Party, amount: Amount, now: Moment) {
+  if @payments.call is none {
+    fail calls.invalid("A receipt can be recorded only while a call for payment stands.")
+  }
+
+  left = dues.owed_by(self, payer)
+  if left == 0 { fail calls.invalid("They owe nothing on this call.") }
+  if amount > left {
+    fail calls.invalid("That's more than they still owe.", field: "amount")
+  }
+
+  @payments.receipts.push(Receipt { payer, amount, at: now })
+}
+
+pub fn Offer.void_receipt(edit self, index: Int, now: Moment) {
+  receipt = @payments.receipts.get(index) else fail calls.invalid("There's no such receipt.")
+  if receipt.voided_at is not none { fail calls.invalid("That receipt is already void.") }
+  @payments.receipts[index] = Receipt { ..receipt, voided_at: now }
 }

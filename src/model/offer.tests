@@ -116,3 +116,21 @@ test "putting the clock back doesn't reopen voting under a keeper's answer" {
 
   expect offer.cast_vote("a", :keep, opening) fails _
 }
+
+pub fn with_payments(offer: Offer, payments: Payments) -> Offer { Offer { ..offer, payments } }
+
+test "a call allows 7 to 90 days, however long the offer has been open" {
+  now = each(opening, opening + week * 100)
+  var offer = voted([60, 40], "ss")
+  for allowed in [week - 1ms, 24h * 90 + 1ms] {
+    expect offer.call_for_payment(now + allowed, now) fails _
+  }
+
+  offer.call_for_payment(now + each(week, 24h * 90), now)
+}
+
+test "putting the clock back doesn't reopen voting or pledging under a call" {
+  var offer = voted([60, 40], "s-")
+  offer.call_for_payment(opening + week * 4, opening + week * 2)
+  expect offer.stage(each(opening, opening + week)) == :decided(:sold)
+}

@@ -3,6 +3,8 @@
 // catch its slips.
 import ./artwork { Artwork, ClosedOffer, Transfer }
 import ./offer { Offer, Stake }
+import ./payment { Party, Payments, Receipt }
+import ./payouts
 import ./terms { Terms }
 
 // What each method that changes an artwork claims, so that a mutation's proof can rest on it.
@@ -14,6 +16,7 @@ pub spec fn all_hold(was: Artwork, now: Artwork, user_id: Str, at: Moment) -> Bo
     and opens_fairly(was, now)
     and allows_time(was, now, at)
     and changes_own_answer(was, now, user_id, at)
+    and records_payment(was, now, at)
     and keeps_history(was, now)
     and closes_rightly(was, now, at)
     and records_transfer(was, now)
@@ -44,15 +47,18 @@ pub fn pledges_fit(now: Artwork) -> Bool {
 
 // All that an owner can change is in the stakes of the open offer.
 pub fn changes_only_stakes(was: Artwork, now: Artwork) -> Bool {
-  was.offer is not none and now.offer is not none and now == Artwork { ..was, offer: now.offer }
+  (some(before), some(after)) = (was.offer, now.offer) else return false
+  after.payments == before.payments and now == Artwork { ..was, offer: now.offer }
 }
 
-// A new offer starts with no answers, and is put to every owner for the shares that they hold.
+// A new offer starts with no answers or payments, and is put to every owner for the shares that
+// they hold.
 pub fn opens_fairly(was: Artwork, now: Artwork) -> Bool {
   offer = now.offer else return true
   if was.offer is not none { return true }
 
   not is_sold(now)
+    and offer.payments == Payments {}
     and offer.stakes.size == now.holdings.size
     and now.holdings.all((id, shares) => offer.stakes.get(id) == Stake { shares })
 }
@@ -69,7 +75,7 @@ pub fn newly_asked(was: Artwork, now: Artwork) -> List<Text> {
   if (was.offer, now.offer) is (none, some(_)) { now.holdings.keys() } else { [] }
 }
 
-// While an offer stays open, the only change is to the caller's own answer.
+// While an offer stays open, the only change to its stakes is to the caller's own answer.
 pub fn changes_own_answer(was: Artwork, now: Artwork, user_id: Str, at: Moment) -> Bool {
   (some(before), some(after)) = (was.offer, now.offer) else return true
   now.holdings == was.holdings
@@ -90,6 +96,44 @@ fn is_answer(was: Stake, now: Stake, offer: Offer, at: Moment) -> Bool {
     and has_majority(offer)
     and not is_covered(offer)
     and not have_had_chance(offer, at)
+}
+
+// An open offer's payments change by one call, receipt or void at a time, which is dated.
+pub fn records_payment(was: Artwork, now: Artwork, at: Moment) -> Bool {
+  (some(before), some(after)) = (was.offer, now.offer) else return true
+  if after.payments == before.payments { return true }
+
+  after.stakes == before.stakes
+    and (is_call(before, after.payments, at)
+      or is_receipt(before, after.payments, at)
+      or is_void(before.payments, after.payments, at))
+}
+
+fn is_call(offer: Offer, now: Payments, at: Moment) -> Bool {
+  offer.payments == Payments { ..now, call: none }
+    and now.call is some(call)
+    and call.at == at
+    and at + 24h * 7 <= call.deadline <= at + 24h * 90
+    and not is_voting(offer, at)
+    and has_majority(offer)
+    and (is_covered(offer) or have_had_chance(offer, at))
+}
+
+fn is_receipt(offer: Offer, now: Payments, at: Moment) -> Bool {
+  now.call is not none
+    and now.receipts.last() is some(receipt)
+    and offer.payments == Payments { ..now, receipts: now.receipts[..now.receipts.size - 1] }
+    and (receipt.at, receipt.voided_at) == (at, none)
+    and receipt.amount.units <= cents_unpaid(offer, receipt.payer)
+}
+
+fn is_void(was: Payments, now: Payments, at: Moment) -> Bool {
+  was == Payments { ..now, receipts: was.receipts }
+    and now.receipts.size == was.receipts.size
+    and every i, receipt in was.receipts {
+      now.receipts[i] == receipt
+        or (receipt.voided_at is none and now.receipts[i] == Receipt { ..receipt, voided_at: at })
+    }
 }
 
 // An offer ends only by being added to the history as it stood, and nothing else changes that.
@@ -211,6 +255,7 @@ fn held_by(artwork: Artwork, owner_id: Str) -> Int { artwork.holdings.get(owner_
 
 fn is_voting(offer: Offer, at: Moment) -> Bool {
   at < offer.terms.voting_ends
+    and offer.payments.call is none
     and offer.stakes.any((_, stake) => stake.vote is none)
     and offer.stakes.all((_, stake) => stake.pledged == 0 and not stake.has_passed)
 }
@@ -223,6 +268,7 @@ fn is_covered(offer: Offer) -> Bool { pledged_for(offer) == on_sale(offer) }
 
 fn have_had_chance(offer: Offer, at: Moment) -> Bool {
   at >= offer.terms.pledging_ends
+    or offer.payments.call is not none
     or offer.stakes.all((_, stake) => stake.vote == :sell or stake.has_passed)
 }
 
@@ -231,3 +277,20 @@ fn on_sale(offer: Offer) -> Int {
 }
 
 fn pledged_for(offer: Offer) -> Int { offer.stakes.values().sum(stake => stake.pledged) }
+
+// What a sale or a buyout charges this payer, less their receipts. It may be negative. The costs
+// come from payouts.stet, whose claims say what they are.
+fn cents_unpaid(offer: Offer, payer: Party) -> Int {
+  charge = match (payer, is_covered(offer)) {
+    (:buyer, false) => offer.terms.price.units
+    (:owner(id), true) if offer.stakes.keys().find(id) is some(i) =>
+      payouts.costs(offer).by_owner[i].units
+    else => 0
+  }
+
+  charge - offer.payments.receipts.sum(it => if it.payer == payer { cents_in(it) } else { 0 })
+}
+
+fn cents_in(receipt: Receipt) -> Int {
+  if receipt.voided_at is none { receipt.amount.units } else { 0 }
+}

@@ -1,0 +1,40 @@
+// What a sale or a buyout charges each payer, and how far they've paid it.
+import ./offer { Offer }
+import ./payment { Party }
+import ./payouts
+import ./terms { Money }
+
+// `paid` can be more than `charge`, if a keeper's cost has been worked out afresh since they paid.
+pub data Due { payer: Party, charge: Money, paid: Money }
+
+pub fn Due.left(self) -> Money {
+  if @paid < @charge { @charge - @paid } else { 0 }
+}
+
+// For an offer that's been decided as a sale or a buyout. A buyout has one of these for each owner.
+pub fn dues(offer: Offer) -> List<Due> {
+  if offer.uncovered() > 0 {
+    return [Due { payer: :buyer, charge: offer.terms.price, paid: offer.payments.paid_by(:buyer) }]
+  }
+
+  (ids, costs) = (offer.stakes.keys(), payouts.costs(offer).by_owner)
+  List.filled_by(ids.size, i => {
+    Due { payer: :owner(ids[i]), charge: costs[i], paid: offer.payments.paid_by(:owner(ids[i])) }
+  })
+}
+
+// What they still owe on the call that stands, if there is one.
+pub fn owed_by(offer: Offer, payer: Party) -> Money {
+  if offer.payments.call is none { return 0 }
+  dues(offer).first_where(due => due.payer == payer)?.left() else 0
+}
+
+// A sale or a buyout is `to_call` until payment is called for. Anything else is `not_due`.
+pub type Standing = not_due | to_call | awaited | overdue | paid
+
+pub fn standing(offer: Offer, now: Moment) -> Standing {
+  if offer.stage(now) is not :decided(:sold | :bought_out) { return :not_due }
+  call = offer.payments.call else return :to_call
+  if dues(offer).all(due => due.paid >= due.charge) { return :paid }
+  if now < call.deadline { :awaited } else { :overdue }
+}

@@ -1,0 +1,28 @@
+// The money that the gallery asks for and receives in an offer. The app only records it.
+import ./terms { Money }
+
+// Someone who pays or is paid. The buyer has no account.
+pub type Party = buyer | owner(id: Text)
+
+pub type Amount = Money where it >= 0.01, "Enter an amount of at least 0.01."
+
+pub data Call { at: Moment, deadline: Moment }
+
+pub data Receipt { payer: Party, amount: Amount, at: Moment, voided_at: Moment? = none }
+
+// `call` is the one that stands. The receipts are from all of the offer's calls, oldest first.
+pub data Payments { call: Call? = none, receipts: List<Receipt> = [] }
+
+pub fn Receipt.cents(self) -> Int {
+  if @voided_at is none { @amount.units } else { 0 }
+}
+
+pub fn Payments.paid_by(self, payer: Party) -> Money {
+  Money.units(@receipts.sum(it => if it.payer == payer { it.cents() } else { 0 }))
+}
+
+// Each step adds one to this, so a screen that has the same number shows the latest payments.
+pub fn Payments.step_count(self) -> Int {
+  calls = if @call is none { 0 } else { 1 }
+  calls + @receipts.size + @receipts.count(it => it.voided_at is not none)
+}

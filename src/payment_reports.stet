@@ -1,0 +1,62 @@
+// An offer's payments as the page shows them. Like reports.stet, this is only given the names.
+import fields
+import ./model/dues
+import ./model/dues { Standing }
+import ./model/offer { Offer }
+import ./model/payment { Call, Party, Receipt }
+import ./model/terms { Money }
+import ./reports { Names }
+
+// The payments that a director is looking at. Passing this back keeps two directors from both
+// recording the same money.
+pub data Revision { artwork_id: Text, offer_number: Int, steps: Int }
+
+// Someone whom the call that stands charges anything.
+pub data DueLine { payer: Party, name: Text, is_me: Bool, charge: Money, paid: Money, left: Money }
+
+pub DueLine is fields.Fields
+
+pub data ReceiptLine { name: Text, is_me: Bool, receipt: Receipt }
+
+// The receipts are in the offer's order, so a receipt's place here is the one to void.
+pub data PaymentReport {
+  revision: Revision,
+  standing: Standing,
+  call: Call?,
+  dues: List<DueLine>,
+  receipts: List<ReceiptLine>,
+}
+
+pub fn report(names: Names, reader_id: Str, artwork_id: Str, number: Int, offer: Offer, now: Moment) -> PaymentReport {
+  PaymentReport {
+    revision: Revision { artwork_id, offer_number: number, steps: offer.payments.step_count() },
+    standing: dues.standing(offer, now),
+    call: offer.payments.call,
+    dues: due_lines(names, reader_id, offer),
+    receipts: offer.payments.receipts.map(receipt => ReceiptLine {
+      name: name_of(names, offer, receipt.payer),
+      is_me: receipt.payer == :owner(reader_id),
+      receipt,
+    }),
+  }
+}
+
+fn due_lines(names: Names, reader_id: Str, offer: Offer) -> List<DueLine> {
+  if offer.payments.call is none { return [] }
+
+  dues.dues(offer).filter(due => due.charge > 0).map(due => DueLine {
+    payer: due.payer,
+    name: name_of(names, offer, due.payer),
+    is_me: due.payer == :owner(reader_id),
+    charge: due.charge,
+    paid: due.paid,
+    left: due.left(),
+  })
+}
+
+fn name_of(names: Names, offer: Offer, party: Party) -> Text {
+  match party {
+    :buyer => offer.terms.buyer
+    :owner(id) => names.get(id) else ""
+  }
+}

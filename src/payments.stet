@@ -1,0 +1,50 @@
+// The director calls for payment, and records what comes of that.
+import calls { Seen }
+import server/backend { Staff, Tx, User }
+import ./access
+import ./model/artwork { Artwork }
+import ./model/offer { PaymentStep }
+import ./model/payment { Amount, Party }
+import ./payment_reports { Revision }
+import ./state { State }
+
+export mutation call(
+  staff: Staff,
+  edit db: State,
+  edit tx: Tx,
+  seen: Seen<Revision>,
+  deadline: Moment,
+) {
+  record(staff, edit db, edit tx, seen, :call(deadline))
+}
+
+export mutation receive(
+  staff: Staff,
+  edit db: State,
+  edit tx: Tx,
+  seen: Seen<Revision>,
+  payer: Party,
+  amount: Amount,
+) {
+  record(staff, edit db, edit tx, seen, :receive(payer, amount))
+}
+
+export mutation void(staff: Staff, edit db: State, edit tx: Tx, seen: Seen<Revision>, index: Int) {
+  record(staff, edit db, edit tx, seen, :void(index))
+}
+
+fn record(staff: Staff, edit db: State, edit tx: Tx, seen: Seen<Revision>, step: PaymentStep) {
+  id = seen.value.artwork_id
+  var artwork = access.artwork(db, User.of_staff(staff), id)
+  check_up_to_date(seen, artwork)
+  artwork.record_payment(seen.value.offer_number, step, tx.now)
+  db.save_artwork(id, artwork)
+}
+
+fn check_up_to_date(seen: Seen<Revision>, artwork: Artwork) {
+  offer = artwork.open_offer(seen.value.offer_number)
+  seen.check_unchanged(
+    Revision { ..seen.value, steps: offer.payments.step_count() },
+    message: "The payments have changed since you saw them. Check them, and try again.",
+  )
+}

@@ -1,0 +1,109 @@
+// Calls and receipts. These call the server as the page would.
+import tasks
+import server/scenarios
+import server/scenarios { anonymous, day, move_clock, power_loss, start }
+import ./gallery { covered_gallery, gallery_in_buyout, gallery_in_sale, gallery_with_offer }
+import ./main { play }
+import ./people { invited }
+
+test "the buyer is called on for the price, and pays no more than that" with scenarios {
+  play(() => {
+    gallery = gallery_in_sale()
+    expect gallery.receive(:buyer, 50_000) fails e and e.message.contains("while a call")
+    for days in [6, 91] {
+      expect gallery.call(allowing: day * days) fails e and e.message.contains("7 to 90 days")
+    }
+
+    gallery.call()
+    expect gallery.call() fails e and e.message == "Payment has already been called for."
+    expect gallery.dues() == ["The Marlow Trust 250000.00"]
+    expect gallery.receive(gallery.bo.party(), 1) fails e and e.message.contains("owe nothing")
+    gallery.receive(:buyer, 50_000)
+    expect gallery.receive(:buyer, 200_000.01) fails e and e.message.contains("more than they")
+    expect gallery.offer().payments.standing == :awaited
+    gallery.receive(:buyer, 200_000)
+    expect gallery.offer().payments.standing == :paid
+  })
+}
+
+test "nothing is called for until a sale or a buyout has been decided" with scenarios {
+  play(() => {
+    gallery = if each(true, false) { gallery_with_offer() } else { gallery_in_buyout() }
+    expect gallery.call() fails e and e.message.contains("only once a sale or a buyout")
+    move_clock(day * 15)
+    expect (gallery.call() fails _) == (gallery.offer().stage == :decided(:declined))
+  })
+}
+
+test "each keeper is called on for their cost, and a void receipt stays listed" with scenarios {
+  play(() => {
+    gallery = covered_gallery()
+    gallery.call()
+    expect gallery.dues() == ["Bo 100000.00", "Di 50000.00"]
+    for payer in [Party.buyer, gallery.ann.party(), :owner("nobody")] {
+      expect gallery.receive(payer, 0.01) fails e and e.message == "They owe nothing on this call."
+    }
+
+    gallery.receive(gallery.bo.party(), 100_000)
+    gallery.receive(gallery.di.party(), 50_000)
+    gallery.void(1)
+    expect gallery.void(1) fails e and e.message == "That receipt is already void."
+    for index in [-1, 2] { expect gallery.void(index) fails e and e.kind is :invalid }
+    expect gallery.dues() == ["Bo 0.00", "Di 50000.00"]
+
+    move_clock(day * 15)
+    expect gallery.offer().payments.standing == :overdue
+    gallery.receive(gallery.di.party(), 50_000)
+    expect gallery.offer().payments.receipts.map(it => (it.name, it.receipt.voided_at is none))
+      == [("Bo", true), ("Di", false), ("Di", true)]
+  })
+}
+
+test "two directors who record the same money at once record it once" with scenarios {
+  play(() => {
+    gallery = covered_gallery()
+    gallery.call()
+    directors = [gallery.director, invited("Eve", :director).0]
+    receipt = Server.payments.receive(gallery.seen_payments(), gallery.di.party(), 10_000)
+    replies = simulate(only: [], () => tasks.map_index(2, i => directors[i].post_call(receipt)))
+    expect replies.count(it => it.contains("The payments have changed")) == 1
+    power_loss()
+    start([])
+    expect gallery.dues() == ["Bo 100000.00", "Di 40000.00"]
+  })
+}
+
+test "a screen is behind once a receipt has come and been voided, though the sums are the same"
+    with scenarios {
+  play(() => {
+    gallery = covered_gallery()
+    gallery.call()
+    gallery.receive(gallery.bo.party(), 5)
+    seen = gallery.seen_payments()
+    gallery.receive(gallery.di.party(), 5)
+    gallery.void(1)
+    for late in [
+      Server.payments.receive(seen, gallery.di.party(), 5),
+      Server.payments.void(seen, 0),
+    ] {
+      expect gallery.director.send(late) fails e and e.message.contains("payments have changed")
+    }
+  })
+}
+
+test "only a director records a step of a payment" with scenarios {
+  play(() => {
+    gallery = covered_gallery()
+    gallery.call()
+    gallery.receive(gallery.bo.party(), 5)
+    seen = gallery.seen_payments()
+    for step in [
+      Server.payments.call(seen, Clock.now() + day * 14),
+      Server.payments.receive(seen, gallery.bo.party(), 5),
+      Server.payments.void(seen, 0),
+    ] {
+      expect anonymous().send(step) fails e and e.kind is :signed_out
+      expect gallery.bo.client.send(step) fails e and e.kind is :forbidden
+    }
+  })
+}
