@@ -63,7 +63,7 @@ test "someone who has been bought out can't tell that there's a new offer" with 
   two_worlds.run(play, worlds => {
     gallery = gallery_in_buyout()
     gallery.pledge(gallery.bo, 60)
-    gallery.close(:bought_out)
+    gallery.complete(:bought_out)
     _ = worlds.secretly(
       owner: gallery.director,
       outsiders: [gallery.ann.client, anonymous()],
@@ -78,9 +78,10 @@ test "someone who has been bought out can't tell how a later offer ended" with s
   two_worlds.run(play, worlds => {
     gallery = gallery_in_buyout()
     gallery.pledge(gallery.bo, 60)
-    gallery.close(:bought_out)
+    gallery.complete(:bought_out)
     gallery.director.send(Server.offers.enter(gallery.artwork_id, terms_for(900_000)))
     for owner in [gallery.bo, gallery.di] { gallery.vote(owner, :sell) }
+    gallery.collect()
     _ = worlds.secretly(
       owner: gallery.director,
       outsiders: [gallery.ann.client, anonymous()],
@@ -154,8 +155,8 @@ fn set_up_group(name: Str) -> Customer {
 
   // A call that only works once is tried by everyone only if it comes this late. The second
   // transfer puts the shares back, so that the first can be sent again.
-  portrait.close(:bought_out)
-  bust.close(:bought_out)
+  portrait.complete(:bought_out)
+  bust.complete(:bought_out)
   print.close(:withdrawn)
   sketch.transfer(bo.id, ann.id, 1)
   sketch.transfer(ann.id, bo.id, 1)
@@ -182,9 +183,9 @@ fn set_up_small_group(name: Str) -> Customer {
   put_to_vote(study, bo_votes: :sell)
   ann.client.send(Server.answers.set_passed(study.seen_by(ann), false))
   study.pledge(ann, 3)
-  study.call()
-  study.receive(ann.party(), 1)
+  study.collect()
   study.void(0)
+  study.receive(ann.party(), 600)
   study.close(:bought_out)
   study.transfer(ann.id, bo.id, 3)
   study.set_disabled(collector("left-{name}"), true)

@@ -114,7 +114,7 @@ test "deadlines hold even if the server was down when they passed" with scenario
     move_clock(day * 7)
     expect gallery.pledge(gallery.cy, 1) fails e and e.message == "The time for pledging is over."
     expect gallery.close(:bought_out) fails e and e.message == "That isn't what the owners decided."
-    gallery.close(:sold)
+    gallery.complete(:sold)
     expect gallery.holdings() == ["Ann 40", "Bo 25", "Cy 20", "Di 15"]
   })
 }
@@ -143,7 +143,7 @@ test "nobody answers for an owner, and only a director enters or closes an offer
       expect gallery.bo.client.send(call) fails e and e.kind is :forbidden
     }
 
-    gallery.close(:bought_out)
+    gallery.complete(:bought_out)
     expect gallery.holdings() == ["Bo 85", "Di 15"]
     expect gallery.ann.client.send(Server.artworks.one(id)) fails e and e.kind is :not_found
   })

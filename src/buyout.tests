@@ -152,7 +152,7 @@ test "a keeper is charged what they confirmed, when the price doesn't divide eve
     expect tab.is_visible("You've pledged $50,000.01 for 3 shares")
 
     gallery.pledge(gallery.di, 1)
-    gallery.close(:bought_out)
+    gallery.complete(:bought_out)
     kill()  // The odd cents go by the order of the owners, which has to outlast a restart.
     start([])
     tab.visit("/artworks/{gallery.artwork_id}/offers/1")

@@ -51,7 +51,7 @@ test "a buyout waits for the keepers and then the director, and a seller keeps a
     expect tasks_of(gallery.director)
       == ["The owners have decided on the offer of $250,000 from The Marlow Trust."]
 
-    gallery.close(:bought_out)
+    gallery.complete(:bought_out)
     seller = gallery.cy.client.open_tab("/")
     expect seller.count(css(".wall li")) == 0
     expect seller.texts(css(".exits :is(a, small, b)"))

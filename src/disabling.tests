@@ -32,7 +32,7 @@ test "no owner is disabled during a buyout, and any can be once it's decided" wi
     gallery.director.send(Server.people.set_role(gallery.bo.id, each(:director, :collector)))
     gallery.pledge(gallery.bo, 60)
     gallery.set_disabled(gallery.bo, true)
-    gallery.close(:bought_out)
+    gallery.complete(:bought_out)
     expect gallery.holdings() == ["Bo 85", "Di 15"]
   })
 }

@@ -16,6 +16,7 @@ import ./offers
 import ./model/payment { Amount, Party }
 import ./payment_reports { Revision }
 import ./payments
+import ./statements
 import ./artworks
 import ./artworks { Owner }
 
@@ -168,6 +169,27 @@ pub fn Gallery.receive(self, payer: Party, amount: Amount) {
 
 pub fn Gallery.void(self, index: Int) {
   @director.send(Server.payments.void(@seen_payments(), index))
+}
+
+// Calls for payment, and records all of it.
+pub fn Gallery.collect(self) {
+  @call()
+  for due in @offer().payments.dues.filter(it => it.left > 0) {
+    @receive(due.payer, Amount(due.left))
+  }
+}
+
+pub fn Gallery.complete(self, outcome: Outcome) {
+  @collect()
+  @close(outcome)
+}
+
+// What the gallery still owes from that offer.
+pub fn Gallery.debts(self, number: Int = 1) -> List<Text> {
+  lines = @director.send(Server.statements.one(@artwork_id, number)).debts
+  lines
+    .filter(it => it.debt.paid_at is none)
+    .map(it => "{it.name} {it.debt.reason.name} {it.debt.amount}")
 }
 
 // What each payer still owes on the call.

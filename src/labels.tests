@@ -25,7 +25,7 @@ test "a label is fixed during an offer, and a later correction is only in later 
     expect gallery.relabel(gray_harbor) fails e and e.message == refusal
     gallery.pledge(gallery.bo, 60)
     expect gallery.relabel(gray_harbor) fails e and e.message == refusal
-    gallery.close(:bought_out)
+    gallery.complete(:bought_out)
     gallery.relabel(gray_harbor)
 
     for reader in [gallery.ann.client, gallery.bo.client, gallery.director] {
@@ -47,7 +47,7 @@ test "a sale's statement has the whole label, as it was before a correction"
     gallery.relabel(Label { ..blue_harbor, medium: "Oil on canvas" })
     gallery.director.send(Server.offers.enter(gallery.artwork_id, terms_for(250_000)))
     for owner in [gallery.ann, gallery.bo, gallery.cy, gallery.di] { gallery.vote(owner, :sell) }
-    gallery.close(:sold)
+    gallery.complete(:sold)
     gallery.relabel(Label {
       title: "Harbor",
       artist: "Circle of Ines Varga",

@@ -150,7 +150,10 @@ fn try_step(gallery: Gallery, people: [Collector], ledger: Ledger, step: Step) -
         people[who].client.send(Server.answers.pledge(seen(id, ledger, who), Pledge(count)))
       :pass(who, has_passed) =>
         people[who].client.send(Server.answers.set_passed(seen(id, ledger, who), has_passed))
-      :close(outcome) => director.send(Server.offers.close(id, ledger.offer_years.size, outcome))
+      :close(outcome) => {
+        if outcome is :sold | :bought_out and ledger.allows(step) { gallery.collect() }
+        director.send(Server.offers.close(id, ledger.offer_years.size, outcome))
+      }
       :transfer(giver, receiver, count) =>
         gallery.transfer(people[giver].id, people[receiver].id, Shares(count))
       :set_disabled(who, is_disabled) => gallery.set_disabled(people[who], is_disabled)

@@ -125,6 +125,7 @@ test "a server that was down for the whole buyout doesn't call the keepers to it
 fn close_somehow(gallery: Gallery) {
   if gallery.offer().stage == :voting { gallery.vote(gallery.bo, :keep) }
   if gallery.offer().stage == :buyout { gallery.pledge(gallery.cy, gallery.offer().tally.selling) }
+  if gallery.offer().payments.standing == :to_call { gallery.collect() }
   gallery.close(if gallery.offer().stage is :decided(outcome) { outcome } else { :withdrawn })
 }
 

@@ -3,6 +3,7 @@ import calls
 import server/backend { Staff, Tx, User }
 import ./access
 import ./account
+import ./model/dues
 import ./model/offer { Outcome }
 import ./model/terms { Terms }
 import ./notices
@@ -37,8 +38,8 @@ fn check_owners_enabled(db: State, tx: Tx, owner_ids: [Text]) {
   }
 }
 
-// `outcome` is the one that the director was shown. Nothing can change an offer once it's decided,
-// so if that's still right, then so were the figures on their screen.
+// `outcome` is the one that the director was shown. They have no choice in it or in its figures, so
+// that's all that has to be up to date.
 export mutation close(
   staff: Staff,
   edit db: State,
@@ -54,11 +55,12 @@ export mutation close(
       and saved.closed_offers.last()?.outcome == outcome
   }
 
-  // The director can always record what the owners decided.
+  // The director can always record what the owners decided, once it's been paid for.
   claim if staff.role >= Role.director.rank()
       and (old db).saved_artwork(artwork_id) is some(saved)
       and saved.offer is some(open)
       and open.stage(tx.now) == :decided(outcome)
+      and dues.standing(open, tx.now) is :not_due | :paid
       and number == saved.closed_offers.size + 1 {
     succeeds
   }

@@ -62,7 +62,7 @@ test "an offer that was withdrawn against a majority stands, and the next can be
     expect (withdrawn.offer.stage, withdrawn.offer.tally.selling) == (:decided(:withdrawn), 85)
 
     gallery.pledge(gallery.bo, 65)
-    gallery.close(:bought_out)
+    gallery.complete(:bought_out)
     expect gallery.holdings() == ["Bo 85", "Di 15"]
     expect statement_for_ann(gallery, 1).offer == withdrawn.offer
     expect statement_for_ann(gallery, 2).offer.lines.map(it => "{it.name} {it.proceeds} {it.cost}")
@@ -85,7 +85,7 @@ test "a vote that has a disabled owner is mailed, and can be finished with or wi
       move_clock(day * 15)
     }
 
-    gallery.close(:sold)
+    gallery.complete(:sold)
     expect statement_for_ann(gallery, 1).offer.lines[0].proceeds == 100_000
   })
 }
@@ -118,7 +118,7 @@ test "each saved offer, open or closed, keeps the whole label that it last showe
 
     expect gallery.relabel(blue_harbor) fails e and e.kind is :invalid
     gallery.pledge(gallery.bo, 65)
-    gallery.close(:bought_out)
+    gallery.complete(:bought_out)
     gallery.relabel(blue_harbor)
     for number in [1, 2] { expect statement_for_ann(gallery, number).label == shown }
   })

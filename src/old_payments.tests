@@ -31,12 +31,26 @@ fn figures(title: Str) -> List<Text> {
   statement_for_ann(gallery_of(title), 1).offer.lines.map(it => "{it.name} {it.proceeds} {it.cost}")
 }
 
-test "the offers that were closed before payments were tracked keep their amounts" with scenarios {
+test "the offers that were closed before payments were tracked keep their amounts, and owe nothing"
+    with scenarios {
   play_on_untracked(() => {
     expect figures("Blue Harbor")
       == ["Ann 100000.00 0.00", "Bo 62500.00 0.00", "Cy 50000.00 0.00", "Di 37500.00 0.00"]
     expect figures("Red Barn")
       == ["Ann 100000.00 0.00", "Bo 62500.00 100000.00", "Cy 50000.00 0.00", "Di 37500.00 50000.00"]
-    expect gallery_of("Two Pears").offer().stage == :decided(:bought_out)
+    for title in ["Blue Harbor", "Red Barn"] {
+      statement = statement_for_ann(gallery_of(title), 1)
+      expect statement.debts == [] and statement.offer.payments.receipts == []
+    }
+  })
+}
+
+test "a buyout that was covered before then has to be called for and paid" with scenarios {
+  play_on_untracked(() => {
+    gallery = gallery_of("Two Pears")
+    expect gallery.close(:bought_out) fails e and e.message.contains("called for and paid")
+    gallery.complete(:bought_out)
+    expect gallery.holdings() == ["Bo 65", "Di 35"]
+    expect gallery.debts() == ["Ann proceeds 100000.00", "Cy proceeds 50000.00"]
   })
 }

@@ -1,5 +1,6 @@
 // An offer's payments as the page shows them. Like reports.stet, this is only given the names.
 import fields
+import ./model/debts { Debt }
 import ./model/dues
 import ./model/dues { Standing }
 import ./model/offer { Offer }
@@ -27,7 +28,14 @@ pub data PaymentReport {
   receipts: List<ReceiptLine>,
 }
 
-pub fn report(names: Names, reader_id: Str, artwork_id: Str, number: Int, offer: Offer, now: Moment) -> PaymentReport {
+pub fn report(
+  names: Names,
+  reader_id: Str,
+  artwork_id: Str,
+  number: Int,
+  offer: Offer,
+  now: Moment,
+) -> PaymentReport {
   PaymentReport {
     revision: Revision { artwork_id, offer_number: number, steps: offer.payments.step_count() },
     standing: dues.standing(offer, now),
@@ -51,6 +59,17 @@ fn due_lines(names: Names, reader_id: Str, offer: Offer) -> List<DueLine> {
     charge: due.charge,
     paid: due.paid,
     left: due.left(),
+  })
+}
+
+pub data DebtLine { name: Text, is_me: Bool, debt: Debt }
+
+// These are in the closed offer's order, so a debt's place here is the one to pay.
+pub fn debt_lines(names: Names, reader_id: Str, offer: Offer, debts: [Debt]) -> List<DebtLine> {
+  debts.map(debt => DebtLine {
+    name: name_of(names, offer, debt.payee),
+    is_me: debt.payee == :owner(reader_id),
+    debt,
   })
 }
 

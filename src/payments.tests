@@ -1,14 +1,19 @@
-// Calls and receipts. These call the server as the page would.
+// Calls, receipts and what they lead to. These call the server as the page would.
 import tasks
 import server/scenarios
 import server/scenarios { anonymous, day, move_clock, power_loss, start }
 import ./gallery { covered_gallery, gallery_in_buyout, gallery_in_sale, gallery_with_offer }
 import ./main { play }
+import ./offers
 import ./people { invited }
 
-test "the buyer is called on for the price, and pays no more than that" with scenarios {
+const unpaid = "That can't be recorded until it's been called for and paid in full."
+
+test "a sale is recorded once the buyer has paid just the price, which the owners are then owed"
+    with scenarios {
   play(() => {
     gallery = gallery_in_sale()
+    expect gallery.close(:sold) fails e and e.message == unpaid
     expect gallery.receive(:buyer, 50_000) fails e and e.message.contains("while a call")
     for days in [6, 91] {
       expect gallery.call(allowing: day * days) fails e and e.message.contains("7 to 90 days")
@@ -20,9 +25,15 @@ test "the buyer is called on for the price, and pays no more than that" with sce
     expect gallery.receive(gallery.bo.party(), 1) fails e and e.message.contains("owe nothing")
     gallery.receive(:buyer, 50_000)
     expect gallery.receive(:buyer, 200_000.01) fails e and e.message.contains("more than they")
-    expect gallery.offer().payments.standing == :awaited
+    expect gallery.close(:sold) fails e and e.message == unpaid
     gallery.receive(:buyer, 200_000)
-    expect gallery.offer().payments.standing == :paid
+    gallery.close(:sold)
+    expect gallery.debts() == [
+      "Ann proceeds 100000.00",
+      "Bo proceeds 62500.00",
+      "Cy proceeds 50000.00",
+      "Di proceeds 37500.00",
+    ]
   })
 }
 
@@ -35,7 +46,8 @@ test "nothing is called for until a sale or a buyout has been decided" with scen
   })
 }
 
-test "each keeper is called on for their cost, and a void receipt stays listed" with scenarios {
+test "a buyout waits until each keeper has paid their cost, and a void receipt doesn't count"
+    with scenarios {
   play(() => {
     gallery = covered_gallery()
     gallery.call()
@@ -50,12 +62,21 @@ test "each keeper is called on for their cost, and a void receipt stays listed" 
     expect gallery.void(1) fails e and e.message == "That receipt is already void."
     for index in [-1, 2] { expect gallery.void(index) fails e and e.kind is :invalid }
     expect gallery.dues() == ["Bo 0.00", "Di 50000.00"]
+    expect gallery.close(:bought_out) fails e and e.message == unpaid
+    expect gallery.holdings()[0] == "Ann 40"
 
     move_clock(day * 15)
     expect gallery.offer().payments.standing == :overdue
     gallery.receive(gallery.di.party(), 50_000)
     expect gallery.offer().payments.receipts.map(it => (it.name, it.receipt.voided_at is none))
       == [("Bo", true), ("Di", false), ("Di", true)]
+
+    seen = gallery.seen_payments()
+    gallery.close(:bought_out)
+    expect gallery.holdings() == ["Bo 65", "Di 35"]
+    expect gallery.debts() == ["Ann proceeds 100000.00", "Cy proceeds 50000.00"]
+    expect gallery.director.send(Server.payments.void(seen, 0)) fails e
+      and e.message == "That offer has been closed."
   })
 }
 
@@ -105,5 +126,20 @@ test "only a director records a step of a payment" with scenarios {
       expect anonymous().send(step) fails e and e.kind is :signed_out
       expect gallery.bo.client.send(step) fails e and e.kind is :forbidden
     }
+  })
+}
+
+test "a buyout that's recorded as a receipt is voided is either paid for or still open"
+    with scenarios {
+  play(() => {
+    gallery = covered_gallery()
+    gallery.collect()
+    voiding = gallery.director.new_call(Server.payments.void(gallery.seen_payments(), 1))
+    closing = gallery.director.new_call(Server.offers.close(gallery.artwork_id, 1, :bought_out))
+    (voided, closed) =
+      simulate(only: [], () => tasks.all(() => voiding.send(), () => closing.send()))
+    is_open = closed.contains("paid in full")
+    expect voided.contains("That offer has been closed.") == not is_open
+    expect gallery.holdings()[0] == if is_open { "Ann 40" } else { "Bo 65" }
   })
 }

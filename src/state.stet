@@ -186,6 +186,14 @@ fn guard_edits(before: State, after: State, edit tx: saved_state.Tx) {
     all_edits(before, after, (was, now) => rules.closes_rightly(was, now, at)),
   )
   tx.guard_rule(
+    "a sale or a buyout is recorded only once it's paid in full",
+    all_edits(before, after, rules.closes_paid),
+  )
+  tx.guard_rule(
+    "an offer closes owing just what it has received",
+    all_edits(before, after, rules.balances),
+  )
+  tx.guard_rule(
     "between offers, shares move only by a recorded transfer",
     all_edits(before, after, rules.records_transfer),
   )

@@ -3,11 +3,13 @@
 import server/attachments
 import ./model/artwork { ClosedOffer, Label, Transfer, owned, under_offer }
 import ./model/offer {
-  Offer, Outcome, Stake, holdings_of, in_reverse, opening, terms_at, voted, week, with_payments,
-  with_stake,
+  Offer, Outcome, Stake, holdings_of, in_reverse, opening, paid_up, terms_at, voted, week,
+  with_payments, with_stake,
 }
-import ./model/payment { Call, Party, Payments, Receipt }
-import ./model/terms { Terms }
+import ./model/payment { Amount, Call, Party, Payments, Receipt }
+import ./model/debts { Debt }
+import ./model/shares { Shares }
+import ./model/terms { Money, Terms }
 
 // Returns the name of the rule that stops `user_id` from changing an artwork in this way, if any.
 fn broken_rule(user_id: Str, was: Artwork?, now: Artwork?, at: Moment = opening) -> Text? {
@@ -26,8 +28,21 @@ fn judge(user_id: Str, before: State, after: State, at: Moment) -> Text? {
 
 // The artwork once that outcome has been forced on it, with no checks.
 fn closed_as(offer: Offer, outcome: Outcome, at: Moment = opening) -> Artwork {
-  closed = ClosedOffer { offer, label: under_offer(offer).label, outcome, closed_at: at }
+  closed = ClosedOffer {
+    offer,
+    label: under_offer(offer).label,
+    outcome,
+    closed_at: at,
+    debts: all_owed(offer),
+  }
+
   Artwork { ..under_offer(offer), offer: none, closed_offers: [closed] }
+}
+
+// One debt, for all that's been received.
+fn all_owed(offer: Offer) -> List<Debt> {
+  amount = Amount.of(Money.units(offer.payments.receipts.sum(it => it.cents()))) else return []
+  [Debt { payee: :owner("a"), reason: :proceeds, amount }]
 }
 
 test "only a director can set someone else's name" {
@@ -196,7 +211,8 @@ test "an open offer's terms and shares are fixed" {
 
 const right_outcome = "an outcome follows from the votes and pledges"
 
-fn allowed_outcomes(offer: Offer, at: Moment) -> List<Outcome> {
+fn allowed_outcomes(unpaid: Offer, at: Moment) -> List<Outcome> {
+  offer = paid_up(unpaid, now: at)
   Outcome.all.filter(outcome => {
     var closed = closed_as(offer, outcome, at: at)
     if outcome == :bought_out and offer.uncovered() == 0 {
@@ -287,6 +303,7 @@ test "between offers, shares move only by a recorded transfer" {
 test "a buyout isn't recorded as a transfer too" {
   var offer = voted([6, 4], "sk")
   offer.pledge("b", 6, opening)
+  offer = paid_up(offer)
   var closed = under_offer(offer)
   closed.close_offer(1, :bought_out, opening)
   expect broken_rule("director", under_offer(offer), closed) is none
@@ -420,4 +437,41 @@ test "a receipt is voided once, at the true time, and is never edited or removed
   for receipts in [List<Receipt>(), [Receipt { ..receipt, amount: 1 }]] {
     expect paying(with_payments(covered(), kept), Payments { call, receipts }) == in_order
   }
+}
+
+test "a sale or a buyout is recorded only once it's paid in full" {
+  (decided, outcome) = each((voted([6, 4], "ss"), Outcome.sold), (covered(), Outcome.bought_out))
+  paid = paid_up(decided)
+  var short = copy paid.payments, voided = copy paid.payments
+  short.receipts[0].amount -= 0.01
+  voided.receipts[voided.receipts.size - 1].voided_at = opening
+  for payments in [paid.payments, short, voided, Payments { ..paid.payments, call: none }] {
+    offer = with_payments(paid, payments)
+    var closed = closed_as(offer, outcome)
+    if outcome == :bought_out {
+      closed.holdings = Map.of([("b", 6), ("c", 4)], it => (Text(it.0), Shares(it.1)))
+    }
+
+    expect broken_rule("director", under_offer(offer), closed)
+      == if payments == paid.payments {
+        none
+      } else {
+        some("a sale or a buyout is recorded only once it's paid in full")
+      }
+  }
+}
+
+test "an offer closes owing just what it has received" {
+  offer = paid_up(voted([6, 4], "ss"))
+  var closed = closed_as(offer, :sold)
+  debt = all_owed(offer)[0]
+  closed.closed_offers[0].debts = [
+    each(
+      Debt { ..debt, amount: 1_000.01 },
+      Debt { ..debt, amount: 999.99 },
+      Debt { ..debt, paid_at: opening },
+    ),
+  ]
+  expect broken_rule("director", under_offer(offer), closed)
+    == "an offer closes owing just what it has received"
 }

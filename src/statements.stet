@@ -2,12 +2,20 @@
 import server/backend { User }
 import ./access
 import ./model/artwork { Label }
+import ./payment_reports
+import ./payment_reports { DebtLine }
 import ./reports
 import ./reports { Report }
 import ./roles { Role }
 import ./state { State }
 
-pub data Statement { label: Label, offer: Report, closed_at: Moment, may_see_artwork: Bool }
+pub data Statement {
+  label: Label,
+  offer: Report,
+  closed_at: Moment,
+  debts: List<DebtLine>,
+  may_see_artwork: Bool,
+}
 
 export query one(user: User, db: State, artwork_id: Text, number: Int) -> Statement {
   claim if succeeds {
@@ -42,6 +50,7 @@ export query one(user: User, db: State, artwork_id: Text, number: Int) -> Statem
       closed.closed_at,
     ),
     closed_at: closed.closed_at,
+    debts: payment_reports.debt_lines(db.names, user.id, closed.offer, closed.debts),
     may_see_artwork: access.may_see_artwork(db, user, artwork_id),
   }
 }

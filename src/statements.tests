@@ -27,6 +27,7 @@ test "recording a buyout moves the shares, and tells each owner their part"
     expect gallery.screen_of(gallery.director).count(css(".offer button:not(th *)")) == 0
     gallery.pledge(gallery.bo, 48)
     gallery.pledge(gallery.di, 12)
+    gallery.collect()
     expect not gallery.screen_of(gallery.bo.client).is_visible("Record the buyout")
 
     tab = record(gallery, "Record the buyout")
@@ -60,6 +61,7 @@ test "each owner is shown their own figures, when the table isn't in the order o
     for owner in [gallery.ann, gallery.bo] { gallery.vote(owner, :keep) }
     gallery.pledge(gallery.ann, 57)
     gallery.pledge(gallery.bo, 11)
+    gallery.collect()
 
     expect rows(record(gallery, "Record the buyout"), ".stakes") == [
       "Di | Sell | 48 | – | 0 | Gets $480.18",
@@ -79,6 +81,7 @@ test "a buyout that falls short ends in a sale of everyone's shares" with scenar
     gallery = gallery_in_buyout()
     gallery.pledge(gallery.bo, 59)
     move_clock(day * 15)
+    gallery.collect()
     tab = record(gallery, "Record the sale")
     expect tab.is_visible("Statement of offer 1, closed on Mar 16, 2027")
     expect tab.is_visible("The artwork goes to The Marlow Trust")
@@ -113,7 +116,7 @@ test "a seller keeps their statement, and doesn't get later ones" with scenarios
     gallery = gallery_in_buyout()
     (id, ann) = (gallery.artwork_id, gallery.ann.client)
     gallery.pledge(gallery.bo, 60)
-    gallery.close(:bought_out)
+    gallery.complete(:bought_out)
     gallery.director.send(Server.offers.enter(id, terms_for(900_000)))
     gallery.close(:withdrawn)
 

@@ -48,7 +48,7 @@ test "shares stay put during an offer, after a sale, and if the people are wrong
     expect gallery.transfer(ann, bo, 1) fails e and e.message.contains("while an offer is open")
     if each(true, false) {
       for owner in [gallery.ann, gallery.bo, gallery.cy, gallery.di] { gallery.vote(owner, :sell) }
-      gallery.close(:sold)
+      gallery.complete(:sold)
       expect gallery.transfer(ann, bo, 1) fails e and e.message == "This artwork has been sold."
     } else {
       gallery.close(:withdrawn)

@@ -129,6 +129,19 @@ def transfer_largest_holding(director, artwork_id, log):
     wait_for(lambda: all(f"you hold {it}." in open(log).read() for it in ("none", "120,000 shares")))
 
 
+def payments_of(director, artwork_id):
+    return director.call("artworks/one", id=artwork_id)["offer"]["payments"]
+
+
+def collect(director, artwork_id):
+    """Calls for payment, and records all of it."""
+    deadline = f"{datetime.now(timezone.utc) + timedelta(days=90):%Y-%m-%dT%H:%M:%SZ}"
+    director.call("payments/call", seen=payments_of(director, artwork_id)["revision"], deadline=deadline)
+    for due in payments_of(director, artwork_id)["dues"]:
+        seen = payments_of(director, artwork_id)["revision"]
+        director.call("payments/receive", seen=seen, payer=due["payer"], amount=str(due["left"]))
+
+
 def play(log):
     director = signed_in("director@example.com")
     for number in range(50):
@@ -154,6 +167,7 @@ def play(log):
         taken = pool.map(lambda it: try_pledge(it, {**seen, "vote": "keep"}, 40_000), owners[26:])
     assert sum(taken) == 13
 
+    collect(director, artwork_id)
     director.call("offers/close", artwork_id=artwork_id, number=1, outcome="bought_out")
     held = [owner["shares"] for owner in director.call("artworks/one", id=artwork_id)["owners"]]
     assert held == [60_000] * 13 + [20_000] * 11

@@ -3,6 +3,9 @@ import calls
 import server/store
 import ../../share/limits { max_owners, max_shares }
 import ./artwork_v1 { ArtworkV1 }
+import ./debts
+import ./debts { Debt }
+import ./dues
 import ./offer { Move, Offer, Outcome, PaymentStep, Stake, shares_offered }
 import ./rules
 import ./shares { Holdings, Shares }
@@ -21,8 +24,14 @@ pub type Caption = Text where it.char_count() <= 120, "Keep this to 120 characte
 pub data Label { title: Title, artist: Artist, year: Caption = "", medium: Caption = "" }
 
 // `label` is the artwork's when the offer was entered, since it can't be edited until that's
-// closed.
-pub data ClosedOffer { offer: Offer, label: Label, outcome: Outcome, closed_at: Moment }
+// closed. One that was closed before payments were tracked has no `debts`.
+pub data ClosedOffer {
+  offer: Offer,
+  label: Label,
+  outcome: Outcome,
+  closed_at: Moment,
+  debts: List<Debt> = [],
+}
 
 pub data Transfer { from_id: Text, to_id: Text, shares: Shares, at: Moment }
 
@@ -186,9 +195,10 @@ pub fn Artwork.close_offer(edit self, number: Int, outcome: Outcome, now: Moment
     every user_id: Text { rules.all_hold(old self, self, user_id, now) }
   }
 
-  // The director can always record what the owners decided.
+  // The director can always record what the owners decided, once it's been paid for.
   claim if old @offer is some(open)
       and open.stage(now) == :decided(outcome)
+      and dues.standing(open, now) is :not_due | :paid
       and number == (old self).offer_number() {
     succeeds
   }
@@ -208,9 +218,19 @@ pub fn Artwork.close_offer(edit self, number: Int, outcome: Outcome, now: Moment
 
   offer = @open_offer(number)
   check_outcome(offer, outcome, now)
+  if dues.standing(offer, now) is not :not_due | :paid {
+    fail calls.invalid("That can't be recorded until it's been called for and paid in full.")
+  }
+
   @offer = none
   if outcome == :bought_out { @holdings = holdings_after_buyout(offer) }
-  @closed_offers.push(ClosedOffer { offer, label: @label, outcome, closed_at: now })
+  @closed_offers.push(ClosedOffer {
+    offer,
+    label: @label,
+    outcome,
+    closed_at: now,
+    debts: debts.debts(offer, outcome),
+  })
 }
 
 fn check_outcome(offer: Offer, outcome: Outcome, now: Moment) {

@@ -1,4 +1,4 @@
-import ./offer { holdings_of, opening, terms_at, voted, week }
+import ./offer { holdings_of, opening, paid_up, terms_at, voted, week }
 import ./payouts
 
 pub fn owned(counts: [Shares]) -> Artwork {
@@ -14,7 +14,7 @@ test "a buyout moves the sellers' shares to those who pledged" {
   var offer = voted([40, 25, 20, 10, 5], "sksk-")
   offer.pledge("b", 45, opening + week)
   offer.pledge("e", 15, opening + week)
-  var artwork = under_offer(offer)
+  var artwork = under_offer(paid_up(offer, now: opening + week))
   artwork.close_offer(1, :bought_out, opening + week)
   expect artwork.holdings.map((id, count) => "{id} {count}") == ["b 70", "d 10", "e 20"]
   expect artwork.offer is none and not artwork.is_sold()
@@ -27,7 +27,7 @@ test "a buyout moves the sellers' shares to those who pledged" {
 test "pledges that fall short lapse, and a sold artwork gets no more offers" {
   var offer = voted([60, 40], "sk")
   offer.pledge("b", 59, opening)
-  var artwork = under_offer(offer)
+  var artwork = under_offer(paid_up(offer, now: opening + week * 2))
   artwork.close_offer(1, :sold, opening + week * 2)
   expect artwork.is_sold() and artwork.holdings == holdings_of([60, 40])
   expect artwork.enter_offer(terms_at(2_000), opening) fails e
@@ -41,7 +41,7 @@ test "an artwork has one offer at a time" {
 
 fn possible_outcomes(offer: Offer, now: Moment) -> List<Outcome> {
   Outcome.all.filter(outcome => {
-    var artwork = under_offer(offer)
+    var artwork = under_offer(paid_up(offer, now: now))
     not (artwork.close_offer(1, outcome, now) fails _)
   })
 }
@@ -99,6 +99,7 @@ fn keep_from_sale(edit artwork: Artwork, keeper_ids: [Text]) {
   expect offer.stakes.keys() == ids
   if offer.stage(opening) != :buyout { return artwork.close_offer(number, :declined, opening) }
   artwork.answer(number, buyer_id, :pledge(offer.uncovered()), opening)
+  artwork.offer = paid_up(artwork.open_offer(number))
   artwork.close_offer(number, :bought_out, opening)
 }
 

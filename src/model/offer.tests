@@ -134,3 +134,14 @@ test "putting the clock back doesn't reopen voting or pledging under a call" {
   offer.call_for_payment(opening + week * 4, opening + week * 2)
   expect offer.stage(each(opening, opening + week)) == :decided(:sold)
 }
+
+// The offer once its sale or buyout has been called for and paid. Any other is left as it is.
+pub fn paid_up(take offer: Offer, now: Moment = opening) -> Offer {
+  if offer.stage(now) is not :decided(:sold | :bought_out) { return offer }
+  offer.call_for_payment(now + week, now)
+  for due in dues.dues(offer).filter(it => it.left() > 0) {
+    offer.receive(due.payer, Amount(due.left()), now)
+  }
+
+  offer
+}

@@ -19,6 +19,8 @@ pub spec fn all_hold(was: Artwork, now: Artwork, user_id: Str, at: Moment) -> Bo
     and records_payment(was, now, at)
     and keeps_history(was, now)
     and closes_rightly(was, now, at)
+    and closes_paid(was, now)
+    and balances(was, now)
     and records_transfer(was, now)
     and has_true_times(was, now, at)
     and keeps_order(was, now)
@@ -177,6 +179,24 @@ fn moves_right_shares(was: Artwork, now: Artwork, closed: ClosedOffer) -> Bool {
   })
 }
 
+// No buyout moves shares, and nothing is recorded as sold, until it's been called for and paid.
+pub fn closes_paid(was: Artwork, now: Artwork) -> Bool {
+  closed = just_closed(was, now) else return true
+  closed.outcome is not :sold | :bought_out
+    or (closed.offer.payments.call is not none and is_paid_in_full(closed.offer))
+}
+
+// An offer closes owing just what it has received. `keeps_history` holds both sides after that.
+pub fn balances(was: Artwork, now: Artwork) -> Bool {
+  closed = just_closed(was, now) else return true
+  closed.debts.sum(debt => debt.amount.units) == closed.offer.payments.receipts.sum(cents_in)
+    and closed.debts.all(debt => debt.paid_at is none)
+}
+
+fn just_closed(was: Artwork, now: Artwork) -> ClosedOffer? {
+  if was.offer is none or now.offer is not none { none } else { now.closed_offers.last() }
+}
+
 // Between offers, shares move only as a transfer that's added to the history says.
 pub fn records_transfer(was: Artwork, now: Artwork) -> Bool {
   if now.transfers == was.transfers { return was.offer is not none or now.holdings == was.holdings }
@@ -277,6 +297,11 @@ fn on_sale(offer: Offer) -> Int {
 }
 
 fn pledged_for(offer: Offer) -> Int { offer.stakes.values().sum(stake => stake.pledged) }
+
+fn is_paid_in_full(offer: Offer) -> Bool {
+  cents_unpaid(offer, :buyer) <= 0
+    and offer.stakes.all((id, _) => cents_unpaid(offer, :owner(id)) <= 0)
+}
 
 // What a sale or a buyout charges this payer, less their receipts. It may be negative. The costs
 // come from payouts.stet, whose claims say what they are.
