@@ -100,6 +100,7 @@ fn try_directing(outsider: Collector) {
     Server.payments.call(seen, Clock.now()),
     Server.payments.receive(seen, :buyer, 1),
     Server.payments.void(seen, 0),
+    Server.payments.pay_out("", 1, 0),
   ] {
     _ = outsider.client.post_call(call)
   }
@@ -187,6 +188,7 @@ fn set_up_small_group(name: Str) -> Customer {
   study.void(0)
   study.receive(ann.party(), 600)
   study.close(:bought_out)
+  study.pay_out(0)
   study.transfer(ann.id, bo.id, 3)
   study.set_disabled(collector("left-{name}"), true)
 

@@ -184,6 +184,10 @@ pub fn Gallery.complete(self, outcome: Outcome) {
   @close(outcome)
 }
 
+pub fn Gallery.pay_out(self, index: Int, number: Int = 1) {
+  @director.send(Server.payments.pay_out(@artwork_id, number, index))
+}
+
 // What the gallery still owes from that offer.
 pub fn Gallery.debts(self, number: Int = 1) -> List<Text> {
   lines = @director.send(Server.statements.one(@artwork_id, number)).debts

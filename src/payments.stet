@@ -33,6 +33,20 @@ export mutation void(staff: Staff, edit db: State, edit tx: Tx, seen: Seen<Revis
   record(staff, edit db, edit tx, seen, :void(index))
 }
 
+// A debt never changes until it's paid, so a screen that shows it unpaid is up to date.
+export mutation pay_out(
+  staff: Staff,
+  edit db: State,
+  edit tx: Tx,
+  artwork_id: Text,
+  number: Int,
+  index: Int,
+) {
+  var artwork = access.artwork(db, User.of_staff(staff), artwork_id)
+  artwork.pay_out(number, index, tx.now)
+  db.save_artwork(artwork_id, artwork)
+}
+
 fn record(staff: Staff, edit db: State, edit tx: Tx, seen: Seen<Revision>, step: PaymentStep) {
   id = seen.value.artwork_id
   var artwork = access.artwork(db, User.of_staff(staff), id)

@@ -2,7 +2,9 @@
 import tasks
 import server/scenarios
 import server/scenarios { anonymous, day, move_clock, power_loss, start }
-import ./gallery { covered_gallery, gallery_in_buyout, gallery_in_sale, gallery_with_offer }
+import ./gallery {
+  covered_gallery, gallery_in_buyout, gallery_in_sale, gallery_with_offer, terms_for,
+}
 import ./main { play }
 import ./offers
 import ./people { invited }
@@ -34,6 +36,14 @@ test "a sale is recorded once the buyer has paid just the price, which the owner
       "Cy proceeds 50000.00",
       "Di proceeds 37500.00",
     ]
+
+    gallery.pay_out(0)
+    expect gallery.debts()
+      == ["Bo proceeds 62500.00", "Cy proceeds 50000.00", "Di proceeds 37500.00"]
+    expect gallery.pay_out(0) fails e and e.message == "That has already been marked as paid."
+    for (index, number) in [(-1, 1), (4, 1), (0, 0), (0, 2), (0, Int.min_value())] {
+      expect gallery.pay_out(index, number: number) fails e and e.kind is :invalid
+    }
   })
 }
 
@@ -122,6 +132,7 @@ test "only a director records a step of a payment" with scenarios {
       Server.payments.call(seen, Clock.now() + day * 14),
       Server.payments.receive(seen, gallery.bo.party(), 5),
       Server.payments.void(seen, 0),
+      Server.payments.pay_out(gallery.artwork_id, 1, 0),
     ] {
       expect anonymous().send(step) fails e and e.kind is :signed_out
       expect gallery.bo.client.send(step) fails e and e.kind is :forbidden
@@ -141,5 +152,25 @@ test "a buyout that's recorded as a receipt is voided is either paid for or stil
     is_open = closed.contains("paid in full")
     expect voided.contains("That offer has been closed.") == not is_open
     expect gallery.holdings()[0] == if is_open { "Ann 40" } else { "Bo 65" }
+  })
+}
+
+test "a seller is paid out once, whatever has since happened to the artwork or to them"
+    with scenarios {
+  play(() => {
+    gallery = covered_gallery()
+    gallery.complete(:bought_out)
+    gallery.set_disabled(gallery.cy, true)
+    gallery.transfer(gallery.di.id, gallery.bo.id, 35)
+    gallery.director.send(Server.offers.enter(gallery.artwork_id, terms_for(10)))
+    gallery.vote(gallery.bo, :sell)
+    gallery.complete(:sold)
+
+    directors = [gallery.director, invited("Eve", :director).0]
+    paying = Server.payments.pay_out(gallery.artwork_id, 1, 1)
+    replies = simulate(only: [], () => tasks.map_index(2, i => directors[i].post_call(paying)))
+    expect replies.count(it => it.contains("already been marked as paid")) == 1
+    expect gallery.debts() == ["Ann proceeds 100000.00"]
+    expect gallery.debts(number: 2) == ["Bo proceeds 10.00"]
   })
 }

@@ -179,7 +179,7 @@ fn guard_edits(before: State, after: State, edit tx: saved_state.Tx) {
   )
   tx.guard_rule(
     "the history of offers is never rewritten",
-    all_edits(before, after, rules.keeps_history),
+    all_edits(before, after, (was, now) => rules.keeps_history(was, now, at)),
   )
   tx.guard_rule(
     "an outcome follows from the votes and pledges",

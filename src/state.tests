@@ -475,3 +475,26 @@ test "an offer closes owing just what it has received" {
   expect broken_rule("director", under_offer(offer), closed)
     == "an offer closes owing just what it has received"
 }
+
+test "a director marks a debt as paid, whole, once and for good" {
+  owing = closed_as(paid_up(voted([6, 4], "ss")), :sold)
+  var paid = copy owing
+  paid.closed_offers[0].debts[0].paid_at = opening
+  expect broken_rule("director", owing, paid) is none
+  expect broken_rule("a", owing, paid) == "only a director keeps the register and records offers"
+
+  rule = "the history of offers is never rewritten"
+  expect broken_rule("director", owing, paid, at: opening + 1ms) == rule
+  expect broken_rule("director", paid, owing) == rule
+
+  debt = paid.closed_offers[0].debts[0]
+  for debts in [List<Debt>(), [Debt { ..debt, amount: 1 }], [Debt { ..debt, payee: :buyer }]] {
+    var changed = copy owing
+    changed.closed_offers[0].debts = debts
+    expect broken_rule("director", owing, changed) == rule
+  }
+
+  var paid_again = copy owing
+  paid_again.closed_offers[0].debts[0].paid_at = opening + 1ms
+  expect broken_rule("director", paid, paid_again, at: opening + 1ms) == rule
+}

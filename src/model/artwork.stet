@@ -248,6 +248,19 @@ fn check_outcome(offer: Offer, outcome: Outcome, now: Moment) {
   fail calls.invalid(reason)
 }
 
+// Marks a closed offer's debt as paid, whatever has since happened to the artwork.
+pub fn Artwork.pay_out(edit self, number: Int, index: Int, now: Moment) {
+  claim if succeeds {
+    every user_id: Text { rules.all_hold(old self, self, user_id, now) }
+  }
+
+  missing = calls.invalid("The gallery owes no such amount.")
+  if number < 1 or number > @closed_offers.size { fail missing }
+  debt = @closed_offers[number - 1].debts.get(index) else fail missing
+  if debt.paid_at is not none { fail calls.invalid("That has already been marked as paid.") }
+  @closed_offers[number - 1].debts[index] = Debt { ..debt, paid_at: now }
+}
+
 spec fn shares_after_buyout(stake: Stake) -> Int {
   stake.shares + stake.pledged - shares_offered(stake)
 }

@@ -2,6 +2,7 @@
 // of every change. They're written apart from the code that makes the changes, so that they can
 // catch its slips.
 import ./artwork { Artwork, ClosedOffer, Transfer }
+import ./debts { Debt }
 import ./offer { Offer, Stake }
 import ./payment { Party, Payments, Receipt }
 import ./payouts
@@ -17,7 +18,7 @@ pub spec fn all_hold(was: Artwork, now: Artwork, user_id: Str, at: Moment) -> Bo
     and allows_time(was, now, at)
     and changes_own_answer(was, now, user_id, at)
     and records_payment(was, now, at)
-    and keeps_history(was, now)
+    and keeps_history(was, now, at)
     and closes_rightly(was, now, at)
     and closes_paid(was, now)
     and balances(was, now)
@@ -138,13 +139,25 @@ fn is_void(was: Payments, now: Payments, at: Moment) -> Bool {
     }
 }
 
-// An offer ends only by being added to the history as it stood, and nothing else changes that.
-pub fn keeps_history(was: Artwork, now: Artwork) -> Bool {
-  if was.offer is none or now.offer is not none { return now.closed_offers == was.closed_offers }
+// An offer ends only by being added to the history as it stood. After that, all that can happen is
+// that its debts are marked as paid.
+pub fn keeps_history(was: Artwork, now: Artwork, at: Moment) -> Bool {
+  if was.offer is none or now.offer is not none {
+    return now.closed_offers.size == was.closed_offers.size
+      and every i, closed in was.closed_offers { only_pays_out(closed, now.closed_offers[i], at) }
+  }
 
   now.closed_offers.last() is some(closed)
     and was.offer == closed.offer
     and now.closed_offers[..now.closed_offers.size - 1] == was.closed_offers
+}
+
+fn only_pays_out(was: ClosedOffer, now: ClosedOffer, at: Moment) -> Bool {
+  now == was or (was == ClosedOffer { ..now, debts: was.debts }
+    and now.debts.size == was.debts.size
+    and every i, debt in was.debts {
+      now.debts[i] == debt or (debt.paid_at is none and now.debts[i] == Debt { ..debt, paid_at: at })
+    })
 }
 
 pub fn closes_rightly(was: Artwork, now: Artwork, at: Moment) -> Bool {
