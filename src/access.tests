@@ -100,6 +100,7 @@ fn try_directing(outsider: Collector) {
     Server.payments.call(seen, Clock.now()),
     Server.payments.receive(seen, :buyer, 1),
     Server.payments.void(seen, 0),
+    Server.payments.declare_default(seen),
     Server.payments.pay_out("", 1, 0),
   ] {
     _ = outsider.client.post_call(call)

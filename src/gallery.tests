@@ -2,7 +2,7 @@
 import calls { Edit, Seen }
 import test_tabs { BrowserTab, css }
 import time
-import server/scenarios { TestClient, day }
+import server/scenarios { TestClient, day, move_clock }
 import ./account { signed_in }
 import ./model/artwork { Label }
 import ./answers { Answer }
@@ -169,6 +169,16 @@ pub fn Gallery.receive(self, payer: Party, amount: Amount) {
 
 pub fn Gallery.void(self, index: Int) {
   @director.send(Server.payments.void(@seen_payments(), index))
+}
+
+pub fn Gallery.declare_default(self) {
+  @director.send(Server.payments.declare_default(@seen_payments()))
+}
+
+// Moves the clock to the deadline of the call that stands, or to this long before it.
+pub fn Gallery.reach_deadline(self, early: Duration = 0s) {
+  call = @offer().payments.call else panic("no call stands")
+  move_clock(call.deadline - early - Clock.now())
 }
 
 // Calls for payment, and records all of it.

@@ -87,6 +87,7 @@ pub fn offer_closed(edit db: State, edit tx: Tx, artwork_id: Str, artwork: Artwo
     :bought_out => "The keepers of {title} have bought out the sellers"
     :declined => "The offer for {title} has been declined"
     :withdrawn => "The offer for {title} has been withdrawn"
+    :fell_through => "The sale of {title} has fallen through, since the buyer defaulted"
   }
 
   (text, statement) = ("Your statement says what that means for you.", artwork.closed_offers.size)

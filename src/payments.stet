@@ -5,6 +5,7 @@ import ./access
 import ./model/artwork { Artwork }
 import ./model/offer { PaymentStep }
 import ./model/payment { Amount, Party }
+import ./notices
 import ./payment_reports { Revision }
 import ./state { State }
 
@@ -31,6 +32,15 @@ export mutation receive(
 
 export mutation void(staff: Staff, edit db: State, edit tx: Tx, seen: Seen<Revision>, index: Int) {
   record(staff, edit db, edit tx, seen, :void(index))
+}
+
+export mutation declare_default(staff: Staff, edit db: State, edit tx: Tx, seen: Seen<Revision>) {
+  id = seen.value.artwork_id
+  var artwork = access.artwork(db, User.of_staff(staff), id)
+  check_up_to_date(seen, artwork)
+  artwork.declare_default(seen.value.offer_number, tx.now)
+  notices.offer_closed(edit db, edit tx, id, artwork)
+  db.save_artwork(id, artwork)
 }
 
 // A debt never changes until it's paid, so a screen that shows it unpaid is up to date.

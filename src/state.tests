@@ -498,3 +498,18 @@ test "a director marks a debt as paid, whole, once and for good" {
   paid_again.closed_offers[0].debts[0].paid_at = opening + 1ms
   expect broken_rule("director", paid, paid_again, at: opening + 1ms) == rule
 }
+
+fn falling_through(offer: Offer, at: Moment) -> Text? {
+  broken_rule("director", under_offer(offer), closed_as(offer, :fell_through, at: at), at: at)
+}
+
+test "a sale falls through only from its call's deadline, and if the buyer isn't paid up" {
+  sale = voted([6, 4], "ss")
+  receipts: List<Receipt> = [Receipt { payer: :buyer, amount: 999.99, at: opening }]
+  short = with_payments(sale, Payments { call, receipts })
+  expect falling_through(short, call.deadline) is none
+  expect falling_through(short, call.deadline - 1ms) == right_outcome
+  for offer in [sale, paid_up(sale), with_payments(covered(), Payments { call })] {
+    expect falling_through(offer, call.deadline) == right_outcome
+  }
+}

@@ -4,6 +4,7 @@ import widgets/dialog
 import ../../src/model/offer { Outcome }
 import ../../src/offers
 import ../../src/reports { Report }
+import ./words
 
 // This isn't in the button's view, since that goes as soon as the offer is closed.
 action close(artwork_id: Text, number: Int, outcome: Outcome) {
@@ -26,16 +27,16 @@ pub view CloseButton(offer: Report, outcome: Outcome) {
   </div>
 }
 
-table command(outcome: Outcome) -> Str {
+table command(outcome: Outcome) -> Text {
   :sold       => "Record the sale"
   :bought_out => "Record the buyout"
-  :declined   => "Record the offer as declined"
   :withdrawn  => "Withdraw the offer"
+  else => "Record the offer as {words.outcome(outcome).lower_ascii()}"
 }
 
 table consequence(outcome: Outcome) -> Str {
   :sold       => "The artwork will be marked as sold."
   :bought_out => "The sellers' shares will pass to the keepers who pledged."
-  :declined   => "Everyone keeps their shares."
+  :declined or :fell_through => "Everyone keeps their shares."
   :withdrawn  => "The votes so far won't count, and everyone keeps their shares."
 }

@@ -89,5 +89,5 @@ fn cover_headline(offer: Report) -> Text {
 
 // Whether the keepers have, or had, a sale to stop.
 pub fn has_buyout(offer: Report) -> Bool {
-  offer.stage is :buyout | :decided(:sold | :bought_out) and offer.tally.selling < offer.tally.total
+  offer.stage is :buyout | :decided(:sold | :bought_out | :fell_through) and offer.tally.selling < offer.tally.total
 }

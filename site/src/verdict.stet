@@ -19,6 +19,7 @@ fn summary(offer: Report, outcome: Outcome) -> Text {
     :bought_out => "The keepers have stopped the sale"
     :declined => "The owners have declined the offer"
     :withdrawn => "The offer was withdrawn before voting ended"
+    :fell_through => "The sale fell through, since {offer.terms.buyer} didn't pay in full"
   }
 }
 

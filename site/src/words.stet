@@ -54,4 +54,5 @@ pub table outcome(result: Outcome) -> Str {
   :bought_out => "Bought out"
   :declined   => "Declined"
   :withdrawn  => "Withdrawn"
+  :fell_through => "Fell through"
 }

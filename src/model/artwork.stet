@@ -6,6 +6,7 @@ import ./artwork_v1 { ArtworkV1 }
 import ./debts
 import ./debts { Debt }
 import ./dues
+import ./dues { Standing }
 import ./offer { Move, Offer, Outcome, PaymentStep, Stake, shares_offered }
 import ./rules
 import ./shares { Holdings, Shares }
@@ -222,6 +223,29 @@ pub fn Artwork.close_offer(edit self, number: Int, outcome: Outcome, now: Moment
     fail calls.invalid("That can't be recorded until it's been called for and paid in full.")
   }
 
+  @add_to_history(offer, outcome, now)
+}
+
+// Ends the call that stands. If it's the buyer who hasn't paid, that closes the offer.
+pub fn Artwork.declare_default(edit self, number: Int, now: Moment) {
+  claim if succeeds {
+    every user_id: Text { rules.all_hold(old self, self, user_id, now) }
+  }
+
+  offer = @open_offer(number)
+  if why_no_default(dues.standing(offer, now)) is some(reason) { fail calls.invalid(reason) }
+  if offer.uncovered() == 0 { fail calls.invalid("Only a buyer can be put in default.") }
+  @add_to_history(offer, :fell_through, now)
+}
+
+table why_no_default(standing: Standing) -> Str? {
+  :overdue             => none
+  :awaited             => "Nobody can be put in default before the call's deadline."
+  :paid                => "The call has been paid in full, so nobody is in default."
+  :not_due or :to_call => "No call for payment stands, so nobody is in default."
+}
+
+fn Artwork.add_to_history(edit self, offer: Offer, outcome: Outcome, now: Moment) {
   @offer = none
   if outcome == :bought_out { @holdings = holdings_after_buyout(offer) }
   @closed_offers.push(ClosedOffer {

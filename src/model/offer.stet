@@ -9,7 +9,7 @@ import ./shares { Holdings, Pledge, Shares }
 import ./terms { Terms }
 
 pub type Vote = sell | keep
-pub type Outcome = sold | bought_out | declined | withdrawn
+pub type Outcome = sold | bought_out | declined | withdrawn | fell_through
 
 // An offer that's decided waits for the director to record its outcome.
 pub type Stage = voting | buyout | decided(Outcome)
@@ -90,7 +90,7 @@ pub fn Offer.stage(self, now: Moment) -> Stage {
 
   // Half the shares or fewer end the offer with the vote.
   claim if result != :voting { (result == :decided(:declined)) == (sellers <= others) }
-  claim result != :decided(:withdrawn)
+  claim result is not :decided(:withdrawn | :fell_through)
 
   // Nobody can change their vote under a keeper who has answered.
   claim if result == :voting {

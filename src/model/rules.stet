@@ -179,6 +179,7 @@ fn has_right_outcome(closed: ClosedOffer, at: Moment) -> Bool {
     :declined => not has_majority(offer)
     :bought_out => has_majority(offer) and is_covered(offer)
     :sold => has_majority(offer) and not is_covered(offer) and have_had_chance(offer, at)
+    :fell_through => has_majority(offer) and is_past_deadline(offer, at) and cents_unpaid(offer, :buyer) > 0
   }
 }
 
@@ -310,6 +311,10 @@ fn on_sale(offer: Offer) -> Int {
 }
 
 fn pledged_for(offer: Offer) -> Int { offer.stakes.values().sum(stake => stake.pledged) }
+
+fn is_past_deadline(offer: Offer, at: Moment) -> Bool {
+  offer.payments.call is some(call) and at >= call.deadline
+}
 
 fn is_paid_in_full(offer: Offer) -> Bool {
   cents_unpaid(offer, :buyer) <= 0
