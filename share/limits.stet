@@ -10,3 +10,6 @@ pub const longest_offer = 24h * 366
 // How long a call for payment may allow.
 pub const shortest_call = 24h * 7
 pub const longest_call = 24h * 90
+
+// The least time for which a default reopens a buyout.
+pub const shortest_reopening = 24h * 7

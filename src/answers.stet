@@ -25,11 +25,13 @@ export mutation vote(user: User, edit db: State, edit tx: Tx, seen: Seen<Answer>
 export mutation pledge(user: User, edit db: State, edit tx: Tx, seen: Seen<Answer>, count: Pledge) {
   claim if succeeds { saved_stake(db, seen.value, tx.user_id)?.pledged == count }
 
-  // A keeper's pledge that fits is never turned away.
+  // A keeper's pledge that fits is never turned away, unless a default rules it out.
   claim if offer_as_seen(old db, user, tx, seen.value) is some(open)
       and open.stage(tx.now) == :buyout
       and seen.value.vote != :sell
-      and count <= open.uncovered() + seen.value.pledged {
+      and saved_stake(old db, seen.value, user.id) is some(own)
+      and not own.has_defaulted
+      and own.least_pledge <= count <= open.uncovered() + seen.value.pledged {
     succeeds
   }
 

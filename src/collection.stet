@@ -61,7 +61,7 @@ fn task(offer: Offer, stage: Stage, user: User) -> Task? {
     return if stake.vote is none { :vote } else { none }
   }
 
-  if stake.is_seller() or stake.has_passed { none } else { :pledge }
+  if stake.may_yet_pledge() { :pledge } else { none }
 }
 
 // A time when the keepers took over this user's shares.

@@ -99,6 +99,16 @@ pub fn covered_gallery() -> Gallery {
   gallery
 }
 
+// Bo has paid for that in full and Di only $10,000, and the call's deadline has come.
+pub fn overdue_gallery() -> Gallery {
+  gallery = covered_gallery()
+  gallery.call()
+  gallery.receive(gallery.bo.party(), 100_000)
+  gallery.receive(gallery.di.party(), 10_000)
+  gallery.reach_deadline()
+  gallery
+}
+
 pub fn Gallery.offer(self) -> Report {
   @director.send(Server.artworks.one(@artwork_id)).offer else panic("no offer is open")
 }

@@ -20,12 +20,12 @@ export mutation enter(staff: Staff, edit db: State, edit tx: Tx, artwork_id: Tex
 
   var artwork = access.artwork(db, User.of_staff(staff), artwork_id)
   artwork.enter_offer(terms, tx.now)
-  check_owners_enabled(db, tx, artwork.holdings.keys())
+  check_owners_enabled(db, tx, artwork.holdings.keys(), "Every owner has to be able to vote.")
   notices.offer_entered(edit tx, artwork_id, artwork)
   db.save_artwork(artwork_id, artwork)
 }
 
-fn check_owners_enabled(db: State, tx: Tx, owner_ids: [Text]) {
+pub fn check_owners_enabled(db: State, tx: Tx, owner_ids: [Text], why: Str) {
   var disabled = List<Text>()
   for id in owner_ids {
     if tx.members.get(id) is some(owner) and owner.disabled {
@@ -34,7 +34,7 @@ fn check_owners_enabled(db: State, tx: Tx, owner_ids: [Text]) {
   }
 
   if not disabled.is_empty() {
-    fail calls.invalid("Every owner has to be able to vote. First enable {disabled.join(" and ")}.")
+    fail calls.invalid("{why} First enable {disabled.join(" and ")}.")
   }
 }
 

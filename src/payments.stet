@@ -6,6 +6,7 @@ import ./model/artwork { Artwork }
 import ./model/offer { PaymentStep }
 import ./model/payment { Amount, Party }
 import ./notices
+import ./offers
 import ./payment_reports { Revision }
 import ./state { State }
 
@@ -39,7 +40,12 @@ export mutation declare_default(staff: Staff, edit db: State, edit tx: Tx, seen:
   var artwork = access.artwork(db, User.of_staff(staff), id)
   check_up_to_date(seen, artwork)
   artwork.declare_default(seen.value.offer_number, tx.now)
-  notices.offer_closed(edit db, edit tx, id, artwork)
+  if artwork.offer?.stage(tx.now) == :buyout {
+    why = "This would reopen the buyout, so every owner has to be able to sign in."
+    offers.check_owners_enabled(db, tx, artwork.holdings.keys(), why)
+  }
+
+  if artwork.offer is none { notices.offer_closed(edit db, edit tx, id, artwork) }
   db.save_artwork(id, artwork)
 }
 

@@ -21,6 +21,8 @@ pub data Line {
   vote: Vote?,
   pledged: Int,
   has_passed: Bool,
+  least_pledge: Int,
+  has_defaulted: Bool,
   proceeds: Money,
   cost: Money,
 }
@@ -30,7 +32,7 @@ pub Line is fields.Fields
 // These count shares. `majority` is the fewest that can sell the artwork.
 pub data Tally { total: Int, majority: Int, selling: Int, keeping: Int, unvoted: Int }
 
-pub data Buyout { covered: Int, uncovered: Int, owed: Money, still_to_raise: Money }
+pub data Buyout { ends: Moment, covered: Int, uncovered: Int, owed: Money, still_to_raise: Money }
 
 pub data Report {
   artwork_id: Text,
@@ -55,6 +57,7 @@ pub spec fn Report.shows(self, names: Names, reader_id: Str, offer: Offer) -> Bo
     and @entered_at == offer.entered_at
     and counts_votes(@tally, offer)
     and lists_owners(@lines, names, reader_id, offer)
+    and @buyout.ends == offer.pledging_ends()
     and @buyout.covered == offer.stakes.values().sum(it => it.pledged)
     and @buyout.uncovered == @tally.selling - @buyout.covered
     and @buyout.owed.units == @lines.sum(owed_for)
@@ -86,6 +89,7 @@ spec fn is_own_line(line: Line, names: Names, reader_id: Str, offer: Offer) -> B
     and offer.stakes.get(line.id) is some(own)
     and (line.shares, line.vote) == (own.shares, own.vote)
     and (line.pledged, line.has_passed) == (own.pledged, own.has_passed)
+    and (line.least_pledge, line.has_defaulted) == (own.least_pledge, own.has_defaulted)
     and rounding(line.proceeds, offer.terms.price, own.shares, offer.total()) < offer.total()
 }
 
@@ -124,6 +128,7 @@ pub fn report(
     stage,
     tally: tally(offer),
     buyout: Buyout {
+      ends: offer.pledging_ends(),
       covered: offer.covered(),
       uncovered: offer.uncovered(),
       owed: payouts.owed_to_sellers(offer),
@@ -168,7 +173,7 @@ fn lines_in_order(names: Names, reader_id: Str, offer: Offer) -> List<Line> {
   (proceeds, costs) = (payouts.proceeds(offer), payouts.costs(offer).by_owner)
   (ids, stakes) = (offer.stakes.keys(), offer.stakes.values())
   found = List.filled_by(ids.size, i => {
-    Stake { shares, vote, pledged, has_passed } = stakes[i]
+    Stake { shares, vote, pledged, has_passed, least_pledge, has_defaulted } = stakes[i]
     Line {
       id: ids[i],
       name: names.get(ids[i]) else "",
@@ -177,6 +182,8 @@ fn lines_in_order(names: Names, reader_id: Str, offer: Offer) -> List<Line> {
       vote,
       pledged,
       has_passed,
+      least_pledge,
+      has_defaulted,
       proceeds: proceeds[i],
       cost: costs[i],
     }

@@ -160,7 +160,7 @@ fn guard_edits(before: State, after: State, edit tx: saved_state.Tx) {
     all_edits(before, after, rules.opens_fairly),
   )
   tx.guard_rule(
-    "no offer is entered while an owner is disabled",
+    "no offer is entered, or buyout reopened, while an owner is disabled",
     all_edits(before, after, (was, now) => {
       rules.newly_asked(was, now).all(id => tx.members.get(id)?.disabled != true)
     }),
@@ -176,6 +176,10 @@ fn guard_edits(before: State, after: State, edit tx: saved_state.Tx) {
   tx.guard_rule(
     "payments change only by a call, a receipt or a void that's in order",
     all_edits(before, after, (was, now) => rules.records_payment(was, now, at)),
+  )
+  tx.guard_rule(
+    "a default is of just those keepers who haven't paid by their deadline",
+    all_edits(before, after, (was, now) => rules.defaults_rightly(was, now, at)),
   )
   tx.guard_rule(
     "the history of offers is never rewritten",

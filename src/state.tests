@@ -6,7 +6,7 @@ import ./model/offer {
   Offer, Outcome, Stake, holdings_of, in_reverse, opening, paid_up, terms_at, voted, week,
   with_payments, with_stake,
 }
-import ./model/payment { Amount, Call, Party, Payments, Receipt }
+import ./model/payment { Amount, Call, Default, Party, Payments, Receipt }
 import ./model/debts { Debt }
 import ./model/shares { Shares }
 import ./model/terms { Money, Terms }
@@ -116,6 +116,8 @@ test "an offer is put to all the owners of an unsold artwork" {
   expect broken_rule("director", sold, Artwork { ..sold, offer: fresh }) == rule
 }
 
+const all_enabled = "no offer is entered, or buyout reopened, while an owner is disabled"
+
 test "no offer is entered while an owner is disabled" {
   var tx = saved_state.fake_tx("director", opening, Role.director.rank())
   id = members.add_account(edit tx, "ann", members.no_password(), database).id
@@ -130,7 +132,7 @@ test "no offer is entered while an owner is disabled" {
   after.save_artwork("1", Artwork { ..held, offer: Offer(terms_at(1_000), held.holdings, opening) })
   saved_state.run_rules(before, after, edit tx)
   expect tx.broken_rule.map(error => "{error.text()}")
-    == if is_disabled { some("no offer is entered while an owner is disabled") } else { none }
+    == if is_disabled { some(all_enabled) } else { none }
 }
 
 // The rule that an offer breaks if it's entered at `opening`, with its stages this long.
@@ -512,4 +514,110 @@ test "a sale falls through only from its call's deadline, and if the buyer isn't
   for offer in [sale, paid_up(sale), with_payments(covered(), Payments { call })] {
     expect falling_through(offer, call.deadline) == right_outcome
   }
+}
+
+const right_default = "a default is of just those keepers who haven't paid by their deadline"
+
+// "b" has paid and passed, and "c" is a cent short.
+fn overdue() -> Offer {
+  var offer =
+    with_stake(covered(), "b", Stake { shares: 2, vote: :keep, pledged: 4, has_passed: true })
+  offer.call_for_payment(call.deadline, opening)
+  offer.receive(:owner("b"), 400, opening)
+  offer.receive(:owner("c"), 199.99, opening)
+  offer
+}
+
+fn after_default(take offer: Offer, at: Moment = call.deadline) -> Offer {
+  offer.drop_defaulters(at)
+  offer
+}
+
+fn defaulting(was: Offer, now: Offer, at: Moment = call.deadline) -> Text? {
+  broken_rule("director", under_offer(was), under_offer(now), at: at)
+}
+
+test "no keeper is put in default before their deadline, or when paid up" {
+  (was, now, early) = (overdue(), after_default(overdue()), call.deadline - 1ms)
+  expect defaulting(was, now) is none
+  expect defaulting(was, after_default(was, at: early), at: early) == right_default
+  expect defaulting(was, now, at: call.deadline + 1ms) == right_default
+
+  var paid = copy was
+  paid.receive(:owner("c"), 0.01, opening)
+  expect defaulting(paid, after_default(paid)) == right_default
+  expect defaulting(paid, with_payments(now, Payments {
+    ..now.payments,
+    receipts: paid.payments.receipts,
+  })) == right_default
+}
+
+test "a default takes the whole of each unpaid pledge, holds the others, and changes nothing else" {
+  (was, now) = (overdue(), after_default(overdue()))
+  (b, c) = (now.stake_of("b"), now.stake_of("c"))
+  last = now.payments.defaults[0]
+  for wrong in [
+    with_stake(now, "b", Stake { ..b, least_pledge: 3 }),
+    with_stake(now, "b", Stake { ..b, pledged: 5 }),
+    with_stake(now, "b", Stake { ..b, has_passed: true }),
+    with_stake(now, "b", Stake { ..b, has_defaulted: true }),
+    with_stake(now, "c", Stake { ..c, pledged: 1 }),
+    with_stake(now, "c", Stake { ..c, has_defaulted: false }),
+    with_payments(now, Payments { ..now.payments, call }),
+    with_payments(now, Payments { ..now.payments, receipts: [] }),
+    with_payments(now, Payments { ..now.payments, defaults: [last, last] }),
+    with_payments(now, Payments {
+      ..now.payments,
+      defaults: [Default { ..last, keeper_ids: ["b", "c"] }],
+    }),
+  ] {
+    expect defaulting(was, wrong) == right_default
+  }
+
+  expect defaulting(now, with_payments(now, Payments { ..now.payments, defaults: [] }))
+    == right_default
+}
+
+test "after a default, the other keepers have seven more days to pledge no less" {
+  at = opening + week * 3
+  offer = after_default(overdue(), at: at)
+  (b, c) = (offer.stake_of("b"), offer.stake_of("c"))
+  expect may_pass("b", offer, at + week - 1ms) and not may_pass("b", offer, at + week)
+  expect allowed_outcomes(offer, at + week - 1ms) == []
+  expect allowed_outcomes(offer, at + week) == [:sold]
+  for (id, stake) in [
+    ("b", Stake { ..b, pledged: 3 }),
+    ("b", Stake { ..b, least_pledge: 0 }),
+    ("c", Stake { ..c, pledged: 1 }),
+    ("c", Stake { ..c, has_defaulted: false }),
+  ] {
+    expect broken_rule(id, under_offer(offer), under_offer(with_stake(offer, id, stake)), at: at)
+      == own_answer
+  }
+}
+
+test "no buyout is reopened while an owner is disabled" {
+  var tx = saved_state.fake_tx("director", call.deadline, Role.director.rank())
+  id = members.add_account(edit tx, "ann", members.no_password(), database).id
+  members.disable(edit tx, id, members.allowed_by_app(), database)
+
+  // The disabled owner is the seller. If "b" hasn't paid either, the default makes it a sale.
+  var holdings = holdings_of([2, 2])
+  holdings[id] = 6
+  var offer = Offer(terms_at(1_000), holdings, opening)
+  for owner in holdings.keys() {
+    offer.cast_vote(owner, if owner == id { :sell } else { :keep }, opening)
+  }
+
+  for keeper in ["a", "b"] { offer.pledge(keeper, 3, opening) }
+  offer.call_for_payment(call.deadline, opening)
+  reopens = each(true, false)
+  if reopens { offer.receive(:owner("b"), 300, opening) }
+
+  var before = State {}, after = State {}
+  before.save_artwork("1", Artwork { ..owned([]), holdings, offer })
+  after.save_artwork("1", Artwork { ..owned([]), holdings, offer: after_default(offer) })
+  saved_state.run_rules(before, after, edit tx)
+  expect tx.broken_rule.map(error => "{error.text()}")
+    == if reopens { some(all_enabled) } else { none }
 }

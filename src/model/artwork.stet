@@ -232,10 +232,11 @@ pub fn Artwork.declare_default(edit self, number: Int, now: Moment) {
     every user_id: Text { rules.all_hold(old self, self, user_id, now) }
   }
 
-  offer = @open_offer(number)
+  var offer = @open_offer(number)
   if why_no_default(dues.standing(offer, now)) is some(reason) { fail calls.invalid(reason) }
-  if offer.uncovered() == 0 { fail calls.invalid("Only a buyer can be put in default.") }
-  @add_to_history(offer, :fell_through, now)
+  if offer.uncovered() > 0 { return @add_to_history(offer, :fell_through, now) }
+  offer.drop_defaulters(now)
+  @offer = offer
 }
 
 table why_no_default(standing: Standing) -> Str? {

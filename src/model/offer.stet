@@ -2,9 +2,9 @@
 // keepers may pledge to take over the sellers' shares.
 import calls
 import server/store
-import ../../share/limits { longest_call, max_owners, shortest_call }
+import ../../share/limits { longest_call, max_owners, shortest_call, shortest_reopening }
 import ./dues
-import ./payment { Amount, Call, Party, Payments, Receipt }
+import ./payment { Amount, Call, Default, Party, Payments, Receipt }
 import ./shares { Holdings, Pledge, Shares }
 import ./terms { Terms }
 
@@ -14,11 +14,21 @@ pub type Outcome = sold | bought_out | declined | withdrawn | fell_through
 // An offer that's decided waits for the director to record its outcome.
 pub type Stage = voting | buyout | decided(Outcome)
 
-// One owner's part in an offer. Whoever hasn't voted to sell is a keeper.
-pub data Stake { shares: Shares, vote: Vote? = none, pledged: Pledge = 0, has_passed: Bool = false }
-  where vote != :sell or pledged == 0
+// One owner's part in an offer. Whoever hasn't voted to sell is a keeper. `least_pledge` is what
+// they had pledged when another keeper last defaulted.
+pub data Stake {
+  shares: Shares,
+  vote: Vote? = none,
+  pledged: Pledge = 0,
+  has_passed: Bool = false,
+  least_pledge: Pledge = 0,
+  has_defaulted: Bool = false,
+} where vote != :sell or pledged == 0
 
 pub fn Stake.is_seller(self) -> Bool { @vote == :sell }
+
+// Whether a buyout waits for this owner.
+pub fn Stake.may_yet_pledge(self) -> Bool { not (@is_seller() or @has_passed or @has_defaulted) }
 
 pub fn shares_offered(stake: Stake) -> Int {
   if stake.vote == :sell { stake.shares } else { 0 }
@@ -35,6 +45,8 @@ pub type Offer {
   // offer has to prove this, and it's tested as one is read from the disk.
   claim @stakes.values().sum(it => it.pledged)
     <= @stakes.values().sum(it => if it.vote == :sell { it.shares } else { 0 })
+  // So every receipt has someone to be refunded to.
+  claim every receipt in @payments.receipts { receipt.payer is not :owner(id) or @stakes.has(id) }
 
 pub Offer is store.Row
 
@@ -58,6 +70,19 @@ pub fn Offer.uncovered(self) -> Int { @selling() - @covered() }
 // The fewest shares that are more than half.
 pub fn Offer.majority(self) -> Int { @total() / 2 + 1 }
 
+// The buyout's deadline, which a default may have put off.
+pub fn Offer.pledging_ends(self) -> Moment {
+  claim result >= @terms.pledging_ends
+  claim match @payments.defaults.last() {
+    none => result == @terms.pledging_ends
+    some(last) => result >= last.at + 24h * 7
+      and (result == last.at + 24h * 7 or result == @terms.pledging_ends)
+  }
+
+  last = @payments.defaults.last() else return @terms.pledging_ends
+  max(@terms.pledging_ends, last.at + shortest_reopening)
+}
+
 pub fn Offer.stage(self, now: Moment) -> Stage {
   spec sellers = @stakes.values().sum(it => if it.vote == :sell { it.shares } else { 0 })
   spec others = @stakes.values().sum(it => it.shares) - sellers
@@ -76,16 +101,19 @@ pub fn Offer.stage(self, now: Moment) -> Stage {
 
   // The keepers are asked to pledge only if most shares are for selling, and there's still time.
   claim if result == :buyout {
-    sellers > others and pledges < sellers and now < @terms.pledging_ends
+    sellers > others and pledges < sellers and now < @pledging_ends()
   }
 
-  // And they get all of that time, unless they've all passed. A sale is only called for after that.
-  claim if result == :decided(:sold) and now < @terms.pledging_ends and @payments.call is none {
-    every _, it in @stakes { it.vote == :sell or it.has_passed }
+  // And they get all of that time, unless they've all passed or defaulted. A sale is only called
+  // for after that.
+  claim if result == :decided(:sold) and now < @pledging_ends() and @payments.call is none {
+    every _, it in @stakes { it.vote == :sell or it.has_passed or it.has_defaulted }
   }
 
   claim if result == :buyout {
-    any _, it in @stakes { it.vote != :sell and not it.has_passed }
+    any _, it in @stakes {
+      it.vote != :sell and not it.has_passed and not it.has_defaulted
+    }
   }
 
   // Half the shares or fewer end the offer with the vote.
@@ -99,13 +127,13 @@ pub fn Offer.stage(self, now: Moment) -> Stage {
 
   // Nobody's vote is cut short, and no offer drags on past its deadlines.
   claim if now < @terms.voting_ends
-      and @payments.call is none
+      and not @payments.have_begun()
       and every _, it in @stakes { it.pledged == 0 and not it.has_passed } {
     (result == :voting) == any _, it in @stakes { it.vote is none }
   }
 
   claim if now >= @terms.voting_ends { result != :voting }
-  claim if now >= @terms.voting_ends and now >= @terms.pledging_ends { result is :decided(_) }
+  claim if now >= @terms.voting_ends and now >= @pledging_ends() { result is :decided(_) }
 
   // A call holds the decision that it was made for, even if the server's clock is put back.
   claim if @payments.call is not none { result is :decided(_) }
@@ -115,8 +143,8 @@ pub fn Offer.stage(self, now: Moment) -> Stage {
   if @uncovered() == 0 { return :decided(:bought_out) }
   if @payments.call is not none { return :decided(:sold) }
 
-  has_every_keeper_passed = @stakes.all((_, stake) => stake.is_seller() or stake.has_passed)
-  if now >= @terms.pledging_ends or has_every_keeper_passed { :decided(:sold) } else { :buyout }
+  is_anyone_left = @stakes.any((_, stake) => stake.may_yet_pledge())
+  if now < @pledging_ends() and is_anyone_left { :buyout } else { :decided(:sold) }
 }
 
 // Time can't undo a decision, and no owner may move once there is one.
@@ -126,10 +154,11 @@ pub proof fn decision_is_final(offer: Offer, now: Moment, later: Moment) {
   }
 }
 
-// Once a keeper has answered, voting is over even if the server's clock is put back.
+// Once a keeper has answered or a call has been made, voting is over even if the server's clock is
+// put back.
 fn Offer.is_voting(self, now: Moment) -> Bool {
   now < @terms.voting_ends
-    and @payments.call is none
+    and not @payments.have_begun()
     and @stakes.any((_, stake) => stake.vote is none)
     and @covered() == 0
     and not @stakes.any((_, stake) => stake.has_passed)
@@ -145,7 +174,7 @@ pub fn Offer.cast_vote(edit self, owner_id: Str, vote: Vote, now: Moment) {
 
   stake = @stake_of(owner_id)
   if @stage(now) != :voting { fail calls.invalid("Voting on this offer has ended.") }
-  @stakes[owner_id] = Stake { shares: stake.shares, vote }
+  @stakes[owner_id] = Stake { ..stake, vote }
 }
 
 // Replaces the keeper's pledge, so 0 takes it back.
@@ -154,6 +183,8 @@ pub fn Offer.pledge(edit self, owner_id: Str, count: Pledge, now: Moment) {
   claim succeeds
     == ((old @stakes).get(owner_id) is some(own)
       and own.vote != :sell
+      and not own.has_defaulted
+      and count >= own.least_pledge
       and (old self).stage(now) == :buyout
       and (old self).covered() - own.pledged + count <= (old self).selling())
   claim if succeeds { @stakes.get(owner_id)?.pledged == count }
@@ -166,6 +197,11 @@ pub fn Offer.pledge(edit self, owner_id: Str, count: Pledge, now: Moment) {
   claim never panics
 
   stake = @keeper_in_buyout(owner_id, now)
+  if count < stake.least_pledge {
+    least = stake.least_pledge.with_noun("share", "shares")
+    fail calls.invalid("You had pledged for {least} at the default, and can't pledge for fewer.")
+  }
+
   available = @uncovered() + stake.pledged
   if count > available {
     most = available.with_noun("share", "shares")
@@ -180,6 +216,7 @@ pub fn Offer.set_passed(edit self, owner_id: Str, has_passed: Bool, now: Moment)
   claim succeeds
     == ((old @stakes).get(owner_id) is some(own)
       and own.vote != :sell
+      and not own.has_defaulted
       and (old self).stage(now) == :buyout)
   claim if succeeds {
     @stakes.get(owner_id)?.has_passed == has_passed
@@ -199,6 +236,10 @@ fn Offer.keeper_in_buyout(self, owner_id: Str, now: Moment) -> Stake {
   if why_no_pledges(@stage(now)) is some(reason) { fail calls.invalid(reason) }
   if stake.is_seller() {
     fail calls.forbidden("You voted to sell, so you can't join the buyout.")
+  }
+
+  if stake.has_defaulted {
+    fail calls.forbidden("You defaulted on your pledge, so you can't rejoin this buyout.")
   }
 
   stake
@@ -248,4 +289,22 @@ pub fn Offer.void_receipt(edit self, index: Int, now: Moment) {
   receipt = @payments.receipts.get(index) else fail calls.invalid("There's no such receipt.")
   if receipt.voided_at is not none { fail calls.invalid("That receipt is already void.") }
   @payments.receipts[index] = Receipt { ..receipt, voided_at: now }
+}
+
+// Ends a buyout's call. Whoever hasn't paid in full is out, and the others may cover their shares.
+pub fn Offer.drop_defaulters(edit self, now: Moment) {
+  call = @payments.call else panic("only a call that stands can be overdue")
+  ids = @stakes.keys()
+  keeper_ids = ids.filter(id => dues.owed_by(self, :owner(id)) > 0)
+  for id in ids {
+    stake = @stakes.get(id) else panic("that's one of its keys")
+    @stakes[id] = if keeper_ids.has(id) {
+      Stake { ..stake, has_passed: false, pledged: 0, least_pledge: 0, has_defaulted: true }
+    } else {
+      Stake { ..stake, has_passed: false, least_pledge: stake.pledged }
+    }
+  }
+
+  @payments.call = none
+  @payments.defaults.push(Default { call, at: now, keeper_ids })
 }

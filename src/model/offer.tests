@@ -145,3 +145,36 @@ pub fn paid_up(take offer: Offer, now: Moment = opening) -> Offer {
 
   offer
 }
+
+// "b" has pledged for every share on sale, and defaults at that time. "c" had passed.
+fn reopened(at: Moment) -> Offer {
+  var offer = voted([60, 25, 15], "skk")
+  offer.set_passed("c", true, opening)
+  offer.pledge("b", 60, opening)
+  offer.call_for_payment(opening + week, opening)
+  offer.drop_defaulters(at)
+  offer
+}
+
+test "a default reopens a buyout for seven days or until its own deadline, whichever is later" {
+  late = opening + week * 60
+  var early = Offer {
+    ..reopened(opening + week),
+    terms: Terms { ..terms_at(1_000), pledging_ends: late },
+  }
+
+  for (offer, ends) in [(early, late), (reopened(late), late + week)] {
+    expect offer.stage(ends - 1ms) == :buyout and offer.stage(ends) == :decided(:sold)
+  }
+
+  early.set_passed("c", true, opening + week)
+  expect early.stage(opening + week) == :decided(:sold)
+}
+
+test "putting the clock back doesn't reopen voting after a default" {
+  var offer = voted([60, 25, 15], "sk-")
+  offer.pledge("b", 60, opening + week)
+  offer.call_for_payment(opening + week * 2, opening + week)
+  offer.drop_defaulters(opening + week * 2)
+  expect offer.stage(opening) == :buyout
+}

@@ -10,8 +10,14 @@ pub data Call { at: Moment, deadline: Moment }
 
 pub data Receipt { payer: Party, amount: Amount, at: Moment, voided_at: Moment? = none }
 
+// The end of a buyout's call that these keepers didn't pay. A buyer's default closes the offer, so
+// its record is that outcome.
+pub data Default { call: Call, at: Moment, keeper_ids: List<Text> }
+
 // `call` is the one that stands. The receipts are from all of the offer's calls, oldest first.
-pub data Payments { call: Call? = none, receipts: List<Receipt> = [] }
+pub data Payments { call: Call? = none, receipts: List<Receipt> = [], defaults: List<Default> = [] }
+
+pub fn Payments.have_begun(self) -> Bool { @call is not none or not @defaults.is_empty() }
 
 pub fn Receipt.cents(self) -> Int {
   if @voided_at is none { @amount.units } else { 0 }
@@ -23,6 +29,6 @@ pub fn Payments.paid_by(self, payer: Party) -> Money {
 
 // Each step adds one to this, so a screen that has the same number shows the latest payments.
 pub fn Payments.step_count(self) -> Int {
-  calls = if @call is none { 0 } else { 1 }
-  calls + @receipts.size + @receipts.count(it => it.voided_at is not none)
+  calls = @defaults.size + if @call is none { 0 } else { 1 }
+  calls + @defaults.size + @receipts.size + @receipts.count(it => it.voided_at is not none)
 }

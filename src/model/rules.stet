@@ -18,6 +18,7 @@ pub spec fn all_hold(was: Artwork, now: Artwork, user_id: Str, at: Moment) -> Bo
     and allows_time(was, now, at)
     and changes_own_answer(was, now, user_id, at)
     and records_payment(was, now, at)
+    and defaults_rightly(was, now, at)
     and keeps_history(was, now, at)
     and closes_rightly(was, now, at)
     and closes_paid(was, now)
@@ -73,38 +74,47 @@ pub fn allows_time(was: Artwork, now: Artwork, at: Moment) -> Bool {
   at + 24h <= voting_ends and voting_ends + 24h <= pledging_ends and pledging_ends <= at + 24h * 366
 }
 
-// The owners whom this change puts a new offer to.
+// The owners whom this change puts a new offer to, or whose buyout it reopens.
 pub fn newly_asked(was: Artwork, now: Artwork) -> List<Text> {
-  if (was.offer, now.offer) is (none, some(_)) { now.holdings.keys() } else { [] }
+  is_asking = match (was.offer, now.offer) {
+    (none, some(_)) => true
+    (some(before), some(after)) => has_new_default(before, after) and not have_all_given_up(after)
+    (_, none) => false
+  }
+
+  if is_asking { now.holdings.keys() } else { [] }
 }
 
-// While an offer stays open, the only change to its stakes is to the caller's own answer.
+// While an offer stays open, the only change to its stakes is to the caller's own answer, or by a
+// default.
 pub fn changes_own_answer(was: Artwork, now: Artwork, user_id: Str, at: Moment) -> Bool {
   (some(before), some(after)) = (was.offer, now.offer) else return true
   now.holdings == was.holdings
     and after.terms == before.terms
     and after.stakes.size == before.stakes.size
-    and before.stakes.all((id, old_stake) => {
+    and (has_new_default(before, after) or before.stakes.all((id, old_stake) => {
       after.stakes.get(id) is some(stake)
         and (stake == old_stake or (id == user_id and is_answer(old_stake, stake, before, at)))
-    })
+    }))
 }
 
 fn is_answer(was: Stake, now: Stake, offer: Offer, at: Moment) -> Bool {
-  if now.shares != was.shares { return false }
+  if (now.shares, now.least_pledge, now.has_defaulted) != (was.shares, was.least_pledge, was.has_defaulted) { return false }
   if is_voting(offer, at) { return now.pledged == 0 and not now.has_passed }
 
   now.vote == was.vote
     and was.vote != :sell
+    and not was.has_defaulted
+    and (now.pledged >= was.least_pledge or now.pledged == was.pledged)
     and has_majority(offer)
     and not is_covered(offer)
     and not have_had_chance(offer, at)
 }
 
-// An open offer's payments change by one call, receipt or void at a time, which is dated.
+// Apart from a default, an open offer's payments change by a call, a receipt or a void, which is dated.
 pub fn records_payment(was: Artwork, now: Artwork, at: Moment) -> Bool {
   (some(before), some(after)) = (was.offer, now.offer) else return true
-  if after.payments == before.payments { return true }
+  if after.payments == before.payments or has_new_default(before, after) { return true }
 
   after.stakes == before.stakes
     and (is_call(before, after.payments, at)
@@ -138,6 +148,34 @@ fn is_void(was: Payments, now: Payments, at: Moment) -> Bool {
         or (receipt.voided_at is none and now.receipts[i] == Receipt { ..receipt, voided_at: at })
     }
 }
+
+// From its deadline on, a buyout's call can be ended by putting in default just those who owe on it.
+pub fn defaults_rightly(was: Artwork, now: Artwork, at: Moment) -> Bool {
+  (some(before), some(after)) = (was.offer, now.offer) else return true
+  if not has_new_default(before, after) { return true }
+
+  Payments { call, receipts, defaults } = after.payments
+  call is none
+    and receipts == before.payments.receipts
+    and defaults.last() is some(last)
+    and defaults[..defaults.size - 1] == before.payments.defaults
+    and before.payments.call == last.call
+    and last.call.deadline <= last.at
+    and last.at == at
+    and not last.keeper_ids.is_empty()
+    and last.keeper_ids.all(id => cents_unpaid(before, :owner(id)) > 0)
+    and before.stakes.all((id, stake) => {
+      is_unpaid = cents_unpaid(before, :owner(id)) > 0
+      last.keeper_ids.has(id) == is_unpaid and after.stakes.get(id) == after_default(stake, is_unpaid)
+    })
+}
+
+fn after_default(stake: Stake, is_unpaid: Bool) -> Stake {
+  pledged = if is_unpaid { 0 } else { stake.pledged }
+  Stake { ..stake, pledged, least_pledge: pledged, has_passed: false, has_defaulted: stake.has_defaulted or is_unpaid }
+}
+
+fn has_new_default(was: Offer, now: Offer) -> Bool { now.payments.defaults != was.payments.defaults }
 
 // An offer ends only by being added to the history as it stood. After that, all that can happen is
 // that its debts are marked as paid.
@@ -290,6 +328,7 @@ fn held_by(artwork: Artwork, owner_id: Str) -> Int { artwork.holdings.get(owner_
 fn is_voting(offer: Offer, at: Moment) -> Bool {
   at < offer.terms.voting_ends
     and offer.payments.call is none
+    and offer.payments.defaults.is_empty()
     and offer.stakes.any((_, stake) => stake.vote is none)
     and offer.stakes.all((_, stake) => stake.pledged == 0 and not stake.has_passed)
 }
@@ -301,9 +340,14 @@ fn has_majority(offer: Offer) -> Bool {
 fn is_covered(offer: Offer) -> Bool { pledged_for(offer) == on_sale(offer) }
 
 fn have_had_chance(offer: Offer, at: Moment) -> Bool {
-  at >= offer.terms.pledging_ends
+  is_reopened = offer.payments.defaults.last() is some(last) and at < last.at + 24h * 7
+  (at >= offer.terms.pledging_ends and not is_reopened)
     or offer.payments.call is not none
-    or offer.stakes.all((_, stake) => stake.vote == :sell or stake.has_passed)
+    or have_all_given_up(offer)
+}
+
+fn have_all_given_up(offer: Offer) -> Bool {
+  offer.stakes.all((_, stake) => stake.vote == :sell or stake.has_passed or stake.has_defaulted)
 }
 
 fn on_sale(offer: Offer) -> Int {
