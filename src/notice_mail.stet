@@ -20,7 +20,7 @@ fn send(mailer: Mailer, site_url: Href, job: jobs.Job<Notice>) {
   notice = job.value
   if notice.deadline is some(deadline) and Clock.now() >= deadline { return }
   recipient = database.members().get(notice.recipient_id) else return
-  if recipient.disabled { return }
+  if recipient.disabled and not notice.is_about_payment { return }
 
   link: Href = match notice.statement {
     some(number) => "{site_url}/artworks/{notice.artwork_id}/offers/{number}"

@@ -1,15 +1,19 @@
-// The mail that tells owners about an offer or a transfer. It leaves out an offer's price and its
-// votes, which are only shown to someone who has signed in.
+// The mail that tells owners about an offer, a payment or a transfer. It leaves out an offer's
+// votes and amounts, which are only shown to someone who has signed in.
 import json { Json }
 import time
 import server/jobs
 import server/saved_state { Tx }
 import ./account
 import ./model/artwork { Artwork, Transfer }
+import ./model/dues
+import ./model/offer { PaymentStep }
+import ./model/payment { Party }
 import ./state { BuyoutCall, State }
 
 // With `statement`, the mail links to that closed offer, and not to the artwork. One that asks for
-// an answer has a `deadline`, and isn't sent after that.
+// an answer has a `deadline`, and isn't sent after that. Only one that `is_about_payment` goes to
+// someone who is disabled.
 pub data Notice {
   recipient_id: Text,
   artwork_id: Text,
@@ -17,6 +21,7 @@ pub data Notice {
   text: Text,
   statement: Int? = none,
   deadline: Moment? = none,
+  is_about_payment: Bool = false,
 }
 
 pub Notice is Json { is_saved = true }
@@ -28,7 +33,7 @@ pub Notices is jobs.Queue {
   Value = Notice
 }
 
-// The mail that asks for answers waits under this name, so that closing the offer can cancel it.
+// The mail that asks for answers waits under this name, so that a later step can cancel it.
 fn requests_about(artwork_id: Str) -> Text { "{artwork_id} requests" }
 
 fn ask(
@@ -38,10 +43,11 @@ fn ask(
   subject: Str,
   request: Str,
   deadline: Moment,
+  is_about_payment: Bool = false,
 ) {
   text: Text = "{request} by {in_utc(deadline)}."
   for recipient_id in recipient_ids {
-    notice = Notice { recipient_id, artwork_id, subject, text, deadline }
+    notice = Notice { recipient_id, artwork_id, subject, text, deadline, is_about_payment }
     Notices {}.add(edit tx, requests_about(artwork_id), notice)
   }
 }
@@ -91,10 +97,82 @@ pub fn offer_closed(edit db: State, edit tx: Tx, artwork_id: Str, artwork: Artwo
   }
 
   (text, statement) = ("Your statement says what that means for you.", artwork.closed_offers.size)
+  is_about_payment = closed.outcome == :fell_through
   for recipient_id in closed.offer.stakes.keys() {
-    notice = Notice { recipient_id, artwork_id, subject, text, statement }
+    notice = Notice { recipient_id, artwork_id, subject, text, statement, is_about_payment }
     Notices {}.add(edit tx, artwork_id, notice)
   }
+}
+
+// ## Payments
+// In each of these, `artwork` is as the step left it.
+
+pub fn payment_recorded(edit tx: Tx, artwork_id: Str, artwork: Artwork, step: PaymentStep) {
+  offer = artwork.offer else return
+  title = artwork.label.title
+  match step {
+    :call(deadline) => {
+      Notices {}.remove_for(edit tx, requests_about(artwork_id))
+      ids = offer.stakes.keys().filter(id => dues.owed_by(offer, :owner(id)) > 0)
+      (subject, request) =
+        (Text("Your payment for {title} is due"), "Please pay the gallery for your pledge")
+      ask(edit tx, ids, artwork_id, subject, request, deadline, is_about_payment: true)
+    }
+    :receive(payer, _) => {
+      text =
+        "The gallery has recorded a payment from you. The offer shows anything that's left to pay."
+      tell(edit tx, payer, artwork_id, "Your payment for {title} has been received", text)
+    }
+    :void(index) => {
+      text = "That payment no longer counts. The offer shows anything that's left to pay."
+      payer = offer.payments.receipts[index].payer
+      tell(edit tx, payer, artwork_id, "A receipt of yours for {title} has been voided", text)
+    }
+  }
+}
+
+pub fn default_declared(edit db: State, edit tx: Tx, artwork_id: Str, artwork: Artwork) {
+  offer = artwork.offer else return offer_closed(edit db, edit tx, artwork_id, artwork)
+  Notices {}.remove_for(edit tx, requests_about(artwork_id))
+  last = offer.payments.defaults.last() else panic("a default that leaves the offer open is listed")
+  names = last.keeper_ids.map(id => account.name_of(db, id)).join(" and ")
+  sequel: Text = if offer.stage(tx.now) == :buyout {
+    "The other keepers can still stop the sale, by pledging for those shares by {in_utc(offer.pledging_ends())}."
+  } else {
+    "No keeper is left, so the sale goes ahead."
+  }
+
+  subject: Text = "There's been a default in the buyout of {artwork.label.title}"
+  text: Text = "{names} didn't pay in full, and lost their pledge. {sequel}"
+  for id in offer.stakes.keys() { tell(edit tx, :owner(id), artwork_id, subject, text) }
+}
+
+// Its reader may have left, so this has the offer's own label, and links to its statement.
+pub fn paid_out(edit tx: Tx, artwork_id: Str, artwork: Artwork, number: Int, index: Int) {
+  closed = artwork.closed_offers[number - 1]
+  debt = closed.debts[index]
+  subject: Text = "The gallery has paid your {debt.reason.name} for {closed.label.title}"
+  tell(
+    edit tx,
+    debt.payee,
+    artwork_id,
+    subject,
+    "Your statement has the amount.",
+    statement: number,
+  )
+}
+
+fn tell(
+  edit tx: Tx,
+  party: Party,
+  artwork_id: Str,
+  subject: Str,
+  text: Str,
+  statement: Int? = none,
+) {
+  :owner(recipient_id) = party else return
+  notice = Notice { recipient_id, artwork_id, subject, text, statement, is_about_payment: true }
+  Notices {}.add(edit tx, artwork_id, notice)
 }
 
 // ## Transfers

@@ -8,7 +8,7 @@ import ./register
 import ./artworks
 
 // Waits for the mail to go, and returns each one's recipient and subject.
-fn mailed(since: Checkpoint) -> List<Text> {
+pub fn mailed(since: Checkpoint) -> List<Text> {
   wait(10s)
   ["ann", "bo", "cy", "di", "director"].flat_map(name => {
     since.outgoing_calls("MAIL {name}@").map(it => "{name}: {it.header("subject")}")

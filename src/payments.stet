@@ -45,7 +45,7 @@ export mutation declare_default(staff: Staff, edit db: State, edit tx: Tx, seen:
     offers.check_owners_enabled(db, tx, artwork.holdings.keys(), why)
   }
 
-  if artwork.offer is none { notices.offer_closed(edit db, edit tx, id, artwork) }
+  notices.default_declared(edit db, edit tx, id, artwork)
   db.save_artwork(id, artwork)
 }
 
@@ -60,6 +60,7 @@ export mutation pay_out(
 ) {
   var artwork = access.artwork(db, User.of_staff(staff), artwork_id)
   artwork.pay_out(number, index, tx.now)
+  notices.paid_out(edit tx, artwork_id, artwork, number, index)
   db.save_artwork(artwork_id, artwork)
 }
 
@@ -68,6 +69,7 @@ fn record(staff: Staff, edit db: State, edit tx: Tx, seen: Seen<Revision>, step:
   var artwork = access.artwork(db, User.of_staff(staff), id)
   check_up_to_date(seen, artwork)
   artwork.record_payment(seen.value.offer_number, step, tx.now)
+  notices.payment_recorded(edit tx, id, artwork, step)
   db.save_artwork(id, artwork)
 }
 
