@@ -73,12 +73,12 @@ fieldset[name=code] { display: contents }
 .owner-name > :first-child { flex: none }
 
 /* No name or amount is ever cut short. */
-:is(.owners, .stakes) table { table-layout: auto }
-:is(.owners, .stakes) tbody :is(td, th) { max-width: none; overflow: visible; white-space: normal }
+:is(.owners, .stakes, .amounts) table { table-layout: auto }
+:is(.owners, .stakes, .amounts) tbody :is(td, th) { max-width: none; overflow: visible; white-space: normal }
 .owners .part { min-width: min(14rem, 30vw) }
 
 @media (min-width: 48rem) {
-  :is(.owners, .stakes, .people) tbody :is(td, th) { padding-block: .5rem }
+  :is(.owners, .stakes, .amounts, .people) tbody :is(td, th) { padding-block: .5rem }
 }
 .part { display: grid; grid-template-columns: minmax(2rem, 1fr) 3.5rem; gap: .5rem; align-items: center; text-align: end }
 .track { height: .5rem; background: var(--secondary) }
@@ -97,7 +97,7 @@ fieldset[name=code] { display: contents }
 .price span { color: var(--muted-foreground) }
 .remarks { border-inline-start: 2px solid var(--border); padding-inline-start: 1rem; white-space: pre-line; overflow-wrap: anywhere }
 
-.steps { display: grid; grid-template-columns: repeat(3, 1fr); gap: .5rem; margin: 0; padding: 0; list-style: none }
+.steps { display: grid; grid-template-columns: repeat(4, 1fr); gap: .5rem; margin: 0; padding: 0; list-style: none }
 .steps li { display: grid; align-content: start; margin: 0; padding-top: .5rem; border-top: 3px solid var(--border); color: var(--muted-foreground) }
 .steps li:has(~ [aria-current]) { border-color: var(--input) }
 .steps li[aria-current] { border-color: var(--foreground); color: var(--foreground) }
@@ -140,6 +140,9 @@ fieldset[name=code] { display: contents }
 .move > footer { padding-top: .75rem; border-top: 1px solid var(--border) }
 .move > footer > p { flex: 1 1 16rem; max-width: none }
 
+/* Payments */
+.payment-history:empty { display: none }
+
 /* Outcomes and history */
 .verdict { border-inline-start: 4px solid var(--tone, var(--input)) }
 .effect { font-size: 1.1rem }
@@ -159,6 +162,7 @@ fieldset[name=code] { display: contents }
   .artwork .bare-frame small, .owner-row > .number { display: none }
   .owner-row { grid-template-columns: 1fr 5rem auto }
   .price { justify-items: start }
+  .steps { grid-template-columns: 1fr 1fr }
   .pledge-row > div:first-child { flex-basis: 100% }
   .pledge-row > button { flex-grow: 1; margin-top: 0 }
 }

@@ -4,7 +4,7 @@ import ./model/debts { Debt }
 import ./model/dues
 import ./model/dues { Standing }
 import ./model/offer { Offer }
-import ./model/payment { Call, Party, Receipt }
+import ./model/payment { Call, Party, Payments, Receipt }
 import ./model/terms { Money }
 import ./reports { Names }
 
@@ -19,13 +19,18 @@ pub DueLine is fields.Fields
 
 pub data ReceiptLine { name: Text, is_me: Bool, receipt: Receipt }
 
+pub data DefaultLine { at: Moment, names: List<Text> }
+
+// `call` is the latest of the `calls`, unless a keeper's default ended that.
 // The receipts are in the offer's order, so a receipt's place here is the one to void.
 pub data PaymentReport {
   revision: Revision,
   standing: Standing,
   call: Call?,
   dues: List<DueLine>,
+  calls: List<Call>,
   receipts: List<ReceiptLine>,
+  defaults: List<DefaultLine>,
 }
 
 pub fn report(
@@ -36,15 +41,21 @@ pub fn report(
   offer: Offer,
   now: Moment,
 ) -> PaymentReport {
+  Payments { call, receipts, defaults } = offer.payments
   PaymentReport {
     revision: Revision { artwork_id, offer_number: number, steps: offer.payments.step_count() },
     standing: dues.standing(offer, now),
-    call: offer.payments.call,
+    call,
     dues: due_lines(names, reader_id, offer),
-    receipts: offer.payments.receipts.map(receipt => ReceiptLine {
+    calls: defaults.map(it => it.call) + if call is some(latest) { [latest] } else { [] },
+    receipts: receipts.map(receipt => ReceiptLine {
       name: name_of(names, offer, receipt.payer),
       is_me: receipt.payer == :owner(reader_id),
       receipt,
+    }),
+    defaults: defaults.map(it => DefaultLine {
+      at: it.at,
+      names: it.keeper_ids.map(id => name_of(names, offer, :owner(id))),
     }),
   }
 }

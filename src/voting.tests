@@ -79,7 +79,7 @@ test "the ballot goes from an open screen when the time is up" with scenarios, t
     tab = gallery.screen_of(gallery.di.client)
     move_clock(day * 8)
     wait(5s)
-    expect tab.texts(css(".steps span")) == ["Ended", "Not needed", "To be recorded"]
+    expect tab.texts(css(".steps span")) == ["Ended", "Not needed", "Not needed", "To be recorded"]
     expect tab.count(css(".choice")) == 0
   })
 }

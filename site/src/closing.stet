@@ -31,12 +31,12 @@ table command(outcome: Outcome) -> Text {
   :sold       => "Record the sale"
   :bought_out => "Record the buyout"
   :withdrawn  => "Withdraw the offer"
-  else => "Record the offer as {words.outcome(outcome).lower_ascii()}"
+  else        => "Record the offer as {words.outcome(outcome).lower_ascii()}"
 }
 
 table consequence(outcome: Outcome) -> Str {
-  :sold       => "The artwork will be marked as sold."
-  :bought_out => "The sellers' shares will pass to the keepers who pledged."
+  :sold                      => "The artwork will be marked as sold."
+  :bought_out                => "The sellers' shares will pass to the keepers who pledged."
   :declined or :fell_through => "Everyone keeps their shares."
-  :withdrawn  => "The votes so far won't count, and everyone keeps their shares."
+  :withdrawn                 => "The votes so far won't count, and everyone keeps their shares."
 }

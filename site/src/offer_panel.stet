@@ -23,20 +23,32 @@ pub view OfferHeading(offer: Report) {
 
 pub view Steps(offer: Report) {
   live stage = offer.stage
+  live standing = offer.payments.standing
+  live is_paying = @standing is :to_call | :awaited | :overdue
 
   <ol class="steps">
     <Step name="Vote" is_current={@stage == :voting} ends={offer.terms.voting_ends}>
       if @stage == :voting { "Until {words.deadline(offer.terms.voting_ends)}" } else { "Ended" }
     </Step>
-    <Step name="Buyout" is_current={@stage == :buyout} ends={offer.terms.pledging_ends}>
+    <Step name="Buyout" is_current={@stage == :buyout} ends={offer.buyout.ends}>
       match @stage {
-        :voting | :buyout => "Until {words.deadline(offer.terms.pledging_ends)}"
+        :voting | :buyout => "Until {words.deadline(offer.buyout.ends)}"
         :decided(_) if has_buyout(offer) => "Ended"
         :decided(_) => "Not needed"
       }
     </Step>
-    <Step name="Outcome" is_current={@stage is :decided(_)}>
-      if @stage is :decided(_) { "To be recorded" } else { "Recorded by the director" }
+    <Step name="Payment" is_current={@is_paying}>
+      match (@standing, offer.payments.call) {
+        (:not_due, _) if @stage is :decided(_) => "Not needed"
+        (:not_due, _) => "If there's a sale or a buyout"
+        (_, none) => "To be called for"
+        (:paid, _) => "Paid in full"
+        (:overdue, some(call)) => "Overdue since {words.deadline(call.deadline)}"
+        (_, some(call)) => "Until {words.deadline(call.deadline)}"
+      }
+    </Step>
+    <Step name="Outcome" is_current={@stage is :decided(_) and not @is_paying}>
+      "To be recorded"
     </Step>
   </ol>
 }
@@ -89,5 +101,6 @@ fn cover_headline(offer: Report) -> Text {
 
 // Whether the keepers have, or had, a sale to stop.
 pub fn has_buyout(offer: Report) -> Bool {
-  offer.stage is :buyout | :decided(:sold | :bought_out | :fell_through) and offer.tally.selling < offer.tally.total
+  offer.stage is :buyout | :decided(:sold | :bought_out | :fell_through)
+    and offer.tally.selling < offer.tally.total
 }

@@ -3,6 +3,7 @@ import ../../src/reports { Line, Report }
 import ./ballot { Ballot }
 import ./closing { CloseButton }
 import ./offer_panel { CoverCount, OfferHeading, Steps, VoteCount, has_buyout }
+import ./payments_panel { PaymentsPanel }
 import ./pledge_form { PledgeCard }
 import ./stakes_table { StakesTable }
 import ./verdict { Verdict }
@@ -10,21 +11,30 @@ import ./words
 
 pub view OpenOffer(offer: Report, is_director: Bool) {
   live me = offer.lines.first_where(line => line.is_me)
+  live has_payments = offer.payments.standing != :not_due or not offer.payments.calls.is_empty()
 
   <section class="offer">
     <OfferHeading offer={offer}/>
     <Steps offer={offer}/>
     if offer.stage is :decided(outcome) {
       <Verdict offer={offer} outcome={outcome}>
-        if is_director {
+        if offer.payments.standing is not :not_due | :paid {
+          <p class="muted">"This can be recorded once it's been paid for in full."</p>
+        } else if is_director {
           <CloseButton offer={offer} outcome={outcome}/>
         } else {
           <p class="muted">"The director will now record this."</p>
         }
       </Verdict>
     }
+    if @has_payments and offer.stage != :buyout {
+      <PaymentsPanel offer={offer} is_director={is_director}/>
+    }
     if has_buyout(offer) { <CoverCount offer={offer}/> } else { <VoteCount offer={offer}/> }
     if @me is some(me) { <YourMove offer={offer} me={me}/> }
+    if @has_payments and offer.stage == :buyout {
+      <PaymentsPanel offer={offer} is_director={is_director}/>
+    }
     if has_buyout(offer) { <VoteCount offer={offer}/> }
     <StakesTable offer={offer}/>
     if is_director and offer.stage == :voting {
@@ -38,7 +48,7 @@ pub view OpenOffer(offer: Report, is_director: Bool) {
     }
     if is_director and offer.stage == :buyout {
       <p class="muted">
-        "You can record the outcome once every share is covered, every keeper has passed, or the time is up."
+        "You can call for payment once every share is covered, every keeper has passed, or the time is up."
       </p>
     }
   </section>

@@ -22,6 +22,8 @@ pub fn money(amount: Money, currency: Currency) -> Text {
   locale.money(amount, currency.code, decimals: if amount.units % 100 == 0 { 0 } else { 2 })
 }
 
+pub fn total(amounts: [Money]) -> Money { Money.units(amounts.sum(amount => amount.units)) }
+
 // In a column, every amount has its cents, so that the digits line up.
 pub fn exact_money(amount: Money, currency: Currency) -> Text {
   locale.money(amount, currency.code)
@@ -50,9 +52,9 @@ pub fn share_price(total: Int, terms: Terms) -> Text {
 pub fn deadline(at: Moment) -> Text { locale.date_time(at, time_style: :long) }
 
 pub table outcome(result: Outcome) -> Str {
-  :sold       => "Sold"
-  :bought_out => "Bought out"
-  :declined   => "Declined"
-  :withdrawn  => "Withdrawn"
+  :sold         => "Sold"
+  :bought_out   => "Bought out"
+  :declined     => "Declined"
+  :withdrawn    => "Withdrawn"
   :fell_through => "Fell through"
 }

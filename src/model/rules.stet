@@ -99,7 +99,11 @@ pub fn changes_own_answer(was: Artwork, now: Artwork, user_id: Str, at: Moment) 
 }
 
 fn is_answer(was: Stake, now: Stake, offer: Offer, at: Moment) -> Bool {
-  if (now.shares, now.least_pledge, now.has_defaulted) != (was.shares, was.least_pledge, was.has_defaulted) { return false }
+  if (now.shares, now.least_pledge, now.has_defaulted)
+      != (was.shares, was.least_pledge, was.has_defaulted) {
+    return false
+  }
+
   if is_voting(offer, at) { return now.pledged == 0 and not now.has_passed }
 
   now.vote == was.vote
@@ -111,7 +115,8 @@ fn is_answer(was: Stake, now: Stake, offer: Offer, at: Moment) -> Bool {
     and not have_had_chance(offer, at)
 }
 
-// Apart from a default, an open offer's payments change by a call, a receipt or a void, which is dated.
+// Apart from a default, an open offer's payments change by a call, a receipt or a void, which is
+// dated.
 pub fn records_payment(was: Artwork, now: Artwork, at: Moment) -> Bool {
   (some(before), some(after)) = (was.offer, now.offer) else return true
   if after.payments == before.payments or has_new_default(before, after) { return true }
@@ -149,7 +154,8 @@ fn is_void(was: Payments, now: Payments, at: Moment) -> Bool {
     }
 }
 
-// From its deadline on, a buyout's call can be ended by putting in default just those who owe on it.
+// From its deadline on, a buyout's call can be ended by putting in default just those who owe on
+// it.
 pub fn defaults_rightly(was: Artwork, now: Artwork, at: Moment) -> Bool {
   (some(before), some(after)) = (was.offer, now.offer) else return true
   if not has_new_default(before, after) { return true }
@@ -166,16 +172,25 @@ pub fn defaults_rightly(was: Artwork, now: Artwork, at: Moment) -> Bool {
     and last.keeper_ids.all(id => cents_unpaid(before, :owner(id)) > 0)
     and before.stakes.all((id, stake) => {
       is_unpaid = cents_unpaid(before, :owner(id)) > 0
-      last.keeper_ids.has(id) == is_unpaid and after.stakes.get(id) == after_default(stake, is_unpaid)
+      last.keeper_ids.has(id) == is_unpaid
+        and after.stakes.get(id) == after_default(stake, is_unpaid)
     })
 }
 
 fn after_default(stake: Stake, is_unpaid: Bool) -> Stake {
   pledged = if is_unpaid { 0 } else { stake.pledged }
-  Stake { ..stake, pledged, least_pledge: pledged, has_passed: false, has_defaulted: stake.has_defaulted or is_unpaid }
+  Stake {
+    ..stake,
+    pledged,
+    least_pledge: pledged,
+    has_passed: false,
+    has_defaulted: stake.has_defaulted or is_unpaid,
+  }
 }
 
-fn has_new_default(was: Offer, now: Offer) -> Bool { now.payments.defaults != was.payments.defaults }
+fn has_new_default(was: Offer, now: Offer) -> Bool {
+  now.payments.defaults != was.payments.defaults
+}
 
 // An offer ends only by being added to the history as it stood. After that, all that can happen is
 // that its debts are marked as paid.
@@ -191,11 +206,13 @@ pub fn keeps_history(was: Artwork, now: Artwork, at: Moment) -> Bool {
 }
 
 fn only_pays_out(was: ClosedOffer, now: ClosedOffer, at: Moment) -> Bool {
-  now == was or (was == ClosedOffer { ..now, debts: was.debts }
-    and now.debts.size == was.debts.size
-    and every i, debt in was.debts {
-      now.debts[i] == debt or (debt.paid_at is none and now.debts[i] == Debt { ..debt, paid_at: at })
-    })
+  now == was
+    or (was == ClosedOffer { ..now, debts: was.debts }
+      and now.debts.size == was.debts.size
+      and every i, debt in was.debts {
+        now.debts[i] == debt
+          or (debt.paid_at is none and now.debts[i] == Debt { ..debt, paid_at: at })
+      })
 }
 
 pub fn closes_rightly(was: Artwork, now: Artwork, at: Moment) -> Bool {
@@ -217,7 +234,8 @@ fn has_right_outcome(closed: ClosedOffer, at: Moment) -> Bool {
     :declined => not has_majority(offer)
     :bought_out => has_majority(offer) and is_covered(offer)
     :sold => has_majority(offer) and not is_covered(offer) and have_had_chance(offer, at)
-    :fell_through => has_majority(offer) and is_past_deadline(offer, at) and cents_unpaid(offer, :buyer) > 0
+    :fell_through =>
+      has_majority(offer) and is_past_deadline(offer, at) and cents_unpaid(offer, :buyer) > 0
   }
 }
 

@@ -1,0 +1,112 @@
+// Calls, receipts and defaults, through the page.
+import test_tabs { BrowserTab, css }
+import server/scenarios
+import server/scenarios { kill, start, wait }
+import ./gallery { covered_gallery, gallery_in_sale, gallery_with_offer, rows }
+import ./main { play }
+import ./people { invited }
+
+pub fn history(tab: BrowserTab) -> List<Text> {
+  tab.texts(css(".payment-history li > :is(div, span)"))
+}
+
+pub fn begin_receipt(tab: BrowserTab, payer: Str, amount: Str) {
+  tab.click("Add a receipt from {payer}")
+  tab.type("Amount received", amount)
+}
+
+fn add_receipt(tab: BrowserTab, payer: Str, amount: Str) {
+  begin_receipt(tab, payer, amount)
+  tab.click("Record the receipt")
+}
+
+fn current_step(tab: BrowserTab) -> List<Text> {
+  tab.texts(css(".steps [aria-current] :is(b, span)"))
+}
+
+test "the director calls on the buyer, records their payments, and then the sale"
+    with scenarios, test_tabs {
+  set_time_limit(2m)
+  play(() => {
+    gallery = gallery_in_sale()
+    expect not gallery.screen_of(gallery.ann.client).is_visible("Call for payment")
+    tab = gallery.screen_of(gallery.director)
+    expect current_step(tab) == ["Payment", "To be called for"]
+    tab.click("Call for payment")
+    tab.type("Payment is due by", "2027-03-07T18:00")
+    tab.click("Make the call")
+    expect tab.is_visible("Choose a deadline from 7 to 90 days away.")
+    tab.type("Payment is due by", "2027-03-15T18:00")
+    tab.click("Make the call")
+    expect current_step(tab) == ["Payment", "Until Mar 15, 2027, 6:00:00 PM UTC"]
+
+    tab.set_network(:lost_reply(1))
+    add_receipt(tab, "The Marlow Trust", "50,000")
+    wait(10s)
+    expect tab.texts(css(".standing"))
+      == ["$200,000 is still to be paid, by Mar 15, 2027, 6:00:00 PM UTC."]
+    expect not tab.is_visible("Record the sale")
+    add_receipt(tab, "The Marlow Trust", "200,000.01")
+    expect tab.is_visible("That's more than they still owe.")
+    tab.type("Amount received", "0")
+    tab.click("Record the receipt")
+    expect tab.is_visible("Enter an amount of at least 0.01.")
+    tab.type("Amount received", "200,000")
+    tab.click("Record the receipt")
+    expect current_step(tab) == ["Outcome", "To be recorded"] and tab.is_visible("Record the sale")
+  })
+}
+
+test "every owner sees what each keeper has paid, and a receipt that's been voided"
+    with scenarios, test_tabs {
+  play(() => {
+    gallery = covered_gallery()
+    gallery.call()
+    gallery.receive(gallery.di.party(), 50_000)
+    gallery.receive(gallery.bo.party(), 60_000.50)
+    gallery.reach_deadline()
+    office = gallery.screen_of(gallery.director)
+    office.click("Void $50,000 from Di")
+    office.click("Void it")
+
+    tab = gallery.screen_of(gallery.di.client)
+    expect rows(tab, ".dues") == [
+      "Bo | $100,000.00 | $60,000.50 | $39,999.50",
+      "Di (you) | $50,000.00 | $0.00 | $50,000.00",
+    ]
+    expect tab.has_text(css(".standing"), "$89,999.50 is overdue. It was due by Mar 15, 2027, 1:00")
+    expect history(tab)[1..]
+      == ["Received $50,000 from Di", "Void since Mar 15, 2027", "Received $60,000.50 from Bo"]
+    expect tab.texts(css(".payment-history time")) == ["Mar 1, 2027", "Mar 1, 2027", "Mar 1, 2027"]
+    expect tab.count(css(".payments button:not(th *)")) == 0
+  })
+}
+
+test "of two directors who enter the same receipt, the second is stopped"
+    with scenarios, test_tabs {
+  play(() => {
+    gallery = covered_gallery()
+    gallery.call()
+    tabs = [gallery.director, invited("Eve", :director).0].map(it => gallery.screen_of(it))
+    is_open_first = each(true, false)
+    if is_open_first { begin_receipt(tabs[1], "Di", "10,000") }
+    add_receipt(tabs[0], "Di", "10,000")
+    wait(each(0s, 10s))
+    if not is_open_first { begin_receipt(tabs[1], "Di", "10,000") }
+    tabs[1].click("Record the receipt")
+    expect tabs[1].has_text(css("dialog"), "changed")
+    kill()
+    start([])
+    expect gallery.dues() == ["Bo 100000.00", "Di 40000.00"]
+  })
+}
+
+test "no step of an offer reads as done before it is" with scenarios, test_tabs {
+  play(() => {
+    gallery = gallery_with_offer()
+    tab = gallery.screen_of(gallery.ann.client)
+    expect tab.texts(css(".steps b")) == ["Vote", "Buyout", "Payment", "Outcome"]
+    expect tab.texts(css(".steps span"))[2..] == ["If there's a sale or a buyout", "To be recorded"]
+    expect tab.count(css(".payments")) == 0
+  })
+}
