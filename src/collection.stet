@@ -12,7 +12,13 @@ import ./state { State }
 pub type Task = vote | pledge | record
 
 // `task` is what the offer needs from this user, if anything.
-pub data OfferSummary { terms: Terms, stage: Stage, uncovered: Int, task: Task? }
+pub data OfferSummary {
+  terms: Terms,
+  stage: Stage,
+  pledging_ends: Moment,
+  uncovered: Int,
+  task: Task?,
+}
 
 pub data Card {
   key id: Text,
@@ -46,6 +52,7 @@ fn summary(offer: Offer, user: User, now: Moment) -> OfferSummary {
   OfferSummary {
     terms: offer.terms,
     stage,
+    pledging_ends: offer.pledging_ends(),
     uncovered: offer.uncovered(),
     task: task(offer, stage, user),
   }

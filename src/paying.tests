@@ -2,7 +2,7 @@
 import test_tabs { BrowserTab, css }
 import server/scenarios
 import server/scenarios { kill, start, wait }
-import ./gallery { covered_gallery, gallery_in_sale, gallery_with_offer, rows }
+import ./gallery { covered_gallery, gallery_in_sale, gallery_with_offer, overdue_gallery, rows }
 import ./main { play }
 import ./people { invited }
 
@@ -108,5 +108,54 @@ test "no step of an offer reads as done before it is" with scenarios, test_tabs 
     expect tab.texts(css(".steps b")) == ["Vote", "Buyout", "Payment", "Outcome"]
     expect tab.texts(css(".steps span"))[2..] == ["If there's a sale or a buyout", "To be recorded"]
     expect tab.count(css(".payments")) == 0
+  })
+}
+
+test "the director confirms a keeper's default, and the other keeper covers their shares"
+    with scenarios, test_tabs {
+  set_time_limit(2m)
+  play(() => {
+    gallery = overdue_gallery()
+    office = gallery.screen_of(gallery.director)
+    office.click("Declare a default")
+    expect office.is_visible("Put Di in default?") and gallery.offer().stage != :buyout
+    office.click("Confirm")
+    expect history(office)[3..] == ["Di defaulted"]
+    expect rows(office, ".stakes")[3] == "Di | Keep | 15 | Defaulted | $37,500.00 | –"
+    expect current_step(office)[1].starts_with("Until Mar 22, 2027, 1:00")
+
+    defaulter = gallery.di.client.open_tab("/")
+    expect defaulter.count(css(".tasks")) == 0
+    defaulter.click("Blue Harbor")
+    expect defaulter.is_visible("You defaulted on your pledge")
+      and not defaulter.is_visible("Pledge")
+
+    tab = gallery.bo.client.open_tab("/")
+    expect tab.has_text(css(".tasks"), "20 shares still uncovered. Pledge by Mar 22, 2027, 1:00")
+    tab.click("Pledge or pass")
+    expect not tab.is_visible("Take back my pledge")
+    tab.type("Shares to take over, in all", "39")
+    expect tab.texts(css("output")) == ["You can't pledge for fewer than 40 shares."]
+    tab.click("My proportion: 60")
+    tab.click("Pledge")
+    tab.click("Confirm pledge")
+    expect tab.texts(css(".standing")) == ["The director hasn't called for payment yet."]
+  })
+}
+
+test "a default isn't offered early, and is stopped if money came while it was being confirmed"
+    with scenarios, test_tabs {
+  play(() => {
+    gallery = covered_gallery()
+    gallery.call()
+    expect not gallery.screen_of(gallery.director).is_visible("Declare a default")
+    gallery.reach_deadline()
+    tab = gallery.screen_of(gallery.director)
+    tab.click("Declare a default")
+    expect tab.is_visible("Put Bo and Di in default?")
+    gallery.receive(gallery.bo.party(), 100_000)
+    wait(each(0s, 10s))
+    tab.click("Confirm")
+    expect tab.screen().contains("changed") and gallery.offer().payments.standing == :overdue
   })
 }

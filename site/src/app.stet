@@ -5,6 +5,7 @@ import site
 import widgets/dialog
 import ../../src/answers
 import ../../src/offers
+import ../../src/payments
 import ./layout { Layout, Welcome }
 import ./account_screen
 import ./artwork_screen
@@ -27,6 +28,8 @@ claim before Server.answers.set_passed(_, has_passed) {
 }
 
 claim before Server.offers.close { dialog.confirm returned true }
+claim before Server.payments.void { dialog.confirm returned true }
+claim before Server.payments.declare_default { dialog.confirm returned true }
 
 // The page's settings, which an ordinary app leaves as they are.
 const config = site.Config {}

@@ -67,7 +67,7 @@ fn task_detail(task: Task, offer: OfferSummary) -> Text {
   match task {
     :vote => "{terms.buyer} offers {price}. Vote by {words.deadline(terms.voting_ends)}."
     :pledge => {
-      "{words.shares(offer.uncovered)} still uncovered. Pledge by {words.deadline(terms.pledging_ends)}."
+      "{words.shares(offer.uncovered)} still uncovered. Pledge by {words.deadline(offer.pledging_ends)}."
     }
     :record => "The owners have decided on the offer of {price} from {terms.buyer}."
   }

@@ -57,6 +57,12 @@ pub view OpenOffer(offer: Report, is_director: Bool) {
 view YourMove(offer: Report, me: Line) {
   match offer.stage {
     :voting => <Ballot offer={offer} me={me}/>
+    :buyout if me.has_defaulted => <div class="card stack move">
+      <h3>"You defaulted on your pledge"</h3>
+      <p>
+        "You can't pledge again in this offer. Anything that you paid is refunded once it has closed."
+      </p>
+    </div>
     :buyout if me.vote != :sell => <PledgeCard offer={offer} me={me}/>
     :buyout => <div class="card stack move">
       <h3>

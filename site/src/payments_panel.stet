@@ -1,10 +1,13 @@
 // An open offer's call for payment, and where a director records what comes of it.
 import calls
+import calls { Seen }
+import locale
+import router
 import extra/data_table
 import extra/data_table { Column }
 import widgets/dialog
 import ../../src/model/payment { Amount, Party }
-import ../../src/payment_reports { DueLine }
+import ../../src/payment_reports { DueLine, Revision }
 import ../../src/payments
 import ../../src/reports { Report }
 import ./layout { Field }
@@ -37,6 +40,11 @@ pub view PaymentsPanel(offer: Report, is_director: Bool) {
       if is_director and offer.payments.standing == :to_call {
         <button class="primary end" on.click={@is_calling = true}>"Call for payment"</button>
       }
+      if is_director and offer.payments.standing == :overdue {
+        <button class="danger end" on.click={declare_default(offer, @decision.seen)}>
+          "Declare a default"
+        </button>
+      }
     </header>
     <p class="standing">{standing_in_words(offer)}</p>
     if offer.payments.call is not none {
@@ -59,6 +67,34 @@ pub view PaymentsPanel(offer: Report, is_director: Bool) {
       />
     }
   </section>
+}
+
+// This isn't in the panel, since that goes as soon as a buyer's default closes the offer.
+action declare_default(offer: Report, seen: Seen<Revision>) {
+  skip if running
+
+  names = locale.list(offer.payments.dues.filter(due => due.left > 0).map(due => due.name))
+  is_sale = offer.stage == :decided(:sold)
+  consequence = if is_sale {
+    "The sale falls through, and everyone keeps their shares."
+  } else {
+    "They lose their whole pledge. The buyout reopens for any other keepers, or else it's a sale."
+  }
+
+  detail: Text = "{consequence} This can't be undone."
+  if not await dialog.confirm(
+    "Put {names} in default?",
+    detail: detail,
+    accept: "Confirm",
+    is_destructive: true,
+  ) {
+    return
+  }
+
+  await Server.payments.declare_default(seen)
+  if is_sale {
+    router.push("/artworks/{offer.artwork_id}/offers/{offer.number}")
+  }
 }
 
 fn standing_in_words(offer: Report) -> Text {

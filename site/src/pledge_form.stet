@@ -30,8 +30,13 @@ pub view PledgeCard(offer: Report, me: Line) {
     } else {
       <PledgeForm offer={offer} me={me} on.pledge={await pledge(value)}/>
       <footer class="row">
-        <p class="muted">"You can change a pledge until the last share is covered."</p>
-        if me.pledged > 0 {
+        <p class="muted">
+          "You can change a pledge until the last share is covered."
+          if me.least_pledge > 0 {
+            " Since the default, it can't go below {words.shares(me.least_pledge)}. What you've paid counts toward it."
+          }
+        </p>
+        if me.pledged > 0 and me.least_pledge == 0 {
           <button class="small" on.click={await pledge(0)}>"Take back my pledge"</button>
         }
         <button class="small" on.click={await set_passed(true)}>"Pass"</button>
@@ -83,14 +88,21 @@ view PledgeForm(offer: Report, me: Line, on.pledge: Pledge) {
   </form>
 }
 
-// This is rounded up, so the sale is stopped if every keeper pledges theirs.
+// This is rounded up, so the sale is stopped if every keeper pledges theirs. After a default, it
+// divides just the shares that the default left uncovered.
 fn proportional_part(offer: Report, me: Line) -> Int {
-  (offer.tally.selling * me.shares).ceil_div(max(1, offer.tally.total - offer.tally.selling))
+  open = offer.tally.selling - offer.lines.sum(line => line.least_pledge)
+  keeping =
+    offer.lines.sum(line => if line.vote == :sell or line.has_defaulted { 0 } else { line.shares })
+  me.least_pledge + (open * me.shares).ceil_div(max(1, keeping))
 }
 
 fn preview(offer: Report, me: Line, count: Int) -> Text {
   available = offer.buyout.uncovered + me.pledged
   if count > available { return "You can pledge for up to {words.shares(available)}." }
+  if count < me.least_pledge {
+    return "You can't pledge for fewer than {words.shares(me.least_pledge)}."
+  }
 
   cost = cost_of(offer, count)
   owned = words.shares(me.shares + count)
@@ -123,7 +135,7 @@ pub fn confirm_pledge(offer: Report, count: Int) -> Bool {
 fn confirm_pass() -> Bool {
   await dialog.confirm(
     "Pledge no more?",
-    detail: "What you've pledged stands. Once every keeper has passed, the artwork is sold, and that can't be undone.",
+    detail: "What you've pledged stands. Once every keeper has passed, the sale goes ahead, and that can't be undone.",
     accept: "Yes, pass",
   )
 }

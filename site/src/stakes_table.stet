@@ -58,6 +58,7 @@ fn worked_out(field: Str, label: Str) -> Column {
 }
 
 fn pledge_of(line: Line) -> Text {
+  if line.has_defaulted { return "Defaulted" }
   if line.pledged == 0 {
     return if line.has_passed { "Passed" } else { "–" }
   }
