@@ -169,5 +169,6 @@ fieldset[name=code] { display: contents }
 
 @media print {
   .screen-only { display: none }
+  .debts button { visibility: hidden }
   .bar, .swatch { print-color-adjust: exact }
 }

@@ -3,7 +3,7 @@ import fields
 import ./model/debts { Debt }
 import ./model/dues
 import ./model/dues { Standing }
-import ./model/offer { Offer }
+import ./model/offer { Offer, Stage }
 import ./model/payment { Call, Party, Payments, Receipt }
 import ./model/terms { Money }
 import ./reports { Names }
@@ -33,12 +33,14 @@ pub data PaymentReport {
   defaults: List<DefaultLine>,
 }
 
+// For a closed offer, `now` is when it closed.
 pub fn report(
   names: Names,
   reader_id: Str,
   artwork_id: Str,
   number: Int,
   offer: Offer,
+  stage: Stage,
   now: Moment,
 ) -> PaymentReport {
   Payments { call, receipts, defaults } = offer.payments
@@ -53,11 +55,21 @@ pub fn report(
       is_me: receipt.payer == :owner(reader_id),
       receipt,
     }),
-    defaults: defaults.map(it => DefaultLine {
-      at: it.at,
-      names: it.keeper_ids.map(id => name_of(names, offer, :owner(id))),
-    }),
+    defaults: default_lines(names, offer, stage, now),
   }
+}
+
+fn default_lines(names: Names, offer: Offer, stage: Stage, now: Moment) -> List<DefaultLine> {
+  var lines = offer.payments.defaults.map(it => DefaultLine {
+    at: it.at,
+    names: it.keeper_ids.map(id => name_of(names, offer, :owner(id))),
+  })
+
+  if stage == :decided(:fell_through) {
+    lines.push(DefaultLine { at: now, names: [offer.terms.buyer] })
+  }
+
+  lines
 }
 
 fn due_lines(names: Names, reader_id: Str, offer: Offer) -> List<DueLine> {
@@ -73,14 +85,17 @@ fn due_lines(names: Names, reader_id: Str, offer: Offer) -> List<DueLine> {
   })
 }
 
-pub data DebtLine { name: Text, is_me: Bool, debt: Debt }
+// `index` is the debt's place in its closed offer.
+pub data DebtLine { index: Int, name: Text, is_me: Bool, debt: Debt }
 
-// These are in the closed offer's order, so a debt's place here is the one to pay.
+pub DebtLine is fields.Fields
+
 pub fn debt_lines(names: Names, reader_id: Str, offer: Offer, debts: [Debt]) -> List<DebtLine> {
-  debts.map(debt => DebtLine {
-    name: name_of(names, offer, debt.payee),
-    is_me: debt.payee == :owner(reader_id),
-    debt,
+  List.filled_by(debts.size, index => DebtLine {
+    index,
+    name: name_of(names, offer, debts[index].payee),
+    is_me: debts[index].payee == :owner(reader_id),
+    debt: debts[index],
   })
 }
 

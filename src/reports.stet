@@ -135,7 +135,7 @@ pub fn report(
       still_to_raise: payouts.costs(offer).uncovered,
     },
     lines: lines(names, reader_id, offer),
-    payments: payment_reports.report(names, reader_id, artwork_id, number, offer, now),
+    payments: payment_reports.report(names, reader_id, artwork_id, number, offer, stage, now),
   }
 }
 

@@ -3,9 +3,11 @@ import test_tabs { BrowserTab, css }
 import server/scenarios
 import server/scenarios { day, move_clock }
 import ./gallery {
-  Collector, Gallery, gallery_in_buyout, gallery_with_offer, new_gallery, rows, terms_for,
+  Collector, Gallery, overdue_gallery, gallery_in_buyout, gallery_with_offer, new_gallery, rows,
+  terms_for,
 }
 import ./main { play }
+import ./paying { history }
 import ./offers
 import ./artworks
 
@@ -126,5 +128,66 @@ test "a seller keeps their statement, and doesn't get later ones" with scenarios
     for number in [0, 2, 3] {
       expect ann.send(Server.statements.one(id, number)) fails e and e.kind is :not_found
     }
+  })
+}
+
+test "a statement lists the payments and what's owed, and the director confirms each payout"
+    with scenarios, test_tabs {
+  set_time_limit(2m)
+  play(() => {
+    gallery = overdue_gallery()
+    gallery.receive(gallery.di.party(), 7)
+    gallery.void(2)
+    gallery.declare_default()
+    gallery.pledge(gallery.bo, 60)
+    gallery.collect()
+    office = record(gallery, "Record the buyout")
+    expect office.texts(css(".stats dd")) == ["$160,000", "$0", "$160,000"]
+    office.click("Mark Cy's proceeds as paid")
+    expect office.is_visible("Mark $50,000 as paid to Cy?") and gallery.debts().size == 3
+    office.click("Confirm")
+    expect not office.is_visible("Mark Cy's proceeds as paid")
+
+    tab = gallery.ann.client.open_tab("/artworks/{gallery.artwork_id}/offers/1")
+    expect tab.texts(css(".stats dd")) == ["$160,000", "$50,000", "$110,000"]
+    expect rows(tab, ".debts") == [
+      "Ann (you) | Proceeds | $100,000.00 | Not yet",
+      "Cy | Proceeds | $50,000.00 | Mar 15, 2027",
+      "Di | Refund | $10,000.00 | Not yet",
+    ]
+    expect history(tab).map(it => Text(it.cut_text(", by ").0)) == [
+      "Payment called for",
+      "Received $100,000 from Bo",
+      "Received $10,000 from Di",
+      "Received $7 from Di",
+      "Void since Mar 15, 2027",
+      "Di defaulted",
+      "Payment called for",
+      "Received $50,000 from Bo",
+    ]
+    expect tab.count(css(".payments button:not(th *)")) == 0
+    expect effect_on(gallery, gallery.di)
+      == ["You keep your 15 shares, and pay nothing. You get back what you paid."]
+  })
+}
+
+test "the statement of a sale that fell through has both defaults, and only the refunds"
+    with scenarios, test_tabs {
+  set_time_limit(2m)
+  play(() => {
+    gallery = overdue_gallery()
+    gallery.declare_default()
+    gallery.pass(gallery.bo)
+    gallery.call(allowing: day * 8)
+    gallery.reach_deadline()
+    tab = record(gallery, "Declare a default")
+    expect tab.is_visible("The sale fell through, since The Marlow Trust didn't pay in full")
+    expect history(tab).filter(it => it.ends_with("defaulted"))
+      == ["Di defaulted", "The Marlow Trust defaulted"]
+    expect tab.texts(css(".payment-history time")).last() == "Mar 23, 2027"
+    expect rows(tab, ".debts")
+      == ["Bo | Refund | $100,000.00 | Mark as paid", "Di | Refund | $10,000.00 | Mark as paid"]
+    tab.click("See the artwork")
+    expect tab.is_visible("Fell through") and tab.is_visible("Enter an offer")
   })
 }

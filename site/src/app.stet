@@ -30,6 +30,7 @@ claim before Server.answers.set_passed(_, has_passed) {
 claim before Server.offers.close { dialog.confirm returned true }
 claim before Server.payments.void { dialog.confirm returned true }
 claim before Server.payments.declare_default { dialog.confirm returned true }
+claim before Server.payments.pay_out { dialog.confirm returned true }
 
 // The page's settings, which an ordinary app leaves as they are.
 const config = site.Config {}

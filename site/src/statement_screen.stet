@@ -1,14 +1,17 @@
 // The record of a closed offer, to keep or print.
 import locale
+import ../../src/account
 import ../../src/statements
 import ./layout { Shell }
 import ./offer_panel { CoverCount, OfferHeading, VoteCount, has_buyout }
+import ./settlement { Settlement }
 import ./stakes_table { StakesTable }
 import ./verdict { Verdict }
 import ./words
 
 view StatementScreen(id: Text, number: Int) at "/artworks/{id}/offers/{number}" in Shell {
   live statement = await Server.statements.one(id, number)
+  live is_director = await Server.account.is_director()
   live offer = @statement.offer
 
   <title>"Statement for {@statement.label.title}"</title>
@@ -29,6 +32,9 @@ view StatementScreen(id: Text, number: Int) at "/artworks/{id}/offers/{number}" 
     </header>
     if @offer.stage is :decided(outcome) { <Verdict offer={@offer} outcome={outcome}></Verdict> }
     <OfferHeading offer={@offer}/>
+    if not @offer.payments.calls.is_empty() {
+      <Settlement offer={@offer} debts={@statement.debts} is_director={@is_director}/>
+    }
     <VoteCount offer={@offer}/>
     if has_buyout(@offer) { <CoverCount offer={@offer}/> }
     <StakesTable offer={@offer}/>

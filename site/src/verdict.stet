@@ -7,7 +7,10 @@ pub view Verdict(offer: Report, outcome: Outcome, children: view()) {
   <div class="card stack move verdict {outcome.name}">
     <h3>{summary(offer, outcome)}</h3>
     if offer.lines.first_where(line => line.is_me) is some(me) {
-      <p class="effect">{effect_on(me, offer, outcome)}</p>
+      <p class="effect">
+        {effect_on(me, offer, outcome)}
+        if gets_all_back(me, offer, outcome) { " You get back what you paid." }
+      </p>
     }
     children()
   </div>
@@ -34,4 +37,9 @@ fn effect_on(me: Line, offer: Report, outcome: Outcome) -> Text {
   if outcome != :bought_out or me.pledged == 0 { return "You keep your {held}, and pay nothing." }
   (cost, owned) = (words.money(me.cost, currency), (me.shares + me.pledged).with_commas())
   "You pay {cost} for {words.shares(me.pledged)}, which brings you to {owned}."
+}
+
+fn gets_all_back(me: Line, offer: Report, outcome: Outcome) -> Bool {
+  (outcome != :bought_out or me.pledged == 0)
+    and offer.payments.receipts.any(line => line.is_me and line.receipt.voided_at is none)
 }
