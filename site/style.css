@@ -44,7 +44,7 @@ fieldset[name=code] { display: contents }
 .owner-row > button { align-self: start }
 
 /* The collection. A title's link covers its whole card. */
-.tasks i, .exits i { font: italic 1.15rem var(--font-heading) }
+:is(.tasks, .balances, .exits) i { font: italic 1.15rem var(--font-heading) }
 .wall { display: grid; grid-template-columns: repeat(auto-fill, minmax(min(16rem, 100%), 1fr)); gap: 2.5rem 2rem; margin-top: 2rem; padding: 0; list-style: none }
 .wall li { position: relative; display: grid; grid-template-columns: minmax(0, 1fr); align-content: start; gap: .2rem; margin: 0; overflow-wrap: anywhere }
 .wall li > * { margin: 0 }

@@ -89,6 +89,12 @@ pub fn own_past_offers(db: State, user: User) -> List<PastOffer> {
   rows.flat_map(stored => open_past_offers(user, stored))
 }
 
+// Only a director settles what a closed offer owes.
+pub fn past_offers_to_settle(db: State, user: User) -> List<PastOffer> {
+  if not is_director(user) { return [] }
+  artworks(db, user).map((id, seen) => past_offers_of(id, seen)).flat_map(it => it)
+}
+
 // Whoever may see an artwork may see all of its history.
 pub fn past_offer(db: State, user: User, artwork_id: Str, number: Int) -> PastOffer {
   missing = calls.not_found("There's no such statement in your collection.")

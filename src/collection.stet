@@ -3,20 +3,28 @@ import server/backend { Now, User }
 import ./access
 import ./access { PastOffer }
 import ./model/artwork { Label }
+import ./model/debts { Debt }
+import ./model/dues
+import ./model/dues { Standing }
 import ./model/offer { Offer, Stage }
+import ./model/payment { Call }
 import ./model/payouts
 import ./model/terms { Currency, Money, Terms }
 import ./reports
 import ./state { State }
 
-pub type Task = vote | pledge | record
+pub type Task = vote | pledge | call | chase | record
 
-// `task` is what the offer needs from this user, if anything.
+// `task` is what the offer needs from this user, if anything, and `my_due` is what they still owe
+// on its call.
 pub data OfferSummary {
   terms: Terms,
   stage: Stage,
   pledging_ends: Moment,
   uncovered: Int,
+  standing: Standing,
+  call: Call?,
+  my_due: Money,
   task: Task?,
 }
 
@@ -48,19 +56,22 @@ export query cards(user: User, db: State, now: Now) -> List<Card> {
 }
 
 fn summary(offer: Offer, user: User, now: Moment) -> OfferSummary {
-  stage = offer.stage(now)
+  (stage, standing) = (offer.stage(now), dues.standing(offer, now))
   OfferSummary {
     terms: offer.terms,
     stage,
     pledging_ends: offer.pledging_ends(),
     uncovered: offer.uncovered(),
-    task: task(offer, stage, user),
+    standing,
+    call: offer.payments.call,
+    my_due: dues.owed_by(offer, :owner(user.id)),
+    task: task(offer, stage, standing, user),
   }
 }
 
-fn task(offer: Offer, stage: Stage, user: User) -> Task? {
+fn task(offer: Offer, stage: Stage, standing: Standing, user: User) -> Task? {
   if stage is :decided(_) {
-    return if access.is_director(user) { :record } else { none }
+    return if access.is_director(user) { directors_task(standing) } else { none }
   }
 
   stake = try offer.stakes.get(user.id)
@@ -69,6 +80,40 @@ fn task(offer: Offer, stage: Stage, user: User) -> Task? {
   }
 
   if stake.may_yet_pledge() { :pledge } else { none }
+}
+
+table directors_task(standing: Standing) -> Task? {
+  :to_call          => :call
+  :awaited          => none
+  :overdue          => :chase
+  :not_due or :paid => :record
+}
+
+// Some of what the gallery still owes from a closed offer.
+pub data Unpaid {
+  artwork_id: Text,
+  number: Int,
+  label: Label,
+  currency: Currency,
+  debts: List<Debt>,
+}
+
+// What the user is owed, even by an artwork that they've left.
+export query owed_to_me(user: User, db: State) -> List<Unpaid> {
+  access.own_past_offers(db, user)
+    .filter_map(past => unpaid_in(past, debt => debt.payee == :owner(user.id)))
+}
+
+// What the user has yet to pay out, which is nothing unless they're a director.
+export query payouts_left(user: User, db: State) -> List<Unpaid> {
+  access.past_offers_to_settle(db, user).filter_map(past => unpaid_in(past, _ => true))
+}
+
+fn unpaid_in(past: PastOffer, is_wanted: fn(Debt) -> Bool) -> Unpaid? {
+  PastOffer { artwork_id, number, closed } = past
+  debts = closed.debts.filter(debt => debt.paid_at is none and is_wanted(debt))
+  if debts.is_empty() { return none }
+  Unpaid { artwork_id, number, label: closed.label, currency: closed.offer.terms.currency, debts }
 }
 
 // A time when the keepers took over this user's shares.

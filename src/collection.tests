@@ -1,7 +1,10 @@
 import test_tabs { css }
 import server/scenarios
 import server/scenarios { TestClient }
-import ./gallery { collector, gallery_in_buyout, gallery_with_offer, new_gallery }
+import ./gallery {
+  blue_harbor, collector, covered_gallery, overdue_gallery, gallery_in_buyout, gallery_with_offer,
+  new_gallery,
+}
 import ./main { play }
 import ./register
 
@@ -48,14 +51,78 @@ test "a buyout waits for the keepers and then the director, and a seller keeps a
 
     gallery.pledge(gallery.bo, 53)
     expect tasks_of(gallery.bo.client) == []
+    gallery.collect()
     expect tasks_of(gallery.director)
       == ["The owners have decided on the offer of $250,000 from The Marlow Trust."]
 
-    gallery.complete(:bought_out)
+    gallery.close(:bought_out)
     seller = gallery.cy.client.open_tab("/")
     expect seller.count(css(".wall li")) == 0
     expect seller.texts(css(".exits :is(a, small, b)"))
       == ["Blue Harbor", "20 shares, Mar 1, 2027", "$50,000"]
     expect gallery.bo.client.send(Server.collection.exits()) == []
+  })
+}
+
+fn balances_of(client: TestClient) -> List<Text> {
+  client.open_tab("/").texts(css(".balances :is(i, small, b)"))
+}
+
+test "the director is shown a call to make, one that's overdue, and the payouts left"
+    with scenarios, test_tabs {
+  play(() => {
+    gallery = covered_gallery()
+    expect tasks_of(gallery.director) == [
+      "The offer of $250,000 from The Marlow Trust is decided, and payment has to be called for.",
+    ]
+    expect gallery.director.open_tab("/").texts(css(".wall .badge")) == ["Buyout, to be paid for"]
+    gallery.call()
+    expect tasks_of(gallery.director) == []
+    gallery.reach_deadline()
+    expect tasks_of(gallery.director) is [only]
+      and only.starts_with("Payment is overdue since Mar 15, 2027, 1:00")
+
+    gallery.receive(gallery.bo.party(), 100_000)
+    gallery.receive(gallery.di.party(), 50_000)
+    gallery.close(:bought_out)
+    expect tasks_of(gallery.director) == ["2 payouts left, for $150,000 in all."]
+    expect tasks_of(gallery.bo.client) == [] and balances_of(gallery.director) == []
+    gallery.pay_out(0)
+    expect tasks_of(gallery.director) == ["1 payout left, for $50,000 in all."]
+    gallery.pay_out(1)
+    expect tasks_of(gallery.director) == []
+  })
+}
+
+test "a keeper is shown what they owe, and a former owner what they're owed until it's paid"
+    with scenarios, test_tabs {
+  play(() => {
+    gallery = covered_gallery()
+    expect balances_of(gallery.di.client) == []
+    gallery.call()
+    gallery.receive(gallery.bo.party(), 100_000)
+    gallery.receive(gallery.di.party(), 10_000)
+    expect balances_of(gallery.di.client) is ["Blue Harbor", detail, "You owe $40,000"]
+      and detail.starts_with("For your pledge, due by Mar 15, 2027, 1:00")
+    expect balances_of(gallery.bo.client) == [] and balances_of(gallery.ann.client) == []
+
+    gallery.receive(gallery.di.party(), 40_000)
+    gallery.close(:bought_out)
+    gallery.relabel(Label { ..blue_harbor, title: "Gray Harbor" })
+    expect balances_of(gallery.ann.client)
+      == ["Blue Harbor", "Your proceeds", "You're owed $100,000"]
+    gallery.pay_out(0)
+    expect balances_of(gallery.ann.client) == [] and balances_of(gallery.cy.client).size == 3
+  })
+}
+
+test "a refund is shown apart from the proceeds" with scenarios, test_tabs {
+  play(() => {
+    gallery = overdue_gallery()
+    gallery.declare_default()
+    gallery.pass(gallery.bo)
+    gallery.complete(:sold)
+    expect gallery.di.client.open_tab("/").texts(css(".balances :is(small, b)"))
+      == ["Your proceeds", "You're owed $37,500", "Your refund", "You're owed $10,000"]
   })
 }

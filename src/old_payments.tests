@@ -6,6 +6,7 @@
 // - "Red Barn" had the same pledges, and its buyout has been recorded.
 import server/scenarios
 import server/scenarios { day, move_clock, wait }
+import ./collection
 import ./main { play_on }
 import ./old_data { gallery_of, statement_for_ann }
 
@@ -42,6 +43,10 @@ test "the offers that were closed before payments were tracked keep their amount
       statement = statement_for_ann(gallery_of(title), 1)
       expect statement.debts == [] and statement.offer.payments.receipts == []
     }
+
+    gallery = gallery_of("Blue Harbor")
+    expect gallery.ann.client.send(Server.collection.owed_to_me()) == []
+    expect gallery.director.send(Server.collection.payouts_left()) == []
   })
 }
 

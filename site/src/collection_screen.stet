@@ -3,7 +3,7 @@ import icons
 import icons { Icon }
 import locale
 import ../../src/account
-import ../../src/collection { Card, Exit, OfferSummary, Task }
+import ../../src/collection { Card, Exit, OfferSummary, Task, Unpaid }
 import ./layout { Shell }
 import ./picture { Hung }
 import ./words
@@ -11,6 +11,8 @@ import ./words
 view CollectionScreen() at "/" in Shell {
   live cards = await Server.collection.cards()
   live exits = await Server.collection.exits()
+  live owed_to_me = await Server.collection.owed_to_me()
+  live payouts_left = await Server.collection.payouts_left()
   live is_director = await Server.account.is_director()
 
   <header>
@@ -21,7 +23,8 @@ view CollectionScreen() at "/" in Shell {
       <a class="button primary" href="/new-artwork"><Icon name={icons.plus}/>"Add an artwork"</a>
     }
   </header>
-  <Tasks cards={@cards}/>
+  <Tasks cards={@cards} payouts_left={@payouts_left}/>
+  <YourMoney cards={@cards} owed_to_me={@owed_to_me}/>
   if @cards.is_empty() {
     <p class="empty">
       if @is_director {
@@ -37,8 +40,8 @@ view CollectionScreen() at "/" in Shell {
   if not @exits.is_empty() { <Exits exits={@exits}/> }
 }
 
-view Tasks(cards: [Card]) {
-  if cards.any(card => card.offer?.task is not none) {
+view Tasks(cards: [Card], payouts_left: [Unpaid]) {
+  if cards.any(card => card.offer?.task is not none) or not payouts_left.is_empty() {
     <div class="card tasks">
       <h2>"Waiting for you"</h2>
       <ul class="list">
@@ -50,6 +53,20 @@ view Tasks(cards: [Card]) {
             <a class="button" href="/artworks/{card.id}">{task_name(task)}</a>
           </li>
         }
+        for unpaid in payouts_left key (unpaid.artwork_id, unpaid.number) {
+          total = words.money(words.total(unpaid.debts.map(debt => debt.amount)), unpaid.currency)
+          <li>
+            <div>
+              <i>{unpaid.label.title}</i>
+              <small>
+                "{unpaid.debts.size.with_noun("payout", "payouts")} left, for {total} in all."
+              </small>
+            </div>
+            <a class="button" href="/artworks/{unpaid.artwork_id}/offers/{unpaid.number}">
+              "Pay out"
+            </a>
+          </li>
+        }
       </ul>
     </div>
   }
@@ -58,6 +75,8 @@ view Tasks(cards: [Card]) {
 table task_name(task: Task) -> Str {
   :vote   => "Vote"
   :pledge => "Pledge or pass"
+  :call   => "Call for payment"
+  :chase  => "See who owes"
   :record => "Record the outcome"
 }
 
@@ -69,7 +88,49 @@ fn task_detail(task: Task, offer: OfferSummary) -> Text {
     :pledge => {
       "{words.shares(offer.uncovered)} still uncovered. Pledge by {words.deadline(offer.pledging_ends)}."
     }
+    :call => "The offer of {price} from {terms.buyer} is decided, and payment has to be called for."
+    :chase => "Payment is {when_due(offer)}."
     :record => "The owners have decided on the offer of {price} from {terms.buyer}."
+  }
+}
+
+fn when_due(offer: OfferSummary) -> Text {
+  call = offer.call else return "not called for"
+  "{if offer.standing == :overdue { "overdue since" } else { "due by" }} {words.deadline(call.deadline)}"
+}
+
+view YourMoney(cards: [Card], owed_to_me: [Unpaid]) {
+  if cards.any(card => card.offer is some(offer) and offer.my_due > 0)
+      or not owed_to_me.is_empty() {
+    <div class="card balances">
+      <h2>"Your payments"</h2>
+      <ul class="list">
+        for card in cards {
+          offer = card.offer else continue
+          if offer.my_due == 0 { continue }
+          <li>
+            <div>
+              <a href="/artworks/{card.id}"><i>{card.label.title}</i></a>
+              <small>"For your pledge, {when_due(offer)}"</small>
+            </div>
+            <b>"You owe {words.money(offer.my_due, offer.terms.currency)}"</b>
+          </li>
+        }
+        for unpaid in owed_to_me key (unpaid.artwork_id, unpaid.number) {
+          for debt in unpaid.debts key debt.reason {
+            <li>
+              <div>
+                <a href="/artworks/{unpaid.artwork_id}/offers/{unpaid.number}">
+                  <i>{unpaid.label.title}</i>
+                </a>
+                <small>"Your {debt.reason.name}"</small>
+              </div>
+              <b>"You're owed {words.money(debt.amount, unpaid.currency)}"</b>
+            </li>
+          }
+        }
+      </ul>
+    </div>
   }
 }
 
@@ -96,6 +157,8 @@ fn progress(offer: OfferSummary) -> Text {
   match offer.stage {
     :voting => "Voting on {words.money(offer.terms.price, offer.terms.currency)}"
     :buyout => "Buyout: {offer.uncovered.with_commas()} uncovered"
+    :decided(outcome) if offer.standing is not :not_due | :paid =>
+      "{if outcome == :sold { "Sale" } else { "Buyout" }}, to be paid for"
     :decided(outcome) => "{words.outcome(outcome)}, to be recorded"
   }
 }
