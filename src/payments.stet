@@ -4,7 +4,7 @@ import server/backend { Staff, Tx, User }
 import ./access
 import ./model/artwork { Artwork }
 import ./model/offer { PaymentStep }
-import ./model/payment { Amount, Party }
+import ./model/payment { Amount, Call, Party, Payments, Receipt }
 import ./notices
 import ./offers
 import ./payment_reports { Revision }
@@ -17,6 +17,10 @@ export mutation call(
   seen: Seen<Revision>,
   deadline: Moment,
 ) {
+  claim if succeeds {
+    saved_payments(db, seen.value)?.call == Call { at: tx.now, deadline }
+  }
+
   record(staff, edit db, edit tx, seen, :call(deadline))
 }
 
@@ -28,14 +32,33 @@ export mutation receive(
   payer: Party,
   amount: Amount,
 ) {
+  claim if succeeds {
+    saved_payments(db, seen.value)?.receipts.last() == Receipt { payer, amount, at: tx.now }
+  }
+
   record(staff, edit db, edit tx, seen, :receive(payer, amount))
 }
 
 export mutation void(staff: Staff, edit db: State, edit tx: Tx, seen: Seen<Revision>, index: Int) {
+  claim if succeeds {
+    saved_payments(db, seen.value)?.receipts.get(index)?.voided_at == tx.now
+  }
+
   record(staff, edit db, edit tx, seen, :void(index))
 }
 
 export mutation declare_default(staff: Staff, edit db: State, edit tx: Tx, seen: Seen<Revision>) {
+  claim if succeeds {
+    saved_payments(old db, seen.value)?.step_count() == seen.value.steps
+  }
+
+  // No buyout reopens with an owner locked out.
+  claim if succeeds
+      and db.saved_artwork(seen.value.artwork_id) is some(saved)
+      and saved.offer?.stage(tx.now) == :buyout {
+    every id, _ in saved.holdings { (old tx).members.get(id)?.disabled != true }
+  }
+
   id = seen.value.artwork_id
   var artwork = access.artwork(db, User.of_staff(staff), id)
   check_up_to_date(seen, artwork)
@@ -58,13 +81,28 @@ export mutation pay_out(
   number: Int,
   index: Int,
 ) {
+  claim if succeeds {
+    db.saved_artwork(artwork_id)?.closed_offers.get(number - 1)?.debts.get(index)?.paid_at == tx.now
+  }
+
   var artwork = access.artwork(db, User.of_staff(staff), artwork_id)
   artwork.pay_out(number, index, tx.now)
   notices.paid_out(edit tx, artwork_id, artwork, number, index)
   db.save_artwork(artwork_id, artwork)
 }
 
+// The payments of the offer that the director was looking at, if that's the one that is open.
+spec fn saved_payments(db: State, seen: Revision) -> Payments? {
+  saved = try db.saved_artwork(seen.artwork_id)
+  if seen.offer_number != saved.closed_offers.size + 1 { return none }
+  saved.offer?.payments
+}
+
 fn record(staff: Staff, edit db: State, edit tx: Tx, seen: Seen<Revision>, step: PaymentStep) {
+  claim if succeeds {
+    saved_payments(old db, seen.value)?.step_count() == seen.value.steps
+  }
+
   id = seen.value.artwork_id
   var artwork = access.artwork(db, User.of_staff(staff), id)
   check_up_to_date(seen, artwork)

@@ -55,6 +55,7 @@ pub spec fn Report.shows(self, names: Names, reader_id: Str, offer: Offer) -> Bo
 
   @terms == offer.terms
     and @entered_at == offer.entered_at
+    and @payments.receipts.map(line => line.receipt) == offer.payments.receipts
     and counts_votes(@tally, offer)
     and lists_owners(@lines, names, reader_id, offer)
     and @buyout.ends == offer.pledging_ends()

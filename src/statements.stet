@@ -28,6 +28,7 @@ export query one(user: User, db: State, artwork_id: Text, number: Int) -> Statem
       and result.offer.stage == :decided(recorded.outcome)
       and result.label == recorded.label
       and result.closed_at == recorded.closed_at
+      and result.debts.map(line => line.debt) == recorded.debts
   }
 
   // Whoever took part in an offer can always read its statement.

@@ -8,6 +8,7 @@ import ./debts { Debt }
 import ./dues
 import ./dues { Standing }
 import ./offer { Move, Offer, Outcome, PaymentStep, Stake, shares_offered }
+import ./payment { Call, Receipt }
 import ./rules
 import ./shares { Holdings, Shares }
 import ./terms { Terms }
@@ -180,6 +181,22 @@ pub fn Artwork.record_payment(edit self, number: Int, step: PaymentStep, now: Mo
     every user_id: Text { rules.all_hold(old self, self, user_id, now) }
   }
 
+  claim if succeeds {
+    @offer is some(after) and match step {
+      :call(deadline) => after.payments.call == Call { at: now, deadline }
+      :receive(payer, amount) => after.payments.receipts.last()
+        == Receipt { payer, amount, at: now }
+      :void(index) => after.payments.receipts.get(index)?.voided_at == now
+    }
+  }
+
+  // No step leaves an earlier screen looking up to date.
+  claim if succeeds {
+    old @offer is some(before)
+      and @offer is some(after)
+      and after.payments.step_count() == before.payments.step_count() + 1
+  }
+
   var offer = @open_offer(number)
   match step {
     :call(deadline) => offer.call_for_payment(deadline, now)
@@ -224,6 +241,11 @@ pub fn Artwork.close_offer(edit self, number: Int, outcome: Outcome, now: Moment
   }
 
   @add_to_history(offer, outcome, now)
+  prove rules.keeps_total(old self, self)
+  prove rules.keeps_history(old self, self, now)
+  prove rules.closes_rightly(old self, self, now)
+  prove rules.closes_paid(old self, self)
+  prove rules.keeps_order(old self, self)
 }
 
 // Ends the call that stands. If it's the buyer who hasn't paid, that closes the offer.
@@ -232,11 +254,28 @@ pub fn Artwork.declare_default(edit self, number: Int, now: Moment) {
     every user_id: Text { rules.all_hold(old self, self, user_id, now) }
   }
 
+  // An offer never has to wait for good on someone who doesn't pay.
+  claim succeeds
+    == (old @offer is some(open)
+      and number == (old self).offer_number()
+      and dues.standing(open, now) == :overdue)
+  claim if succeeds and old @offer is some(before) and @offer is some(after) {
+    after.payments.step_count() == before.payments.step_count() + 1
+  }
+
   var offer = @open_offer(number)
   if why_no_default(dues.standing(offer, now)) is some(reason) { fail calls.invalid(reason) }
-  if offer.uncovered() > 0 { return @add_to_history(offer, :fell_through, now) }
-  offer.drop_defaulters(now)
-  @offer = offer
+  if offer.uncovered() > 0 {
+    prove rules.cents_unpaid(offer, :buyer) > 0
+    @add_to_history(offer, :fell_through, now)
+    prove rules.closes_rightly(old self, self, now)
+    prove rules.keeps_history(old self, self, now)
+    prove rules.keeps_order(old self, self)
+  } else {
+    offer.drop_defaulters(now)
+    @offer = offer
+    prove rules.defaults_rightly(old self, self, now)
+  }
 }
 
 table why_no_default(standing: Standing) -> Str? {
@@ -247,6 +286,10 @@ table why_no_default(standing: Standing) -> Str? {
 }
 
 fn Artwork.add_to_history(edit self, offer: Offer, outcome: Outcome, now: Moment) {
+  proved require outcome != :bought_out or (offer.selling() > 0 and offer.uncovered() == 0)
+  proved require outcome != :sold or offer.uncovered() > 0
+  claim rules.balances(old self, self)
+
   @offer = none
   if outcome == :bought_out { @holdings = holdings_after_buyout(offer) }
   @closed_offers.push(ClosedOffer {
@@ -278,6 +321,11 @@ pub fn Artwork.pay_out(edit self, number: Int, index: Int, now: Moment) {
   claim if succeeds {
     every user_id: Text { rules.all_hold(old self, self, user_id, now) }
   }
+
+  // Whatever is owed can always be paid, and just once.
+  claim succeeds
+    == ((old @closed_offers).get(number - 1)?.debts.get(index) is some(owed)
+      and owed.paid_at is none)
 
   missing = calls.invalid("The gallery owes no such amount.")
   if number < 1 or number > @closed_offers.size { fail missing }

@@ -2,6 +2,7 @@
 import ./offer { Offer }
 import ./payment { Party }
 import ./payouts
+import ./rules
 import ./terms { Money }
 
 // `paid` can be more than `charge`, if a keeper's cost has been worked out afresh since they paid.
@@ -13,6 +14,15 @@ pub fn Due.left(self) -> Money {
 
 // For an offer that's been decided as a sale or a buyout. A buyout has one of these for each owner.
 pub fn dues(offer: Offer) -> List<Due> {
+  claim every due in result {
+    due.charge.units - due.paid.units == rules.cents_unpaid(offer, due.payer)
+  }
+
+  // Nobody who owes anything is left out.
+  claim every payer: Party {
+    rules.cents_unpaid(offer, payer) <= 0 or any due in result { due.payer == payer }
+  }
+
   if offer.uncovered() > 0 {
     return [Due { payer: :buyer, charge: offer.terms.price, paid: offer.payments.paid_by(:buyer) }]
   }
@@ -25,6 +35,9 @@ pub fn dues(offer: Offer) -> List<Due> {
 
 // What they still owe on the call that stands, if there is one.
 pub fn owed_by(offer: Offer, payer: Party) -> Money {
+  claim result.units
+    == if offer.payments.call is none { 0 } else { max(0, rules.cents_unpaid(offer, payer)) }
+
   if offer.payments.call is none { return 0 }
   dues(offer).first_where(due => due.payer == payer)?.left() else 0
 }
@@ -33,6 +46,15 @@ pub fn owed_by(offer: Offer, payer: Party) -> Money {
 pub type Standing = not_due | to_call | awaited | overdue | paid
 
 pub fn standing(offer: Offer, now: Moment) -> Standing {
+  claim (result == :not_due) == (offer.stage(now) is not :decided(:sold | :bought_out))
+  claim if result != :not_due {
+    result == match offer.payments.call {
+      none => Standing.to_call
+      some(_) if rules.is_paid_in_full(offer) => :paid
+      some(call) => if now < call.deadline { :awaited } else { :overdue }
+    }
+  }
+
   if offer.stage(now) is not :decided(:sold | :bought_out) { return :not_due }
   call = offer.payments.call else return :to_call
   if dues(offer).all(due => due.paid >= due.charge) { return :paid }

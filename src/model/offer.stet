@@ -5,6 +5,7 @@ import server/store
 import ../../share/limits { longest_call, max_owners, shortest_call, shortest_reopening }
 import ./dues
 import ./payment { Amount, Call, Default, Party, Payments, Receipt }
+import ./rules
 import ./shares { Holdings, Pledge, Shares }
 import ./terms { Terms }
 
@@ -259,6 +260,10 @@ table why_no_pledges(stage: Stage) -> Str? {
 pub type PaymentStep = call(deadline: Moment) | receive(Party, Amount) | void(index: Int)
 
 pub fn Offer.call_for_payment(edit self, deadline: Moment, now: Moment) {
+  claim succeeds
+    == (dues.standing(old self, now) == :to_call and now + 24h * 7 <= deadline <= now + 24h * 90)
+  claim if succeeds { rules.is_call(old self, @payments, now) }
+
   if @payments.call is not none { fail calls.invalid("Payment has already been called for.") }
   if @stage(now) is not :decided(:sold | :bought_out) {
     fail calls.invalid("Payment can be called for only once a sale or a buyout has been decided.")
@@ -272,6 +277,13 @@ pub fn Offer.call_for_payment(edit self, deadline: Moment, now: Moment) {
 }
 
 pub fn Offer.receive(edit self, payer: Party, amount: Amount, now: Moment) {
+  claim succeeds
+    == (old @payments.call is not none and amount.units <= rules.cents_unpaid(old self, payer))
+  claim if succeeds { rules.is_receipt(old self, @payments, now) }
+  claim if succeeds {
+    @payments.receipts.last() == Receipt { payer, amount, at: now }
+  }
+
   if @payments.call is none {
     fail calls.invalid("A receipt can be recorded only while a call for payment stands.")
   }
@@ -286,6 +298,8 @@ pub fn Offer.receive(edit self, payer: Party, amount: Amount, now: Moment) {
 }
 
 pub fn Offer.void_receipt(edit self, index: Int, now: Moment) {
+  claim if succeeds { rules.is_void(old @payments, @payments, now) }
+
   receipt = @payments.receipts.get(index) else fail calls.invalid("There's no such receipt.")
   if receipt.voided_at is not none { fail calls.invalid("That receipt is already void.") }
   @payments.receipts[index] = Receipt { ..receipt, voided_at: now }
@@ -293,10 +307,25 @@ pub fn Offer.void_receipt(edit self, index: Int, now: Moment) {
 
 // Ends a buyout's call. Whoever hasn't paid in full is out, and the others may cover their shares.
 pub fn Offer.drop_defaulters(edit self, now: Moment) {
+  claim if old @payments.call is some(call)
+      and call.deadline <= now
+      and (old self).uncovered() == 0
+      and not rules.is_paid_in_full(old self) {
+    rules.is_default(old self, self, now)
+  }
+
+  claim @stakes.keys() == (old @stakes).keys() and @total() == (old self).total()
+
   call = @payments.call else panic("only a call that stands can be overdue")
   ids = @stakes.keys()
   keeper_ids = ids.filter(id => dues.owed_by(self, :owner(id)) > 0)
-  for id in ids {
+  for i, id in ids {
+    invariant @stakes.keys() == ids and @total() == (old self).total()
+    invariant every other, was in old @stakes {
+      @stakes.get(other)
+        == if ids[..i].has(other) { rules.after_default(was, keeper_ids.has(other)) } else { was }
+    }
+
     stake = @stakes.get(id) else panic("that's one of its keys")
     @stakes[id] = if keeper_ids.has(id) {
       Stake { ..stake, has_passed: false, pledged: 0, least_pledge: 0, has_defaulted: true }

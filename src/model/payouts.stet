@@ -10,8 +10,12 @@ pub spec fn rounding(amount: Money, total: Money, part: Int, whole: Int) -> Int 
 
 // Each owner's part of the price. A seller gets this whether the buyer or the keepers pay it.
 pub fn proceeds(offer: Offer) -> List<Money> {
+  require offer.stakes.size > 0
+  claim never panics
   claim result.size == offer.stakes.size
   claim result.sum(part => part.units) == offer.terms.price.units
+
+  claim every part in result { part >= 0 }
 
   // Each is less than a cent from the exact figure.
   claim every i, stake in offer.stakes.values() {
@@ -25,6 +29,8 @@ pub fn proceeds(offer: Offer) -> List<Money> {
 
 // What a buyout has to raise.
 pub fn owed_to_sellers(offer: Offer) -> Money {
+  require offer.stakes.size > 0
+  claim never panics
   claim result.units == range_list(0, offer.stakes.size).sum(i => {
     if offer.stakes.values()[i].vote == :sell { proceeds(offer)[i].units } else { 0 }
   })
@@ -37,6 +43,8 @@ pub fn owed_to_sellers(offer: Offer) -> Money {
   spec (price, total) = (offer.terms.price.units, offer.total())
   var owed: Money = 0
   for i, stake in stakes {
+    invariant 0 <= owed.units <= parts[..i].sum(it => it.units)
+
     // The sellers' rounding and the keepers' come to a cent an owner at most. In the end they
     // cancel out, so each is half of that.
     invariant {
@@ -56,6 +64,8 @@ pub data Costs { by_owner: List<Money>, uncovered: Money }
 // What each keeper pays for their pledge, and what's still to be raised. This divides the sellers'
 // rounded proceeds, and not the price, so that the two sides agree to the cent.
 pub fn costs(offer: Offer) -> Costs {
+  // The rules ask for these costs, and a proof can't rest on a call that may panic.
+  claim never panics
   claim result.by_owner.size == offer.stakes.size
   claim if offer.selling() > 0 {
     result.by_owner.sum(cost => cost.units) + result.uncovered.units == owed_to_sellers(offer).units
@@ -123,7 +133,9 @@ pub fn costs(offer: Offer) -> Costs {
 // Pledges don't change what a quote is made from, and nothing else may change during a buyout. So
 // a quote still holds when the buyout ends, however old the screen that showed it.
 pub proof fn quote_lasts(seen: Offer, later: Offer) {
-  require later.terms == seen.terms and later.stakes.size == seen.stakes.size
+  require later.terms == seen.terms
+    and later.stakes.size == seen.stakes.size
+    and seen.stakes.size > 0
   require every i, was in seen.stakes.values() {
     later.stakes.values()[i].shares == was.shares and later.stakes.values()[i].vote == was.vote
   }

@@ -6,7 +6,7 @@ import ./debts { Debt }
 import ./offer { Offer, Stake }
 import ./payment { Party, Payments, Receipt }
 import ./payouts
-import ./terms { Terms }
+import ./terms { Money, Terms }
 
 // What each method that changes an artwork claims, so that a mutation's proof can rest on it.
 pub spec fn all_hold(was: Artwork, now: Artwork, user_id: Str, at: Moment) -> Bool {
@@ -127,7 +127,7 @@ pub fn records_payment(was: Artwork, now: Artwork, at: Moment) -> Bool {
       or is_void(before.payments, after.payments, at))
 }
 
-fn is_call(offer: Offer, now: Payments, at: Moment) -> Bool {
+pub fn is_call(offer: Offer, now: Payments, at: Moment) -> Bool {
   offer.payments == Payments { ..now, call: none }
     and now.call is some(call)
     and call.at == at
@@ -137,7 +137,7 @@ fn is_call(offer: Offer, now: Payments, at: Moment) -> Bool {
     and (is_covered(offer) or have_had_chance(offer, at))
 }
 
-fn is_receipt(offer: Offer, now: Payments, at: Moment) -> Bool {
+pub fn is_receipt(offer: Offer, now: Payments, at: Moment) -> Bool {
   now.call is not none
     and now.receipts.last() is some(receipt)
     and offer.payments == Payments { ..now, receipts: now.receipts[..now.receipts.size - 1] }
@@ -145,7 +145,7 @@ fn is_receipt(offer: Offer, now: Payments, at: Moment) -> Bool {
     and receipt.amount.units <= cents_unpaid(offer, receipt.payer)
 }
 
-fn is_void(was: Payments, now: Payments, at: Moment) -> Bool {
+pub fn is_void(was: Payments, now: Payments, at: Moment) -> Bool {
   was == Payments { ..now, receipts: was.receipts }
     and now.receipts.size == was.receipts.size
     and every i, receipt in was.receipts {
@@ -158,8 +158,10 @@ fn is_void(was: Payments, now: Payments, at: Moment) -> Bool {
 // it.
 pub fn defaults_rightly(was: Artwork, now: Artwork, at: Moment) -> Bool {
   (some(before), some(after)) = (was.offer, now.offer) else return true
-  if not has_new_default(before, after) { return true }
+  not has_new_default(before, after) or is_default(before, after, at)
+}
 
+pub fn is_default(before: Offer, after: Offer, at: Moment) -> Bool {
   Payments { call, receipts, defaults } = after.payments
   call is none
     and receipts == before.payments.receipts
@@ -177,7 +179,7 @@ pub fn defaults_rightly(was: Artwork, now: Artwork, at: Moment) -> Bool {
     })
 }
 
-fn after_default(stake: Stake, is_unpaid: Bool) -> Stake {
+pub fn after_default(stake: Stake, is_unpaid: Bool) -> Stake {
   pledged = if is_unpaid { 0 } else { stake.pledged }
   Stake {
     ..stake,
@@ -259,7 +261,7 @@ pub fn closes_paid(was: Artwork, now: Artwork) -> Bool {
 // An offer closes owing just what it has received. `keeps_history` holds both sides after that.
 pub fn balances(was: Artwork, now: Artwork) -> Bool {
   closed = just_closed(was, now) else return true
-  closed.debts.sum(debt => debt.amount.units) == closed.offer.payments.receipts.sum(cents_in)
+  closed.debts.sum(debt => i128(debt.amount.units)) == closed.offer.payments.receipts.sum(cents_in)
     and closed.debts.all(debt => debt.paid_at is none)
 }
 
@@ -378,24 +380,31 @@ fn is_past_deadline(offer: Offer, at: Moment) -> Bool {
   offer.payments.call is some(call) and at >= call.deadline
 }
 
-fn is_paid_in_full(offer: Offer) -> Bool {
+pub fn is_paid_in_full(offer: Offer) -> Bool {
   cents_unpaid(offer, :buyer) <= 0
     and offer.stakes.all((id, _) => cents_unpaid(offer, :owner(id)) <= 0)
 }
 
 // What a sale or a buyout charges this payer, less their receipts. It may be negative. The costs
 // come from payouts.stet, whose claims say what they are.
-fn cents_unpaid(offer: Offer, payer: Party) -> Int {
-  charge = match (payer, is_covered(offer)) {
+pub fn cents_unpaid(offer: Offer, payer: Party) -> i128 {
+  claim never panics
+
+  charge: i128 = match (payer, is_covered(offer)) {
     (:buyer, false) => offer.terms.price.units
-    (:owner(id), true) if offer.stakes.keys().find(id) is some(i) =>
-      payouts.costs(offer).by_owner[i].units
+    (:owner(id), true) if cost_of(offer, id) is some(cost) => cost.units
     else => 0
   }
 
   charge - offer.payments.receipts.sum(it => if it.payer == payer { cents_in(it) } else { 0 })
 }
 
-fn cents_in(receipt: Receipt) -> Int {
+// This is none for someone who isn't an owner.
+fn cost_of(offer: Offer, owner_id: Str) -> Money? {
+  payouts.costs(offer).by_owner.get(try offer.stakes.keys().find(owner_id))
+}
+
+// No list of these can overflow its sum, so the rules can't panic.
+fn cents_in(receipt: Receipt) -> i128 {
   if receipt.voided_at is none { receipt.amount.units } else { 0 }
 }
