@@ -10,30 +10,53 @@ import ./artworks
 import ./gallery { Collector, Gallery, blue_harbor, collector, terms_for }
 import ./main { play }
 import ./model/artwork { Caption, Label }
+import ./model/debts { Debt }
+import ./model/payment { Amount, Party }
+import ./payment_reports { Revision }
+import ./payments
 import ./model/offer { Outcome, Stage, Vote }
 import ./model/shares { Pledge, Shares }
-import ./model/terms { Terms }
+import ./model/terms { Money, Terms }
 import ./offers
 import ./register
 import ./statements
 
-// People are numbered. Voting lasts for two nights, and pledging for two more.
+// People are numbered, and the buyer comes after them. Voting lasts for two nights, and pledging
+// for two more. A call allows half a day more than its `days`. Money is in cents, at 1,250 a share.
 type Step =
   | enter
   | vote(who: Int, vote: Vote)
   | pledge(who: Int, count: Int)
   | pass(who: Int, has_passed: Bool)
+  | call(days: Int)
+  | receive(who: Int, cents: Int)
+  | void(index: Int)
+  | declare_default
   | close(Outcome)
+  | pay_out(number: Int, index: Int)
   | transfer(giver: Int, receiver: Int, count: Int)
   | set_disabled(who: Int, is_disabled: Bool)
   | relabel(year: Int)
-  | night
+  | sleep(nights: Int)
   | restart
 
-data Entry { shares: Int, vote: Vote? = none, pledged: Int = 0, has_passed: Bool = false }
+data Entry {
+  shares: Int,
+  vote: Vote? = none,
+  pledged: Int = 0,
+  has_passed: Bool = false,
+  least_pledge: Int = 0,
+  has_defaulted: Bool = false,
+}
+
+const buyer = 4
+
+data Received { who: Int, cents: Int, is_void: Bool = false }
+data Owed { who: Int, reason: Text, cents: Int, is_paid: Bool = false }
 
 // `nights` counts from when the open offer was entered, and is none between offers. `year` stands
-// for the label, and `offer_years` has what it was as each offer was entered.
+// for the label, and `offer_years` has what it was as each offer was entered. `debts` has a list
+// for each closed offer.
 data Ledger {
   entries: List<Entry>,
   nights: Int? = none,
@@ -41,6 +64,10 @@ data Ledger {
   disabled: Set<Int> = Set(),
   year: Int = 1962,
   offer_years: List<Int> = [],
+  pledging_nights: Int = 4,
+  overdue_from: Int? = none,
+  receipts: List<Received> = [],
+  debts: List<List<Owed>> = [],
 }
 
 fn Ledger.uncovered(self) -> Int {
@@ -56,7 +83,41 @@ fn Ledger.stage(self) -> Stage? {
     (owners.filter(it => it.vote == :sell), owners.filter(it => it.vote != :sell))
   if sellers.sum(it => it.shares) <= keepers.sum(it => it.shares) { return :decided(:declined) }
   if @uncovered() == 0 { return :decided(:bought_out) }
-  if nights >= 4 or keepers.all(it => it.has_passed) { :decided(:sold) } else { :buyout }
+  if nights >= @pledging_nights or keepers.all(it => it.has_passed or it.has_defaulted) {
+    :decided(:sold)
+  } else {
+    :buyout
+  }
+}
+
+fn Ledger.paid(self, who: Int) -> Int {
+  @receipts.sum(it => if it.who == who and not it.is_void { it.cents } else { 0 })
+}
+
+fn Ledger.charge(self, who: Int, outcome: Outcome) -> Int {
+  match outcome {
+    :sold if who == buyer => 10_000
+    :bought_out if who != buyer => @entries[who].pledged * 1_250
+    else => 0
+  }
+}
+
+fn Ledger.owes(self, who: Int) -> Int {
+  (some(:decided(outcome)), some(_)) = (@stage(), @overdue_from) else return 0
+  max(0, @charge(who, outcome) - @paid(who))
+}
+
+fn Ledger.is_paid_up(self) -> Bool {
+  every who in 0..=buyer { @owes(who) == 0 }
+}
+
+fn Ledger.allows_default(self) -> Bool {
+  (some(nights), some(overdue_from)) = (@nights, @overdue_from) else return false
+  if nights < overdue_from or @is_paid_up() { return false }
+
+  var after = copy self
+  after.apply(:declare_default)
+  after.stage() != :buyout or @disabled.all(who => @entries[who].shares == 0)
 }
 
 fn Ledger.allows(self, step: Step) -> Bool {
@@ -64,40 +125,47 @@ fn Ledger.allows(self, step: Step) -> Bool {
   match step {
     :enter => is_at_rest and @disabled.all(who => @entries[who].shares == 0)
     :vote(who, _) => @stage() == :voting and @entries[who].shares > 0
-    :pledge(who, count) => @may_pledge(who) and count <= @uncovered() + @entries[who].pledged
+    :pledge(who, count) => @may_pledge(who)
+      and @entries[who].least_pledge <= count <= @uncovered() + @entries[who].pledged
     :pass(who, _) => @may_pledge(who)
+    :call(days) =>
+      @stage() is some(:decided(:sold | :bought_out)) and @overdue_from is none and 7 <= days < 90
+    :receive(who, cents) => cents <= @owes(who)
+    :void(index) => @receipts.get(index)?.is_void == false
+    :declare_default => @allows_default()
+    :pay_out(number, index) => @debts.get(number - 1)?.get(index)?.is_paid == false
     :close(:withdrawn) =>
       @stage() == :voting and @entries.sum(it => if it.vote == :sell { it.shares } else { 0 }) <= 4
     :close(outcome) => @stage() == :decided(outcome)
+      and (outcome == :declined or (@overdue_from is not none and @is_paid_up()))
     :transfer(giver, receiver, count) =>
       is_at_rest and giver != receiver and count <= @entries[giver].shares
     :set_disabled(who, true) => @entries[who].shares == 0 or @stage() is none | some(:decided(_))
     :relabel(_) => @nights is none
-    :set_disabled(_, false) | :night | :restart => true
+    :set_disabled(_, false) | :sleep(_) | :restart => true
   }
 }
 
 fn Ledger.may_pledge(self, who: Int) -> Bool {
-  @stage() == :buyout and @entries[who].shares > 0 and @entries[who].vote != :sell
+  entry = @entries[who]
+  @stage() == :buyout and entry.shares > 0 and entry.vote != :sell and not entry.has_defaulted
 }
 
 fn Ledger.apply(edit self, step: Step) {
   match step {
     :enter => {
-      @nights = 0
+      (@nights, @pledging_nights) = (0, 4)
       @offer_years.push(@year)
     }
     :vote(who, vote) => @entries[who].vote = vote
     :pledge(who, count) => (@entries[who].pledged, @entries[who].has_passed) = (count, false)
     :pass(who, has_passed) => @entries[who].has_passed = has_passed
-    :close(outcome) => {
-      for edit entry in @entries {
-        bought = if entry.vote == :sell { -entry.shares } else { entry.pledged }
-        entry = Entry { shares: entry.shares + if outcome == :bought_out { bought } else { 0 } }
-      }
-
-      (@nights, @is_sold) = (none, outcome == :sold)
-    }
+    :call(days) => @overdue_from = @nights.map(it => it + days + 1)
+    :receive(who, cents) => @receipts.push(Received { who, cents })
+    :void(index) => @receipts[index].is_void = true
+    :declare_default => if @owes(buyer) > 0 { @close(:fell_through) } else { @reopen() }
+    :close(outcome) => @close(outcome)
+    :pay_out(number, index) => @debts[number - 1][index].is_paid = true
     :transfer(giver, receiver, count) => {
       @entries[giver].shares -= count
       @entries[receiver].shares += count
@@ -105,22 +173,56 @@ fn Ledger.apply(edit self, step: Step) {
     :set_disabled(who, true) => @disabled.add(who)
     :set_disabled(who, false) => @disabled.swap_remove(who)
     :relabel(year) => @year = year
-    :night => @nights = @nights.map(it => it + 1)
+    :sleep(nights) => @nights = @nights.map(it => it + nights)
     :restart => {}
   }
 }
 
+fn Ledger.reopen(edit self) {
+  is_out = List.filled_by(4, who => @owes(who) > 0)
+  for who, edit entry in @entries {
+    if is_out[who] { (entry.pledged, entry.has_defaulted) = (0, true) }
+    (entry.least_pledge, entry.has_passed) = (entry.pledged, false)
+  }
+
+  @overdue_from = none
+  @pledging_nights = max(@pledging_nights, (@nights else 0) + 7)
+}
+
+fn Ledger.close(edit self, outcome: Outcome) {
+  var owed = List<Owed>()
+  for who, entry in @entries {
+    if outcome == :sold or (outcome == :bought_out and entry.vote == :sell) {
+      owed.push(Owed { who, reason: "proceeds", cents: entry.shares * 1_250 })
+    }
+  }
+
+  for who in 0..=buyer {
+    owed.push(Owed { who, reason: "refund", cents: @paid(who) - @charge(who, outcome) })
+  }
+
+  @debts.push(owed.filter(it => it.cents != 0))
+  for edit entry in @entries {
+    bought = if entry.vote == :sell { -entry.shares } else { entry.pledged }
+    entry = Entry { shares: entry.shares + if outcome == :bought_out { bought } else { 0 } }
+  }
+
+  (@nights, @overdue_from, @receipts, @is_sold) = (none, none, [], outcome == :sold)
+}
+
 // Most steps drawn blindly would be refused, and the offer would never get anywhere. So this
-// usually draws again, and it's slow to sell the artwork, after which nothing can happen.
+// usually draws again, and it's slow to sell the artwork, after which only payouts can happen.
 fn next_step(edit rng: random.Rng, ledger: Ledger) -> Step {
   loop {
     who = rng.below(4)
-    step: Step = match rng.below(22) {
+    step: Step = match rng.below(34) {
       0 => :enter
-      1..=6 => :vote(who, if rng.below(3) == 0 { :keep } else { :sell })
-      7..=12 => :pledge(who, rng.below(ledger.uncovered() + 3))
-      13 | 14 => :pass(who, rng.below(3) > 0)
-      15 | 16 => :close(Outcome.all[rng.below(4)])
+      1..=6 => :vote(who, if rng.below(6) < ledger.entries[who].shares + 1 { :sell } else { :keep })
+      7..=9 => :pledge(who, rng.below(ledger.uncovered() + ledger.entries[who].pledged + 3))
+      10..=13 =>
+        :pledge(who, ledger.entries[who].pledged + min(ledger.uncovered(), 1 + rng.below(4)))
+      14 => :pass(who, rng.below(3) > 0)
+      15 | 16 => :close(Outcome.all[rng.below(5)])
       17 => :transfer(who, rng.below(4), 1 + rng.below(3))
       18 => if ledger.disabled.keys() is [first, ..] {
         :set_disabled(first, false)
@@ -128,7 +230,16 @@ fn next_step(edit rng: random.Rng, ledger: Ledger) -> Step {
         :set_disabled(who, true)
       }
       19 => :relabel(1900 + rng.below(100))
-      else => if rng.below(4) == 0 { :restart } else { :night }
+      20..=22 => :call([6, 7, 7, 7, 13, 90][rng.below(6)])
+      23..=26 => {
+        payer = rng.below(5)
+        :receive(payer, max(1, ledger.owes(payer) + [0, 0, 0, 1, -1, -600][rng.below(6)]))
+      }
+      27 => :void(rng.below(ledger.receipts.size + 3))
+      28 | 29 => :declare_default
+      30 => :pay_out(1 + rng.below(ledger.debts.size + 1), rng.below(4))
+      31 if ledger.overdue_from is not none => :sleep(7)
+      else => if rng.below(4) == 0 { :restart } else { :sleep(1) }
     }
 
     if ledger.allows(step) or rng.below(8) == 0 { return step }
@@ -138,6 +249,9 @@ fn next_step(edit rng: random.Rng, ledger: Ledger) -> Step {
 // Returns whether the server accepted the step. `ledger` is as it was before.
 fn try_step(gallery: Gallery, people: [Collector], ledger: Ledger, step: Step) -> Bool {
   (director, id) = (gallery.director, gallery.artwork_id)
+  shown = director.send(Server.artworks.one(id)).offer?.payments.revision
+  revision =
+    Seen.of(shown else Revision { artwork_id: id, offer_number: ledger.offer_years.size, steps: 0 })
   {
     match step {
       :enter => {
@@ -150,15 +264,20 @@ fn try_step(gallery: Gallery, people: [Collector], ledger: Ledger, step: Step) -
         people[who].client.send(Server.answers.pledge(seen(id, ledger, who), Pledge(count)))
       :pass(who, has_passed) =>
         people[who].client.send(Server.answers.set_passed(seen(id, ledger, who), has_passed))
-      :close(outcome) => {
-        if outcome is :sold | :bought_out and ledger.allows(step) { gallery.collect() }
-        director.send(Server.offers.close(id, ledger.offer_years.size, outcome))
-      }
+      :call(days) => director.send(Server.payments.call(revision, Clock.now() + 24h * days + 12h))
+      :receive(who, cents) => director.send(
+        Server.payments.receive(revision, party(people, who), Amount(Money.units(cents)))
+      )
+      :void(index) => director.send(Server.payments.void(revision, index))
+      :declare_default => director.send(Server.payments.declare_default(revision))
+      :close(outcome) => director.send(Server.offers.close(id, ledger.offer_years.size, outcome))
+      :pay_out(number, index) =>
+        gallery.pay_out(place_of(gallery, people, ledger, number, index), number: number)
       :transfer(giver, receiver, count) =>
         gallery.transfer(people[giver].id, people[receiver].id, Shares(count))
       :set_disabled(who, is_disabled) => gallery.set_disabled(people[who], is_disabled)
       :relabel(year) => gallery.relabel(Label { ..blue_harbor, year: Caption("{year}") })
-      :night => move_clock(24h)
+      :sleep(nights) => move_clock(24h * nights)
       :restart => {
         kill()
         start([])
@@ -179,6 +298,23 @@ fn try_step(gallery: Gallery, people: [Collector], ledger: Ledger, step: Step) -
   true
 }
 
+fn party(people: [Collector], who: Int) -> Party {
+  if who == buyer { :buyer } else { people[who].party() }
+}
+
+fn is_same_debt(people: [Collector], owed: Owed, debt: Debt) -> Bool {
+  (debt.payee, debt.reason.name, debt.amount.units)
+    == (party(people, owed.who), owed.reason[..], owed.cents)
+}
+
+// Where the statement has one of the ledger's debts, since only the server keeps the register's
+// order.
+fn place_of(gallery: Gallery, people: [Collector], ledger: Ledger, number: Int, index: Int) -> Int {
+  owed = ledger.debts.get(number - 1)?.get(index) else return index
+  lines = gallery.director.send(Server.statements.one(gallery.artwork_id, number)).debts
+  lines.find_where(it => is_same_debt(people, owed, it.debt)) else panic("they were compared")
+}
+
 fn seen(artwork_id: Str, ledger: Ledger, who: Int) -> Seen<Answer> {
   Entry { vote, pledged, has_passed, .. } = ledger.entries[who]
   Seen.of(Answer { artwork_id, offer_number: ledger.offer_years.size, vote, pledged, has_passed })
@@ -192,12 +328,29 @@ fn expect_same(gallery: Gallery, people: [Collector], ledger: Ledger) {
   for i in 0..ledger.offer_years.size - (if ledger.nights is none { 0 } else { 1 }) {
     statement = gallery.director.send(Server.statements.one(gallery.artwork_id, i + 1))
     expect statement.label.year == "{ledger.offer_years[i]}"
+    expect statement.debts.size == ledger.debts[i].size
+    for owed in ledger.debts[i] {
+      line = statement.debts.first_where(it => is_same_debt(people, owed, it.debt))
+      expect line.map(it => it.debt.paid_at is not none) == owed.is_paid
+    }
+  }
+
+  for who in 0..=buyer {
+    due = page.offer?.payments.dues.first_where(it => it.payer == party(people, who))
+    expect (due?.left.units else 0) == ledger.owes(who)
   }
 
   for who, person in people {
     shares = page.owners.first_where(it => it.id == person.id)?.shares else 0
     shown = match page.offer?.lines.first_where(it => it.id == person.id) {
-      some(it) => Entry { shares, vote: it.vote, pledged: it.pledged, has_passed: it.has_passed }
+      some(it) => Entry {
+        shares,
+        vote: it.vote,
+        pledged: it.pledged,
+        has_passed: it.has_passed,
+        least_pledge: it.least_pledge,
+        has_defaulted: it.has_defaulted,
+      }
       none => Entry { shares }
     }
 
@@ -209,12 +362,17 @@ test "the server agrees with a plain ledger, and refuses just what that does" (s
     with scenarios {
   set_time_limit(5m)
   play(() => {
-    // With 3, 1 and 4 shares, exactly half is a likely vote. Di starts with none.
+    // With 3, 1 and 4 shares, exactly half is a likely vote. With 5, 1, 1 and 1, a buyout is likely
+    // to outlast a default.
+    holdings = each([3, 1, 4, 0], [5, 1, 1, 1])
     (director, names) = (signed_in("director"), ["Ann", "Bo", "Cy", "Di"])
     var people = names.map(it => collector(it))
-    owners = [people[0].with_shares(3), people[1].with_shares(1), people[2].with_shares(4)]
+    owners = List.filled_by(
+      holdings.count(it => it > 0),
+      who => people[who].with_shares(Shares(holdings[who])),
+    )
     artwork_id = director.send(Server.register.add(blue_harbor, owners))
-    gallery = Gallery {
+    var gallery = Gallery {
       director,
       ann: people[0],
       bo: people[1],
@@ -223,13 +381,21 @@ test "the server agrees with a plain ledger, and refuses just what that does" (s
       artwork_id,
     }
 
-    var rng = random.new(seed)
-    var ledger = Ledger { entries: [3, 1, 4, 0].map(shares => Entry { shares }) }
-    for _ in 0..80 {
+    var rng = random.new(seed), signed_in_at = Clock.now()
+    var ledger = Ledger { entries: holdings.map(shares => Entry { shares }) }
+    for _ in 0..120 {
       step = next_step(edit rng, ledger)
       expect (step, try_step(gallery, people, ledger, step)) == (step, ledger.allows(step))
       if ledger.allows(step) { ledger.apply(step) }
       if step is :set_disabled(who, false) { people[who].client = signed_in(names[who]) }
+      if step is :sleep(_) and Clock.now() > signed_in_at + 24h * 20 {
+        signed_in_at = Clock.now()  // A session lasts for 30 days.
+        gallery.director = signed_in("director")
+        for who, name in names {
+          if not ledger.disabled.has(who) { people[who].client = signed_in(name) }
+        }
+      }
+
       expect_same(gallery, people, ledger)
     }
   })
