@@ -19,7 +19,9 @@ pub view OpenOffer(offer: Report, is_director: Bool) {
     if offer.stage is :decided(outcome) {
       <Verdict offer={offer} outcome={outcome}>
         if offer.payments.standing is not :not_due | :paid {
-          <p class="muted">"This can be recorded once it's been paid for in full."</p>
+          <p class="muted">
+            "That isn't final, and can't be recorded, until it's been paid for in full."
+          </p>
         } else if is_director {
           <CloseButton offer={offer} outcome={outcome}/>
         } else {

@@ -38,13 +38,14 @@ pub view PaymentHistory(offer: Report, may_void: Bool = false, on.void: Int) {
             received: Text =
               "{words.money(line.receipt.amount, offer.terms.currency)} from {line.name}"
             if line.receipt.voided_at is some(at) {
-              <div><del>"Received {received}"</del></div>
-              <span class="badge">"Void since {locale.moment_date(at)}"</span>
+              <div>
+                <del>"Received {received}"</del><small>"Void since {locale.moment_date(at)}"</small>
+              </div>
             } else {
               <div>"Received {received}"</div>
               if may_void {
                 <button class="small" aria-label="Void {received}" on.click={await on.void(index)}>
-                  "Void"
+                  "Void…"
                 </button>
               }
             }

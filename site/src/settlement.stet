@@ -20,7 +20,7 @@ pub view Settlement(offer: Report, debts: List<DebtLine>, is_director: Bool) {
   live still_owed =
     words.total(debts.filter(it => it.debt.paid_at is none).map(it => it.debt.amount))
 
-  <section class="stack payments">
+  <div class="stack payments">
     <h3>"Payments"</h3>
     <PaymentHistory offer={offer}/>
     <dl class="stats">
@@ -31,7 +31,7 @@ pub view Settlement(offer: Report, debts: List<DebtLine>, is_director: Bool) {
     if not debts.is_empty() {
       <DebtsTable offer={offer} debts={debts} may_pay={is_director}/>
     }
-  </section>
+  </div>
 }
 
 const columns: List<Column> = [
