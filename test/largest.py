@@ -3,6 +3,7 @@
 
 It has 50 owners, a million shares, the highest price and an 8 MB picture. 24 keepers pledge at the
 same moment, for more shares than there are. On the way, the director tries to override the owners.
+The keepers pay in hundreds of parts, and every seller is paid out.
 """
 import json
 import os
@@ -134,12 +135,35 @@ def payments_of(director, artwork_id):
 
 
 def collect(director, artwork_id):
-    """Calls for payment, and records all of it."""
+    """Calls for payment, and records all of it, after 500 one-cent receipts of which 100 are voided."""
     deadline = f"{datetime.now(timezone.utc) + timedelta(days=90):%Y-%m-%dT%H:%M:%SZ}"
     director.call("payments/call", seen=payments_of(director, artwork_id)["revision"], deadline=deadline)
+    seen, dues = (payments_of(director, artwork_id)[it] for it in ("revision", "dues"))
+    for step in range(600):
+        current = {**seen, "steps": seen["steps"] + step}
+        if step < 500:
+            director.call("payments/receive", seen=current, payer=dues[step % 13]["payer"], amount="0.01")
+        else:
+            director.call("payments/void", seen=current, index=step - 500)
+    closing = dict(artwork_id=artwork_id, number=1, outcome="bought_out")
+    assert "paid in full" in refusal_of(lambda: director.call("offers/close", **closing))
+    seen = payments_of(director, artwork_id)["revision"]
+    assert "before the call's" in refusal_of(lambda: director.call("payments/declare_default", seen=seen))
     for due in payments_of(director, artwork_id)["dues"]:
         seen = payments_of(director, artwork_id)["revision"]
         director.call("payments/receive", seen=seen, payer=due["payer"], amount=str(due["left"]))
+
+
+def pay_out_all(director, artwork_id, seller, owed):
+    statement = director.call("statements/one", artwork_id=artwork_id, number=1)
+    receipts = [line["receipt"] for line in statement["offer"]["payments"]["receipts"]]
+    assert sum(Decimal(it["amount"]) for it in receipts if not it.get("voided_at")) == owed
+    [left] = director.call("collection/payouts_left")
+    assert len(left["debts"]) == 26 and sum(Decimal(it["amount"]) for it in left["debts"]) == owed
+    assert len(seller.call("collection/owed_to_me")) == 1
+    for line in statement["debts"]:
+        director.call("payments/pay_out", artwork_id=artwork_id, number=1, index=line["index"])
+    assert director.call("collection/payouts_left") == seller.call("collection/owed_to_me") == []
 
 
 def play(log):
@@ -183,6 +207,7 @@ def play(log):
     assert sum(Decimal(line["cost"]) for line in lines) == owed
     for line in lines:
         assert abs(Decimal(line["cost"]) - Decimal(PRICE) * line["pledged"] / 1_000_000) < Decimal("0.135")
+    pay_out_all(director, artwork_id, owners[0], owed)
 
 
 def main():
