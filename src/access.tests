@@ -156,7 +156,8 @@ fn set_up_group(name: Str) -> Customer {
   director.send(Server.offers.enter(print.artwork_id, terms_for(1_000)))
 
   // A call that only works once is tried by everyone only if it comes this late. The second
-  // transfer puts the shares back, so that the first can be sent again.
+  // transfer puts the shares back, so that the first can be sent again. A call for payment and a
+  // receipt can't come last, so payments.tests checks who may send those.
   portrait.complete(:bought_out)
   bust.complete(:bought_out)
   print.close(:withdrawn)

@@ -5,6 +5,7 @@ import ./access
 import ./model/artwork { Artwork }
 import ./model/offer { PaymentStep }
 import ./model/payment { Amount, Call, Party, Payments, Receipt }
+import ./model/rules
 import ./notices
 import ./offers
 import ./payment_reports { Revision }
@@ -99,6 +100,15 @@ spec fn saved_payments(db: State, seen: Revision) -> Payments? {
 }
 
 fn record(staff: Staff, edit db: State, edit tx: Tx, seen: Seen<Revision>, step: PaymentStep) {
+  // This is all that the proof of `State.rules` needs of the three mutations, which keeps it short.
+  claim if succeeds {
+    db.artworks.differs_only_at((old db).artworks, seen.value.artwork_id)
+      and (old db).saved_artwork(seen.value.artwork_id) is some(was)
+      and db.saved_artwork(seen.value.artwork_id) is some(now)
+      and rules.all_hold(was, now, (old tx).user_id, (old tx).now)
+  }
+
+  claim (tx.user_id, tx.role, tx.now) == ((old tx).user_id, (old tx).role, (old tx).now)
   claim if succeeds {
     saved_payments(old db, seen.value)?.step_count() == seen.value.steps
   }

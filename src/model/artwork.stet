@@ -174,6 +174,8 @@ pub fn Artwork.answer(edit self, number: Int, owner_id: Str, move: Move, now: Mo
   }
 
   @offer = offer
+  prove rules.changes_own_answer(old self, self, owner_id, now)
+  prove rules.keeps_order(old self, self)
 }
 
 pub fn Artwork.record_payment(edit self, number: Int, step: PaymentStep, now: Moment) {
@@ -241,6 +243,8 @@ pub fn Artwork.close_offer(edit self, number: Int, outcome: Outcome, now: Moment
   }
 
   @add_to_history(offer, outcome, now)
+
+  // The rules are too much to prove all at once.
   prove rules.keeps_total(old self, self)
   prove rules.keeps_history(old self, self, now)
   prove rules.closes_rightly(old self, self, now)
@@ -272,9 +276,11 @@ pub fn Artwork.declare_default(edit self, number: Int, now: Moment) {
     prove rules.keeps_history(old self, self, now)
     prove rules.keeps_order(old self, self)
   } else {
+    spec before = offer
     offer.drop_defaulters(now)
+    prove rules.is_default(before, offer, now)
     @offer = offer
-    prove rules.defaults_rightly(old self, self, now)
+    prove if rules.defaults_rightly(old self, self, now) returns holds { holds }
   }
 }
 

@@ -307,18 +307,20 @@ pub fn Offer.void_receipt(edit self, index: Int, now: Moment) {
 
 // Ends a buyout's call. Whoever hasn't paid in full is out, and the others may cover their shares.
 pub fn Offer.drop_defaulters(edit self, now: Moment) {
-  claim if old @payments.call is some(call)
-      and call.deadline <= now
-      and (old self).uncovered() == 0
-      and not rules.is_paid_in_full(old self) {
+  claim if dues.standing(old self, now) == :overdue and (old self).uncovered() == 0 {
     rules.is_default(old self, self, now)
   }
 
+  claim @payments.step_count() == (old @payments).step_count() + 1
   claim @stakes.keys() == (old @stakes).keys() and @total() == (old self).total()
 
   call = @payments.call else panic("only a call that stands can be overdue")
   ids = @stakes.keys()
   keeper_ids = ids.filter(id => dues.owed_by(self, :owner(id)) > 0)
+  prove if dues.standing(self, now) == :overdue and @uncovered() == 0 {
+    call.deadline <= now and not keeper_ids.is_empty()
+  }
+
   for i, id in ids {
     invariant @stakes.keys() == ids and @total() == (old self).total()
     invariant every other, was in old @stakes {

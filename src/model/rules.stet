@@ -17,16 +17,18 @@ pub spec fn all_hold(was: Artwork, now: Artwork, user_id: Str, at: Moment) -> Bo
     and opens_fairly(was, now)
     and allows_time(was, now, at)
     and changes_own_answer(was, now, user_id, at)
-    and records_payment(was, now, at)
-    and defaults_rightly(was, now, at)
     and keeps_history(was, now, at)
     and closes_rightly(was, now, at)
-    and closes_paid(was, now)
     and balances(was, now)
     and records_transfer(was, now)
     and has_true_times(was, now, at)
     and keeps_order(was, now)
     and keeps_label(was, now)
+    // These three work out the keepers' costs, and no proof knows that that returns. If it didn't,
+    // their guards wouldn't either, and nothing would be saved.
+    and (if records_payment(was, now, at) returns holds { holds })
+    and (if defaults_rightly(was, now, at) returns holds { holds })
+    and (if closes_paid(was, now) returns holds { holds })
 }
 
 // What a method claims as well, if someone other than a director may call it.
@@ -236,8 +238,10 @@ fn has_right_outcome(closed: ClosedOffer, at: Moment) -> Bool {
     :declined => not has_majority(offer)
     :bought_out => has_majority(offer) and is_covered(offer)
     :sold => has_majority(offer) and not is_covered(offer) and have_had_chance(offer, at)
-    :fell_through =>
-      has_majority(offer) and is_past_deadline(offer, at) and cents_unpaid(offer, :buyer) > 0
+    :fell_through => has_majority(offer)
+      and is_past_deadline(offer, at)
+      and not is_covered(offer)
+      and cents_paid(offer, :buyer) < offer.terms.price.units
   }
 }
 
@@ -396,10 +400,15 @@ pub fn cents_unpaid(offer: Offer, payer: Party) -> i128 {
     else => 0
   }
 
-  charge - offer.payments.receipts.sum(it => if it.payer == payer { cents_in(it) } else { 0 })
+  charge - cents_paid(offer, payer)
 }
 
-// This is none for someone who isn't an owner.
+fn cents_paid(offer: Offer, payer: Party) -> i128 {
+  offer.payments.receipts.sum(it => if it.payer == payer { cents_in(it) } else { 0 })
+}
+
+// This is none for someone who isn't an owner. A proof also takes a function with an optional
+// result to return, which it wouldn't of `costs` itself.
 fn cost_of(offer: Offer, owner_id: Str) -> Money? {
   payouts.costs(offer).by_owner.get(try offer.stakes.keys().find(owner_id))
 }
