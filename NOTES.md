@@ -1,11 +1,10 @@
 # Notes
 
 ## Open questions
-- Should money that arrives when its payer owes nothing on a call be tracked? The ticket refuses that
-  receipt, so a defaulter's late payment has to be returned outside the app. For the same reason, a
-  defaulter's receipt that's voided by mistake can't be entered again, and their refund is lost with it.
-- Should a keeper lose their whole pledge over one cent? Costs that are worked out afresh can ask that
-  of someone who had paid in full. They're mailed the new call, and default like anyone else.
+- Should a restoration be refused if its payer has paid in full without it? The ticket sets no limit,
+  so it's allowed, and the excess is refunded when the offer closes. But a receipt that was voided,
+  entered again and then restored counts the same money twice. The question before a restoration warns
+  of that, and either receipt can be voided until the offer closes.
 
 ## Rules that must always hold
 Shares
@@ -32,8 +31,8 @@ Offers
 - An offer allows at least a day for voting and another for pledging, and the deadlines that are
   entered with it are within a year. A call or a reopened buyout may run past that.
 - An outcome that's been recorded is never changed, and a sold artwork gets no more offers.
-- An artwork, a transfer, an offer's entry and outcome, and every call, receipt, void, default and
-  payout are dated when they're saved, for good.
+- An artwork, a transfer, an offer's entry and outcome, and every call, receipt, void, restoration,
+  default and payout are dated when they're saved, for good.
 
 Money
 - The owners' proceeds from a sale add up to the price, to the cent.
@@ -47,8 +46,12 @@ Money
 Payments
 - No buyout moves shares, and nothing is recorded as sold, until it's been called for and paid in full.
 - A call allows 7 to 90 days, and its deadline never changes.
-- A receipt is recorded only while a call stands, and for no more than its payer still owes. It's
-  never edited or removed, and can be voided only until the offer closes.
+- A receipt is recorded only while a call stands, and for no more than its payer still owes. Its
+  payer, amount and date never change, and it's never removed. It can be voided or restored only until
+  the offer closes.
+- Only a director restores a receipt.
+- Every void and every restoration stays in the offer's history, with its date.
+- A restoration changes nobody's shares, vote or pledge, and undoes no default.
 - Nobody is put in default before their deadline, or when paid up.
 - For every closed offer, the receipts that aren't void equal what's been paid out plus what the
   gallery still owes, to the cent. One that was closed before payments were tracked has none of these.
@@ -79,17 +82,25 @@ Who may see and do what
 - The director doesn't choose an outcome. They record the one that the votes and pledges decided.
 - Nothing makes a director call for payment or declare a default. Until they do, the offer stays open,
   and a late payment can still be recorded.
-- A default in a buyout takes in every keeper who owes anything. One who pledged nothing owes nothing.
+- A default in a buyout takes in every keeper who owes anything, even one cent. One who pledged nothing
+  owes nothing.
+- Money from someone who owes nothing on a call, such as a defaulter's late payment, isn't recorded. It's
+  returned outside the app.
 - A buyout reopens for seven days or until its original deadline, whichever is later, and does so at
   each default. A keeper who raises their pledge may lower it again, down to what it was at the default.
 - A keeper's receipts count toward every later call on them, but never toward the buyer's price.
 - A receipt from an earlier call can be voided too. Its payer then owes that much more on any call that
   stands, by the same deadline. Voiding needs confirming.
-- A call that's sent from a screen that doesn't show the latest payments is refused, like a receipt.
+- A void receipt can be restored, and then counts again. That needs confirming. No call has to stand,
+  and its payer may have defaulted or owe nothing. A receipt can be voided and restored any number of times.
+- Whoever sees the payments sees each receipt's voids and restorations under it, in order, with their dates.
+- A call or a restoration that's sent from a screen that doesn't show the latest payments is refused, like
+  a receipt or a void. Each of those makes other screens out of date.
 - A refund isn't owed until the offer closes, even to a keeper who has defaulted. It's never set against
   anything that they owe elsewhere.
 - The first screen shows a keeper what's left to pay only once it's been called for.
-- A deadline is shown in the reader's time zone on a screen, and in UTC in mail.
+- A deadline is shown to the minute, with its year and time zone. That's the reader's zone on a screen,
+  and UTC in mail.
 - A director may own shares, and then votes like any other owner.
 - Each owner's proceeds are rounded to a cent, whatever the votes. With 50 owners, that can put a
   keeper's cost about 13 cents over or under the offered price.
@@ -105,8 +116,8 @@ Who may see and do what
   A request to vote, pledge or pay that's been held up is dropped at its deadline, or once there's
   been a later call or default, or the offer has closed.
 - Mail about payments has no amounts, and goes even to someone who is disabled, since they can still be
-  put in default. It goes to keepers who owe on a call, to a keeper whose receipt is recorded or voided,
-  to all owners at a default, and to an owner who's paid out. The buyer is never mailed.
+  put in default. It goes to keepers who owe on a call, to a keeper whose receipt is recorded, voided or
+  restored, to all owners at a default, and to an owner who's paid out. The buyer is never mailed.
 - A transfer needs no consent. It's mailed to its giver and its receiver, even if they're disabled,
   with the title, both names, the shares moved, the time, and how many the reader held just afterward.
   The mail shows nobody else's address, and links to the artwork only for someone left with shares.
