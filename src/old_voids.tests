@@ -1,0 +1,38 @@
+// The server on the data in test/old_data/0006/. The release of saved/0006, which couldn't restore
+// a receipt, wrote that in a scene, so don't make it again. Eve is a second director. In "Blue
+// Harbor", Bo has pledged for 40 and Di for 20, and both have been called on. Di's $10,000 was
+// received on March 1, and voided on March 2.
+import test_tabs { css }
+import server/scenarios
+import server/scenarios { day, move_clock, wait }
+import ./main { play_on }
+import ./old_data { gallery_of }
+import ./paying { history }
+
+const snapshot: [u8] = embed "../test/old_data/0006/state.0"
+const journal: [u8] = embed "../test/old_data/0006/state.1"
+const repeats: [u8] = embed "../test/old_data/0006/state.repeats"
+
+fn play_on_old_void(scene: fn()) {
+  files: [(Str, [u8])] = [
+    ("data/state.0", snapshot),
+    ("data/state.1", journal),
+    ("data/state.repeats", repeats),
+  ]
+  play_on(files, () => {
+    // Every scene uses the same idempotency keys, so the saved ones have to expire.
+    move_clock(day * 3)
+    wait(20m)
+    scene()
+  })
+}
+
+test "a receipt that an earlier release voided keeps its dates" with scenarios, test_tabs {
+  play_on_old_void(() => {
+    gallery = gallery_of("Blue Harbor")
+    tab = gallery.screen_of(gallery.ann.client)
+    expect history(tab)[1..] == ["Received $10,000 from Di", "Void since Mar 2, 2027"]
+    expect tab.texts(css(".payment-history time")) == ["Mar 1, 2027", "Mar 1, 2027"]
+    expect gallery.dues() == ["Bo 100000.00", "Di 50000.00"]
+  })
+}
