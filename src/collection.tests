@@ -32,7 +32,7 @@ test "a vote waits for just those who haven't cast theirs" with scenarios, test_
     gallery = gallery_with_offer()
     gallery.vote(gallery.ann, :sell)
     expect tasks_of(gallery.bo.client)
-      == ["The Marlow Trust offers $250,000. Vote by Mar 8, 2027, 12:00:00 PM UTC."]
+      == ["The Marlow Trust offers $250,000. Vote by Mar 8, 2027, 12:00 PM UTC."]
     expect tasks_of(gallery.ann.client) == [] and tasks_of(gallery.director) == []
     expect gallery.director.open_tab("/").texts(css(".wall .badge")) == ["Voting on $250,000"]
   })
@@ -45,7 +45,7 @@ test "a buyout waits for the keepers and then the director, and a seller keeps a
     gallery.pledge(gallery.di, 7)
     gallery.pass(gallery.di)
     expect tasks_of(gallery.bo.client)
-      == ["53 shares still uncovered. Pledge by Mar 15, 2027, 12:00:00 PM UTC."]
+      == ["53 shares still uncovered. Pledge by Mar 15, 2027, 12:00 PM UTC."]
     expect tasks_of(gallery.di.client) == [] and tasks_of(gallery.cy.client) == []
     expect gallery.director.open_tab("/").texts(css(".wall .badge")) == ["Buyout: 53 uncovered"]
 
@@ -80,7 +80,7 @@ test "the director is shown a call to make, one that's overdue, and the payouts 
     expect tasks_of(gallery.director) == []
     gallery.reach_deadline()
     expect tasks_of(gallery.director) is [only]
-      and only.starts_with("Payment is overdue since Mar 15, 2027, 1:00")
+      and only.starts_with("Payment is overdue since Mar 15, 2027, 1:00 PM UTC")
 
     gallery.receive(gallery.bo.party(), 100_000)
     gallery.receive(gallery.di.party(), 50_000)
@@ -103,7 +103,7 @@ test "a keeper is shown what they owe, and a former owner what they're owed unti
     gallery.receive(gallery.bo.party(), 100_000)
     gallery.receive(gallery.di.party(), 10_000)
     expect balances_of(gallery.di.client) is ["Blue Harbor", detail, "You owe $40,000"]
-      and detail.starts_with("For your pledge, due by Mar 15, 2027, 1:00")
+      and detail.starts_with("For your pledge, due by Mar 15, 2027, 1:00 PM UTC")
     expect balances_of(gallery.bo.client) == [] and balances_of(gallery.ann.client) == []
 
     gallery.receive(gallery.di.party(), 40_000)

@@ -1,5 +1,5 @@
 // Calls, receipts and defaults, through the page.
-import test_tabs { BrowserTab, css }
+import test_tabs { BrowserTab, css, open_blank_tab }
 import server/scenarios
 import server/scenarios { kill, start, wait }
 import ./gallery { covered_gallery, gallery_in_sale, gallery_with_offer, overdue_gallery, rows }
@@ -38,13 +38,13 @@ test "the director calls on the buyer, records their payments, and then the sale
     expect tab.is_visible("Choose a deadline from 7 to 90 days away.")
     tab.type("Payment is due by", "2027-03-15T18:00")
     tab.click("Make the call")
-    expect current_step(tab) == ["Payment", "Until Mar 15, 2027, 6:00:00 PM UTC"]
+    expect current_step(tab) == ["Payment", "Until Mar 15, 2027, 6:00 PM UTC"]
 
     tab.set_network(:lost_reply(1))
     add_receipt(tab, "The Marlow Trust", "50,000")
     wait(10s)
     expect tab.texts(css(".standing"))
-      == ["$200,000 is still to be paid, by Mar 15, 2027, 6:00:00 PM UTC."]
+      == ["$200,000 is still to be paid, by Mar 15, 2027, 6:00 PM UTC."]
     expect not tab.is_visible("Record the sale")
     add_receipt(tab, "The Marlow Trust", "200,000.01")
     expect tab.is_visible("That's more than they still owe.")
@@ -74,7 +74,10 @@ test "every owner sees what each keeper has paid, and a receipt that's been void
       "Bo | $100,000.00 | $60,000.50 | $39,999.50",
       "Di (you) | $50,000.00 | $0.00 | $50,000.00",
     ]
-    expect tab.has_text(css(".standing"), "$89,999.50 is overdue. It was due by Mar 15, 2027, 1:00")
+    expect tab.has_text(
+      css(".standing"),
+      "$89,999.50 is overdue. It was due by Mar 15, 2027, 1:00 PM UTC",
+    )
     expect history(tab)[1..]
       == ["Received $50,000 from Di", "Void since Mar 15, 2027", "Received $60,000.50 from Bo"]
     expect tab.texts(css(".payment-history time")) == ["Mar 1, 2027", "Mar 1, 2027", "Mar 1, 2027"]
@@ -122,7 +125,7 @@ test "the director confirms a keeper's default, and the other keeper covers thei
     office.click("Confirm")
     expect history(office)[3..] == ["Di defaulted"]
     expect rows(office, ".stakes")[3] == "Di | Keep | 15 | Defaulted | $37,500.00 | –"
-    expect current_step(office)[1].starts_with("Until Mar 22, 2027, 1:00")
+    expect current_step(office)[1].starts_with("Until Mar 22, 2027, 1:00 PM UTC")
 
     defaulter = gallery.di.client.open_tab("/")
     expect defaulter.count(css(".tasks")) == 0
@@ -131,7 +134,10 @@ test "the director confirms a keeper's default, and the other keeper covers thei
       and not defaulter.is_visible("Pledge")
 
     tab = gallery.bo.client.open_tab("/")
-    expect tab.has_text(css(".tasks"), "20 shares still uncovered. Pledge by Mar 22, 2027, 1:00")
+    expect tab.has_text(
+      css(".tasks"),
+      "20 shares still uncovered. Pledge by Mar 22, 2027, 1:00 PM UTC",
+    )
     tab.click("Pledge or pass")
     expect not tab.is_visible("Take back my pledge")
     tab.type("Shares to take over, in all", "39")
@@ -157,5 +163,25 @@ test "a default isn't offered early, and is stopped if money came while it was b
     wait(each(0s, 10s))
     tab.click("Confirm")
     expect tab.screen().contains("changed") and gallery.offer().payments.standing == :overdue
+  })
+}
+
+test "a deadline has its year and the reader's time zone, and no seconds"
+    with scenarios, test_tabs {
+  play(() => {
+    gallery = covered_gallery()
+    gallery.call()
+    gallery.di.client.open_tab("/", browser: "Di's").close()
+    for (language, zone, shown) in [
+      ("en-US", "UTC", "Mar 15, 2027, 1:00 PM UTC"),
+      ("en-US", "America/New_York", "Mar 15, 2027, 9:00 AM EDT"),
+      ("en-GB", "Europe/London", "15 Mar 2027, 13:00 GMT"),
+    ] {
+      tab = open_blank_tab(browser: "Di's")
+      tab.set_language(language)
+      tab.set_time_zone(zone)
+      tab.visit("/artworks/{gallery.artwork_id}")
+      expect history(tab) == ["Payment called for, by {shown}"]
+    }
   })
 }

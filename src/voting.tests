@@ -27,7 +27,7 @@ test "the director enters an offer, after a deadline that has passed is refused"
     tab.click("Put it to the owners")
     expect tab.texts(css(".price > *")) == ["€100,000.10", "about €1,000 a share"]
     expect tab.texts(css(".steps span"))[..2]
-      == ["Until Mar 5, 2027, 12:00:00 PM UTC", "Until Mar 15, 2027, 6:00:00 PM UTC"]
+      == ["Until Mar 5, 2027, 12:00 PM UTC", "Until Mar 15, 2027, 6:00 PM UTC"]
     expect rows(tab, ".stakes") == [
       "Ann | Not voted | 40 | €40,000.04",
       "Bo | Not voted | 25 | €25,000.03",

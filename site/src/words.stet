@@ -48,8 +48,12 @@ pub fn share_price(total: Int, terms: Terms) -> Text {
   if units % total == 0 { amount } else { "about {amount}" }
 }
 
-// The long style is the one that names the reader's time zone.
-pub fn deadline(at: Moment) -> Text { locale.date_time(at, time_style: :long) }
+// Only the long style names the reader's time zone, and that has seconds. So this puts the short
+// time in place of the one that it has.
+pub fn deadline(at: Moment) -> Text {
+  locale.date_time(at, time_style: :long)
+    .replace(locale.moment_time(at, style: :medium), locale.moment_time(at, style: :short))
+}
 
 pub table outcome(result: Outcome) -> Str {
   :sold         => "Sold"
