@@ -27,6 +27,16 @@ test "each route keeps groups of owners apart" with scenarios {
   ])
 }
 
+// That test's set-up can end with just one outcome, which is a buyout. So these get one each.
+// They leave the other routes to that test.
+test "a collector can't record a sale, or an offer as declined" with scenarios {
+  set_time_limit(5m)
+  vote = each(Vote.sell, Vote.keep)
+  access_test.run(play, name => set_up_outcome(name, vote), [
+    :untested("/* except /_calls/offers/close /_calls/statements/one"),
+  ])
+}
+
 // This plays a scene twice, changing only a secret, and fails if any route then sends an outsider
 // something different.
 test "only a director can tell what a collector's email address is" with scenarios {
@@ -130,18 +140,22 @@ fn set_up_group(name: Str) -> Customer {
 
   portrait = add_artwork(director, "Portrait of {name}", ann, bo)
   director.send(Server.pictures.set(portrait.artwork_id, upload_of(dot)))
-  put_to_vote(portrait, bo_votes: :sell)
-  portrait.pledge(ann, 3)
 
   study = add_artwork(director, "Study of {name}", ann, bo)
   put_to_vote(study, bo_votes: :sell)
   study.pledge(ann, 2)
   ann.client.send(Server.answers.set_passed(study.seen_by(ann), false))
 
-  // Here the roles are swapped, so that each of them has been bought out of something.
-  bust = add_artwork(director, "Bust of {name}", bo, ann)
-  put_to_vote(bust, bo_votes: :sell)
-  bust.pledge(bo, 3)
+  // Cy buys out both of them, so that one outcome makes each of them a former owner.
+  cy = collector("cy-{name}")
+  owners = [ann.with_shares(2), bo.with_shares(2), cy.with_shares(1)]
+  artwork_id = director.send(Server.register.add(titled("Bust of {name}"), owners))
+  bust = Gallery { director, ann, bo, cy, di: cy, artwork_id }
+  director.send(Server.offers.enter(bust.artwork_id, terms_for(1_000)))
+  for seller in [ann, bo] { bust.vote(seller, :sell) }
+  bust.vote(cy, :keep)
+  bust.pledge(cy, 4)
+  bust.collect()
 
   mistake = add_artwork(director, "Copy of {name}", ann, bo)
   director.send(Server.register.remove(mistake.artwork_id, mistake.seen_owners()))
@@ -150,20 +164,18 @@ fn set_up_group(name: Str) -> Customer {
   change = Edit.of(label, Label { ..label, year: "1962" })
   _ = director.send(Server.register.relabel(sketch.artwork_id, change))
 
-  mural = add_artwork(director, "Mural of {name}", ann, bo)
-  put_to_vote(mural, bo_votes: :keep)
   print = add_artwork(director, "Print of {name}", ann, bo)
   director.send(Server.offers.enter(print.artwork_id, terms_for(1_000)))
 
-  // A call that only works once is tried by everyone only if it comes this late. The second
-  // transfer puts the shares back, so that the first can be sent again. A call for payment and a
-  // receipt can't come last, so payments.tests checks who may send those.
-  portrait.complete(:bought_out)
-  bust.complete(:bought_out)
+  // The second transfer puts the shares back, so that the first can be sent again.
   print.close(:withdrawn)
   sketch.transfer(bo.id, ann.id, 1)
   sketch.transfer(ann.id, bo.id, 1)
-  mural.close(:declined)
+
+  // A call that only works once is tried by everyone only if it's the very last, so add nothing
+  // after this. A call for payment and a receipt can't come last, so payments.tests checks who may
+  // send those.
+  bust.close(:bought_out)
 
   Customer {
     people: [ann.client, bo.client],
@@ -174,6 +186,20 @@ fn set_up_group(name: Str) -> Customer {
     ],
     refused: [(signed_out, "/_calls/account/my_name")],
     leavers: [(leaver, director.new_call(Server.people.set_disabled(leaver_id, true)))],
+  }
+}
+
+// Both owners vote the same way, and the director records what they've decided.
+fn set_up_outcome(name: Str, vote: Vote) -> Customer {
+  (director, ann, bo) = (signed_in("director"), collector("ann-{name}"), collector("bo-{name}"))
+  mural = add_artwork(director, "Mural of {name}", ann, bo)
+  director.send(Server.offers.enter(mural.artwork_id, terms_for(1_000)))
+  for owner in [ann, bo] { mural.vote(owner, vote) }
+  if vote == :sell { mural.complete(:sold) } else { mural.close(:declined) }
+  Customer {
+    people: [ann.client, bo.client],
+    staff: [copy director],
+    staff_only: ["/_calls/offers/*"],
   }
 }
 
@@ -201,9 +227,13 @@ fn set_up_small_group(name: Str) -> Customer {
 
 // Ann has 2 shares and Bo has 3. They stand in for the gallery's other two owners as well.
 fn add_artwork(director: TestClient, title: Str, ann: Collector, bo: Collector) -> Gallery {
-  label = Label { title: Title.of(title) else panic("that's short enough"), artist: "Ines Varga" }
-  artwork_id = director.send(Server.register.add(label, [ann.with_shares(2), bo.with_shares(3)]))
+  owners = [ann.with_shares(2), bo.with_shares(3)]
+  artwork_id = director.send(Server.register.add(titled(title), owners))
   Gallery { director, ann, bo, cy: ann, di: bo, artwork_id }
+}
+
+fn titled(title: Str) -> Label {
+  Label { title: Title.of(title) else panic("that's short enough"), artist: "Ines Varga" }
 }
 
 fn put_to_vote(gallery: Gallery, bo_votes: Vote) {
