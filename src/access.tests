@@ -110,6 +110,7 @@ fn try_directing(outsider: Collector) {
     Server.payments.call(seen, Clock.now()),
     Server.payments.receive(seen, :buyer, 1),
     Server.payments.void(seen, 0),
+    Server.payments.restore(seen, 0),
     Server.payments.declare_default(seen),
     Server.payments.pay_out("", 1, 0),
   ] {
@@ -213,6 +214,8 @@ fn set_up_small_group(name: Str) -> Customer {
   ann.client.send(Server.answers.set_passed(study.seen_by(ann), false))
   study.pledge(ann, 3)
   study.collect()
+  study.void(0)
+  study.restore(0)
   study.void(0)
   study.receive(ann.party(), 600)
   study.close(:bought_out)

@@ -181,6 +181,10 @@ pub fn Gallery.void(self, index: Int) {
   @director.send(Server.payments.void(@seen_payments(), index))
 }
 
+pub fn Gallery.restore(self, index: Int) {
+  @director.send(Server.payments.restore(@seen_payments(), index))
+}
+
 pub fn Gallery.declare_default(self) {
   @director.send(Server.payments.declare_default(@seen_payments()))
 }
@@ -194,6 +198,11 @@ pub fn Gallery.reach_deadline(self, early: Duration = 0s) {
 // Calls for payment, and records all of it.
 pub fn Gallery.collect(self) {
   @call()
+  @pay_up()
+}
+
+// Records all that's still owed on the call that stands.
+pub fn Gallery.pay_up(self) {
   for due in @offer().payments.dues.filter(it => it.left > 0) {
     @receive(due.payer, Amount(due.left))
   }

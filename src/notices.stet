@@ -128,6 +128,11 @@ pub fn payment_recorded(edit tx: Tx, artwork_id: Str, artwork: Artwork, step: Pa
       payer = offer.payments.receipts[index].payer
       tell(edit tx, payer, artwork_id, "A receipt of yours for {title} has been voided", text)
     }
+    :restore(index) => {
+      text = "That payment counts again. The offer shows anything that's left to pay."
+      payer = offer.payments.receipts[index].payer
+      tell(edit tx, payer, artwork_id, "A receipt of yours for {title} has been restored", text)
+    }
   }
 }
 

@@ -26,7 +26,8 @@ fn to_everyone(subject: Str) -> List<Text> {
   ["ann", "bo", "cy", "di"].map(it => "{it}: {subject}")
 }
 
-test "a keeper is mailed their call, receipt and void, even if they're disabled" with scenarios {
+test "a keeper is mailed their call, receipt, void and restoration, even if they're disabled"
+    with scenarios {
   play(() => {
     gallery = covered_gallery()
     gallery.set_disabled(gallery.di, each(false, true))
@@ -48,6 +49,12 @@ test "a keeper is mailed their call, receipt and void, even if they're disabled"
     expect mailed(voiding) == ["di: A receipt of yours for Blue Harbor has been voided"]
     expect text_to("di", voiding)
       == "That payment no longer counts. The offer shows anything that's left to pay."
+
+    restoring = checkpoint()
+    gallery.restore(1)
+    expect mailed(restoring) == ["di: A receipt of yours for Blue Harbor has been restored"]
+    expect text_to("di", restoring)
+      == "That payment counts again. The offer shows anything that's left to pay."
   })
 }
 
@@ -83,7 +90,8 @@ test "of a buyer's steps, the owners are mailed only the default" with scenarios
     since = from_now()
     gallery.call()
     for _ in 0..2 { gallery.receive(:buyer, 5) }
-    gallery.void(0)
+    for index in 0..2 { gallery.void(index) }
+    gallery.restore(1)
     gallery.reach_deadline()
     gallery.declare_default()
     gallery.pay_out(0)

@@ -22,7 +22,7 @@ pub data ReceiptLine { name: Text, is_me: Bool, receipt: Receipt }
 pub data DefaultLine { at: Moment, names: List<Text> }
 
 // `call` is the latest of the `calls`, unless a keeper's default ended that.
-// The receipts are in the offer's order, so a receipt's place here is the one to void.
+// The receipts are in the offer's order, so a receipt's place here is the one to void or restore.
 pub data PaymentReport {
   revision: Revision,
   standing: Standing,

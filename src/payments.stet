@@ -48,6 +48,22 @@ export mutation void(staff: Staff, edit db: State, edit tx: Tx, seen: Seen<Revis
   record(staff, edit db, edit tx, seen, :void(index))
 }
 
+export mutation restore(
+  staff: Staff,
+  edit db: State,
+  edit tx: Tx,
+  seen: Seen<Revision>,
+  index: Int,
+) {
+  claim if succeeds {
+    saved_payments(db, seen.value)?.receipts.get(index) is some(receipt)
+      and receipt.voided_at is none
+      and receipt.undone_voids.last()?.restored_at == tx.now
+  }
+
+  record(staff, edit db, edit tx, seen, :restore(index))
+}
+
 export mutation declare_default(staff: Staff, edit db: State, edit tx: Tx, seen: Seen<Revision>) {
   claim if succeeds {
     saved_payments(old db, seen.value)?.step_count() == seen.value.steps
@@ -100,7 +116,7 @@ spec fn saved_payments(db: State, seen: Revision) -> Payments? {
 }
 
 fn record(staff: Staff, edit db: State, edit tx: Tx, seen: Seen<Revision>, step: PaymentStep) {
-  // This is all that the proof of `State.rules` needs of the three mutations, which keeps it short.
+  // This is all that the proof of `State.rules` needs of the four mutations, which keeps it short.
   claim if succeeds {
     db.artworks.differs_only_at((old db).artworks, seen.value.artwork_id)
       and (old db).saved_artwork(seen.value.artwork_id) is some(was)

@@ -132,6 +132,7 @@ test "only a director records a step of a payment" with scenarios {
       Server.payments.call(seen, Clock.now() + day * 14),
       Server.payments.receive(seen, gallery.bo.party(), 5),
       Server.payments.void(seen, 0),
+      Server.payments.restore(seen, 0),
       Server.payments.declare_default(seen),
       Server.payments.pay_out(gallery.artwork_id, 1, 0),
     ] {

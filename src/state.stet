@@ -174,7 +174,7 @@ fn guard_edits(before: State, after: State, edit tx: saved_state.Tx) {
     all_edits(before, after, (was, now) => rules.changes_own_answer(was, now, user_id, at)),
   )
   tx.guard_rule(
-    "payments change only by a call, a receipt or a void that's in order",
+    "payments change only by a call, a receipt, a void or a restoration that's in order",
     all_edits(before, after, (was, now) => rules.records_payment(was, now, at)),
   )
   tx.guard_rule(

@@ -6,7 +6,7 @@ import ./model/offer {
   Offer, Outcome, Stake, holdings_of, in_reverse, opening, paid_up, terms_at, voted, week,
   with_payments, with_stake,
 }
-import ./model/payment { Amount, Call, Default, Party, Payments, Receipt }
+import ./model/payment { Amount, Call, Default, Party, Payments, Receipt, UndoneVoid }
 import ./model/debts { Debt }
 import ./model/shares { Shares }
 import ./model/terms { Money, Terms }
@@ -365,7 +365,9 @@ test "an offer keeps the label that it was entered with" {
 
 // ## Payments
 
-const in_order = "payments change only by a call, a receipt or a void that's in order"
+const in_order =
+  "payments change only by a call, a receipt, a void or a restoration that's in order"
+
 const call = Call { at: opening, deadline: opening + week }
 
 // The price is 1,000. "b" owes 400 of that, and "c" 200.
@@ -420,6 +422,7 @@ test "a receipt is dated, comes on a call, and is for no more than its payer sti
     Receipt { ..rest, amount: 50.01 },
     Receipt { ..rest, at: opening - 1ms },
     Receipt { ..rest, voided_at: opening },
+    Receipt { ..rest, undone_voids: [UndoneVoid { voided_at: opening, restored_at: opening }] },
     Receipt { ..rest, payer: :buyer },
     Receipt { ..rest, payer: :owner("a") },
   ] {
@@ -427,7 +430,7 @@ test "a receipt is dated, comes on a call, and is for no more than its payer sti
   }
 }
 
-test "a receipt is voided once, at the true time, and is never edited or removed" {
+test "a receipt is voided at the true time, and is never edited or removed" {
   receipt = Receipt { payer: :owner("c"), amount: 150, at: opening }
   (kept, voided) = (
     Payments { call, receipts: [receipt] },
@@ -439,6 +442,68 @@ test "a receipt is voided once, at the true time, and is never edited or removed
   for receipts in [List<Receipt>(), [Receipt { ..receipt, amount: 1 }]] {
     expect paying(with_payments(covered(), kept), Payments { call, receipts }) == in_order
   }
+}
+
+// Of "c"'s receipt, with these voids. Each time is in hours from the opening.
+fn with_voids(undone: [(Int, Int)], voided_at: Int? = none) -> Payments {
+  receipt = Receipt {
+    payer: :owner("c"),
+    amount: 150,
+    at: opening,
+    voided_at: voided_at.map(hours => opening + 1h * hours),
+    undone_voids: undone.map(it => {
+      UndoneVoid { voided_at: opening + 1h * it.0, restored_at: opening + 1h * it.1 }
+    }),
+  }
+
+  Payments { call, receipts: [receipt] }
+}
+
+test "every void and every restoration is kept, with its true time" {
+  (void, restored) = (with_voids([(1, 2)], voided_at: 3), with_voids([(1, 2), (3, 4)]))
+  (was, at) = (with_payments(covered(), void), opening + 4h)
+  expect paying(was, restored, at: at) is none
+  for wrong in [
+    with_voids([(1, 2)]),
+    with_voids([(3, 4)]),
+    with_voids([(1, 2), (2, 4)]),
+    with_voids([(1, 2), (3, 5)]),
+    with_voids([(1, 3), (3, 4)]),
+    with_voids([(1, 2), (3, 4), (3, 4)]),
+    with_voids([(1, 2), (3, 4)], voided_at: 4),
+    with_voids([(1, 2)], voided_at: 4),
+  ] {
+    expect paying(was, wrong, at: at) == in_order
+  }
+
+  counting = with_payments(covered(), with_voids([(1, 2)]))
+  expect paying(counting, with_voids([(1, 2)], voided_at: 4), at: at) is none
+  for wrong in [with_voids([]), with_voids([], voided_at: 4), with_voids([(1, 2), (4, 4)])] {
+    expect paying(counting, wrong, at: at) == in_order
+  }
+}
+
+test "only a director restores a receipt, and that changes nothing else" {
+  (was, restored) = (with_payments(covered(), with_voids([], voided_at: 0)), with_voids([(0, 0)]))
+  now = with_payments(was, restored)
+  expect broken_rule("director", under_offer(was), under_offer(now)) is none
+  expect broken_rule("c", under_offer(was), under_offer(now))
+    == "only a director keeps the register and records offers"
+
+  receipt = restored.receipts[0]
+  for wrong in [
+    Payments { ..restored, call: none },
+    Payments { call, receipts: [Receipt { ..receipt, amount: 1 }] },
+    Payments { call, receipts: [Receipt { ..receipt, payer: :owner("b") }] },
+    Payments { call, receipts: [Receipt { ..receipt, at: opening + 1ms }] },
+  ] {
+    expect paying(was, wrong) == in_order
+  }
+
+  repledged = with_stake(now, "c", Stake { ..now.stake_of("c"), pledged: 1 })
+  moved = Artwork { ..under_offer(now), holdings: holdings_of([5, 2, 3]) }
+  expect broken_rule("director", under_offer(was), each(under_offer(repledged), moved))
+    == own_answer
 }
 
 test "a sale or a buyout is recorded only once it's paid in full" {
@@ -575,6 +640,18 @@ test "a default takes the whole of each unpaid pledge, holds the others, and cha
   }
 
   expect defaulting(now, with_payments(now, Payments { ..now.payments, defaults: [] }))
+    == right_default
+}
+
+test "a restoration undoes no default" {
+  var was = after_default(overdue())
+  was.void_receipt(1, call.deadline)
+  var now = copy was
+  now.restore_receipt(1, call.deadline)
+  expect defaulting(was, now) is none
+  pardoned = with_stake(now, "c", Stake { ..now.stake_of("c"), has_defaulted: false })
+  expect defaulting(was, pardoned) == own_answer
+  expect defaulting(was, with_payments(now, Payments { ..now.payments, defaults: [] }))
     == right_default
 }
 

@@ -189,6 +189,9 @@ pub fn Artwork.record_payment(edit self, number: Int, step: PaymentStep, now: Mo
       :receive(payer, amount) => after.payments.receipts.last()
         == Receipt { payer, amount, at: now }
       :void(index) => after.payments.receipts.get(index)?.voided_at == now
+      :restore(index) => after.payments.receipts.get(index) is some(receipt)
+        and receipt.voided_at is none
+        and receipt.undone_voids.last()?.restored_at == now
     }
   }
 
@@ -204,6 +207,7 @@ pub fn Artwork.record_payment(edit self, number: Int, step: PaymentStep, now: Mo
     :call(deadline) => offer.call_for_payment(deadline, now)
     :receive(payer, amount) => offer.receive(payer, amount, now)
     :void(index) => offer.void_receipt(index, now)
+    :restore(index) => offer.restore_receipt(index, now)
   }
 
   @offer = offer

@@ -4,7 +4,7 @@ import calls
 import server/store
 import ../../share/limits { longest_call, max_owners, shortest_call, shortest_reopening }
 import ./dues
-import ./payment { Amount, Call, Default, Party, Payments, Receipt }
+import ./payment { Amount, Call, Default, Party, Payments, Receipt, UndoneVoid }
 import ./rules
 import ./shares { Holdings, Pledge, Shares }
 import ./terms { Terms }
@@ -256,8 +256,12 @@ table why_no_pledges(stage: Stage) -> Str? {
 
 // ## What the director records
 
-// A receipt is voided by its place in the offer's list.
-pub type PaymentStep = call(deadline: Moment) | receive(Party, Amount) | void(index: Int)
+// A receipt is voided or restored by its place in the offer's list.
+pub type PaymentStep =
+  | call(deadline: Moment)
+  | receive(Party, Amount)
+  | void(index: Int)
+  | restore(index: Int)
 
 pub fn Offer.call_for_payment(edit self, deadline: Moment, now: Moment) {
   claim succeeds
@@ -303,6 +307,18 @@ pub fn Offer.void_receipt(edit self, index: Int, now: Moment) {
   receipt = @payments.receipts.get(index) else fail calls.invalid("There's no such receipt.")
   if receipt.voided_at is not none { fail calls.invalid("That receipt is already void.") }
   @payments.receipts[index] = Receipt { ..receipt, voided_at: now }
+}
+
+// This needs no call, and may leave its payer with more paid than they owe, which is refunded.
+pub fn Offer.restore_receipt(edit self, index: Int, now: Moment) {
+  // Any void can be undone, whatever has since happened in the offer.
+  claim succeeds == ((old @payments.receipts).get(index)?.voided_at is not none)
+  claim if succeeds { rules.is_restoration(old @payments, @payments, now) }
+
+  var receipt = @payments.receipts.get(index) else fail calls.invalid("There's no such receipt.")
+  voided_at = receipt.voided_at.take() else fail calls.invalid("That receipt isn't void.")
+  receipt.undone_voids.push(UndoneVoid { voided_at, restored_at: now })
+  @payments.receipts[index] = receipt
 }
 
 // Ends a buyout's call. Whoever hasn't paid in full is out, and the others may cover their shares.

@@ -8,7 +8,16 @@ pub type Amount = Money where it >= 0.01, "Enter an amount of at least 0.01."
 
 pub data Call { at: Moment, deadline: Moment }
 
-pub data Receipt { payer: Party, amount: Amount, at: Moment, voided_at: Moment? = none }
+pub data UndoneVoid { voided_at: Moment, restored_at: Moment }
+
+// `voided_at` is the void that stands. The earlier ones are in `undone_voids`, oldest first.
+pub data Receipt {
+  payer: Party,
+  amount: Amount,
+  at: Moment,
+  voided_at: Moment? = none,
+  undone_voids: List<UndoneVoid> = [],
+}
 
 // The end of a buyout's call that these keepers didn't pay. A buyer's default closes the offer, so
 // its record is that outcome.
@@ -30,5 +39,7 @@ pub fn Payments.paid_by(self, payer: Party) -> Money {
 // Each step adds one to this, so a screen that has the same number shows the latest payments.
 pub fn Payments.step_count(self) -> Int {
   calls = @defaults.size + if @call is none { 0 } else { 1 }
-  calls + @defaults.size + @receipts.size + @receipts.count(it => it.voided_at is not none)
+  voids = @receipts.count(it => it.voided_at is not none)
+  undone = @receipts.sum(it => it.undone_voids.size)
+  calls + @defaults.size + @receipts.size + voids + 2 * undone
 }

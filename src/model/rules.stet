@@ -4,7 +4,7 @@
 import ./artwork { Artwork, ClosedOffer, Transfer }
 import ./debts { Debt }
 import ./offer { Offer, Stake }
-import ./payment { Party, Payments, Receipt }
+import ./payment { Party, Payments, Receipt, UndoneVoid }
 import ./payouts
 import ./terms { Money, Terms }
 
@@ -117,8 +117,8 @@ fn is_answer(was: Stake, now: Stake, offer: Offer, at: Moment) -> Bool {
     and not have_had_chance(offer, at)
 }
 
-// Apart from a default, an open offer's payments change by a call, a receipt or a void, which is
-// dated.
+// Apart from a default, an open offer's payments change by a call, a receipt, a void or a
+// restoration, which is dated.
 pub fn records_payment(was: Artwork, now: Artwork, at: Moment) -> Bool {
   (some(before), some(after)) = (was.offer, now.offer) else return true
   if after.payments == before.payments or has_new_default(before, after) { return true }
@@ -126,7 +126,8 @@ pub fn records_payment(was: Artwork, now: Artwork, at: Moment) -> Bool {
   after.stakes == before.stakes
     and (is_call(before, after.payments, at)
       or is_receipt(before, after.payments, at)
-      or is_void(before.payments, after.payments, at))
+      or is_void(before.payments, after.payments, at)
+      or is_restoration(before.payments, after.payments, at))
 }
 
 pub fn is_call(offer: Offer, now: Payments, at: Moment) -> Bool {
@@ -144,6 +145,7 @@ pub fn is_receipt(offer: Offer, now: Payments, at: Moment) -> Bool {
     and now.receipts.last() is some(receipt)
     and offer.payments == Payments { ..now, receipts: now.receipts[..now.receipts.size - 1] }
     and (receipt.at, receipt.voided_at) == (at, none)
+    and receipt.undone_voids.is_empty()
     and receipt.amount.units <= cents_unpaid(offer, receipt.payer)
 }
 
@@ -152,8 +154,25 @@ pub fn is_void(was: Payments, now: Payments, at: Moment) -> Bool {
     and now.receipts.size == was.receipts.size
     and every i, receipt in was.receipts {
       now.receipts[i] == receipt
-        or (receipt.voided_at is none and now.receipts[i] == Receipt { ..receipt, voided_at: at })
+        or (receipt.voided_at is none
+          and now.receipts[i] == Receipt { ..copy receipt, voided_at: at })
     }
+}
+
+pub fn is_restoration(was: Payments, now: Payments, at: Moment) -> Bool {
+  was == Payments { ..now, receipts: was.receipts }
+    and now.receipts.size == was.receipts.size
+    and every i, receipt in was.receipts {
+      now.receipts[i] == receipt or is_restored(receipt, now.receipts[i], at)
+    }
+}
+
+// The void that stood joins the earlier ones, and nothing else about the receipt changes.
+fn is_restored(was: Receipt, now: Receipt, at: Moment) -> Bool {
+  was.voided_at is some(voided_at)
+    and now == Receipt { ..was, voided_at: none, undone_voids: now.undone_voids }
+    and now.undone_voids.last() == UndoneVoid { voided_at, restored_at: at }
+    and now.undone_voids[..now.undone_voids.size - 1] == was.undone_voids
 }
 
 // From its deadline on, a buyout's call can be ended by putting in default just those who owe on
