@@ -143,6 +143,7 @@ fieldset[name=code] { display: contents }
 /* Payments */
 .payment-history:empty { display: none }
 .payment-history li { column-gap: 1rem }
+.payment-history small { white-space: normal }
 
 /* Outcomes and history */
 .verdict { border-inline-start: 4px solid var(--tone, var(--input)) }

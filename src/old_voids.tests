@@ -4,10 +4,12 @@
 // received on March 1, and voided on March 2.
 import test_tabs { css }
 import server/scenarios
-import server/scenarios { day, move_clock, wait }
+import server/scenarios { day, kill, move_clock, start, wait }
+import ./account { signed_in }
 import ./main { play_on }
 import ./old_data { gallery_of }
 import ./paying { history }
+import ./restoring { expect_too_late }
 
 const snapshot: [u8] = embed "../test/old_data/0006/state.0"
 const journal: [u8] = embed "../test/old_data/0006/state.1"
@@ -34,5 +36,23 @@ test "a receipt that an earlier release voided keeps its dates" with scenarios, 
     expect history(tab)[1..] == ["Received $10,000 from Di", "Void since Mar 2, 2027"]
     expect tab.texts(css(".payment-history time")) == ["Mar 1, 2027", "Mar 1, 2027"]
     expect gallery.dues() == ["Bo 100000.00", "Di 50000.00"]
+  })
+}
+
+test "of two directors who each restore that receipt, one is refused" with scenarios, test_tabs {
+  set_time_limit(2m)
+  play_on_old_void(() => {
+    gallery = gallery_of("Blue Harbor")
+    tabs = [gallery.director, signed_in("eve")].map(it => gallery.screen_of(it))
+    for tab in tabs { tab.click("Restore $10,000 from Di") }
+    tabs[0].click("Restore it")
+    expect_too_late(tabs[1], "Restore it")
+    expect not tabs[0].screen().contains("changed")
+    expect gallery.dues() == ["Bo 100000.00", "Di 40000.00"]
+    kill()
+    start([])
+    expect gallery.dues() == ["Bo 100000.00", "Di 40000.00"]
+    expect history(gallery.screen_of(gallery.ann.client))[1..]
+      == ["Received $10,000 from Di", "Voided on Mar 2, 2027", "Restored on Mar 4, 2027"]
   })
 }

@@ -7,7 +7,7 @@ import ./main { play }
 import ./people { invited }
 
 pub fn history(tab: BrowserTab) -> List<Text> {
-  tab.texts(css(".payment-history li > div:not(:has(del)), .payment-history :is(del, small)"))
+  tab.texts(css(".payment-history li > div:not(:has(*)), .payment-history li > div > *"))
 }
 
 pub fn begin_receipt(tab: BrowserTab, payer: Str, amount: Str) {

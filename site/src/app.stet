@@ -17,7 +17,7 @@ import ./reset_screens
 import ./statement_screen
 import ./sign_in { SignInForm }
 
-// These may not be undone, so no handler sends one until it's been confirmed.
+// A slip in one of these can be costly, so no handler sends one until it's been confirmed.
 claim before Server.answers.pledge(_, count) {
   count == 0
     or (pledge_form.confirm_pledge(_, count) returned true and dialog.confirm returned true)
@@ -29,6 +29,7 @@ claim before Server.answers.set_passed(_, has_passed) {
 
 claim before Server.offers.close { dialog.confirm returned true }
 claim before Server.payments.void { dialog.confirm returned true }
+claim before Server.payments.restore { dialog.confirm returned true }
 claim before Server.payments.declare_default { dialog.confirm returned true }
 claim before Server.payments.pay_out { dialog.confirm returned true }
 

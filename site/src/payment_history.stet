@@ -1,6 +1,6 @@
 // Every call, receipt and default in an offer, oldest first.
 import locale
-import ../../src/model/payment { Call }
+import ../../src/model/payment { Call, Receipt }
 import ../../src/payment_reports { ReceiptLine }
 import ../../src/reports { Report }
 import ./words
@@ -26,7 +26,7 @@ fn entries(offer: Report) -> List<Entry> {
   found.sorted_by(entry => entry.at)
 }
 
-pub view PaymentHistory(offer: Report, may_void: Bool = false, on.void: Int) {
+pub view PaymentHistory(offer: Report, may_correct: Bool = false, on.void: Int, on.restore: Int) {
   <ol class="list timeline payment-history">
     for entry in entries(offer) {
       <li>
@@ -37,21 +37,35 @@ pub view PaymentHistory(offer: Report, may_void: Bool = false, on.void: Int) {
           :received(index, line) => {
             received: Text =
               "{words.money(line.receipt.amount, offer.terms.currency)} from {line.name}"
-            if line.receipt.voided_at is some(at) {
-              <div>
-                <del>"Received {received}"</del><small>"Void since {locale.moment_date(at)}"</small>
-              </div>
-            } else {
-              <div>"Received {received}"</div>
-              if may_void {
-                <button class="small" aria-label="Void {received}" on.click={await on.void(index)}>
-                  "Void…"
-                </button>
-              }
+            <ReceiptStory receipt={line.receipt} received={received}/>
+            if may_correct and line.receipt.voided_at is none {
+              <button class="small" aria-label="Void {received}" on.click={await on.void(index)}>
+                "Void…"
+              </button>
+            } else if may_correct {
+              <button class="small" aria-label="Restore {received}" on.click={await on.restore(index)}>
+                "Restore…"
+              </button>
             }
           }
         }
       </li>
     }
   </ol>
+}
+
+// What was received, and below that each of its voids and restorations.
+view ReceiptStory(receipt: Receipt, received: Str) {
+  <div>
+    if receipt.voided_at is none {
+      <span>"Received {received}"</span>
+    } else {
+      <del>"Received {received}"</del>
+    }
+    for i, undone in receipt.undone_voids key i {
+      <small>"Voided on {locale.moment_date(undone.voided_at)}"</small>
+      <small>"Restored on {locale.moment_date(undone.restored_at)}"</small>
+    }
+    if receipt.voided_at is some(at) { <small>"Void since {locale.moment_date(at)}"</small> }
+  </div>
 }

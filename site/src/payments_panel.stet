@@ -22,15 +22,16 @@ pub view PaymentsPanel(offer: Report, is_director: Bool) {
   live decision = calls.deciding_on(offer.payments.revision)
 
   fn void(index: Int) {
-    line = offer.payments.receipts[index]
-    amount = words.money(line.receipt.amount, offer.terms.currency)
-    detail = "It stays listed, but no longer counts. This can't be undone."
-    if await dialog.confirm(
-      "Void the receipt of {amount} from {line.name}?",
-      detail: detail,
-      accept: "Void it",
-    ) {
+    detail = "It stays listed, but no longer counts. It can be restored until the offer closes."
+    if await dialog.confirm("Void {receipt_in_words(offer, index)}?", detail: detail, accept: "Void it") {
       await Server.payments.void(@decision.seen, index)
+    }
+  }
+
+  fn restore(index: Int) {
+    detail = "It will count again. If the same money has been entered since, that would count it twice."
+    if await dialog.confirm("Restore {receipt_in_words(offer, index)}?", detail: detail, accept: "Restore it") {
+      await Server.payments.restore(@decision.seen, index)
     }
   }
 
@@ -50,7 +51,7 @@ pub view PaymentsPanel(offer: Report, is_director: Bool) {
     if offer.payments.call is not none {
       <DuesTable offer={offer} may_record={is_director} on.choose={@payer = value}/>
     }
-    <PaymentHistory offer={offer} may_void={is_director} on.void={await void(value)}/>
+    <PaymentHistory offer={offer} may_correct={is_director} on.void={await void(value)} on.restore={await restore(value)}/>
     if @is_calling {
       <CallDialog
         offer={offer}
@@ -95,6 +96,11 @@ action declare_default(offer: Report, seen: Seen<Revision>) {
   if is_sale {
     router.push("/artworks/{offer.artwork_id}/offers/{offer.number}")
   }
+}
+
+fn receipt_in_words(offer: Report, index: Int) -> Text {
+  line = offer.payments.receipts[index]
+  "the receipt of {words.money(line.receipt.amount, offer.terms.currency)} from {line.name}"
 }
 
 fn standing_in_words(offer: Report) -> Text {

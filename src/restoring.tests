@@ -1,0 +1,148 @@
+// Undoing a void, through the page.
+import test_tabs { BrowserTab, css }
+import server/scenarios
+import server/scenarios { checkpoint, day, move_clock, wait }
+import ./gallery { covered_gallery, gallery_in_sale, overdue_gallery, rows }
+import ./main { play }
+import ./notices { mailed }
+import ./paying { history }
+import ./payments
+import ./people { invited }
+
+// For a question whose button someone else's change has taken away. Once the page has heard of
+// that, it withdraws the question. Until then, the server refuses the answer.
+pub fn expect_too_late(tab: BrowserTab, accept: Str) {
+  has_heard = each(false, true)
+  if has_heard {
+    wait(10s)
+    expect tab.screen().contains("This page changed before you could answer")
+    expect not tab.is_visible(accept)
+  } else {
+    tab.click(accept)
+    expect tab.screen().contains("The payments have changed since you saw them.")
+  }
+}
+
+test "the director confirms a restoration, and the statement has each date"
+    with scenarios, test_tabs {
+  set_time_limit(2m)
+  play(() => {
+    gallery = covered_gallery()
+    gallery.collect()
+    move_clock(day)
+    gallery.void(1)
+    expect gallery.close(:bought_out) fails e and e.message.contains("paid in full")
+
+    move_clock(day)
+    office = gallery.screen_of(gallery.director)
+    expect not office.is_visible("Restore $100,000 from Bo")
+    office.click("Restore $50,000 from Di")
+    expect office.is_visible("Restore the receipt of $50,000 from Di?")
+    office.click("Cancel")
+    expect gallery.dues() == ["Bo 0.00", "Di 50000.00"]
+    office.click("Restore $50,000 from Di")
+    office.set_network(each(:ok, :lost_reply(1)))
+    office.click("Restore it")
+    wait(10s)
+    expect rows(gallery.screen_of(gallery.di.client), ".dues")[1]
+      == "Di (you) | $50,000.00 | $50,000.00 | $0.00"
+    office.click("Record the buyout")
+    office.click("Confirm")
+    expect gallery.holdings() == ["Bo 65", "Di 35"]
+
+    tab = gallery.ann.client.open_tab("/artworks/{gallery.artwork_id}/offers/1")
+    expect history(tab)[2..]
+      == ["Received $50,000 from Di", "Voided on Mar 2, 2027", "Restored on Mar 3, 2027"]
+    expect tab.texts(css(".payment-history time"))[2] == "Mar 1, 2027"
+    expect tab.count(css(".payment-history del")) == 0
+    expect tab.texts(css(".stats dd")) == ["$150,000", "$0", "$150,000"]
+  })
+}
+
+test "a buyer's receipt is voided, restored and voided again, with each listed and none mailed"
+    with scenarios, test_tabs {
+  set_time_limit(2m)
+  play(() => {
+    gallery = gallery_in_sale()
+    gallery.call()
+    gallery.receive(:buyer, 50_000)
+    wait(10s)
+    since = checkpoint()
+    office = gallery.screen_of(gallery.director)
+    for (command, left) in [("Void", "$250,000"), ("Restore", "$200,000"), ("Void", "$250,000")] {
+      move_clock(day)
+      office.click("{command} $50,000 from The Marlow Trust")
+      expect not office.has_text(css("dialog"), "can't be undone")
+      office.click("{command} it")
+      expect office.has_text(css(".standing"), "{left} is still to be paid")
+    }
+
+    expect history(gallery.screen_of(gallery.cy.client))[1..] == [
+      "Received $50,000 from The Marlow Trust",
+      "Voided on Mar 2, 2027",
+      "Restored on Mar 3, 2027",
+      "Void since Mar 4, 2027",
+    ]
+    expect mailed(since) == []
+  })
+}
+
+test "a defaulter's receipt is restored while the buyout is reopened, but not from a statement"
+    with scenarios, test_tabs {
+  play(() => {
+    gallery = overdue_gallery()
+    gallery.declare_default()
+    for index in 0..2 { gallery.void(index) }
+    office = gallery.screen_of(gallery.director)
+    office.click("Restore $10,000 from Di")
+    office.click("Restore it")
+    expect office.texts(css(".payment-history del")) == ["Received $100,000 from Bo"]
+
+    gallery.pass(gallery.bo)
+    gallery.complete(:sold)
+    office.visit("/artworks/{gallery.artwork_id}/offers/1")
+    expect office.texts(css(".stats dd"))[0] == "$260,000"
+    expect office.count(css(".payment-history button")) == 0
+  })
+}
+
+test "a keeper can't restore their receipt, and a director who does stops their default"
+    with scenarios, test_tabs {
+  set_time_limit(2m)
+  play(() => {
+    gallery = covered_gallery()
+    gallery.collect()
+    gallery.void(1)
+    gallery.reach_deadline()
+    expect gallery.screen_of(gallery.di.client).count(css(".payment-history button")) == 0
+    restoring = Server.payments.restore(gallery.seen_payments(), 1)
+    expect gallery.di.client.send(restoring) fails e and e.kind is :forbidden
+
+    tab = gallery.screen_of(gallery.director)
+    tab.click("Declare a default")
+    expect tab.is_visible("Put Di in default?")
+    invited("Eve", :director).0.send(restoring)
+    expect_too_late(tab, "Confirm")
+    expect gallery.offer().payments.standing == :paid
+    expect not gallery.screen_of(gallery.director).is_visible("Declare a default")
+    expect gallery.declare_default() fails e and e.message.contains("paid in full")
+  })
+}
+
+test "a void or a restoration is stopped if it was done and undone while it was being confirmed"
+    with scenarios, test_tabs {
+  set_time_limit(2m)
+  play(() => {
+    gallery = overdue_gallery()
+    gallery.void(1)
+    tab = gallery.screen_of(gallery.director)
+    (command, what) = each(("Void", "$100,000 from Bo"), ("Restore", "$10,000 from Di"))
+    tab.click("{command} {what}")
+    if command == "Void" { gallery.void(0) } else { gallery.restore(1) }
+    if command == "Void" { gallery.restore(0) } else { gallery.void(1) }
+    wait(each(0s, 10s))
+    tab.click("{command} it")
+    expect tab.screen().contains("changed")
+    expect gallery.dues() == ["Bo 0.00", "Di 50000.00"]
+  })
+}
