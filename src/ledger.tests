@@ -11,7 +11,7 @@ import ./gallery { Collector, Gallery, blue_harbor, collector, terms_for }
 import ./main { play }
 import ./model/artwork { Caption, Label }
 import ./model/debts { Debt }
-import ./model/payment { Amount, Party }
+import ./model/payment { Amount, Party, Receipt }
 import ./payment_reports { Revision }
 import ./payments
 import ./model/offer { Outcome, Stage, Vote }
@@ -31,6 +31,7 @@ type Step =
   | call(days: Int)
   | receive(who: Int, cents: Int)
   | void(index: Int)
+  | restore(index: Int)
   | declare_default
   | close(Outcome)
   | pay_out(number: Int, index: Int)
@@ -51,7 +52,9 @@ data Entry {
 
 const buyer = 4
 
-data Received { who: Int, cents: Int, is_void: Bool = false }
+// `corrections` has the night of each void and each restoration.
+data Received { who: Int, cents: Int, is_void: Bool = false, corrections: List<Int?> = [] }
+
 data Owed { who: Int, reason: Text, cents: Int, is_paid: Bool = false }
 
 // `nights` counts from when the open offer was entered, and is none between offers. `year` stands
@@ -132,6 +135,7 @@ fn Ledger.allows(self, step: Step) -> Bool {
       @stage() is some(:decided(:sold | :bought_out)) and @overdue_from is none and 7 <= days < 90
     :receive(who, cents) => cents <= @owes(who)
     :void(index) => @receipts.get(index)?.is_void == false
+    :restore(index) => @receipts.get(index)?.is_void == true
     :declare_default => @allows_default()
     :pay_out(number, index) => @debts.get(number - 1)?.get(index)?.is_paid == false
     :close(:withdrawn) =>
@@ -162,7 +166,10 @@ fn Ledger.apply(edit self, step: Step) {
     :pass(who, has_passed) => @entries[who].has_passed = has_passed
     :call(days) => @overdue_from = @nights.map(it => it + days + 1)
     :receive(who, cents) => @receipts.push(Received { who, cents })
-    :void(index) => @receipts[index].is_void = true
+    :void(index) | :restore(index) => {
+      @receipts[index].is_void = step is :void(_)
+      @receipts[index].corrections.push(@nights)
+    }
     :declare_default => if @owes(buyer) > 0 { @close(:fell_through) } else { @reopen() }
     :close(outcome) => @close(outcome)
     :pay_out(number, index) => @debts[number - 1][index].is_paid = true
@@ -215,7 +222,7 @@ fn Ledger.close(edit self, outcome: Outcome) {
 fn next_step(edit rng: random.Rng, ledger: Ledger) -> Step {
   loop {
     who = rng.below(4)
-    step: Step = match rng.below(34) {
+    step: Step = match rng.below(35) {
       0 => :enter
       1..=6 => :vote(who, if rng.below(6) < ledger.entries[who].shares + 1 { :sell } else { :keep })
       7..=9 => :pledge(who, rng.below(ledger.uncovered() + ledger.entries[who].pledged + 3))
@@ -239,6 +246,7 @@ fn next_step(edit rng: random.Rng, ledger: Ledger) -> Step {
       28 | 29 => :declare_default
       30 => :pay_out(1 + rng.below(ledger.debts.size + 1), rng.below(4))
       31 if ledger.overdue_from is not none => :sleep(7)
+      32 => :restore(rng.below(ledger.receipts.size + 1))
       else => if rng.below(4) == 0 { :restart } else { :sleep(1) }
     }
 
@@ -269,6 +277,7 @@ fn try_step(gallery: Gallery, people: [Collector], ledger: Ledger, step: Step) -
         Server.payments.receive(revision, party(people, who), Amount(Money.units(cents)))
       )
       :void(index) => director.send(Server.payments.void(revision, index))
+      :restore(index) => director.send(Server.payments.restore(revision, index))
       :declare_default => director.send(Server.payments.declare_default(revision))
       :close(outcome) => director.send(Server.offers.close(id, ledger.offer_years.size, outcome))
       :pay_out(number, index) =>
@@ -320,6 +329,17 @@ fn seen(artwork_id: Str, ledger: Ledger, who: Int) -> Seen<Answer> {
   Seen.of(Answer { artwork_id, offer_number: ledger.offer_years.size, vote, pledged, has_passed })
 }
 
+fn as_received(people: [Collector], receipt: Receipt, entered_at: Moment) -> Received {
+  var times = receipt.undone_voids.flat_map(it => [it.voided_at, it.restored_at])
+  if receipt.voided_at is some(at) { times.push(at) }
+  Received {
+    who: people.find_where(it => it.party() == receipt.payer) else buyer,
+    cents: receipt.amount.units,
+    is_void: receipt.voided_at is not none,
+    corrections: times.map(at => some((at - entered_at).ms() / 24h.ms())),
+  }
+}
+
 fn expect_same(gallery: Gallery, people: [Collector], ledger: Ledger) {
   page = gallery.director.send(Server.artworks.one(gallery.artwork_id))
   expect (page.offer?.stage, page.is_sold) == (ledger.stage(), ledger.is_sold)
@@ -333,6 +353,11 @@ fn expect_same(gallery: Gallery, people: [Collector], ledger: Ledger) {
       line = statement.debts.first_where(it => is_same_debt(people, owed, it.debt))
       expect line.map(it => it.debt.paid_at is not none) == owed.is_paid
     }
+  }
+
+  if page.offer is some(offer) {
+    expect offer.payments.receipts.map(it => as_received(people, it.receipt, offer.entered_at))
+      == ledger.receipts
   }
 
   for who in 0..=buyer {

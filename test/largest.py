@@ -135,16 +135,19 @@ def payments_of(director, artwork_id):
 
 
 def collect(director, artwork_id):
-    """Calls for payment, and records all of it, after 500 one-cent receipts of which 100 are voided."""
+    """Calls for payment, and records all of it, after 500 one-cent receipts.
+
+    100 of those are voided, 50 of which are restored. The first is then voided and restored 200 times more.
+    """
     deadline = f"{datetime.now(timezone.utc) + timedelta(days=90):%Y-%m-%dT%H:%M:%SZ}"
     director.call("payments/call", seen=payments_of(director, artwork_id)["revision"], deadline=deadline)
     seen, dues = (payments_of(director, artwork_id)[it] for it in ("revision", "dues"))
-    for step in range(600):
-        current = {**seen, "steps": seen["steps"] + step}
-        if step < 500:
-            director.call("payments/receive", seen=current, payer=dues[step % 13]["payer"], amount="0.01")
-        else:
-            director.call("payments/void", seen=current, index=step - 500)
+    steps = [("receive", dict(payer=dues[number % 13]["payer"], amount="0.01")) for number in range(500)]
+    steps += [("void", dict(index=index)) for index in range(100)]
+    steps += [("restore", dict(index=index)) for index in range(50)]
+    steps += [("void", dict(index=0)), ("restore", dict(index=0))] * 200
+    for number, (export, arguments) in enumerate(steps):
+        director.call(f"payments/{export}", seen={**seen, "steps": seen["steps"] + number}, **arguments)
     closing = dict(artwork_id=artwork_id, number=1, outcome="bought_out")
     assert "paid in full" in refusal_of(lambda: director.call("offers/close", **closing))
     seen = payments_of(director, artwork_id)["revision"]
@@ -158,6 +161,7 @@ def pay_out_all(director, artwork_id, seller, owed):
     statement = director.call("statements/one", artwork_id=artwork_id, number=1)
     receipts = [line["receipt"] for line in statement["offer"]["payments"]["receipts"]]
     assert sum(Decimal(it["amount"]) for it in receipts if not it.get("voided_at")) == owed
+    assert [len(it["undone_voids"]) for it in receipts[:51]] == [201] + [1] * 49 + [0]
     [left] = director.call("collection/payouts_left")
     assert len(left["debts"]) == 26 and sum(Decimal(it["amount"]) for it in left["debts"]) == owed
     assert len(seller.call("collection/owed_to_me")) == 1
