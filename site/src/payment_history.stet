@@ -43,7 +43,11 @@ pub view PaymentHistory(offer: Report, may_correct: Bool = false, on.void: Int, 
                 "Void…"
               </button>
             } else if may_correct {
-              <button class="small" aria-label="Restore {received}" on.click={await on.restore(index)}>
+              <button
+                class="small"
+                aria-label="Restore {received}"
+                on.click={await on.restore(index)}
+              >
                 "Restore…"
               </button>
             }

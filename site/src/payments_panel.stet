@@ -23,14 +23,23 @@ pub view PaymentsPanel(offer: Report, is_director: Bool) {
 
   fn void(index: Int) {
     detail = "It stays listed, but no longer counts. It can be restored until the offer closes."
-    if await dialog.confirm("Void {receipt_in_words(offer, index)}?", detail: detail, accept: "Void it") {
+    if await dialog.confirm(
+      "Void {receipt_in_words(offer, index)}?",
+      detail: detail,
+      accept: "Void it",
+    ) {
       await Server.payments.void(@decision.seen, index)
     }
   }
 
   fn restore(index: Int) {
-    detail = "It will count again. If the same money has been entered since, that would count it twice."
-    if await dialog.confirm("Restore {receipt_in_words(offer, index)}?", detail: detail, accept: "Restore it") {
+    detail =
+      "It will count again. If the same money has been entered since, that would count it twice."
+    if await dialog.confirm(
+      "Restore {receipt_in_words(offer, index)}?",
+      detail: detail,
+      accept: "Restore it",
+    ) {
       await Server.payments.restore(@decision.seen, index)
     }
   }
@@ -51,7 +60,12 @@ pub view PaymentsPanel(offer: Report, is_director: Bool) {
     if offer.payments.call is not none {
       <DuesTable offer={offer} may_record={is_director} on.choose={@payer = value}/>
     }
-    <PaymentHistory offer={offer} may_correct={is_director} on.void={await void(value)} on.restore={await restore(value)}/>
+    <PaymentHistory
+      offer={offer}
+      may_correct={is_director}
+      on.void={await void(value)}
+      on.restore={await restore(value)}
+    />
     if @is_calling {
       <CallDialog
         offer={offer}
