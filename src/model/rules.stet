@@ -348,6 +348,43 @@ pub fn keeps_order(was: Artwork, now: Artwork) -> Bool {
 
 fn has_same_order(was: Offer, now: Offer) -> Bool { now.stakes.keys() == was.stakes.keys() }
 
+// ## What those rules rule out
+
+// No change to an open offer loses a receipt, or the date of any of its voids and restorations.
+// Once the offer has closed, `keeps_history` holds all of it.
+pub proof fn no_void_is_forgotten(was: Artwork, now: Artwork, at: Moment) {
+  claim if records_payment(was, now, at)
+      and defaults_rightly(was, now, at)
+      and was.offer is some(before)
+      and now.offer is some(after) {
+    every i, receipt in before.payments.receipts {
+      after.payments.receipts.get(i) is some(later) and remembers(later, receipt)
+    }
+  }
+}
+
+spec fn remembers(later: Receipt, earlier: Receipt) -> Bool {
+  (later.payer, later.amount, later.at) == (earlier.payer, earlier.amount, earlier.at)
+    and every i, undone in earlier.undone_voids { later.undone_voids.get(i) == undone }
+    and (earlier.voided_at is none
+      or later.voided_at == earlier.voided_at
+      or later.undone_voids.get(earlier.undone_voids.size)?.voided_at == earlier.voided_at)
+}
+
+// A change that touches a receipt moves no shares, changes nobody's answer, and undoes no default.
+pub proof fn receipts_change_alone(was: Artwork, now: Artwork, user_id: Str, at: Moment) {
+  claim if records_payment(was, now, at)
+      and defaults_rightly(was, now, at)
+      and changes_own_answer(was, now, user_id, at)
+      and was.offer is some(before)
+      and now.offer is some(after)
+      and after.payments.receipts != before.payments.receipts {
+    now.holdings == was.holdings
+      and after.stakes == before.stakes
+      and after.payments.defaults == before.payments.defaults
+  }
+}
+
 // ## Where an artwork and its offer stand
 // These don't ask the methods of Artwork or Offer, since a slip in those would then be in the rules
 // too.
