@@ -14,45 +14,62 @@ Open http://127.0.0.1:8081 and sign in with those, as the director. Invite some 
     stet test --scripts     # runs the tests, which need Node 22.15 or later, Chromium and Python 3
 
 ## What's proved
-For every mutation, including any that's added later. These are also checked each time that a change is saved:
-- An artwork's total number of shares never changes. Shares move only by a buyout or a recorded transfer.
+These hold for every change that the server can make, including any that's added later. They're also checked each time that one is saved.
+
+Shares and offers:
+- An artwork's total number of shares never changes. Shares move only by a buyout or a recorded transfer. But until it has had an offer, a director can remove the whole artwork, with its history, and nobody is mailed.
+- An offer allows at least a day to vote and another to pledge, and is entered with both deadlines within a year. Its terms and the order of its owners don't change.
+- Only an owner changes their vote, and only while voting is open. Only a keeper pledges or passes, and only during the buyout. Nothing but a default changes anyone else's answer.
+- Only a director changes anything else about an artwork, or its picture.
 - The keepers' pledges never add up to more than the shares on sale.
-- A sale is recorded only if more than half the shares voted for it, the keepers didn't cover them all, and their time is up or they've all passed or defaulted.
 - An offer is withdrawn only while voting is open, and half the shares or fewer stand voted to sell.
-- Once voting has ended with more than half for selling, the only other outcomes are a buyout that covers every share being sold, and a buyer's default. A buyout gives each keeper just what they pledged for.
-- Only an owner changes their vote, and only while voting is open. Only a keeper pledges or passes, and only while more than half the shares are on sale, some are uncovered and there's still time. Nothing but a default changes anyone else's answer. Only a director changes anything else about an artwork, or its picture.
-- An offer is entered with a day to vote and another to pledge, and both deadlines within a year. Its terms and the order of its owners don't change. A closed offer is never removed, or edited except to mark what it owes as paid, whole and once.
-- An artwork's label doesn't change while it has an open offer, and the offer keeps that label for good once it's closed.
+- A sale is recorded only if more than half the shares voted for it, the keepers didn't cover them all, and their time is up or they've all passed or defaulted.
+- Once voting has ended with more than half for selling, only two things stop the sale: a buyout that covers every share being sold, or the buyer's default. A buyout gives each keeper just what they pledged for.
+- An artwork's label doesn't change while it has an open offer, and the offer keeps that label for good.
+- A closed offer is never removed or edited, except to mark an amount that it owes as paid, whole and once.
+
+Payments:
 - No buyout moves shares, and nothing is recorded as sold, until it's been called for and paid in full.
-- A call is made only for a decided sale or buyout, and its deadline is fixed, 7 to 90 days away. A receipt is recorded only while a call stands, for no more than its payer still owes. Its payer, amount and date never change.
-- Only a director voids or restores a receipt, and only until the offer closes. Every void and every restoration stays with its receipt, with its date. Neither changes anyone's shares, vote or pledge, or undoes a default.
-- Nobody is put in default before their deadline, or when paid up. In a buyout, a default takes the whole pledge of every keeper who owes, and they never pledge again in that offer. The others' passes are cleared, and they can't pledge less than they had. Unless every keeper has passed or defaulted, nothing is sold for seven days, or before the original deadline.
-- An offer closes owing just what its receipts that aren't void come to, to the cent. Neither changes afterward, so those always equal what's been paid out plus what's still owed.
-- An artwork, a transfer, an offer's entry and outcome, and each call, receipt, void, restoration, default and payout are dated by the server's clock as they're saved, and those dates never change.
+- A call is made only for a decided sale or buyout, and its deadline is fixed, 7 to 90 days away.
+- A receipt is recorded only while a call stands, for no more than its payer still owes. Its payer, amount and date never change.
+- Only a director voids or restores a receipt, and only until the offer closes. Every void and every restoration stays with its receipt. Neither changes anyone's shares, vote or pledge, or undoes a default.
+- Nobody is put in default before their deadline, or when paid up.
+- In a buyout, a default takes the whole pledge of every keeper who owes, and they never pledge again in that offer. The others' passes are cleared, and they can't pledge less than they had. Unless every keeper has passed or defaulted, nothing is sold for seven days, or before the original deadline.
+- For a closed offer, the receipts that aren't void always equal what's been paid out plus what's still owed, to the cent.
+- Each step of a payment is dated by the server's clock as it's saved, and that date never changes. So is a new artwork, a transfer, and an offer's entry and outcome.
 
-For today's mutations:
-- A vote, a pledge, a pass, a new artwork's owners, a transfer, an offer's terms, an outcome, a call, a receipt, a void, a restoration and a payout are saved as they were sent.
-- A call, a receipt, a void, a restoration or a default is refused unless its screen had counted every earlier one in that offer.
-- A director can't disable anyone who has shares in an artwork whose offer is in its vote or its buyout, and only one function can disable an account. No offer is entered, or buyout reopened, while an owner is disabled, which is also checked each time that a change is saved.
-- From a screen that's up to date, an owner's vote is accepted while voting is open, a keeper's pledge whenever it fits and no default rules it out, and a decided outcome for recording once it's been paid for. That the other valid calls are accepted is only tested.
+The rest is proved of the code as it is today.
 
-For the money:
+What's accepted and saved:
+- A vote, a pledge, a pass, a new artwork's owners, a transfer, an offer's terms, an outcome, a call, a receipt, a void and a restoration are saved as they were sent.
+- A payout marks the chosen amount as paid. That it marks no other is only tested.
+- A call, a receipt, a void, a restoration or a default is refused from a screen that has missed any of those in that offer. **Recording an outcome isn't.** It closes the offer with the receipts as they then stand, even if another director has just voided or restored one.
+- Nobody is disabled while they have shares in an artwork whose offer is in its vote or its buyout. No offer is entered, or buyout reopened, while an owner is disabled.
+- From a screen that's up to date, an owner's vote is accepted while voting is open, and a keeper's pledge whenever it fits and no default rules it out. A decided outcome can be recorded once it's been paid for. That other valid requests are accepted is only tested.
+
+Amounts:
 - The owners' proceeds add up to the price, and each is less than a cent from exact. In a full buyout, the keepers' costs add up to the sellers' proceeds, and a keeper with no pledge pays nothing.
-- A keeper's cost is less than a cent from their pledge's part of the sellers' proceeds. Those are rounded too, so it's less than a cent plus half a cent for each owner from the offered price. The true bound is a cent plus a *quarter* of a cent for each owner, or 13.5 cents with 50, and that's only tested.
-- A keeper is charged what they were quoted, or a cent less if the quote said "up to", whatever the others pledge meanwhile. That the page gives the quote its figures and prints it rightly is only tested.
-- In working out what the gallery owes, proceeds go only to someone whose shares were sold, and are less than a cent from their exact part. A refund is just what its payer paid and wasn't charged. That the offer saves this list, and that it has each owner once for each reason, is only tested, apart from its total.
+- A keeper's cost is less than a cent from their pledge's part of the sellers' proceeds. Those are rounded too, so it can differ from the shares' value at the offered price, by less than a cent plus half a cent for each owner. The tighter limit in NOTES.md is only tested.
+- A keeper is charged what they were quoted, or a cent less if the quote said "up to", whatever the others pledge meanwhile. That the page quotes from the right figures is only tested.
+- When the gallery's debts are worked out, proceeds go only to someone whose shares were sold, and are less than a cent from their exact part. A refund is just what its payer paid and wasn't charged. That those are the debts that get saved, with nobody left out or listed twice, is only tested. Their total is proved.
 
-For what the server sends:
-- An open offer and a statement list each of the offer's owners once. The shares, vote, pledge, proceeds and cost beside a name are that owner's, within the bounds above, and the totals agree with them. Which owner gets an odd cent is only tested.
-- A statement has the label that its offer kept, and all that it owes or has paid out. It and an open offer have every receipt, with its voids and restorations. The names beside those, and the lists of calls, defaults and what's left to pay, are only tested.
-- An artwork's screen goes only to a director or a current owner. A statement goes only to those, and to whoever took part in that offer, who can always read it.
-- A stranger who asks for an artwork's screen or statements gets the same reply as if it didn't exist. What a former owner gets from those doesn't depend on its label now, who owns it, its transfers or its open offer. This says nothing of timing, or of any other route.
-- Apart from the rules and the index of owners, only two functions can look inside a saved artwork. One opens it for a director or a current owner, and the other gives someone the closed offers that they took part in.
+What the server sends:
+- An open offer and a statement list each of the offer's owners once. The shares, vote, pledge, proceeds and cost beside a name are that owner's, and the totals agree with them. Which owner gets an odd cent is only tested.
+- Both have every receipt, with its voids and restorations. A statement also has the label that its offer kept, and each amount that's owed or paid out. The names beside those amounts and receipts, and the lists of calls, defaults and what's left to pay, are only tested.
+- An artwork's screen goes only to a director or a current owner. A statement goes only to them and to whoever took part in that offer, who can read it for as long as they can sign in.
+- A stranger who asks for an artwork's screen or statements gets the same reply as if it didn't exist. A former owner learns nothing from them of its label now, who owns it, its transfers or its open offer. This doesn't cover how long a reply takes, or any other request.
+- Requests can read a saved artwork in only two ways. One gives all of it to a director or a current owner, and the other gives someone the closed offers that they took part in.
 
-For the page:
-- No handler sends a pledge, a pass, an outcome, a void, a restoration, a default or a payout until a dialog has been confirmed. What the dialog says is only tested.
+The page:
+- It asks for confirmation before it sends a pledge, a pass, an outcome, a void, a restoration, a default or a payout. Taking a pledge back, or undoing a pass, needs none. What each question says is only tested.
 
-The proofs trust Stet's store and libraries, that sign-in finds the right person, and that changes are saved one at a time. They don't say that an owner can sign in, or has heard of an offer or a call, before its deadlines. They're about calls that return, and one that panics saves nothing. The rules judge each change, and not the rows that an earlier release saved. The limits on a type, such as 50 owners, or that an open offer has as many shares as its artwork, are checked at run time wherever they aren't proved.
+Where the proofs stop:
+- They don't say that an owner can sign in, or has heard of an offer or a call, before its deadlines.
+- They go by what the director recorded. "Paid" means that there are receipts under that person's account, which aren't void.
+- They take the page's word for what its screen showed. That it reports this truly is only tested.
+- They trust Stet's store and libraries, that sign-in finds the right person, and that changes are saved one at a time.
+- They judge each change, and not what an earlier release saved.
+- They don't rule out a request that panics, though one that does saves nothing. A limit such as 50 owners is checked at run time wherever it isn't proved.
 
 ## What's only tested
 - Keepers who pledge at the same moment, a pledge that races the end of its stage, a withdrawal that races the deciding vote, an offer that's entered or reopened as an owner is disabled, two directors who record the same receipt, restoration or payout, and a receipt, void or restoration that races a default or an outcome. The gate tries about eight orders of each, and `stet test --for 1m src/answers.tests src/disabling.tests src/payments.tests src/defaults.tests src/restorations.tests` tries many more.
