@@ -65,3 +65,71 @@ Each of these was seen, and the rules allow it.
   and put in default at once.
 - **Should a void after the deadline leave time to object?** Di paid in full and on time. At the deadline
   her receipt was voided, and she was put in default at once. Restoring it didn't give her pledge back.
+
+## 2027-01-09, a second review, of f1fd0ba
+Four more bugs, none of them in what's proved. The program is the same as above, and so are the people and
+the offer.
+
+### What was tried
+- **On the built server:** pictures that are empty, too large, disguised or asked for by a former owner,
+  two directors who demote each other at once, an ADMIN_EMAIL that's changed or taken, missing mail
+  settings, and a restart with 3,000 accounts, 300 offers and 1,000 transfers. All were handled rightly.
+- **In scenes, with the page:** invitations that are repeated, expired or disabled, the order of mail after
+  an outage, the person picker, drafts, sorting, two uploads at once, a vote that's confirmed after its
+  offer was replaced, a session that ends during a pledge, a deadline that passes on screen, daylight
+  saving, a sole owner, and long and right-to-left names at four widths.
+- **Not tried:** a backup and its restore, since `stet deploy docker` needs a tool that wasn't installed.
+
+### Bugs, worst first
+**1. After a short mail outage, a keeper is told that a payment counts when it's void.**
+- *Input:* Bo pledges for 40 and Di for 20, and both pay on the call. Di's receipt is voided. While the
+  relay is down for 20 minutes, the director restores it. The relay comes back, and they void it again.
+- *Right answer:* Di can tell from her mail that the void came last, and that she has to pay.
+- *What it did:* She got "That payment no longer counts", dated 09:21, and then "That payment counts
+  again", dated 09:28. Neither says when its step was taken. She owed $50,000, and her next mail was
+  about her default. In the same way, "Your payment for Blue Harbor has been received" followed the mail
+  about its void, and "Please pay the gallery" followed the mail about a receipt for all that she owed.
+  An outage of one minute was enough to swap a void and a restoration.
+
+**2. Enabling an invited owner leaves them locked out, and an offer goes ahead without them.**
+- *Input:* The director invites Eve, and transfers Di's 15 shares to her. An hour later, before she has
+  used her link, they disable her account and enable it again. Then they enter the offer.
+- *Right answer:* Once she's enabled, Eve can get in and vote, or else the offer is refused as it is for a
+  disabled owner. Her invitation says that it lasts a week, and NOTES.md says "No director can lock an
+  owner out of a vote or a buyout".
+- *What it did:* She was mailed a request to vote, but her link said "This link has been used or has
+  expired". "Get a new link" sent nothing, though it does for an invitee who was never disabled, and
+  "Create an account" refused her. The director saw only "Invited", as before. Ann and Cy voted to sell,
+  the time ran out, and her shares were sold. She's told to ask for another invitation, but the director
+  is never told that she needs one.
+
+**3. On a phone, the first screen cuts off an owner's deadline.**
+- *Input:* Di opens her collection on a phone that's 390 pixels wide, during the vote, the buyout and the
+  call.
+- *Right answer:* She can read when she has to act. NOTES.md says "A deadline is shown to the minute, with
+  its year and time zone".
+- *What it did:* The lines read "The Marlow Trust offers $250,000. Vot…", "60 shares still uncovered. P…"
+  and "For your pledge, due by Mar …". She has to open the artwork to learn the date. At 360 pixels, an
+  offer of $12,500,000 reads "offers $12,500,0…".
+
+**4. A picture that was chosen by mistake can replace the one that corrected it.**
+- *Input:* The director chooses wrong.gif, whose upload takes eight seconds. A second later they choose
+  right.gif, which goes at once.
+- *Right answer:* The artwork keeps right.gif, which was chosen last.
+- *What it did:* It had right.gif until the first upload ended, and then wrong.gif, with no message.
+
+### For the owner to decide
+Each of these was seen, and the rules allow it.
+- **Should an offer be entered while an owner's invitation has expired?** Eve's was eight days old, so she
+  couldn't sign in or get a new link. The offer was accepted with no warning, and listed her as "Not
+  voted". People shows "Invited" for a live invitation and a dead one alike. Typing her into "Invite
+  someone" again let her in, but her menu doesn't offer that.
+- **Should inviting someone again rename them in closed statements?** Eve never accepted, and her shares
+  were sold and paid out. Inviting her address again as "Zed" made Ann's statement say that Zed was paid.
+- **Should a former owner be able to find all of their statements?** Di paid $50,000 in a buyout, and later
+  transferred her shares. Her first screen lists nothing, and the artwork's says only "You no longer have
+  shares in that artwork". She can read the statement only if she has kept its address or its mail.
+- **Should taking back a pledge need confirming?** It's one click, beside "Pass", which does ask. Bo took
+  back his 40, Di then pledged for all 60, and that was final.
+- **Should a disabled owner be told that the work has been sold?** Ann was disabled once the sale was
+  decided, and enabled just after it was recorded. She was owed $100,000, and got no mail about the sale.
