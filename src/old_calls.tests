@@ -1,0 +1,72 @@
+// The server on the data in test/old_data/0007/. The release of saved/0007, which had no limit on a
+// restoration and no order for its mail, wrote that in a scene, so don't make it again. In each
+// artwork, Bo pledged for 40 and Di for 20, and both were called on.
+// - In "Blue Harbor", Bo has paid, and Di has two receipts of $50,000, which both count.
+// - In "Two Pears", Bo has paid. Di's only receipt, of $10,000, is void, and she has defaulted.
+// - In "Red Barn", the call is due by March 29. Di's $10,000 was then recorded, voided and
+//   restored. None of that mail has gone, since the relay went down on March 15.
+import server/scenarios
+import server/scenarios { checkpoint, day, move_clock, set_peer, wait }
+import ./main { play_on }
+import ./notices { mailed }
+import ./old_data { gallery_of }
+
+const snapshot: [u8] = embed "../test/old_data/0007/state.0"
+const journal: [u8] = embed "../test/old_data/0007/state.1"
+const journal_end: [u8] = embed "../test/old_data/0007/state.end"
+const repeats: [u8] = embed "../test/old_data/0007/state.repeats"
+
+// The relay is still down when the scene begins, on March 17.
+fn play_on_old_calls(scene: fn()) {
+  files: [(Str, [u8])] = [
+    ("data/state.0", snapshot),
+    ("data/state.1", journal),
+    ("data/state.end", journal_end),
+    ("data/state.repeats", repeats),
+  ]
+  play_on(files, () => {
+    set_peer("smtp", :down)
+
+    // Every scene uses the same idempotency keys, so the saved ones have to expire.
+    move_clock(day * 16)
+    wait(20m)
+    scene()
+  })
+}
+
+test "an offer in which the same money counts twice keeps its receipts, and closes as before"
+    with scenarios {
+  play_on_old_calls(() => {
+    gallery = gallery_of("Blue Harbor")
+    expect gallery.offer().payments.dues.map(it => "{it.name} {it.paid} of {it.charge}")
+      == ["Bo 100000.00 of 100000.00", "Di 100000.00 of 50000.00"]
+    gallery.close(:bought_out)
+    expect gallery.debts()
+      == ["Ann proceeds 100000.00", "Cy proceeds 50000.00", "Di refund 50000.00"]
+  })
+}
+
+test "the receipt of a keeper whom an earlier release put in default is restored" with scenarios {
+  play_on_old_calls(() => {
+    gallery = gallery_of("Two Pears")
+    gallery.restore(1)
+    gallery.pledge(gallery.bo, 60)
+    gallery.complete(:bought_out)
+    expect gallery.debts().last() == "Di refund 10000.00"
+  })
+}
+
+test "the mail that an earlier release had held up still goes" with scenarios {
+  play_on_old_calls(() => {
+    since = checkpoint()
+    set_peer("smtp", :ok)
+    wait(20m)
+    expect mailed(since).sorted() == [
+      "bo: Your payment for Red Barn is due",
+      "di: A receipt of yours for Red Barn has been restored",
+      "di: A receipt of yours for Red Barn has been voided",
+      "di: Your payment for Red Barn has been received",
+      "di: Your payment for Red Barn is due",
+    ]
+  })
+}
