@@ -10,6 +10,7 @@ import server/scenarios { checkpoint, day, move_clock, set_peer, wait }
 import ./main { play_on }
 import ./notices { mailed }
 import ./old_data { gallery_of }
+import ./restorations { above }
 
 const snapshot: [u8] = embed "../test/old_data/0007/state.0"
 const journal: [u8] = embed "../test/old_data/0007/state.1"
@@ -43,6 +44,14 @@ test "an offer in which the same money counts twice keeps its receipts, and clos
     gallery.close(:bought_out)
     expect gallery.debts()
       == ["Ann proceeds 100000.00", "Cy proceeds 50000.00", "Di refund 50000.00"]
+  })
+}
+
+test "one of those two receipts can be voided, and then can't be restored" with scenarios {
+  play_on_old_calls(() => {
+    (gallery, index) = (gallery_of("Blue Harbor"), each(1, 2))
+    gallery.void(index)
+    expect gallery.restore(index) fails e and e.message == above("$50,000")
   })
 }
 

@@ -1,15 +1,20 @@
 // Undoing a void. These call the server as the page would.
 import tasks
 import server/scenarios
-import server/scenarios { power_loss, start }
+import server/scenarios { checkpoint, power_loss, start, wait }
 import ./gallery { covered_gallery, gallery_in_sale, overdue_gallery }
 import ./main { play }
+import ./notices { mailed }
 import ./offers
 import ./payments
 import ./people { invited }
-import ./model/payment { Party }
+import ./model/payment { Amount }
 
 const stale = "The payments have changed since you saw them. Check them, and try again."
+
+pub fn above(most: Str) -> Text {
+  "That would take their receipts above {most}, the most that a call in this offer has charged them."
+}
 
 test "a defaulter's receipt is restored and refunded, and their default stands" with scenarios {
   play(() => {
@@ -77,25 +82,61 @@ test "only a void receipt is restored, and only while its offer is open" with sc
   })
 }
 
-test "a receipt is restored even if its payer is paid up without it, and the excess is refunded"
+test "a keeper's payment that was voided and entered again isn't restored as well" with scenarios {
+  play(() => {
+    gallery = covered_gallery()
+    gallery.collect()
+    gallery.void(1)
+    gallery.receive(gallery.di.party(), 50_000)
+    wait(10s)
+    since = checkpoint()
+    expect gallery.restore(1) fails e and e.message == above("$50,000")
+    expect mailed(since) == []
+
+    gallery.void(2)
+    gallery.restore(1)
+    gallery.close(:bought_out)
+    expect gallery.debts() == ["Ann proceeds 100000.00", "Cy proceeds 50000.00"]
+  })
+}
+
+test "no restoration takes the buyer above the price, even by a cent" with scenarios {
+  play(() => {
+    gallery = gallery_in_sale()
+    gallery.call()
+    gallery.receive(:buyer, each(Amount(250_000), Amount(0.01)))
+    gallery.void(0)
+    gallery.receive(:buyer, 250_000)
+    expect gallery.restore(0) fails e and e.message == above("$250,000")
+  })
+}
+
+test "a call that a default ended still sets the limit, until a later one charges more"
     with scenarios {
   play(() => {
-    is_sale = each(true, false)
-    gallery = if is_sale { gallery_in_sale() } else { covered_gallery() }
-    (payer, name) = if is_sale {
-      (Party.buyer, "The Marlow Trust")
-    } else {
-      (gallery.di.party(), "Di")
+    gallery = covered_gallery()
+    (bo, di) = (gallery.bo.party(), gallery.di.party())
+    gallery.call()
+    for (payer, amount) in [(bo, Amount(100_000)), (di, Amount(10_000))] {
+      gallery.receive(payer, amount)
     }
 
+    for index in 0..2 { gallery.void(index) }
+    gallery.receive(bo, 100_000)
+    gallery.receive(di, 40_000)
+    gallery.reach_deadline()
+    gallery.declare_default()
+    gallery.restore(1)
+    expect gallery.restore(0) fails e and e.message == above("$100,000")
+    gallery.pledge(gallery.bo, 60)
+    expect gallery.restore(0) fails e and e.message == above("$100,000")
     gallery.call()
-    gallery.receive(payer, 10_000)
-    gallery.void(0)
-    gallery.pay_up()
-    gallery.restore(0)
-    expect gallery.dues().last() == "{name} 0.00"
-    gallery.close(if is_sale { :sold } else { :bought_out })
-    expect gallery.debts().filter(it => it.contains("refund")) == ["{name} refund 10000.00"]
+    expect gallery.restore(0) fails e and e.message == above("$150,000")
+
+    gallery.receive(bo, 50_000)
+    gallery.close(:bought_out)
+    expect gallery.debts()
+      == ["Ann proceeds 100000.00", "Cy proceeds 50000.00", "Di refund 50000.00"]
   })
 }
 
@@ -154,15 +195,16 @@ test "a default that races a restoration never hits a keeper who's paid up" with
 test "an outcome that races a restoration refunds the receipt just if that was accepted"
     with scenarios {
   play(() => {
-    gallery = covered_gallery()
-    gallery.collect()
+    gallery = overdue_gallery()
+    gallery.declare_default()
     gallery.void(1)
-    gallery.pay_up()
+    gallery.pledge(gallery.bo, 60)
+    gallery.collect()
     restoring = gallery.director.new_call(Server.payments.restore(gallery.seen_payments(), 1))
     closing = gallery.director.new_call(Server.offers.close(gallery.artwork_id, 1, :bought_out))
     (restored, _) =
       simulate(only: [], () => tasks.all(() => restoring.send(), () => closing.send()))
-    expect gallery.debts().has("Di refund 50000.00")
+    expect gallery.debts().has("Di refund 10000.00")
       == not restored.contains("That offer has been closed.")
   })
 }
