@@ -59,7 +59,7 @@ data Owed { who: Int, reason: Text, cents: Int, is_paid: Bool = false }
 
 // `nights` counts from when the open offer was entered, and is none between offers. `year` stands
 // for the label, and `offer_years` has what it was as each offer was entered. `debts` has a list
-// for each closed offer.
+// for each closed offer. `charged` has whom each of the open offer's calls charged, and how much.
 data Ledger {
   entries: List<Entry>,
   nights: Int? = none,
@@ -69,6 +69,7 @@ data Ledger {
   offer_years: List<Int> = [],
   pledging_nights: Int = 4,
   overdue_from: Int? = none,
+  charged: List<(Int, Int)> = [],
   receipts: List<Received> = [],
   debts: List<List<Owed>> = [],
 }
@@ -135,7 +136,9 @@ fn Ledger.allows(self, step: Step) -> Bool {
       @stage() is some(:decided(:sold | :bought_out)) and @overdue_from is none and 7 <= days < 90
     :receive(who, cents) => cents <= @owes(who)
     :void(index) => @receipts.get(index)?.is_void == false
-    :restore(index) => @receipts.get(index)?.is_void == true
+    :restore(index) => @receipts.get(index) is some(receipt)
+      and receipt.is_void
+      and @charged.any(it => it.0 == receipt.who and @paid(receipt.who) + receipt.cents <= it.1)
     :declare_default => @allows_default()
     :pay_out(number, index) => @debts.get(number - 1)?.get(index)?.is_paid == false
     :close(:withdrawn) =>
@@ -164,7 +167,11 @@ fn Ledger.apply(edit self, step: Step) {
     :vote(who, vote) => @entries[who].vote = vote
     :pledge(who, count) => (@entries[who].pledged, @entries[who].has_passed) = (count, false)
     :pass(who, has_passed) => @entries[who].has_passed = has_passed
-    :call(days) => @overdue_from = @nights.map(it => it + days + 1)
+    :call(days) => {
+      @overdue_from = @nights.map(it => it + days + 1)
+      some(:decided(outcome)) = @stage() else panic("a call is for a decision")
+      for who in 0..=buyer { @charged.push((who, @charge(who, outcome))) }
+    }
     :receive(who, cents) => @receipts.push(Received { who, cents })
     :void(index) | :restore(index) => {
       @receipts[index].is_void = step is :void(_)
@@ -215,10 +222,12 @@ fn Ledger.close(edit self, outcome: Outcome) {
   }
 
   (@nights, @overdue_from, @receipts, @is_sold) = (none, none, [], outcome == :sold)
+  @charged.clear()
 }
 
 // Most steps drawn blindly would be refused, and the offer would never get anywhere. So this
-// usually draws again, and it's slow to sell the artwork, after which only payouts can happen.
+// usually draws again, and it's slow to sell the artwork, after which only payouts can happen. A
+// void receipt's restoration is always tried, since it's seldom that one is over the limit.
 fn next_step(edit rng: random.Rng, ledger: Ledger) -> Step {
   loop {
     who = rng.below(4)
@@ -250,7 +259,8 @@ fn next_step(edit rng: random.Rng, ledger: Ledger) -> Step {
       else => if rng.below(4) == 0 { :restart } else { :sleep(1) }
     }
 
-    if ledger.allows(step) or rng.below(8) == 0 { return step }
+    is_void = step is :restore(index) and ledger.receipts.get(index)?.is_void == true
+    if ledger.allows(step) or is_void or rng.below(8) == 0 { return step }
   }
 }
 

@@ -178,6 +178,10 @@ fn guard_edits(before: State, after: State, edit tx: saved_state.Tx) {
     all_edits(before, after, (was, now) => rules.records_payment(was, now, at)),
   )
   tx.guard_rule(
+    "nobody's receipts go above the most that a call has charged them",
+    all_edits(before, after, rules.stays_within_charges),
+  )
+  tx.guard_rule(
     "a default is of just those keepers who haven't paid by their deadline",
     all_edits(before, after, (was, now) => rules.defaults_rightly(was, now, at)),
   )

@@ -635,12 +635,59 @@ test "a default takes the whole of each unpaid pledge, holds the others, and cha
       ..now.payments,
       defaults: [Default { ..last, keeper_ids: ["b", "c"] }],
     }),
+    with_payments(now, Payments { ..now.payments, defaults: [Default { ..last, costs: none }] }),
   ] {
     expect defaulting(was, wrong) == right_default
   }
 
   expect defaulting(now, with_payments(now, Payments { ..now.payments, defaults: [] }))
     == right_default
+}
+
+// `payer` has receipts for `counted` in all, and a void one for a cent, which is then restored.
+fn restoring_a_cent(offer: Offer, payer: Party, counted: Amount) -> Text? {
+  cent = Receipt { payer, amount: 0.01, at: opening }
+  var was = copy offer.payments, now = copy offer.payments
+  was.receipts = [Receipt { ..cent, amount: counted }, Receipt { ..cent, voided_at: opening }]
+  now.receipts = [
+    was.receipts[0],
+    Receipt { ..cent, undone_voids: [UndoneVoid { voided_at: opening, restored_at: opening }] },
+  ]
+  paying(with_payments(offer, was), now)
+}
+
+test "nobody's receipts go above the most that a call has charged them" {
+  reopened = after_default(overdue())
+  var repledged = copy reopened, unsaved = copy reopened.payments
+  repledged.pledge("b", 6, call.deadline)
+  unsaved.defaults[0].costs = none
+  (b, c) = (Party.owner("b"), Party.owner("c"))
+  for (offer, payer, most) in [
+    (with_payments(voted([6, 4], "ss"), Payments { call }), Party.buyer, Amount(1_000)),
+    (overdue(), c, Amount(200)),
+    (reopened, c, Amount(200)),
+    (repledged, b, Amount(400)),
+    (with_payments(repledged, Payments { ..repledged.payments, call }), b, Amount(600)),
+    (with_payments(repledged, Payments { ..repledged.payments, call }), c, Amount(200)),
+    (with_payments(reopened, unsaved), c, Amount(600)),
+  ] {
+    expect restoring_a_cent(offer, payer, Amount(most - 0.01)) is none
+    expect restoring_a_cent(offer, payer, most)
+      == "nobody's receipts go above the most that a call has charged them"
+  }
+}
+
+test "a payer who is already above that can come down, and holds up nobody else" {
+  receipt = Receipt { payer: :owner("c"), amount: 200, at: opening }
+  was = with_payments(covered(), Payments { call, receipts: [receipt, receipt, receipt] })
+  var now = copy was
+  if each(true, false) {
+    now.void_receipt(0, opening)
+  } else {
+    now.receive(:owner("b"), 1, opening)
+  }
+
+  expect paying(was, now.payments) is none
 }
 
 test "a restoration undoes no default" {

@@ -5,6 +5,7 @@ import server/store
 import ../../share/limits { longest_call, max_owners, shortest_call, shortest_reopening }
 import ./dues
 import ./payment { Amount, Call, Default, Party, Payments, Receipt, UndoneVoid }
+import ./payouts
 import ./rules
 import ./shares { Holdings, Pledge, Shares }
 import ./terms { Terms }
@@ -331,7 +332,7 @@ pub fn Offer.drop_defaulters(edit self, now: Moment) {
   claim @stakes.keys() == (old @stakes).keys() and @total() == (old self).total()
 
   call = @payments.call else panic("only a call that stands can be overdue")
-  ids = @stakes.keys()
+  (ids, costs) = (@stakes.keys(), payouts.costs(self).by_owner)
   keeper_ids = ids.filter(id => dues.owed_by(self, :owner(id)) > 0)
   prove if dues.standing(self, now) == :overdue and @uncovered() == 0 {
     call.deadline <= now and not keeper_ids.is_empty()
@@ -353,5 +354,5 @@ pub fn Offer.drop_defaulters(edit self, now: Moment) {
   }
 
   @payments.call = none
-  @payments.defaults.push(Default { call, at: now, keeper_ids })
+  @payments.defaults.push(Default { call, at: now, keeper_ids, costs })
 }

@@ -20,8 +20,9 @@ pub data Receipt {
 }
 
 // The end of a buyout's call that these keepers didn't pay. A buyer's default closes the offer, so
-// its record is that outcome.
-pub data Default { call: Call, at: Moment, keeper_ids: List<Text> }
+// its record is that outcome. `costs` is what the call charged each owner, in the order of the
+// offer's stakes. An earlier release didn't save that.
+pub data Default { call: Call, at: Moment, keeper_ids: List<Text>, costs: List<Money>? = none }
 
 // `call` is the one that stands. The receipts are from all of the offer's calls, oldest first.
 pub data Payments { call: Call? = none, receipts: List<Receipt> = [], defaults: List<Default> = [] }

@@ -4,7 +4,7 @@
 import ./artwork { Artwork, ClosedOffer, Transfer }
 import ./debts { Debt }
 import ./offer { Offer, Stake }
-import ./payment { Party, Payments, Receipt, UndoneVoid }
+import ./payment { Default, Party, Payments, Receipt, UndoneVoid }
 import ./payouts
 import ./terms { Money, Terms }
 
@@ -24,9 +24,10 @@ pub spec fn all_hold(was: Artwork, now: Artwork, user_id: Str, at: Moment) -> Bo
     and has_true_times(was, now, at)
     and keeps_order(was, now)
     and keeps_label(was, now)
-    // These three work out the keepers' costs, and no proof knows that that returns. If it didn't,
+    // These four work out the keepers' costs, and no proof knows that that returns. If it didn't,
     // their guards wouldn't either, and nothing would be saved.
     and (if records_payment(was, now, at) returns holds { holds })
+    and (if stays_within_charges(was, now) returns holds { holds })
     and (if defaults_rightly(was, now, at) returns holds { holds })
     and (if closes_paid(was, now) returns holds { holds })
 }
@@ -175,6 +176,30 @@ fn is_restored(was: Receipt, now: Receipt, at: Moment) -> Bool {
     and now.undone_voids[..now.undone_voids.size - 1] == was.undone_voids
 }
 
+// Nothing takes a payer's receipts above the most that a call in the offer has charged them. One
+// whom an earlier release let go above that can only come down.
+pub fn stays_within_charges(was: Artwork, now: Artwork) -> Bool {
+  (some(before), some(after)) = (was.offer, now.offer) else return true
+  after.payments.receipts == before.payments.receipts or after.payments.receipts.all(receipt => {
+    paid = cents_paid(after, receipt.payer)
+    paid <= cents_paid(before, receipt.payer) or has_been_charged(before, receipt.payer, paid)
+  })
+}
+
+// Whether any of the offer's calls has charged this payer that much, or more.
+pub fn has_been_charged(offer: Offer, payer: Party, cents: i128) -> Bool {
+  (offer.payments.call is not none and cents <= cents_charged(offer, payer))
+    or offer.payments.defaults.any(ended => cents <= cents_once_charged(offer, ended, payer))
+}
+
+// If the costs weren't saved, this goes by the sellers' whole proceeds.
+fn cents_once_charged(offer: Offer, ended: Default, payer: Party) -> i128 {
+  :owner(id) = payer else return 0
+  place = offer.stakes.keys().find(id) else return 0
+  costs = ended.costs else return payouts.owed_to_sellers(offer).units
+  costs[place].units
+}
+
 // From its deadline on, a buyout's call can be ended by putting in default just those who owe on
 // it.
 pub fn defaults_rightly(was: Artwork, now: Artwork, at: Moment) -> Bool {
@@ -191,6 +216,7 @@ pub fn is_default(before: Offer, after: Offer, at: Moment) -> Bool {
     and before.payments.call == last.call
     and last.call.deadline <= last.at
     and last.at == at
+    and last.costs == payouts.costs(before).by_owner
     and not last.keeper_ids.is_empty()
     and last.keeper_ids.all(id => cents_unpaid(before, :owner(id)) > 0)
     and before.stakes.all((id, stake) => {
@@ -445,21 +471,23 @@ pub fn is_paid_in_full(offer: Offer) -> Bool {
     and offer.stakes.all((id, _) => cents_unpaid(offer, :owner(id)) <= 0)
 }
 
-// What a sale or a buyout charges this payer, less their receipts. It may be negative. The costs
-// come from payouts.stet, whose claims say what they are.
+// What a sale or a buyout charges this payer, less their receipts. It may be negative.
 pub fn cents_unpaid(offer: Offer, payer: Party) -> i128 {
   claim never panics
 
-  charge: i128 = match (payer, is_covered(offer)) {
+  cents_charged(offer, payer) - cents_paid(offer, payer)
+}
+
+// The costs come from payouts.stet, whose claims say what they are.
+fn cents_charged(offer: Offer, payer: Party) -> i128 {
+  match (payer, is_covered(offer)) {
     (:buyer, false) => offer.terms.price.units
     (:owner(id), true) if cost_of(offer, id) is some(cost) => cost.units
     else => 0
   }
-
-  charge - cents_paid(offer, payer)
 }
 
-fn cents_paid(offer: Offer, payer: Party) -> i128 {
+pub fn cents_paid(offer: Offer, payer: Party) -> i128 {
   offer.payments.receipts.sum(it => if it.payer == payer { cents_in(it) } else { 0 })
 }
 
