@@ -1,10 +1,7 @@
 # Notes
 
 ## Open questions
-- Should a restoration be refused if its payer has paid in full without it? The ticket sets no limit,
-  so it's allowed, and the excess is refunded when the offer closes. But a receipt that was voided,
-  entered again and then restored counts the same money twice. The question before a restoration warns
-  of that, and either receipt can be voided until the offer closes.
+None.
 
 ## Rules that must always hold
 Shares
@@ -49,6 +46,7 @@ Payments
 - A receipt is recorded only while a call stands, and for no more than its payer still owes. Its
   payer, amount and date never change, and it's never removed. It can be voided or restored only until
   the offer closes.
+- No receipt or restoration takes a payer above the most that a call in that offer has charged them.
 - Only a director restores a receipt.
 - Every void and every restoration stays in the offer's history, with its date.
 - A restoration changes nobody's shares, vote or pledge, and undoes no default.
@@ -93,6 +91,10 @@ Who may see and do what
   stands, by the same deadline. Voiding needs confirming.
 - A void receipt can be restored, and then counts again. That needs confirming. No call has to stand,
   and its payer may have defaulted or owe nothing. A receipt can be voided and restored any number of times.
+- What a call charges someone is their whole cost on it, or the buyer's price. For a call whose default
+  was saved without its costs, that's taken to be the sellers' whole proceeds. A restoration that would
+  take its payer's receipts, without the void ones, above the most of those is refused with that figure.
+  A saved offer that's already over keeps its receipts, and can close with the excess as a refund.
 - Whoever sees the payments sees each receipt's voids and restorations under it, in order, with their dates.
 - A call or a restoration that's sent from a screen that doesn't show the latest payments is refused, like
   a receipt or a void. Each of those makes other screens out of date.

@@ -1,6 +1,6 @@
 // What a sale or a buyout charges each payer, and how far they've paid it.
 import ./offer { Offer }
-import ./payment { Party }
+import ./payment { Default, Party }
 import ./payouts
 import ./rules
 import ./terms { Money }
@@ -40,6 +40,33 @@ pub fn owed_by(offer: Offer, payer: Party) -> Money {
 
   if offer.payments.call is none { return 0 }
   dues(offer).first_where(due => due.payer == payer)?.left() else 0
+}
+
+// The most that any of the offer's calls has charged them.
+pub fn most_charged(offer: Offer, payer: Party) -> Money {
+  claim every cents: i128 {
+    cents <= 0 or (cents <= result.units) == rules.has_been_charged(offer, payer, cents)
+  }
+
+  earlier = offer.payments.defaults.map(ended => ended_charge(offer, ended, payer))
+  max(charge_that_stands(offer, payer), earlier.max() else 0)
+}
+
+fn charge_that_stands(offer: Offer, payer: Party) -> Money {
+  claim max(0, result.units)
+    == if offer.payments.call is none { 0 } else { max(0, rules.cents_charged(offer, payer)) }
+
+  if offer.payments.call is none { return 0 }
+  dues(offer).first_where(due => due.payer == payer)?.charge else 0
+}
+
+// If that call's costs weren't saved, this goes by the sellers' whole proceeds.
+fn ended_charge(offer: Offer, ended: Default, payer: Party) -> Money {
+  claim result.units == rules.cents_once_charged(offer, ended, payer)
+
+  :owner(id) = payer else return 0
+  place = offer.stakes.keys().find(id) else return 0
+  if ended.costs is some(costs) { costs[place] } else { payouts.owed_to_sellers(offer) }
 }
 
 // A sale or a buyout is `to_call` until payment is called for. Anything else is `not_due`.

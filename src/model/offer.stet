@@ -310,14 +310,30 @@ pub fn Offer.void_receipt(edit self, index: Int, now: Moment) {
   @payments.receipts[index] = Receipt { ..receipt, voided_at: now }
 }
 
-// This needs no call, and may leave its payer with more paid than they owe, which is refunded.
+// This needs no call to stand. If it leaves its payer with more paid than they owe, that's
+// refunded.
 pub fn Offer.restore_receipt(edit self, index: Int, now: Moment) {
-  // Any void can be undone, whatever has since happened in the offer.
-  claim succeeds == ((old @payments.receipts).get(index)?.voided_at is not none)
+  // Whatever else has happened in the offer, a void can be undone if a call has charged that much.
+  claim succeeds
+    == ((old @payments.receipts).get(index) is some(void)
+      and void.voided_at is not none
+      and rules.has_been_charged(
+        old self,
+        void.payer,
+        rules.cents_paid(old self, void.payer) + void.amount.units,
+      ))
   claim if succeeds { rules.is_restoration(old @payments, @payments, now) }
 
   var receipt = @payments.receipts.get(index) else fail calls.invalid("There's no such receipt.")
   voided_at = receipt.voided_at.take() else fail calls.invalid("That receipt isn't void.")
+  most = dues.most_charged(self, receipt.payer)
+  if @payments.paid_by(receipt.payer) + receipt.amount > most {
+    figure = @terms.currency.in_words(most)
+    fail calls.invalid(
+      "That would take their receipts above {figure}, the most that a call in this offer has charged them."
+    )
+  }
+
   receipt.undone_voids.push(UndoneVoid { voided_at, restored_at: now })
   @payments.receipts[index] = receipt
 }

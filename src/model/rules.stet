@@ -193,11 +193,11 @@ pub fn has_been_charged(offer: Offer, payer: Party, cents: i128) -> Bool {
 }
 
 // If the costs weren't saved, this goes by the sellers' whole proceeds.
-fn cents_once_charged(offer: Offer, ended: Default, payer: Party) -> i128 {
+pub fn cents_once_charged(offer: Offer, ended: Default, payer: Party) -> i128 {
   :owner(id) = payer else return 0
   place = offer.stakes.keys().find(id) else return 0
   costs = ended.costs else return payouts.owed_to_sellers(offer).units
-  costs[place].units
+  costs.get(place)?.units else 0
 }
 
 // From its deadline on, a buyout's call can be ended by putting in default just those who owe on
@@ -479,7 +479,7 @@ pub fn cents_unpaid(offer: Offer, payer: Party) -> i128 {
 }
 
 // The costs come from payouts.stet, whose claims say what they are.
-fn cents_charged(offer: Offer, payer: Party) -> i128 {
+pub fn cents_charged(offer: Offer, payer: Party) -> i128 {
   match (payer, is_covered(offer)) {
     (:buyer, false) => offer.terms.price.units
     (:owner(id), true) if cost_of(offer, id) is some(cost) => cost.units

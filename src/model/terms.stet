@@ -13,6 +13,19 @@ pub table Currency | code: Str {
   chf              | "CHF"
 }
 
+table Currency.sign(self) -> Str {
+  :usd => "$"
+  :eur => "€"
+  :gbp => "£"
+  :chf => "CHF "
+}
+
+// For a refusal, since the server doesn't know the reader's locale. Whole amounts have no cents.
+pub fn Currency.in_words(self, amount: Money) -> Text {
+  whole: Text = "{@sign()}{(amount.units / 100).with_commas()}"
+  if amount.units % 100 == 0 { whole } else { "{whole}.{(amount.units % 100).zero_pad(2)}" }
+}
+
 pub type Buyer = Text
   where not it.is_blank() and it.char_count() <= 120, "Enter a name of up to 120 characters."
 

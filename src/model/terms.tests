@@ -17,3 +17,10 @@ test "an offer allows a day to vote and another to pledge, and ends within a yea
   expect problem(24h, each(1h, 48h - 1ms)) == "Give the keepers at least a day after the vote."
   expect problem(24h, 24h * 367) == "An offer has to end within a year."
 }
+
+test "an amount is written with its currency, and with cents only if it has any" {
+  expect Currency.usd.in_words(50_000) == "$50,000"
+  expect Currency.eur.in_words(33_333.04) == "€33,333.04"
+  expect Currency.gbp.in_words(0.50) == "£0.50"
+  expect Currency.chf.in_words(10_000_000_000) == "CHF 10,000,000,000"
+}
