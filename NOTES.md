@@ -95,6 +95,8 @@ Who may see and do what
   was saved without its costs, that's taken to be the sellers' whole proceeds. A restoration that would
   take its payer's receipts, without the void ones, above the most of those is refused with that figure.
   A saved offer that's already over keeps its receipts, and can close with the excess as a refund.
+- The question before a restoration names each other receipt of that amount from that payer that counts,
+  with its date. The director can go ahead anyway.
 - Whoever sees the payments sees each receipt's voids and restorations under it, in order, with their dates.
 - A call or a restoration that's sent from a screen that doesn't show the latest payments is refused, like
   a receipt or a void. Each of those makes other screens out of date.

@@ -8,6 +8,7 @@ import ./notices { mailed }
 import ./paying { history }
 import ./payments
 import ./people { invited }
+import ./restorations { above }
 
 // For a question whose button someone else's change has taken away. Once the page has heard of
 // that, it withdraws the question. Until then, the server refuses the answer.
@@ -56,6 +57,46 @@ test "the director confirms a restoration, and the statement has each date"
     expect tab.texts(css(".payment-history time"))[2] == "Mar 1, 2027"
     expect tab.count(css(".payment-history del")) == 0
     expect tab.texts(css(".stats dd")) == ["$150,000", "$0", "$150,000"]
+  })
+}
+
+test "the question before a restoration names the payer's other receipts of that amount that count"
+    with scenarios, test_tabs {
+  set_time_limit(2m)
+  play(() => {
+    gallery = covered_gallery()
+    gallery.call()
+    for keeper in [gallery.di, gallery.bo] { gallery.receive(keeper.party(), 10_000) }
+    gallery.void(0)
+    move_clock(day)
+    is_alike = each(true, false)
+    gallery.receive(gallery.di.party(), if is_alike { 10_000 } else { 20_000 })
+
+    office = gallery.screen_of(gallery.director)
+    office.click("Restore $10,000 from Di")
+    expect office.is_visible(
+      if is_alike {
+        "It will count again, beside their $10,000 on Mar 2, 2027. If that's the same money, it would count twice."
+      } else {
+        "It will count again. If the same money has been entered since, that would count it twice."
+      }
+    )
+    office.click("Restore it")
+    expect gallery.dues() == ["Bo 90000.00", if is_alike { "Di 30000.00" } else { "Di 20000.00" }]
+  })
+}
+
+test "a restoration that's over the limit is refused on the page, with the figure"
+    with scenarios, test_tabs {
+  play(() => {
+    gallery = covered_gallery()
+    gallery.collect()
+    gallery.void(1)
+    gallery.pay_up()
+    office = gallery.screen_of(gallery.director)
+    office.click("Restore $50,000 from Di")
+    office.click("Restore it")
+    expect office.is_visible(above("$50,000"))
   })
 }
 

@@ -6,7 +6,7 @@ import router
 import extra/data_table
 import extra/data_table { Column }
 import widgets/dialog
-import ../../src/model/payment { Amount, Party }
+import ../../src/model/payment { Amount, Party, Receipt }
 import ../../src/payment_reports { DueLine, Revision }
 import ../../src/payments
 import ../../src/reports { Report }
@@ -33,11 +33,9 @@ pub view PaymentsPanel(offer: Report, is_director: Bool) {
   }
 
   fn restore(index: Int) {
-    detail =
-      "It will count again. If the same money has been entered since, that would count it twice."
     if await dialog.confirm(
       "Restore {receipt_in_words(offer, index)}?",
-      detail: detail,
+      detail: restoration_in_words(offer, index),
       accept: "Restore it",
     ) {
       await Server.payments.restore(@decision.seen, index)
@@ -115,6 +113,20 @@ action declare_default(offer: Report, seen: Seen<Revision>) {
 fn receipt_in_words(offer: Report, index: Int) -> Text {
   line = offer.payments.receipts[index]
   "the receipt of {words.money(line.receipt.amount, offer.terms.currency)} from {line.name}"
+}
+
+// A part payment can be entered twice within its payer's limit, so this names any that look alike.
+fn restoration_in_words(offer: Report, index: Int) -> Text {
+  receipts = offer.payments.receipts.map(line => line.receipt)
+  Receipt { payer, amount, .. } = receipts[index]
+  alike = receipts
+    .filter(it => it.voided_at is none and it.payer == payer and it.amount == amount)
+    .map(it => "{words.money(amount, offer.terms.currency)} on {locale.moment_date(it.at)}")
+  if alike.is_empty() {
+    return "It will count again. If the same money has been entered since, that would count it twice."
+  }
+
+  "It will count again, beside their {locale.list(alike)}. If that's the same money, it would count twice."
 }
 
 fn standing_in_words(offer: Report) -> Text {
