@@ -1,12 +1,17 @@
 // An owner who hasn't accepted their invitation always has a way in when they're asked to answer.
+import random
 import server/scenarios
-import server/scenarios { Checkpoint, anonymous, checkpoint, day, kill, move_clock, start, wait }
+import server/scenarios {
+  Checkpoint, anonymous, checkpoint, day, kill, move_clock, set_peer, start, wait,
+}
 import ./account { signed_in }
+import ./artworks
 import ./gallery { Collector, Gallery, new_gallery, terms_for }
 import ./main { play }
 import ./model/terms { Terms }
 import ./offers
 import ./people { id_of }
+import ./reports { Report }
 import ./reset
 import ./roles { Role }
 
@@ -128,5 +133,76 @@ test "she gets none for a buyout that began and ended while the server was down"
     move_clock(day * 17)
     start([])
     expect invitations("eve", since) == []
+  })
+}
+
+fn open_offer(gallery: Gallery) -> Report? {
+  gallery.director.send(Server.artworks.one(gallery.artwork_id)).offer
+}
+
+// The vote or the buyout in which Eve can answer just now. Each has a different text.
+fn chance(gallery: Gallery) -> Text? {
+  offer = try open_offer(gallery)
+  if offer.stage is :decided(_) { return none }
+  "offer {offer.number}, {offer.stage == :voting}, default {offer.payments.defaults.size}"
+}
+
+// Takes the artwork a step further. Nobody ever pays, so there's always a next one.
+fn advance(edit rng: random.Rng, gallery: Gallery) {
+  offer = open_offer(gallery) else return enter_offer(gallery)
+  is_bo_out = offer.lines.any(it => it.has_defaulted)
+  match (offer.stage, offer.payments.standing) {
+    (:voting, _) => {
+      gallery.vote(gallery.ann, :sell)
+      gallery.vote(gallery.cy, if rng.below(4) > 0 { :sell } else { :keep })
+      move_clock(offer.terms.voting_ends - Clock.now())
+    }
+    (:buyout, _) if is_bo_out or rng.below(4) == 0 => move_clock(offer.buyout.ends - Clock.now())
+    (:buyout, _) => gallery.pledge(gallery.bo, 60)
+    (_, :to_call) => {
+      gallery.call()
+      gallery.reach_deadline()
+    }
+    (_, :overdue) => gallery.declare_default()
+    (:decided(outcome), _) => gallery.close(outcome)
+  }
+}
+
+test "whatever gives her a chance to answer, and nothing else, brings her a link that works" (
+  seed: u32,
+) with scenarios {
+  set_time_limit(5m)
+  play(() => {
+    var gallery = gallery_with_invitee(), rng = random.new(seed)
+    steps = rng.below(10)
+    for step in 0..100 {
+      Gallery { ann, bo, cy, .. } = copy gallery
+      gallery.director = signed_in("director")  // A session lasts for 30 days.
+      gallery.ann = Collector { ..ann, client: signed_in("ann") }
+      gallery.bo = Collector { ..bo, client: signed_in("bo") }
+      gallery.cy = Collector { ..cy, client: signed_in("cy") }
+
+      (since, before, is_outage) = (checkpoint(), chance(gallery), rng.below(3) == 0)
+      if is_outage { set_peer("smtp", :down, optional: true) }
+      advance(edit rng, gallery)
+      if rng.below(4) == 0 { start([]) }
+      is_asked = chance(gallery) is some(now) and before != now
+      if is_outage {
+        wait(1m)
+        move_clock(day * 2)
+        wait(1m)
+        set_peer("smtp", :ok, optional: true)
+        wait(1h, jumps: 10)
+      }
+
+      codes = invitations("eve", since)
+      expect codes.size == (if is_asked { 1 } else { 0 }) and invitations("bo", since) == []
+      if is_asked and step >= steps {
+        expect accepts(codes[0])
+        return
+      }
+    }
+
+    panic("she's asked in every offer")
   })
 }
