@@ -22,6 +22,7 @@ Offers
 - No director can lock an owner out of a vote or a buyout. Nobody is disabled while they have shares
   in an artwork whose offer is in either, and no offer is entered, nor a buyout reopened, while an
   owner is disabled.
+- An owner who hasn't accepted is sent a fresh invitation whenever they get a chance to vote or pledge.
 - The terms of an offer don't change once it's been entered.
 - A statement always names the work as it was when the offer was entered. An offer that was saved
   before offers kept their labels has the one that it showed then, for good.
@@ -70,6 +71,9 @@ Who may see and do what
   sell. So a mistyped price that has won a majority is undone by owners changing their votes.
 - An offer is binding once voting has ended. If its buyer defaults, it closes as "fell through".
 - An owner who doesn't vote is a keeper. Their shares don't count toward a sale, and they may pledge.
+- A fresh invitation goes to an invitee who's enabled again, and to an owner who hasn't accepted when an
+  offer is entered and when a buyout begins or reopens. It lasts a week, replaces their earlier link, and
+  keeps their name and role.
 - Deadlines don't wait for an invitation that hasn't been accepted, or for an outage.
 - Pledges are first come, first served. The page suggests a part in proportion to each keeper's
   holding, and doesn't enforce it.

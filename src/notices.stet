@@ -3,13 +3,14 @@
 import json { Json }
 import time
 import server/jobs
+import server/password_reset
 import server/saved_state { Tx }
 import ./account
 import ./model/artwork { Artwork, Transfer }
 import ./model/dues
 import ./model/offer { PaymentStep }
 import ./model/payment { Party }
-import ./state { BuyoutCall, State }
+import ./state { BuyoutCall, State, database }
 
 // With `statement`, the mail links to that closed offer, and not to the artwork. One that asks for
 // an answer has a `deadline`, and isn't sent after that. Only one that `is_about_payment` goes to
@@ -57,6 +58,14 @@ pub fn offer_entered(edit tx: Tx, artwork_id: Str, artwork: Artwork) {
   subject: Text = "There's an offer for {artwork.label.title}"
   request = "Please vote to sell or keep"
   ask(edit tx, offer.stakes.keys(), artwork_id, subject, request, offer.terms.voting_ends)
+  invite_afresh(edit tx, offer.stakes.keys())
+}
+
+// Mails a new link to those who haven't accepted their invitation, since theirs may be dead.
+pub fn invite_afresh(edit tx: Tx, ids: [Text]) {
+  for id in ids {
+    if tx.members.get(id)?.invited == true { password_reset.queue_code(edit tx, id, database) }
+  }
 }
 
 // Call this after each vote. If the votes stay as they are and start a buyout, the keepers are told
@@ -78,9 +87,12 @@ pub fn plan_buyout_call(edit db: State, artwork_id: Str, artwork: Artwork, now: 
 pub fn call_keepers(edit db: State, edit tx: Tx, artwork_id: Str) {
   call = db.buyout_calls.get(artwork_id) else panic("a row that's due is there")
   db.buyout_calls.remove(artwork_id)
+  if tx.now >= call.pledging_ends { return }  // The server was down for the whole buyout.
+
   subject: Text = "Your chance to keep {call.title}"
   request = "Most of the shares voted to sell. The sale is stopped only if the keepers pledge for all of those"
   ask(edit tx, call.keeper_ids, artwork_id, subject, request, call.pledging_ends)
+  invite_afresh(edit tx, call.keeper_ids)
 }
 
 pub fn offer_closed(edit db: State, edit tx: Tx, artwork_id: Str, artwork: Artwork) {
@@ -141,7 +153,8 @@ pub fn default_declared(edit db: State, edit tx: Tx, artwork_id: Str, artwork: A
   Notices {}.remove_for(edit tx, requests_about(artwork_id))
   last = offer.payments.defaults.last() else panic("a default that leaves the offer open is listed")
   names = last.keeper_ids.map(id => account.name_of(db, id)).join(" and ")
-  sequel: Text = if offer.stage(tx.now) == :buyout {
+  has_reopened = offer.stage(tx.now) == :buyout
+  sequel: Text = if has_reopened {
     "The other keepers can still stop the sale, by pledging for those shares by {in_utc(offer.pledging_ends())}."
   } else {
     "No keeper is left, so the sale goes ahead."
@@ -150,6 +163,7 @@ pub fn default_declared(edit db: State, edit tx: Tx, artwork_id: Str, artwork: A
   subject: Text = "There's been a default in the buyout of {artwork.label.title}"
   text: Text = "{names} didn't pay in full, and lost their pledge. {sequel}"
   for id in offer.stakes.keys() { tell(edit tx, :owner(id), artwork_id, subject, text) }
+  if has_reopened { invite_afresh(edit tx, offer.stakes.keys()) }
 }
 
 // Its reader may have left, so this has the offer's own label, and links to its statement.

@@ -13,6 +13,7 @@ import ./account
 import ./account { UserName }
 import ./account_mail
 import ./model/rules
+import ./notices
 import ./roles
 import ./roles { Role }
 import ./state { database, State }
@@ -95,7 +96,9 @@ export mutation set_disabled(
   if is_disabled {
     disable(staff, db, edit tx, id)
   } else {
+    was_disabled = tx.members.get(id)?.disabled == true
     members.enable(edit tx, id, members.as_staff(staff), database)
+    if was_disabled { notices.invite_afresh(edit tx, [id]) }
   }
 }
 
