@@ -8,10 +8,14 @@ import ./roles { Role }
 
 // Returns someone whom the director has invited, and their account's id.
 pub fn invited(name: Str, role: Role = :collector) -> (TestClient, Text) {
+  invited_as(name, name, role: role)
+}
+
+pub fn invited_as(name: Str, mailbox: Str, role: Role = :collector) -> (TestClient, Text) {
   (director, since) = (signed_in("director"), checkpoint())
-  director.send(Server.people.invite(name, "{name.lower_ascii()}@example.com", role))
-  anonymous().send(Server.reset.set_password(mailed_code(name, since), "a-password"))
-  (signed_in(name), id_of(director, name))
+  director.send(Server.people.invite(name, "{mailbox.lower_ascii()}@example.com", role))
+  anonymous().send(Server.reset.set_password(mailed_code(mailbox, since), "a-password"))
+  (signed_in(mailbox), id_of(director, mailbox))
 }
 
 pub fn id_of(director: TestClient, name: Str) -> Text {
