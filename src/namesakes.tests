@@ -1,5 +1,5 @@
 // A director can tell apart owners who have the same name, and nobody else gets their addresses.
-import test_tabs { css }
+import test_tabs { BrowserTab, css }
 import server/scenarios
 import ./account { signed_in }
 import ./gallery { Collector, Gallery, blue_harbor, collector, terms_for }
@@ -48,5 +48,56 @@ test "a receipt goes to the namesake who paid, and the other is put in default"
     office.click("Declare a default")
     expect office.is_visible("Put di@example.com (Bo Lind) in default?")
     expect not office.has_text(css("dialog"), "bo@example.com")
+  })
+}
+
+// The address that goes with each "Bo Lind" in this text. It fails if one has none.
+fn addresses_in(text: Str) -> List<Text> {
+  found = text.split_text("@example.com").list()
+  expect found.size == text.split_text("Bo Lind").list().size
+  found[..found.size - 1].map(before => Text(before[before.size - 2..]))
+}
+
+// Presses each button that's about the payments. Returns whom each row with a button names, once it
+// has checked that the button's label and its question name the same person.
+fn press_everything(office: BrowserTab) -> List<Text> {
+  var named = List<Text>()
+  for list in [".dues tbody", ".debts tbody", ".payment-history"] {
+    for i in 1..=office.count(css("{list} > *")) {
+      row: Text = "{list} > :nth-child({i})"
+      shown = office.texts(css(row))[0]
+      if office.count(css("{row} button")) == 0 or not shown.contains("Bo Lind") { continue }
+
+      [who] = addresses_in(shown) else panic("a row is about one person")
+      expect addresses_in(office.name_of(css("{row} button"))) == [who]
+      office.click(css("{row} button"))
+      expect addresses_in(office.texts(css("dialog[open]"))[0]) == [who]
+      office.click("Cancel")
+      named.push(who)
+    }
+  }
+
+  named
+}
+
+test "every row, button and question that acts on a namesake's money says which of them it is"
+    with scenarios, test_tabs {
+  set_time_limit(2m)
+  play(() => {
+    gallery = gallery_of_namesakes()
+    for keeper in [gallery.bo, gallery.di, gallery.di] { gallery.receive(keeper.party(), 10) }
+    gallery.void(2)
+    expect press_everything(gallery.screen_of(gallery.director)) == ["di", "bo", "bo", "di", "di"]
+
+    gallery.reach_deadline()
+    office = gallery.screen_of(gallery.director)
+    office.click("Declare a default")
+    expect addresses_in(office.texts(css("dialog[open]"))[0]) == ["di", "bo"]
+    office.click("Confirm")
+    gallery.complete(:sold)
+    office.visit("/artworks/{gallery.artwork_id}/offers/1")
+    expect press_everything(office) == ["di", "bo", "di", "bo"]
+    expect addresses_in(office.texts(css(".payment-history span, .payment-history del")).join(" "))
+      == ["bo", "di", "di"]
   })
 }
