@@ -141,6 +141,9 @@ Who may see and do what
   them, and that offer goes on meanwhile.
 - The director chooses people by their email addresses, since anyone can take any name. Enter picks
   someone unasked only if their whole address was typed.
+- A director sees an owner's address with their name in the payers' rows, the receipt form, the receipts,
+  the amounts owed, and the questions before a void, a restoration, a default and a payout. It's never
+  cut short, even on a phone. A statement that a director prints has those addresses too.
 - A half-entered artwork stays on the director's device until it's added, canceled or discarded.
 - A picture is kept as it was uploaded, so its owners get any location that's in it.
 - An artwork that was added by mistake can be removed, until it has had an offer.

@@ -35,6 +35,7 @@ fieldset[name=code] { display: contents }
 /* Forms */
 .long-form { max-width: 44rem }
 .form-dialog { width: 36rem }
+dialog h2 { overflow-wrap: anywhere }
 .long-form h2 { margin-top: 1rem }
 .captioned { display: grid; gap: .375rem; font-weight: 500 }
 .pair { display: grid; grid-template-columns: repeat(auto-fit, minmax(min(15rem, 100%), 1fr)); gap: 1rem }
@@ -71,6 +72,7 @@ fieldset[name=code] { display: contents }
 .wall-label .byline { font-size: 1.1rem; color: var(--foreground) }
 .owner-name { display: inline-flex; align-items: center; gap: .5rem }
 .owner-name > :first-child { flex: none }
+.address { display: block; color: var(--muted-foreground); font-weight: 400; overflow-wrap: anywhere }
 
 /* No name or amount is ever cut short. */
 :is(.owners, .stakes, .amounts) table { table-layout: auto }

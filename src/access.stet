@@ -2,6 +2,7 @@
 // test the user themselves. What only a director may do is in exports that take `Staff`.
 import calls
 import server/backend { User }
+import server/members { Members }
 import server/private_rows
 import server/private_rows { Private }
 import ./model/artwork { Artwork, ClosedOffer }
@@ -69,6 +70,14 @@ pub fn artworks_held_by(db: State, user: User, owner_id: Str) -> List<Artwork> {
 
   rows = db.artworks.all_with_key(it => it.people, owner_id).values()
   rows.filter_map(stored => open_artwork(user, stored)).filter(seen => seen.holdings.has(owner_id))
+}
+
+// The email addresses of the artwork's owners, past and present, by id. Only a director gets any.
+pub fn addresses(db: State, accounts: Members, user: User, artwork_id: Str) -> Map<Text, Text> {
+  if not is_director(user) { return Map() }
+  stored = db.artworks.get(artwork_id) else return Map()
+  seen = open_artwork(user, stored) else return Map()
+  Map.of(seen.people().keys().filter_map(id => accounts.get(id)), it => (it.id, it.name))
 }
 
 // ## Closed offers

@@ -1,7 +1,7 @@
 import calls { Edit, Seen }
 import server/access_test { Customer }
 import server/request_search
-import server/scenarios { TestClient, anonymous }
+import server/scenarios { TestClient, anonymous, day, move_clock }
 import server/two_worlds
 import ./account { joined, signed_in }
 import ./gallery { Collector, Gallery, blue_harbor, collector, gallery_in_buyout, terms_for }
@@ -49,6 +49,15 @@ test "only a director can tell what a collector's email address is" with scenari
       () => director.post_call(Server.people.invite("Ann", "ann@example.com", :collector)),
       () => director.post_call(Server.people.invite("Ann", "amy@example.com", :collector)),
     )
+
+    // Bo's majority sells a work that they own together, so the gallery owes them both.
+    ann = director.send(Server.people.list()).first_where(it => it.name == "Ann")
+      else panic("she's listed")
+    gallery = add_artwork(director, "Study", Collector { client: anonymous(), id: ann.id }, bo)
+    director.send(Server.offers.enter(gallery.artwork_id, terms_for(1_000)))
+    gallery.vote(bo, :sell)
+    move_clock(day * 15)
+    gallery.complete(:sold)
     try_directing(bo)
   })
 }

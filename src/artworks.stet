@@ -9,7 +9,7 @@ import ./model/artwork { Artwork, Label }
 import ./reports
 import ./reports { Report }
 import ./roles { Role }
-import ./state { State }
+import ./state { State, database }
 
 pub data Owner { key id: Text, name: Text, is_me: Bool, shares: Int }
 
@@ -54,6 +54,13 @@ export query one(user: User, db: State, now: Now, id: Text) -> ArtworkPage {
     has_had_offer: artwork.has_had_offer(),
     history: history.events(db, artwork),
   }
+}
+
+// These aren't in a report or a statement, so that nothing that an owner is sent has room for one.
+export query addresses(user: User, id: Text) -> Map<Text, Text> {
+  claim user.role >= Role.director.rank() or (succeeds and result.is_empty())
+
+  access.addresses(database.state(), database.members(), user, id)
 }
 
 // The largest holding comes first.

@@ -1,12 +1,14 @@
 // A director can tell apart owners who have the same name, and nobody else gets their addresses.
-import test_tabs { BrowserTab, css }
+import test_tabs { BrowserTab, css, in_row }
 import server/scenarios
 import ./account { signed_in }
+import ./artworks
 import ./gallery { Collector, Gallery, blue_harbor, collector, terms_for }
 import ./main { play }
 import ./offers
 import ./people { invited_as }
 import ./register
+import ./statements
 
 fn bo_lind(mailbox: Str) -> Collector {
   (client, id) = invited_as("Bo Lind", mailbox)
@@ -15,9 +17,9 @@ fn bo_lind(mailbox: Str) -> Collector {
 
 // Bo and Di are both named "Bo Lind", and each has been called on for $75,000. Di is the earlier in
 // the register.
-fn gallery_of_namesakes() -> Gallery {
+fn gallery_of_namesakes(bo_mailbox: Str = "bo") -> Gallery {
   director = signed_in("director")
-  (ann, bo, cy, di) = (collector("Ann"), bo_lind("bo"), collector("Cy"), bo_lind("di"))
+  (ann, bo, cy, di) = (collector("Ann"), bo_lind(bo_mailbox), collector("Cy"), bo_lind("di"))
   owners = [ann.with_shares(40), di.with_shares(15), cy.with_shares(20), bo.with_shares(25)]
   artwork_id = director.send(Server.register.add(blue_harbor, owners))
   gallery = Gallery { director, ann, bo, cy, di, artwork_id }
@@ -37,7 +39,7 @@ test "a receipt goes to the namesake who paid, and the other is put in default"
     office = gallery.screen_of(gallery.director)
     office.resize(each(1280, 390), 800)
     expect office.texts(css(".dues .address")) == ["di@example.com", "bo@example.com"]
-    office.click(css(".dues tbody tr:nth-child(2) button"))
+    office.click(in_row("bo@example.com", css(".dues button")))
     expect office.is_visible("Receipt from bo@example.com (Bo Lind)")
     office.type("Amount received", "75,000")
     office.click("Record the receipt")
@@ -99,5 +101,51 @@ test "every row, button and question that acts on a namesake's money says which 
     expect press_everything(office) == ["di", "bo", "di", "bo"]
     expect addresses_in(office.texts(css(".payment-history span, .payment-history del")).join(" "))
       == ["bo", "di", "di"]
+  })
+}
+
+test "nothing that's sent for an owner's screen or statement has an address"
+    with scenarios, test_tabs {
+  play(() => {
+    gallery = gallery_of_namesakes()
+    (id, ann) = (gallery.artwork_id, gallery.ann.client)
+    gallery.pay_up()
+    expect not ann.post_call(Server.artworks.one(id)).contains("@")
+    expect ann.send(Server.artworks.addresses(id)).is_empty()
+    expect not gallery.screen_of(ann).screen().contains("@")
+
+    gallery.close(:bought_out)
+    expect not ann.post_call(Server.statements.one(id, 1)).contains("@")
+    expect ann.send(Server.artworks.addresses(id)).is_empty()
+    expect not ann.open_tab("/artworks/{id}/offers/1").screen().contains("@")
+  })
+}
+
+fn expect_in_view(phone: BrowserTab, selector: Str) {
+  boxes = phone.bounding_boxes(css(selector))
+  expect not phone.overflows_horizontally(css(selector))
+  expect not boxes.is_empty() and boxes.all(it => it.x >= 0.0 and it.x + it.width <= 390.0)
+}
+
+test "a long address can be read in full on a phone" with scenarios, test_tabs {
+  set_time_limit(2m)
+  play(() => {
+    mailbox = "bo.lind.of.the.lind.family.collection.and.charitable.foundation"
+    gallery = gallery_of_namesakes(bo_mailbox: mailbox)
+    gallery.receive(gallery.bo.party(), 10)
+    office = gallery.screen_of(gallery.director)
+    office.resize(390, 800)
+    expect_in_view(office, ".dues .address, .payment-history span")
+    for command in ["Add a receipt from", "Void $10 from"] {
+      office.click("{command} {mailbox}@example.com (Bo Lind)")
+      expect_in_view(office, "dialog[open], dialog[open] h2")
+      office.click("Cancel")
+    }
+
+    gallery.reach_deadline()
+    gallery.declare_default()
+    gallery.complete(:sold)
+    office.visit("/artworks/{gallery.artwork_id}/offers/1")
+    expect_in_view(office, ".debts .address, .payment-history span")
   })
 }

@@ -44,7 +44,7 @@ test "of two directors who each restore that receipt, one is refused" with scena
   play_on_old_void(() => {
     gallery = gallery_of("Blue Harbor")
     tabs = [gallery.director, signed_in("eve")].map(it => gallery.screen_of(it))
-    for tab in tabs { tab.click("Restore $10,000 from Di") }
+    for tab in tabs { tab.click("Restore $10,000 from di@example.com (Di)") }
     tabs[0].click("Restore it")
     expect_too_late(tabs[1], "Restore it")
     expect not tabs[0].screen().contains("changed")

@@ -66,7 +66,7 @@ test "every owner sees what each keeper has paid, and a receipt that's been void
     gallery.receive(gallery.bo.party(), 60_000.50)
     gallery.reach_deadline()
     office = gallery.screen_of(gallery.director)
-    office.click("Void $50,000 from Di")
+    office.click("Void $50,000 from di@example.com (Di)")
     office.click("Void it")
 
     tab = gallery.screen_of(gallery.di.client)
@@ -92,10 +92,10 @@ test "of two directors who enter the same receipt, the second is stopped"
     gallery.call()
     tabs = [gallery.director, invited("Eve", :director).0].map(it => gallery.screen_of(it))
     is_open_first = each(true, false)
-    if is_open_first { begin_receipt(tabs[1], "Di", "10,000") }
-    add_receipt(tabs[0], "Di", "10,000")
+    if is_open_first { begin_receipt(tabs[1], "di@example.com (Di)", "10,000") }
+    add_receipt(tabs[0], "di@example.com (Di)", "10,000")
     wait(each(0s, 10s))
-    if not is_open_first { begin_receipt(tabs[1], "Di", "10,000") }
+    if not is_open_first { begin_receipt(tabs[1], "di@example.com (Di)", "10,000") }
     tabs[1].click("Record the receipt")
     expect tabs[1].has_text(css("dialog"), "changed")
     kill()
@@ -121,7 +121,8 @@ test "the director confirms a keeper's default, and the other keeper covers thei
     gallery = overdue_gallery()
     office = gallery.screen_of(gallery.director)
     office.click("Declare a default")
-    expect office.is_visible("Put Di in default?") and gallery.offer().stage != :buyout
+    expect office.is_visible("Put di@example.com (Di) in default?")
+      and gallery.offer().stage != :buyout
     office.click("Confirm")
     expect history(office)[3..] == ["Di defaulted"]
     expect rows(office, ".stakes")[3] == "Di | Keep | 15 | Defaulted | $37,500.00 | –"
@@ -158,7 +159,7 @@ test "a default isn't offered early, and is stopped if money came while it was b
     gallery.reach_deadline()
     tab = gallery.screen_of(gallery.director)
     tab.click("Declare a default")
-    expect tab.is_visible("Put Bo and Di in default?")
+    expect tab.is_visible("Put bo@example.com (Bo) and di@example.com (Di) in default?")
     gallery.receive(gallery.bo.party(), 100_000)
     wait(each(0s, 10s))
     tab.click("Confirm")

@@ -1,5 +1,6 @@
 // Proves that asking about an artwork tells an outsider nothing. Nothing calls this code. The lists
 // on the first screen walk an index, which a proof can't compare, so access.tests covers those.
+// `artworks.addresses` claims for itself that it gives anyone but a director nothing.
 import calls { CallError }
 import error
 import server/backend { Now, User }

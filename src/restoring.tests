@@ -36,12 +36,12 @@ test "the director confirms a restoration, and the statement has each date"
 
     move_clock(day)
     office = gallery.screen_of(gallery.director)
-    expect not office.is_visible("Restore $100,000 from Bo")
-    office.click("Restore $50,000 from Di")
-    expect office.is_visible("Restore the receipt of $50,000 from Di?")
+    expect not office.is_visible("Restore $100,000 from bo@example.com (Bo)")
+    office.click("Restore $50,000 from di@example.com (Di)")
+    expect office.is_visible("Restore the receipt of $50,000 from di@example.com (Di)?")
     office.click("Cancel")
     expect gallery.dues() == ["Bo 0.00", "Di 50000.00"]
-    office.click("Restore $50,000 from Di")
+    office.click("Restore $50,000 from di@example.com (Di)")
     office.set_network(each(:ok, :lost_reply(1)))
     office.click("Restore it")
     wait(10s)
@@ -73,7 +73,7 @@ test "the question before a restoration names the payer's other receipts of that
     gallery.receive(gallery.di.party(), if is_alike { 10_000 } else { 20_000 })
 
     office = gallery.screen_of(gallery.director)
-    office.click("Restore $10,000 from Di")
+    office.click("Restore $10,000 from di@example.com (Di)")
     expect office.is_visible(
       if is_alike {
         "It will count again, beside their $10,000 on Mar 2, 2027. If that's the same money, it would count twice."
@@ -94,7 +94,7 @@ test "a restoration that's over the limit is refused on the page, with the figur
     gallery.void(1)
     gallery.pay_up()
     office = gallery.screen_of(gallery.director)
-    office.click("Restore $50,000 from Di")
+    office.click("Restore $50,000 from di@example.com (Di)")
     office.click("Restore it")
     expect office.is_visible(above("$50,000"))
   })
@@ -135,9 +135,10 @@ test "a defaulter's receipt is restored while the buyout is reopened, but not fr
     gallery.declare_default()
     for index in 0..2 { gallery.void(index) }
     office = gallery.screen_of(gallery.director)
-    office.click("Restore $10,000 from Di")
+    office.click("Restore $10,000 from di@example.com (Di)")
     office.click("Restore it")
-    expect office.texts(css(".payment-history del")) == ["Received $100,000 from Bo"]
+    expect office.texts(css(".payment-history del"))
+      == ["Received $100,000 from bo@example.com (Bo)"]
 
     gallery.pass(gallery.bo)
     gallery.complete(:sold)
@@ -161,7 +162,7 @@ test "a keeper can't restore their receipt, and a director who does stops their 
 
     tab = gallery.screen_of(gallery.director)
     tab.click("Declare a default")
-    expect tab.is_visible("Put Di in default?")
+    expect tab.is_visible("Put di@example.com (Di) in default?")
     invited("Eve", :director).0.send(restoring)
     expect_too_late(tab, "Confirm")
     expect gallery.offer().payments.standing == :paid
@@ -177,7 +178,10 @@ test "a void or a restoration is stopped if it was done and undone while it was 
     gallery = overdue_gallery()
     gallery.void(1)
     tab = gallery.screen_of(gallery.director)
-    (command, what) = each(("Void", "$100,000 from Bo"), ("Restore", "$10,000 from Di"))
+    (command, what) = each(
+      ("Void", "$100,000 from bo@example.com (Bo)"),
+      ("Restore", "$10,000 from di@example.com (Di)"),
+    )
     tab.click("{command} {what}")
     if command == "Void" { gallery.void(0) } else { gallery.restore(1) }
     if command == "Void" { gallery.restore(0) } else { gallery.void(1) }

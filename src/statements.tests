@@ -143,10 +143,11 @@ test "a statement lists the payments and what's owed, and the director confirms 
     gallery.collect()
     office = record(gallery, "Record the buyout")
     expect office.texts(css(".stats dd")) == ["$160,000", "$0", "$160,000"]
-    office.click("Mark Cy's proceeds as paid")
-    expect office.is_visible("Mark $50,000 as paid to Cy?") and gallery.debts().size == 3
+    office.click("Mark cy@example.com (Cy)'s proceeds as paid")
+    expect office.is_visible("Mark $50,000 as paid to cy@example.com (Cy)?")
+      and gallery.debts().size == 3
     office.click("Confirm")
-    expect not office.is_visible("Mark Cy's proceeds as paid")
+    expect not office.is_visible("Mark cy@example.com (Cy)'s proceeds as paid")
 
     tab = gallery.ann.client.open_tab("/artworks/{gallery.artwork_id}/offers/1")
     expect tab.texts(css(".stats dd")) == ["$160,000", "$50,000", "$110,000"]
@@ -185,8 +186,10 @@ test "the statement of a sale that fell through has both defaults, and only the 
     expect history(tab).filter(it => it.ends_with("defaulted"))
       == ["Di defaulted", "The Marlow Trust defaulted"]
     expect tab.texts(css(".payment-history time")).last() == "Mar 23, 2027"
-    expect rows(tab, ".debts")
-      == ["Bo | Refund | $100,000.00 | Mark as paid", "Di | Refund | $10,000.00 | Mark as paid"]
+    expect rows(tab, ".debts") == [
+      "Bo bo@example.com | Refund | $100,000.00 | Mark as paid",
+      "Di di@example.com | Refund | $10,000.00 | Mark as paid",
+    ]
     tab.click("See the artwork")
     expect tab.is_visible("Fell through") and tab.is_visible("Enter an offer")
   })

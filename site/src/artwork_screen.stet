@@ -15,6 +15,7 @@ import ./words
 view ArtworkScreen(id: Text) at "/artworks/{id}" in Shell {
   live artwork = await Server.artworks.one(id)
   live is_director = await Server.account.is_director()
+  live addresses = await Server.artworks.addresses(id)
 
   <title>{@artwork.label.title}</title>
   <div class="artwork">
@@ -25,7 +26,7 @@ view ArtworkScreen(id: Text) at "/artworks/{id}" in Shell {
     </aside>
     <div class="sections">
       if @artwork.offer is some(offer) {
-        <OpenOffer offer={offer} is_director={@is_director}/>
+        <OpenOffer offer={offer} addresses={@addresses} is_director={@is_director}/>
       } else {
         <Ownership artwork={@artwork} may_change={@is_director and not @artwork.is_sold}/>
       }

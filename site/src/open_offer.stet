@@ -3,13 +3,14 @@ import ../../src/reports { Line, Report }
 import ./ballot { Ballot }
 import ./closing { CloseButton }
 import ./offer_panel { CoverCount, OfferHeading, Steps, VoteCount, has_buyout }
+import ./owners { Addresses }
 import ./payments_panel { PaymentsPanel }
 import ./pledge_form { PledgeCard }
 import ./stakes_table { StakesTable }
 import ./verdict { Verdict }
 import ./words
 
-pub view OpenOffer(offer: Report, is_director: Bool) {
+pub view OpenOffer(offer: Report, addresses: Addresses, is_director: Bool) {
   live me = offer.lines.first_where(line => line.is_me)
   live has_payments = offer.payments.standing != :not_due or not offer.payments.calls.is_empty()
 
@@ -30,12 +31,12 @@ pub view OpenOffer(offer: Report, is_director: Bool) {
       </Verdict>
     }
     if @has_payments and offer.stage != :buyout {
-      <PaymentsPanel offer={offer} is_director={is_director}/>
+      <PaymentsPanel offer={offer} addresses={addresses} is_director={is_director}/>
     }
     if has_buyout(offer) { <CoverCount offer={offer}/> } else { <VoteCount offer={offer}/> }
     if @me is some(me) { <YourMove offer={offer} me={me}/> }
     if @has_payments and offer.stage == :buyout {
-      <PaymentsPanel offer={offer} is_director={is_director}/>
+      <PaymentsPanel offer={offer} addresses={addresses} is_director={is_director}/>
     }
     if has_buyout(offer) { <VoteCount offer={offer}/> }
     <StakesTable offer={offer}/>

@@ -3,6 +3,7 @@ import locale
 import ../../src/model/payment { Call, Receipt }
 import ../../src/payment_reports { ReceiptLine }
 import ../../src/reports { Report }
+import ./owners { Addresses, full_name }
 import ./words
 
 type Step = called(Call) | received(index: Int, line: ReceiptLine) | defaulted(names: List<Text>)
@@ -26,7 +27,7 @@ fn entries(offer: Report) -> List<Entry> {
   found.sorted_by(entry => entry.at)
 }
 
-pub view PaymentHistory(offer: Report, may_correct: Bool = false, on.void: Int, on.restore: Int) {
+pub view PaymentHistory(offer: Report, addresses: Addresses, may_correct: Bool = false, on.void: Int, on.restore: Int) {
   <ol class="list timeline payment-history">
     for entry in entries(offer) {
       <li>
@@ -35,8 +36,9 @@ pub view PaymentHistory(offer: Report, may_correct: Bool = false, on.void: Int, 
           :called(call) => <div>"Payment called for, by {words.deadline(call.deadline)}"</div>
           :defaulted(names) => <div>"{locale.list(names)} defaulted"</div>
           :received(index, line) => {
+            payer = full_name(addresses, line.receipt.payer, line.name)
             received: Text =
-              "{words.money(line.receipt.amount, offer.terms.currency)} from {line.name}"
+              "{words.money(line.receipt.amount, offer.terms.currency)} from {payer}"
             <ReceiptStory receipt={line.receipt} received={received}/>
             if may_correct and line.receipt.voided_at is none {
               <button class="small" aria-label="Void {received}" on.click={await on.void(index)}>

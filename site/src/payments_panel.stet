@@ -7,16 +7,16 @@ import extra/data_table
 import extra/data_table { Column }
 import widgets/dialog
 import ../../src/model/payment { Amount, Party, Receipt }
-import ../../src/payment_reports { DueLine, Revision }
+import ../../src/payment_reports { Revision }
 import ../../src/payments
 import ../../src/reports { Report }
 import ./layout { Field }
 import ./offer_dialog { Deadline }
-import ./owners { OwnerName }
+import ./owners { Addresses, OwnerName, address_of, full_name }
 import ./payment_history { PaymentHistory }
 import ./words
 
-pub view PaymentsPanel(offer: Report, is_director: Bool) {
+pub view PaymentsPanel(offer: Report, addresses: Addresses, is_director: Bool) {
   var is_calling = false
   var payer: Party? = none
   live decision = calls.deciding_on(offer.payments.revision)
@@ -24,7 +24,7 @@ pub view PaymentsPanel(offer: Report, is_director: Bool) {
   fn void(index: Int) {
     detail = "It stays listed, but no longer counts. It can be restored until the offer closes."
     if await dialog.confirm(
-      "Void {receipt_in_words(offer, index)}?",
+      "Void {receipt_in_words(offer, addresses, index)}?",
       detail: detail,
       accept: "Void it",
     ) {
@@ -34,7 +34,7 @@ pub view PaymentsPanel(offer: Report, is_director: Bool) {
 
   fn restore(index: Int) {
     if await dialog.confirm(
-      "Restore {receipt_in_words(offer, index)}?",
+      "Restore {receipt_in_words(offer, addresses, index)}?",
       detail: restoration_in_words(offer, index),
       accept: "Restore it",
     ) {
@@ -49,17 +49,18 @@ pub view PaymentsPanel(offer: Report, is_director: Bool) {
         <button class="primary end" on.click={@is_calling = true}>"Call for payment"</button>
       }
       if is_director and offer.payments.standing == :overdue {
-        <button class="danger end" on.click={declare_default(offer, @decision.seen)}>
+        <button class="danger end" on.click={declare_default(offer, addresses, @decision.seen)}>
           "Declare a default"
         </button>
       }
     </header>
     <p class="standing">{standing_in_words(offer)}</p>
     if offer.payments.call is not none {
-      <DuesTable offer={offer} may_record={is_director} on.choose={@payer = value}/>
+      <DuesTable offer={offer} addresses={addresses} may_record={is_director} on.choose={@payer = value}/>
     }
     <PaymentHistory
       offer={offer}
+      addresses={addresses}
       may_correct={is_director}
       on.void={await void(value)}
       on.restore={await restore(value)}
@@ -73,7 +74,7 @@ pub view PaymentsPanel(offer: Report, is_director: Bool) {
     }
     if offer.payments.dues.first_where(it => it.payer == @payer) is some(due) {
       <ReceiptDialog
-        due={due}
+        payer={full_name(addresses, due.payer, due.name)}
         left={words.money(due.left, offer.terms.currency)}
         on.receive={await Server.payments.receive(@decision.seen, due.payer, value)}
         on.close={@payer = none}
@@ -83,10 +84,11 @@ pub view PaymentsPanel(offer: Report, is_director: Bool) {
 }
 
 // This isn't in the panel, since that goes as soon as a buyer's default closes the offer.
-action declare_default(offer: Report, seen: Seen<Revision>) {
+action declare_default(offer: Report, addresses: Addresses, seen: Seen<Revision>) {
   skip if running
 
-  names = locale.list(offer.payments.dues.filter(due => due.left > 0).map(due => due.name))
+  unpaid = offer.payments.dues.filter(due => due.left > 0)
+  names = locale.list(unpaid.map(due => full_name(addresses, due.payer, due.name)))
   is_sale = offer.stage == :decided(:sold)
   consequence = if is_sale {
     "The sale falls through, and everyone keeps their shares."
@@ -110,9 +112,10 @@ action declare_default(offer: Report, seen: Seen<Revision>) {
   }
 }
 
-fn receipt_in_words(offer: Report, index: Int) -> Text {
+fn receipt_in_words(offer: Report, addresses: Addresses, index: Int) -> Text {
   line = offer.payments.receipts[index]
-  "the receipt of {words.money(line.receipt.amount, offer.terms.currency)} from {line.name}"
+  payer = full_name(addresses, line.receipt.payer, line.name)
+  "the receipt of {words.money(line.receipt.amount, offer.terms.currency)} from {payer}"
 }
 
 // A part payment can be entered twice within its payer's limit, so this names any that look alike.
@@ -140,7 +143,7 @@ fn standing_in_words(offer: Report) -> Text {
   }
 }
 
-view DuesTable(offer: Report, may_record: Bool, on.choose: Party) {
+view DuesTable(offer: Report, addresses: Addresses, may_record: Bool, on.choose: Party) {
   live currency = offer.terms.currency
   live columns = dues_columns(may_record)
   live table =
@@ -149,14 +152,14 @@ view DuesTable(offer: Report, may_record: Bool, on.choose: Party) {
   <data_table.Table table={@table} label="Payers" class="amounts dues">
     view cell(due, field) {
       match field {
-        "name" => <OwnerName name={due.name} is_me={due.is_me}/>
+        "name" => <OwnerName name={due.name} is_me={due.is_me} address={address_of(addresses, due.payer)}/>
         "charge" => "{words.exact_money(due.charge, @currency)}"
         "paid" => "{words.exact_money(due.paid, @currency)}"
         "left" => "{words.exact_money(due.left, @currency)}"
         else => if due.left > 0 {
           <button
             class="small"
-            aria-label="Add a receipt from {due.name}"
+            aria-label="Add a receipt from {full_name(addresses, due.payer, due.name)}"
             on.click={on.choose(due.payer)}
           >
             "Add a receipt"
@@ -216,14 +219,14 @@ view CallDialog(offer: Report, on.call: Moment, on.close) {
   </dialog.AlertDialog>
 }
 
-view ReceiptDialog(due: DueLine, left: Str, on.receive: Amount, on.close) {
+view ReceiptDialog(payer: Str, left: Str, on.receive: Amount, on.close) {
   fn send(amount: Amount) {
     await on.receive(amount)
     await on.close()
   }
 
   <dialog.AlertDialog aria-label="Add a receipt" class="form-dialog" on.close={on.close()}>
-    <h2>"Receipt from {due.name}"</h2>
+    <h2>"Receipt from {payer}"</h2>
     <p>"They still owe {left}."</p>
     // An amount that came back later, for another payer, could be recorded by mistake.
     <form data-never-store="" on.submit={await send(form)}>

@@ -1,6 +1,7 @@
 // The record of a closed offer, to keep or print.
 import locale
 import ../../src/account
+import ../../src/artworks
 import ../../src/statements
 import ./layout { Shell }
 import ./offer_panel { CoverCount, OfferHeading, VoteCount, has_buyout }
@@ -12,6 +13,7 @@ import ./words
 view StatementScreen(id: Text, number: Int) at "/artworks/{id}/offers/{number}" in Shell {
   live statement = await Server.statements.one(id, number)
   live is_director = await Server.account.is_director()
+  live addresses = await Server.artworks.addresses(id)
   live offer = @statement.offer
 
   <title>"Statement for {@statement.label.title}"</title>
@@ -33,7 +35,7 @@ view StatementScreen(id: Text, number: Int) at "/artworks/{id}/offers/{number}" 
     if @offer.stage is :decided(outcome) { <Verdict offer={@offer} outcome={outcome}></Verdict> }
     <OfferHeading offer={@offer}/>
     if not @offer.payments.calls.is_empty() {
-      <Settlement offer={@offer} debts={@statement.debts} is_director={@is_director}/>
+      <Settlement offer={@offer} debts={@statement.debts} addresses={@addresses} is_director={@is_director}/>
     }
     <VoteCount offer={@offer}/>
     if has_buyout(@offer) { <CoverCount offer={@offer}/> }
