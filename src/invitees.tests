@@ -7,6 +7,7 @@ import server/scenarios {
 import ./account { signed_in }
 import ./artworks
 import ./gallery { Collector, Gallery, new_gallery, terms_for }
+import ./late_mail { let_pass }
 import ./main { play }
 import ./model/terms { Terms }
 import ./offers
@@ -188,9 +189,7 @@ test "whatever gives her a chance to answer, and nothing else, brings her a link
       if rng.below(4) == 0 { start([]) }
       is_asked = chance(gallery) is some(now) and before != now
       if is_outage {
-        wait(1m)
-        move_clock(day * 2)
-        wait(1m)
+        let_pass(day * 4)
         set_peer("smtp", :ok, optional: true)
         wait(1h, jumps: 10)
       }

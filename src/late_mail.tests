@@ -1,11 +1,18 @@
 // The mail about an offer and its payments, when the relay holds it up.
+import random
 import server/scenarios
 import server/scenarios {
   Behavior, checkpoint, day, kill, move_clock, set_peer, set_peer_behavior, start, wait,
 }
-import ./gallery { covered_gallery }
+import ./account { signed_in }
+import ./artworks
+import ./gallery { Gallery, covered_gallery, new_gallery, terms_for }
 import ./main { play }
+import ./model/payment { Amount, Party }
+import ./model/terms { Terms }
 import ./notices { mailed }
+import ./offers
+import ./reports { Report }
 
 // The server goes on trying, at the start and at the end.
 pub fn let_pass(time: Duration) {
@@ -75,5 +82,141 @@ test "mail that the relay refuses for good is dropped, and mail that it puts off
     wait(20m)
     expect mailed(since)
       == if status == 450 { ["bo: Your payment for Blue Harbor is due"] } else { [] }
+  })
+}
+
+// ## Against a plain post office, which is written from NOTES.md
+
+const names: [Str] = ["ann", "bo", "cy", "di"]
+
+type Relay = working | down | deferring(who: Int) | refusing(who: Int)
+
+// `about` is a part of its subject. Only a request has a deadline.
+data Letter { who: Int, about: Text, deadline: Moment? = none }
+
+data PostOffice { relay: Relay = :working, held: List<Letter> = [], sent: List<Letter> = [] }
+
+fn PostOffice.post(edit self, readers: [Int], about: Str, deadline: Moment? = none) {
+  for who in readers { @held.push(Letter { who, about, deadline }) }
+}
+
+fn PostOffice.drop_requests(edit self) { @held.retain(it => it.deadline is none) }
+
+fn PostOffice.send_what_it_can(edit self) {
+  for letter in replace(edit @held, []) {
+    is_expired = letter.deadline is some(deadline) and Clock.now() >= deadline
+    if is_expired or @relay == :refusing(letter.who) { continue }
+    is_held = @relay == :down or @relay == :deferring(letter.who)
+    if is_held { @held.push(letter) } else { @sent.push(letter) }
+  }
+}
+
+fn PostOffice.set_relay(edit self, relay: Relay) {
+  @relay = relay
+  set_peer("smtp", if relay == :down { :down } else { :ok }, optional: true)
+  if relay is :deferring(who) { refuse(names[who], 450) }
+  if relay is :refusing(who) { refuse(names[who], 550) }
+}
+
+fn open_offer(gallery: Gallery) -> Report? {
+  gallery.director.send(Server.artworks.one(gallery.artwork_id)).offer
+}
+
+// The buyer is never mailed.
+fn readers(gallery: Gallery, parties: [Party]) -> List<Int> {
+  owners = [gallery.ann, gallery.bo, gallery.cy, gallery.di].map(it => it.party())
+  parties.filter_map(party => owners.find(party))
+}
+
+// Takes the offer a step further, or waits for its call's deadline.
+fn advance(edit rng: random.Rng, edit office: PostOffice, gallery: Gallery, offer: Report) {
+  everyone = [0, 1, 2, 3]
+  match (offer.stage, offer.payments.standing) {
+    (:voting, _) => {
+      for seller in [gallery.ann, gallery.cy] { gallery.vote(seller, :sell) }
+      for keeper in [gallery.bo, gallery.di] { gallery.vote(keeper, :keep) }
+      office.post([1, 3], "Your chance", deadline: offer.terms.pledging_ends)
+    }
+    (:buyout, _) if offer.payments.defaults.is_empty() => {
+      for keeper in [gallery.bo, gallery.di] { gallery.pledge(keeper, 30) }
+    }
+    (:buyout, _) => {
+      is_bo_out = offer.lines.any(it => it.id == gallery.bo.id and it.has_defaulted)
+      gallery.pledge(if is_bo_out { gallery.di } else { gallery.bo }, 60)
+    }
+    (_, :to_call) => {
+      gallery.call()
+      payments = gallery.offer().payments
+      payers = readers(gallery, payments.dues.filter(it => it.left > 0).map(it => it.payer))
+      office.drop_requests()
+      office.post(payers, "is due", deadline: payments.call?.deadline)
+    }
+    (_, :awaited) if rng.below(4) == 0 => gallery.reach_deadline()
+    (_, :awaited) => {
+      unpaid = offer.payments.dues.filter(it => it.left > 0)
+      due = unpaid[rng.below(unpaid.size)]
+      gallery.receive(due.payer, Amount(due.left))
+      office.post(readers(gallery, [due.payer]), "received")
+    }
+    (_, :overdue) => {
+      gallery.declare_default()
+      office.drop_requests()
+      office.post(everyone, "default")
+    }
+    (:decided(outcome), _) => {
+      gallery.close(outcome)
+      office.drop_requests()
+      office.post(everyone, if outcome == :sold { "been sold" } else { "bought out" })
+    }
+  }
+}
+
+// Voids a receipt, and usually restores it.
+fn correct(edit rng: random.Rng, edit office: PostOffice, gallery: Gallery) {
+  receipts = (open_offer(gallery) else return).payments.receipts.map(it => it.receipt)
+  index = receipts.find_last_where(it => it.voided_at is none) else return
+  gallery.void(index)
+  office.post(readers(gallery, [receipts[index].payer]), "voided")
+  if rng.below(4) == 0 { return }
+  gallery.restore(index)
+  office.post(readers(gallery, [receipts[index].payer]), "restored")
+}
+
+test "whatever the relay does, everyone gets just the mail that a plain post office sends" (
+  seed: u32,
+) with scenarios {
+  set_time_limit(5m)
+  play(() => {
+    var gallery = new_gallery(), rng = random.new(seed), office = PostOffice {}
+    wait(10s)
+    (since, now) = (checkpoint(), Clock.now())
+    office.set_relay(:down)
+    terms = Terms { ..terms_for(100), voting_ends: now + day * 6, pledging_ends: now + day * 60 }
+    gallery.director.send(Server.offers.enter(gallery.artwork_id, terms))
+    office.post([0, 1, 2, 3], "There's an offer", deadline: terms.voting_ends)
+    for round in 0..12 {
+      wait(10s)
+      office.send_what_it_can()
+      if rng.below(4) == 0 { start([]) }
+      if rng.below(3) == 0 { let_pass(day * 4) }
+      gallery.director = signed_in("director")  // A session lasts for 30 days.
+      gallery.bo.client = signed_in("bo")
+      gallery.di.client = signed_in("di")
+
+      who = rng.below(4)
+      relays = [Relay.working, :down, :down, :down, :deferring(who), :refusing(who)]
+      office.set_relay(if round == 11 { :working } else { relays[rng.below(relays.size)] })
+      if rng.below(2) == 0 { correct(edit rng, edit office, gallery) }
+      wait(20m, jumps: 10)
+      office.send_what_it_can()
+      for reader, name in names {
+        subjects = since.outgoing_calls("MAIL {name}@").map(it => it.header("subject"))
+        expected = office.sent.filter(it => it.who == reader).map(it => it.about)
+        got = subjects.map(subject => expected.first_where(it => subject.contains(it)) else subject)
+        expect got.sorted() == expected.sorted()
+      }
+
+      if open_offer(gallery) is some(offer) { advance(edit rng, edit office, gallery, offer) }
+    }
   })
 }
