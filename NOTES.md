@@ -121,8 +121,11 @@ Who may see and do what
 - An artwork has 2 to 50 owners when it's added, and up to 1,000,000 shares. Once one person owns
   it all, they can still be sent an offer.
 - Owners are mailed when an offer is entered and when it's closed, and keepers when a buyout begins.
-  A request to vote, pledge or pay that's been held up is dropped at its deadline, or once there's
-  been a later call or default, or the offer has closed.
+- Mail about an offer or a payment that's been held up goes however late, also after a restart, unless
+  the relay refuses it for good. But a request to vote, pledge or pay is dropped at its deadline, or once
+  there's been a later call or default, or the offer has closed. What an earlier release gave up on stays lost.
+- An invitation's mail is given up after three days. Its reader then gets a fresh one as soon as any mail
+  about an offer has reached them.
 - Mail about payments has no amounts, and goes even to someone who is disabled, since they can still be
   put in default. It goes to keepers who owe on a call, to a keeper whose receipt is recorded, voided or
   restored, to all owners at a default, and to an owner who's paid out. The buyer is never mailed.

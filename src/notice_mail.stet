@@ -1,33 +1,64 @@
 // Sends the notices that notices.stet has queued.
 import error
+import logging
 import smtp
 import server/jobs { Queue }
 import server/mail
+import server/members { ResetMails }
+import server/saved_state { Tx }
 import ./mail_settings
 import ./mail_settings { Mailer }
+import ./notices
 import ./notices { Notice, Notices, TransferNotice, TransferNotices }
-import ./state { database }
+import ./state { State, database }
 
 // Runs until the server stops. `account_mail.send_links` logs what's wrong with the settings.
 pub fn send_notices() {
   mailer = mail_settings.mailer() catch _ { return }
   site_url = mail_settings.site_url() catch _ { return }
-  Notices {}.run_calls(database, :one_peer, job => send(mailer, site_url, job))
+  Notices {}.run(
+    database,
+    :one_peer,
+    job => send(mailer, site_url, job),
+    finish,
+    options: jobs.Options { give_up: :not_ever },
+  )
 }
 
-// If this fails, it's called again later.
-fn send(mailer: Mailer, site_url: Href, job: jobs.Job<Notice>) {
+// Returns false if the notice is dropped. If this fails, it's called again later.
+fn send(mailer: Mailer, site_url: Href, job: jobs.Job<Notice>) -> Bool {
   notice = job.value
-  if notice.deadline is some(deadline) and Clock.now() >= deadline { return }
-  recipient = database.members().get(notice.recipient_id) else return
-  if recipient.disabled and not notice.is_about_payment { return }
+  if notice.deadline is some(deadline) and Clock.now() >= deadline { return false }
+  recipient = database.members().get(notice.recipient_id) else return false
+  if recipient.disabled and not notice.is_about_payment { return false }
 
   link: Href = match notice.statement {
     some(number) => "{site_url}/artworks/{notice.artwork_id}/offers/{number}"
     none => "{site_url}/artworks/{notice.artwork_id}"
   }
 
-  deliver(mailer, job.idempotency_key, recipient.name, notice.subject, "{notice.text}\n\n{link}\n")
+  text: Text = "{notice.text}\n\n{link}\n"
+  verdict = deliver(mailer, job.idempotency_key, recipient.name, notice.subject, text)
+  if verdict is :give_up(reason, _) {
+    logging.warn("a notice to {notice.recipient_id} is dropped: {reason}")
+    return false
+  }
+
+  jobs.require_sent(verdict)
+  true
+}
+
+fn finish(edit _db: State, edit tx: Tx, notice: Notice, has_gone: Bool) {
+  if has_gone { replace_lost_invitation(edit tx, notice.recipient_id) }
+}
+
+// Stet gives up on an invitation's mail after three days, so a notice can outlast the one that went
+// with it. Retrying is how to find that out, but that one's week would count from its first try.
+fn replace_lost_invitation(edit tx: Tx, id: Str) {
+  if tx.members.get(id)?.invited != true { return }
+  waiting = ResetMails {}.count_for(tx, id)
+  ResetMails {}.retry_now_for(edit tx, id)
+  if ResetMails {}.count_for(tx, id) > waiting { notices.invite_afresh(edit tx, [id]) }
 }
 
 // Runs until the server stops. No outage is long enough to lose one of these.
@@ -50,10 +81,10 @@ fn send_transfer(mailer: Mailer, site_url: Href, job: jobs.Job<TransferNotice>) 
     text.add("\n{link}\n")
   }
 
-  deliver(mailer, job.idempotency_key, notice.email, notice.subject, text)
+  jobs.require_sent(deliver(mailer, job.idempotency_key, notice.email, notice.subject, text))
 }
 
-fn deliver(mailer: Mailer, idempotency_key: Str, email: Str, subject: Str, text: Str) {
+fn deliver(mailer: Mailer, idempotency_key: Str, email: Str, subject: Str, text: Str) -> error.Verdict<Text> {
   address =
     smtp.Address.parse_international(email) else fail jobs.give_up(error.other("bad address"))
 
@@ -64,5 +95,5 @@ fn deliver(mailer: Mailer, idempotency_key: Str, email: Str, subject: Str, text:
     text,
   }
 
-  jobs.require_sent(mail.try_send_smtp(mailer.relay, idempotency_key, message))
+  mail.try_send_smtp(mailer.relay, idempotency_key, message)
 }
