@@ -85,6 +85,46 @@ test "mail that the relay refuses for good is dropped, and mail that it puts off
   })
 }
 
+test "a restoration that was held up is mailed before the void that followed it" with scenarios {
+  play(() => {
+    gallery = covered_gallery()
+    gallery.collect()
+    gallery.void(1)
+    wait(10s)
+    since = checkpoint()
+    set_peer("smtp", :down)
+    gallery.void(0)
+    gallery.restore(1)
+    wait(20m)
+    set_peer("smtp", :ok)
+    status = each(none, some(450), some(550))
+    if status is some(refusal) { refuse("bo", refusal) }
+    gallery.void(1)
+    wait(20m)
+    expect since.outgoing_calls("MAIL di@").map(it => Text(it.body.cut('.').0))
+      == ["That payment counts again", "That payment no longer counts"]
+    expect since.outgoing_calls("MAIL bo@").size == if status is none { 1 } else { 0 }
+  })
+}
+
+test "a request to pay that was held up is mailed before the receipt" with scenarios {
+  play(() => {
+    gallery = covered_gallery()
+    wait(10s)
+    since = checkpoint()
+    set_peer("smtp", :down)
+    gallery.call()
+    wait(20m)
+    set_peer("smtp", :ok)
+    gallery.receive(gallery.di.party(), 50_000)
+    wait(20m)
+    expect mailed(since)[1..] == [
+      "di: Your payment for Blue Harbor is due",
+      "di: Your payment for Blue Harbor has been received",
+    ]
+  })
+}
+
 // ## Against a plain post office, which is written from NOTES.md
 
 const names: [Str] = ["ann", "bo", "cy", "di"]
