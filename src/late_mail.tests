@@ -222,7 +222,7 @@ fn correct(edit rng: random.Rng, edit office: PostOffice, gallery: Gallery) {
   office.post(readers(gallery, [receipts[index].payer]), "restored")
 }
 
-test "whatever the relay does, everyone gets just the mail that a plain post office sends" (
+test "whatever the relay does, everyone gets what a plain post office sends, in that order" (
   seed: u32,
 ) with scenarios {
   set_time_limit(5m)
@@ -253,7 +253,7 @@ test "whatever the relay does, everyone gets just the mail that a plain post off
         subjects = since.outgoing_calls("MAIL {name}@").map(it => it.header("subject"))
         expected = office.sent.filter(it => it.who == reader).map(it => it.about)
         got = subjects.map(subject => expected.first_where(it => subject.contains(it)) else subject)
-        expect got.sorted() == expected.sorted()
+        expect got == expected
       }
 
       if open_offer(gallery) is some(offer) { advance(edit rng, edit office, gallery, offer) }

@@ -6,7 +6,7 @@
 // - In "Red Barn", the call is due by March 29. Di's $10,000 was then recorded, voided and
 //   restored. None of that mail has gone, since the relay went down on March 15.
 import server/scenarios
-import server/scenarios { checkpoint, day, move_clock, set_peer, wait }
+import server/scenarios { checkpoint, day, move_clock, set_peer, start, wait }
 import ./main { play_on }
 import ./notices { mailed }
 import ./old_data { gallery_of }
@@ -65,17 +65,38 @@ test "the receipt of a keeper whom an earlier release put in default is restored
   })
 }
 
-test "the mail that an earlier release had held up still goes" with scenarios {
+test "the mail that an earlier release had held up still goes, in order and ahead of any that's new"
+    with scenarios {
   play_on_old_calls(() => {
+    gallery = gallery_of("Red Barn")
+    gallery.void(0)
+    if each(false, true) { start([]) }
     since = checkpoint()
     set_peer("smtp", :ok)
     wait(20m)
-    expect mailed(since).sorted() == [
+    expect mailed(since) == [
       "bo: Your payment for Red Barn is due",
+      "di: Your payment for Red Barn is due",
+      "di: Your payment for Red Barn has been received",
+      "di: A receipt of yours for Red Barn has been voided",
       "di: A receipt of yours for Red Barn has been restored",
       "di: A receipt of yours for Red Barn has been voided",
-      "di: Your payment for Red Barn has been received",
-      "di: Your payment for Red Barn is due",
+    ]
+  })
+}
+
+test "a request that an earlier release had held up is dropped when its offer closes"
+    with scenarios {
+  play_on_old_calls(() => {
+    gallery = gallery_of("Red Barn")
+    gallery.pay_up()
+    gallery.close(:bought_out)
+    since = checkpoint()
+    set_peer("smtp", :ok)
+    wait(20m)
+    expect mailed(since).filter(it => it.starts_with("bo")) == [
+      "bo: Your payment for Red Barn has been received",
+      "bo: The keepers of Red Barn have bought out the sellers",
     ]
   })
 }
