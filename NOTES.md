@@ -124,6 +124,9 @@ Who may see and do what
 - Mail about an offer or a payment that's been held up goes however late, also after a restart, unless
   the relay refuses it for good. But a request to vote, pledge or pay is dropped at its deadline, or once
   there's been a later call or default, or the offer has closed. What an earlier release gave up on stays lost.
+- Each person gets the mail about an artwork's offers and their payments in the order of the steps. Mail
+  that's dropped holds up nothing, and nobody's mail holds up another's. Invitations and transfers are
+  outside this order.
 - An invitation's mail is given up after three days. Its reader then gets a fresh one as soon as any mail
   about an offer has reached them.
 - Mail about payments has no amounts, and goes even to someone who is disabled, since they can still be

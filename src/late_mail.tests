@@ -2,11 +2,12 @@
 import random
 import server/scenarios
 import server/scenarios {
-  Behavior, checkpoint, day, kill, move_clock, set_peer, set_peer_behavior, start, wait,
+  Behavior, checkpoint, day, kill, move_clock, power_loss, set_peer, set_peer_behavior, start,
+  stored_rows, wait,
 }
 import ./account { signed_in }
 import ./artworks
-import ./gallery { Gallery, covered_gallery, new_gallery, terms_for }
+import ./gallery { Gallery, covered_gallery, gallery_with_offer, new_gallery, terms_for }
 import ./main { play }
 import ./model/payment { Amount, Party }
 import ./model/terms { Terms }
@@ -122,6 +123,41 @@ test "a request to pay that was held up is mailed before the receipt" with scena
       "di: Your payment for Blue Harbor is due",
       "di: Your payment for Blue Harbor has been received",
     ]
+  })
+}
+
+test "steps that are taken while a mail is being sent don't overtake it, and aren't lost"
+    with scenarios {
+  play(() => {
+    gallery = gallery_with_offer()
+    wait(10s)
+    since = checkpoint()
+    set_peer("smtp", :slow(5s))
+    for seller in [gallery.ann, gallery.cy] { gallery.vote(seller, :sell) }
+    for keeper in [gallery.bo, gallery.di] { gallery.vote(keeper, :keep) }
+    gallery.pledge(gallery.di, 60)
+    wait(1s)
+    gallery.collect()  // This drops the request to pledge, which is on its way.
+    gallery.void(0)
+    wait(each(0s, 7s, 13s))
+    gallery.restore(0)
+    power_loss()
+    start([])
+    wait(5m)
+
+    // A mail that the server didn't see arrive is sent again, under the same id.
+    mails = Map.of(
+      since.outgoing_calls("MAIL di@"),
+      it => (it.header("message-id"), it.header("subject")),
+    )
+    expect mails.values().filter(it => not it.starts_with("Your chance")) == [
+      "Your payment for Blue Harbor is due",
+      "Your payment for Blue Harbor has been received",
+      "A receipt of yours for Blue Harbor has been voided",
+      "A receipt of yours for Blue Harbor has been restored",
+    ]
+    expect not mails.values()[1..].any(it => it.starts_with("Your chance"))
+    expect stored_rows("outbox").is_empty()
   })
 }
 

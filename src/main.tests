@@ -6,7 +6,7 @@ import ./account { joined }  // so that stet eval has it
 pub fn play(scene: fn()) { play_on([], scene) }
 
 // The same, on a disk that already has these files.
-pub fn play_on(files: [(Str, [u8])], scene: fn()) {
+pub fn play_on(files: [(Str, [u8])], autostart: Bool = true, scene: fn()) {
   settings: [Str] = [
     "ADMIN_EMAIL=director@example.com",
     "ADMIN_PASSWORD=a-password",
@@ -15,5 +15,5 @@ pub fn play_on(files: [(Str, [u8])], scene: fn()) {
     "SITE_URL=https://app.example",
   ]
 
-  scenarios.run(main, settings: settings, files: files, scene)
+  scenarios.run(main, autostart: autostart, settings: settings, files: files, scene)
 }

@@ -1,4 +1,4 @@
-// Sends the notices that notices.stet has queued.
+// Sends the notices that notices.stet has written.
 import error
 import logging
 import smtp
@@ -9,25 +9,34 @@ import server/saved_state { Tx }
 import ./mail_settings
 import ./mail_settings { Mailer }
 import ./notices
-import ./notices { Notice, Notices, TransferNotice, TransferNotices }
+import ./notices { Notice, TransferNotice, TransferNotices }
+import ./outbox
+import ./outbox { Line, Lines }
 import ./state { State, database }
 
 // Runs until the server stops. `account_mail.send_links` logs what's wrong with the settings.
 pub fn send_notices() {
   mailer = mail_settings.mailer() catch _ { return }
   site_url = mail_settings.site_url() catch _ { return }
-  Notices {}.run(
+  Lines {}.run(
     database,
     :one_peer,
-    job => send(mailer, site_url, job),
+    job => send_first(mailer, site_url, job.value),
     finish,
     options: jobs.Options { give_up: :not_ever },
   )
 }
 
-// Returns false if the notice is dropped. If this fails, it's called again later.
-fn send(mailer: Mailer, site_url: Href, job: jobs.Job<Notice>) -> Bool {
-  notice = job.value
+// The notice that a line's job dealt with. If it hasn't gone, it was dropped.
+data Done { id: Text, has_gone: Bool }
+
+// If this fails, it's called again later.
+fn send_first(mailer: Mailer, site_url: Href, line: Line) -> Done? {
+  (id, notice) = try outbox.first(database.state(), line)
+  Done { id, has_gone: send(mailer, site_url, id, notice) }
+}
+
+fn send(mailer: Mailer, site_url: Href, id: Str, notice: Notice) -> Bool {
   if notice.deadline is some(deadline) and Clock.now() >= deadline { return false }
   recipient = database.members().get(notice.recipient_id) else return false
   if recipient.disabled and not notice.is_about_payment { return false }
@@ -38,7 +47,7 @@ fn send(mailer: Mailer, site_url: Href, job: jobs.Job<Notice>) -> Bool {
   }
 
   text: Text = "{notice.text}\n\n{link}\n"
-  verdict = deliver(mailer, job.idempotency_key, recipient.name, notice.subject, text)
+  verdict = deliver(mailer, id, recipient.name, notice.subject, text)
   if verdict is :give_up(reason, _) {
     logging.warn("a notice to {notice.recipient_id} is dropped: {reason}")
     return false
@@ -48,8 +57,9 @@ fn send(mailer: Mailer, site_url: Href, job: jobs.Job<Notice>) -> Bool {
   true
 }
 
-fn finish(edit _db: State, edit tx: Tx, notice: Notice, has_gone: Bool) {
-  if has_gone { replace_lost_invitation(edit tx, notice.recipient_id) }
+fn finish(edit db: State, edit tx: Tx, line: Line, done: Done?) {
+  outbox.move_on(edit db, edit tx, line, done?.id)
+  if done?.has_gone == true { replace_lost_invitation(edit tx, line.recipient_id) }
 }
 
 // Stet gives up on an invitation's mail after three days, so a notice can outlast the one that went

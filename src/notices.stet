@@ -10,6 +10,7 @@ import ./model/artwork { Artwork, Transfer }
 import ./model/dues
 import ./model/offer { PaymentStep }
 import ./model/payment { Party }
+import ./outbox
 import ./state { BuyoutCall, State, database }
 
 // With `statement`, the mail links to that closed offer, and not to the artwork. One that asks for
@@ -27,17 +28,8 @@ pub data Notice {
 
 pub Notice is Json { is_saved = true }
 
-pub data Notices {}
-
-pub Notices is jobs.Queue {
-  name = "notices"
-  Value = Notice
-}
-
-// The mail that asks for answers waits under this name, so that a later step can cancel it.
-fn requests_about(artwork_id: Str) -> Text { "{artwork_id} requests" }
-
 fn ask(
+  edit db: State,
   edit tx: Tx,
   recipient_ids: [Text],
   artwork_id: Str,
@@ -49,15 +41,15 @@ fn ask(
   text: Text = "{request} by {in_utc(deadline)}."
   for recipient_id in recipient_ids {
     notice = Notice { recipient_id, artwork_id, subject, text, deadline, is_about_payment }
-    Notices {}.add(edit tx, requests_about(artwork_id), notice)
+    outbox.post(edit db, edit tx, notice)
   }
 }
 
-pub fn offer_entered(edit tx: Tx, artwork_id: Str, artwork: Artwork) {
+pub fn offer_entered(edit db: State, edit tx: Tx, artwork_id: Str, artwork: Artwork) {
   offer = artwork.offer else return
   subject: Text = "There's an offer for {artwork.label.title}"
   request = "Please vote to sell or keep"
-  ask(edit tx, offer.stakes.keys(), artwork_id, subject, request, offer.terms.voting_ends)
+  ask(edit db, edit tx, offer.stakes.keys(), artwork_id, subject, request, offer.terms.voting_ends)
   invite_afresh(edit tx, offer.stakes.keys())
 }
 
@@ -91,13 +83,13 @@ pub fn call_keepers(edit db: State, edit tx: Tx, artwork_id: Str) {
 
   subject: Text = "Your chance to keep {call.title}"
   request = "Most of the shares voted to sell. The sale is stopped only if the keepers pledge for all of those"
-  ask(edit tx, call.keeper_ids, artwork_id, subject, request, call.pledging_ends)
+  ask(edit db, edit tx, call.keeper_ids, artwork_id, subject, request, call.pledging_ends)
   invite_afresh(edit tx, call.keeper_ids)
 }
 
 pub fn offer_closed(edit db: State, edit tx: Tx, artwork_id: Str, artwork: Artwork) {
   db.buyout_calls.remove(artwork_id)
-  Notices {}.remove_for(edit tx, requests_about(artwork_id))
+  outbox.drop_requests(edit db, artwork_id)
   closed = artwork.closed_offers.last() else return
   title = artwork.label.title
   subject: Text = match closed.outcome {
@@ -112,45 +104,53 @@ pub fn offer_closed(edit db: State, edit tx: Tx, artwork_id: Str, artwork: Artwo
   is_about_payment = closed.outcome == :fell_through
   for recipient_id in closed.offer.stakes.keys() {
     notice = Notice { recipient_id, artwork_id, subject, text, statement, is_about_payment }
-    Notices {}.add(edit tx, artwork_id, notice)
+    outbox.post(edit db, edit tx, notice)
   }
 }
 
 // ## Payments
 // In each of these, `artwork` is as the step left it.
 
-pub fn payment_recorded(edit tx: Tx, artwork_id: Str, artwork: Artwork, step: PaymentStep) {
+pub fn payment_recorded(
+  edit db: State,
+  edit tx: Tx,
+  artwork_id: Str,
+  artwork: Artwork,
+  step: PaymentStep,
+) {
   offer = artwork.offer else return
   title = artwork.label.title
   match step {
     :call(deadline) => {
-      Notices {}.remove_for(edit tx, requests_about(artwork_id))
+      outbox.drop_requests(edit db, artwork_id)
       ids = offer.stakes.keys().filter(id => dues.owed_by(offer, :owner(id)) > 0)
       (subject, request) =
         (Text("Your payment for {title} is due"), "Please pay the gallery for your pledge")
-      ask(edit tx, ids, artwork_id, subject, request, deadline, is_about_payment: true)
+      ask(edit db, edit tx, ids, artwork_id, subject, request, deadline, is_about_payment: true)
     }
     :receive(payer, _) => {
       text =
         "The gallery has recorded a payment from you. The offer shows anything that's left to pay."
-      tell(edit tx, payer, artwork_id, "Your payment for {title} has been received", text)
+      tell(edit db, edit tx, payer, artwork_id, "Your payment for {title} has been received", text)
     }
     :void(index) => {
       text = "That payment no longer counts. The offer shows anything that's left to pay."
       payer = offer.payments.receipts[index].payer
-      tell(edit tx, payer, artwork_id, "A receipt of yours for {title} has been voided", text)
+      subject: Text = "A receipt of yours for {title} has been voided"
+      tell(edit db, edit tx, payer, artwork_id, subject, text)
     }
     :restore(index) => {
       text = "That payment counts again. The offer shows anything that's left to pay."
       payer = offer.payments.receipts[index].payer
-      tell(edit tx, payer, artwork_id, "A receipt of yours for {title} has been restored", text)
+      subject: Text = "A receipt of yours for {title} has been restored"
+      tell(edit db, edit tx, payer, artwork_id, subject, text)
     }
   }
 }
 
 pub fn default_declared(edit db: State, edit tx: Tx, artwork_id: Str, artwork: Artwork) {
   offer = artwork.offer else return offer_closed(edit db, edit tx, artwork_id, artwork)
-  Notices {}.remove_for(edit tx, requests_about(artwork_id))
+  outbox.drop_requests(edit db, artwork_id)
   last = offer.payments.defaults.last() else panic("a default that leaves the offer open is listed")
   names = last.keeper_ids.map(id => account.name_of(db, id)).join(" and ")
   has_reopened = offer.stage(tx.now) == :buyout
@@ -162,16 +162,27 @@ pub fn default_declared(edit db: State, edit tx: Tx, artwork_id: Str, artwork: A
 
   subject: Text = "There's been a default in the buyout of {artwork.label.title}"
   text: Text = "{names} didn't pay in full, and lost their pledge. {sequel}"
-  for id in offer.stakes.keys() { tell(edit tx, :owner(id), artwork_id, subject, text) }
+  for id in offer.stakes.keys() {
+    tell(edit db, edit tx, :owner(id), artwork_id, subject, text)
+  }
+
   if has_reopened { invite_afresh(edit tx, offer.stakes.keys()) }
 }
 
 // Its reader may have left, so this has the offer's own label, and links to its statement.
-pub fn paid_out(edit tx: Tx, artwork_id: Str, artwork: Artwork, number: Int, index: Int) {
+pub fn paid_out(
+  edit db: State,
+  edit tx: Tx,
+  artwork_id: Str,
+  artwork: Artwork,
+  number: Int,
+  index: Int,
+) {
   closed = artwork.closed_offers[number - 1]
   debt = closed.debts[index]
   subject: Text = "The gallery has paid your {debt.reason.name} for {closed.label.title}"
   tell(
+    edit db,
     edit tx,
     debt.payee,
     artwork_id,
@@ -182,6 +193,7 @@ pub fn paid_out(edit tx: Tx, artwork_id: Str, artwork: Artwork, number: Int, ind
 }
 
 fn tell(
+  edit db: State,
   edit tx: Tx,
   party: Party,
   artwork_id: Str,
@@ -191,7 +203,7 @@ fn tell(
 ) {
   :owner(recipient_id) = party else return
   notice = Notice { recipient_id, artwork_id, subject, text, statement, is_about_payment: true }
-  Notices {}.add(edit tx, artwork_id, notice)
+  outbox.post(edit db, edit tx, notice)
 }
 
 // ## Transfers

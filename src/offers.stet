@@ -21,7 +21,7 @@ export mutation enter(staff: Staff, edit db: State, edit tx: Tx, artwork_id: Tex
   var artwork = access.artwork(db, User.of_staff(staff), artwork_id)
   artwork.enter_offer(terms, tx.now)
   check_owners_enabled(db, tx, artwork.holdings.keys(), "Every owner has to be able to vote.")
-  notices.offer_entered(edit tx, artwork_id, artwork)
+  notices.offer_entered(edit db, edit tx, artwork_id, artwork)
   db.save_artwork(artwork_id, artwork)
 }
 

@@ -25,8 +25,9 @@ fn play_on_old_calls(scene: fn()) {
     ("data/state.end", journal_end),
     ("data/state.repeats", repeats),
   ]
-  play_on(files, () => {
+  play_on(files, autostart: false, () => {
     set_peer("smtp", :down)
+    start([])
 
     // Every scene uses the same idempotency keys, so the saved ones have to expire.
     move_clock(day * 16)

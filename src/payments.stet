@@ -104,7 +104,7 @@ export mutation pay_out(
 
   var artwork = access.artwork(db, User.of_staff(staff), artwork_id)
   artwork.pay_out(number, index, tx.now)
-  notices.paid_out(edit tx, artwork_id, artwork, number, index)
+  notices.paid_out(edit db, edit tx, artwork_id, artwork, number, index)
   db.save_artwork(artwork_id, artwork)
 }
 
@@ -133,7 +133,7 @@ fn record(staff: Staff, edit db: State, edit tx: Tx, seen: Seen<Revision>, step:
   var artwork = access.artwork(db, User.of_staff(staff), id)
   check_up_to_date(seen, artwork)
   artwork.record_payment(seen.value.offer_number, step, tx.now)
-  notices.payment_recorded(edit tx, id, artwork, step)
+  notices.payment_recorded(edit db, edit tx, id, artwork, step)
   db.save_artwork(id, artwork)
 }
 

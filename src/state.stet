@@ -7,6 +7,7 @@ import server/private_rows { Private }
 import server/saved_state
 import server/store
 import ./model/artwork { Artwork }
+import ./notices { Notice }
 import ./roles { Role }
 import ./model/rules
 
@@ -31,6 +32,9 @@ pub type State {
   // By artwork. Only notices.stet reads these.
   pub buyout_calls: store.Table<Text, BuyoutCall, store.InMemory, BuyoutCallIndexes> =
     store.Table(),
+
+  // By artwork, reader and an id that sorts after earlier ones. Only outbox.stet uses this.
+  pub outbox: store.Table<(Text, Text, Text), Notice> = store.Table(),
 }
 
 pub State is store.Tables
@@ -88,7 +92,7 @@ pub State is saved_state.Stored {
   // This runs after every change, whichever mutation, job or sign-up made it. If a rule is broken,
   // nothing is saved.
   fn rules(before: State, after: State, edit tx: saved_state.Tx) {
-    State { names, artworks, pictures, buyout_calls: _ } = after
+    State { names, artworks, pictures, buyout_calls: _, outbox: _ } = after
     is_director = tx.role >= Role.director.rank()
 
     only_own_name = names.all_changes(before.names, (member_id, _, _) => member_id == tx.user_id)
