@@ -94,7 +94,13 @@ fn send_transfer(mailer: Mailer, site_url: Href, job: jobs.Job<TransferNotice>) 
   jobs.require_sent(deliver(mailer, job.idempotency_key, notice.email, notice.subject, text))
 }
 
-fn deliver(mailer: Mailer, idempotency_key: Str, email: Str, subject: Str, text: Str) -> error.Verdict<Text> {
+fn deliver(
+  mailer: Mailer,
+  idempotency_key: Str,
+  email: Str,
+  subject: Str,
+  text: Str,
+) -> error.Verdict<Text> {
   address =
     smtp.Address.parse_international(email) else fail jobs.give_up(error.other("bad address"))
 

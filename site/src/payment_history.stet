@@ -27,7 +27,13 @@ fn entries(offer: Report) -> List<Entry> {
   found.sorted_by(entry => entry.at)
 }
 
-pub view PaymentHistory(offer: Report, addresses: Addresses, may_correct: Bool = false, on.void: Int, on.restore: Int) {
+pub view PaymentHistory(
+  offer: Report,
+  addresses: Addresses,
+  may_correct: Bool = false,
+  on.void: Int,
+  on.restore: Int,
+) {
   <ol class="list timeline payment-history">
     for entry in entries(offer) {
       <li>
@@ -37,8 +43,7 @@ pub view PaymentHistory(offer: Report, addresses: Addresses, may_correct: Bool =
           :defaulted(names) => <div>"{locale.list(names)} defaulted"</div>
           :received(index, line) => {
             payer = full_name(addresses, line.receipt.payer, line.name)
-            received: Text =
-              "{words.money(line.receipt.amount, offer.terms.currency)} from {payer}"
+            received: Text = "{words.money(line.receipt.amount, offer.terms.currency)} from {payer}"
             <ReceiptStory receipt={line.receipt} received={received}/>
             if may_correct and line.receipt.voided_at is none {
               <button class="small" aria-label="Void {received}" on.click={await on.void(index)}>

@@ -56,7 +56,12 @@ pub view PaymentsPanel(offer: Report, addresses: Addresses, is_director: Bool) {
     </header>
     <p class="standing">{standing_in_words(offer)}</p>
     if offer.payments.call is not none {
-      <DuesTable offer={offer} addresses={addresses} may_record={is_director} on.choose={@payer = value}/>
+      <DuesTable
+        offer={offer}
+        addresses={addresses}
+        may_record={is_director}
+        on.choose={@payer = value}
+      />
     }
     <PaymentHistory
       offer={offer}
@@ -152,7 +157,11 @@ view DuesTable(offer: Report, addresses: Addresses, may_record: Bool, on.choose:
   <data_table.Table table={@table} label="Payers" class="amounts dues">
     view cell(due, field) {
       match field {
-        "name" => <OwnerName name={due.name} is_me={due.is_me} address={address_of(addresses, due.payer)}/>
+        "name" => <OwnerName
+          name={due.name}
+          is_me={due.is_me}
+          address={address_of(addresses, due.payer)}
+        />
         "charge" => "{words.exact_money(due.charge, @currency)}"
         "paid" => "{words.exact_money(due.paid, @currency)}"
         "left" => "{words.exact_money(due.left, @currency)}"

@@ -56,7 +56,11 @@ view DebtsTable(offer: Report, debts: List<DebtLine>, addresses: Addresses, may_
   <data_table.Table table={@table} label="What the gallery owes" class="amounts debts">
     view cell(line, field) {
       match field {
-        "name" => <OwnerName name={line.name} is_me={line.is_me} address={address_of(addresses, line.debt.payee)}/>
+        "name" => <OwnerName
+          name={line.name}
+          is_me={line.is_me}
+          address={address_of(addresses, line.debt.payee)}
+        />
         "reason" => "{reason_in_words(line.debt.reason)}"
         "amount" => "{words.exact_money(line.debt.amount, offer.terms.currency)}"
         else => match line.debt.paid_at {

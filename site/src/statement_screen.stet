@@ -35,7 +35,12 @@ view StatementScreen(id: Text, number: Int) at "/artworks/{id}/offers/{number}" 
     if @offer.stage is :decided(outcome) { <Verdict offer={@offer} outcome={outcome}></Verdict> }
     <OfferHeading offer={@offer}/>
     if not @offer.payments.calls.is_empty() {
-      <Settlement offer={@offer} debts={@statement.debts} addresses={@addresses} is_director={@is_director}/>
+      <Settlement
+        offer={@offer}
+        debts={@statement.debts}
+        addresses={@addresses}
+        is_director={@is_director}
+      />
     }
     <VoteCount offer={@offer}/>
     if has_buyout(@offer) { <CoverCount offer={@offer}/> }
