@@ -109,9 +109,11 @@ pub fn overdue_gallery() -> Gallery {
   gallery
 }
 
-pub fn Gallery.offer(self) -> Report {
-  @director.send(Server.artworks.one(@artwork_id)).offer else panic("no offer is open")
+pub fn Gallery.open_offer(self) -> Report? {
+  @director.send(Server.artworks.one(@artwork_id)).offer
 }
+
+pub fn Gallery.offer(self) -> Report { @open_offer() else panic("no offer is open") }
 
 // What an owner's screen would pass back if it were up to date.
 pub fn Gallery.seen_by(self, owner: Collector) -> Seen<Answer> {

@@ -5,14 +5,12 @@ import server/scenarios {
   Checkpoint, anonymous, checkpoint, day, kill, move_clock, set_peer, start, wait,
 }
 import ./account { signed_in }
-import ./artworks
 import ./gallery { Collector, Gallery, new_gallery, terms_for }
 import ./late_mail { let_pass }
 import ./main { play }
 import ./model/terms { Terms }
 import ./offers
 import ./people { id_of }
-import ./reports { Report }
 import ./reset
 import ./roles { Role }
 
@@ -137,20 +135,16 @@ test "she gets none for a buyout that began and ended while the server was down"
   })
 }
 
-fn open_offer(gallery: Gallery) -> Report? {
-  gallery.director.send(Server.artworks.one(gallery.artwork_id)).offer
-}
-
 // The vote or the buyout in which Eve can answer just now. Each has a different text.
 fn chance(gallery: Gallery) -> Text? {
-  offer = try open_offer(gallery)
+  offer = try gallery.open_offer()
   if offer.stage is :decided(_) { return none }
   "offer {offer.number}, {offer.stage == :voting}, default {offer.payments.defaults.size}"
 }
 
 // Takes the artwork a step further. Nobody ever pays, so there's always a next one.
 fn advance(edit rng: random.Rng, gallery: Gallery) {
-  offer = open_offer(gallery) else return enter_offer(gallery)
+  offer = gallery.open_offer() else return enter_offer(gallery)
   is_bo_out = offer.lines.any(it => it.has_defaulted)
   match (offer.stage, offer.payments.standing) {
     (:voting, _) => {

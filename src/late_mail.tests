@@ -6,7 +6,6 @@ import server/scenarios {
   stored_rows, wait,
 }
 import ./account { signed_in }
-import ./artworks
 import ./gallery { Gallery, covered_gallery, gallery_with_offer, new_gallery, terms_for }
 import ./main { play }
 import ./model/payment { Amount, Party }
@@ -194,10 +193,6 @@ fn PostOffice.set_relay(edit self, relay: Relay) {
   if relay is :refusing(who) { refuse(names[who], 550) }
 }
 
-fn open_offer(gallery: Gallery) -> Report? {
-  gallery.director.send(Server.artworks.one(gallery.artwork_id)).offer
-}
-
 // The buyer is never mailed.
 fn readers(gallery: Gallery, parties: [Party]) -> List<Int> {
   owners = [gallery.ann, gallery.bo, gallery.cy, gallery.di].map(it => it.party())
@@ -249,7 +244,7 @@ fn advance(edit rng: random.Rng, edit office: PostOffice, gallery: Gallery, offe
 
 // Voids a receipt, and usually restores it.
 fn correct(edit rng: random.Rng, edit office: PostOffice, gallery: Gallery) {
-  receipts = (open_offer(gallery) else return).payments.receipts.map(it => it.receipt)
+  receipts = (gallery.open_offer() else return).payments.receipts.map(it => it.receipt)
   index = receipts.find_last_where(it => it.voided_at is none) else return
   gallery.void(index)
   office.post(readers(gallery, [receipts[index].payer]), "voided")
@@ -292,7 +287,7 @@ test "whatever the relay does, everyone gets what a plain post office sends, in 
         expect got == expected
       }
 
-      if open_offer(gallery) is some(offer) { advance(edit rng, edit office, gallery, offer) }
+      if gallery.open_offer() is some(offer) { advance(edit rng, edit office, gallery, offer) }
     }
   })
 }
