@@ -3,7 +3,8 @@
 
 It has 50 owners, a million shares, the highest price and an 8 MB picture. 24 keepers pledge at the
 same moment, for more shares than there are. On the way, the director tries to override the owners.
-The keepers pay in hundreds of parts, and every seller is paid out.
+The keepers pay in hundreds of parts, and every seller is paid out. Then 50 owners who haven't accepted
+their invitations are sent an offer.
 """
 import json
 import os
@@ -14,6 +15,7 @@ import time
 import urllib.error
 import urllib.request
 import uuid
+from collections import Counter
 from concurrent.futures import ThreadPoolExecutor
 from datetime import datetime, timedelta, timezone
 from decimal import Decimal
@@ -155,6 +157,33 @@ def collect(director, artwork_id):
     for due in payments_of(director, artwork_id)["dues"]:
         seen = payments_of(director, artwork_id)["revision"]
         director.call("payments/receive", seen=seen, payer=due["payer"], amount=str(due["left"]))
+    payments = payments_of(director, artwork_id)
+    [charge] = [it["charge"] for it in payments["dues"] if it["payer"] == payments["receipts"][50]["receipt"]["payer"]]
+    restoring = dict(seen=payments["revision"], index=50)
+    figure = f"${Decimal(charge):,}".removesuffix(".00")
+    assert f"above {figure}, the most" in refusal_of(lambda: director.call("payments/restore", **restoring))
+
+
+def check_order_of_corrections(log):
+    """The 550 mails about voids and restorations all go, and one keeper's last 400 take turns."""
+    def told():
+        found = re.findall(r'to "(\S+)": "A receipt of yours .* has been (\w+)"', open(log).read())
+        return len(found) == 550 and found
+
+    mails = wait_for(told)
+    busiest = Counter(to for to, _ in mails).most_common(1)[0][0]
+    assert [step for to, step in mails if to == busiest][-400:] == ["voided", "restored"] * 200
+
+
+def offer_to_invitees(director, log):
+    def links():
+        return open(log).read().count("/reset#")
+
+    for number in range(50):
+        director.call("people/invite", name="Invitee", email=f"invitee{number}@example.com", role="collector")
+    wait_for(lambda: links() == 100)
+    enter_offer(director, add_artwork(director, [it for it in director.call("people/list") if it["is_invited"]]))
+    wait_for(lambda: links() == 150)
 
 
 def pay_out_all(director, artwork_id, seller, owed):
@@ -195,7 +224,10 @@ def play(log):
         taken = pool.map(lambda it: try_pledge(it, {**seen, "vote": "keep"}, 40_000), owners[26:])
     assert sum(taken) == 13
 
+    assert director.call("artworks/addresses", id=artwork_id) == {it["id"]: it["email"] for it in people}
+    assert owners[0].call("artworks/addresses", id=artwork_id) == {}
     collect(director, artwork_id)
+    check_order_of_corrections(log)
     director.call("offers/close", artwork_id=artwork_id, number=1, outcome="bought_out")
     held = [owner["shares"] for owner in director.call("artworks/one", id=artwork_id)["owners"]]
     assert held == [60_000] * 13 + [20_000] * 11
@@ -212,6 +244,7 @@ def play(log):
     for line in lines:
         assert abs(Decimal(line["cost"]) - Decimal(PRICE) * line["pledged"] / 1_000_000) < Decimal("0.135")
     pay_out_all(director, artwork_id, owners[0], owed)
+    offer_to_invitees(director, log)
 
 
 def main():
