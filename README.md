@@ -32,6 +32,7 @@ Payments:
 - No buyout moves shares, and nothing is recorded as sold, until it's been called for and paid in full.
 - A call is made only for a decided sale or buyout, and its deadline is fixed, 7 to 90 days away.
 - A receipt is recorded only while a call stands, for no more than its payer still owes. Its payer, amount and date never change.
+- No receipt or restoration takes a payer above the most that a call in that offer has charged them. For a call whose default an earlier release saved, that's taken to be the sellers' whole proceeds.
 - Only a director voids or restores a receipt, and only until the offer closes. Every void and every restoration stays with its receipt. Neither changes anyone's shares, vote or pledge, or undoes a default.
 - Nobody is put in default before their deadline, or when paid up.
 - In a buyout, a default takes the whole pledge of every keeper who owes, and they never pledge again in that offer. The others' passes are cleared, and they can't pledge less than they had. Unless every keeper has passed or defaulted, nothing is sold for seven days, or before the original deadline.
@@ -58,6 +59,7 @@ What the server sends:
 - Both have every receipt, with its voids and restorations. A statement also has the label that its offer kept, and each amount that's owed or paid out. The names beside those amounts and receipts, and the lists of calls, defaults and what's left to pay, are only tested.
 - An artwork's screen goes only to a director or a current owner. A statement goes only to them and to whoever took part in that offer, who can read it for as long as they can sign in.
 - A stranger who asks for an artwork's screen or statements gets the same reply as if it didn't exist. A former owner learns nothing from them of its label now, who owns it, its transfers or its open offer. This doesn't cover how long a reply takes, or any other request.
+- The request for an artwork's email addresses gives none to anyone but a director. That no other reply has one, and that each is shown beside the right name, is only tested.
 - Requests can read a saved artwork in only two ways. One gives all of it to a director or a current owner, and the other gives someone the closed offers that they took part in.
 
 The page:
@@ -74,22 +76,31 @@ Where the proofs stop:
 ## What's only tested
 - Keepers who pledge at the same moment, a pledge that races the end of its stage, a withdrawal that races the deciding vote, an offer that's entered or reopened as an owner is disabled, two directors who record the same receipt, restoration or payout, and a receipt, void or restoration that races a default or an outcome. The gate tries about eight orders of each, and `stet test --for 1m src/answers.tests src/disabling.tests src/payments.tests src/defaults.tests src/restorations.tests` tries many more.
 - Stale screens, lost replies and restarts. src/ledger.tests makes random moves on the server, and compares each with a plain ledger.
-- That an earlier release's data opens, that its offers can be finished, and that they keep the labels that they showed. Those that closed before payments were tracked owe nothing. A receipt that was voided then keeps its dates, and can be restored. src/old_data.tests, src/old_payments.tests and src/old_voids.tests run the server on files that three of them wrote.
+- That an earlier release's data opens, that its offers can be finished, and that they keep the labels that they showed. Those that closed before payments were tracked owe nothing. A receipt that was voided then keeps its dates, and can be restored. An offer in which money already counts twice can still close, and mail that was held up still goes. src/old_data.tests, src/old_payments.tests, src/old_voids.tests and src/old_calls.tests run the server on files that four of them wrote.
 - That strangers and former owners learn nothing from the other routes, and who may see a picture.
 - The order of the register, which a new offer copies, and that the page sends the person whom the director chose.
 - That every transfer is mailed, and what the mail says. src/transfer_mail.tests draws transfers among outages, restarts and offers.
-- The other mail, including that about payments, signing in, invitations and roles, the first screen's lists of tasks and of what's owed, an artwork's history, and how the page draws any figure or date.
+- That mail about an offer and its payments goes to the right people, however late, and in order. src/late_mail.tests draws offers among outages, refusals and restarts, and compares the mail with a plain post office's.
+- That an owner who hasn't accepted gets a fresh invitation with each chance to vote or pledge. src/invitees.tests draws offers for one who never does.
+- The figure in a restoration's refusal, the other mail, signing in, invitations and roles, the first screen's lists of tasks and of what's owed, an artwork's history, and how the page draws any figure or date.
 
 test/largest.py takes 50 owners and a million shares through a buyout and its payments on the built server. That can't wait for a deadline, so src/model/debts.tests draws defaults among up to 50 owners.
 
 ## Worth knowing
 - Directors are trusted with the register. One can transfer anyone's shares between offers, without their consent. That's mailed to both people, and shows in the artwork's history. One can also disable or demote another director.
-- Directors are trusted to record payments truthfully. The app can't tell whether money came or went, and a director who voids a true receipt after its deadline can put its payer in default at once. Restoring the receipt gets its payer their refund, but not their pledge. One that's restored after the same money was entered again counts twice, and the excess is owed back. Each receipt, void and restoration is shown to the owners, and mailed to the keeper. A director who owns shares can record their own payments.
+- Directors are trusted to record payments truthfully. The app can't tell whether money came or went, and a director who voids a true receipt after its deadline can put its payer in default at once. Restoring the receipt gets its payer their refund, but not their pledge. A part payment can still be entered twice, or entered again and restored, within what its payer was charged. The question before a restoration names any other receipt of theirs for that amount. Each receipt, void and restoration is shown to the owners, and mailed to the keeper. A director who owns shares can record their own payments.
 - An owner's account can't be disabled during a vote or a buyout. If it's stolen meanwhile, the remedy is a password reset: its owner chooses "Forgot your password?", and setting the new one signs the account out everywhere.
 - A picture is kept as it was uploaded, so remove any location from a photo first.
 
+## Known limits
+- An invitation lasts a week, even if the vote or the buyout lasts longer, and a mail outage uses up some of that. After it, "Get a new link" sends nothing, and People still says "Invited". The invitee has to wait for their next chance to vote or pledge, or for a director to invite their address again.
+- The mail about a default says that the other keepers can still pledge. If it's held up, it says so even once the buyout has ended or the work has been sold. The mail about the outcome follows it.
+- A statement's totals can run into each other or off a phone's screen, from about CHF 2,500,000. The very largest overlap in print too.
+- On a phone, the first screen cuts off the deadline to vote, pledge or pay. The artwork's screen has it in full.
+- If a second picture is chosen while the first is still uploading, the artwork keeps whichever finishes last.
+
 ## Reading the code
-- src/model/ has the rules of an offer, as plain functions. Start with offer.stet. dues.stet has what's owed to the gallery, and debts.stet what it owes. src/state.stet has what's saved, and src/access.stet says who may see it. The other files in src/ export what the page calls.
+- src/model/ has the rules of an offer, as plain functions. Start with offer.stet. dues.stet has what's owed to the gallery, and debts.stet what it owes. src/state.stet has what's saved, and src/access.stet says who may see it. src/notices.stet writes the mail, and src/outbox.stet keeps it in order. The other files in src/ export what the page calls.
 - site/src/ is the page, which starts in app.stet. It uses Stet's look, data_table, zoomable, uploads, dialog, drafts, combobox, menus, toasts, tooltips and relative_time. It leaves out tabs, since an offer reads best as one page, and shortcuts, since no task here is repeated often.
 
 ## Putting it online
@@ -98,6 +109,6 @@ Stet's pages are experimental.
 For a hosting service, run `stet release --verify --target x86_64-linux-gnu` and then `stet deploy docker`, which adds a Dockerfile and out/backup. Ship everything in out/, and give it these settings. `stet doc DEPLOY BACKUPS` has the rest.
 - HOST=0.0.0.0 serves other machines, and PORT is 8080 by default. HOSTS lists the names that people call it by, separated by commas, such as notes.example.com or a router's nas.lan or nas.fritz.box. The server refuses any other, apart from an address or a local name such as localhost.
 - STET_BEHIND_PROXY=https says that a proxy in front of it handles TLS. With no proxy, as on a local network, set it to `none`. Passwords and cookies then travel unencrypted.
-- DATA is the folder that it saves in, which has to be on a disk that lasts. After the first start, set DATA_THERE=1, so that it won't start empty if that disk is missing. Back it up with `out/backup --from FOLDER --to NEW_FOLDER`, and never with cp. Do that before you deploy over a release whose saved/ ends at 0006 or earlier, since that one can't read what this one saves.
+- DATA is the folder that it saves in, which has to be on a disk that lasts. After the first start, set DATA_THERE=1, so that it won't start empty if that disk is missing. Back it up with `out/backup --from FOLDER --to NEW_FOLDER`, and never with cp. Do that before you deploy over a release whose saved/ ends at 0008 or earlier, since that one can't read what this one saves.
 - ADMIN_EMAIL and ADMIN_PASSWORD add a director. Use an address that's yours, since its mail can reset the password. If no director can sign in, a new address adds another.
 - SMTP is the mail relay's HOST:PORT, and SMTP_LOGIN is user:password@HOST if it needs a login. MAIL_FROM is the sender's address, and SITE_URL is where a mail's links lead.

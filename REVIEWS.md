@@ -1,4 +1,6 @@
 # Reviews
+The questions below are all settled, and NOTES.md has the rules. The bugs that are still there are under
+"Known limits" in README.md.
 
 ## 2027-01-09, of 60ad84f
 Four bugs, none of them in what's proved. The cases start from "Blue Harbor": Ann has 40 shares, Bo 25,
