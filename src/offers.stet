@@ -26,6 +26,10 @@ export mutation enter(staff: Staff, edit db: State, edit tx: Tx, artwork_id: Tex
 }
 
 pub fn check_owners_enabled(db: State, tx: Tx, owner_ids: [Text], why: Str) {
+  claim if succeeds {
+    every id in owner_ids { tx.members.get(id)?.disabled != true }
+  }
+
   var disabled = List<Text>()
   for id in owner_ids {
     if tx.members.get(id) is some(owner) and owner.disabled {

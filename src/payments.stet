@@ -85,6 +85,10 @@ export mutation declare_default(staff: Staff, edit db: State, edit tx: Tx, seen:
     offers.check_owners_enabled(db, tx, artwork.holdings.keys(), why)
   }
 
+  prove if artwork.offer?.stage(tx.now) == :buyout {
+    every owner_id, _ in artwork.holdings { tx.members.get(owner_id)?.disabled != true }
+  }
+
   notices.default_declared(edit db, edit tx, id, artwork)
   db.save_artwork(id, artwork)
 }

@@ -211,6 +211,7 @@ pub fn Artwork.record_payment(edit self, number: Int, step: PaymentStep, now: Mo
   }
 
   @offer = offer
+  prove if rules.stays_within_charges(old self, self) returns holds { holds }
 }
 
 // Records the outcome that the owners decided, or withdraws an offer that they're still voting on.

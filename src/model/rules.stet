@@ -475,11 +475,13 @@ pub fn is_paid_in_full(offer: Offer) -> Bool {
 pub fn cents_unpaid(offer: Offer, payer: Party) -> i128 {
   claim never panics
 
-  cents_charged(offer, payer) - cents_paid(offer, payer)
+  paid = cents_paid(offer, payer)
+  prove 0 <= paid <= offer.payments.receipts.size * Int.max_value()
+  cents_charged(offer, payer) - paid
 }
 
 // The costs come from payouts.stet, whose claims say what they are.
-pub fn cents_charged(offer: Offer, payer: Party) -> i128 {
+pub fn cents_charged(offer: Offer, payer: Party) -> Int {
   match (payer, is_covered(offer)) {
     (:buyer, false) => offer.terms.price.units
     (:owner(id), true) if cost_of(offer, id) is some(cost) => cost.units
