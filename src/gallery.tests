@@ -4,7 +4,7 @@ import test_tabs { BrowserTab, css }
 import time
 import server/scenarios { TestClient, day, move_clock }
 import ./account { signed_in }
-import ./model/artwork { Label }
+import ./model/artwork { Label, Title }
 import ./answers { Answer }
 import ./model/offer { Outcome, Vote }
 import ./model/terms { Price, Terms }
@@ -53,6 +53,13 @@ pub fn new_gallery() -> Gallery {
   ]
   artwork_id = director.send(Server.register.add(blue_harbor, owners))
   Gallery { director, ann, bo, cy, di, artwork_id }
+}
+
+// The same people, with the same shares in a second artwork.
+pub fn Gallery.add_another(self, title: Title) -> Gallery {
+  owners = [@ann.with_shares(40), @bo.with_shares(25), @cy.with_shares(20), @di.with_shares(15)]
+  artwork_id = @director.send(Server.register.add(Label { ..blue_harbor, title }, owners))
+  Gallery { ..self, artwork_id }
 }
 
 // Scenes start on March 1 at 09:00. Voting ends at noon on March 8, and pledging a week later.

@@ -121,6 +121,21 @@ test "she gets another when a buyout begins and when it reopens, and can pledge"
   })
 }
 
+test "after an outage of four days, she gets the request to vote and one invitation that works"
+    with scenarios {
+  play(() => {
+    (gallery, since) = (gallery_with_invitee(), checkpoint())
+    set_peer("smtp", :down)
+    gallery.director.send(Server.offers.enter(gallery.artwork_id, terms_for(250_000)))
+    let_pass(day * 4)
+    set_peer("smtp", :ok)
+    wait(1h, jumps: 10)
+    expect since.outgoing_calls("MAIL eve@").map(it => it.header("subject"))
+      == ["There's an offer for Blue Harbor", "You're invited"]
+    expect accepts(only_invitation(since))
+  })
+}
+
 test "she gets none for a buyout that began and ended while the server was down" with scenarios {
   play(() => {
     gallery = gallery_with_invitee()

@@ -125,6 +125,26 @@ test "a request to pay that was held up is mailed before the receipt" with scena
   })
 }
 
+test "closing an offer drops the held-up requests about that artwork alone" with scenarios {
+  play(() => {
+    harbor = new_gallery()
+    pears = harbor.add_another("Two Pears")
+    since = checkpoint()
+    set_peer("smtp", :down)
+    for gallery in [harbor, pears] {
+      gallery.director.send(Server.offers.enter(gallery.artwork_id, terms_for(250_000)))
+    }
+
+    harbor.close(:withdrawn)
+    set_peer("smtp", :ok)
+    wait(20m)
+    expect mailed(since).filter(it => it.starts_with("ann")).sorted() == [
+      "ann: The offer for Blue Harbor has been withdrawn",
+      "ann: There's an offer for Two Pears",
+    ]
+  })
+}
+
 test "steps that are taken while a mail is being sent don't overtake it, and aren't lost"
     with scenarios {
   play(() => {

@@ -3,7 +3,7 @@ import test_tabs { BrowserTab, css, in_row }
 import server/scenarios
 import ./account { signed_in }
 import ./artworks
-import ./gallery { Collector, Gallery, blue_harbor, collector, terms_for }
+import ./gallery { Collector, Gallery, blue_harbor, collector, covered_gallery, rows, terms_for }
 import ./main { play }
 import ./offers
 import ./people { invited_as }
@@ -118,6 +118,33 @@ test "nothing that's sent for an owner's screen or statement has an address"
     expect not ann.post_call(Server.statements.one(id, 1)).contains("@")
     expect ann.send(Server.artworks.addresses(id)).is_empty()
     expect not ann.open_tab("/artworks/{id}/offers/1").screen().contains("@")
+  })
+}
+
+test "an owner has the addresses and the buttons for just as long as they're a director"
+    with scenarios, test_tabs {
+  set_time_limit(2m)
+  play(() => {
+    gallery = covered_gallery()
+    gallery.director.send(Server.people.set_role(gallery.bo.id, :director))
+    gallery.call()
+    tab = gallery.screen_of(gallery.bo.client)
+    expect tab.texts(css(".dues .owner-name > span:last-child"))
+      == ["Bo (you) bo@example.com", "Di di@example.com"]
+
+    gallery.pay_up()
+    gallery.close(:bought_out)
+    tab.visit("/artworks/{gallery.artwork_id}/offers/1")
+    expect rows(tab, ".debts") == [
+      "Ann ann@example.com | Proceeds | $100,000.00 | Mark as paid",
+      "Cy cy@example.com | Proceeds | $50,000.00 | Mark as paid",
+    ]
+
+    gallery.director.send(Server.people.set_role(gallery.bo.id, :collector))
+    tab.reload()
+    expect rows(tab, ".debts")
+      == ["Ann | Proceeds | $100,000.00 | Not yet", "Cy | Proceeds | $50,000.00 | Not yet"]
+    expect not tab.screen().contains("@")
   })
 }
 

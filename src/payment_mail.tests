@@ -117,6 +117,55 @@ test "a former owner is mailed their payout, with the title that they knew and t
   })
 }
 
+test "a disabled owner is mailed their payout, but not the sale" with scenarios {
+  play(() => {
+    gallery = gallery_in_sale()
+    since = from_now()
+    gallery.set_disabled(gallery.cy, true)
+    gallery.complete(:sold)
+    gallery.pay_out(2)
+    expect mailed(since) == [
+      "ann: Blue Harbor has been sold",
+      "bo: Blue Harbor has been sold",
+      "cy: The gallery has paid your proceeds for Blue Harbor",
+      "di: Blue Harbor has been sold",
+    ]
+  })
+}
+
+test "a defaulter is mailed each step to their refund, which links to the statement once there is one"
+    with scenarios {
+  play(() => {
+    gallery = covered_gallery()
+    since = from_now()
+    gallery.call()
+    gallery.receive(gallery.di.party(), 10_000)
+    gallery.void(0)
+    gallery.restore(0)
+    wait(10s)
+    gallery.reach_deadline()
+    gallery.declare_default()
+    gallery.complete(:sold)
+    for index in [3, 4] { gallery.pay_out(index) }
+    wait(10s)
+
+    mails = since.outgoing_calls("MAIL di@")
+    artwork: Text = "https://app.example/artworks/{gallery.artwork_id}"
+    expect mails.map(it => "{it.header("subject")} | {it.body.lines()[2]}") == [
+      "Your payment for Blue Harbor is due | {artwork}",
+      "Your payment for Blue Harbor has been received | {artwork}",
+      "A receipt of yours for Blue Harbor has been voided | {artwork}",
+      "A receipt of yours for Blue Harbor has been restored | {artwork}",
+      "There's been a default in the buyout of Blue Harbor | {artwork}",
+      "Blue Harbor has been sold | {artwork}/offers/1",
+      "The gallery has paid your proceeds for Blue Harbor | {artwork}/offers/1",
+      "The gallery has paid your refund for Blue Harbor | {artwork}/offers/1",
+    ]
+    expect mails[4].body.lines()[0]
+      == "Bo and Di didn't pay in full, and lost their pledge. No keeper is left, so the sale goes ahead."
+  })
+}
+
 test "a request to vote or pledge that was held up gives way to the call" with scenarios {
   play(() => {
     gallery = new_gallery()

@@ -86,6 +86,28 @@ test "the question before a restoration names the payer's other receipts of that
   })
 }
 
+test "that question names each of them, if there are several" with scenarios, test_tabs {
+  play(() => {
+    gallery = covered_gallery()
+    gallery.call()
+    gallery.receive(gallery.di.party(), 10_000)
+    gallery.void(0)
+    for _ in 0..2 {
+      move_clock(day)
+      gallery.receive(gallery.di.party(), 10_000)
+    }
+
+    gallery.receive(gallery.bo.party(), 10_000)
+    office = gallery.screen_of(gallery.director)
+    office.click("Restore $10,000 from di@example.com (Di)")
+    expect office.is_visible(
+      "It will count again, beside their $10,000 on Mar 2, 2027 and $10,000 on Mar 3, 2027. If that's the same money, it would count twice."
+    )
+    office.click("Restore it")
+    expect gallery.dues() == ["Bo 90000.00", "Di 20000.00"]
+  })
+}
+
 test "a restoration that's over the limit is refused on the page, with the figure"
     with scenarios, test_tabs {
   play(() => {

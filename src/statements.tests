@@ -194,3 +194,41 @@ test "the statement of a sale that fell through has both defaults, and only the 
     expect tab.is_visible("Fell through") and tab.is_visible("Enter an offer")
   })
 }
+
+test "a statement lists three calls, each with its receipts and its default, in order"
+    with scenarios, test_tabs {
+  set_time_limit(2m)
+  play(() => {
+    (gallery, allowing) = (gallery_with_offer(), day * 7 + 1h)
+    for seller in [gallery.ann, gallery.di] { gallery.vote(seller, :sell) }
+    for keeper in [gallery.bo, gallery.cy] { gallery.vote(keeper, :keep) }
+    gallery.pledge(gallery.bo, 30)
+    gallery.pledge(gallery.cy, 25)
+    gallery.call(allowing: allowing)
+    gallery.receive(gallery.bo.party(), 75_000)
+    gallery.reach_deadline()
+    gallery.declare_default()
+
+    gallery.pledge(gallery.bo, 55)
+    gallery.call(allowing: allowing)
+    expect gallery.dues() == ["Bo 62500.00"]
+    gallery.reach_deadline()
+    gallery.declare_default()
+
+    gallery.call(allowing: allowing)
+    gallery.receive(:buyer, 1_000)
+    gallery.reach_deadline()
+    office = record(gallery, "Declare a default")
+    expect history(office).map(it => Text(it.cut_text(", by ").0)) == [
+      "Payment called for",
+      "Received $75,000 from bo@example.com (Bo)",
+      "Cy defaulted",
+      "Payment called for",
+      "Bo defaulted",
+      "Payment called for",
+      "Received $1,000 from The Marlow Trust",
+      "The Marlow Trust defaulted",
+    ]
+    expect gallery.debts() == ["Bo refund 75000.00", "The Marlow Trust refund 1000.00"]
+  })
+}
