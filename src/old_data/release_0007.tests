@@ -6,39 +6,19 @@
 // - In "Red Barn", the call is due by March 29. Di's $10,000 was then recorded, voided and
 //   restored. None of that mail has gone, since the relay went down on March 15.
 import server/scenarios
-import server/scenarios { checkpoint, day, move_clock, set_peer, start, wait }
-import ./main { play_on }
-import ./notices { mailed }
-import ./old_data { gallery_of }
-import ./restorations { above }
+import server/scenarios { checkpoint, set_peer, start, wait }
+import ../notices { mailed }
+import ../helpers/releases { Release, gallery_of }
+import ../restorations { above }
 
-const snapshot: [u8] = embed "../test/old_data/0007/state.0"
-const journal: [u8] = embed "../test/old_data/0007/state.1"
-const journal_end: [u8] = embed "../test/old_data/0007/state.end"
-const repeats: [u8] = embed "../test/old_data/0007/state.repeats"
+const files = embed "../../test/old_data/0007/"
 
-// The relay is still down when the scene begins, on March 17.
-fn play_on_old_calls(scene: fn()) {
-  files: [(Str, [u8])] = [
-    ("data/state.0", snapshot),
-    ("data/state.1", journal),
-    ("data/state.end", journal_end),
-    ("data/state.repeats", repeats),
-  ]
-  play_on(files, autostart: false, () => {
-    set_peer("smtp", :down)
-    start([])
-
-    // Every scene uses the same idempotency keys, so the saved ones have to expire.
-    move_clock(day * 16)
-    wait(20m)
-    scene()
-  })
-}
+// The relay is still down when each scene begins, on March 17.
+const release = Release { files, days_later: 16, is_relay_down: true }
 
 test "an offer in which the same money counts twice keeps its receipts, and closes as before"
     with scenarios {
-  play_on_old_calls(() => {
+  release.play(() => {
     gallery = gallery_of("Blue Harbor")
     expect gallery.offer().payments.dues.map(it => "{it.name} {it.paid} of {it.charge}")
       == ["Bo 100000.00 of 100000.00", "Di 100000.00 of 50000.00"]
@@ -49,7 +29,7 @@ test "an offer in which the same money counts twice keeps its receipts, and clos
 }
 
 test "one of those two receipts can be voided, and then can't be restored" with scenarios {
-  play_on_old_calls(() => {
+  release.play(() => {
     (gallery, index) = (gallery_of("Blue Harbor"), each(1, 2))
     gallery.void(index)
     expect gallery.restore(index) fails e and e.message == above("$50,000")
@@ -57,7 +37,7 @@ test "one of those two receipts can be voided, and then can't be restored" with 
 }
 
 test "the receipt of a keeper whom an earlier release put in default is restored" with scenarios {
-  play_on_old_calls(() => {
+  release.play(() => {
     gallery = gallery_of("Two Pears")
     gallery.restore(1)
     gallery.pledge(gallery.bo, 60)
@@ -68,7 +48,7 @@ test "the receipt of a keeper whom an earlier release put in default is restored
 
 test "the mail that an earlier release had held up still goes, in order and ahead of any that's new"
     with scenarios {
-  play_on_old_calls(() => {
+  release.play(() => {
     gallery = gallery_of("Red Barn")
     gallery.void(0)
     if each(false, true) { start([]) }
@@ -88,7 +68,7 @@ test "the mail that an earlier release had held up still goes, in order and ahea
 
 test "a request that an earlier release had held up is dropped when its offer closes"
     with scenarios {
-  play_on_old_calls(() => {
+  release.play(() => {
     gallery = gallery_of("Red Barn")
     gallery.pay_up()
     gallery.close(:bought_out)

@@ -4,33 +4,17 @@
 // received on March 1, and voided on March 2.
 import test_tabs { css }
 import server/scenarios
-import server/scenarios { day, kill, move_clock, start, wait }
-import ./account { signed_in }
-import ./main { play_on }
-import ./old_data { gallery_of }
-import ./paying { history }
-import ./restoring { expect_too_late }
+import server/scenarios { kill, start }
+import ../account { signed_in }
+import ../helpers/releases { Release, gallery_of }
+import ../paying { history }
+import ../restoring { expect_too_late }
 
-const snapshot: [u8] = embed "../test/old_data/0006/state.0"
-const journal: [u8] = embed "../test/old_data/0006/state.1"
-const repeats: [u8] = embed "../test/old_data/0006/state.repeats"
-
-fn play_on_old_void(scene: fn()) {
-  files: [(Str, [u8])] = [
-    ("data/state.0", snapshot),
-    ("data/state.1", journal),
-    ("data/state.repeats", repeats),
-  ]
-  play_on(files, () => {
-    // Every scene uses the same idempotency keys, so the saved ones have to expire.
-    move_clock(day * 3)
-    wait(20m)
-    scene()
-  })
-}
+const files = embed "../../test/old_data/0006/"
+const release = Release { files, days_later: 3 }
 
 test "a receipt that an earlier release voided keeps its dates" with scenarios, test_tabs {
-  play_on_old_void(() => {
+  release.play(() => {
     gallery = gallery_of("Blue Harbor")
     tab = gallery.screen_of(gallery.ann.client)
     expect history(tab)[1..] == ["Received $10,000 from Di", "Void since Mar 2, 2027"]
@@ -41,7 +25,7 @@ test "a receipt that an earlier release voided keeps its dates" with scenarios, 
 
 test "of two directors who each restore that receipt, one is refused" with scenarios, test_tabs {
   set_time_limit(2m)
-  play_on_old_void(() => {
+  release.play(() => {
     gallery = gallery_of("Blue Harbor")
     tabs = [gallery.director, signed_in("eve")].map(it => gallery.screen_of(it))
     for tab in tabs { tab.click("Restore $10,000 from di@example.com (Di)") }

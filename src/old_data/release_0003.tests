@@ -1,62 +1,24 @@
-// The server on the data in test/old_data/. The release of saved/0003 wrote that in a scene, and
-// this one couldn't, so don't make it again. Each artwork began with the usual four owners.
+// The server on the data in test/old_data/0003/. The release of saved/0003 wrote that in a scene,
+// and this one couldn't, so don't make it again. Each artwork began with the usual four owners.
 // - "Blue Harbor" has been sold.
 // - "Two Pears" had an offer withdrawn with 85 shares for selling, and Bo then gave Cy 5 shares. In
 //   its second offer, Ann and Cy are selling 65 and Bo has pledged for 10. Its title was "Two
 //   Paers" until that buyout had begun.
 // - "Red Barn" is in its vote, where only Ann has voted, to sell. That offer's mail hasn't gone.
 // - Di was then disabled.
-import server/scenarios { Checkpoint, TestClient }
-import server/scenarios { checkpoint, day, kill, move_clock, start, wait }
-import ./account { signed_in }
-import ./collection
-import ./gallery { Collector, Gallery, blue_harbor }
-import ./main { play_on }
-import ./model/artwork { Label }
-import ./people { id_of }
-import ./statements { Statement }
+import server/scenarios
+import server/scenarios { Checkpoint, day, kill, move_clock, start }
+import ../gallery { blue_harbor }
+import ../helpers/releases { Release, gallery_of, returning, statement_for_ann }
+import ../model/artwork { Label }
+import ../people
 
-const snapshot: [u8] = embed "../test/old_data/state.0"
-const journal: [u8] = embed "../test/old_data/state.1"
-const journal_end: [u8] = embed "../test/old_data/state.end"
-const repeats: [u8] = embed "../test/old_data/state.repeats"
-
-fn play_on_old_data(scene: fn()) {
-  files: [(Str, [u8])] = [
-    ("data/state.0", snapshot),
-    ("data/state.1", journal),
-    ("data/state.end", journal_end),
-    ("data/state.repeats", repeats),
-  ]
-
-  play_on(files, () => {
-    // Every scene uses the same idempotency keys, so the saved ones have to expire.
-    move_clock(day * 2)
-    wait(20m)
-    scene()
-  })
-}
-
-fn returning(director: TestClient, name: Str) -> Collector {
-  Collector { client: signed_in(name), id: id_of(director, name) }
-}
-
-pub fn gallery_of(title: Str) -> Gallery {
-  director = signed_in("director")
-  (ann, bo, cy) = (returning(director, "ann"), returning(director, "bo"), returning(director, "cy"))
-  di = Collector { client: scenarios.anonymous(), id: id_of(director, "di") }
-  cards = director.send(Server.collection.cards())
-  card = cards.first_where(it => it.label.title == title) else panic("it isn't there")
-  Gallery { director, ann, bo, cy, di, artwork_id: card.id }
-}
-
-pub fn statement_for_ann(gallery: Gallery, number: Int) -> Statement {
-  gallery.ann.client.send(Server.statements.one(gallery.artwork_id, number))
-}
+const files = embed "../../test/old_data/0003/"
+const release = Release { files, days_later: 2 }
 
 test "an offer that was withdrawn against a majority stands, and the next can be finished"
     with scenarios {
-  play_on_old_data(() => {
+  release.play(() => {
     gallery = gallery_of("Two Pears")
     withdrawn = statement_for_ann(gallery, 1)
     expect (withdrawn.offer.stage, withdrawn.offer.tally.selling) == (:decided(:withdrawn), 85)
@@ -72,7 +34,7 @@ test "an offer that was withdrawn against a majority stands, and the next can be
 
 test "a vote that has a disabled owner is mailed, and can be finished with or without them"
     with scenarios {
-  play_on_old_data(() => {
+  release.play(() => {
     expect Checkpoint {}.outgoing_calls("MAIL bo@").map(it => it.header("subject"))
       == ["There's an offer for Red Barn"]
 
@@ -91,7 +53,7 @@ test "a vote that has a disabled owner is mailed, and can be finished with or wi
 }
 
 test "a sale's statement keeps its artist after a correction, and after a restart" with scenarios {
-  play_on_old_data(() => {
+  release.play(() => {
     gallery = gallery_of("Blue Harbor")
     sale = statement_for_ann(gallery, 1)
     expect sale.label == blue_harbor
@@ -107,7 +69,7 @@ test "a sale's statement keeps its artist after a correction, and after a restar
 }
 
 test "each saved offer, open or closed, keeps the whole label that it last showed" with scenarios {
-  play_on_old_data(() => {
+  release.play(() => {
     gallery = gallery_of("Two Pears")
     shown = Label {
       title: "Two Pears",

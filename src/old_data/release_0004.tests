@@ -5,28 +5,11 @@
 // - In "Two Pears", Bo has pledged for 40 and Di for 20, and the buyout hasn't been recorded.
 // - "Red Barn" had the same pledges, and its buyout has been recorded.
 import server/scenarios
-import server/scenarios { day, move_clock, wait }
-import ./collection
-import ./main { play_on }
-import ./old_data { gallery_of, statement_for_ann }
+import ../collection
+import ../helpers/releases { Release, gallery_of, statement_for_ann }
 
-const snapshot: [u8] = embed "../test/old_data/0004/state.0"
-const journal: [u8] = embed "../test/old_data/0004/state.1"
-const repeats: [u8] = embed "../test/old_data/0004/state.repeats"
-
-fn play_on_untracked(scene: fn()) {
-  files: [(Str, [u8])] = [
-    ("data/state.0", snapshot),
-    ("data/state.1", journal),
-    ("data/state.repeats", repeats),
-  ]
-  play_on(files, () => {
-    // Every scene uses the same idempotency keys, so the saved ones have to expire.
-    move_clock(day * 2)
-    wait(20m)
-    scene()
-  })
-}
+const files = embed "../../test/old_data/0004/"
+const release = Release { files, days_later: 2 }
 
 fn figures(title: Str) -> List<Text> {
   statement_for_ann(gallery_of(title), 1).offer.lines.map(it => "{it.name} {it.proceeds} {it.cost}")
@@ -34,7 +17,7 @@ fn figures(title: Str) -> List<Text> {
 
 test "the offers that were closed before payments were tracked keep their amounts, and owe nothing"
     with scenarios {
-  play_on_untracked(() => {
+  release.play(() => {
     expect figures("Blue Harbor")
       == ["Ann 100000.00 0.00", "Bo 62500.00 0.00", "Cy 50000.00 0.00", "Di 37500.00 0.00"]
     expect figures("Red Barn")
@@ -51,7 +34,7 @@ test "the offers that were closed before payments were tracked keep their amount
 }
 
 test "a buyout that was covered before then has to be called for and paid" with scenarios {
-  play_on_untracked(() => {
+  release.play(() => {
     gallery = gallery_of("Two Pears")
     expect gallery.close(:bought_out) fails e and e.message.contains("called for and paid")
     gallery.complete(:bought_out)
