@@ -4,18 +4,20 @@ import server/request_search
 import server/scenarios { TestClient, anonymous, day, move_clock }
 import server/two_worlds
 import ./account { joined, signed_in }
-import ./gallery { Collector, Gallery, blue_harbor, collector, gallery_in_buyout, terms_for }
+import ./answers
+import ./artworks
+import ./helpers/gallery {
+  Collector, Gallery, blue_harbor, collector, gallery_in_buyout, terms_for,
+}
 import ./main { play }
 import ./model/artwork { Label, Title }
+import ./model/offer { Vote }
+import ./offers
 import ./payment_reports { Revision }
 import ./payments
 import ./people { invited }
 import ./pictures { dot, upload_of }
 import ./register
-import ./model/offer { Vote }
-import ./offers
-import ./answers
-import ./artworks
 
 // This fails if a collector can see or change what's another group's, or use what's only for a
 // director. It finds each export by itself.

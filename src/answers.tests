@@ -1,11 +1,11 @@
 // What happens between people while an offer is open. These call the server as the page would.
 import tasks
 import server/scenarios { anonymous, day, kill, move_clock, power_loss, start }
-import ./gallery { collector, gallery_in_buyout, gallery_with_offer, terms_for }
+import ./artworks
+import ./helpers/gallery { collector, gallery_in_buyout, gallery_with_offer, terms_for }
 import ./main { play }
 import ./model/offer { Stage }
 import ./offers
-import ./artworks
 
 test "two keepers who pledge at once never take more shares than there are" with scenarios {
   play(() => {

@@ -1,7 +1,7 @@
 import test_tabs { css }
 import server/scenarios
 import server/scenarios { TestClient }
-import ./gallery {
+import ./helpers/gallery {
   blue_harbor, collector, covered_gallery, overdue_gallery, gallery_in_buyout, gallery_with_offer,
   new_gallery,
 }

@@ -4,7 +4,7 @@ import server/scenarios
 import server/scenarios { day, minute, move_clock }
 import ./account { signed_in }
 import ./artworks
-import ./gallery {
+import ./helpers/gallery {
   Gallery, blue_harbor, gallery_in_sale, new_gallery, overdue_gallery, covered_gallery, terms_for,
 }
 import ./main { play }

@@ -4,8 +4,9 @@ import test_tabs { css }
 import server/scenarios
 import server/scenarios { anonymous, checkpoint, day, move_clock, wait }
 import ./account { mailed_code, signed_in }
+import ./answers
 import ./artworks
-import ./gallery {
+import ./helpers/gallery {
   blue_harbor, collector, gallery_in_buyout, gallery_with_offer, new_gallery, terms_for,
 }
 import ./main { play }
@@ -15,7 +16,6 @@ import ./offers
 import ./people
 import ./register
 import ./reset
-import ./answers
 
 fn refusal_over(titles: Str) -> Text {
   "They can't be disabled until the owners have decided on the offer for {titles}."

@@ -5,7 +5,7 @@ import server/scenarios {
   Checkpoint, anonymous, checkpoint, day, kill, move_clock, set_peer, start, wait,
 }
 import ./account { signed_in }
-import ./gallery { Collector, Gallery, new_gallery, terms_for }
+import ./helpers/gallery { Collector, Gallery, new_gallery, terms_for }
 import ./late_mail { let_pass }
 import ./main { play }
 import ./model/terms { Terms }

@@ -2,7 +2,7 @@
 import test_tabs { BrowserTab, css }
 import server/scenarios
 import server/scenarios { TestClient, wait }
-import ./gallery { Gallery, blue_harbor, gallery_with_offer, new_gallery, terms_for }
+import ./helpers/gallery { Gallery, blue_harbor, gallery_with_offer, new_gallery, terms_for }
 import ./main { play }
 import ./model/artwork { Label }
 import ./offers

@@ -6,7 +6,7 @@ import server/scenarios {
   stored_rows, wait,
 }
 import ./account { signed_in }
-import ./gallery { Gallery, covered_gallery, gallery_with_offer, new_gallery, terms_for }
+import ./helpers/gallery { Gallery, covered_gallery, gallery_with_offer, new_gallery, terms_for }
 import ./main { play }
 import ./model/payment { Amount, Party }
 import ./model/terms { Terms }

@@ -7,17 +7,17 @@ import server/scenarios { kill, move_clock, start }
 import ./account { signed_in }
 import ./answers { Answer }
 import ./artworks
-import ./gallery { Collector, Gallery, blue_harbor, collector, terms_for }
+import ./helpers/gallery { Collector, Gallery, blue_harbor, collector, terms_for }
 import ./main { play }
 import ./model/artwork { Caption, Label }
 import ./model/debts { Debt }
-import ./model/payment { Amount, Party, Receipt }
-import ./payment_reports { Revision }
-import ./payments
 import ./model/offer { Outcome, Stage, Vote }
+import ./model/payment { Amount, Party, Receipt }
 import ./model/shares { Pledge, Shares }
 import ./model/terms { Money, Terms }
 import ./offers
+import ./payment_reports { Revision }
+import ./payments
 import ./register
 import ./statements
 

@@ -3,7 +3,8 @@ import test_tabs { BrowserTab, css, in_row }
 import server/scenarios
 import ./account { signed_in }
 import ./artworks
-import ./gallery { Collector, Gallery, blue_harbor, collector, covered_gallery, rows, terms_for }
+import ./helpers/gallery { Collector, Gallery, blue_harbor, collector, covered_gallery, terms_for }
+import ./helpers/screens { rows }
 import ./main { play }
 import ./offers
 import ./people { invited_as }

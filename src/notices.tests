@@ -1,11 +1,11 @@
 import server/scenarios
 import server/scenarios { Checkpoint, checkpoint, day, kill, move_clock, set_peer, start, wait }
-import ./gallery { Gallery, gallery_with_offer, new_gallery, terms_for }
+import ./artworks
+import ./helpers/gallery { Gallery, gallery_with_offer, new_gallery, terms_for }
 import ./main { play }
 import ./model/terms { Terms }
 import ./offers
 import ./register
-import ./artworks
 
 // Waits for the mail to go, and returns each one's recipient and subject.
 pub fn mailed(since: Checkpoint) -> List<Text> {

@@ -1,7 +1,7 @@
 // Who is mailed at each step of a payment.
 import server/scenarios
 import server/scenarios { Checkpoint, checkpoint, set_peer, wait }
-import ./gallery {
+import ./helpers/gallery {
   blue_harbor, covered_gallery, gallery_in_sale, new_gallery, overdue_gallery, terms_for,
 }
 import ./main { play }

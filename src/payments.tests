@@ -2,7 +2,7 @@
 import tasks
 import server/scenarios
 import server/scenarios { anonymous, day, move_clock, power_loss, start }
-import ./gallery {
+import ./helpers/gallery {
   covered_gallery, gallery_in_buyout, gallery_in_sale, gallery_with_offer, terms_for,
 }
 import ./main { play }

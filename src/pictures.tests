@@ -2,7 +2,7 @@ import codec
 import test_tabs { css }
 import server/scenarios
 import server/scenarios { anonymous }
-import ./gallery { collector, new_gallery }
+import ./helpers/gallery { collector, new_gallery }
 import ./main { play }
 
 // A GIF of one pixel.

@@ -1,8 +1,9 @@
 import test_tabs { BrowserTab, css }
 import server/scenarios { kill, start }
-import ./gallery { blue_harbor, collector, gallery_with_offer, new_gallery, rows }
-import ./main { play }
 import ./collection
+import ./helpers/gallery { blue_harbor, collector, gallery_with_offer, new_gallery }
+import ./helpers/screens { rows }
+import ./main { play }
 
 test "an artwork is added once, even if it's sent again after the server is killed" with scenarios {
   play(() => {

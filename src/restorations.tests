@@ -2,19 +2,16 @@
 import tasks
 import server/scenarios
 import server/scenarios { checkpoint, power_loss, start, wait }
-import ./gallery { covered_gallery, gallery_in_sale, overdue_gallery }
+import ./helpers/gallery { covered_gallery, gallery_in_sale, overdue_gallery }
+import ./helpers/refusals { above }
 import ./main { play }
+import ./model/payment { Amount }
 import ./notices { mailed }
 import ./offers
 import ./payments
 import ./people { invited }
-import ./model/payment { Amount }
 
 const stale = "The payments have changed since you saw them. Check them, and try again."
-
-pub fn above(most: Str) -> Text {
-  "That would take their receipts above {most}, the most that a call in this offer has charged them."
-}
 
 test "a defaulter's receipt is restored and refunded, and their default stands" with scenarios {
   play(() => {

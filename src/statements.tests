@@ -2,14 +2,14 @@
 import test_tabs { BrowserTab, css }
 import server/scenarios
 import server/scenarios { day, move_clock }
-import ./gallery {
-  Collector, Gallery, overdue_gallery, gallery_in_buyout, gallery_with_offer, new_gallery, rows,
+import ./artworks
+import ./helpers/gallery {
+  Collector, Gallery, overdue_gallery, gallery_in_buyout, gallery_with_offer, new_gallery,
   terms_for,
 }
+import ./helpers/screens { history, rows }
 import ./main { play }
-import ./paying { history }
 import ./offers
-import ./artworks
 
 fn record(gallery: Gallery, command: Str) -> BrowserTab {
   tab = gallery.screen_of(gallery.director)

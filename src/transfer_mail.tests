@@ -3,7 +3,7 @@ import calls { Edit }
 import random
 import server/scenarios
 import server/scenarios { Checkpoint, checkpoint, day, set_peer, start, wait }
-import ./gallery { Collector, Gallery, collector, new_gallery, terms_for }
+import ./helpers/gallery { Collector, Gallery, collector, new_gallery, terms_for }
 import ./main { play }
 import ./model/artwork { Label, Title }
 import ./model/shares { Shares }

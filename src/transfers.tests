@@ -1,7 +1,8 @@
 // Shares that change hands outside an offer.
 import test_tabs { css }
 import server/scenarios
-import ./gallery { collector, gallery_with_offer, new_gallery, rows }
+import ./helpers/gallery { collector, gallery_with_offer, new_gallery }
+import ./helpers/screens { rows }
 import ./main { play }
 import ./people { id_of }
 import ./register

@@ -2,7 +2,7 @@
 import test_tabs { css }
 import server/scenarios
 import server/scenarios { wait }
-import ./gallery { gallery_with_offer, new_gallery, terms_for }
+import ./helpers/gallery { gallery_with_offer, new_gallery, terms_for }
 import ./main { play }
 import ./offers
 

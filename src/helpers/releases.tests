@@ -3,10 +3,10 @@
 import server/scenarios { TestClient, anonymous, day, move_clock, set_peer, start, wait }
 import ../account { signed_in }
 import ../collection
-import ../gallery { Collector, Gallery }
 import ../main { play_on }
 import ../people { id_of }
 import ../statements { Statement }
+import ./gallery { Collector, Gallery }
 
 // Every scene uses the same idempotency keys, so one has to begin enough `days_later` for the saved
 // keys to have expired. That's counted from March 1.

@@ -8,7 +8,7 @@
 // - Di was then disabled.
 import server/scenarios
 import server/scenarios { Checkpoint, day, kill, move_clock, start }
-import ../gallery { blue_harbor }
+import ../helpers/gallery { blue_harbor }
 import ../helpers/releases { Release, gallery_of, returning, statement_for_ann }
 import ../model/artwork { Label }
 import ../people

@@ -6,9 +6,9 @@ import test_tabs { css }
 import server/scenarios
 import server/scenarios { kill, start }
 import ../account { signed_in }
+import ../helpers/refusals { expect_too_late }
 import ../helpers/releases { Release, gallery_of }
-import ../paying { history }
-import ../restoring { expect_too_late }
+import ../helpers/screens { history }
 
 const files = embed "../../test/old_data/0006/"
 const release = Release { files, days_later: 3 }

@@ -3,7 +3,8 @@ import test_tabs { BrowserTab, css }
 import server/scenarios
 import server/scenarios { kill, start, wait }
 import ./account { signed_in }
-import ./gallery { Gallery, blue_harbor, collector, gallery_in_buyout, rows, segments, terms_for }
+import ./helpers/gallery { Gallery, blue_harbor, collector, gallery_in_buyout, terms_for }
+import ./helpers/screens { rows, segments }
 import ./main { play }
 import ./offers
 import ./register

@@ -3,7 +3,7 @@
 import test_tabs { css }
 import server/scenarios
 import ./account { join_as }
-import ./gallery { collector, new_gallery }
+import ./helpers/gallery { collector, new_gallery }
 import ./main { play }
 import ./people { id_of }
 

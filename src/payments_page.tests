@@ -2,15 +2,12 @@
 import test_tabs { BrowserTab, css, open_blank_tab }
 import server/scenarios
 import server/scenarios { kill, start, wait }
-import ./gallery { covered_gallery, gallery_in_sale, gallery_with_offer, overdue_gallery, rows }
+import ./helpers/gallery { covered_gallery, gallery_in_sale, gallery_with_offer, overdue_gallery }
+import ./helpers/screens { history, rows }
 import ./main { play }
 import ./people { invited }
 
-pub fn history(tab: BrowserTab) -> List<Text> {
-  tab.texts(css(".payment-history li > div:not(:has(*)), .payment-history li > div > *"))
-}
-
-pub fn begin_receipt(tab: BrowserTab, payer: Str, amount: Str) {
+fn begin_receipt(tab: BrowserTab, payer: Str, amount: Str) {
   tab.click("Add a receipt from {payer}")
   tab.type("Amount received", amount)
 }

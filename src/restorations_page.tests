@@ -1,28 +1,14 @@
 // Undoing a void, through the page.
-import test_tabs { BrowserTab, css }
+import test_tabs { css }
 import server/scenarios
 import server/scenarios { checkpoint, day, move_clock, wait }
-import ./gallery { covered_gallery, gallery_in_sale, overdue_gallery, rows }
+import ./helpers/gallery { covered_gallery, gallery_in_sale, overdue_gallery }
+import ./helpers/refusals { above, expect_too_late }
+import ./helpers/screens { history, rows }
 import ./main { play }
 import ./notices { mailed }
-import ./paying { history }
 import ./payments
 import ./people { invited }
-import ./restorations { above }
-
-// For a question whose button someone else's change has taken away. Once the page has heard of
-// that, it withdraws the question. Until then, the server refuses the answer.
-pub fn expect_too_late(tab: BrowserTab, accept: Str) {
-  has_heard = each(false, true)
-  if has_heard {
-    wait(10s)
-    expect tab.screen().contains("This page changed before you could answer")
-    expect not tab.is_visible(accept)
-  } else {
-    tab.click(accept)
-    expect tab.screen().contains("The payments have changed since you saw them.")
-  }
-}
 
 test "the director confirms a restoration, and the statement has each date"
     with scenarios, test_tabs {

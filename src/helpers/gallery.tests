@@ -1,24 +1,24 @@
 // The people and the artwork that most scenes start from.
 import calls { Edit, Seen }
-import test_tabs { BrowserTab, css }
+import test_tabs { BrowserTab }
 import time
 import server/scenarios { TestClient, day, move_clock }
-import ./account { signed_in }
-import ./model/artwork { Label, Title }
-import ./answers { Answer }
-import ./model/offer { Outcome, Vote }
-import ./model/terms { Price, Terms }
-import ./reports { Report }
-import ./model/shares { Pledge, Shares }
-import ./people { invited }
-import ./register { Allotment }
-import ./offers
-import ./model/payment { Amount, Party }
-import ./payment_reports { Revision }
-import ./payments
-import ./statements
-import ./artworks
-import ./artworks { Owner }
+import ../account { signed_in }
+import ../answers { Answer }
+import ../artworks
+import ../artworks { Owner }
+import ../model/artwork { Label, Title }
+import ../model/offer { Outcome, Vote }
+import ../model/payment { Amount, Party }
+import ../model/shares { Pledge, Shares }
+import ../model/terms { Price, Terms }
+import ../offers
+import ../payment_reports { Revision }
+import ../payments
+import ../people { invited }
+import ../register { Allotment }
+import ../reports { Report }
+import ../statements
 
 pub data Collector { client: TestClient, id: Text }
 
@@ -173,6 +173,10 @@ pub fn Gallery.holdings(self) -> List<Text> {
   @director.send(Server.artworks.one(@artwork_id)).owners.map(it => "{it.name} {it.shares}")
 }
 
+pub fn Gallery.screen_of(self, client: TestClient) -> BrowserTab {
+  client.open_tab("/artworks/{@artwork_id}")
+}
+
 // ## Payments
 
 pub fn Gallery.seen_payments(self) -> Seen<Revision> { Seen.of(@offer().payments.revision) }
@@ -236,30 +240,3 @@ pub fn Gallery.debts(self, number: Int = 1) -> List<Text> {
 
 // What each payer still owes on the call.
 pub fn Gallery.dues(self) -> List<Text> { @offer().payments.dues.map(it => "{it.name} {it.left}") }
-
-// ## Reading a screen
-
-// Each row of a table, with a bar between its cells, and without its avatar's initials.
-pub fn rows(tab: BrowserTab, table: Str) -> List<Text> {
-  width = tab.count(css("{table} thead th"))
-  names = tab.texts(css("{table} .owner-name > span:last-child"))
-  cells = tab.texts(css("{table} tbody :is(td, th)")).filter(it => not it.is_empty())
-  List.filled_by(
-    names.size,
-    i => "{names[i]} | {cells[i * width + 1..(i + 1) * width].join(" | ")}",
-  )
-}
-
-pub fn Gallery.screen_of(self, client: TestClient) -> BrowserTab {
-  client.open_tab("/artworks/{@artwork_id}")
-}
-
-// Each part of a bar, as its kind, its size and its name.
-pub fn segments(tab: BrowserTab, bar: Str) -> List<Text> {
-  List.filled_by(tab.count(css("{bar} .segment")), i => {
-    segment = css("{bar} .segment:nth-child({i + 1})")
-    kind = (tab.attribute(segment, "class") else "").replace("segment ", "")
-    size = (tab.attribute(segment, "style") else "").replace("flex-grow: ", "").replace(";", "")
-    "{kind} {size} {(tab.attribute(segment, "data-tip") else "").cut(':').0}"
-  })
-}

@@ -2,10 +2,11 @@
 import test_tabs { css }
 import server/scenarios
 import server/scenarios { day, move_clock, wait }
-import ./gallery { blue_harbor, gallery_with_offer, new_gallery, rows, segments, terms_for }
+import ./helpers/gallery { blue_harbor, gallery_with_offer, new_gallery, terms_for }
+import ./helpers/screens { rows, segments }
 import ./main { play }
-import ./people { id_of }
 import ./offers
+import ./people { id_of }
 import ./register
 
 test "the director enters an offer, after a deadline that has passed is refused"
