@@ -1,8 +1,9 @@
 // Scenes get their users from `joined`, `signed_in` and `join_by_form`, and from people.tests.
 import test_tabs { BrowserTab, open_tab }
 import server/scenarios {
-  Checkpoint, Reply, TestClient, anonymous, as_user, becomes_true, checkpoint, last_as_reply,
+  Checkpoint, Reply, TestClient, anonymous, as_user, becomes_true, checkpoint,
 }
+import ./helpers/inbox { mail_to }
 import ./main { play }
 import ./people { invited }
 
@@ -26,13 +27,10 @@ pub fn join_as(name: UserName, mailbox: Str) {
   anonymous().send(Server.account.join(name, email, "a-password", mailed_code(mailbox, since)))
 }
 
-// Returns the code in the newest mail to them, which starts with that or with a link that ends in
-// it.
+// Waits for a mail to them, and returns the code in the newest.
 pub fn mailed_code(name: Str, since: Checkpoint) -> Text {
-  to_them: Text = "MAIL {name.lower_ascii()}@example.com"
-  expect becomes_true(20s, () => not since.outgoing_calls(to_them).is_empty())
-  line = copy last_as_reply(since.outgoing_calls(to_them)).body.lines()[0]
-  Text(line.cut('#').1 else line)
+  expect becomes_true(20s, () => not mail_to(name, since).is_empty())
+  mail_to(name, since).last()?.code() else panic("one has come")
 }
 
 // The settings in `play` add a director, who is `signed_in("director")`.

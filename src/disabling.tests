@@ -1,6 +1,6 @@
 // A director can't keep an owner from an offer by disabling their account.
 import tasks
-import test_tabs { css }
+import test_tabs
 import server/scenarios
 import server/scenarios { anonymous, checkpoint, day, move_clock, wait }
 import ./account { mailed_code, signed_in }
@@ -9,6 +9,7 @@ import ./artworks
 import ./helpers/gallery {
   blue_harbor, collector, gallery_in_buyout, gallery_with_offer, new_gallery, terms_for,
 }
+import ./helpers/inbox { all_mail }
 import ./main { play }
 import ./model/artwork { Label }
 import ./model/offer { Vote }
@@ -85,12 +86,12 @@ test "no offer is entered while an owner is disabled" with scenarios {
     expect gallery.director.send(entering) fails e
       and e.message == "Every owner has to be able to vote. First enable di@example.com (Di)."
     wait(10s)
-    expect since.outgoing_calls("MAIL") == []
+    expect all_mail(since) == []
 
     gallery.set_disabled(gallery.di, false)
     gallery.director.send(entering)
     wait(10s)
-    expect since.outgoing_calls("MAIL").size == 4
+    expect all_mail(since).size == 4
   })
 }
 

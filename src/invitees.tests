@@ -6,21 +6,13 @@ import server/scenarios {
 }
 import ./account { signed_in }
 import ./helpers/gallery { Collector, Gallery, new_gallery, terms_for }
-import ./late_mail { let_pass }
+import ./helpers/inbox { invitations, let_pass, mail_to }
 import ./main { play }
 import ./model/terms { Terms }
 import ./offers
 import ./people { id_of }
 import ./reset
 import ./roles { Role }
-
-// Waits for the mail to go, and returns the code in each invitation to them.
-fn invitations(name: Str, since: Checkpoint) -> List<Text> {
-  wait(10s)
-  since.outgoing_calls("MAIL {name}@")
-    .filter(it => it.header("subject") == "You're invited")
-    .map(it => Text(it.body.lines()[0].cut('#').1 else panic("it has a link")))
-}
 
 fn only_invitation(since: Checkpoint) -> Text {
   codes = invitations("eve", since)
@@ -130,7 +122,7 @@ test "after an outage of four days, she gets the request to vote and one invitat
     let_pass(day * 4)
     set_peer("smtp", :ok)
     wait(1h, jumps: 10)
-    expect since.outgoing_calls("MAIL eve@").map(it => it.header("subject"))
+    expect mail_to("eve", since).map(it => it.subject)
       == ["There's an offer for Blue Harbor", "You're invited"]
     expect accepts(only_invitation(since))
   })

@@ -2,24 +2,17 @@
 import random
 import server/scenarios
 import server/scenarios {
-  Behavior, checkpoint, day, kill, move_clock, power_loss, set_peer, set_peer_behavior, start,
-  stored_rows, wait,
+  Behavior, checkpoint, day, kill, power_loss, set_peer, set_peer_behavior, start, stored_rows,
+  wait,
 }
 import ./account { signed_in }
 import ./helpers/gallery { Gallery, covered_gallery, gallery_with_offer, new_gallery, terms_for }
+import ./helpers/inbox { from_now, let_pass, mail_to, mailed }
 import ./main { play }
 import ./model/payment { Amount, Party }
 import ./model/terms { Terms }
-import ./notices { mailed }
 import ./offers
 import ./reports { Report }
-
-// The server goes on trying, at the start and at the end.
-pub fn let_pass(time: Duration) {
-  wait(1m)
-  move_clock(time)
-  wait(1m)
-}
 
 // 450 asks for another try, and 550 is for good. Everyone else's mail goes.
 fn refuse(name: Str, status: Int) {
@@ -90,8 +83,7 @@ test "a restoration that was held up is mailed before the void that followed it"
     gallery = covered_gallery()
     gallery.collect()
     gallery.void(1)
-    wait(10s)
-    since = checkpoint()
+    since = from_now()
     set_peer("smtp", :down)
     gallery.void(0)
     gallery.restore(1)
@@ -101,17 +93,16 @@ test "a restoration that was held up is mailed before the void that followed it"
     if status is some(refusal) { refuse("bo", refusal) }
     gallery.void(1)
     wait(20m)
-    expect since.outgoing_calls("MAIL di@").map(it => Text(it.body.cut('.').0))
+    expect mail_to("di", since).map(it => Text(it.body.cut('.').0))
       == ["That payment counts again", "That payment no longer counts"]
-    expect since.outgoing_calls("MAIL bo@").size == if status is none { 1 } else { 0 }
+    expect mail_to("bo", since).size == if status is none { 1 } else { 0 }
   })
 }
 
 test "a request to pay that was held up is mailed before the receipt" with scenarios {
   play(() => {
     gallery = covered_gallery()
-    wait(10s)
-    since = checkpoint()
+    since = from_now()
     set_peer("smtp", :down)
     gallery.call()
     wait(20m)
@@ -149,8 +140,7 @@ test "steps that are taken while a mail is being sent don't overtake it, and are
     with scenarios {
   play(() => {
     gallery = gallery_with_offer()
-    wait(10s)
-    since = checkpoint()
+    since = from_now()
     set_peer("smtp", :slow(5s))
     for seller in [gallery.ann, gallery.cy] { gallery.vote(seller, :sell) }
     for keeper in [gallery.bo, gallery.di] { gallery.vote(keeper, :keep) }
@@ -165,10 +155,7 @@ test "steps that are taken while a mail is being sent don't overtake it, and are
     wait(5m)
 
     // A mail that the server didn't see arrive is sent again, under the same id.
-    mails = Map.of(
-      since.outgoing_calls("MAIL di@"),
-      it => (it.header("message-id"), it.header("subject")),
-    )
+    mails = Map.of(mail_to("di", since), it => (it.id, it.subject))
     expect mails.values().filter(it => not it.starts_with("Your chance")) == [
       "Your payment for Blue Harbor is due",
       "Your payment for Blue Harbor has been received",
@@ -301,7 +288,7 @@ test "whatever the relay does, everyone gets what a plain post office sends, in 
       wait(20m, jumps: 10)
       office.send_what_it_can()
       for reader, name in names {
-        subjects = since.outgoing_calls("MAIL {name}@").map(it => it.header("subject"))
+        subjects = mail_to(name, since).map(it => it.subject)
         expected = office.sent.filter(it => it.who == reader).map(it => it.about)
         got = subjects.map(subject => expected.first_where(it => subject.contains(it)) else subject)
         expect got == expected

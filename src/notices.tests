@@ -1,19 +1,12 @@
 import server/scenarios
-import server/scenarios { Checkpoint, checkpoint, day, kill, move_clock, set_peer, start, wait }
+import server/scenarios { checkpoint, day, kill, move_clock, set_peer, start, wait }
 import ./artworks
 import ./helpers/gallery { Gallery, gallery_with_offer, new_gallery, terms_for }
+import ./helpers/inbox { from_now, mail_to, mailed }
 import ./main { play }
 import ./model/terms { Terms }
 import ./offers
 import ./register
-
-// Waits for the mail to go, and returns each one's recipient and subject.
-pub fn mailed(since: Checkpoint) -> List<Text> {
-  wait(10s)
-  ["ann", "bo", "cy", "di", "director"].flat_map(name => {
-    since.outgoing_calls("MAIL {name}@").map(it => "{name}: {it.header("subject")}")
-  })
-}
 
 test "the owners are mailed an offer's deadline and its outcome" with scenarios {
   play(() => {
@@ -22,7 +15,7 @@ test "the owners are mailed an offer's deadline and its outcome" with scenarios 
     gallery.director.send(Server.offers.enter(id, terms_for(250_000)))
     expect mailed(since)
       == ["ann", "bo", "cy", "di"].map(it => "{it}: There's an offer for Blue Harbor")
-    expect since.outgoing_calls("MAIL ann@")[0].body.lines()[..3] == [
+    expect mail_to("ann", since)[0].lines() == [
       "Please vote to sell or keep by 2027-03-08 at 12:00 UTC.",
       "",
       "https://app.example/artworks/{id}",
@@ -35,15 +28,14 @@ test "the owners are mailed an offer's deadline and its outcome" with scenarios 
     set_peer("smtp", :ok)
     expect mailed(closing)
       == ["ann", "bo", "cy"].map(it => "{it}: The offer for Blue Harbor has been withdrawn")
-    expect closing.outgoing_calls("MAIL bo@")[0].body.contains("/artworks/{id}/offers/1")
+    expect mail_to("bo", closing)[0].body.contains("/artworks/{id}/offers/1")
   })
 }
 
 test "the keepers are called when the last vote or the deadline starts a buyout" with scenarios {
   play(() => {
     gallery = gallery_with_offer()
-    wait(10s)
-    since = checkpoint()
+    since = from_now()
     gallery.vote(gallery.ann, :sell)
     gallery.vote(gallery.cy, :sell)
     gallery.vote(gallery.bo, :keep)
@@ -69,8 +61,7 @@ test "nobody is called to a buyout that a changed vote or a withdrawal has avert
     gallery.vote(gallery.cy, :sell)
     gallery.vote(gallery.cy, :keep)
     if each(true, false) { gallery.close(:withdrawn) }
-    wait(10s)
-    since = checkpoint()
+    since = from_now()
     move_clock(day * 8)
     expect mailed(since) == []
   })
@@ -102,7 +93,7 @@ test "mail that was held up doesn't give the deadline of an offer that's been wi
     since = checkpoint()
     set_peer("smtp", :ok)
     wait(20m)
-    expect since.outgoing_calls("MAIL di@").map(it => Text(it.body.lines()[0])).sorted() == [
+    expect mail_to("di", since).map(it => it.lines()[0]).sorted() == [
       "Please vote to sell or keep by 2027-03-03 at 12:00 UTC.",
       "Your statement says what that means for you.",
     ]
@@ -113,8 +104,7 @@ test "a server that was down for the whole buyout doesn't call the keepers to it
   play(() => {
     gallery = gallery_with_offer()
     for seller in [gallery.ann, gallery.cy] { gallery.vote(seller, :sell) }
-    wait(10s)
-    since = checkpoint()
+    since = from_now()
     kill()
     move_clock(day * 15)
     start([])
@@ -148,7 +138,7 @@ test "after an outage, an owner is mailed about just the stage that the offer ha
     since = checkpoint()
     set_peer("smtp", :ok)
     wait(20m)
-    sent = since.outgoing_calls("MAIL di@").map(it => it.body)
+    sent = mail_to("di", since).map(it => it.body)
     match gallery.director.send(Server.artworks.one(gallery.artwork_id)).offer?.stage {
       some(:voting) => expect sent is [only] and only.starts_with("Please vote")
       some(:buyout) => expect sent is [only] and only.starts_with("Most of the shares voted")

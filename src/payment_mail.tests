@@ -1,26 +1,13 @@
 // Who is mailed at each step of a payment.
 import server/scenarios
-import server/scenarios { Checkpoint, checkpoint, set_peer, wait }
+import server/scenarios { checkpoint, set_peer, wait }
 import ./helpers/gallery {
   blue_harbor, covered_gallery, gallery_in_sale, new_gallery, overdue_gallery, terms_for,
 }
+import ./helpers/inbox { from_now, mail_to, mailed, text_to }
 import ./main { play }
 import ./model/artwork { Label }
-import ./notices { mailed }
 import ./offers
-
-// Lets the mail so far go.
-fn from_now() -> Checkpoint {
-  wait(10s)
-  checkpoint()
-}
-
-// The first line of the one mail to them, which is all that it has apart from a link.
-fn text_to(name: Str, since: Checkpoint) -> Text {
-  [mail] = since.outgoing_calls("MAIL {name}@") else panic("there should be just one")
-  expect mail.body.lines().filter(it => not it.is_blank()).size == 2
-  Text(mail.body.lines()[0])
-}
 
 fn to_everyone(subject: Str) -> List<Text> {
   ["ann", "bo", "cy", "di"].map(it => "{it}: {subject}")
@@ -109,7 +96,7 @@ test "a former owner is mailed their payout, with the title that they knew and t
     since = from_now()
     gallery.pay_out(1)
     expect mailed(since) == ["cy: The gallery has paid your proceeds for Blue Harbor"]
-    expect since.outgoing_calls("MAIL cy@")[0].body.lines()[..3] == [
+    expect mail_to("cy", since)[0].lines() == [
       "Your statement has the amount.",
       "",
       "https://app.example/artworks/{gallery.artwork_id}/offers/1",
@@ -149,9 +136,9 @@ test "a defaulter is mailed each step to their refund, which links to the statem
     for index in [3, 4] { gallery.pay_out(index) }
     wait(10s)
 
-    mails = since.outgoing_calls("MAIL di@")
+    mails = mail_to("di", since)
     artwork: Text = "https://app.example/artworks/{gallery.artwork_id}"
-    expect mails.map(it => "{it.header("subject")} | {it.body.lines()[2]}") == [
+    expect mails.map(it => "{it.subject} | {it.lines()[2]}") == [
       "Your payment for Blue Harbor is due | {artwork}",
       "Your payment for Blue Harbor has been received | {artwork}",
       "A receipt of yours for Blue Harbor has been voided | {artwork}",
@@ -161,7 +148,7 @@ test "a defaulter is mailed each step to their refund, which links to the statem
       "The gallery has paid your proceeds for Blue Harbor | {artwork}/offers/1",
       "The gallery has paid your refund for Blue Harbor | {artwork}/offers/1",
     ]
-    expect mails[4].body.lines()[0]
+    expect mails[4].lines()[0]
       == "Bo and Di didn't pay in full, and lost their pledge. No keeper is left, so the sale goes ahead."
   })
 }

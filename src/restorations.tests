@@ -1,12 +1,12 @@
 // Undoing a void. These call the server as the page would.
 import tasks
 import server/scenarios
-import server/scenarios { checkpoint, power_loss, start, wait }
+import server/scenarios { power_loss, start }
 import ./helpers/gallery { covered_gallery, gallery_in_sale, overdue_gallery }
+import ./helpers/inbox { from_now, mailed }
 import ./helpers/refusals { above }
 import ./main { play }
 import ./model/payment { Amount }
-import ./notices { mailed }
 import ./offers
 import ./payments
 import ./people { invited }
@@ -85,8 +85,7 @@ test "a keeper's payment that was voided and entered again isn't restored as wel
     gallery.collect()
     gallery.void(1)
     gallery.receive(gallery.di.party(), 50_000)
-    wait(10s)
-    since = checkpoint()
+    since = from_now()
     expect gallery.restore(1) fails e and e.message == above("$50,000")
     expect mailed(since) == []
 

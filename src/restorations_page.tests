@@ -1,12 +1,12 @@
 // Undoing a void, through the page.
 import test_tabs { css }
 import server/scenarios
-import server/scenarios { checkpoint, day, move_clock, wait }
+import server/scenarios { day, move_clock, wait }
 import ./helpers/gallery { covered_gallery, gallery_in_sale, overdue_gallery }
+import ./helpers/inbox { from_now, mailed }
 import ./helpers/refusals { above, expect_too_late }
 import ./helpers/screens { history, rows }
 import ./main { play }
-import ./notices { mailed }
 import ./payments
 import ./people { invited }
 
@@ -115,8 +115,7 @@ test "a buyer's receipt is voided, restored and voided again, with each listed a
     gallery = gallery_in_sale()
     gallery.call()
     gallery.receive(:buyer, 50_000)
-    wait(10s)
-    since = checkpoint()
+    since = from_now()
     office = gallery.screen_of(gallery.director)
     for (command, left) in [("Void", "$250,000"), ("Restore", "$200,000"), ("Void", "$250,000")] {
       move_clock(day)

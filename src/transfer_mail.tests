@@ -1,22 +1,15 @@
 // The mail that tells a transfer's giver and receiver of it.
-import calls { Edit }
 import random
 import server/scenarios
-import server/scenarios { Checkpoint, checkpoint, day, set_peer, start, wait }
+import server/scenarios { checkpoint, day, set_peer, start, wait }
 import ./helpers/gallery { Collector, Gallery, collector, new_gallery, terms_for }
+import ./helpers/inbox { all_mail, mail_to }
 import ./main { play }
 import ./model/artwork { Label, Title }
 import ./model/shares { Shares }
 import ./offers
 import ./people { id_of }
 import ./register
-
-// The lines of each mail that they've been sent, with the subject first.
-fn mail_to(name: Str, since: Checkpoint) -> List<List<Text>> {
-  since.outgoing_calls("MAIL {name}@").map(it => {
-    [it.header("subject")] + it.body.trim().lines().map(line => Text(line))
-  })
-}
 
 test "a transfer is mailed to its giver and its receiver, even if they're disabled" with scenarios {
   play(() => {
@@ -31,10 +24,11 @@ test "a transfer is mailed to its giver and its receiver, even if they're disabl
     subject = "Shares in Blue Harbor have been transferred"
     moved = "40 shares in Blue Harbor went from Ann to Di on 2027-03-01 at 09:00 UTC."
     link: Text = "https://app.example/artworks/{gallery.artwork_id}"
-    expect mail_to("ann", since) == [[subject, moved, "After that transfer, you hold none."]]
-    expect mail_to("di", since)
+    expect mail_to("ann", since).map(it => [it.subject] + it.lines())
+      == [[subject, moved, "After that transfer, you hold none."]]
+    expect mail_to("di", since).map(it => [it.subject] + it.lines())
       == [[subject, moved, "After that transfer, you hold 55 shares.", "", link]]
-    expect since.outgoing_calls("MAIL").size == 2
+    expect all_mail(since).size == 2
     expect since.places_reached("ann@example.com") == [:mail("ann@example.com")]
     expect since.places_reached("di@example.com") == [:mail("di@example.com")]
   })
@@ -53,13 +47,14 @@ test "a transfer's mail that was held up still goes, after an offer has come and
     wait(20m)
 
     for (name, held) in [("bo", 20), ("cy", 25)] {
-      [told, closing] = mail_to(name, since).sorted() else panic("they get two mails")
-      expect told[1].starts_with("5 shares in Blue Harbor went from Bo to Cy")
-      expect told[2] == "After that transfer, you hold {held} shares."
-      expect closing[0] == "The offer for Blue Harbor has been withdrawn"
+      [told, closing] =
+        mail_to(name, since).sorted_by(it => it.subject) else panic("they get two mails")
+      expect told.lines()[0].starts_with("5 shares in Blue Harbor went from Bo to Cy")
+      expect told.lines()[1] == "After that transfer, you hold {held} shares."
+      expect closing.subject == "The offer for Blue Harbor has been withdrawn"
     }
 
-    expect since.outgoing_calls("MAIL").all(it => not it.contains("Please vote"))
+    expect all_mail(since).all(it => not it.body.contains("Please vote"))
   })
 }
 
@@ -81,9 +76,9 @@ test "a transfer's mail outlasts a week's outage, the artwork and a withdrawn in
     since = checkpoint()
     set_peer("smtp", :ok)
     wait(20m)
-    expect mail_to("eve", since).map(it => it[2]).sorted()
+    expect mail_to("eve", since).map(it => it.lines()[1]).sorted()
       == ["After that transfer, you hold 1 share.", "After that transfer, you hold none."]
-    expect since.outgoing_calls("MAIL").size == 4
+    expect all_mail(since).size == 4
   })
 }
 
@@ -136,8 +131,9 @@ test "everyone is told of just the transfers that changed their shares, as thing
     set_peer("smtp", :ok, optional: true)
     wait(20m)
     for who, name in names {
-      told = mail_to(name.lower_ascii(), since).filter(it => it[0].ends_with("transferred"))
-      expect told.map(it => (Text(it[1].cut_text(" on 2027").0), it[2], it.size > 3)).sorted()
+      told =
+        mail_to(name, since).filter(it => it.subject.ends_with("transferred")).map(it => it.lines())
+      expect told.map(it => (Text(it[0].cut_text(" on 2027").0), it[1], it.size > 2)).sorted()
         == expected[who].sorted()
     }
   })

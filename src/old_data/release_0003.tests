@@ -9,6 +9,7 @@
 import server/scenarios
 import server/scenarios { Checkpoint, day, kill, move_clock, start }
 import ../helpers/gallery { blue_harbor }
+import ../helpers/inbox { mail_to }
 import ../helpers/releases { Release, gallery_of, returning, statement_for_ann }
 import ../model/artwork { Label }
 import ../people
@@ -35,8 +36,7 @@ test "an offer that was withdrawn against a majority stands, and the next can be
 test "a vote that has a disabled owner is mailed, and can be finished with or without them"
     with scenarios {
   release.play(() => {
-    expect Checkpoint {}.outgoing_calls("MAIL bo@").map(it => it.header("subject"))
-      == ["There's an offer for Red Barn"]
+    expect mail_to("bo", Checkpoint {}).map(it => it.subject) == ["There's an offer for Red Barn"]
 
     gallery = gallery_of("Red Barn")
     for owner in [gallery.bo, gallery.cy] { gallery.vote(owner, :sell) }

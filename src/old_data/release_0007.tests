@@ -7,9 +7,9 @@
 //   restored. None of that mail has gone, since the relay went down on March 15.
 import server/scenarios
 import server/scenarios { checkpoint, set_peer, start, wait }
+import ../helpers/inbox { mailed }
 import ../helpers/refusals { above }
 import ../helpers/releases { Release, gallery_of }
-import ../notices { mailed }
 
 const files = embed "../../test/old_data/0007/"
 
