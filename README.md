@@ -76,7 +76,7 @@ Where the proofs stop:
 ## What's only tested
 - Keepers who pledge at the same moment, a pledge that races the end of its stage, a withdrawal that races the deciding vote, an offer that's entered or reopened as an owner is disabled, two directors who record the same receipt, restoration or payout, and a receipt, void or restoration that races a default or an outcome. The gate tries about eight orders of each, and `stet test --for 1m src/answers.tests src/disabling.tests src/payments.tests src/defaults.tests src/restorations.tests` tries many more.
 - Stale screens, lost replies and restarts. src/ledger.tests makes random moves on the server, and compares each with a plain ledger.
-- That an earlier release's data opens, that its offers can be finished, and that they keep the labels that they showed. Those that closed before payments were tracked owe nothing. A receipt that was voided then keeps its dates, and can be restored. An offer in which money already counts twice can still close, and mail that was held up still goes. The tests in src/old_data/ run the server on files that four of them wrote.
+- That an earlier release's data opens, that its offers can be finished, and that they keep the labels that they showed. Those that closed before payments were tracked owe nothing. A receipt that was voided then keeps its dates, and can be restored. An offer in which money already counts twice can still close, and mail that was held up still goes. The tests in src/old_data/ run the server on files that five of them wrote.
 - That strangers and former owners learn nothing from the other routes, and who may see a picture.
 - The order of the register, which a new offer copies, and that the page sends the person whom the director chose.
 - That every transfer is mailed, and what the mail says. src/transfer_mail.tests draws transfers among outages, restarts and offers.
