@@ -39,7 +39,7 @@ fn send_first(mailer: Mailer, site_url: Href, line: Line) -> Done? {
 fn send(mailer: Mailer, site_url: Href, id: Str, notice: Notice) -> Bool {
   if notice.deadline is some(deadline) and Clock.now() >= deadline { return false }
   recipient = database.members().get(notice.recipient_id) else return false
-  if recipient.disabled and not notice.is_about_payment { return false }
+  if recipient.disabled and not notice.goes_to_disabled { return false }
 
   link: Href = match notice.statement {
     some(number) => "{site_url}/artworks/{notice.artwork_id}/offers/{number}"

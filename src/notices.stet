@@ -5,17 +5,27 @@ import time
 import server/jobs
 import server/password_reset
 import server/saved_state { Tx }
+import server/store
 import ./account
 import ./model/artwork { Artwork, Transfer }
 import ./model/dues
-import ./model/offer { PaymentStep }
+import ./model/offer { Outcome, PaymentStep }
 import ./model/payment { Party }
 import ./outbox
 import ./state { BuyoutCall, State, database }
 
-// With `statement`, the mail links to that closed offer, and not to the artwork. One that asks for
-// an answer has a `deadline`, and isn't sent after that. Only one that `is_about_payment` goes to
-// someone who is disabled.
+// What a step of an offer has to tell people. With `statement`, the mail links to that closed
+// offer, and not to the artwork. A request has a `deadline`, and isn't sent after that. Mail about
+// money `goes_to_disabled` people too, since they can still be put in default.
+data Message {
+  subject: Text,
+  text: Text,
+  statement: Int? = none,
+  deadline: Moment? = none,
+  goes_to_disabled: Bool,
+}
+
+// One person's copy of a Message, which is saved until it has gone.
 pub data Notice {
   recipient_id: Text,
   artwork_id: Text,
@@ -23,34 +33,47 @@ pub data Notice {
   text: Text,
   statement: Int? = none,
   deadline: Moment? = none,
-  is_about_payment: Bool = false,
+  goes_to_disabled: Bool = false,
 }
 
-pub Notice is Json { is_saved = true }
+pub Notice is store.Row { goes_to_disabled as "is_about_payment" }
 
-fn ask(
-  edit db: State,
-  edit tx: Tx,
-  recipient_ids: [Text],
-  artwork_id: Str,
-  subject: Str,
-  request: Str,
-  deadline: Moment,
-  is_about_payment: Bool = false,
-) {
-  text: Text = "{request} by {in_utc(deadline)}."
+// Earlier releases saved it in a job.
+pub Notice is Json {
+  is_saved = true
+  goes_to_disabled as "is_about_payment"
+}
+
+fn notify(edit db: State, edit tx: Tx, artwork_id: Str, recipient_ids: [Text], message: Message) {
+  Message { subject, text, statement, deadline, goes_to_disabled } = message
   for recipient_id in recipient_ids {
-    notice = Notice { recipient_id, artwork_id, subject, text, deadline, is_about_payment }
+    notice = Notice {
+      recipient_id,
+      artwork_id,
+      subject,
+      text,
+      statement,
+      deadline,
+      goes_to_disabled,
+    }
+
     outbox.post(edit db, edit tx, notice)
   }
 }
 
+// ## Offers
+
 pub fn offer_entered(edit db: State, edit tx: Tx, artwork_id: Str, artwork: Artwork) {
   offer = artwork.offer else return
-  subject: Text = "There's an offer for {artwork.label.title}"
-  request = "Please vote to sell or keep"
-  ask(edit db, edit tx, offer.stakes.keys(), artwork_id, subject, request, offer.terms.voting_ends)
-  invite_afresh(edit tx, offer.stakes.keys())
+  owner_ids = offer.stakes.keys()
+  notify(edit db, edit tx, artwork_id, owner_ids, Message {
+    subject: "There's an offer for {artwork.label.title}",
+    text: "Please vote to sell or keep by {in_utc(offer.terms.voting_ends)}.",
+    deadline: offer.terms.voting_ends,
+    goes_to_disabled: false,
+  })
+
+  invite_afresh(edit tx, owner_ids)
 }
 
 // Mails a new link to those who haven't accepted their invitation, since theirs may be dead.
@@ -81,9 +104,13 @@ pub fn call_keepers(edit db: State, edit tx: Tx, artwork_id: Str) {
   db.buyout_calls.remove(artwork_id)
   if tx.now >= call.pledging_ends { return }  // The server was down for the whole buyout.
 
-  subject: Text = "Your chance to keep {call.title}"
-  request = "Most of the shares voted to sell. The sale is stopped only if the keepers pledge for all of those"
-  ask(edit db, edit tx, call.keeper_ids, artwork_id, subject, request, call.pledging_ends)
+  notify(edit db, edit tx, artwork_id, call.keeper_ids, Message {
+    subject: "Your chance to keep {call.title}",
+    text: "Most of the shares voted to sell. The sale is stopped only if the keepers pledge for all of those by {in_utc(call.pledging_ends)}.",
+    deadline: call.pledging_ends,
+    goes_to_disabled: false,
+  })
+
   invite_afresh(edit tx, call.keeper_ids)
 }
 
@@ -91,20 +118,21 @@ pub fn offer_closed(edit db: State, edit tx: Tx, artwork_id: Str, artwork: Artwo
   db.buyout_calls.remove(artwork_id)
   outbox.drop_requests(edit db, artwork_id)
   closed = artwork.closed_offers.last() else return
-  title = artwork.label.title
-  subject: Text = match closed.outcome {
+  notify(edit db, edit tx, artwork_id, closed.offer.stakes.keys(), Message {
+    subject: outcome_in_words(closed.outcome, artwork.label.title),
+    text: "Your statement says what that means for you.",
+    statement: artwork.closed_offers.size,
+    goes_to_disabled: closed.outcome == :fell_through,  // That one is also the news of a default.
+  })
+}
+
+fn outcome_in_words(outcome: Outcome, title: Str) -> Text {
+  match outcome {
     :sold => "{title} has been sold"
     :bought_out => "The keepers of {title} have bought out the sellers"
     :declined => "The offer for {title} has been declined"
     :withdrawn => "The offer for {title} has been withdrawn"
     :fell_through => "The sale of {title} has fallen through, since the buyer defaulted"
-  }
-
-  (text, statement) = ("Your statement says what that means for you.", artwork.closed_offers.size)
-  is_about_payment = closed.outcome == :fell_through
-  for recipient_id in closed.offer.stakes.keys() {
-    notice = Notice { recipient_id, artwork_id, subject, text, statement, is_about_payment }
-    outbox.post(edit db, edit tx, notice)
   }
 }
 
@@ -119,31 +147,39 @@ pub fn payment_recorded(
   step: PaymentStep,
 ) {
   offer = artwork.offer else return
-  title = artwork.label.title
+  if step is :call(_) { outbox.drop_requests(edit db, artwork_id) }
+  payer_ids = match step {
+    :call(_) => offer.stakes.keys().filter(id => dues.owed_by(offer, :owner(id)) > 0)
+    :receive(payer, _) => recipients_for(payer)
+    :void(index) | :restore(index) => recipients_for(offer.payments.receipts[index].payer)
+  }
+
+  notify(edit db, edit tx, artwork_id, payer_ids, payment_message(step, artwork.label.title))
+}
+
+fn payment_message(step: PaymentStep, title: Str) -> Message {
+  see_offer = "The offer shows anything that's left to pay."
   match step {
-    :call(deadline) => {
-      outbox.drop_requests(edit db, artwork_id)
-      ids = offer.stakes.keys().filter(id => dues.owed_by(offer, :owner(id)) > 0)
-      (subject, request) =
-        (Text("Your payment for {title} is due"), "Please pay the gallery for your pledge")
-      ask(edit db, edit tx, ids, artwork_id, subject, request, deadline, is_about_payment: true)
+    :call(deadline) => Message {
+      subject: "Your payment for {title} is due",
+      text: "Please pay the gallery for your pledge by {in_utc(deadline)}.",
+      deadline,
+      goes_to_disabled: true,
     }
-    :receive(payer, _) => {
-      text =
-        "The gallery has recorded a payment from you. The offer shows anything that's left to pay."
-      tell(edit db, edit tx, payer, artwork_id, "Your payment for {title} has been received", text)
+    :receive(_, _) => Message {
+      subject: "Your payment for {title} has been received",
+      text: "The gallery has recorded a payment from you. {see_offer}",
+      goes_to_disabled: true,
     }
-    :void(index) => {
-      text = "That payment no longer counts. The offer shows anything that's left to pay."
-      payer = offer.payments.receipts[index].payer
-      subject: Text = "A receipt of yours for {title} has been voided"
-      tell(edit db, edit tx, payer, artwork_id, subject, text)
+    :void(_) => Message {
+      subject: "A receipt of yours for {title} has been voided",
+      text: "That payment no longer counts. {see_offer}",
+      goes_to_disabled: true,
     }
-    :restore(index) => {
-      text = "That payment counts again. The offer shows anything that's left to pay."
-      payer = offer.payments.receipts[index].payer
-      subject: Text = "A receipt of yours for {title} has been restored"
-      tell(edit db, edit tx, payer, artwork_id, subject, text)
+    :restore(_) => Message {
+      subject: "A receipt of yours for {title} has been restored",
+      text: "That payment counts again. {see_offer}",
+      goes_to_disabled: true,
     }
   }
 }
@@ -160,13 +196,14 @@ pub fn default_declared(edit db: State, edit tx: Tx, artwork_id: Str, artwork: A
     "No keeper is left, so the sale goes ahead."
   }
 
-  subject: Text = "There's been a default in the buyout of {artwork.label.title}"
-  text: Text = "{names} didn't pay in full, and lost their pledge. {sequel}"
-  for id in offer.stakes.keys() {
-    tell(edit db, edit tx, :owner(id), artwork_id, subject, text)
-  }
+  owner_ids = offer.stakes.keys()
+  notify(edit db, edit tx, artwork_id, owner_ids, Message {
+    subject: "There's been a default in the buyout of {artwork.label.title}",
+    text: "{names} didn't pay in full, and lost their pledge. {sequel}",
+    goes_to_disabled: true,
+  })
 
-  if has_reopened { invite_afresh(edit tx, offer.stakes.keys()) }
+  if has_reopened { invite_afresh(edit tx, owner_ids) }
 }
 
 // Its reader may have left, so this has the offer's own label, and links to its statement.
@@ -180,30 +217,18 @@ pub fn paid_out(
 ) {
   closed = artwork.closed_offers[number - 1]
   debt = closed.debts[index]
-  subject: Text = "The gallery has paid your {debt.reason.name} for {closed.label.title}"
-  tell(
-    edit db,
-    edit tx,
-    debt.payee,
-    artwork_id,
-    subject,
-    "Your statement has the amount.",
+  notify(edit db, edit tx, artwork_id, recipients_for(debt.payee), Message {
+    subject: "The gallery has paid your {debt.reason.name} for {closed.label.title}",
+    text: "Your statement has the amount.",
     statement: number,
-  )
+    goes_to_disabled: true,
+  })
 }
 
-fn tell(
-  edit db: State,
-  edit tx: Tx,
-  party: Party,
-  artwork_id: Str,
-  subject: Str,
-  text: Str,
-  statement: Int? = none,
-) {
-  :owner(recipient_id) = party else return
-  notice = Notice { recipient_id, artwork_id, subject, text, statement, is_about_payment: true }
-  outbox.post(edit db, edit tx, notice)
+// The buyer has no account, and is never mailed.
+table recipients_for(party: Party) -> List<Text> {
+  :buyer     => []
+  :owner(id) => [id]
 }
 
 // ## Transfers
