@@ -81,7 +81,7 @@ Where the proofs stop:
 - The order of the register, which a new offer copies, and that the page sends the person whom the director chose.
 - That every transfer is mailed, and what the mail says. src/transfer_mail.tests draws transfers among outages, restarts and offers.
 - That mail about an offer and its payments goes to the right people, however late, and in order. src/late_mail.tests draws offers among outages, refusals and restarts, and compares the mail with a plain post office's.
-- That an owner who hasn't accepted gets a fresh invitation with each chance to vote or pledge. src/invitees.tests draws offers for one who never does.
+- That an owner who hasn't accepted gets a fresh invitation with each chance to vote or pledge. src/invitations.tests draws offers for one who never does.
 - The figure in a restoration's refusal, the other mail, signing in, invitations and roles, the first screen's lists of tasks and of what's owed, an artwork's history, and how the page draws any figure or date.
 
 test/largest.py takes 50 owners and a million shares through a buyout and its payments on the built server. That can't wait for a deadline, so src/model/debts.tests draws defaults among up to 50 owners.

@@ -4,11 +4,10 @@ import logging
 import smtp
 import server/jobs { Queue }
 import server/mail
-import server/members { ResetMails }
 import server/saved_state { Tx }
+import ./invitations
 import ./mail_settings
 import ./mail_settings { Mailer }
-import ./notices
 import ./notices { Notice, TransferNotice, TransferNotices }
 import ./outbox
 import ./outbox { Line, Lines }
@@ -59,16 +58,7 @@ fn send(mailer: Mailer, site_url: Href, id: Str, notice: Notice) -> Bool {
 
 fn finish(edit db: State, edit tx: Tx, line: Line, done: Done?) {
   outbox.move_on(edit db, edit tx, line, done?.id)
-  if done?.has_gone == true { replace_lost_invitation(edit tx, line.recipient_id) }
-}
-
-// Stet gives up on an invitation's mail after three days, so a notice can outlast the one that went
-// with it. Retrying is how to find that out, but that one's week would count from its first try.
-fn replace_lost_invitation(edit tx: Tx, id: Str) {
-  if tx.members.get(id)?.invited != true { return }
-  waiting = ResetMails {}.count_for(tx, id)
-  ResetMails {}.retry_now_for(edit tx, id)
-  if ResetMails {}.count_for(tx, id) > waiting { notices.invite_afresh(edit tx, [id]) }
+  if done?.has_gone == true { invitations.renew_if_lost(edit tx, line.recipient_id) }
 }
 
 // Runs until the server stops. No outage is long enough to lose one of these.

@@ -3,16 +3,16 @@
 import json { Json }
 import time
 import server/jobs
-import server/password_reset
 import server/saved_state { Tx }
 import server/store
 import ./account
+import ./invitations
 import ./model/artwork { Artwork, Transfer }
 import ./model/dues
 import ./model/offer { Outcome, PaymentStep }
 import ./model/payment { Party }
 import ./outbox
-import ./state { BuyoutCall, State, database }
+import ./state { BuyoutCall, State }
 
 // What a step of an offer has to tell people. With `statement`, the mail links to that closed
 // offer, and not to the artwork. A request has a `deadline`, and isn't sent after that. Mail about
@@ -73,14 +73,7 @@ pub fn offer_entered(edit db: State, edit tx: Tx, artwork_id: Str, artwork: Artw
     goes_to_disabled: false,
   })
 
-  invite_afresh(edit tx, owner_ids)
-}
-
-// Mails a new link to those who haven't accepted their invitation, since theirs may be dead.
-pub fn invite_afresh(edit tx: Tx, ids: [Text]) {
-  for id in ids {
-    if tx.members.get(id)?.invited == true { password_reset.queue_code(edit tx, id, database) }
-  }
+  invitations.renew(edit tx, owner_ids)
 }
 
 // Call this after each vote. If the votes stay as they are and start a buyout, the keepers are told
@@ -111,7 +104,7 @@ pub fn call_keepers(edit db: State, edit tx: Tx, artwork_id: Str) {
     goes_to_disabled: false,
   })
 
-  invite_afresh(edit tx, call.keeper_ids)
+  invitations.renew(edit tx, call.keeper_ids)
 }
 
 pub fn offer_closed(edit db: State, edit tx: Tx, artwork_id: Str, artwork: Artwork) {
@@ -203,7 +196,7 @@ pub fn default_declared(edit db: State, edit tx: Tx, artwork_id: Str, artwork: A
     goes_to_disabled: true,
   })
 
-  if has_reopened { invite_afresh(edit tx, owner_ids) }
+  if has_reopened { invitations.renew(edit tx, owner_ids) }
 }
 
 // Its reader may have left, so this has the offer's own label, and links to its statement.

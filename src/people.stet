@@ -12,8 +12,8 @@ import ./access
 import ./account
 import ./account { UserName }
 import ./account_mail
+import ./invitations
 import ./model/rules
-import ./notices
 import ./roles
 import ./roles { Role }
 import ./state { database, State }
@@ -98,7 +98,7 @@ export mutation set_disabled(
   } else {
     was_disabled = tx.members.get(id)?.disabled == true
     members.enable(edit tx, id, members.as_staff(staff), database)
-    if was_disabled { notices.invite_afresh(edit tx, [id]) }
+    if was_disabled { invitations.renew(edit tx, [id]) }
   }
 }
 
