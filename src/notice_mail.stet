@@ -16,11 +16,10 @@ import ./state { State, database }
 // Runs until the server stops. `account_mail.send_links` logs what's wrong with the settings.
 pub fn send_notices() {
   mailer = mail_settings.mailer() catch _ { return }
-  site_url = mail_settings.site_url() catch _ { return }
   Lines {}.run(
     database,
     :one_peer,
-    job => send_first(mailer, site_url, job.value),
+    job => send_first(mailer, job.value),
     finish,
     options: jobs.Options { give_up: :not_ever },
   )
@@ -30,19 +29,19 @@ pub fn send_notices() {
 data Done { id: Text, has_gone: Bool }
 
 // If this fails, it's called again later.
-fn send_first(mailer: Mailer, site_url: Href, line: Line) -> Done? {
+fn send_first(mailer: Mailer, line: Line) -> Done? {
   (id, notice) = try outbox.first(database.state(), line)
-  Done { id, has_gone: send(mailer, site_url, id, notice) }
+  Done { id, has_gone: send(mailer, id, notice) }
 }
 
-fn send(mailer: Mailer, site_url: Href, id: Str, notice: Notice) -> Bool {
+fn send(mailer: Mailer, id: Str, notice: Notice) -> Bool {
   if notice.deadline is some(deadline) and Clock.now() >= deadline { return false }
   recipient = database.members().get(notice.recipient_id) else return false
   if recipient.disabled and not notice.goes_to_disabled { return false }
 
   link: Href = match notice.statement {
-    some(number) => "{site_url}/artworks/{notice.artwork_id}/offers/{number}"
-    none => "{site_url}/artworks/{notice.artwork_id}"
+    some(number) => "{mailer.site_url}/artworks/{notice.artwork_id}/offers/{number}"
+    none => "{mailer.site_url}/artworks/{notice.artwork_id}"
   }
 
   text: Text = "{notice.text}\n\n{link}\n"
@@ -64,20 +63,19 @@ fn finish(edit db: State, edit tx: Tx, line: Line, done: Done?) {
 // Runs until the server stops. No outage is long enough to lose one of these.
 pub fn send_transfer_notices() {
   mailer = mail_settings.mailer() catch _ { return }
-  site_url = mail_settings.site_url() catch _ { return }
   TransferNotices {}.run_calls(
     database,
     :one_peer,
-    job => send_transfer(mailer, site_url, job),
+    job => send_transfer(mailer, job),
     options: jobs.Options { give_up: :not_ever },
   )
 }
 
-fn send_transfer(mailer: Mailer, site_url: Href, job: jobs.Job<TransferNotice>) {
+fn send_transfer(mailer: Mailer, job: jobs.Job<TransferNotice>) {
   notice = job.value
   var text: Text = "{notice.text}\n"
   if notice.artwork_id is some(id) {
-    link: Href = "{site_url}/artworks/{id}"
+    link: Href = "{mailer.site_url}/artworks/{id}"
     text.add("\n{link}\n")
   }
 
@@ -94,12 +92,5 @@ fn deliver(
   address =
     smtp.Address.parse_international(email) else fail jobs.give_up(error.other("bad address"))
 
-  message = smtp.Mail {
-    sender: smtp.Mailbox { name: "", address: mailer.sender },
-    to: [smtp.Mailbox { name: "", address }],
-    subject,
-    text,
-  }
-
-  mail.try_send_smtp(mailer.relay, idempotency_key, message)
+  mail.try_send_smtp(mailer.relay, idempotency_key, mailer.compose(address, subject, text))
 }
