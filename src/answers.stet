@@ -87,7 +87,7 @@ fn make_move(user: User, edit db: State, tx: Tx, seen: Seen<Answer>, move: Move)
   var artwork = access.artwork(db, user, id)
   check_up_to_date(seen, artwork, user.id)
   artwork.answer(seen.value.offer_number, tx.user_id, move, tx.now)
-  if move is :vote(_) { notices.plan_buyout_call(edit db, id, artwork, tx.now) }
+  if move is :vote(_) { notices.plan_announcement(edit db, id, artwork, tx.now) }
   db.save_artwork(id, artwork)
 }
 

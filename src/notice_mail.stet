@@ -10,13 +10,13 @@ import ./mail_settings
 import ./mail_settings { Mailer }
 import ./notices { Notice, TransferNotice, TransferNotices }
 import ./outbox
-import ./outbox { Line, Lines }
+import ./outbox { Lane, Lanes }
 import ./state { State, database }
 
 // Runs until the server stops. `account_mail.send_links` logs what's wrong with the settings.
 pub fn send_notices() {
   mailer = mail_settings.mailer() catch _ { return }
-  Lines {}.run(
+  Lanes {}.run(
     database,
     :one_peer,
     job => send_first(mailer, job.value),
@@ -25,12 +25,12 @@ pub fn send_notices() {
   )
 }
 
-// The notice that a line's job dealt with. If it hasn't gone, it was dropped.
+// The notice that a lane's job dealt with. If it hasn't gone, it was dropped.
 data Done { id: Text, has_gone: Bool }
 
 // If this fails, it's called again later.
-fn send_first(mailer: Mailer, line: Line) -> Done? {
-  (id, notice) = try outbox.first(database.state(), line)
+fn send_first(mailer: Mailer, lane: Lane) -> Done? {
+  (id, notice) = try outbox.first(database.state(), lane)
   Done { id, has_gone: send(mailer, id, notice) }
 }
 
@@ -55,9 +55,9 @@ fn send(mailer: Mailer, id: Str, notice: Notice) -> Bool {
   true
 }
 
-fn finish(edit db: State, edit tx: Tx, line: Line, done: Done?) {
-  outbox.move_on(edit db, edit tx, line, done?.id)
-  if done?.has_gone == true { invitations.renew_if_lost(edit tx, line.recipient_id) }
+fn finish(edit db: State, edit tx: Tx, lane: Lane, done: Done?) {
+  outbox.move_on(edit db, edit tx, lane, done?.id)
+  if done?.has_gone == true { invitations.renew_if_lost(edit tx, lane.recipient_id) }
 }
 
 // Runs until the server stops. No outage is long enough to lose one of these.

@@ -12,7 +12,7 @@ import ./model/dues
 import ./model/offer { Outcome, PaymentStep }
 import ./model/payment { Party }
 import ./outbox
-import ./state { BuyoutCall, State }
+import ./state { BuyoutAnnouncement, State }
 
 // What a step of an offer has to tell people. With `statement`, the mail links to that closed
 // offer, and not to the artwork. A request has a `deadline`, and isn't sent after that. Mail about
@@ -78,13 +78,13 @@ pub fn offer_entered(edit db: State, edit tx: Tx, artwork_id: Str, artwork: Artw
 
 // Call this after each vote. If the votes stay as they are and start a buyout, the keepers are told
 // when voting ends, even if it's the deadline that ends it and nobody is there.
-pub fn plan_buyout_call(edit db: State, artwork_id: Str, artwork: Artwork, now: Moment) {
-  db.buyout_calls.remove(artwork_id)
+pub fn plan_announcement(edit db: State, artwork_id: Str, artwork: Artwork, now: Moment) {
+  db.announcements.remove(artwork_id)
   offer = artwork.offer else return
   at = if offer.stage(now) == :voting { offer.terms.voting_ends } else { now }
   if offer.stage(at) != :buyout { return }
 
-  db.buyout_calls.put(artwork_id, BuyoutCall {
+  db.announcements.put(artwork_id, BuyoutAnnouncement {
     at,
     title: artwork.label.title,
     pledging_ends: offer.terms.pledging_ends,
@@ -92,23 +92,23 @@ pub fn plan_buyout_call(edit db: State, artwork_id: Str, artwork: Artwork, now: 
   })
 }
 
-pub fn call_keepers(edit db: State, edit tx: Tx, artwork_id: Str) {
-  call = db.buyout_calls.get(artwork_id) else panic("a row that's due is there")
-  db.buyout_calls.remove(artwork_id)
-  if tx.now >= call.pledging_ends { return }  // The server was down for the whole buyout.
+pub fn announce_buyout(edit db: State, edit tx: Tx, artwork_id: Str) {
+  planned = db.announcements.get(artwork_id) else panic("a row that's due is there")
+  db.announcements.remove(artwork_id)
+  if tx.now >= planned.pledging_ends { return }  // The server was down for the whole buyout.
 
-  notify(edit db, edit tx, artwork_id, call.keeper_ids, Message {
-    subject: "Your chance to keep {call.title}",
-    text: "Most of the shares voted to sell. The sale is stopped only if the keepers pledge for all of those by {in_utc(call.pledging_ends)}.",
-    deadline: call.pledging_ends,
+  notify(edit db, edit tx, artwork_id, planned.keeper_ids, Message {
+    subject: "Your chance to keep {planned.title}",
+    text: "Most of the shares voted to sell. The sale is stopped only if the keepers pledge for all of those by {in_utc(planned.pledging_ends)}.",
+    deadline: planned.pledging_ends,
     goes_to_disabled: false,
   })
 
-  invitations.renew(edit tx, call.keeper_ids)
+  invitations.renew(edit tx, planned.keeper_ids)
 }
 
 pub fn offer_closed(edit db: State, edit tx: Tx, artwork_id: Str, artwork: Artwork) {
-  db.buyout_calls.remove(artwork_id)
+  db.announcements.remove(artwork_id)
   outbox.drop_requests(edit db, artwork_id)
   closed = artwork.closed_offers.last() else return
   notify(edit db, edit tx, artwork_id, closed.offer.stakes.keys(), Message {

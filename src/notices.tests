@@ -32,7 +32,7 @@ test "the owners are mailed an offer's deadline and its outcome" with scenarios 
   })
 }
 
-test "the keepers are called when the last vote or the deadline starts a buyout" with scenarios {
+test "the keepers are told when the last vote or the deadline starts a buyout" with scenarios {
   play(() => {
     gallery = gallery_with_offer()
     since = from_now()
@@ -54,7 +54,7 @@ test "the keepers are called when the last vote or the deadline starts a buyout"
   })
 }
 
-test "nobody is called to a buyout that a changed vote or a withdrawal has averted" with scenarios {
+test "nobody is told of a buyout that a changed vote or a withdrawal has averted" with scenarios {
   play(() => {
     gallery = gallery_with_offer()
     gallery.vote(gallery.ann, :sell)
@@ -100,7 +100,7 @@ test "mail that was held up doesn't give the deadline of an offer that's been wi
   })
 }
 
-test "a server that was down for the whole buyout doesn't call the keepers to it" with scenarios {
+test "a server that was down for the whole buyout doesn't announce it" with scenarios {
   play(() => {
     gallery = gallery_with_offer()
     for seller in [gallery.ann, gallery.cy] { gallery.vote(seller, :sell) }

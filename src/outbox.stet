@@ -1,4 +1,4 @@
-// The notices that haven't gone yet. Each person has a line of them for each artwork. A line that
+// The notices that haven't gone yet. Each person has a lane of them for each artwork. A lane that
 // isn't empty has one job, which sends its first notice, so that none can overtake another.
 import json { Json }
 import server/jobs
@@ -7,27 +7,27 @@ import server/saved_state { Tx }
 import ./notices { Notice }
 import ./state { State, database }
 
-pub data Line { artwork_id: Text, recipient_id: Text }
+pub data Lane { artwork_id: Text, recipient_id: Text }
 
-pub Line is Json { is_saved = true }
+pub Lane is Json { is_saved = true }
 
-// A line's job is queued under this name.
-fn Line.name(self) -> Text { "{@artwork_id} {@recipient_id}" }
+// A lane's job is queued under this name.
+fn Lane.name(self) -> Text { "{@artwork_id} {@recipient_id}" }
 
-pub data Lines {}
+pub data Lanes {}
 
-pub Lines is jobs.Queue {
-  name = "notice_lines"
-  Value = Line
+pub Lanes is jobs.Queue {
+  name = "notice_lines"  // Saved jobs are under this name, so it has to stay.
+  Value = Lane
 }
 
 pub fn post(edit db: State, edit tx: Tx, notice: Notice) {
-  line = Line { artwork_id: notice.artwork_id, recipient_id: notice.recipient_id }
-  db.outbox.insert((line.artwork_id, line.recipient_id, tx.new_id()), notice)
-  if Lines {}.count_for(tx, line.name()) == 0 {
-    Lines {}.add(edit tx, line.name(), line)
+  lane = Lane { artwork_id: notice.artwork_id, recipient_id: notice.recipient_id }
+  db.outbox.insert((lane.artwork_id, lane.recipient_id, tx.new_id()), notice)
+  if Lanes {}.count_for(tx, lane.name()) == 0 {
+    Lanes {}.add(edit tx, lane.name(), lane)
   } else {
-    Lines {}.retry_now_for(edit tx, line.name())  // The notice that failed may have been dropped.
+    Lanes {}.retry_now_for(edit tx, lane.name())  // The notice that failed may have been dropped.
   }
 }
 
@@ -39,18 +39,18 @@ pub fn drop_requests(edit db: State, artwork_id: Str) {
 }
 
 // The notice whose turn it is, and its id.
-pub fn first(db: State, line: Line) -> (Text, Notice)? {
-  for row in db.outbox.all().under((line.artwork_id, line.recipient_id)) {
+pub fn first(db: State, lane: Lane) -> (Text, Notice)? {
+  for row in db.outbox.all().under((lane.artwork_id, lane.recipient_id)) {
     return (row.key().2, row.value())
   }
 
   none
 }
 
-// Call this as a line's job ends, with the id of any notice that it has sent or dropped.
-pub fn move_on(edit db: State, edit tx: Tx, line: Line, done_id: Text?) {
-  if done_id is some(id) { db.outbox.remove((line.artwork_id, line.recipient_id, id)) }
-  if first(db, line) is not none { Lines {}.add(edit tx, line.name(), line) }
+// Call this as a lane's job ends, with the id of any notice that it has sent or dropped.
+pub fn move_on(edit db: State, edit tx: Tx, lane: Lane, done_id: Text?) {
+  if done_id is some(id) { db.outbox.remove((lane.artwork_id, lane.recipient_id, id)) }
+  if first(db, lane) is not none { Lanes {}.add(edit tx, lane.name(), lane) }
 }
 
 // ## What an earlier release left

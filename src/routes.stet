@@ -45,7 +45,7 @@ pub fn add(edit router: backend.Router) {
   router.background(() => notice_mail.send_notices())
   router.background(() => notice_mail.send_transfer_notices())
   router.background(() => {
-    jobs.when_due(database, db => db.buyout_calls.times(it => it.due), notices.call_keepers)
+    jobs.when_due(database, db => db.announcements.times(it => it.due), notices.announce_buyout)
   })
 }
 

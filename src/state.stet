@@ -18,8 +18,13 @@ pub type UserName = Text
 // `version` goes in the picture's address, so that a browser notices a new one.
 pub data Picture { file: SavedFile, version: Text }
 
-// Whom to mail when an offer's voting ends.
-pub data BuyoutCall { at: Moment, title: Text, pledging_ends: Moment, keeper_ids: List<Text> }
+// The mail that tells the keepers that a buyout has begun, which is due `at` the end of voting.
+pub data BuyoutAnnouncement {
+  at: Moment,
+  title: Text,
+  pledging_ends: Moment,
+  keeper_ids: List<Text>,
+}
 
 pub type State {
   // By user id. Show these to others, and not email addresses.
@@ -30,14 +35,14 @@ pub type State {
   pub pictures: store.Table<Text, Picture> = store.Table(),  // by artwork
 
   // By artwork. Only notices.stet reads these.
-  pub buyout_calls: store.Table<Text, BuyoutCall, store.InMemory, BuyoutCallIndexes> =
+  pub announcements: store.Table<Text, BuyoutAnnouncement, store.InMemory, AnnouncementIndexes> =
     store.Table(),
 
   // By artwork, reader and an id that sorts after earlier ones. Only outbox.stet uses this.
   pub outbox: store.Table<(Text, Text, Text), Notice> = store.Table(),
 }
 
-pub State is store.Tables
+pub State is store.Tables { announcements as "buyout_calls" }
 
 pub data ArtworkIndexes { people: store.Index<Text> }
 
@@ -54,10 +59,10 @@ pub ArtworkIndexes is store.Indexes<Text, Private<Artwork>> {
   }
 }
 
-pub data BuyoutCallIndexes { due: store.Due }
+pub data AnnouncementIndexes { due: store.Due }
 
-pub BuyoutCallIndexes is store.Indexes<Text, BuyoutCall> {
-  fn add_keys(edit self, _id: Text, call: BuyoutCall) { @due.add(call.at) }
+pub AnnouncementIndexes is store.Indexes<Text, BuyoutAnnouncement> {
+  fn add_keys(edit self, _id: Text, planned: BuyoutAnnouncement) { @due.add(planned.at) }
 }
 
 // What's saved under that id, whoever may see it. Only a claim can ask this.
@@ -92,7 +97,7 @@ pub State is saved_state.Stored {
   // This runs after every change, whichever mutation, job or sign-up made it. If a rule is broken,
   // nothing is saved.
   fn rules(before: State, after: State, edit tx: saved_state.Tx) {
-    State { names, artworks, pictures, buyout_calls: _, outbox: _ } = after
+    State { names, artworks, pictures, announcements: _, outbox: _ } = after
     is_director = tx.role >= Role.director.rank()
 
     only_own_name = names.all_changes(before.names, (member_id, _, _) => member_id == tx.user_id)
