@@ -10,12 +10,14 @@ import ./owners { OwnersTable }
 import ./picture { Enlargeable, PictureButton }
 import ./timeline { Timeline }
 import ./transfer_dialog { TransferDialog }
+import ./viewer { Viewer }
 import ./words
 
 view ArtworkScreen(id: Text) at "/artworks/{id}" in Shell {
   live artwork = await Server.artworks.one(id)
   live is_director = await Server.account.is_director()
   live addresses = await Server.artworks.addresses(id)
+  live viewer = Viewer { is_director: @is_director, addresses: @addresses }
 
   <title>{@artwork.label.title}</title>
   <div class="artwork">
@@ -26,7 +28,7 @@ view ArtworkScreen(id: Text) at "/artworks/{id}" in Shell {
     </aside>
     <div class="sections">
       if @artwork.offer is some(offer) {
-        <OpenOffer offer={offer} addresses={@addresses} is_director={@is_director}/>
+        <OpenOffer offer={offer} viewer={@viewer}/>
       } else {
         <Ownership artwork={@artwork} may_change={@is_director and not @artwork.is_sold}/>
       }

@@ -3,14 +3,14 @@ import ../../src/reports { Line, Report }
 import ./ballot { Ballot }
 import ./closing { CloseButton }
 import ./offer_panel { CoverCount, OfferHeading, Steps, VoteCount, has_buyout }
-import ./owners { Addresses }
 import ./payments_panel { PaymentsPanel }
 import ./pledge_form { PledgeCard }
 import ./stakes_table { StakesTable }
 import ./verdict { Verdict }
+import ./viewer { Viewer }
 import ./words
 
-pub view OpenOffer(offer: Report, addresses: Addresses, is_director: Bool) {
+pub view OpenOffer(offer: Report, viewer: Viewer) {
   live me = offer.lines.first_where(line => line.is_me)
   live has_payments = offer.payments.standing != :not_due or not offer.payments.calls.is_empty()
 
@@ -23,7 +23,7 @@ pub view OpenOffer(offer: Report, addresses: Addresses, is_director: Bool) {
           <p class="muted">
             "That isn't final, and can't be recorded, until it's been paid for in full."
           </p>
-        } else if is_director {
+        } else if viewer.is_director {
           <CloseButton offer={offer} outcome={outcome}/>
         } else {
           <p class="muted">"The director will now record this."</p>
@@ -31,16 +31,16 @@ pub view OpenOffer(offer: Report, addresses: Addresses, is_director: Bool) {
       </Verdict>
     }
     if @has_payments and offer.stage != :buyout {
-      <PaymentsPanel offer={offer} addresses={addresses} is_director={is_director}/>
+      <PaymentsPanel offer={offer} viewer={viewer}/>
     }
     if has_buyout(offer) { <CoverCount offer={offer}/> } else { <VoteCount offer={offer}/> }
     if @me is some(me) { <YourMove offer={offer} me={me}/> }
     if @has_payments and offer.stage == :buyout {
-      <PaymentsPanel offer={offer} addresses={addresses} is_director={is_director}/>
+      <PaymentsPanel offer={offer} viewer={viewer}/>
     }
     if has_buyout(offer) { <VoteCount offer={offer}/> }
     <StakesTable offer={offer}/>
-    if is_director and offer.stage == :voting {
+    if viewer.is_director and offer.stage == :voting {
       if offer.tally.selling < offer.tally.majority {
         <CloseButton offer={offer} outcome={:withdrawn}/>
       } else {
@@ -49,7 +49,7 @@ pub view OpenOffer(offer: Report, addresses: Addresses, is_director: Bool) {
         </p>
       }
     }
-    if is_director and offer.stage == :buyout {
+    if viewer.is_director and offer.stage == :buyout {
       <p class="muted">
         "You can call for payment once every share is covered, every keeper has passed, or the time is up."
       </p>

@@ -2,7 +2,6 @@
 import avatar { Avatar }
 import extra/data_table
 import ../../src/artworks { Owner }
-import ../../src/model/payment { Party }
 import ./words
 
 pub view OwnersTable(owners: List<Owner>) {
@@ -40,16 +39,4 @@ pub view OwnerName(name: Str, is_me: Bool, address: Text? = none) {
       if address is some(email) { <small class="address">{email}</small> }
     </span>
   </span>
-}
-
-// The owners' email addresses, by id. It's empty for anyone but a director.
-pub type Addresses = Map<Text, Text>
-
-pub fn address_of(addresses: Addresses, party: Party) -> Text? {
-  if party is :owner(id) { addresses.get(id) } else { none }
-}
-
-// The address comes first, so that no name can imitate it or push it out of sight.
-pub fn full_name(addresses: Addresses, party: Party, name: Str) -> Text {
-  if address_of(addresses, party) is some(email) { "{email} ({name})" } else { name }
 }

@@ -3,7 +3,7 @@ import locale
 import ../../src/model/payment { Call, Receipt }
 import ../../src/payment_reports { ReceiptLine }
 import ../../src/reports { Report }
-import ./owners { Addresses, full_name }
+import ./viewer { Viewer }
 import ./words
 
 type Step = called(Call) | received(index: Int, line: ReceiptLine) | defaulted(names: List<Text>)
@@ -27,10 +27,11 @@ fn entries(offer: Report) -> List<Entry> {
   found.sorted_by(entry => entry.at)
 }
 
+// A director can void or restore a receipt only while the offer `is_open`.
 pub view PaymentHistory(
   offer: Report,
-  addresses: Addresses,
-  may_correct: Bool = false,
+  viewer: Viewer,
+  is_open: Bool,
   on.void: Int,
   on.restore: Int,
 ) {
@@ -42,14 +43,14 @@ pub view PaymentHistory(
           :called(call) => <div>"Payment called for, by {words.deadline(call.deadline)}"</div>
           :defaulted(names) => <div>"{locale.list(names)} defaulted"</div>
           :received(index, line) => {
-            payer = full_name(addresses, line.receipt.payer, line.name)
+            payer = viewer.full_name(line.receipt.payer, line.name)
             received: Text = "{words.money(line.receipt.amount, offer.terms.currency)} from {payer}"
             <ReceiptStory receipt={line.receipt} received={received}/>
-            if may_correct and line.receipt.voided_at is none {
+            if is_open and viewer.is_director and line.receipt.voided_at is none {
               <button class="small" aria-label="Void {received}" on.click={await on.void(index)}>
                 "Void…"
               </button>
-            } else if may_correct {
+            } else if is_open and viewer.is_director {
               <button
                 class="small"
                 aria-label="Restore {received}"

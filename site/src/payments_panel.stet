@@ -12,11 +12,12 @@ import ../../src/payments
 import ../../src/reports { Report }
 import ./layout { Field }
 import ./offer_dialog { Deadline }
-import ./owners { Addresses, OwnerName, address_of, full_name }
+import ./owners { OwnerName }
 import ./payment_history { PaymentHistory }
+import ./viewer { Viewer }
 import ./words
 
-pub view PaymentsPanel(offer: Report, addresses: Addresses, is_director: Bool) {
+pub view PaymentsPanel(offer: Report, viewer: Viewer) {
   var is_calling = false
   var payer: Party? = none
   live decision = calls.deciding_on(offer.payments.revision)
@@ -24,7 +25,7 @@ pub view PaymentsPanel(offer: Report, addresses: Addresses, is_director: Bool) {
   fn void(index: Int) {
     detail = "It stays listed, but no longer counts. It can be restored until the offer closes."
     if await dialog.confirm(
-      "Void {receipt_in_words(offer, addresses, index)}?",
+      "Void {receipt_in_words(offer, viewer, index)}?",
       detail: detail,
       accept: "Void it",
     ) {
@@ -34,7 +35,7 @@ pub view PaymentsPanel(offer: Report, addresses: Addresses, is_director: Bool) {
 
   fn restore(index: Int) {
     if await dialog.confirm(
-      "Restore {receipt_in_words(offer, addresses, index)}?",
+      "Restore {receipt_in_words(offer, viewer, index)}?",
       detail: restoration_in_words(offer, index),
       accept: "Restore it",
     ) {
@@ -45,28 +46,23 @@ pub view PaymentsPanel(offer: Report, addresses: Addresses, is_director: Bool) {
   <section class="stack payments">
     <header class="row">
       <h3>"Payments"</h3>
-      if is_director and offer.payments.standing == :to_call {
+      if viewer.is_director and offer.payments.standing == :to_call {
         <button class="primary end" on.click={@is_calling = true}>"Call for payment"</button>
       }
-      if is_director and offer.payments.standing == :overdue {
-        <button class="danger end" on.click={declare_default(offer, addresses, @decision.seen)}>
+      if viewer.is_director and offer.payments.standing == :overdue {
+        <button class="danger end" on.click={declare_default(offer, viewer, @decision.seen)}>
           "Declare a default"
         </button>
       }
     </header>
     <p class="standing">{standing_in_words(offer)}</p>
     if offer.payments.call is not none {
-      <DuesTable
-        offer={offer}
-        addresses={addresses}
-        may_record={is_director}
-        on.choose={@payer = value}
-      />
+      <DuesTable offer={offer} viewer={viewer} on.choose={@payer = value}/>
     }
     <PaymentHistory
       offer={offer}
-      addresses={addresses}
-      may_correct={is_director}
+      viewer={viewer}
+      is_open={true}
       on.void={await void(value)}
       on.restore={await restore(value)}
     />
@@ -79,7 +75,7 @@ pub view PaymentsPanel(offer: Report, addresses: Addresses, is_director: Bool) {
     }
     if offer.payments.dues.first_where(it => it.payer == @payer) is some(due) {
       <ReceiptDialog
-        payer={full_name(addresses, due.payer, due.name)}
+        payer={viewer.full_name(due.payer, due.name)}
         left={words.money(due.left, offer.terms.currency)}
         on.receive={await Server.payments.receive(@decision.seen, due.payer, value)}
         on.close={@payer = none}
@@ -89,11 +85,11 @@ pub view PaymentsPanel(offer: Report, addresses: Addresses, is_director: Bool) {
 }
 
 // This isn't in the panel, since that goes as soon as a buyer's default closes the offer.
-action declare_default(offer: Report, addresses: Addresses, seen: Seen<Revision>) {
+action declare_default(offer: Report, viewer: Viewer, seen: Seen<Revision>) {
   skip if running
 
   unpaid = offer.payments.dues.filter(due => due.left > 0)
-  names = locale.list(unpaid.map(due => full_name(addresses, due.payer, due.name)))
+  names = locale.list(unpaid.map(due => viewer.full_name(due.payer, due.name)))
   is_sale = offer.stage == :decided(:sold)
   consequence = if is_sale {
     "The sale falls through, and everyone keeps their shares."
@@ -117,9 +113,9 @@ action declare_default(offer: Report, addresses: Addresses, seen: Seen<Revision>
   }
 }
 
-fn receipt_in_words(offer: Report, addresses: Addresses, index: Int) -> Text {
+fn receipt_in_words(offer: Report, viewer: Viewer, index: Int) -> Text {
   line = offer.payments.receipts[index]
-  payer = full_name(addresses, line.receipt.payer, line.name)
+  payer = viewer.full_name(line.receipt.payer, line.name)
   "the receipt of {words.money(line.receipt.amount, offer.terms.currency)} from {payer}"
 }
 
@@ -148,9 +144,9 @@ fn standing_in_words(offer: Report) -> Text {
   }
 }
 
-view DuesTable(offer: Report, addresses: Addresses, may_record: Bool, on.choose: Party) {
+view DuesTable(offer: Report, viewer: Viewer, on.choose: Party) {
   live currency = offer.terms.currency
-  live columns = dues_columns(may_record)
+  live columns = dues_columns(viewer)
   live table =
     data_table.table(offer.payments.dues, due => row_id(due.payer), @columns, is_paged: false)
 
@@ -160,7 +156,7 @@ view DuesTable(offer: Report, addresses: Addresses, may_record: Bool, on.choose:
         "name" => <OwnerName
           name={due.name}
           is_me={due.is_me}
-          address={address_of(addresses, due.payer)}
+          address={viewer.address_of(due.payer)}
         />
         "charge" => "{words.exact_money(due.charge, @currency)}"
         "paid" => "{words.exact_money(due.paid, @currency)}"
@@ -168,7 +164,7 @@ view DuesTable(offer: Report, addresses: Addresses, may_record: Bool, on.choose:
         else => if due.left > 0 {
           <button
             class="small"
-            aria-label="Add a receipt from {full_name(addresses, due.payer, due.name)}"
+            aria-label="Add a receipt from {viewer.full_name(due.payer, due.name)}"
             on.click={on.choose(due.payer)}
           >
             "Add a receipt"
@@ -179,7 +175,7 @@ view DuesTable(offer: Report, addresses: Addresses, may_record: Bool, on.choose:
   </data_table.Table>
 }
 
-fn dues_columns(may_record: Bool) -> List<Column> {
+fn dues_columns(viewer: Viewer) -> List<Column> {
   var columns: List<Column> = [
     data_table.column("name", "Payer"),
     data_table.column("charge", "Cost", numeric: true),
@@ -187,7 +183,7 @@ fn dues_columns(may_record: Bool) -> List<Column> {
     data_table.column("left", "Still owed", numeric: true),
   ]
 
-  if may_record {
+  if viewer.is_director {
     columns.push(data_table.actions_column("Receipts", width: 130))
   }
 

@@ -3,6 +3,7 @@ import editing { Draft }
 import text_search
 import widgets/combobox
 import ../../src/people { Person }
+import ./words
 
 pub view PersonPicker(label: Str, edit chosen: Draft<Text>, people: [Person]) {
   var search = ""
@@ -36,7 +37,6 @@ fn find_people(people: [Person], search: Str) -> Found {
   Found { options, mode: :suggest }
 }
 
-// The address comes first, so that no name can imitate it or push it out of sight.
-pub fn option_for(person: Person) -> combobox.Option {
-  combobox.Option { value: person.id, label: "{person.email} ({person.name})" }
+fn option_for(person: Person) -> combobox.Option {
+  combobox.Option { value: person.id, label: words.address_and_name(person.email, person.name) }
 }

@@ -7,11 +7,12 @@ import ../../src/model/debts { Reason }
 import ../../src/payment_reports { DebtLine }
 import ../../src/payments
 import ../../src/reports { Report }
-import ./owners { Addresses, OwnerName, address_of, full_name }
+import ./owners { OwnerName }
 import ./payment_history { PaymentHistory }
+import ./viewer { Viewer }
 import ./words
 
-pub view Settlement(offer: Report, debts: List<DebtLine>, addresses: Addresses, is_director: Bool) {
+pub view Settlement(offer: Report, debts: List<DebtLine>, viewer: Viewer) {
   live currency = offer.terms.currency
   live counted = offer.payments.receipts.filter(line => line.receipt.voided_at is none)
   live received = words.total(@counted.map(line => line.receipt.amount))
@@ -22,14 +23,14 @@ pub view Settlement(offer: Report, debts: List<DebtLine>, addresses: Addresses, 
 
   <div class="stack payments">
     <h3>"Payments"</h3>
-    <PaymentHistory offer={offer} addresses={addresses}/>
+    <PaymentHistory offer={offer} viewer={viewer} is_open={false}/>
     <dl class="stats">
       <div><dt>"Received"</dt><dd>{words.money(@received, @currency)}</dd></div>
       <div><dt>"Paid out"</dt><dd>{words.money(@paid_out, @currency)}</dd></div>
       <div><dt>"The gallery still owes"</dt><dd>{words.money(@still_owed, @currency)}</dd></div>
     </dl>
     if not debts.is_empty() {
-      <DebtsTable offer={offer} debts={debts} addresses={addresses} may_pay={is_director}/>
+      <DebtsTable offer={offer} debts={debts} viewer={viewer}/>
     }
   </div>
 }
@@ -41,12 +42,12 @@ const columns: List<Column> = [
   data_table.column("paid", "Paid out", sortable: false, has_data: false),
 ]
 
-view DebtsTable(offer: Report, debts: List<DebtLine>, addresses: Addresses, may_pay: Bool) {
+view DebtsTable(offer: Report, debts: List<DebtLine>, viewer: Viewer) {
   live table = data_table.table(debts, line => "{line.index}", columns, is_paged: false)
 
   fn pay_out(line: DebtLine) {
     amount = words.money(line.debt.amount, offer.terms.currency)
-    question: Text = "Mark {amount} as paid to {full_name(addresses, line.debt.payee, line.name)}?"
+    question: Text = "Mark {amount} as paid to {viewer.full_name(line.debt.payee, line.name)}?"
     detail: Text = "That's the whole of their {line.debt.reason.name}. This can't be undone."
     if await dialog.confirm(question, detail: detail, accept: "Confirm") {
       await Server.payments.pay_out(offer.artwork_id, offer.number, line.index)
@@ -59,15 +60,15 @@ view DebtsTable(offer: Report, debts: List<DebtLine>, addresses: Addresses, may_
         "name" => <OwnerName
           name={line.name}
           is_me={line.is_me}
-          address={address_of(addresses, line.debt.payee)}
+          address={viewer.address_of(line.debt.payee)}
         />
         "reason" => "{reason_in_words(line.debt.reason)}"
         "amount" => "{words.exact_money(line.debt.amount, offer.terms.currency)}"
         else => match line.debt.paid_at {
           some(at) => "{locale.moment_date(at)}"
-          none if may_pay => <button
+          none if viewer.is_director => <button
             class="small"
-            aria-label="Mark {full_name(addresses, line.debt.payee, line.name)}'s {line.debt.reason.name} as paid"
+            aria-label="Mark {viewer.full_name(line.debt.payee, line.name)}'s {line.debt.reason.name} as paid"
             on.click={await pay_out(line)}
           >
             "Mark as paid"

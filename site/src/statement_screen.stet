@@ -8,12 +8,14 @@ import ./offer_panel { CoverCount, OfferHeading, VoteCount, has_buyout }
 import ./settlement { Settlement }
 import ./stakes_table { StakesTable }
 import ./verdict { Verdict }
+import ./viewer { Viewer }
 import ./words
 
 view StatementScreen(id: Text, number: Int) at "/artworks/{id}/offers/{number}" in Shell {
   live statement = await Server.statements.one(id, number)
   live is_director = await Server.account.is_director()
   live addresses = await Server.artworks.addresses(id)
+  live viewer = Viewer { is_director: @is_director, addresses: @addresses }
   live offer = @statement.offer
 
   <title>"Statement for {@statement.label.title}"</title>
@@ -35,12 +37,7 @@ view StatementScreen(id: Text, number: Int) at "/artworks/{id}/offers/{number}" 
     if @offer.stage is :decided(outcome) { <Verdict offer={@offer} outcome={outcome}></Verdict> }
     <OfferHeading offer={@offer}/>
     if not @offer.payments.calls.is_empty() {
-      <Settlement
-        offer={@offer}
-        debts={@statement.debts}
-        addresses={@addresses}
-        is_director={@is_director}
-      />
+      <Settlement offer={@offer} debts={@statement.debts} viewer={@viewer}/>
     }
     <VoteCount offer={@offer}/>
     if has_buyout(@offer) { <CoverCount offer={@offer}/> }

@@ -7,7 +7,7 @@ import ../../src/artworks { Owner }
 import ../../src/people
 import ../../src/register
 import ./layout { Field }
-import ./person_picker { PersonPicker, option_for }
+import ./person_picker { PersonPicker }
 import ./words
 
 pub view TransferDialog(artwork_id: Text, owners: List<Owner>, on.close) {
@@ -35,7 +35,7 @@ pub view TransferDialog(artwork_id: Text, owners: List<Owner>, on.close) {
             for owner in owners {
               person = (@people else []).first_where(it => it.id == owner.id) else continue
               <option value={owner.id}>
-                "{option_for(person).label}, with {words.shares(owner.shares)}"
+                "{words.address_and_name(person.email, person.name)}, with {words.shares(owner.shares)}"
               </option>
             }
           </select>

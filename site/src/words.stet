@@ -1,4 +1,4 @@
-// How figures are written, so that every screen writes them the same way.
+// How figures and names are written, so that every screen writes them the same way.
 import locale
 import ../../src/model/artwork { Label }
 import ../../src/model/offer { Outcome }
@@ -16,6 +16,9 @@ pub fn percent(part: Int, whole: Int) -> Text {
 pub fn byline(label: Label) -> Text {
   if label.year.is_blank() { label.artist } else { "{label.artist}, {label.year}" }
 }
+
+// The address comes first, so that no name can imitate it or push it out of sight.
+pub fn address_and_name(email: Str, name: Str) -> Text { "{email} ({name})" }
 
 // Whole amounts have no cents.
 pub fn money(amount: Money, currency: Currency) -> Text {
