@@ -3,6 +3,7 @@ import locale
 import ../../src/model/payment { Call, Receipt }
 import ../../src/payment_reports { ReceiptLine }
 import ../../src/reports { Report }
+import ./receipts { amount_from_payer, counts }
 import ./viewer { Viewer }
 import ./words
 
@@ -43,21 +44,22 @@ pub view PaymentHistory(
           :called(call) => <div>"Payment called for, by {words.deadline(call.deadline)}"</div>
           :defaulted(names) => <div>"{locale.list(names)} defaulted"</div>
           :received(index, line) => {
-            payer = viewer.full_name(line.receipt.payer, line.name)
-            received: Text = "{words.money(line.receipt.amount, offer.terms.currency)} from {payer}"
+            received = amount_from_payer(offer, viewer, line)
             <ReceiptStory receipt={line.receipt} received={received}/>
-            if is_open and viewer.is_director and line.receipt.voided_at is none {
-              <button class="small" aria-label="Void {received}" on.click={await on.void(index)}>
-                "Void…"
-              </button>
-            } else if is_open and viewer.is_director {
-              <button
-                class="small"
-                aria-label="Restore {received}"
-                on.click={await on.restore(index)}
-              >
-                "Restore…"
-              </button>
+            if is_open and viewer.is_director {
+              if counts(line.receipt) {
+                <button class="small" aria-label="Void {received}" on.click={await on.void(index)}>
+                  "Void…"
+                </button>
+              } else {
+                <button
+                  class="small"
+                  aria-label="Restore {received}"
+                  on.click={await on.restore(index)}
+                >
+                  "Restore…"
+                </button>
+              }
             }
           }
         }
@@ -69,7 +71,7 @@ pub view PaymentHistory(
 // What was received, and below that each of its voids and restorations.
 view ReceiptStory(receipt: Receipt, received: Str) {
   <div>
-    if receipt.voided_at is none {
+    if counts(receipt) {
       <span>"Received {received}"</span>
     } else {
       <del>"Received {received}"</del>

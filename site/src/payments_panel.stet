@@ -14,6 +14,7 @@ import ./layout { Field }
 import ./offer_dialog { Deadline }
 import ./owners { OwnerName }
 import ./payment_history { PaymentHistory }
+import ./receipts { amount_from_payer, counts }
 import ./viewer { Viewer }
 import ./words
 
@@ -25,7 +26,7 @@ pub view PaymentsPanel(offer: Report, viewer: Viewer) {
   fn void(index: Int) {
     detail = "It stays listed, but no longer counts. It can be restored until the offer closes."
     if await dialog.confirm(
-      "Void {receipt_in_words(offer, viewer, index)}?",
+      "Void the receipt of {amount_from_payer(offer, viewer, offer.payments.receipts[index])}?",
       detail: detail,
       accept: "Void it",
     ) {
@@ -35,7 +36,7 @@ pub view PaymentsPanel(offer: Report, viewer: Viewer) {
 
   fn restore(index: Int) {
     if await dialog.confirm(
-      "Restore {receipt_in_words(offer, viewer, index)}?",
+      "Restore the receipt of {amount_from_payer(offer, viewer, offer.payments.receipts[index])}?",
       detail: restoration_in_words(offer, index),
       accept: "Restore it",
     ) {
@@ -113,18 +114,12 @@ action declare_default(offer: Report, viewer: Viewer, seen: Seen<Revision>) {
   }
 }
 
-fn receipt_in_words(offer: Report, viewer: Viewer, index: Int) -> Text {
-  line = offer.payments.receipts[index]
-  payer = viewer.full_name(line.receipt.payer, line.name)
-  "the receipt of {words.money(line.receipt.amount, offer.terms.currency)} from {payer}"
-}
-
 // A part payment can be entered twice within its payer's limit, so this names any that look alike.
 fn restoration_in_words(offer: Report, index: Int) -> Text {
   receipts = offer.payments.receipts.map(line => line.receipt)
   Receipt { payer, amount, .. } = receipts[index]
   alike = receipts
-    .filter(it => it.voided_at is none and it.payer == payer and it.amount == amount)
+    .filter(it => counts(it) and it.payer == payer and it.amount == amount)
     .map(it => "{words.money(amount, offer.terms.currency)} on {locale.moment_date(it.at)}")
   if alike.is_empty() {
     return "It will count again. If the same money has been entered since, that would count it twice."

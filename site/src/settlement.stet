@@ -9,12 +9,13 @@ import ../../src/payments
 import ../../src/reports { Report }
 import ./owners { OwnerName }
 import ./payment_history { PaymentHistory }
+import ./receipts { counts }
 import ./viewer { Viewer }
 import ./words
 
 pub view Settlement(offer: Report, debts: List<DebtLine>, viewer: Viewer) {
   live currency = offer.terms.currency
-  live counted = offer.payments.receipts.filter(line => line.receipt.voided_at is none)
+  live counted = offer.payments.receipts.filter(line => counts(line.receipt))
   live received = words.total(@counted.map(line => line.receipt.amount))
   live paid_out =
     words.total(debts.filter(it => it.debt.paid_at is not none).map(it => it.debt.amount))

@@ -1,6 +1,7 @@
 // What the owners decided, in words, and what that means for the reader.
 import ../../src/model/offer { Outcome }
 import ../../src/reports { Line, Report }
+import ./receipts { counts }
 import ./words
 
 pub view Verdict(offer: Report, outcome: Outcome, children: view()) {
@@ -41,5 +42,5 @@ fn effect_on(me: Line, offer: Report, outcome: Outcome) -> Text {
 
 fn gets_all_back(me: Line, offer: Report, outcome: Outcome) -> Bool {
   (outcome != :bought_out or me.pledged == 0)
-    and offer.payments.receipts.any(line => line.is_me and line.receipt.voided_at is none)
+    and offer.payments.receipts.any(line => line.is_me and counts(line.receipt))
 }
