@@ -2,13 +2,13 @@
 import locale
 import extra/data_table
 import extra/data_table { Column }
-import widgets/dialog
 import ../../src/model/debts { Reason }
 import ../../src/payment_reports { DebtLine }
 import ../../src/payments
 import ../../src/reports { Report }
 import ./owners { OwnerName }
 import ./payment_history { PaymentHistory }
+import ./payment_questions { confirm_payout }
 import ./receipts { counts }
 import ./viewer { Viewer }
 import ./words
@@ -47,12 +47,8 @@ view DebtsTable(offer: Report, debts: List<DebtLine>, viewer: Viewer) {
   live table = data_table.table(debts, line => "{line.index}", columns, is_paged: false)
 
   fn pay_out(line: DebtLine) {
-    amount = words.money(line.debt.amount, offer.terms.currency)
-    question: Text = "Mark {amount} as paid to {viewer.full_name(line.debt.payee, line.name)}?"
-    detail: Text = "That's the whole of their {line.debt.reason.name}. This can't be undone."
-    if await dialog.confirm(question, detail: detail, accept: "Confirm") {
-      await Server.payments.pay_out(offer.artwork_id, offer.number, line.index)
-    }
+    if not await confirm_payout(offer, viewer, line) { return }
+    await Server.payments.pay_out(offer.artwork_id, offer.number, line.index)
   }
 
   <data_table.Table table={@table} label="What the gallery owes" class="amounts debts">
