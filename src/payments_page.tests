@@ -147,6 +147,33 @@ test "the director confirms a keeper's default, and the other keeper covers thei
   })
 }
 
+// The parts of an open offer whose order depends on its stage.
+fn parts(tab: BrowserTab) -> List<Text> {
+  List.filled_by(tab.count(css(".offer > *")), i => i + 1).filter_map(place => {
+    [".payments", ":has(.cover-bar)", ":has(.vote-bar)", ".move:not(.verdict)"]
+      .find_where(kind => tab.count(css(".offer > {kind}:nth-child({place})")) > 0)
+      .map(kind => Text(["payments", "pledges", "votes", "your move"][kind]))
+  })
+}
+
+test "the payments come first, except in a buyout that has reopened" with scenarios, test_tabs {
+  set_time_limit(2m)
+  play(() => {
+    gallery = gallery_with_offer()
+    bo = gallery.bo.client
+    expect parts(gallery.screen_of(bo)) == ["votes", "your move"]
+    for seller in [gallery.ann, gallery.cy] { gallery.vote(seller, :sell) }
+    for keeper in [gallery.bo, gallery.di] { gallery.vote(keeper, :keep) }
+    expect parts(gallery.screen_of(bo)) == ["pledges", "your move", "votes"]
+    gallery.pledge(gallery.di, 60)
+    expect parts(gallery.screen_of(bo)) == ["payments", "pledges", "votes"]
+    gallery.call()
+    gallery.reach_deadline()
+    gallery.declare_default()
+    expect parts(gallery.screen_of(bo)) == ["pledges", "your move", "payments", "votes"]
+  })
+}
+
 test "a default isn't offered early, and is stopped if money came while it was being confirmed"
     with scenarios, test_tabs {
   play(() => {

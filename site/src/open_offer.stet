@@ -30,15 +30,18 @@ pub view OpenOffer(offer: Report, viewer: Viewer) {
         }
       </Verdict>
     }
+    // What the offer is waiting for comes first. That's usually the payments, if it has any. But
+    // once a default has reopened the buyout it's the pledges, and the payments go below those.
     if @has_payments and offer.stage != :buyout {
       <PaymentsPanel offer={offer} viewer={viewer}/>
     }
-    if has_buyout(offer) { <CoverCount offer={offer}/> } else { <VoteCount offer={offer}/> }
-    if @me is some(me) { <YourMove offer={offer} me={me}/> }
-    if @has_payments and offer.stage == :buyout {
-      <PaymentsPanel offer={offer} viewer={viewer}/>
+    if has_buyout(offer) { <CoverCount offer={offer}/> }
+    if offer.stage == :buyout {
+      if @me is some(me) { <YourPartInBuyout offer={offer} me={me}/> }
+      if @has_payments { <PaymentsPanel offer={offer} viewer={viewer}/> }
     }
-    if has_buyout(offer) { <VoteCount offer={offer}/> }
+    <VoteCount offer={offer}/>
+    if offer.stage == :voting and @me is some(me) { <Ballot offer={offer} me={me}/> }
     <StakesTable offer={offer}/>
     if viewer.is_director and offer.stage == :voting {
       if offer.tally.selling < offer.tally.majority {
@@ -57,17 +60,16 @@ pub view OpenOffer(offer: Report, viewer: Viewer) {
   </section>
 }
 
-view YourMove(offer: Report, me: Line) {
-  match offer.stage {
-    :voting => <Ballot offer={offer} me={me}/>
-    :buyout if me.has_defaulted => <div class="card stack move">
+view YourPartInBuyout(offer: Report, me: Line) {
+  if me.has_defaulted {
+    <div class="card stack move">
       <h3>"You defaulted on your pledge"</h3>
       <p>
         "You can't pledge again in this offer. Anything that you paid is refunded once it has closed."
       </p>
     </div>
-    :buyout if me.vote != :sell => <PledgeCard offer={offer} me={me}/>
-    :buyout => <div class="card stack move">
+  } else if me.vote == :sell {
+    <div class="card stack move">
       <h3>
         "You'll get {words.money(me.proceeds, offer.terms.currency)} for your {words.shares(me.shares)}"
       </h3>
@@ -75,6 +77,7 @@ view YourMove(offer: Report, me: Line) {
         "That's the same whether the buyer pays it or the keepers do. There's nothing more to do."
       </p>
     </div>
-    :decided(_) => {}
+  } else {
+    <PledgeCard offer={offer} me={me}/>
   }
 }
