@@ -100,6 +100,8 @@ pub State is saved_state.Stored {
     State { names, artworks, pictures, announcements: _, outbox: _ } = after
     is_director = tx.role >= Role.director.rank()
 
+    // `keeps_rule` checks a rule at each save, and its `proved require` has every mutation prove
+    // it too. These three are simple enough to prove just as they're written.
     only_own_name = names.all_changes(before.names, (member_id, _, _) => member_id == tx.user_id)
     kept_own_name =
       tx.keeps_rule("only a director can set someone else's name", only_own_name or is_director)
@@ -120,7 +122,9 @@ pub State is saved_state.Stored {
       tx.keeps_rule("an artwork is added or removed only with no offers", is_new_or_unused)
     proved require kept_offers
 
-    // No mutation breaks the rest either. The `if` leaves out the tests that do so on purpose.
+    // The rest use `guard_rule`, which only checks. All but `guard_lockouts` are proved together
+    // here, through what an artwork's methods claim, so that no mutation's proof has to go through
+    // them one by one. The `if` leaves out the tests that break a rule on purpose.
     if not tx.skips_proof {
       proved require every id: Text {
         match (before.artworks.row(id), artworks.row(id)) {
@@ -151,37 +155,43 @@ pub State is saved_state.Stored {
 
     tx.guard_rule("a new artwork has joint owners, and no past", is_fresh)
     guard_edits(before, after, edit tx)
+    guard_lockouts(before, after, edit tx)
   }
 }
 
+// These are the rules of `rules.all_hold`, in its order. Add a new one to both.
 fn guard_edits(before: State, after: State, edit tx: saved_state.Tx) {
   (user_id, at) = (copy tx.user_id, tx.now)
+
+  // Holdings
   tx.guard_rule(
     "the total number of shares never changes",
     all_edits(before, after, rules.keeps_total),
   )
   tx.guard_rule(
-    "the keepers never pledge for more shares than are on sale",
-    all_edits(before, after, (_, now) => rules.pledges_fit(now)),
+    "between offers, shares move only by a recorded transfer",
+    all_edits(before, after, rules.records_transfer),
   )
+
+  // Answers
   tx.guard_rule(
     "an offer is put to all the owners of an unsold artwork",
     all_edits(before, after, rules.opens_fairly),
-  )
-  tx.guard_rule(
-    "no offer is entered, or buyout reopened, while an owner is disabled",
-    all_edits(before, after, (was, now) => {
-      rules.newly_asked(was, now).all(id => tx.members.get(id)?.disabled != true)
-    }),
   )
   tx.guard_rule(
     "an offer allows a day to vote and another to pledge, and ends within a year",
     all_edits(before, after, (was, now) => rules.allows_time(was, now, at)),
   )
   tx.guard_rule(
+    "the keepers never pledge for more shares than are on sale",
+    all_edits(before, after, (_, now) => rules.pledges_fit(now)),
+  )
+  tx.guard_rule(
     "an open offer changes only by an owner's own answer, given in time",
     all_edits(before, after, (was, now) => rules.changes_own_answer(was, now, user_id, at)),
   )
+
+  // Payments
   tx.guard_rule(
     "payments change only by a call, a receipt, a void or a restoration that's in order",
     all_edits(before, after, (was, now) => rules.records_payment(was, now, at)),
@@ -194,25 +204,11 @@ fn guard_edits(before: State, after: State, edit tx: saved_state.Tx) {
     "a default is of just those keepers who haven't paid by their deadline",
     all_edits(before, after, (was, now) => rules.defaults_rightly(was, now, at)),
   )
+
+  // History
   tx.guard_rule(
     "the history of offers is never rewritten",
     all_edits(before, after, (was, now) => rules.keeps_history(was, now, at)),
-  )
-  tx.guard_rule(
-    "an outcome follows from the votes and pledges",
-    all_edits(before, after, (was, now) => rules.closes_rightly(was, now, at)),
-  )
-  tx.guard_rule(
-    "a sale or a buyout is recorded only once it's paid in full",
-    all_edits(before, after, rules.closes_paid),
-  )
-  tx.guard_rule(
-    "an offer closes owing just what it has received",
-    all_edits(before, after, rules.balances),
-  )
-  tx.guard_rule(
-    "between offers, shares move only by a recorded transfer",
-    all_edits(before, after, rules.records_transfer),
   )
   tx.guard_rule(
     "an artwork's history has the true times",
@@ -225,6 +221,31 @@ fn guard_edits(before: State, after: State, edit tx: saved_state.Tx) {
   tx.guard_rule(
     "an offer keeps the label that it was entered with",
     all_edits(before, after, rules.keeps_label),
+  )
+
+  // Outcomes
+  tx.guard_rule(
+    "an outcome follows from the votes and pledges",
+    all_edits(before, after, (was, now) => rules.closes_rightly(was, now, at)),
+  )
+  tx.guard_rule(
+    "a sale or a buyout is recorded only once it's paid in full",
+    all_edits(before, after, rules.closes_paid),
+  )
+  tx.guard_rule(
+    "an offer closes owing just what it has received",
+    all_edits(before, after, rules.balances),
+  )
+}
+
+// `rules.all_hold` can't have this one, since it sees no accounts. So `offers.enter` and
+// `payments.declare_default` each claim it.
+fn guard_lockouts(before: State, after: State, edit tx: saved_state.Tx) {
+  tx.guard_rule(
+    "no offer is entered, or buyout reopened, while an owner is disabled",
+    all_edits(before, after, (was, now) => {
+      rules.newly_asked(was, now).all(id => tx.members.get(id)?.disabled != true)
+    }),
   )
 }
 

@@ -54,7 +54,7 @@ pub fn most_charged(offer: Offer, payer: Party) -> Money {
 
 fn charge_that_stands(offer: Offer, payer: Party) -> Money {
   claim max(0, result.units)
-    == if offer.payments.call is none { 0 } else { max(0, rules.cents_charged(offer, payer)) }
+    == if offer.payments.call is none { 0 } else { max(0, rules.cents_charged_now(offer, payer)) }
 
   if offer.payments.call is none { return 0 }
   dues(offer).first_where(due => due.payer == payer)?.charge else 0
@@ -62,7 +62,7 @@ fn charge_that_stands(offer: Offer, payer: Party) -> Money {
 
 // If that call's costs weren't saved, this goes by the sellers' whole proceeds.
 fn ended_charge(offer: Offer, ended: Default, payer: Party) -> Money {
-  claim result.units == rules.cents_once_charged(offer, ended, payer)
+  claim result.units == rules.cents_charged_earlier(offer, ended, payer)
 
   :owner(id) = payer else return 0
   place = offer.stakes.keys().find(id) else return 0

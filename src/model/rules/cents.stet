@@ -13,19 +13,20 @@ pub fn cents_unpaid(offer: Offer, payer: Party) -> i128 {
 
   paid = cents_paid(offer, payer)
   prove 0 <= paid <= offer.payments.receipts.size * Int.max_value()
-  cents_charged(offer, payer) - paid
+  cents_charged_now(offer, payer) - paid
 }
 
 // ## Charged
 
 // Whether any of the offer's calls has charged this payer that much, or more.
 pub fn has_been_charged(offer: Offer, payer: Party, cents: i128) -> Bool {
-  (offer.payments.call is not none and cents <= cents_charged(offer, payer))
-    or offer.payments.defaults.any(ended => cents <= cents_once_charged(offer, ended, payer))
+  (offer.payments.call is not none and cents <= cents_charged_now(offer, payer))
+    or offer.payments.defaults.any(ended => cents <= cents_charged_earlier(offer, ended, payer))
 }
 
-// The costs come from payouts.stet, whose claims say what they are.
-pub fn cents_charged(offer: Offer, payer: Party) -> Int {
+// The buyer's price or a keeper's cost, as the pledges now stand, whether or not it's been called
+// for. The costs come from payouts.stet, whose claims say what they are.
+pub fn cents_charged_now(offer: Offer, payer: Party) -> Int {
   match (payer, is_covered(offer)) {
     (:buyer, false) => offer.terms.price.units
     (:owner(id), true) if cost_of(offer, id) is some(cost) => cost.units
@@ -33,8 +34,9 @@ pub fn cents_charged(offer: Offer, payer: Party) -> Int {
   }
 }
 
-// If the costs weren't saved, this goes by the sellers' whole proceeds.
-pub fn cents_once_charged(offer: Offer, ended: Default, payer: Party) -> i128 {
+// A keeper's cost on an earlier call, which that default ended. If the costs weren't saved, this
+// goes by the sellers' whole proceeds.
+pub fn cents_charged_earlier(offer: Offer, ended: Default, payer: Party) -> i128 {
   :owner(id) = payer else return 0
   place = offer.stakes.keys().find(id) else return 0
   costs = ended.costs else return payouts.owed_to_sellers(offer).units
@@ -50,10 +52,11 @@ fn cost_of(offer: Offer, owner_id: Str) -> Money? {
 // ## Paid
 
 pub fn cents_paid(offer: Offer, payer: Party) -> i128 {
-  offer.payments.receipts.sum(it => if it.payer == payer { cents_in(it) } else { 0 })
+  offer.payments.receipts.sum(it => if it.payer == payer { cents_unless_void(it) } else { 0 })
 }
 
-// No list of these can overflow its sum, so the rules can't panic.
-fn cents_in(receipt: Receipt) -> i128 {
+// What one receipt adds to its payer's total. No list of these can overflow its sum, so the rules
+// can't panic.
+fn cents_unless_void(receipt: Receipt) -> i128 {
   if receipt.voided_at is none { receipt.amount.units } else { 0 }
 }

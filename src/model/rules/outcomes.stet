@@ -47,7 +47,8 @@ pub fn closes_paid(was: Artwork, now: Artwork) -> Bool {
 // An offer closes owing just what it has received. `keeps_history` holds both sides after that.
 pub fn balances(was: Artwork, now: Artwork) -> Bool {
   closed = just_closed(was, now) else return true
-  closed.debts.sum(debt => i128(debt.amount.units)) == closed.offer.payments.receipts.sum(cents_in)
+  closed.debts.sum(debt => i128(debt.amount.units))
+      == closed.offer.payments.receipts.sum(cents_unless_void)
     and closed.debts.all(debt => debt.paid_at is none)
 }
 
