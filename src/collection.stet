@@ -1,11 +1,11 @@
 // What the first screen shows: every artwork that someone may see, and what's waiting for them.
 import server/backend { Now, User }
+import ../share/standing { Standing }
 import ./access
 import ./access { PastOffer }
 import ./model/artwork { Label }
 import ./model/debts { Debt }
 import ./model/dues
-import ./model/dues { Standing }
 import ./model/offer { Offer, Stage }
 import ./model/payment { Call }
 import ./model/payouts

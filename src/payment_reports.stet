@@ -1,8 +1,8 @@
 // An offer's payments as the page shows them. Like reports.stet, this is only given the names.
 import fields
+import ../share/standing { Standing }
 import ./model/debts { Debt }
 import ./model/dues
-import ./model/dues { Standing }
 import ./model/offer { Offer, Stage }
 import ./model/payment { Call, Party, Payments, Receipt }
 import ./model/terms { Money }

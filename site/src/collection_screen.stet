@@ -157,7 +157,7 @@ fn progress(offer: OfferSummary) -> Text {
   match offer.stage {
     :voting => "Voting on {words.money(offer.terms.price, offer.terms.currency)}"
     :buyout => "Buyout: {offer.uncovered.with_commas()} uncovered"
-    :decided(outcome) if offer.standing is not :not_due | :paid =>
+    :decided(outcome) if offer.standing.has_more_to_collect() =>
       "{if outcome == :sold { "Sale" } else { "Buyout" }}, to be paid for"
     :decided(outcome) => "{words.outcome(outcome)}, to be recorded"
   }

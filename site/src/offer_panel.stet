@@ -24,7 +24,7 @@ pub view OfferHeading(offer: Report) {
 pub view Steps(offer: Report) {
   live stage = offer.stage
   live standing = offer.payments.standing
-  live is_paying = @standing is :to_call | :awaited | :overdue
+  live is_paying = @standing.has_more_to_collect()
 
   <ol class="steps">
     <Step name="Vote" is_current={@stage == :voting} ends={offer.terms.voting_ends}>

@@ -19,7 +19,7 @@ pub view OpenOffer(offer: Report, viewer: Viewer) {
     <Steps offer={offer}/>
     if offer.stage is :decided(outcome) {
       <Verdict offer={offer} outcome={outcome}>
-        if offer.payments.standing is not :not_due | :paid {
+        if offer.payments.standing.has_more_to_collect() {
           <p class="muted">
             "That isn't final, and can't be recorded, until it's been paid for in full."
           </p>

@@ -2,11 +2,11 @@
 import calls
 import server/store
 import ../../share/limits { max_owners, max_shares }
+import ../../share/standing { Standing }
 import ./artwork_v1 { ArtworkV1 }
 import ./debts
 import ./debts { Debt }
 import ./dues
-import ./dues { Standing }
 import ./offer { Move, Offer, Outcome, PaymentStep, Stake, shares_offered }
 import ./payment { Call, Receipt }
 import ./rules
@@ -243,7 +243,7 @@ pub fn Artwork.close_offer(edit self, number: Int, outcome: Outcome, now: Moment
 
   offer = @open_offer(number)
   check_outcome(offer, outcome, now)
-  if dues.standing(offer, now) is not :not_due | :paid {
+  if dues.standing(offer, now).has_more_to_collect() {
     fail calls.invalid("That can't be recorded until it's been called for and paid in full.")
   }
 
@@ -274,9 +274,10 @@ pub fn Artwork.declare_default(edit self, number: Int, now: Moment) {
 
   var offer = @open_offer(number)
   if why_no_default(dues.standing(offer, now)) is some(reason) { fail calls.invalid(reason) }
-  if offer.uncovered() > 0 {
+  if offer.is_buyer_paying() {
     prove rules.cents_unpaid(offer, :buyer) > 0
     @add_to_history(offer, :fell_through, now)
+    prove @offer is none
     prove rules.closes_rightly(old self, self, now)
     prove rules.keeps_history(old self, self, now)
     prove rules.keeps_order(old self, self)

@@ -1,4 +1,5 @@
 // What a sale or a buyout charges each payer, and how far they've paid it.
+import ../../share/standing { Standing }
 import ./offer { Offer }
 import ./payment { Default, Party }
 import ./payouts
@@ -23,7 +24,7 @@ pub fn dues(offer: Offer) -> List<Due> {
     rules.cents_unpaid(offer, payer) <= 0 or any due in result { due.payer == payer }
   }
 
-  if offer.uncovered() > 0 {
+  if offer.is_buyer_paying() {
     return [Due { payer: :buyer, charge: offer.terms.price, paid: offer.payments.paid_by(:buyer) }]
   }
 
@@ -68,9 +69,6 @@ fn ended_charge(offer: Offer, ended: Default, payer: Party) -> Money {
   place = offer.stakes.keys().find(id) else return 0
   if ended.costs is some(costs) { costs[place] } else { payouts.owed_to_sellers(offer) }
 }
-
-// A sale or a buyout is `to_call` until payment is called for. Anything else is `not_due`.
-pub type Standing = not_due | to_call | awaited | overdue | paid
 
 pub fn standing(offer: Offer, now: Moment) -> Standing {
   claim (result == :not_due) == (offer.stage(now) is not :decided(:sold | :bought_out))

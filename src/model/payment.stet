@@ -39,8 +39,10 @@ pub fn Payments.paid_by(self, payer: Party) -> Money {
 
 // Each step adds one to this, so a screen that has the same number shows the latest payments.
 pub fn Payments.step_count(self) -> Int {
-  calls = @defaults.size + if @call is none { 0 } else { 1 }
-  voids = @receipts.count(it => it.voided_at is not none)
-  undone = @receipts.sum(it => it.undone_voids.size)
-  calls + @defaults.size + @receipts.size + voids + 2 * undone
+  // A default holds the call that it ended, and a restoration the void that it undid. So each of
+  // those stands for two steps.
+  (defaults, restorations) = (@defaults.size, @receipts.sum(it => it.undone_voids.size))
+  calls = defaults + if @call is none { 0 } else { 1 }
+  voids = restorations + @receipts.count(it => it.voided_at is not none)
+  calls + @receipts.size + voids + restorations + defaults
 }

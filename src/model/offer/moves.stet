@@ -24,11 +24,7 @@ pub fn Offer.pledge(edit self, owner_id: Str, count: Pledge, now: Moment) {
       and (old self).covered() - own.pledged + count <= (old self).selling())
   claim if succeeds { @stakes.get(owner_id)?.pledged == count }
 
-  // The keepers never take more shares than the sellers have.
-  claim @stakes.values().sum(it => it.pledged)
-    <= @stakes.values().sum(it => if it.vote == :sell { it.shares } else { 0 })
-
-  // So too large a pledge is refused with a reason.
+  // A pledge that's too large is refused with a reason, before it can break Offer's own claim.
   claim never panics
 
   stake = @keeper_in_buyout(owner_id, now)

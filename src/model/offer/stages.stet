@@ -88,6 +88,10 @@ pub proof fn decision_is_final(offer: Offer, now: Moment, later: Moment) {
   }
 }
 
+// Whether it's the buyer who has to pay, and not the keepers. Only ask this once a sale or a buyout
+// has been decided.
+pub fn Offer.is_buyer_paying(self) -> Bool { @uncovered() > 0 }
+
 // Once a keeper has answered or a call has been made, voting is over even if the server's clock is
 // put back.
 fn Offer.is_voting(self, now: Moment) -> Bool {
