@@ -1,94 +1,82 @@
 # Sell or Buy Us Out
 
-A web app for a gallery that looks after jointly owned artworks. The director records each work's owners and enters any outside offer. The owners vote by their shares, and if more than half are for selling, the keepers may pledge to take over the sellers' shares at the offered price. Everyone sees what they'd get or pay, and how many shares are still uncovered. The director calls for payment and records what comes in, and can void a receipt or restore one. Once that's all there, they record the outcome, and each owner gets a statement of what the gallery owes them. A keeper who doesn't pay can be put in default, which reopens the buyout for the others, and if the buyer doesn't, the sale falls through. The app moves no money.
+This is a web app for a gallery that looks after artworks which are owned in shares by small groups of collectors. When someone offers to buy one, its owners vote, and those who would rather keep it get a chance to buy out the others. The gallery's **director** records the shares, the offers and the payments. The app moves no money.
 
-NOTES.md has the rules.
+## How an offer goes
+1. **The vote.** The director enters the offer, and each owner votes their shares to sell or to keep. Voting ends at its deadline, or as soon as everyone has voted. Unless more than half the shares are for selling, the offer is declined.
+2. **The buyout.** Every owner who didn't vote to sell is a **keeper**. A keeper may **pledge** to take over some of the sellers' shares at the offered price, or **pass** to say that they'll pledge no more. If the pledges cover every share on sale, the keepers get those shares and the work stays. If time runs out first, or every keeper passes, the pledges lapse and the whole work is sold.
+3. **The payment.** The director makes a **call**, which asks the keepers or the buyer to pay by a deadline, and records a **receipt** for each amount that comes in. A mistaken receipt can be **voided**, and later **restored**. Whoever misses the deadline can be put in **default**. A keeper's default reopens the buyout for the others, and the buyer's ends the offer with no sale.
+4. **The statement.** Once it's all been paid, the director records the outcome. Each owner gets a statement of what the gallery owes them, and the director marks each amount as it's paid out.
 
-## Starting it
+NOTES.md has the finer rules.
 
-    ADMIN_EMAIL=you@example.com ADMIN_PASSWORD=a-long-password stet run --watch
+## Try a buyout
+In this example Ann wants to sell her 60 shares, and Bo buys her out. You play all three people. Start the server in this folder, and keep its terminal in view, since it prints each mail there instead of sending it.
 
-Open http://127.0.0.1:8081 and sign in with those, as the director. Invite some collectors under People, and add an artwork. `stet run` prints the mail that it would send, with each invitation's link. It starts with no settings too, but then nobody is the director.
+    ADMIN_EMAIL=director@example.com ADMIN_PASSWORD=a-long-password stet run
 
-    stet prove              # proves the claims
-    stet test --scripts     # runs the tests, which need Node 22.15 or later, Chromium and Python 3
+1. Open http://127.0.0.1:8080, and sign in as `director@example.com` with `a-long-password`.
+2. Choose **People** and **Invite someone**. Enter `Ann` and `ann@example.com`, and press **Invite**. Do the same for `Bo` at `bo@example.com`.
+3. The terminal now has two mails that say "You're invited". Open the link in each, enter `a-long-password`, and press **Set password**.
+4. Go back to http://127.0.0.1:8080, where you're still the director, and choose **Add an artwork**. Its title is `Blue Harbor`, by `Ines Varga`. For the first owner, type `ann@example.com`, press Enter, and give her `60` shares. Give `bo@example.com` `40` in the same way, and press **Add artwork**.
+5. Choose **Enter an offer**. The buyer is `The Marlow Trust`, and the price is `250,000`. Leave the deadlines as they are, and press **Put it to the owners**.
+6. Sign out, and sign in as `ann@example.com`. Choose **Vote**, and then **Sell**.
+7. Sign out, and sign in as `bo@example.com`. Choose **Vote** and **Keep**, and confirm with **Vote**. That was the last vote, so the buyout begins at once.
+8. Press **All I can: 60**, **Pledge** and **Confirm pledge**. That covers all of Ann's shares, for $150,000.
+9. Sign out, and sign in as the director. Choose **Call for payment**, which opens the artwork. There press **Call for payment** and **Make the call**.
+10. Beside Bo, press **Add a receipt**. Enter `150,000`, and press **Record the receipt**.
+11. Press **Record the buyout**, and **Confirm**.
+
+The statement opens. It says "The keepers have stopped the sale", and shows that Bo now has all 100 shares and that the gallery owes Ann $150,000.
+
+Ctrl-C stops the server. It keeps everything in the folder data/, so remove that to start the example again.
 
 ## What's proved
-These hold for every change that the server can make, including any that's added later. They're also checked each time that one is saved.
+A proof covers every input, where a test tries only some. `stet prove` checks the proofs.
 
-Shares and offers:
-- An artwork's total number of shares never changes. Shares move only by a buyout or a recorded transfer. But until it has had an offer, a director can remove the whole artwork, with its history, and nobody is mailed.
-- An offer allows at least a day to vote and another to pledge, and is entered with both deadlines within a year. Its terms and the order of its owners don't change.
-- Only an owner changes their vote, and only while voting is open. Only a keeper pledges or passes, and only during the buyout. Nothing but a default changes anyone else's answer.
-- Only a director changes anything else about an artwork, or its picture.
-- The keepers' pledges never add up to more than the shares on sale.
-- An offer is withdrawn only while voting is open, and half the shares or fewer stand voted to sell.
-- A sale is recorded only if more than half the shares voted for it, the keepers didn't cover them all, and their time is up or they've all passed or defaulted.
-- Once voting has ended with more than half for selling, only two things stop the sale: a buyout that covers every share being sold, or the buyer's default. A buyout gives each keeper just what they pledged for.
-- An artwork's label doesn't change while it has an open offer, and the offer keeps that label for good.
-- A closed offer is never removed or edited, except to mark an amount that it owes as paid, whole and once.
+These rules are proved for every change that the server can make, including any that's added later. They're also checked each time that one is saved.
 
-Payments:
-- No buyout moves shares, and nothing is recorded as sold, until it's been called for and paid in full.
-- A call is made only for a decided sale or buyout, and its deadline is fixed, 7 to 90 days away.
-- A receipt is recorded only while a call stands, for no more than its payer still owes. Its payer, amount and date never change.
-- No receipt or restoration takes a payer above the most that a call in that offer has charged them. For a call whose default an earlier release saved, that's taken to be the sellers' whole proceeds.
-- Only a director voids or restores a receipt, and only until the offer closes. Every void and every restoration stays with its receipt. Neither changes anyone's shares, vote or pledge, or undoes a default.
-- Nobody is put in default before their deadline, or when paid up.
-- In a buyout, a default takes the whole pledge of every keeper who owes, and they never pledge again in that offer. The others' passes are cleared, and they can't pledge less than they had. Unless every keeper has passed or defaulted, nothing is sold for seven days, or before the original deadline.
-- For a closed offer, the receipts that aren't void always equal what's been paid out plus what's still owed, to the cent.
-- Each step of a payment is dated by the server's clock as it's saved, and that date never changes. So is a new artwork, a transfer, and an offer's entry and outcome.
+- **No shares appear or vanish.** An artwork's total never changes, and shares move only by a buyout or a recorded transfer. A buyout gives each keeper just what they pledged for.
+- **Nobody answers for someone else.** Only an owner changes their vote, while voting is open. Only a keeper pledges or passes, during the buyout, and nothing but a default changes their answer for them. Any other change to an artwork or its picture takes a director.
+- **The owners decide.** An offer allows at least a day to vote and another to pledge, and its terms don't change. A sale needs more than half the shares, and waits until the keepers' time is up or they've all passed or defaulted. No offer is withdrawn while it has such a majority, and once voting has ended, only a full buyout or the buyer's default stops the sale. The pledges never add up to more than the shares on sale.
+- **Payment comes first.** No sale or buyout is recorded until it's been called for and paid in full. A call allows 7 to 90 days, and nobody is put in default before its deadline, or when paid up. No receipt or restoration takes a payer above the most that a call has charged them.
+- **The books balance.** For a closed offer, the receipts that aren't void equal what's been paid out plus what's still owed, to the cent.
+- **The record stands.** A receipt's payer, amount and date never change, and every void and restoration stays with it. A closed offer is never removed or edited, except to mark an amount as paid. Transfers, outcomes and the steps of a payment are dated by the server's clock.
 
-The rest is proved of the code as it is today.
+These are proved of the code as it is today.
 
-What's accepted and saved:
-- A vote, a pledge, a pass, a new artwork's owners, a transfer, an offer's terms, an outcome, a call, a receipt, a void and a restoration are saved as they were sent.
-- A payout marks the chosen amount as paid. That it marks no other is only tested.
-- A call, a receipt, a void, a restoration or a default is refused from a screen that has missed any of those in that offer. **Recording an outcome isn't.** It closes the offer with the receipts as they then stand, even if another director has just voided or restored one.
-- Nobody is disabled while they have shares in an artwork whose offer is in its vote or its buyout. No offer is entered, or buyout reopened, while an owner is disabled.
-- From a screen that's up to date, an owner's vote is accepted while voting is open, and a keeper's pledge whenever it fits and no default rules it out. A decided outcome can be recorded once it's been paid for. That other valid requests are accepted is only tested.
+- **What's saved is what was sent,** for votes, pledges, passes, a new artwork's owners, transfers, offers, outcomes, calls and receipts. From a screen that's up to date, a vote in time is accepted, and so is a pledge that fits, unless a default rules it out. A decided outcome can be recorded once it's been paid for.
+- **A screen that's behind on an open offer's payments can't change them.** It can still record the outcome, though, which closes the offer with the receipts as they then stand.
+- **A director can't shut an owner out by disabling them.** Nobody is disabled during their vote or buyout, and no offer is entered, or buyout reopened, while an owner is disabled.
+- **The amounts are right.** The owners' proceeds add up to the price, and each is less than a cent from exact. In a full buyout, the keepers' costs add up to the sellers' proceeds, and no keeper is charged more than their quote. When the gallery's debts are worked out, proceeds go only to those whose shares were sold, and a refund is just what its payer paid and wasn't charged.
+- **The server reports an offer truly.** It lists each owner once, with their own shares, vote, pledge, proceeds and cost, and it has every receipt.
+- **An artwork's screen is private.** It goes only to a director or a current owner, and a statement only to them and to whoever took part in that offer. A stranger who asks for either gets the same reply as if the artwork didn't exist, and a former owner learns nothing from them about the artwork as it is now. The request for the owners' email addresses gives none to anyone but a director.
+- **The page asks first,** before it sends a pledge, a pass, an outcome, a void, a restoration, a default or a payout. Taking a pledge back, or undoing a pass, isn't confirmed.
 
-Amounts:
-- The owners' proceeds add up to the price, and each is less than a cent from exact. In a full buyout, the keepers' costs add up to the sellers' proceeds, and a keeper with no pledge pays nothing.
-- A keeper's cost is less than a cent from their pledge's part of the sellers' proceeds. Those are rounded too, so it can differ from the shares' value at the offered price, by less than a cent plus half a cent for each owner. The tighter limit in NOTES.md is only tested.
-- A keeper is charged what they were quoted, or a cent less if the quote said "up to", whatever the others pledge meanwhile. That the page quotes from the right figures is only tested.
-- When the gallery's debts are worked out, proceeds go only to someone whose shares were sold, and are less than a cent from their exact part. A refund is just what its payer paid and wasn't charged. That those are the debts that get saved, with nobody left out or listed twice, is only tested. Their total is proved.
-
-What the server sends:
-- An open offer and a statement list each of the offer's owners once. The shares, vote, pledge, proceeds and cost beside a name are that owner's, and the totals agree with them. Which owner gets an odd cent is only tested.
-- Both have every receipt, with its voids and restorations. A statement also has the label that its offer kept, and each amount that's owed or paid out. The names beside those amounts and receipts, and the lists of calls, defaults and what's left to pay, are only tested.
-- An artwork's screen goes only to a director or a current owner. A statement goes only to them and to whoever took part in that offer, who can read it for as long as they can sign in.
-- A stranger who asks for an artwork's screen or statements gets the same reply as if it didn't exist. A former owner learns nothing from them of its label now, who owns it, its transfers or its open offer. This doesn't cover how long a reply takes, or any other request.
-- The request for an artwork's email addresses gives none to anyone but a director. That no other reply has one, and that each is shown beside the right name, is only tested.
-- Requests can read a saved artwork in only two ways. One gives all of it to a director or a current owner, and the other gives someone the closed offers that they took part in.
-
-The page:
-- It asks for confirmation before it sends a pledge, a pass, an outcome, a void, a restoration, a default or a payout. Taking a pledge back, or undoing a pass, needs none. What each question says is only tested.
-
-Where the proofs stop:
+### Where the proofs stop
 - They don't say that an owner can sign in, or has heard of an offer or a call, before its deadlines.
 - They go by what the director recorded. "Paid" means that there are receipts under that person's account, which aren't void.
-- They take the page's word for what its screen showed. That it reports this truly is only tested.
+- They take the page's word for what its screen showed.
 - They trust Stet's store and libraries, that sign-in finds the right person, and that changes are saved one at a time.
-- They judge each change, and not what an earlier release saved.
+- They judge each change, and not what an earlier release saved. If that didn't save a call's costs, the call is taken to have charged each owner the sellers' whole proceeds.
 - They don't rule out a request that panics, though one that does saves nothing. A limit such as 50 owners is checked at run time wherever it isn't proved.
+- Those about privacy don't cover how long a reply takes, or any request that isn't named above.
 
 ## What's only tested
-- Keepers who pledge at the same moment, a pledge that races the end of its stage, a withdrawal that races the deciding vote, an offer that's entered or reopened as an owner is disabled, two directors who record the same receipt, restoration or payout, and a receipt, void or restoration that races a default or an outcome. The gate tries about eight orders of each, and `stet test --for 1m src/answers.tests src/disabling.tests src/payments.tests src/defaults.tests src/restorations.tests` tries many more.
-- Stale screens, lost replies and restarts. src/ledger.tests makes random moves on the server, and compares each with a plain ledger.
-- That an earlier release's data opens, that its offers can be finished, and that they keep the labels that they showed. Those that closed before payments were tracked owe nothing. A receipt that was voided then keeps its dates, and can be restored. An offer in which money already counts twice can still close, and mail that was held up still goes. The tests in src/old_data/ run the server on files that five of them wrote.
-- That strangers and former owners learn nothing from the other routes, and who may see a picture.
-- The order of the register, which a new offer copies, and that the page sends the person whom the director chose.
-- That every transfer is mailed, and what the mail says. src/transfer_mail.tests draws transfers among outages, restarts and offers.
-- That mail about an offer and its payments goes to the right people, however late, and in order. src/late_mail.tests draws offers among outages, refusals and restarts, and compares the mail with a plain post office's.
-- That an owner who hasn't accepted gets a fresh invitation with each chance to vote or pledge. src/invitations.tests draws offers for one who never does.
-- The figure in a restoration's refusal, the other mail, signing in, invitations and roles, the first screen's lists of tasks and of what's owed, an artwork's history, and how the page draws any figure or date.
+`stet test --scripts` runs the tests, which need Node 22.15 or later, Chromium and Python 3.
 
-test/largest.py takes 50 owners and a million shares through a buyout and its payments on the built server. That can't wait for a deadline, so src/model/debts.tests draws defaults among up to 50 owners.
+- **All of the mail is only tested:** what it says, who gets it, that it goes in order after an outage, and that someone who hasn't accepted their invitation gets a fresh one with each chance to vote or pledge.
+- **So is what the page shows.** That includes how it draws each figure and date, what its questions say, the figures that it quotes from, the names and addresses beside the payments, the lists of calls, defaults and what's left to pay, the first screen and an artwork's history. It also includes that the page truly reports what it showed, and whom the director chose.
+- **Some details of the money are only tested:** who gets an odd cent, the limit in NOTES.md on a keeper's rounding, and that a payout marks no other amount. So is that the debts which are saved are the ones that were worked out, with nobody left out or listed twice.
+- **Accounts are only tested,** from signing in to invitations and roles. So is that no other request gives away an artwork, its picture or an address.
+- **Races are tested in about eight orders each,** such as two keepers who pledge at once, or two directors who record the same receipt. `stet test --for 1m src/answers.tests src/disabling.tests src/payments.tests src/defaults.tests src/restorations.tests` tries many more.
+- **That other valid requests are accepted** is tested with random moves and restarts, which are compared with a plain ledger. Other tests lose a reply, or answer from a screen that's behind.
+- **That old data still opens** is tested on files that five earlier releases wrote. Their offers can be finished, and their held-up mail still goes.
+- **The largest artwork,** with 50 owners and a million shares, is taken through a buyout on the built server. That can't wait for a deadline, so defaults among so many owners are tested without the server.
 
 ## Worth knowing
-- Directors are trusted with the register. One can transfer anyone's shares between offers, without their consent. That's mailed to both people, and shows in the artwork's history. One can also disable or demote another director.
-- Directors are trusted to record payments truthfully. The app can't tell whether money came or went, and a director who voids a true receipt after its deadline can put its payer in default at once. Restoring the receipt gets its payer their refund, but not their pledge. A part payment can still be entered twice, or entered again and restored, within what its payer was charged. The question before a restoration names any other receipt of theirs for that amount. Each receipt, void and restoration is shown to the owners, and mailed to the keeper. A director who owns shares can record their own payments.
+- Directors are trusted with the shares. One can transfer anyone's between offers, without their consent. That's mailed to both people, and shows in the artwork's history. Until an artwork has had an offer, a director can remove it with its history, and nobody is mailed. One can also disable or demote another director.
+- Directors are trusted to record payments truthfully, even their own, since the app can't tell whether money came or went. One who voids a true receipt after its deadline can put its payer in default at once. Restoring the receipt gets its payer their refund, but not their pledge. A part payment can also be entered twice, within what its payer was charged. Each receipt, void and restoration is shown to the owners, and mailed to the keeper.
 - An owner's account can't be disabled during a vote or a buyout. If it's stolen meanwhile, the remedy is a password reset: its owner chooses "Forgot your password?", and setting the new one signs the account out everywhere.
 - A picture is kept as it was uploaded, so remove any location from a photo first.
 
@@ -100,7 +88,11 @@ test/largest.py takes 50 owners and a million shares through a buyout and its pa
 - If a second picture is chosen while the first is still uploading, the artwork keeps whichever finishes last.
 
 ## Reading the code
-- src/model/ has the rules of an offer, as plain functions. Start with offer.stet. dues.stet has what's owed to the gallery, and debts.stet what it owes. src/state.stet has what's saved, and src/access.stet says who may see it. src/notices.stet writes the mail, and src/outbox.stet keeps it in order. The other files in src/ export what the page calls.
+AGENTS.md has what to know before you change anything. While you work, `stet run --watch` serves the app at http://127.0.0.1:8081, and follows your edits.
+
+- src/model/ has an artwork and its offers, as plain functions. Start with offer.stet. dues.stet has what's owed to the gallery, and debts.stet what it owes. rules.stet judges every change to an artwork.
+- src/state.stet has what's saved, and src/access.stet says who may see it. src/routes.stet lists the files that export what the page calls.
+- src/notices.stet writes the mail, src/outbox.stet keeps it in order, and src/notice_mail.stet sends it.
 - site/src/ is the page, which starts in app.stet. It uses Stet's look, data_table, zoomable, uploads, dialog, drafts, combobox, menus, toasts, tooltips and relative_time. It leaves out tabs, since an offer reads best as one page, and shortcuts, since no task here is repeated often.
 
 ## Putting it online
