@@ -1,5 +1,6 @@
-// The server against a plain ledger, which is written from SPEC.md and NOTES.md and shares no code
-// with it. Four people and the director make moves at random, many of which have to be refused.
+// The server against a plain ledger, which is written from SPEC.md, README.md and NOTES.md and
+// shares no code with it. Four people and the director make moves at random, many of which have to
+// be refused.
 import calls { Seen }
 import random
 import server/scenarios
