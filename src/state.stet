@@ -122,7 +122,7 @@ pub State is saved_state.Stored {
       tx.keeps_rule("an artwork is added or removed only with no offers", is_new_or_unused)
     proved require kept_offers
 
-    // The rest use `guard_rule`, which only checks. All but `guard_lockouts` are proved together
+    // The rest use `guard_rule`, which only checks. All but the very last are proved together
     // here, through what an artwork's methods claim, so that no mutation's proof has to go through
     // them one by one. The `if` leaves out the tests that break a rule on purpose.
     if not tx.skips_proof {
@@ -155,7 +155,6 @@ pub State is saved_state.Stored {
 
     tx.guard_rule("a new artwork has joint owners, and no past", is_fresh)
     guard_edits(before, after, edit tx)
-    guard_lockouts(before, after, edit tx)
   }
 }
 
@@ -236,11 +235,9 @@ fn guard_edits(before: State, after: State, edit tx: saved_state.Tx) {
     "an offer closes owing just what it has received",
     all_edits(before, after, rules.balances),
   )
-}
 
-// `rules.all_hold` can't have this one, since it sees no accounts. So `offers.enter` and
-// `payments.declare_default` each claim it.
-fn guard_lockouts(before: State, after: State, edit tx: saved_state.Tx) {
+  // This is the only one that `rules.all_hold` doesn't have, since that sees no accounts. So
+  // `offers.enter` and `payments.declare_default` each claim it.
   tx.guard_rule(
     "no offer is entered, or buyout reopened, while an owner is disabled",
     all_edits(before, after, (was, now) => {
